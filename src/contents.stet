@@ -1,0 +1,34 @@
+// Files are compared by what they hold, and never by when they were written.
+import sha256
+
+pub type Digest = [u8; 32]
+
+// One version of a set of files: each name, such as chapters/conics.tex, with its digest.
+pub type Version = Map<Text, Digest>
+
+// A file that's held in memory. Copies share their bytes.
+pub data Content { digest: Digest, bytes: Frozen<List<u8>> }
+
+pub fn Content.new(take bytes: List<u8>) -> Content {
+  Content { digest: sha256.sha256(bytes), bytes: Frozen.of(bytes) }
+}
+
+// What a run depended on: the files that it read, and the names of those that were there unread.
+pub data Footprint { inputs: Version, unread: Set<Text> }
+
+// `files` are those that the run began with, and `names_read` the ones that it opened.
+pub fn Footprint.new(files: Version, names_read: Set<Text>) -> Footprint {
+  var inputs = Map<Text, Digest>(), unread = Set<Text>()
+  for name, digest in files {
+    if names_read.has(name) { inputs[name] = digest } else { unread.add(name) }
+  }
+
+  Footprint { inputs, unread }
+}
+
+// Whether the run would see just the same if it were repeated on these files. A new file counts as
+// a difference, because TeX doesn't record the files that it looked for and didn't find.
+pub fn Footprint.matches(self, files: Version) -> Bool {
+  @inputs.all((name, digest) => files.get(name) == digest)
+    and files.all((name, _) => @inputs.has(name) or @unread.has(name))
+}

@@ -1,0 +1,20 @@
+// Short ways to write sets of files, for the tests of several modules.
+import ./contents { Content, Version }
+
+pub fn contents_of(files: [(Str, Str)]) -> Map<Text, Content> {
+  var found = Map<Text, Content>()
+  for (name, text) in files { found[name] = Content.new(copy text.bytes) }
+  found
+}
+
+pub fn version_of(files: [(Str, Str)]) -> Version {
+  var version = Map<Text, [u8; 32]>()
+  for name, content in contents_of(files) { version[name] = content.digest }
+  version
+}
+
+pub fn names(list: [Str]) -> Set<Text> {
+  var found = Set<Text>()
+  for name in list { found.add(name) }
+  found
+}
