@@ -1,0 +1,96 @@
+// Reads the files that TeX writes for other programs. They needn't be UTF-8, so they're bytes here.
+import system
+
+// The files that a pass opened.
+pub data Recording { inputs: Set<Text> = Set(), outputs: Set<Text> = Set() }
+
+// Reads the .fls file that `-recorder` writes, and leaves out the system's own packages and fonts.
+// `home` is the real path of the author's folder, by which a document may name one of her files.
+pub fn parse_recording(fls: [u8], home: Str) -> Recording {
+  var recording = Recording {}, work = ""
+  for line in fls.split('\n') {
+    (kind, some(rest)) = line.cut(' ') else continue
+    path = system.decode_file_name(rest)
+    if kind == "PWD" {
+      work = path
+      continue
+    }
+
+    relative = path.strip_prefix("{work}/") else path.strip_prefix("{home}/") else path
+    name = plain_name(relative) else continue
+    if kind == "INPUT" { recording.inputs.add(name) }
+    if kind == "OUTPUT" { recording.outputs.add(name) }
+  }
+
+  recording
+}
+
+// Spells a relative path without . or .., or returns none if it's outside the folder.
+fn plain_name(path: Str) -> Text? {
+  if path.starts_with("/") { return none }
+  var parts = List<Str>()
+  for part in path.split('/') {
+    match part {
+      "" | "." => {}
+      ".." => { _ = try parts.pop() }
+      else => parts.push(part)
+    }
+  }
+
+  parts.join("/")
+}
+
+// Splits "{a{b}}c" into "a{b}" and "c". Returns none unless the text begins with a whole group.
+pub fn first_group(text: [u8]) -> ([u8], [u8])? {
+  if not text.starts_with(`{`) { return none }
+  var depth = 0, is_escaped = false
+  for at, byte in text {
+    if is_escaped {
+      is_escaped = false
+      continue
+    }
+
+    if byte == '\\' { is_escaped = true }
+    if byte == '{' { depth += 1 }
+    if byte == '}' {
+      depth -= 1
+      if depth == 0 { return (text[1..at], text[at + 1..]) }
+    }
+  }
+
+  none
+}
+
+// The lines of an .aux file that BibTeX acts on. It ignores the rest, such as page numbers.
+pub type BibtexLine =
+  | citation(Text)
+  | databases(List<Text>)
+  | style(Text)
+  | chapter(Text)  // another .aux file, which is read at this point
+
+pub fn bibtex_lines(aux: [u8]) -> List<BibtexLine> { aux.split('\n').filter_map(bibtex_line) }
+
+fn bibtex_line(line: [u8]) -> BibtexLine? {
+  brace = try line.find('{')
+  (group, _) = try first_group(line[brace..])
+  argument = system.decode_file_name(group)
+  match try line[..brace].utf8() {
+    `\citation` => :citation(argument)
+    `\bibdata` => :databases(argument.split(',').filter_map(name => file_name(name, ".bib")))
+    `\bibstyle` => :style(try file_name(argument, ".bst"))
+    `\@input` => :chapter(try plain_name(argument))
+    else => none
+  }
+}
+
+fn file_name(name: Str, extension: Str) -> Text? {
+  plain_name("{name.trim_suffix(extension)}{extension}")
+}
+
+// The databases that a .bcf file tells Biber to read. A name may be a pattern, such as *.bib.
+pub fn biber_databases(bcf: [u8]) -> List<Text> {
+  bcf.split('<').filter_map(element => {
+    (_, text) = (try element.strip_prefix("bcf:datasource ")).cut('>')
+    plain_name(system.decode_file_name((try text).trim()).replace("&amp;", "&"))
+  })
+}
