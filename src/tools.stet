@@ -1,0 +1,114 @@
+// What's known about each tool: how it's started, what it reads and what it makes.
+//
+// Everywhere, `job` is the main file's name without .tex. TeX names its other files after that.
+import sha256
+import ./contents { Content, Digest, Version }
+import ./tex_files { BibtexLine }
+
+pub table Tool | extension: Str {
+  latex        | "pdf"
+  bibtex       | "bbl"
+  biber        | "bbl"
+  makeindex    | "ind"
+}
+
+pub fn Tool.product(self, job: Str) -> Text { "{job}.{@extension}" }
+
+pub fn Tool.arguments(self, job: Str) -> List<Text> {
+  match self {
+    :latex => [
+      "-interaction=nonstopmode",
+      "-halt-on-error",
+      "-file-line-error",
+      "-recorder",
+      "{job}.tex",
+    ]
+    :bibtex => ["{job}.aux"]
+    :biber => ["{job}.bcf"]
+    :makeindex => ["{job}.idx"]
+  }
+}
+
+// What a bibliography or index tool would read, or none if the document doesn't ask for that tool.
+// `files` are the sources and the helpers together. LaTeX's inputs are only known once it has run.
+pub fn Tool.request(self, job: Str, helpers: Map<Text, Content>, files: Version) -> Version? {
+  match self {
+    :latex => none
+    :bibtex => bibtex_request(job, helpers, files)
+    :biber => biber_request(job, helpers, files)
+    :makeindex => if helpers.has("{job}.idx") {
+      select(files, ["{job}.idx", "{job}.mst"])
+    } else {
+      none
+    }
+  }
+}
+
+fn select(files: Version, names: [Text]) -> Version {
+  var selected = Map<Text, Digest>()
+  for name in names {
+    if files.get(name) is some(digest) { selected[name] = digest }
+  }
+
+  selected
+}
+
+fn bibtex_request(job: Str, helpers: Map<Text, Content>, files: Version) -> Version? {
+  lines = bibtex_lines(job, helpers)
+
+  // BibTeX fails without both of these, and a draft may well have no citations yet.
+  if not (lines.any(line => line is :citation(_)) and lines.any(line => line is :databases(_))) {
+    return none
+  }
+
+  var names = List<Text>()
+  for line in lines {
+    match line {
+      :databases(databases) => names.extend(databases)
+      :style(style) => names.push(style)
+      :citation(_) | :chapter(_) => {}
+    }
+  }
+
+  // Only these lines stand for the .aux files, so a page number that moves doesn't run BibTeX.
+  var request = select(files, names)
+  request["{job}.aux"] = sha256.sha256("{lines}")
+  request
+}
+
+// The lines that BibTeX acts on, in the order in which it meets them.
+fn bibtex_lines(job: Str, helpers: Map<Text, Content>) -> List<BibtexLine> {
+  var lines = List<BibtexLine>(), visited = Set<Text>()
+  var pending: List<BibtexLine> = [:chapter("{job}.aux")]
+  while pending.pop() is some(line) {
+    if line is :chapter(name) and visited.add(name) and helpers.get(name) is some(aux) {
+      pending.append(tex_files.bibtex_lines(aux.bytes.value).reversed())
+    }
+
+    lines.push(line)
+  }
+
+  lines
+}
+
+fn biber_request(job: Str, helpers: Map<Text, Content>, files: Version) -> Version? {
+  var names = tex_files.biber_databases((try helpers.get("{job}.bcf")).bytes.value)
+  if names.any(name => name.bytes.any(byte => byte is '*' | '?' | '[' | '{')) {
+    names.append(files.keys().filter(name => name.ends_with(".bib")))
+  }
+
+  select(files, names + ["{job}.bcf", "biber.conf"])
+}
+
+// The helper files to put in front of a tool. Under \includeonly, a chapter that has never been
+// typeset has no .aux file. LaTeX accepts that but BibTeX doesn't, so it's given an empty one.
+pub fn Tool.helpers_to_give(self, job: Str, helpers: Map<Text, Content>) -> Map<Text, Content> {
+  var given = copy helpers
+  if self is :bibtex {
+    for line in bibtex_lines(job, helpers) {
+      if line is :chapter(name) and not given.has(name) { given[name] = Content.new([]) }
+    }
+  }
+
+  given
+}
