@@ -1,0 +1,105 @@
+// A build is all that the successful passes have left: the helper files, the document, and what
+// each tool last read. It's a plain value, so a pass that fails can't have touched it.
+import ./contents { Content, Footprint, Version }
+import ./tex_files { Recording }
+import ./tools { Tool }
+
+// What a successful pass left. `helpers` are all those in the work folder, whoever wrote them.
+pub data Output { product: Content, helpers: Map<Text, Content>, recording: Recording }
+
+// LaTeX's latest pass.
+pub data Typesetting { footprint: Footprint, written: Set<Text>, document: Content }
+
+pub type Build {
+  pub readonly job: Text,
+  pub readonly helpers: Map<Text, Content> = Map(),
+  pub readonly typesetting: Typesetting? = none,
+  pub readonly requests: Map<Tool, Version> = Map(),  // what each other tool last read
+}
+
+pub fn Build.new(job: Str) -> Build { Build { job } }
+
+// The files that a tool would find. A helper hides a source that a pass has overwritten.
+pub fn Build.files(self, sources: Version) -> Version {
+  var files = copy sources
+  for name, helper in @helpers { files[name] = helper.digest }
+  files
+}
+
+// Whether the tool's inputs differ in content from those of its last run.
+pub fn Build.is_due(self, tool: Tool, sources: Version) -> Bool {
+  files = @files(sources)
+  if tool is :latex {
+    return not (@typesetting is some(last) and last.footprint.matches(files))
+  }
+
+  request = tool.request(@job, @helpers, files) else return false
+  @requests.get(tool) != request or not @helpers.has(tool.product(@job))
+}
+
+// The names of the files that any tool read in its last run.
+pub fn Build.names_read(self) -> Set<Text> {
+  var names = Set<Text>()
+  if @typesetting is some(last) { names.extend(last.footprint.inputs.keys()) }
+  for _, request in @requests { names.extend(request.keys()) }
+  names
+}
+
+// Takes in what a successful pass on these sources left.
+pub fn Build.record(edit self, tool: Tool, sources: Version, output: Output) {
+  files = @files(sources)
+  if tool is :latex {
+    @record_typesetting(files, output)
+    @drop_unwanted_products(sources)
+  } else if tool.request(@job, @helpers, files) is some(request) {
+    @requests[tool] = request
+    @helpers[tool.product(@job)] = output.product
+  }
+}
+
+fn Build.record_typesetting(edit self, files: Version, output: Output) {
+  var helpers = Map<Text, Content>(), written = Set<Text>()
+  for name, helper in output.helpers {
+    // The recording leaves out what's written by a program that LaTeX starts.
+    if output.recording.outputs.has(name) or files.get(name) != helper.digest { written.add(name) }
+
+    // Any other file is left over from an older version of the document.
+    if written.has(name) or output.recording.inputs.has(name) or @is_product(name) {
+      helpers[name] = helper
+    }
+  }
+
+  @helpers = helpers
+  footprint = Footprint.new(files, output.recording.inputs)
+  @typesetting = Typesetting { footprint, written, document: output.product }
+}
+
+fn Build.is_product(self, name: Str) -> Bool {
+  @requests.any((tool, _) => tool.product(@job) == name)
+}
+
+// LaTeX would go on printing an old bibliography or index after its last entry was removed.
+fn Build.drop_unwanted_products(edit self, sources: Version) {
+  files = @files(sources)
+  for tool in @requests.keys() {
+    if tool.request(@job, @helpers, files) is none {
+      @requests.swap_remove(tool)
+      @helpers.swap_remove(tool.product(@job))
+    }
+  }
+}
+
+// Drops the helpers that would hide an edit in a new version of the sources.
+pub fn Build.adapt_to(edit self, sources: Version) {
+  @helpers.retain((name, _) => not sources.has(name))
+
+  // LaTeX writes some files only if they're missing, such as a converted figure. It only reads the
+  // .aux files of the chapters that \includeonly leaves out, but those can't be made again.
+  if @is_due(:latex, sources) and @typesetting is some(last) {
+    for name in @helpers.keys() {
+      if not (last.written.has(name) or name.ends_with(".aux") or @is_product(name)) {
+        @helpers.swap_remove(name)
+      }
+    }
+  }
+}
