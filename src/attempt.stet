@@ -1,0 +1,62 @@
+// An attempt to settle one version of the sources. It decides what to run next and when to stop,
+// and knows nothing about processes or folders.
+import ./build { Build, Output }
+import ./contents { Content, Footprint, Version }
+import ./tools { Tool }
+
+pub type MaxPasses = Int where it >= 1
+
+// What one of LaTeX's passes began with.
+pub data Pass { footprint: Footprint, helpers: Map<Text, Content> }
+
+pub type Attempt {
+  pub readonly sources: Version,
+  pub readonly build: Build,
+  pub readonly max_passes: MaxPasses,  // for each tool
+  pub readonly passes: List<Pass> = [],
+  pub readonly tools_run: List<Tool> = [],  // in order
+}
+
+pub type Step =
+  | run(Tool)
+  | settled
+  | cycle(Size)  // LaTeX would see what it saw in the pass at this position
+  | out_of_passes
+
+pub fn Attempt.new(take build: Build, take sources: Version, max_passes: MaxPasses) -> Attempt {
+  build.adapt_to(sources)
+  Attempt { sources, build, max_passes }
+}
+
+pub fn Attempt.next_step(self) -> Step {
+  tool = @next_tool() else return :settled
+  if tool is :latex {
+    files = @build.files(@sources)
+    if @passes.find_where(pass => pass.footprint.matches(files)) is some(at) { return :cycle(at) }
+  }
+
+  if @tools_run.count(ran => ran == tool) < @max_passes { :run(tool) } else { :out_of_passes }
+}
+
+// After an edit LaTeX goes first, since the other tools' requests may be out of date. From then on
+// it goes last, so that one pass takes in all their work.
+fn Attempt.next_tool(self) -> Tool? {
+  is_latex_due = @build.is_due(:latex, @sources)
+  if is_latex_due and @passes.is_empty() { return :latex }
+  for tool in Tool.all {
+    if tool is not :latex and @build.is_due(tool, @sources) { return tool }
+  }
+
+  if is_latex_due { :latex } else { none }
+}
+
+// Takes in a successful pass. There's no way to take in a failed one.
+pub fn Attempt.record(edit self, tool: Tool, output: Output) {
+  if tool is :latex {
+    footprint = Footprint.new(@build.files(@sources), output.recording.inputs)
+    @passes.push(Pass { footprint, helpers: @build.helpers })
+  }
+
+  @build.record(tool, @sources, output)
+  @tools_run.push(tool)
+}
