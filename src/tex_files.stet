@@ -94,3 +94,31 @@ pub fn biber_databases(bcf: [u8]) -> List<Text> {
     plain_name(system.decode_file_name((try text).trim()).replace("&amp;", "&"))
   })
 }
+
+// Each label and citation that an .aux file defines, with its value in words.
+pub fn references(aux: [u8]) -> Map<Text, Text> {
+  var found = Map<Text, Text>()
+  for line in aux.split('\n') {
+    if reference(line) is some((name, value)) { found[name] = value }
+  }
+
+  found
+}
+
+fn reference(line: [u8]) -> (Text, Text)? {
+  brace = try line.find('{')
+  (key, rest) = try first_group(line[brace..])
+  (value, _) = try first_group(rest)
+  match try line[..brace].utf8() {
+    `\newlabel` => (key.utf8_lossy(), number_and_page(value) else value.utf8_lossy())
+    `\bibcite` => ("citation {key.utf8_lossy()}", value.utf8_lossy())
+    else => none
+  }
+}
+
+fn number_and_page(label: [u8]) -> Text? {
+  (number, rest) = try first_group(label)
+  (page, _) = try first_group(rest)
+  if number.is_empty() { return "page {page.utf8_lossy()}" }
+  "{number.utf8_lossy()} on page {page.utf8_lossy()}"
+}

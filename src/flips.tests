@@ -1,0 +1,39 @@
+import ./build { Build }
+import ./helpers { output_of, version_of }
+
+// Describes the cycle of a document whose passes write each of these texts to one file.
+fn cycle_of(name: Str, texts: [Str]) -> Text {
+  var attempt = Attempt.new(Build.new("t"), version_of([("t.tex", "")]), 20)
+  for number, text in texts {
+    writes: List<(Str, Str)> = [(name, text), ("steady.aux", ""), ("unread", "{number}")]
+    attempt.record(:latex, output_of(attempt.build.helpers, ["t.tex", name, "steady.aux"], writes))
+  }
+
+  :cycle(first) = attempt.next_step() else panic("the texts repeat")
+  describe(attempt, first).join("\n")
+}
+
+test "only the references that flip are named, with their values" {
+  steady = `\newlabel{thm:euler}{{1.1}{2}}`
+  nine = [steady, `\newlabel{thm:pappus}{{2.1}{9}{Pappus}{theorem.2.1}{}}`, `\bibcite{coxeter}{1}`]
+  ten = [steady, `\newlabel{thm:pappus}{{2.1}{10}}`, `\bibcite{coxeter}{2}`, `\newlabel{x}{{}{3}}`]
+  expect cycle_of("t.aux", [nine.join("\n"), ten.join("\n"), nine.join("\n")]) == """
+      t.aux
+        thm:pappus: 2.1 on page 9 -> 2.1 on page 10 -> 2.1 on page 9
+        citation coxeter: 1 -> 2 -> 1
+        x: undefined -> page 3 -> undefined
+    """
+}
+
+test "a file with no references shows the first line that flips" {
+  expect cycle_of("t.toc", ["a\nb", "a\nc", "a", "a\nb"])
+    == "  t.toc\n    line 2: b -> c -> (the end) -> b"
+}
+
+test "a file that comes and goes is named" {
+  var attempt = Attempt.new(Build.new("t"), version_of([("t.tex", "")]), 20)
+  attempt.record(:latex, output_of(Map(), ["t.tex"], [("flag", "")]))
+  attempt.record(:latex, output_of(Map(), ["t.tex", "flag"], []))
+  expect attempt.next_step() == :cycle(0)
+  expect describe(attempt, 0).join("\n") == "  flag\n    missing -> there -> missing"
+}
