@@ -1,0 +1,87 @@
+// Finds what's in a folder by content, without reading the unchanged files again each time.
+import file_details
+import io
+import sha256
+import system
+import unix
+import ./contents { Digest, Version }
+
+pub data Listing {
+  files: Version = Map(),
+  folders: Set<Text> = Set(),
+  unusable: List<Text> = [],  // such as pipes, broken links and files that may not be read
+  has_links: Bool = false,
+}
+
+// No program can set a file's time of last change, so even `cp -p` gives it a new stamp.
+data Stamp { device: Int, inode: Int, size: Int, changed: system.FileTime }
+
+pub type Scanner { top: Path, follows_links: Bool, known: Map<Text, (Stamp, Digest)> = Map() }
+
+// Two writes within one tick of the disk's clock can leave the same stamp. FAT's tick is longest.
+const longest_tick = 2s
+
+pub fn Scanner.new(top: Path, follows_links: Bool) -> Scanner { Scanner { top, follows_links } }
+
+pub fn Scanner.path(self, name: Str) -> Path {
+  path = @top.inside(name) else panic("a listed name is below the top")
+  if @follows_links { path.any_links() } else { path }
+}
+
+// Lists the whole tree, apart from the paths that `includes` rejects.
+pub fn Scanner.scan(edit self, includes: fn(Str) -> Bool) -> Listing {
+  top = file_details.metadata(@top, true) else fail io.error(@top, :missing)
+  var listing = Listing {}
+  var pending: List<(Text, List<unix.Metadata>)> = io.list_names(@top).map(name => (name, [top]))
+  while pending.pop() is some((name, above)) {
+    if not includes(name) { continue }
+    pending.append(@visit(name, above, edit listing) catch e {
+      if e.reason is not (:missing | :denied | :invalid | :not_folder | :is_folder | :not_file) {
+        fail e
+      }
+
+      listing.unusable.push(name)
+      []
+    })
+  }
+
+  @known.retain((name, _) => listing.files.has(name))
+  listing
+}
+
+// Adds one entry to the listing. If it's a folder, returns its entries and the folders above them.
+fn Scanner.visit(
+  edit self,
+  name: Str,
+  above: [unix.Metadata],
+  edit listing: Listing,
+) -> List<(Text, List<unix.Metadata>)> {
+  path = @path(name)
+  var entry = file_details.metadata(path, false) else return []
+  if entry.kind is :link and @follows_links {
+    listing.has_links = true
+    entry = file_details.metadata(path, true) else fail io.error(path, :missing)
+  }
+
+  // A link to a folder above it would make the tree endless.
+  if entry.kind is :folder and not above.any(folder => folder.is_same_file(entry)) {
+    names = io.list_names(path)
+    listing.folders.add(name)
+    return names.map(child => ("{name}/{child}", above + [entry]))
+  }
+
+  if entry.kind is not :file { fail io.error(path, :not_file) }
+  listing.files[name] = @digest_of(name, entry)
+  []
+}
+
+fn Scanner.digest_of(edit self, name: Str, file: unix.Metadata) -> Digest {
+  stamp = Stamp { device: file.device, inode: file.inode, size: file.size, changed: file.changed }
+  if @known.get(name) is some((known_stamp, digest)) and known_stamp == stamp { return digest }
+
+  is_recent = file.changed >= system.FileTime.of(Clock.now() - longest_tick)
+  var hash = sha256.Sha256.new()
+  file_details.open_regular_file(@path(name)).read_with(piece => hash.add(piece))
+  if not is_recent { @known[name] = (stamp, hash.digest()) }
+  hash.digest()
+}
