@@ -28,6 +28,11 @@ pub fn Scanner.path(self, name: Str) -> Path {
   if @follows_links { path.any_links() } else { path }
 }
 
+// Whether a failure is about that one entry, and not about the disk.
+pub fn is_unusable(failure: io.Error) -> Bool {
+  failure.reason is :missing | :denied | :invalid | :not_folder | :is_folder | :not_file
+}
+
 // Lists the whole tree, apart from the paths that `includes` rejects.
 pub fn Scanner.scan(edit self, includes: fn(Str) -> Bool) -> Listing {
   top = file_details.metadata(@top, true) else fail io.error(@top, :missing)
@@ -36,10 +41,7 @@ pub fn Scanner.scan(edit self, includes: fn(Str) -> Bool) -> Listing {
   while pending.pop() is some((name, above)) {
     if not includes(name) { continue }
     pending.append(@visit(name, above, edit listing) catch e {
-      if e.reason is not (:missing | :denied | :invalid | :not_folder | :is_folder | :not_file) {
-        fail e
-      }
-
+      if not is_unusable(e) { fail e }
       listing.unusable.push(name)
       []
     })

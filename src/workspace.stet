@@ -1,0 +1,95 @@
+// The private folder in which the tools run, on a copy of the sources. So a save can't reach a pass
+// that has begun, and nothing that a tool writes can be taken for a save.
+import io
+import sha256
+import ./contents { Content, Digest, Version }
+import ./scanner { Listing, Scanner }
+import ./sources { Sources }
+
+pub type Workspace { pub readonly folder: Path, scanner: Scanner }
+
+pub fn Workspace.new(folder: Path) -> Workspace {
+  Workspace { folder, scanner: Scanner.new(folder, follows_links: false) }
+}
+
+// Makes the folder hold these sources and helpers and nothing else, whatever was left in it.
+// Returns the version of the sources that it got, which isn't the one in `wanted` if she has saved
+// since.
+pub fn Workspace.fill(
+  edit self,
+  sources: Sources,
+  wanted: Listing,
+  helpers: Map<Text, Content>,
+) -> Version {
+  io.make_folders(@folder, durable: false)
+  top = io.Folder.open_to_edit(@folder)
+  kept = @remove_unwanted(top, wanted, helpers)
+
+  var version = copy wanted.files
+  for name, _ in wanted.files {
+    if kept.has(name) or helpers.has(name) { continue }
+    if sources.open(name) is some(file) {
+      version[name] = copy_in(file, top, name)
+    } else {
+      version.swap_remove(name)
+    }
+  }
+
+  for name, helper in helpers {
+    if kept.has(name) { continue }
+    if name.cut_last('/') is (parent, some(_)) { top.make_folders(parent, durable: false) }
+    top.save(name, helper.bytes.value, durable: false)
+  }
+
+  version
+}
+
+// Leaves the wanted folders, and the files that are already right. Returns the names of those
+// files.
+fn Workspace.remove_unwanted(
+  edit self,
+  top: io.Folder,
+  wanted: Listing,
+  helpers: Map<Text, Content>,
+) -> Set<Text> {
+  found = @scanner.scan(_ => true)
+  for name in found.unusable { top.remove_tree(name, durable: false) }
+
+  var kept = Set<Text>()
+  for name, digest in found.files {
+    if (helpers.get(name)?.digest else wanted.files.get(name)) == digest {
+      kept.add(name)
+    } else {
+      top.remove(name, durable: false)
+    }
+  }
+
+  // In this order, a folder comes after those inside it.
+  for name in reverse found.folders.difference(wanted.folders).keys().sorted() {
+    _ = top.remove_folder_if_empty(name, durable: false)
+  }
+
+  for name in wanted.folders.difference(found.folders) { top.make_folders(name, durable: false) }
+  kept
+}
+
+// Returns the digest of the bytes that were copied, since the file may be changing meanwhile.
+fn copy_in(file: io.File, top: io.Folder, name: Str) -> Digest {
+  var hash = sha256.Sha256.new()
+  top.save_with(name, durable: false, add => file.read_with(piece => {
+    hash.add(piece)
+    add(piece)
+  }))
+
+  hash.digest()
+}
+
+// Reads every file that isn't one of these sources.
+pub fn Workspace.generated_files(edit self, sources: Version) -> Map<Text, Content> {
+  var generated = Map<Text, Content>()
+  for name, digest in @scanner.scan(_ => true).files {
+    if sources.get(name) != digest { generated[name] = Content.new(io.read(@scanner.path(name))) }
+  }
+
+  generated
+}

@@ -1,0 +1,75 @@
+import file_details
+import system { FakeDisk }
+import ./helpers { contents_of, version_of }
+import ./sources { Filter }
+
+with Fs, Disk, FileInfo, FileControl = FakeDisk.new()
+
+const work: Path = ".settle/work"
+
+fn put(path: Str, text: Str) { Fs.files[path] = copy text.bytes }
+
+fn work_listing() -> Listing {
+  var scanner = Scanner.new(work, follows_links: false)
+  scanner.scan(_ => true)
+}
+
+table Litter {
+  overwritten_source
+  removed_source
+  stray_file
+  file_for_folder
+  folder_for_file
+  link
+}
+
+test "whatever a pass left, the next one finds just the sources and the helpers" {
+  put("t.tex", "main")
+  put("ch/a.tex", "chapter")
+  io.make_folders("empty")
+  var sources = Sources.new(Filter { job: "t" }), workspace = Workspace.new(work)
+  wanted = sources.scan()
+  helpers = contents_of([("t.aux", "good"), ("cache/x", "cached")])
+  expect workspace.fill(sources, wanted, helpers) == wanted.files
+  clean = work_listing()
+  expect clean.files == version_of([
+    ("t.tex", "main"),
+    ("ch/a.tex", "chapter"),
+    ("t.aux", "good"),
+    ("cache/x", "cached"),
+  ])
+  expect clean.folders.keys().sorted().join(" ") == "cache ch empty"
+  expect workspace.generated_files(wanted.files) == helpers
+
+  io.save("{work}/t.aux", "torn")
+  match each(Litter.all) {
+    :overwritten_source => io.save("{work}/t.tex", "junk")
+    :removed_source => io.remove("{work}/ch/a.tex")
+    :stray_file => put(".settle/work/new/deep/t.toc", "junk")
+    :file_for_folder => {
+      io.remove_tree("{work}/ch")
+      io.save("{work}/ch", "junk")
+    }
+    :folder_for_file => {
+      io.remove("{work}/t.tex")
+      io.make_folders("{work}/t.tex/a")
+    }
+    :link => {
+      io.remove_tree("{work}/ch")
+      file_details.make_symlink("/here/ch", "{work}/ch")
+    }
+  }
+
+  expect workspace.fill(sources, wanted, helpers) == wanted.files
+  expect work_listing() == clean and sources.scan() == wanted
+}
+
+test "a save between the scan and the copy shows in the version" {
+  put("t.tex", "old")
+  put("gone.tex", "")
+  var sources = Sources.new(Filter { job: "t" }), workspace = Workspace.new(work)
+  wanted = sources.scan()
+  io.save("t.tex", "new")
+  io.remove("gone.tex")
+  expect workspace.fill(sources, wanted, Map()) == version_of([("t.tex", "new")])
+}
