@@ -1,0 +1,136 @@
+// Stand-ins for LaTeX, BibTeX, Biber and MakeIndex, which run as programs in a scene. They use the
+// real tools' files in the same way. A document has one command or one piece of text on each line,
+// and its "PDF" is plain text.
+import io
+import system
+import tasks
+
+data TexError { message: Text }
+
+fn path(name: Str) -> Path { system.any_path(name) }
+
+fn read_lines(name: Str) -> List<Text>? {
+  text = io.read_text(path(name)) catch io.Error { reason: :missing, .. } { return none }
+  text.lines().map(line => copy line)
+}
+
+fn write_lines(name: Str, lines: [Text]) { io.save(path(name), lines.join("\n"), durable: false) }
+
+// The argument of `command`, if that's what the line has.
+fn argument(line: Str, command: Str) -> Str? {
+  (try line.strip_prefix("\\{command}\{")).strip_suffix("}")
+}
+
+type Latex {
+  page: Int = 1,
+  recording: List<Text> = [],
+  old_aux: List<Text> = [],
+  aux: List<Text> = [],
+  document: List<Text> = [],
+}
+
+fn Latex.note(edit self, line: Str) {
+  @recording.push(line)
+  write_lines("thesis.fls", @recording)
+}
+
+fn Latex.read(edit self, name: Str) -> List<Text>? {
+  lines = try read_lines(name)
+  @note("INPUT ./{name}")
+  lines
+}
+
+fn Latex.write(edit self, name: Str, lines: [Text]) {
+  @note("OUTPUT {name}")
+  write_lines(name, lines)
+}
+
+fn Latex.page_of(self, label: Str) -> Text {
+  prefix = "\\newlabel\{{label}}\{\{}\{"
+  copy (@old_aux.filter_map(line => line.strip_prefix(prefix)?.trim_suffix("}}")).first() else "??")
+}
+
+fn Latex.input(edit self, name: Str) {
+  for line in @read(name) else fail TexError { message: "File {name} not found." } {
+    (head, rest) = line.cut('{')
+    value = (rest else "").trim_suffix("}")
+    match head {
+      `\input` => @input(value)
+      `\newpage` => @page += 1
+      `\label` => @aux.push("\\newlabel\{{value}}\{\{}\{{@page}}}")
+      `\pageref` => @document.push("page {@page_of(value)}")
+      `\breakiffirst` => if @page_of(value) == "1" { @page += 1 }
+      `\cite` => @aux.push("\\citation\{{value}}")
+      `\bibliography` => {
+        @aux.push("\\bibdata\{{value}}")
+        @document.append(@read("thesis.bbl") else [])
+      }
+      `\addbibresource` => {
+        @write("thesis.bcf", ["<bcf:datasource >{value}<"])
+        @document.append(@read("thesis.bbl") else [])
+      }
+      `\index` => @write("thesis.idx", [value])
+      `\printindex` => @document.append(@read("thesis.ind") else [])
+      `\usepackage` => @aux.push(`\packagedata`)
+      `\grow` => @aux.extend(@old_aux + ["more"])
+      `\slow` => { _ = tasks.sleep(10s) }
+      `\loop` => { _ = tasks.sleep(forever) }
+      `\error` => fail TexError { message: "Undefined control sequence." }
+      else => @document.push(line)
+    }
+  }
+}
+
+fn latex() {
+  var run = Latex {}
+  run.old_aux = run.read("thesis.aux") else []
+  if run.old_aux.has("unfinished") { panic("LaTeX was given the .aux file of a failed pass") }
+
+  // A pass that fails or is stopped leaves these behind.
+  run.write("thesis.aux", ["unfinished"])
+  run.write("thesis.pdf", ["unfinished"])
+
+  run.input("thesis.tex")
+  if run.old_aux.has(`\packagedata`) and not run.aux.has(`\packagedata`) {
+    fail TexError { message: "The .aux file needs a package that's gone." }
+  }
+
+  run.write("thesis.aux", copy run.aux)
+  run.write("thesis.log", ["{Clock.now()}"])
+  if run.document.is_empty() {
+    io.remove("thesis.pdf")
+  } else {
+    run.write("thesis.pdf", copy run.document)
+  }
+}
+
+// A database has a line for each entry, which begins with its key.
+fn bibtex() {
+  aux = read_lines("thesis.aux") else []
+  var entries = List<Text>()
+  for name in aux.filter_map(line => argument(line, "bibdata")) {
+    entries.append(read_lines("{name}.bib")
+      else fail TexError { message: "I couldn't open {name}.bib" })
+  }
+
+  keys = aux.filter_map(line => argument(line, "citation"))
+  write_lines("thesis.bbl", entries.filter(entry => keys.any(key => entry.starts_with(key))))
+}
+
+pub fn run_tool(name: Str) -> u8 {
+  {
+    match name {
+      "pdflatex" | "lualatex" => latex()
+      "bibtex" => bibtex()
+      "biber" => write_lines("thesis.bbl", read_lines("refs.bib") else [])
+      "makeindex" =>
+        write_lines("thesis.ind", (read_lines("thesis.idx") else []).map(word => "index: {word}"))
+      else => panic("there's no such tool")
+    }
+  } catch e {
+    if e is TexError(error) { Console.print("! {error.message}") }
+    return 1
+  }
+
+  0
+}

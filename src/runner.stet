@@ -1,0 +1,100 @@
+// Runs one tool in the work folder, and judges what it left.
+import exec
+import io
+import system
+import ./build { Output }
+import ./contents { Version }
+import ./tex_files { Recording }
+import ./tools { Tool }
+import ./workspace { Workspace }
+
+pub data Runner {
+  job: Text,
+  latex: Setting,  // the program
+  home: Text,      // the real path of the author's folder
+  logs: Path,      // the folder for what each tool prints
+}
+
+pub data ToolFailure { tool: Tool, status: exec.ExitStatus }
+
+// These differ from pass to pass, and no pass reads them.
+const byproducts: List<Text> = ["pdf", "log", "fls", "xdv", "synctex.gz"]
+
+const lines_to_show = 12
+const bytes_to_show = 4096
+
+pub fn Runner.program(self, tool: Tool) -> Setting {
+  match tool {
+    :latex => @latex
+    :bibtex => "bibtex"
+    :biber => "biber"
+    :makeindex => "makeindex"
+  }
+}
+
+fn Runner.log(self, tool: Tool) -> Path { "{@logs}/{tool.name}.log" }
+
+// Returns once the tool and all that it started have ended. Canceling the task stops them.
+pub fn Runner.run(self, tool: Tool, work: Path) -> exec.ExitStatus {
+  options = exec.Start {
+    folder: work.any_links(),
+    output: :file(@log(tool), :truncate),
+    error: :same_as_output,
+    group: :tree(0s),
+    // TeX otherwise breaks its messages at 79 columns, even in the middle of a file's name.
+    settings: [exec.EnvVar { name: "max_print_line", value: "10000" }],
+  }
+
+  (exec.run(exec.any_program(@program(tool), tool.arguments(@job)), options) catch e {
+    e.result
+  }).status
+}
+
+// The files that LaTeX has opened so far, or none if it hasn't said.
+pub fn Runner.recording(self, work: Path) -> Recording? {
+  fls = io.read("{work}/{@job}.fls") catch io.Error { reason: :missing, .. } { return none }
+  tex_files.parse_recording(fls, @home)
+}
+
+// Reads what a pass made, and fails with a ToolFailure unless it succeeded.
+pub fn Runner.collect(
+  self,
+  tool: Tool,
+  status: exec.ExitStatus,
+  edit workspace: Workspace,
+  sources: Version,
+) -> Output {
+  if status is not :exited(0) { fail ToolFailure { tool, status } }
+  var helpers = workspace.generated_files(sources)
+  product = copy helpers.get(tool.product(@job)) else fail ToolFailure { tool, status }
+  for extension in byproducts { helpers.swap_remove("{@job}.{extension}") }
+
+  // Without a recording, the pass may have read anything.
+  recording = @recording(workspace.folder)
+    else Recording { inputs: Set.of(sources.keys() + helpers.keys()) }
+  Output { product, helpers, recording }
+}
+
+// Says what went wrong, followed by the end of what the tool printed.
+pub fn Runner.explain(self, failure: ToolFailure) -> List<Text> {
+  ToolFailure { tool, status } = failure
+  program = @program(tool)
+  headline = match status {
+    :exited(0) => "{program} made no {tool.product(@job)}"
+    :exited(code) => "{program} failed with exit code {code}"
+    :killed(signal) => "{program} was killed by signal {signal}"
+    :needs_terminal => "{program} tried to use the terminal"
+    :timed_out | :too_large | :canceled => "{program} was stopped"
+    :not_runnable => return ["{program} can't be started: it isn't a program."]
+    :failed(reason) => return ["{program} can't be started: {reason}."]
+  }
+
+  log = io.open(@log(tool))
+  printed = log.reader(at: max(log.size() - bytes_to_show, 0)).read_all().utf8_lossy()
+  var lines: List<Text> = ["{headline}. All that it printed is in {@log(tool).display()}."]
+  for line in printed.lines().filter(line => not line.is_blank()).last_items(lines_to_show) {
+    lines.push("  {line}")
+  }
+
+  lines
+}
