@@ -5,10 +5,10 @@ import ./tex_files { Recording }
 import ./tools { Tool }
 
 // What a successful pass left. `helpers` are all those in the work folder, whoever wrote them.
-pub data Output { product: Content, helpers: Map<Text, Content>, recording: Recording }
+pub data Output { product: Content?, helpers: Map<Text, Content>, recording: Recording }
 
-// LaTeX's latest pass.
-pub data Typesetting { footprint: Footprint, written: Set<Text>, document: Content }
+// LaTeX's latest pass. It makes no document if there's nothing to print yet.
+pub data Typesetting { footprint: Footprint, written: Set<Text>, document: Content? }
 
 pub type Build {
   pub readonly job: Text,
@@ -37,6 +37,8 @@ pub fn Build.is_due(self, tool: Tool, sources: Version) -> Bool {
   @requests.get(tool) != request or not @helpers.has(tool.product(@job))
 }
 
+pub fn Build.document(self) -> Content? { copy (try @typesetting).document }
+
 // The names of the files that any tool read in its last run.
 pub fn Build.names_read(self) -> Set<Text> {
   var names = Set<Text>()
@@ -51,9 +53,10 @@ pub fn Build.record(edit self, tool: Tool, sources: Version, output: Output) {
   if tool is :latex {
     @record_typesetting(files, output)
     @drop_unwanted_products(sources)
-  } else if tool.request(@job, @helpers, files) is some(request) {
+  } else {
+    request = tool.request(@job, @helpers, files) else panic("a tool runs only on request")
     @requests[tool] = request
-    @helpers[tool.product(@job)] = output.product
+    @helpers[tool.product(@job)] = output.product else panic("only LaTeX may make nothing")
   }
 }
 

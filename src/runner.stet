@@ -66,7 +66,10 @@ pub fn Runner.collect(
 ) -> Output {
   if status is not :exited(0) { fail ToolFailure { tool, status } }
   var helpers = workspace.generated_files(sources)
-  product = copy helpers.get(tool.product(@job)) else fail ToolFailure { tool, status }
+  product = copy helpers.get(tool.product(@job))
+
+  // A document that's only a bibliography has no pages until its second pass.
+  if product is none and tool is not :latex { fail ToolFailure { tool, status } }
   for extension in byproducts { helpers.swap_remove("{@job}.{extension}") }
 
   // Without a recording, the pass may have read anything.

@@ -16,7 +16,9 @@ fn one_pass() -> u8 {
       return 1
     }
 
-    Console.print("{output.product.bytes.value.utf8_lossy()}: {output.recording.inputs.keys()}")
+    Console.print(
+      "{output.product?.bytes.value.utf8_lossy() else "no pages"}: {output.recording.inputs.keys()}"
+    )
   } catch e {
     panic("{e}")
   }
@@ -45,10 +47,8 @@ test "a pass that fails gives what it printed, and not the document that it left
   })
 }
 
-test "a pass that makes no document has failed" with scenarios {
-  with_document("", () => {
-    expect run_command("").stdout.starts_with("pdflatex made no thesis.pdf.")
-  })
+test "a pass may make no pages" with scenarios {
+  with_document("", () => { expect run_command("").stdout.starts_with("no pages") })
 }
 
 test "a program that's missing is named" with scenarios {

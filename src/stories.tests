@@ -1,0 +1,26 @@
+// Steps for the tests that run the real main on a simulated machine, with src/fake_tex.tests for
+// TeX.
+import exec
+import server/scenarios { read_file, write_file }
+import ./fake_tex
+import ./main
+
+with scenarios
+
+// `document` is thesis.tex, with spaces in place of its line breaks.
+pub fn with_thesis(document: Str, story: fn()) {
+  text = document.replace(" ", "\n")
+  files: List<(Str, [u8])> = [("thesis.tex", text), ("refs.bib", "coxeter:1961\nhilbert:1899")]
+  scenarios.run(main.main, autostart: false, files: files, other_programs: fake_tex.run_tool, story)
+}
+
+pub fn save(name: Str, document: Str) { write_file(name, document.replace(" ", "\n")) }
+
+pub fn pdf() -> Text? { (try read_file("thesis.pdf")).replace("\n", " ") }
+
+// The tools that have been started since this was last asked.
+pub fn tools_run() -> Text {
+  started = Exec.calls.map(words => copy words[0]).join(" ")
+  Exec.calls.clear()
+  started
+}

@@ -1,0 +1,32 @@
+#!/bin/sh
+# Single runs of the built program, $PROGRAM, with real files and processes.
+set -eu
+. "$(dirname "$0")/tex.sh"
+
+expect_exit() {
+  code=0
+  "$PROGRAM" thesis.tex > "$TOP/out" 2>&1 || code=$?
+  [ "$code" = "$1" ] || fail "expected exit code $1, but got $code"
+}
+
+# The bibliography is linked in from outside, and the folder has things that can't be copied.
+lines Coxeter > ../library.bib
+ln -s ../library.bib refs.bib
+ln -s . again
+mkfifo pipe
+mkdir chapters
+lines '\newpage' '\label{end}' > 'chapters/nine points.tex'
+lines odd > "$(printf 'not\377utf8')"
+lines '\pageref{end}' '\cite{a}' '\input{chapters/nine points.tex}' '\bibliography{refs}' > thesis.tex
+expect_exit 0
+pdf_is 'page 2 Coxeter' || fail "the document is wrong"
+expect_ran 'pdflatex bibtex pdflatex'
+
+lines Broken '\error' > thesis.tex
+expect_exit 1
+grep -q 'Undefined control sequence' "$TOP/out" || fail "the error wasn't shown"
+
+lines Flips '\breakiffirst{pappus}' '\label{pappus}' > thesis.tex
+expect_exit 3
+grep -q 'pappus: 1 on page 1 -> 1 on page 2 -> 1 on page 1' "$TOP/out" || fail "the reference wasn't named"
+pdf_is 'page 2 Coxeter' || fail "the document was replaced"
