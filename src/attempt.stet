@@ -50,6 +50,13 @@ fn Attempt.next_tool(self) -> Tool? {
   if is_latex_due { :latex } else { none }
 }
 
+// The names of the files that any pass of this attempt has read, or that its build depends on.
+pub fn Attempt.names_read(self) -> Set<Text> {
+  var names = @build.names_read()
+  for pass in @passes { names.extend(pass.footprint.inputs.keys()) }
+  names
+}
+
 // Takes in a successful pass. There's no way to take in a failed one.
 pub fn Attempt.record(edit self, tool: Tool, output: Output) {
   if tool is :latex {

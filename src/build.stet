@@ -26,14 +26,18 @@ pub fn Build.files(self, sources: Version) -> Version {
   files
 }
 
+// What a bibliography or index tool would read, or none if the document doesn't ask for it.
+pub fn Build.request(self, tool: Tool, sources: Version) -> Version? {
+  tool.request(@job, @helpers, @files(sources))
+}
+
 // Whether the tool's inputs differ in content from those of its last run.
 pub fn Build.is_due(self, tool: Tool, sources: Version) -> Bool {
-  files = @files(sources)
   if tool is :latex {
-    return not (@typesetting is some(last) and last.footprint.matches(files))
+    return not (@typesetting is some(last) and last.footprint.matches(@files(sources)))
   }
 
-  request = tool.request(@job, @helpers, files) else return false
+  request = @request(tool, sources) else return false
   @requests.get(tool) != request or not @helpers.has(tool.product(@job))
 }
 
@@ -49,12 +53,11 @@ pub fn Build.names_read(self) -> Set<Text> {
 
 // Takes in what a successful pass on these sources left.
 pub fn Build.record(edit self, tool: Tool, sources: Version, output: Output) {
-  files = @files(sources)
   if tool is :latex {
-    @record_typesetting(files, output)
+    @record_typesetting(@files(sources), output)
     @drop_unwanted_products(sources)
   } else {
-    request = tool.request(@job, @helpers, files) else panic("a tool runs only on request")
+    request = @request(tool, sources) else panic("a tool runs only on request")
     @requests[tool] = request
     @helpers[tool.product(@job)] = output.product else panic("only LaTeX may make nothing")
   }
@@ -83,9 +86,8 @@ fn Build.is_product(self, name: Str) -> Bool {
 
 // LaTeX would go on printing an old bibliography or index after its last entry was removed.
 fn Build.drop_unwanted_products(edit self, sources: Version) {
-  files = @files(sources)
   for tool in @requests.keys() {
-    if tool.request(@job, @helpers, files) is none {
+    if @request(tool, sources) is none {
       @requests.swap_remove(tool)
       @helpers.swap_remove(tool.product(@job))
     }

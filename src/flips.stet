@@ -6,15 +6,11 @@ import ./tex_files
 // Lists the helper files that have changed since the pass at position `first` began. Under each are
 // the references that changed, with the values that they went through.
 pub fn describe(attempt: Attempt, first: Size) -> List<Text> {
-  var states = List<Map<Text, Content>>(), names = attempt.build.names_read()
-  for pass in attempt.passes[first..] {
-    states.push(pass.helpers)
-    names.extend(pass.footprint.inputs.keys())
-  }
-
+  var states = attempt.passes[first..].map(pass => copy pass.helpers)
   states.push(attempt.build.helpers)
 
   // LaTeX may have looked for a file that has only just appeared.
+  var names = attempt.names_read()
   names.extend(attempt.build.helpers.keys().filter(name => not states[0].has(name)))
 
   var lines = List<Text>()

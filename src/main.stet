@@ -1,6 +1,7 @@
 // settle FILE.tex
 //
-// Typesets a LaTeX document in the current folder until its helper files stop changing.
+// Watches the current folder, and after each save typesets the document until its helper files stop
+// changing.
 import cli
 import io
 import sockets
@@ -9,9 +10,10 @@ import tasks
 import ./attempt { MaxPasses }
 import ./session { Settings }
 
-// Typesets a LaTeX document until its references settle.
+// Watches a LaTeX document, and typesets it until its references settle.
 data Options {
   file: MainFile,
+  once: Bool,                  // exit after the first document or report
   latex: cli.Setting?,         // the typesetter to run in place of pdflatex
   max_passes: MaxPasses = 20,  // give up on a document that's still changing after N passes
   ignore: List<Text>,          // a file or a folder that isn't part of the document
@@ -50,6 +52,7 @@ fn settle(options: Options) -> u8 {
 
   settings = Settings {
     job,
+    once: options.once,
     latex: options.latex?.setting() else "pdflatex",
     max_passes: options.max_passes,
     ignored: options.ignore.map(path => copy path.trim_prefix("./").trim_suffix("/")),

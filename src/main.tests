@@ -4,7 +4,7 @@ import ./stories { pdf, save, tools_run, with_thesis }
 
 with scenarios
 
-fn run_once(options: Str = "") -> CommandResult { run_command("thesis.tex {options}") }
+fn run_once(options: Str = "") -> CommandResult { run_command("thesis.tex --once {options}") }
 
 test "a thesis is typeset until its references, bibliography and index are in" {
   with_thesis(

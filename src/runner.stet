@@ -72,10 +72,9 @@ pub fn Runner.collect(
   if product is none and tool is not :latex { fail ToolFailure { tool, status } }
   for extension in byproducts { helpers.swap_remove("{@job}.{extension}") }
 
-  // Without a recording, the pass may have read anything.
   recording = @recording(workspace.folder)
-    else Recording { inputs: Set.of(sources.keys() + helpers.keys()) }
-  Output { product, helpers, recording }
+  if recording is none and tool is :latex { fail ToolFailure { tool, status } }
+  Output { product, helpers, recording: recording else Recording {} }
 }
 
 // Says what went wrong, followed by the end of what the tool printed.
@@ -83,6 +82,7 @@ pub fn Runner.explain(self, failure: ToolFailure) -> List<Text> {
   ToolFailure { tool, status } = failure
   program = @program(tool)
   headline = match status {
+    :exited(0) if tool is :latex => "{program} made no {@job}.pdf, or no {@job}.fls"
     :exited(0) => "{program} made no {tool.product(@job)}"
     :exited(code) => "{program} failed with exit code {code}"
     :killed(signal) => "{program} was killed by signal {signal}"

@@ -5,13 +5,22 @@ import system
 import tasks
 import ./attempt { Attempt, MaxPasses }
 import ./build { Build }
+import ./contents { Footprint }
 import ./flips
 import ./runner { Runner, ToolFailure }
+import ./saves { Saves }
 import ./scanner { Listing }
 import ./sources { Filter, Sources }
+import ./tools { Tool }
 import ./workspace { Workspace }
 
-pub data Settings { job: Text, latex: Setting, max_passes: MaxPasses, ignored: List<Text> }
+pub data Settings {
+  job: Text,
+  once: Bool,
+  latex: Setting,
+  max_passes: MaxPasses,
+  ignored: List<Text>,
+}
 
 pub table Verdict | exit_code: u8 {
   settled         | 0
@@ -24,20 +33,29 @@ pub data Canceled {}
 
 type Ending = settled | failed(ToolFailure) | cycle(Size) | out_of_passes | interrupted
 
-type Session { settings: Settings, sources: Sources, workspace: Workspace, runner: Runner }
+// The system doesn't report a change behind a link, so that's looked for this often.
+const poll_interval = 1s
+
+type Session {
+  settings: Settings,
+  sources: Sources,
+  saves: Saves,
+  workspace: Workspace,
+  runner: Runner,
+  settled: Build,  // the latest build that settled, from which an attempt begins
+}
 
 // `state` is the folder that's kept for this document.
 pub fn run(settings: Settings, state: Path) -> Verdict {
+  Settings { job, latex, ignored, .. } = settings
+  filter = Filter { job, ignored }
   var session = Session {
     settings,
-    sources: Sources.new(Filter { job: settings.job, ignored: settings.ignored }),
+    sources: Sources.new(filter),
+    saves: Saves.new(filter),
     workspace: Workspace.new("{state}/work"),
-    runner: Runner {
-      job: settings.job,
-      latex: settings.latex,
-      home: io.real_path("."),
-      logs: state,
-    },
+    runner: Runner { job, latex, home: io.real_path("."), logs: state },
+    settled: Build.new(job),
   }
 
   session.run()
@@ -46,9 +64,43 @@ pub fn run(settings: Settings, state: Path) -> Verdict {
 fn Session.run(edit self) -> Verdict {
   loop {
     snapshot = @take_snapshot()
-    var attempt = Attempt.new(Build.new(@settings.job), snapshot.files, @settings.max_passes)
+    var attempt = Attempt.new(@settled, snapshot.files, @settings.max_passes)
     ending = @pursue(edit attempt, snapshot)
-    if @conclude(attempt, ending) is some(verdict) { return verdict }
+    if ending is :settled { @settled = attempt.build }
+
+    footprint = Footprint.new(snapshot.files, @names_read(attempt, ending))
+    if footprint.matches(@sources.scan().files) and @conclude(attempt, ending) is some(verdict) {
+      if @settings.once { return verdict }
+      @wait_for_edit(footprint)
+    } else {
+      @saves.wait_for_quiet()
+    }
+  }
+}
+
+// The files on which the ending depends, and so those in which an edit calls for a new attempt.
+fn Session.names_read(self, attempt: Attempt, ending: Ending) -> Set<Text> {
+  match ending {
+    :settled => attempt.build.names_read()
+    :failed(failure) => names_in_use(attempt, failure.tool, @runner, @workspace.folder)
+    :cycle(_) | :out_of_passes | :interrupted => attempt.names_read()
+  }
+}
+
+// What the attempt has read, along with what a tool that's running or has failed has read so far.
+fn names_in_use(attempt: Attempt, tool: Tool, runner: Runner, work: Path) -> Set<Text> {
+  var names = attempt.names_read()
+  names.add("{runner.job}.tex")
+  if attempt.build.request(tool, attempt.sources) is some(request) { names.extend(request.keys()) }
+  if runner.recording(work) is some(recording) { names.add_all(recording.inputs) }
+  names
+}
+
+fn Session.wait_for_edit(edit self, footprint: Footprint) {
+  loop {
+    listing = @sources.scan()
+    if not footprint.matches(listing.files) { return }
+    @saves.wait(if listing.has_links { poll_interval } else { forever })
   }
 }
 
@@ -95,7 +147,13 @@ fn Session.conclude(self, attempt: Attempt, ending: Ending) -> Verdict? {
     :interrupted => return none
     :settled => {
       display(attempt)
-      say("{job}.pdf is ready, after {passes.with_noun("pass", "passes")}.")
+      say(
+        if passes == 0 {
+          "{job}.pdf is up to date."
+        } else {
+          "{job}.pdf is ready, after {passes.with_noun("pass", "passes")}."
+        }
+      )
       return :settled
     }
     :failed(failure) => (:failed, @runner.explain(failure))
@@ -117,7 +175,12 @@ fn Session.conclude(self, attempt: Attempt, ending: Ending) -> Verdict? {
 // A save replaces the file in one step, so a viewer never finds a part of the document.
 fn display(attempt: Attempt) {
   document = attempt.build.document() else panic("an attempt that made no document has failed")
-  io.save("./{attempt.build.job}.pdf", document.bytes.value)
+  path: Path = "./{attempt.build.job}.pdf"
+
+  // A viewer would load the same document again.
+  if not (io.exists(path) and io.read(path) == document.bytes.value) {
+    io.save(path, document.bytes.value)
+  }
 }
 
 // What the tools print, and the names of labels, may have any bytes in them.

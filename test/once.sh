@@ -5,7 +5,7 @@ set -eu
 
 expect_exit() {
   code=0
-  "$PROGRAM" thesis.tex > "$TOP/out" 2>&1 || code=$?
+  "$PROGRAM" thesis.tex --once > "$TOP/out" 2>&1 || code=$?
   [ "$code" = "$1" ] || fail "expected exit code $1, but got $code"
 }
 

@@ -1,0 +1,49 @@
+// Waits for the author to save. The system's events only say when to look, and a scan says what has
+// changed, so it doesn't matter how her editor saves or whether events are lost.
+import file_watch
+import io
+import system
+import tasks
+import ./sources { Filter }
+
+// One save is often several writes and renames, and a checkout is many saves.
+const quiet_time = 200ms
+
+// Something else in her folder may never be quiet.
+const longest_wait_for_quiet = 2s
+
+pub unique type Saves { filter: Filter, watch: file_watch.TreeWatch }
+
+// Call this before the first scan, so that no save can fall between the two.
+pub fn Saves.new(filter: Filter) -> Saves {
+  Saves {
+    filter,
+    watch: file_watch.watch_tree_filtered(".", [], (path, _) => is_skipped(filter, path)),
+  }
+}
+
+fn is_skipped(filter: Filter, path: [u8]) -> Bool {
+  not filter.includes(system.decode_file_name(path))
+}
+
+// Returns after a save has finished, or if there's none within the limit.
+pub fn Saves.wait(edit self, limit: Duration) {
+  if @sees_activity(limit) { @wait_for_quiet() }
+}
+
+pub fn Saves.wait_for_quiet(edit self) {
+  deadline = Clock.monotonic() + longest_wait_for_quiet
+  while Clock.monotonic() < deadline and @sees_activity(quiet_time) {}
+}
+
+fn Saves.sees_activity(edit self, limit: Duration) -> Bool {
+  filter = copy @filter
+  changes =
+    tasks.limit_waits(limit, () => @watch.next_skipping((path, _) => is_skipped(filter, path)))
+  if tasks.is_canceled() { fail io.error(".", :canceled) }
+  if (changes else return false).any(change => change.kind is :watch_ended) {
+    fail io.error(".", :missing)
+  }
+
+  true
+}

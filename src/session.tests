@@ -1,0 +1,96 @@
+// The real main, left watching while the author saves.
+import server/scenarios { HostProcess, remove_file, start_command, wait, write_file }
+import ./stories { pdf, save, tools_run, with_thesis }
+
+with scenarios
+
+const thesis = `Circles \cite{coxeter} \input{chapter.tex} \bibliography{refs} \printindex`
+
+// Begins the story once the first document is ready.
+fn watching(story: fn(HostProcess)) {
+  with_thesis(thesis, () => {
+    save("chapter.tex", `Conics \index{conic}`)
+    save("notes.txt", "Unread")
+    watcher = start_command("thesis.tex")
+    wait(3s)
+    expect tools_run() == "pdflatex bibtex makeindex pdflatex"
+    expect pdf() == "Circles Conics coxeter:1961 index: conic"
+    story(watcher)
+    expect watcher.exit_code() is none
+  })
+}
+
+// Saves a file, and returns the tools that ran because of it.
+fn tools_after(name: Str, document: Str) -> Text {
+  save(name, document)
+  wait(3s)
+  tools_run()
+}
+
+test "its own output, her editor's files and saves that change nothing it reads run nothing" {
+  watching(watcher => {
+    printed = watcher.stdout()
+    wait(1m)
+    expect tools_after("thesis.tex", thesis) == ""
+    expect tools_after("notes.txt", "Edited") == ""
+    expect tools_after(".thesis.tex.swp", "Swap") == ""
+    expect watcher.stdout() == printed
+  })
+}
+
+test "each edit runs just the tools whose inputs it changes" {
+  watching(_ => {
+    expect tools_after("chapter.tex", `Cubics \index{conic}`) == "pdflatex"
+    expect tools_after("chapter.tex", `Cubics \index{conic} \label{a}`) == "pdflatex pdflatex"
+    expect tools_after("chapter.tex", `Cubics \index{cubic} \label{a}`)
+      == "pdflatex makeindex pdflatex"
+    expect tools_after("refs.bib", "coxeter:1961 hilbert:1902") == "bibtex"
+    expect tools_after("refs.bib", "coxeter:1969 hilbert:1902") == "bibtex pdflatex"
+    expect pdf() == "Circles Cubics coxeter:1969 index: cubic"
+  })
+}
+
+test "an index goes with its last entry" {
+  watching(_ => {
+    expect tools_after("chapter.tex", "Conics") == "pdflatex pdflatex"
+    expect pdf() == "Circles Conics coxeter:1961"
+  })
+}
+
+test "the document outlasts a failure, and the next attempt begins from the settled helper files" {
+  watching(_ => {
+    _ = tools_after("chapter.tex", `Broken \error`)
+    expect pdf() == "Circles Conics coxeter:1961 index: conic"
+    expect tools_after("notes.txt", "Edited") == ""
+    expect tools_after("chapter.tex", `Mended \index{conic}`) == "pdflatex"
+    expect pdf() == "Circles Mended coxeter:1961 index: conic"
+  })
+}
+
+test "undoing an edit that failed or flipped runs nothing" {
+  watching(watcher => {
+    _ = tools_after("chapter.tex", each(`\error`, `\breakiffirst{a} \label{a}`))
+    expect watcher.stdout().ends_with("thesis.pdf was left as it was.\n")
+    expect tools_after("chapter.tex", `Conics \index{conic}`) == ""
+    expect watcher.stdout().ends_with("thesis.pdf is up to date.\n")
+  })
+}
+
+test "a missing file is used once it arrives, and a failure in a new one is mended by saving it" {
+  watching(_ => {
+    _ = tools_after("chapter.tex", `\input{parts/new.tex} \index{conic}`)
+    _ = tools_after("parts/new.tex", `\error`)
+    _ = tools_after("parts/new.tex", "New")
+    expect pdf() == "Circles New coxeter:1961 index: conic"
+  })
+}
+
+test "a save in several steps is one save" {
+  watching(_ => {
+    remove_file("chapter.tex")
+    wait(100ms)
+    write_file("chapter.tex", "")
+    wait(100ms)
+    expect tools_after("chapter.tex", `Cubics \index{conic}`) == "pdflatex"
+  })
+}
