@@ -65,10 +65,23 @@ fn Session.run(edit self) -> Verdict {
   loop {
     snapshot = @take_snapshot()
     var attempt = Attempt.new(@settled, snapshot.files, @settings.max_passes)
-    ending = @pursue(edit attempt, snapshot)
+    had_helpers = not attempt.build.helpers.is_empty()
+    var ending = @pursue(edit attempt, snapshot)
+    var names_read = @names_read(attempt, ending)
+
+    // The helpers of a good version can break the next, as when a package that wrote in them is
+    // gone.
+    is_retried = had_helpers and ending is :failed(ToolFailure { tool: :latex, status: :exited(_) })
+    if is_retried {
+      say("That failed. Trying again without the old helper files.")
+      attempt = Attempt.new(Build.new(@settings.job), snapshot.files, @settings.max_passes)
+      ending = @pursue(edit attempt, snapshot)
+      names_read.add_all(@names_read(attempt, ending))
+    }
+
     if ending is :settled { @settled = attempt.build }
 
-    footprint = Footprint.new(snapshot.files, @names_read(attempt, ending))
+    footprint = Footprint.new(snapshot.files, names_read)
     if footprint.matches(@sources.scan().files) and @conclude(attempt, ending) is some(verdict) {
       if @settings.once { return verdict }
       @wait_for_edit(footprint)

@@ -94,3 +94,20 @@ test "a save in several steps is one save" {
     expect tools_after("chapter.tex", `Cubics \index{conic}`) == "pdflatex"
   })
 }
+
+test "settled helper files that break the next version are thrown away" {
+  watching(_ => {
+    _ = tools_after("chapter.tex", `\usepackage Conics`)
+    expect tools_after("chapter.tex", "Cubics") == "pdflatex pdflatex bibtex pdflatex"
+    expect pdf() == "Circles Cubics coxeter:1961"
+  })
+}
+
+test "a broken bibliography is reported without typesetting again" {
+  watching(watcher => {
+    remove_file("refs.bib")
+    wait(3s)
+    expect tools_run() == "bibtex" and watcher.stdout().contains("I couldn't open refs.bib")
+    expect tools_after("refs.bib", "coxeter:1969") == "bibtex pdflatex"
+  })
+}
