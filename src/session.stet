@@ -1,4 +1,5 @@
 // Makes attempts to settle the document, and tells the author how each one ended.
+import exec
 import io
 import printf
 import system
@@ -33,6 +34,9 @@ pub data Canceled {}
 
 type Ending = settled | failed(ToolFailure) | cycle(Size) | out_of_passes | interrupted
 
+// How watching the sources during a pass ended.
+type Watched = tool_ended | outdated | broke(io.Error)
+
 // The system doesn't report a change behind a link, so that's looked for this often.
 const poll_interval = 1s
 
@@ -62,9 +66,10 @@ pub fn run(settings: Settings, state: Path) -> Verdict {
 }
 
 fn Session.run(edit self) -> Verdict {
+  var start = copy @settled
   loop {
     snapshot = @take_snapshot()
-    var attempt = Attempt.new(@settled, snapshot.files, @settings.max_passes)
+    var attempt = Attempt.new(start, snapshot.files, @settings.max_passes)
     had_helpers = not attempt.build.helpers.is_empty()
     var ending = @pursue(edit attempt, snapshot)
     var names_read = @names_read(attempt, ending)
@@ -80,6 +85,9 @@ fn Session.run(edit self) -> Verdict {
     }
 
     if ending is :settled { @settled = attempt.build }
+
+    // The passes that finished before a save needn't be repeated.
+    start = if ending is :interrupted and not is_retried { attempt.build } else { @settled }
 
     footprint = Footprint.new(snapshot.files, names_read)
     if footprint.matches(@sources.scan().files) and @conclude(attempt, ending) is some(verdict) {
@@ -137,8 +145,7 @@ fn Session.pursue(edit self, edit attempt: Attempt, snapshot: Listing) -> Ending
     if @workspace.fill(@sources, snapshot, helpers) != attempt.sources { return :interrupted }
 
     say("Running {@runner.program(tool)}")
-    status = @runner.run(tool, @workspace.folder)
-    if tasks.is_canceled() { fail Canceled {} }
+    status = @run_unless_saved(tool, attempt) else return :interrupted
     output = @runner.collect(
       tool,
       status,
@@ -149,6 +156,41 @@ fn Session.pursue(edit self, edit attempt: Attempt, snapshot: Listing) -> Ending
     }
 
     attempt.record(tool, output)
+  }
+}
+
+// Stops the tool and returns none if the author edits a file that the attempt has read.
+fn Session.run_unless_saved(edit self, tool: Tool, attempt: Attempt) -> exec.ExitStatus? {
+  (runner, work) = (copy @runner, copy @workspace.folder)
+  (watched, status) = tasks.race(
+    () => {
+      @wait_until_outdated(tool, attempt) catch e {
+        return if tasks.is_canceled() { :tool_ended } else { :broke(e) }
+      }
+
+      Watched.outdated
+    },
+    () => runner.run(tool, work),
+  )
+
+  if tasks.is_canceled() { fail Canceled {} }
+  match watched {
+    :tool_ended => status
+    :broke(e) => fail e
+    :outdated => {
+      say("Starting again, since the sources have changed.")
+      none
+    }
+  }
+}
+
+// This polls as well, because a pass may go on to read a file that was saved earlier.
+fn Session.wait_until_outdated(edit self, tool: Tool, attempt: Attempt) {
+  loop {
+    @saves.wait(poll_interval)
+    latest = @sources.scan().files
+    names = names_in_use(attempt, tool, @runner, @workspace.folder)
+    if names.any(name => attempt.sources.get(name) != latest.get(name)) { return }
   }
 }
 

@@ -111,3 +111,54 @@ test "a broken bibliography is reported without typesetting again" {
     expect tools_after("refs.bib", "coxeter:1969") == "bibtex pdflatex"
   })
 }
+
+test "a save stops the pass that's running, and what that pass wrote is never read" {
+  watching(watcher => {
+    expect tools_after("chapter.tex", `Slow \slow \index{conic}`) == "pdflatex"
+    expect tools_after("chapter.tex", `Quick \index{conic}`) == "pdflatex"
+    expect pdf() == "Circles Quick coxeter:1961 index: conic"
+    expect watcher.stdout().contains("Starting again, since the sources have changed.")
+  })
+}
+
+test "the passes that finished before a save aren't repeated" {
+  watching(_ => {
+    _ = tools_after("chapter.tex", `\slow \index{cubic}`)
+    wait(10s)
+    expect tools_run() == "makeindex pdflatex"
+    expect tools_after("chapter.tex", `Quick \index{cubic}`) == "pdflatex"
+    expect pdf() == "Circles Quick coxeter:1961 index: cubic"
+  })
+}
+
+test "a pass goes on through saves that don't change what it reads" {
+  watching(_ => {
+    expect tools_after("chapter.tex", `Slow \slow \index{conic}`) == "pdflatex"
+    expect tools_after("notes.txt", "Edited") == "" and tools_after("thesis.tex", thesis) == ""
+    wait(2s)
+    expect pdf() == "Circles Slow coxeter:1961 index: conic"
+  })
+}
+
+test "a first pass that hangs is stopped by saving the chapter, even before the pass reaches it" {
+  with_thesis(`\slow \input{chapter.tex}`, () => {
+    save("chapter.tex", `\loop`)
+    _ = start_command("thesis.tex")
+    wait(each(1s, 1m))
+    save("chapter.tex", "Mended")
+    wait(40s)
+    expect pdf() == "Mended"
+  })
+}
+
+test "a file that's never quiet doesn't hold up the document" {
+  watching(_ => {
+    save("chapter.tex", `Cubics \index{conic}`)
+    for count in 0..50 {
+      save("notes.txt", "{count}")
+      wait(100ms)
+    }
+
+    expect pdf() == "Circles Cubics coxeter:1961 index: conic"
+  })
+}

@@ -52,3 +52,12 @@ expect_ran() {
   [ "$ran" = "$1" ] || fail "expected to run '$1', but ran '$ran'"
   : > "$TOP/ran"
 }
+
+# Waits up to twenty seconds for a command to succeed.
+wait_for() {
+  for _ in $(seq 400); do
+    if "$@"; then return; fi
+    sleep 0.05
+  done
+  fail "still not true: $*"
+}

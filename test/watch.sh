@@ -1,0 +1,55 @@
+#!/bin/sh
+# The built program, $PROGRAM, left watching, with real saves, processes and signals.
+set -eu
+. "$(dirname "$0")/tex.sh"
+
+is_gone() { ! grep -qs '^State:[[:space:]]*[^Z[:space:]]' "/proc/$1/status"; }
+
+# Saves a document whose pass never ends, and sets `hung` to a process that the pass has started.
+hang() {
+  rm -f "$TOP/hung"
+  lines '\hang' > thesis.tex
+  wait_for test -s "$TOP/hung"
+  hung=$(cat "$TOP/hung")
+}
+
+lines Coxeter > ../library.bib
+ln -s ../library.bib refs.bib
+lines One > chapter.tex
+lines '\input{chapter.tex}' '\cite{a}' '\bibliography{refs}' > thesis.tex
+
+# Its output goes to a file in the folder that it watches, which mustn't set it off.
+ln -s thesis/settle.out "$TOP/out"
+"$PROGRAM" thesis.tex > settle.out 2>&1 &
+watcher=$!
+trap 'kill $watcher 2> /dev/null || true' EXIT
+wait_for pdf_is 'One Coxeter'
+touch thesis.tex chapter.tex
+sleep 1
+expect_ran 'pdflatex bibtex pdflatex'
+
+# A save by renaming, and one that keeps the file's size and its time.
+lines Two > .new; mv .new chapter.tex
+wait_for pdf_is 'Two Coxeter'
+lines Six > ../new; touch -r chapter.tex ../new; cp -p ../new chapter.tex
+wait_for pdf_is 'Six Coxeter'
+expect_ran 'pdflatex pdflatex'
+
+# The system doesn't report this one, which is behind a link.
+lines Hilbert > ../library.bib
+wait_for pdf_is 'Six Hilbert'
+expect_ran 'bibtex pdflatex'
+
+# A save stops a pass, along with all that the pass has started.
+hang
+lines Mended > thesis.tex
+wait_for pdf_is Mended
+is_gone "$hung" || fail "a process outlived its pass"
+
+hang
+kill -TERM $watcher
+status=0
+wait $watcher || status=$?
+[ $status = 143 ] || fail "SIGTERM gave $status"
+is_gone "$hung" || fail "a process outlived the watcher"
+pdf_is Mended || fail "the document was replaced"
