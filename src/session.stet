@@ -90,7 +90,8 @@ fn Session.run(edit self) -> Verdict {
     start = if ending is :interrupted and not is_retried { attempt.build } else { @settled }
 
     footprint = Footprint.new(snapshot.files, names_read)
-    if footprint.matches(@sources.scan().files) and @conclude(attempt, ending) is some(verdict) {
+    if ending is not :interrupted and @is_current(footprint) {
+      verdict = @conclude(attempt, ending)
       if @settings.once { return verdict }
       @wait_for_edit(footprint)
     } else {
@@ -115,6 +116,23 @@ fn names_in_use(attempt: Attempt, tool: Tool, runner: Runner, work: Path) -> Set
   if attempt.build.request(tool, attempt.sources) is some(request) { names.extend(request.keys()) }
   if runner.recording(work) is some(recording) { names.add_all(recording.inputs) }
   names
+}
+
+// Whether the files that were read are still hers, and whole. One that's open for writing may be
+// only the first part of a save, so this waits for it to change or be closed.
+fn Session.is_current(edit self, footprint: Footprint) -> Bool {
+  var has_said = false
+  loop {
+    unfinished = @sources.find_unfinished(footprint.inputs.keys())
+    if not footprint.matches(@sources.scan().files) { return false }
+    name = unfinished else return true
+    if not has_said {
+      say("Waiting for {name}, which another program is still writing.")
+    }
+
+    has_said = true
+    @saves.wait(poll_interval)
+  }
 }
 
 fn Session.wait_for_edit(edit self, footprint: Footprint) {
@@ -194,12 +212,12 @@ fn Session.wait_until_outdated(edit self, tool: Tool, attempt: Attempt) {
   }
 }
 
-// Shows the document or a report. Returns none if the attempt didn't get that far.
-fn Session.conclude(self, attempt: Attempt, ending: Ending) -> Verdict? {
+// Shows the document or a report.
+fn Session.conclude(self, attempt: Attempt, ending: Ending) -> Verdict {
   job = @settings.job
   passes = attempt.passes.size
   (verdict, report): (Verdict, List<Text>) = match ending {
-    :interrupted => return none
+    :interrupted => panic("an interrupted attempt has nothing to show")
     :settled => {
       display(attempt)
       say(

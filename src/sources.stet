@@ -42,3 +42,17 @@ pub fn Sources.open(self, name: Str) -> io.File? {
     fail e
   }
 }
+
+// Returns one of these files that a program has open for writing, as far as the system can tell.
+pub fn Sources.find_unfinished(self, names: [Text]) -> Text? {
+  for name in names {
+    is_open = io.is_open_for_writing(@scanner.path(name)) catch e {
+      if scanner.is_unusable(e) { continue }
+      fail e
+    }
+
+    if is_open == true { return name }
+  }
+
+  none
+}

@@ -40,6 +40,15 @@ lines Hilbert > ../library.bib
 wait_for pdf_is 'Six Hilbert'
 expect_ran 'bibtex pdflatex'
 
+# Half of a slow save typesets well, but isn't shown.
+exec 3> chapter.tex
+lines First >&3
+wait_for grep -q 'Waiting for chapter.tex' settle.out
+pdf_is 'Six Hilbert' || fail "half of a save was shown"
+lines Second >&3
+exec 3>&-
+wait_for pdf_is 'First Second Hilbert'
+
 # A save stops a pass, along with all that the pass has started.
 hang
 lines Mended > thesis.tex
