@@ -1,5 +1,6 @@
 // A build is all that the successful passes have left: the helper files, the document, and what
 // each tool last read. It's a plain value, so a pass that fails can't have touched it.
+import bytes { Bytes }
 import ./contents { Content, Footprint, Version }
 import ./tex_files { Recording }
 import ./tools { Tool }
@@ -16,6 +17,8 @@ pub type Build {
   pub readonly typesetting: Typesetting? = none,
   pub readonly requests: Map<Tool, Version> = Map(),  // what each other tool last read
 }
+
+pub Build is Bytes
 
 pub fn Build.new(job: Str) -> Build { Build { job } }
 

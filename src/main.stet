@@ -14,6 +14,7 @@ import ./session { Settings }
 data Options {
   file: MainFile,
   once: Bool,                  // exit after the first document or report
+  fresh: Bool,                 // don't begin from the helper files of an earlier run
   latex: cli.Setting?,         // the typesetter to run in place of pdflatex
   max_passes: MaxPasses = 20,  // give up on a document that's still changing after N passes
   ignore: List<Text>,          // a file or a folder that isn't part of the document
@@ -53,6 +54,7 @@ fn settle(options: Options) -> u8 {
   settings = Settings {
     job,
     once: options.once,
+    fresh: options.fresh,
     latex: options.latex?.setting() else "pdflatex",
     max_passes: options.max_passes,
     ignored: options.ignore.map(path => copy path.trim_prefix("./").trim_suffix("/")),

@@ -1,5 +1,8 @@
 // Single runs of the real main.
-import server/scenarios { CommandResult, read_file, run_command, start_command, wait, write_file }
+import server/scenarios {
+  CommandResult, read_file, read_file_bytes, remove_file, run_command, start_command, wait,
+  write_file,
+}
 import ./stories { pdf, save, tools_run, with_thesis }
 
 with scenarios
@@ -110,5 +113,52 @@ test "a wrong command line is refused" {
       "thesis.tex --max-passes 0",
     )
     expect run_command(arguments).exit_code == 2 and tools_run() == ""
+  })
+}
+
+const cited = `Text \cite{coxeter} \bibliography{refs}`
+
+test "a later run goes on from the last one that settled" {
+  with_thesis(cited, () => {
+    expect run_once().exit_code == 0 and tools_run() == "pdflatex bibtex pdflatex"
+    expect run_once() == CommandResult { stdout: "thesis.pdf is up to date.\n" }
+
+    remove_file("thesis.pdf")
+    expect run_once().exit_code == 0 and tools_run() == "" and pdf() == "Text coxeter:1961"
+
+    save("refs.bib", "coxeter:1969")
+    expect run_once().exit_code == 0 and tools_run() == "bibtex pdflatex"
+    expect pdf() == "Text coxeter:1969"
+  })
+}
+
+test "--fresh and another typesetter each begin from nothing" {
+  with_thesis(cited, () => {
+    expect run_once().exit_code == 0 and tools_run() == "pdflatex bibtex pdflatex"
+    expect run_once("--fresh").exit_code == 0 and tools_run() == "pdflatex bibtex pdflatex"
+    expect run_once("--latex lualatex").exit_code == 0 and tools_run() == "lualatex bibtex lualatex"
+  })
+}
+
+test "a damaged memory isn't used" {
+  with_thesis(cited, () => {
+    expect run_once().exit_code == 0 and tools_run() == "pdflatex bibtex pdflatex"
+    var saved = read_file_bytes(".settle/thesis/settled") else panic("it was saved")
+    document = saved.find_bytes("Text") else panic("it has the document")
+    if each(true, false) { saved[document] = 'N' } else { saved.truncate(each(0, 5, document)) }
+    write_file(".settle/thesis/settled", saved)
+    expect run_once().exit_code == 0 and tools_run() == "pdflatex bibtex pdflatex"
+    expect pdf() == "Text coxeter:1961"
+  })
+}
+
+test "whatever fails, the document is the old one or the new one, and the next run finishes" {
+  set_time_limit(120s)
+  with_thesis(cited, () => {
+    expect run_once().exit_code == 0
+    save("thesis.tex", `New \cite{hilbert} \bibliography{refs}`)
+    result = simulate(() => run_once())
+    expect pdf() == "New hilbert:1899" or (pdf() == "Text coxeter:1961" and result.exit_code != 0)
+    expect run_once().exit_code == 0 and pdf() == "New hilbert:1899"
   })
 }

@@ -8,6 +8,7 @@ import ./attempt { Attempt, MaxPasses }
 import ./build { Build }
 import ./contents { Footprint }
 import ./flips
+import ./memory { Memory }
 import ./runner { Runner, ToolFailure }
 import ./saves { Saves }
 import ./scanner { Listing }
@@ -18,6 +19,7 @@ import ./workspace { Workspace }
 pub data Settings {
   job: Text,
   once: Bool,
+  fresh: Bool,
   latex: Setting,
   max_passes: MaxPasses,
   ignored: List<Text>,
@@ -46,6 +48,7 @@ type Session {
   saves: Saves,
   workspace: Workspace,
   runner: Runner,
+  memory: Memory,
   settled: Build,  // the latest build that settled, from which an attempt begins
 }
 
@@ -53,13 +56,16 @@ type Session {
 pub fn run(settings: Settings, state: Path) -> Verdict {
   Settings { job, latex, ignored, .. } = settings
   filter = Filter { job, ignored }
+  memory = Memory { file: "{state}/settled", latex: "{latex}" }
+  remembered = if settings.fresh { none } else { memory.load() }
   var session = Session {
     settings,
     sources: Sources.new(filter),
     saves: Saves.new(filter),
     workspace: Workspace.new("{state}/work"),
     runner: Runner { job, latex, home: io.real_path("."), logs: state },
-    settled: Build.new(job),
+    memory,
+    settled: remembered else Build.new(job),
   }
 
   session.run()
@@ -84,7 +90,10 @@ fn Session.run(edit self) -> Verdict {
       names_read.add_all(@names_read(attempt, ending))
     }
 
-    if ending is :settled { @settled = attempt.build }
+    if ending is :settled {
+      @settled = attempt.build
+      @memory.save(@settled)
+    }
 
     // The passes that finished before a save needn't be repeated.
     start = if ending is :interrupted and not is_retried { attempt.build } else { @settled }
@@ -250,8 +259,12 @@ fn display(attempt: Attempt) {
   document = attempt.build.document() else panic("an attempt that made no document has failed")
   path: Path = "./{attempt.build.job}.pdf"
 
-  // A viewer would load the same document again.
-  if not (io.exists(path) and io.read(path) == document.bytes.value) {
+  if io.exists(path) and io.read(path) == document.bytes.value {
+    // Saving it would make a viewer load it again, but the run that saved it may have failed to
+    // sync.
+    io.sync(path)
+    io.sync_parent(path)
+  } else {
     io.save(path, document.bytes.value)
   }
 }
