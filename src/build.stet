@@ -8,8 +8,12 @@ import ./tools { Tool }
 // What a successful pass left. `helpers` are all those in the work folder, whoever wrote them.
 pub data Output { product: Content?, helpers: Map<Text, Content>, recording: Recording }
 
-// LaTeX's latest pass. It makes no document if there's nothing to print yet.
-pub data Typesetting { footprint: Footprint, written: Set<Text>, document: Content? }
+// LaTeX's latest pass.
+pub data Typesetting {
+  footprint: Footprint,
+  rewritten: Set<Text>,  // the files that it wrote although they were there already
+  document: Content?,    // none if there was nothing to print yet
+}
 
 pub type Build {
   pub readonly job: Text,
@@ -67,20 +71,21 @@ pub fn Build.record(edit self, tool: Tool, sources: Version, output: Output) {
 }
 
 fn Build.record_typesetting(edit self, files: Version, output: Output) {
-  var helpers = Map<Text, Content>(), written = Set<Text>()
+  var helpers = Map<Text, Content>(), rewritten = Set<Text>()
   for name, helper in output.helpers {
     // The recording leaves out what's written by a program that LaTeX starts.
-    if output.recording.outputs.has(name) or files.get(name) != helper.digest { written.add(name) }
+    is_written = output.recording.outputs.has(name) or files.get(name) != helper.digest
+    if is_written and files.has(name) { rewritten.add(name) }
 
     // Any other file is left over from an older version of the document.
-    if written.has(name) or output.recording.inputs.has(name) or @is_product(name) {
+    if is_written or output.recording.inputs.has(name) or @is_product(name) {
       helpers[name] = helper
     }
   }
 
   @helpers = helpers
   footprint = Footprint.new(files, output.recording.inputs)
-  @typesetting = Typesetting { footprint, written, document: output.product }
+  @typesetting = Typesetting { footprint, rewritten, document: output.product }
 }
 
 fn Build.is_product(self, name: Str) -> Bool {
@@ -105,7 +110,7 @@ pub fn Build.adapt_to(edit self, sources: Version) {
   // .aux files of the chapters that \includeonly leaves out, but those can't be made again.
   if @is_due(:latex, sources) and @typesetting is some(last) {
     for name in @helpers.keys() {
-      if not (last.written.has(name) or name.ends_with(".aux") or @is_product(name)) {
+      if not (last.rewritten.has(name) or name.ends_with(".aux") or @is_product(name)) {
         @helpers.swap_remove(name)
       }
     }
