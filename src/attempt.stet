@@ -29,6 +29,36 @@ pub fn Attempt.new(take build: Build, take sources: Version, max_passes: MaxPass
 }
 
 pub fn Attempt.next_step(self) -> Step {
+  spec found = @build.files(@sources)
+  claim (result is :settled) == @build.is_settled(@sources)
+  claim if result is :run(next) {
+    @build.is_due(next, @sources) and @tools_run.count(ran => ran == next) < @max_passes
+  }
+
+  // LaTeX is never run on files that an earlier pass has seen, and only those are called a cycle.
+  claim if result is :run(:latex) {
+    every pass in @passes { not pass.footprint.matches(found) }
+  }
+
+  claim if result is :cycle(first) {
+    first < @passes.size and @passes[first].footprint.matches(found)
+  }
+
+  claim if result is :out_of_passes {
+    any limited: Tool { @tools_run.count(ran => ran == limited) >= @max_passes }
+  }
+
+  // The harm to rule out is a finished document that was made from a file's old contents.
+  claim if result is :settled {
+    @build.typesetting is some(last) and every name, digest in last.footprint.inputs {
+      if @build.helpers.get(name) is some(helper) {
+        helper.digest == digest
+      } else {
+        @sources.get(name) == digest
+      }
+    }
+  }
+
   tool = @next_tool() else return :settled
   if tool is :latex {
     files = @build.files(@sources)
@@ -59,6 +89,16 @@ pub fn Attempt.names_read(self) -> Set<Text> {
 
 // Takes in a successful pass. There's no way to take in a failed one.
 pub fn Attempt.record(edit self, tool: Tool, output: Output) {
+  claim identical(@sources, old @sources) and @max_passes == old @max_passes
+  claim @tools_run == old @tools_run + [tool]
+
+  // Each of LaTeX's passes is remembered, so that a return to the files it began with is noticed.
+  claim @passes.size == old @passes.size + if tool is :latex { 1 } else { 0 }
+  claim every at in 0..(old @passes).size { identical(@passes[at], (old @passes)[at]) }
+  claim if tool is :latex {
+    @passes[@passes.size - 1].footprint.matches((old @build).files(@sources))
+  }
+
   if tool is :latex {
     footprint = Footprint.new(@build.files(@sources), output.recording.inputs)
     @passes.push(Pass { footprint, helpers: @build.helpers })

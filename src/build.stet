@@ -28,6 +28,11 @@ pub fn Build.new(job: Str) -> Build { Build { job } }
 
 // The files that a tool would find. A helper hides a source that a pass has overwritten.
 pub fn Build.files(self, sources: Version) -> Version {
+  claim every name: Text {
+    result.get(name)
+      == if @helpers.get(name) is some(helper) { helper.digest } else { sources.get(name) }
+  }
+
   var files = copy sources
   for name, helper in @helpers { files[name] = helper.digest }
   files
@@ -48,6 +53,10 @@ pub fn Build.is_due(self, tool: Tool, sources: Version) -> Bool {
   @requests.get(tool) != request or not @helpers.has(tool.product(@job))
 }
 
+pub spec fn Build.is_settled(self, sources: Version) -> Bool {
+  every tool: Tool { not @is_due(tool, sources) }
+}
+
 pub fn Build.document(self) -> Content? { copy (try @typesetting).document }
 
 // The names of the files that any tool read in its last run.
@@ -60,6 +69,17 @@ pub fn Build.names_read(self) -> Set<Text> {
 
 // Takes in what a successful pass on these sources left.
 pub fn Build.record(edit self, tool: Tool, sources: Version, output: Output) {
+  // The document is that of LaTeX's latest pass, and is kept with what that pass read.
+  claim if tool is :latex {
+    @typesetting is some(last)
+      and identical(last.document, output.product)
+      and every name in output.recording.inputs {
+        last.footprint.inputs.get(name) == (old self).files(sources).get(name)
+      }
+  } else {
+    identical(@typesetting, old @typesetting)
+  }
+
   if tool is :latex {
     @record_typesetting(@files(sources), output)
     @drop_unwanted_products(sources)

@@ -18,6 +18,14 @@ pub data Footprint { inputs: Version, unread: Set<Text> }
 
 // `files` are those that the run began with, and `names_read` the ones that it opened.
 pub fn Footprint.new(files: Version, names_read: Set<Text>) -> Footprint {
+  claim every name: Text {
+    result.inputs.get(name) == if names_read.has(name) { files.get(name) } else { none }
+  }
+
+  claim every name: Text {
+    result.unread.has(name) == (files.has(name) and not names_read.has(name))
+  }
+
   var inputs = Map<Text, Digest>(), unread = Set<Text>()
   for name, digest in files {
     if names_read.has(name) { inputs[name] = digest } else { unread.add(name) }
@@ -29,6 +37,10 @@ pub fn Footprint.new(files: Version, names_read: Set<Text>) -> Footprint {
 // Whether the run would see just the same if it were repeated on these files. A new file counts as
 // a difference, because TeX doesn't record the files that it looked for and didn't find.
 pub fn Footprint.matches(self, files: Version) -> Bool {
+  claim result
+    == (every name, digest in @inputs { files.get(name) == digest }
+      and every name, _ in files { @inputs.has(name) or @unread.has(name) })
+
   @inputs.all((name, digest) => files.get(name) == digest)
     and files.all((name, _) => @inputs.has(name) or @unread.has(name))
 }

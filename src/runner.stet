@@ -64,6 +64,8 @@ pub fn Runner.collect(
   edit workspace: Workspace,
   sources: Version,
 ) -> Output {
+  claim if succeeds { status is :exited(0) }
+
   if status is not :exited(0) { fail ToolFailure { tool, status } }
   var helpers = workspace.generated_files(sources)
   product = copy helpers.get(tool.product(@job))

@@ -72,6 +72,12 @@ pub fn run(settings: Settings, state: Path) -> Verdict {
 }
 
 fn Session.run(edit self) -> Verdict {
+  claim before display(_) { last Session.is_current returned true }
+
+  // There's no other way to start a tool, or to write a file.
+  claim never uses programs except [Session.run_unless_saved]
+  claim never uses files except [files.read, display, Workspace.fill, Memory.save, Runner.run]
+
   var start = copy @settled
   loop {
     snapshot = @take_snapshot()
@@ -159,6 +165,18 @@ fn Session.take_snapshot(edit self) -> Listing {
 }
 
 fn Session.pursue(edit self, edit attempt: Attempt, snapshot: Listing) -> Ending {
+  claim if succeeds and result is :settled { attempt.build.is_settled(attempt.sources) }
+
+  // A pass begins in a folder that has just been filled with this attempt's version of the sources.
+  claim before Session.run_unless_saved(_, _, current) {
+    last Workspace.fill returned filled and filled == current.sources
+  }
+
+  // Only what a successful pass left is ever taken in.
+  claim before Attempt.record(_, _, taken) {
+    last Runner.collect returned left and identical(left, taken)
+  }
+
   loop {
     tool = match attempt.next_step() {
       :run(next) => next
@@ -188,6 +206,8 @@ fn Session.pursue(edit self, edit attempt: Attempt, snapshot: Listing) -> Ending
 
 // Stops the tool and returns none if the author edits a file that the attempt has read.
 fn Session.run_unless_saved(edit self, tool: Tool, attempt: Attempt) -> exec.ExitStatus? {
+  proved require attempt.next_step() == :run(tool)
+
   (runner, work) = (copy @runner, copy @workspace.folder)
   (watched, status) = tasks.race(
     () => {
@@ -223,6 +243,8 @@ fn Session.wait_until_outdated(edit self, tool: Tool, attempt: Attempt) {
 
 // Shows the document or a report.
 fn Session.conclude(self, attempt: Attempt, ending: Ending) -> Verdict {
+  proved require if ending is :settled { attempt.build.is_settled(attempt.sources) }
+
   job = @settings.job
   passes = attempt.passes.size
   (verdict, report): (Verdict, List<Text>) = match ending {
@@ -256,6 +278,8 @@ fn Session.conclude(self, attempt: Attempt, ending: Ending) -> Verdict {
 
 // A save replaces the file in one step, so a viewer never finds a part of the document.
 fn display(attempt: Attempt) {
+  proved require attempt.build.is_settled(attempt.sources)
+
   document = attempt.build.document() else panic("an attempt that made no document has failed")
   path: Path = "./{attempt.build.job}.pdf"
 
