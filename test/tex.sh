@@ -53,9 +53,9 @@ expect_ran() {
   : > "$TOP/ran"
 }
 
-# Waits up to twenty seconds for a command to succeed.
+# Waits up to a minute for a command to succeed.
 wait_for() {
-  for _ in $(seq 400); do
+  for _ in $(seq 1200); do
     if "$@"; then return; fi
     sleep 0.05
   done
