@@ -48,6 +48,17 @@ pub fn Attempt.next_step(self) -> Step {
     any limited: Tool { @tools_run.count(ran => ran == limited) >= @max_passes }
   }
 
+  // No tool repeats its last run, unless what it made is gone.
+  claim if result is :run(:latex) and @build.typesetting is some(last) {
+    not last.footprint.matches(found)
+  }
+
+  claim if result is :run(next)
+      and next is not :latex
+      and @build.helpers.has(next.product(@build.job)) {
+    @build.requests.get(next) != @build.request(next, @sources)
+  }
+
   // The harm to rule out is a finished document that was made from a file's old contents.
   claim if result is :settled {
     @build.typesetting is some(last) and every name, digest in last.footprint.inputs {
