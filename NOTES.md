@@ -16,3 +16,20 @@
 4. Nothing that a failed or stopped pass wrote is ever read by a later one.
 5. My last save is always built, and what the tools write is never taken for a save.
 6. My sources are never changed.
+
+## Other rules
+- These aren't sources, and the tools don't see them: hidden files, editors' backups, any `.aux` file,
+  and what the tools would name after the main file, such as thesis.toc, thesis.bbl and thesis.pdf.
+- A new file runs LaTeX once, since TeX doesn't record what it looked for and didn't find.
+- Work begins once her folder has been quiet for 200 ms, or after 2 s if it never is.
+- A result is held back while a file that it read is open for writing, unless that file is a link.
+- After a failure or a cycle, the next attempt begins from the last settled helper files. It waits for
+  a new file, or an edit to one that was read. After installing a missing package, restart the watcher.
+- If LaTeX fails in an attempt that began with old helper files, it's tried once more with none.
+- BibTeX isn't run until there's a citation. A bibliography or an index goes when nothing asks for it.
+- A file that LaTeX writes only if it's missing, such as a converted figure, is made again after an edit.
+- There's one bibliography and one index, named after the main file. The index's style is thesis.mst.
+- A file that's only read by a program that LaTeX starts, as with shell escape, doesn't count as an
+  input. Nor do TeX's own packages.
+- A pass has no time limit. One that hangs is stopped by a save or by Ctrl-C.
+- A run that settles without any pages has failed.
