@@ -1,12 +1,5 @@
 # Notes
 
-## Open questions
-- The spec names no tools. This program assumes LaTeX, with BibTeX or Biber, and MakeIndex.
-- Does `\includeonly` break "one version of the sources"? It asks LaTeX to take the other chapters'
-  references from an earlier run. That's what the author wants from it, so those `.aux` files are kept.
-- A document can change forever without ever returning to an earlier state, and the spec doesn't say
-  when to give up on one. It's stopped when a tool has run `--max-passes` times, 20 by default.
-
 ## Rules that must always hold
 1. The PDF that I'm looking at is replaced only by a run that succeeded and settled, on one version
    of my sources. I never see half of one.
@@ -18,6 +11,10 @@
 6. My sources are never changed.
 
 ## Other rules
+- The tools are LaTeX, with BibTeX or Biber, and MakeIndex.
+- `\includeonly` keeps the other chapters' references from an earlier run.
+- A document that keeps changing without returning to an earlier state is given up on when a tool has
+  run `--max-passes` times, 20 by default.
 - These aren't sources, and the tools don't see them: hidden files, editors' backups, any `.aux` file,
   and what the tools would name after the main file, such as thesis.toc, thesis.bbl and thesis.pdf.
 - A new file runs LaTeX once, since TeX doesn't record what it looked for and didn't find.
