@@ -27,6 +27,8 @@ type Latex {
   old_aux: List<Text> = [],
   aux: List<Text> = [],
   document: List<Text> = [],
+  list: Text? = none,  // the file that has the list of algorithms
+  entries: List<Text> = [],
 }
 
 fn Latex.note(edit self, line: Str) {
@@ -50,6 +52,16 @@ fn Latex.page_of(self, label: Str) -> Text {
   copy (@old_aux.filter_map(line => line.strip_prefix(prefix)?.trim_suffix("}}")).first() else "??")
 }
 
+// Prints the list that it finds, and notes it beside the work folder for a test to look at.
+fn Latex.begin_list(edit self, name: Str) {
+  found = @read(name) else []
+  if found.has("unfinished") { panic("LaTeX was given the list of a failed pass") }
+  write_lines("../lists", (read_lines("../lists") else []) + ["[{found.join(", ")}]"])
+  @document.extend(found)
+  @write(name, ["unfinished"])
+  @list = name
+}
+
 fn Latex.input(edit self, name: Str) {
   for line in @read(name) else fail TexError { message: "File {name} not found." } {
     (head, rest) = line.cut('{')
@@ -71,6 +83,8 @@ fn Latex.input(edit self, name: Str) {
       }
       `\index` => @write("thesis.idx", [value])
       `\printindex` => @document.append(@read("thesis.ind") else [])
+      `\listof` => @begin_list(value)
+      `\algorithm` => @entries.push("{value} ... {@page}")
       `\usepackage` => @aux.push(`\packagedata`)
       `\grow` => @aux.extend(@old_aux + ["more"])
       `\slow` => { _ = tasks.sleep(10s) }
@@ -96,6 +110,7 @@ fn latex() {
   }
 
   run.write("thesis.aux", copy run.aux)
+  if copy run.list is some(name) { run.write(name, copy run.entries) }
   run.write("thesis.log", ["{Clock.now()}"])
   if run.document.is_empty() {
     io.remove("thesis.pdf")

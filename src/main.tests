@@ -3,11 +3,9 @@ import server/scenarios {
   CommandResult, read_file, read_file_bytes, remove_file, run_command, start_command, wait,
   write_file,
 }
-import ./stories { pdf, save, tools_run, with_thesis }
+import ./stories { pdf, run_once, save, tools_run, with_thesis }
 
 with scenarios
-
-fn run_once(options: Str = "") -> CommandResult { run_command("thesis.tex --once {options}") }
 
 test "a thesis is typeset until its references, bibliography and index are in" {
   with_thesis(

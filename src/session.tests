@@ -1,6 +1,6 @@
 // The real main, left watching while the author saves.
 import server/scenarios { HostProcess, remove_file, start_command, wait, write_file }
-import ./stories { pdf, save, tools_run, with_thesis }
+import ./stories { pdf, save, tools_after, tools_run, with_thesis }
 
 with scenarios
 
@@ -18,13 +18,6 @@ fn watching(story: fn(HostProcess)) {
     story(watcher)
     expect watcher.exit_code() is none
   })
-}
-
-// Saves a file, and returns the tools that ran because of it.
-fn tools_after(name: Str, document: Str) -> Text {
-  save(name, document)
-  wait(3s)
-  tools_run()
 }
 
 test "its own output, her editor's files and saves that change nothing it reads run nothing" {

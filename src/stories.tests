@@ -1,7 +1,7 @@
 // Steps for the tests that run the real main on a simulated machine, with src/fake_tex.tests for
 // TeX.
 import exec
-import server/scenarios { read_file, write_file }
+import server/scenarios { CommandResult, read_file, run_command, wait, write_file }
 import ./fake_tex
 import ./main
 
@@ -16,6 +16,8 @@ pub fn with_thesis(document: Str, story: fn()) {
 
 pub fn save(name: Str, document: Str) { write_file(name, document.replace(" ", "\n")) }
 
+pub fn run_once(options: Str = "") -> CommandResult { run_command("thesis.tex --once {options}") }
+
 pub fn pdf() -> Text? { (try read_file("thesis.pdf")).replace("\n", " ") }
 
 // The tools that have been started since this was last asked.
@@ -23,4 +25,17 @@ pub fn tools_run() -> Text {
   started = Exec.calls.map(words => copy words[0]).join(" ")
   Exec.calls.clear()
   started
+}
+
+// Saves a file, and returns the tools that a watcher ran because of it.
+pub fn tools_after(name: Str, document: Str) -> Text {
+  save(name, document)
+  wait(3s)
+  tools_run()
+}
+
+pub fn expect_restart_to_run_nothing() {
+  _ = tools_run()
+  expect run_once() == CommandResult { stdout: "thesis.pdf is up to date.\n" }
+  expect tools_run() == ""
 }
