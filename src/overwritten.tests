@@ -1,4 +1,5 @@
 // The real main, when LaTeX overwrites a file of which the author has her own copy.
+import sim
 import server/scenarios { read_file, remove_file, start_command, wait, write_file }
 import ./stories {
   expect_restart_to_run_nothing, pdf, run_once, save, tools_after, tools_run, with_thesis,
@@ -84,5 +85,63 @@ test "the list may move away from her copy and come back to it" {
     expect run_once().exit_code == 0 and tools_run() == "pdflatex pdflatex"
     expect pdf() == "Euclid ... 1"
     expect_restart_to_run_nothing()
+  })
+}
+
+table Entries | commands: Str                 | list: Str {
+  euclid      | `\algorithm{Euclid}`          | "Euclid ... 1"
+  moved       | `\newpage \algorithm{Euclid}` | "Euclid ... 2"
+  pappus      | `\algorithm{Pappus}`          | "Pappus ... 1"
+}
+
+// Her copy is drawn from the lists that LaTeX writes, so that the two are often equal.
+type Act = set_entries(Entries) | reword | toggle_typo | save_copy(Entries) | remove_copy | restart
+type Acts = List<Act> where it.size <= 6
+
+// All that she has in her folder. An empty `hers` stands for no file.
+data Folder { entries: Entries = :euclid, word: Int = 0, has_typo: Bool = false, hers: Text }
+
+// The ticket's rule: the lists that the passes find in `now`, after the thesis settled in `good`.
+fn lists_due(good: Folder, now: Folder) -> Text {
+  first = if now.hers == good.hers { good.entries.list } else { now.hers[..] }
+  if now.has_typo { return "[{first}] [{now.hers}]" }  // It's tried again from nothing.
+  if first != now.entries.list { return "[{first}] [{now.entries.list}]" }
+  if (now.entries, now.word) == (good.entries, good.word) { "" } else { "[{first}]" }
+}
+
+test "a pass finds what the good passes wrote until her copy changes, and no pass is wasted" (
+  acts: Acts,
+  first_copy: Entries,
+) {
+  set_time_limit(120s)
+  name = sim.one_of(["thesis.loa", "values.tex", "lists/all"])
+  with_thesis("\\listof\{{name}} {Entries.euclid.commands} word0", () => {
+    var now = Folder { hers: first_copy.list }, good = copy now
+    write_file("lists/other", "")
+    write_file(name, now.hers)
+    expect run_once().exit_code == 0
+    _ = lists_found()
+
+    for act in acts {
+      match act {
+        :set_entries(entries) => now.entries = entries
+        :reword => now.word += 1
+        :toggle_typo => now.has_typo = not now.has_typo
+        :save_copy(entries) => {
+          now.hers = entries.list
+          write_file(name, now.hers)
+        }
+        :remove_copy => if not replace(edit now.hers, "").is_empty() { remove_file(name) }
+        :restart => {}
+      }
+
+      typo = if now.has_typo { ` \error` } else { "" }
+      save("thesis.tex", "\\listof\{{name}} {now.entries.commands} word{now.word}{typo}")
+      expect run_once().exit_code == if now.has_typo { 1 } else { 0 }
+      expect lists_found() == lists_due(good, now)
+      if not now.has_typo { good = now }
+      expect pdf() == "{good.entries.list} word{good.word}"
+      expect (read_file(name) else "") == now.hers
+    }
   })
 }
