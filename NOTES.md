@@ -8,7 +8,8 @@
    files and references keep flipping.
 4. Nothing that a failed or stopped pass wrote is ever read by a later one.
 5. My last save is always built, and what the tools write is never taken for a save.
-6. My sources are never changed.
+6. My sources are never changed, even those that LaTeX overwrites.
+7. A restart on a settled thesis, with nothing changed, runs no tool.
 
 ## Other rules
 - The tools are LaTeX, with BibTeX or Biber, and MakeIndex.
@@ -17,6 +18,9 @@
   run `--max-passes` times, 20 by default.
 - These aren't sources, and the tools don't see them: hidden files, editors' backups, any `.aux` file,
   and what the tools would name after the main file, such as thesis.toc, thesis.bbl and thesis.pdf.
+- If LaTeX overwrites a source, such as an old thesis.loa, work goes on from what the good passes wrote
+  there, across saves and restarts. If she changes her copy, the next pass finds that. Removing it
+  counts as a change, so the next pass finds no file.
 - A new file runs LaTeX once, since TeX doesn't record what it looked for and didn't find.
 - Work begins once her folder has been quiet for 200 ms, or after 2 s if it never is.
 - A result is held back while a file that it read is open for writing, unless that file is a link.

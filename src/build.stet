@@ -20,6 +20,7 @@ pub type Build {
   pub readonly helpers: Map<Text, Content> = Map(),
   pub readonly typesetting: Typesetting? = none,
   pub readonly requests: Map<Tool, Version> = Map(),  // what each other tool last read
+  pub readonly overwritten: Version = Map(),          // the sources that LaTeX's helpers hide
 }
 
 pub Build is Bytes
@@ -83,6 +84,7 @@ pub fn Build.record(edit self, tool: Tool, sources: Version, output: Output) {
   if tool is :latex {
     @record_typesetting(@files(sources), output)
     @drop_unwanted_products(sources)
+    @overwritten = contents.select(sources, @helpers.keys())
   } else {
     request = @request(tool, sources) else panic("a tool runs only on request")
     @requests[tool] = request
@@ -124,7 +126,8 @@ fn Build.drop_unwanted_products(edit self, sources: Version) {
 
 // Drops the helpers that would hide an edit in a new version of the sources.
 pub fn Build.adapt_to(edit self, sources: Version) {
-  @helpers.retain((name, _) => not sources.has(name))
+  overwritten = copy @overwritten
+  @helpers.retain((name, _) => sources.get(name) == overwritten.get(name))
 
   // LaTeX writes some files only if they're missing, such as a converted figure. It only reads the
   // .aux files of the chapters that \includeonly leaves out, but those can't be made again.

@@ -6,6 +6,15 @@ pub type Digest = [u8; 32]
 // One version of a set of files: each name, such as chapters/conics.tex, with its digest.
 pub type Version = Map<Text, Digest>
 
+pub fn select(files: Version, names: [Text]) -> Version {
+  var selected = Map<Text, Digest>()
+  for name in names {
+    if files.get(name) is some(digest) { selected[name] = digest }
+  }
+
+  selected
+}
+
 // A file that's held in memory. Copies share their bytes.
 pub data Content { digest: Digest, bytes: Frozen<List<u8>> }
 

@@ -2,7 +2,7 @@
 //
 // Everywhere, `job` is the main file's name without .tex. TeX names its other files after that.
 import sha256
-import ./contents { Content, Digest, Version }
+import ./contents { Content, Version, select }
 import ./tex_files { BibtexLine }
 
 pub table Tool | extension: Str {
@@ -42,15 +42,6 @@ pub fn Tool.request(self, job: Str, helpers: Map<Text, Content>, files: Version)
       none
     }
   }
-}
-
-fn select(files: Version, names: [Text]) -> Version {
-  var selected = Map<Text, Digest>()
-  for name in names {
-    if files.get(name) is some(digest) { selected[name] = digest }
-  }
-
-  selected
 }
 
 fn bibtex_request(job: Str, helpers: Map<Text, Content>, files: Version) -> Version? {
