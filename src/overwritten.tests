@@ -88,6 +88,19 @@ test "the list may move away from her copy and come back to it" {
   })
 }
 
+const flipping = `\listof{thesis.loa} \breakiffirst{a} \label{a} \algorithm{Euclid}`
+
+test "a report shows a value that equals her copy, as it does when she has none" {
+  with_thesis(flipping, () => {
+    if each(false, true) { write_file("thesis.loa", "Euclid ... 1") }
+    result = run_once()
+    expect result.exit_code == 3
+    expect result.stdout.contains(
+      "  thesis.loa\n    line 1: Euclid ... 1 -> Euclid ... 2 -> Euclid ... 1\n"
+    )
+  })
+}
+
 table Entries | commands: Str                 | list: Str {
   euclid      | `\algorithm{Euclid}`          | "Euclid ... 1"
   moved       | `\newpage \algorithm{Euclid}` | "Euclid ... 2"
