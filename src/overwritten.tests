@@ -158,3 +158,31 @@ test "a pass finds what the good passes wrote until her copy changes, and no pas
     }
   })
 }
+
+// The report is compared with the stand-in's own notes, whichever way the attempt ends.
+test "a report shows the lists that the passes found, whatever her copy holds" {
+  set_time_limit(120s)
+  with_thesis(thesis, () => {
+    if each(false, true) {
+      save("thesis.tex", "{thesis} \\label\{a}")
+      expect run_once().exit_code == 0
+      _ = lists_found()
+    }
+
+    save("thesis.tex", flipping)
+    write_file("thesis.loa", each(Entries.all).list)
+    limit = each(1, 2, 3, 20)
+    result = run_once("--max-passes {limit}")
+    expect result.exit_code == 3
+
+    // A report covers the last two passes, since that is also the length of this cycle.
+    var lists = lists_found().trim_chars(ascii_set("[]")).split_text("] [").map(list => copy list)
+    lists.push(read_file(".settle/thesis/work/thesis.loa") else panic("a pass wrote it"))
+    shown = lists.last_items(3)
+    if shown.all(list => list == shown[0]) {
+      expect not result.stdout.contains("thesis.loa")
+    } else {
+      expect result.stdout.contains("  thesis.loa\n    line 1: {shown.join(" -> ")}\n")
+    }
+  })
+}
