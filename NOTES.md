@@ -20,7 +20,8 @@
   and what the tools would name after the main file, such as thesis.toc, thesis.bbl and thesis.pdf.
 - If LaTeX overwrites a source, such as an old thesis.loa, work goes on from what the good passes wrote
   there, across saves and restarts. If she changes her copy, the next pass finds that. Removing it
-  counts as a change, so the next pass finds no file.
+  counts as a change, so the next pass finds no file. A report shows the values that the passes found
+  there, including her own.
 - A new file runs LaTeX once, since TeX doesn't record what it looked for and didn't find.
 - Work begins once her folder has been quiet for 200 ms, or after 2 s if it never is.
 - A result is held back while a file that it read is open for writing, unless that file is a link.

@@ -98,6 +98,13 @@ pub fn Attempt.names_read(self) -> Set<Text> {
   names
 }
 
+// The names of the sources that a helper has hidden at any point in this attempt.
+pub fn Attempt.names_overwritten(self) -> List<Text> {
+  @sources.keys().filter(name => {
+    @build.helpers.has(name) or @passes.any(pass => pass.helpers.has(name))
+  })
+}
+
 // Takes in a successful pass. There's no way to take in a failed one.
 pub fn Attempt.record(edit self, tool: Tool, output: Output) {
   claim identical(@sources, old @sources) and @max_passes == old @max_passes

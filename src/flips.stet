@@ -4,10 +4,16 @@ import ./contents { Content }
 import ./tex_files
 
 // Lists the helper files that have changed since the pass at position `first` began. Under each are
-// the references that changed, with the values that they went through.
-pub fn describe(attempt: Attempt, first: Size) -> List<Text> {
+// the references that changed, with the values that they went through. `hers` has the sources that
+// LaTeX overwrote, which a pass finds when there's no helper to hide them.
+pub fn describe(attempt: Attempt, first: Size, hers: Map<Text, Content>) -> List<Text> {
   var states = attempt.passes[first..].map(pass => copy pass.helpers)
   states.push(attempt.build.helpers)
+  for edit state in states {
+    for name, content in hers {
+      if not state.has(name) { state[name] = content }
+    }
+  }
 
   // LaTeX may have looked for a file that has only just appeared.
   var names = attempt.names_read()

@@ -10,7 +10,7 @@ fn cycle_of(name: Str, texts: [Str]) -> Text {
   }
 
   :cycle(first) = attempt.next_step() else panic("the texts repeat")
-  describe(attempt, first).join("\n")
+  describe(attempt, first, Map()).join("\n")
 }
 
 test "only the references that flip are named, with their values" {
@@ -35,5 +35,5 @@ test "a file that comes and goes is named" {
   attempt.record(:latex, output_of(Map(), ["t.tex"], [("flag", "")]))
   attempt.record(:latex, output_of(Map(), ["t.tex", "flag"], []))
   expect attempt.next_step() == :cycle(0)
-  expect describe(attempt, 0).join("\n") == "  flag\n    missing -> there -> missing"
+  expect describe(attempt, 0, Map()).join("\n") == "  flag\n    missing -> there -> missing"
 }

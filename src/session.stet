@@ -6,7 +6,7 @@ import system
 import tasks
 import ./attempt { Attempt, MaxPasses }
 import ./build { Build }
-import ./contents { Footprint }
+import ./contents { Content, Footprint }
 import ./flips
 import ./memory { Memory }
 import ./runner { Runner, ToolFailure }
@@ -263,17 +263,26 @@ fn Session.conclude(self, attempt: Attempt, ending: Ending) -> Verdict {
     :failed(failure) => (:failed, @runner.explain(failure))
     :cycle(first) => {
       headline = "{job}.tex will never settle: pass {passes + 1} would repeat pass {first + 1}."
-      (:never_settles, [headline] + flips.describe(attempt, first))
+      (:never_settles, [headline] + @describe_flips(attempt, first))
     }
     :out_of_passes => {
       headline = "{job}.tex is still changing after {passes.with_noun("pass", "passes")}."
-      (:never_settles, [headline] + flips.describe(attempt, max(passes - 2, 0)))
+      (:never_settles, [headline] + @describe_flips(attempt, max(passes - 2, 0)))
     }
   }
 
   for line in report { say(line) }
   say("{job}.pdf was left as it was.")
   verdict
+}
+
+fn Session.describe_flips(self, attempt: Attempt, first: Size) -> List<Text> {
+  var hers = Map<Text, Content>()
+  for name in attempt.names_overwritten() {
+    if @sources.open(name) is some(file) { hers[name] = Content.new(file.read_all()) }
+  }
+
+  flips.describe(attempt, first, hers)
 }
 
 // A save replaces the file in one step, so a viewer never finds a part of the document.
