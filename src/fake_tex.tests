@@ -29,6 +29,7 @@ type Latex {
   document: List<Text> = [],
   list: Text? = none,  // the file that has the list of algorithms
   entries: List<Text> = [],
+  only_chapter: Text? = none,
 }
 
 fn Latex.note(edit self, line: Str) {
@@ -62,12 +63,33 @@ fn Latex.begin_list(edit self, name: Str) {
   @list = name
 }
 
+// `setting` is a file's name and the line to put in it, as in values.tex=made.
+fn Latex.write_setting(edit self, setting: Str) {
+  (name, line) = setting.cut('=')
+  @write(name, [copy (line else "")])
+}
+
+// A chapter has its own .aux file, which the main one names even if the chapter is left out.
+fn Latex.include(edit self, chapter: Str) {
+  @aux.push("\\@input\{{chapter}.aux}")
+  if @only_chapter is some(only) and only != chapter { return }
+  start = @aux.size
+  @input("{chapter}.tex")
+  @write("{chapter}.aux", @aux.split_off(start))
+}
+
 fn Latex.input(edit self, name: Str) {
   for line in @read(name) else fail TexError { message: "File {name} not found." } {
     (head, rest) = line.cut('{')
-    value = (rest else "").trim_suffix("}")
+    value = rest?.strip_suffix("}") else ""
     match head {
       `\input` => @input(value)
+      `\inputifthere` => if read_lines(value) is not none { @input(value) }
+      `\include` => @include(value)
+      `\includeonly` => @only_chapter = value
+      `\write` => @write_setting(value)
+      `\writeifmissing` => if @read(value.cut('=').0) is none { @write_setting(value) }
+      `\writefromaux` => @aux.push("\\write\{{value}}")
       `\newpage` => @page += 1
       `\label` => @aux.push("\\newlabel\{{value}}\{\{}\{{@page}}}")
       `\pageref` => @document.push("page {@page_of(value)}")
@@ -99,6 +121,14 @@ fn latex() {
   var run = Latex {}
   run.old_aux = run.read("thesis.aux") else []
   if run.old_aux.has("unfinished") { panic("LaTeX was given the .aux file of a failed pass") }
+  for line in copy run.old_aux {
+    if argument(line, "@input") is some(name) {
+      chapter = run.read(name) else []
+      run.old_aux.append(chapter)
+    }
+
+    if argument(line, "write") is some(setting) { run.write_setting(setting) }
+  }
 
   // A pass that fails or is stopped leaves these behind.
   run.write("thesis.aux", ["unfinished"])
