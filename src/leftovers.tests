@@ -1,4 +1,5 @@
 // The real main, when the document stops writing a file that it still reads.
+import sim
 import server/scenarios { read_file, remove_file, start_command, wait }
 import ./stories {
   expect_restart_to_run_nothing, pdf, run_once, save, tools_after, tools_run, with_thesis,
@@ -79,4 +80,73 @@ test "the chapters that are left out keep their references, until they're remove
     expect run_once().exit_code == 0 and tools_run() == "pdflatex pdflatex"
     expect pdf() == "page ?? Cubics"
   })
+}
+
+// `from_aux` writes by a command in the .aux file, so it does so once more after it's removed.
+type Writes = each_pass | if_missing | from_aux | not_at_all
+
+data Draft { writes: Writes, needs_file: Bool, has_copy: Bool }
+type Drafts = List<Draft> where it.size <= 5
+
+fn Draft.text(self, name: Str, word: Str) -> Text {
+  reading = if @needs_file { "\\input\{{name}}" } else { "\\inputifthere\{{name}}" }
+  match @writes {
+    :each_pass => "{word} \\write\{{name}={word}} {reading}"
+    :if_missing => "{word} \\writeifmissing\{{name}={word}} {reading}"
+    :from_aux => "{word} \\writefromaux\{{name}={word}} \\inputifthere\{{name}}"
+    :not_at_all => "{word} {reading}"
+  }
+}
+
+// What the draft prints for someone who has never seen an earlier one, or none if it fails.
+fn Draft.printed(self, name: Str, word: Str) -> Text? {
+  has_copy = @has_copy and not name.ends_with(".aux")  // An .aux file is never a source.
+  match @writes {
+    :if_missing | :not_at_all if has_copy => "{word} hers"
+    :not_at_all => if @needs_file { none } else { word }
+    :each_pass | :if_missing | :from_aux => "{word} {word}"
+  }
+}
+
+// Saves each draft in turn. With `is_reworded`, each has its own word, so an old file would show.
+fn expect_no_trace_of_earlier(drafts: [Draft], name: Str, is_reworded: Bool) {
+  with_thesis("", () => {
+    var shown: Text? = none
+    for number, draft in drafts {
+      word = if is_reworded { "v{number}" } else { "same" }
+      save("thesis.tex", draft.text(name, word))
+      if draft.has_copy {
+        save(name, "hers")
+      } else if read_file(name) is not none {
+        remove_file(name)
+      }
+
+      printed = draft.printed(name, word)
+      expect run_once().exit_code == if printed is none { 1 } else { 0 }
+      if printed is not none {
+        shown = printed
+        expect_restart_to_run_nothing()
+      }
+
+      expect pdf() == shown
+    }
+  })
+}
+
+test "the PDF depends on the present sources alone, whatever came before" (
+  drafts: Drafts,
+  is_reworded: Bool,
+) {
+  set_time_limit(120s)
+  expect_no_trace_of_earlier(drafts, sim.one_of(["values.tex", "values.aux"]), is_reworded)
+}
+
+test "each way of writing a file may follow each other" {
+  set_time_limit(120s)
+  drafts = [
+    Draft { writes: each(Writes.all), needs_file: false, has_copy: each(false, true) },
+    Draft { writes: each(Writes.all), needs_file: true, has_copy: each(false, true) },
+  ]
+
+  expect_no_trace_of_earlier(drafts, each("values.tex", "values.aux"), each(true, false))
 }
