@@ -10,10 +10,13 @@
 5. My last save is always built, and what the tools write is never taken for a save.
 6. My sources are never changed, even those that LaTeX overwrites.
 7. A restart on a settled thesis, with nothing changed, runs no tool.
+8. Apart from `\includeonly`, the PDF is never made from a file that only an earlier version of my
+   sources would write.
 
 ## Other rules
 - The tools are LaTeX, with BibTeX or Biber, and MakeIndex.
-- `\includeonly` keeps the other chapters' references from an earlier run.
+- `\includeonly` keeps the other chapters' references from an earlier run. Their `.aux` files are
+  those that the main one names. Any other `.aux` file is an ordinary helper.
 - A document that keeps changing without returning to an earlier state is given up on when a tool has
   run `--max-passes` times, 20 by default.
 - These aren't sources, and the tools don't see them: hidden files, editors' backups, any `.aux` file,
@@ -30,6 +33,8 @@
 - If LaTeX fails in an attempt that began with old helper files, it's tried once more with none.
 - BibTeX isn't run until there's a citation. A bibliography or an index goes when nothing asks for it.
 - A file that LaTeX writes only if it's missing, such as a converted figure, is made again after an edit.
+- If the document stops writing a file but still reads it, LaTeX runs again, and finds her own copy or
+  no file. The passes until then count toward the limit, but not toward a cycle.
 - There's one bibliography and one index, named after the main file. The index's style is thesis.mst.
 - A file that's only read by a program that LaTeX starts, as with shell escape, doesn't count as an
   input. Nor do TeX's own packages.

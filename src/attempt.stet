@@ -15,7 +15,15 @@ pub type Attempt {
   pub readonly max_passes: MaxPasses,  // for each tool
   pub readonly passes: List<Pass> = [],
   pub readonly tools_run: List<Tool> = [],  // in order
+
+  // The files that an earlier version wrote, and that this one may turn out only to read.
+  pub readonly inherited: Set<Text>,
+
+  // The position after the last pass that read such a leftover. What led up to it can't happen
+  // again, so it's no part of a cycle, even if this version goes on to write just the same file.
+  pub readonly first_clean: Size = 0,
 }
+  claim @first_clean <= @passes.size
 
 pub type Step =
   | run(Tool)
@@ -24,8 +32,9 @@ pub type Step =
   | out_of_passes
 
 pub fn Attempt.new(take build: Build, take sources: Version, max_passes: MaxPasses) -> Attempt {
+  inherited = build.names_renewed()
   build.adapt_to(sources)
-  Attempt { sources, build, max_passes }
+  Attempt { sources, build, max_passes, inherited }
 }
 
 pub fn Attempt.next_step(self) -> Step {
@@ -35,13 +44,14 @@ pub fn Attempt.next_step(self) -> Step {
     @build.is_due(next, @sources) and @tools_run.count(ran => ran == next) < @max_passes
   }
 
-  // LaTeX is never run on files that an earlier pass has seen, and only those are called a cycle.
+  // LaTeX is never run on files that an earlier clean pass has seen, and only those are called a
+  // cycle.
   claim if result is :run(:latex) {
-    every pass in @passes { not pass.footprint.matches(found) }
+    every at in @first_clean..@passes.size { not @passes[at].footprint.matches(found) }
   }
 
   claim if result is :cycle(first) {
-    first < @passes.size and @passes[first].footprint.matches(found)
+    @first_clean <= first < @passes.size and @passes[first].footprint.matches(found)
   }
 
   claim if result is :out_of_passes {
@@ -73,17 +83,19 @@ pub fn Attempt.next_step(self) -> Step {
   tool = @next_tool() else return :settled
   if tool is :latex {
     files = @build.files(@sources)
-    if @passes.find_where(pass => pass.footprint.matches(files)) is some(at) { return :cycle(at) }
+    for at in @first_clean..@passes.size {
+      if @passes[at].footprint.matches(files) { return :cycle(at) }
+    }
   }
 
   if @tools_run.count(ran => ran == tool) < @max_passes { :run(tool) } else { :out_of_passes }
 }
 
-// After an edit LaTeX goes first, since the other tools' requests may be out of date. From then on
-// it goes last, so that one pass takes in all their work.
+// After an edit or a leftover LaTeX goes first, since the other tools' requests may be out of date.
+// From then on it goes last, so that one pass takes in all their work.
 fn Attempt.next_tool(self) -> Tool? {
   is_latex_due = @build.is_due(:latex, @sources)
-  if is_latex_due and @passes.is_empty() { return :latex }
+  if is_latex_due and @passes.size == @first_clean { return :latex }
   for tool in Tool.all {
     if tool is not :latex and @build.is_due(tool, @sources) { return tool }
   }
@@ -122,6 +134,18 @@ pub fn Attempt.record(edit self, tool: Tool, output: Output) {
     @passes.push(Pass { footprint, helpers: @build.helpers })
   }
 
+  found = copy @build.helpers
   @build.record(tool, @sources, output)
   @tools_run.push(tool)
+  if tool is :latex { @drop_leftovers(found) }
+}
+
+// The next pass then finds her own copy or no file, so LaTeX is due. If it writes the file again
+// for that reason, the file is this version's own, and stays for as long as it's read.
+fn Attempt.drop_leftovers(edit self, found: Map<Text, Content>) {
+  leftovers = @build.names_only_read(found).intersection(@inherited)
+  if leftovers.is_empty() { return }
+  @build.drop_helpers(leftovers)
+  @inherited = @inherited.difference(leftovers)
+  @first_clean = @passes.size
 }

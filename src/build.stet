@@ -124,6 +124,28 @@ fn Build.drop_unwanted_products(edit self, sources: Version) {
   }
 }
 
+// The files that this version of the document seems to write in every pass. Any other is either
+// another tool's, or dropped by `adapt_to` when LaTeX has to run.
+pub fn Build.names_renewed(self) -> Set<Text> {
+  var names = Set.of(@helpers.keys().filter(name => name.ends_with(".aux")))
+  if @typesetting is some(last) { names.add_all(last.rewritten) }
+  names
+}
+
+// The helpers that are only here because LaTeX's last pass, which began with `found`, read them.
+// That leaves out the other tools' products and the chapters' .aux files.
+pub fn Build.names_only_read(self, found: Map<Text, Content>) -> Set<Text> {
+  last = @typesetting else return Set()
+  chapters = tools.chapter_files(@job, found)
+  Set.of(@helpers.keys().filter(name => {
+    found.has(name) and not (last.rewritten.has(name) or @is_product(name) or chapters.has(name))
+  }))
+}
+
+pub fn Build.drop_helpers(edit self, names: Set<Text>) {
+  @helpers.retain((name, _) => not names.has(name))
+}
+
 // Drops the helpers that would hide an edit in a new version of the sources.
 pub fn Build.adapt_to(edit self, sources: Version) {
   overwritten = copy @overwritten

@@ -82,6 +82,16 @@ fn bibtex_lines(job: Str, helpers: Map<Text, Content>) -> List<BibtexLine> {
   lines
 }
 
+// The .aux files that the main one has LaTeX read, even if \includeonly leaves their chapters out.
+pub fn chapter_files(job: Str, helpers: Map<Text, Content>) -> Set<Text> {
+  var names = Set<Text>()
+  for line in bibtex_lines(job, helpers) {
+    if line is :chapter(name) and name.ends_with(".aux") and name != "{job}.aux" { names.add(name) }
+  }
+
+  names
+}
+
 fn biber_request(job: Str, helpers: Map<Text, Content>, files: Version) -> Version? {
   var names = tex_files.biber_databases((try helpers.get("{job}.bcf")).bytes.value)
   if names.any(name => name.bytes.any(byte => byte is '*' | '?' | '[' | '{')) {
