@@ -1,0 +1,46 @@
+// The real main, on what the first release remembered.
+import codec
+import server/scenarios { write_file }
+import ./stories { expect_restart_to_run_nothing, pdf, run_once, with_thesis }
+
+with scenarios
+
+// It saved this for a thesis that writes values.tex and reads it.
+const while_writing = """
+  Lw4AJnH4ZWCdsgGR3EL8/6KFgIRNg3uc5jbcURx2ozCCODEhm4SQKX48lEkI8mRKdmFsdWVzLnRleIL5rLW1WCDqCJBpenev
+  Ci4FTMzsWHyKQv61zzjneMbG4qlr+5RcC0RtYWRlSnRoZXNpcy5hdXiC+ay1tVgg47DEQpj8HBSa+/TImW+5JCeuQeRkm5NM
+  pJWZG3hSuFVAYINZfPfdbvpiSnZhbHVlcy50ZXhKdGhlc2lzLmF1eIL5rLW1WCDqCJBpenevCi4FTMzsWHyKQv61zzjneMbG
+  4qlr+5RcC0RtYWRlgi6ekOVmSnRoZXNpcy50ZXhYIAF1ahdMTD8s1iDqlCakX9PJr5c+k9ifA0yZnaMnEk2iSnZhbHVlcy50
+  ZXhYIOoIkGl6d68KLgVMzOxYfIpC/rXPOOd4xsbiqWv7lFwLSnRoZXNpcy5hdXhYIOOwxEKY/BwUmvv0yJlvuSQnrkHkZJuT
+  TKSVmRt4UrhVYUhyZWZzLmJpYkZ0aGVzaXNIcGRmbGF0ZXg=
+  """
+
+// And this once the thesis only read it. The build still has the file, and its PDF says "made".
+const with_leftover = """
+  nazhWet+piRz6OKlcg0VDM1kUlmgI6sHbNsK1LIh9WiCODEhm4SQKX48lEkI8mRKdmFsdWVzLnRleIL5rLW1WCDqCJBpenev
+  Ci4FTMzsWHyKQv61zzjneMbG4qlr+5RcC0RtYWRlSnRoZXNpcy5hdXiC+ay1tVgg47DEQpj8HBSa+/TImW+5JCeuQeRkm5NM
+  pJWZG3hSuFVAYINZfPfdbvphSnRoZXNpcy5hdXiC+ay1tVgg6giQaXp3rwouBUzM7Fh8ikL+tc8453jGxuKpa/uUXAtEbWFk
+  ZYIunpDlZkp0aGVzaXMudGV4WCCSz+IjxP9TD7BoNlh0C5WrZA1Hg6IKQAw6MPu5Wim15kp2YWx1ZXMudGV4WCDqCJBpenev
+  Ci4FTMzsWHyKQv61zzjneMbG4qlr+5RcC0p0aGVzaXMuYXV4WCDjsMRCmPwcFJr79MiZb7kkJ65B5GSbk0yklZkbeFK4VWFI
+  cmVmcy5iaWJGdGhlc2lzSHBkZmxhdGV4
+  """
+
+fn remember(saved: Str) {
+  contents = codec.from_base64(saved.replace("\n", "")) else panic("it's base64")
+  write_file(".settle/thesis/settled", contents)
+}
+
+test "a sound build of the first release's is still used" {
+  with_thesis(`\write{values.tex=made} \input{values.tex}`, () => {
+    remember(while_writing)
+    expect_restart_to_run_nothing()
+    expect pdf() == "made"
+  })
+}
+
+test "one that it made from a leftover isn't called up to date" {
+  with_thesis(`\input{values.tex}`, () => {
+    remember(with_leftover)
+    expect run_once().exit_code == 1 and pdf() is none
+  })
+}
