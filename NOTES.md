@@ -35,6 +35,8 @@
 - A file that LaTeX writes only if it's missing, such as a converted figure, is made again after an edit.
 - If the document stops writing a file but still reads it, LaTeX runs again, and finds her own copy or
   no file. The passes until then count toward the limit, but not toward a cycle.
+- A build that the first release remembered is typeset again, once, if LaTeX overwrote a source in it or
+  read a helper that it didn't write. That release didn't record enough to vouch for those.
 - There's one bibliography and one index, named after the main file. The index's style is thesis.mst.
 - A file that's only read by a program that LaTeX starts, as with shell escape, doesn't count as an
   input. Nor do TeX's own packages.
