@@ -129,6 +129,24 @@ pub fn Attempt.record(edit self, tool: Tool, output: Output) {
     @passes[@passes.size - 1].footprint.matches((old @build).files(@sources))
   }
 
+  // An earlier version's file only outlasts a pass that wrote it, unless it's a bibliography, an
+  // index or a chapter's .aux file.
+  claim if tool is :latex {
+    every name, before in (old @build).helpers {
+      if (old @inherited).has(name) and @build.helpers.get(name) is some(after) {
+        output.recording.outputs.has(name)
+          or after.digest != before.digest
+          or (any other: Tool { other.product(@build.job) == name })
+          or tools.chapter_files(@build.job, (old @build).helpers).has(name)
+      }
+    }
+  }
+
+  // Passes are left out of the search for a cycle only when such a file goes, and each goes once.
+  claim every name in @inherited { (old @inherited).has(name) }
+  claim @first_clean == old @first_clean
+    or any name in old @inherited { not (@inherited.has(name) or @build.helpers.has(name)) }
+
   if tool is :latex {
     footprint = Footprint.new(@build.files(@sources), output.recording.inputs)
     @passes.push(Pass { footprint, helpers: @build.helpers })

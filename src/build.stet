@@ -81,6 +81,20 @@ pub fn Build.record(edit self, tool: Tool, sources: Version, output: Output) {
     identical(@typesetting, old @typesetting)
   }
 
+  // Each helper is kept with the version of her copy that it hides, if she has one.
+  claim if tool is :latex {
+    every name, _ in @helpers { @overwritten.get(name) == sources.get(name) }
+  }
+
+  // A helper only counts as rewritten if the pass wrote it.
+  claim if tool is :latex and @typesetting is some(last) {
+    every name, after in @helpers {
+      if last.rewritten.has(name) and (old @helpers).get(name) is some(before) {
+        output.recording.outputs.has(name) or after.digest != before.digest
+      }
+    }
+  }
+
   if tool is :latex {
     @record_typesetting(@files(sources), output)
     @drop_unwanted_products(sources)
@@ -93,8 +107,19 @@ pub fn Build.record(edit self, tool: Tool, sources: Version, output: Output) {
 }
 
 fn Build.record_typesetting(edit self, files: Version, output: Output) {
+  claim @typesetting is some(last) and every name, helper in @helpers {
+    if last.rewritten.has(name) {
+      output.recording.outputs.has(name) or files.get(name) != helper.digest
+    }
+  }
+
   var helpers = Map<Text, Content>(), rewritten = Set<Text>()
   for name, helper in output.helpers {
+    invariant every done, kept in helpers { output.helpers.get(done)?.digest == kept.digest }
+    invariant every done in rewritten {
+      output.recording.outputs.has(done) or files.get(done) != output.helpers.get(done)?.digest
+    }
+
     // The recording leaves out what's written by a program that LaTeX starts.
     is_written = output.recording.outputs.has(name) or files.get(name) != helper.digest
     if is_written and files.has(name) { rewritten.add(name) }
@@ -116,6 +141,8 @@ fn Build.is_product(self, name: Str) -> Bool {
 
 // LaTeX would go on printing an old bibliography or index after its last entry was removed.
 fn Build.drop_unwanted_products(edit self, sources: Version) {
+  claim every name, helper in @helpers { (old @helpers).get(name)?.digest == helper.digest }
+
   for tool in @requests.keys() {
     if @request(tool, sources) is none {
       @requests.swap_remove(tool)
@@ -135,6 +162,16 @@ pub fn Build.names_renewed(self) -> Set<Text> {
 // The helpers that are only here because LaTeX's last pass, which began with `found`, read them.
 // That leaves out the other tools' products and the chapters' .aux files.
 pub fn Build.names_only_read(self, found: Map<Text, Content>) -> Set<Text> {
+  claim if @typesetting is some(pass) {
+    every name, _ in @helpers {
+      result.has(name)
+        or not found.has(name)
+        or pass.rewritten.has(name)
+        or (any tool: Tool { tool.product(@job) == name })
+        or tools.chapter_files(@job, found).has(name)
+    }
+  }
+
   last = @typesetting else return Set()
   chapters = tools.chapter_files(@job, found)
   Set.of(@helpers.keys().filter(name => {
@@ -148,6 +185,18 @@ pub fn Build.drop_helpers(edit self, names: Set<Text>) {
 
 // Drops the helpers that would hide an edit in a new version of the sources.
 pub fn Build.adapt_to(edit self, sources: Version) {
+  // Once she has changed, added or removed her copy, no helper hides that.
+  claim every name, _ in @helpers { sources.get(name) == (old @overwritten).get(name) }
+
+  // While she hasn't, a file that LaTeX writes in each pass stays as it was written.
+  claim if old @typesetting is some(previous) {
+    every name, helper in old @helpers {
+      if previous.rewritten.has(name) and sources.get(name) == (old @overwritten).get(name) {
+        @helpers.get(name)?.digest == helper.digest
+      }
+    }
+  }
+
   overwritten = copy @overwritten
   @helpers.retain((name, _) => sources.get(name) == overwritten.get(name))
 
