@@ -42,6 +42,33 @@ test "it settles without the file if it can do without" {
   })
 }
 
+test "a save during either pass doesn't bring the old file back" {
+  with_thesis(writing, () => {
+    _ = start_command("thesis.tex")
+    wait(3s)
+    save("thesis.tex", `Slow \slow \inputifthere{values.tex}`)
+    wait(each(5s, 15s))
+    expect pdf() == "Text made"
+    _ = tools_after("thesis.tex", `Quick \inputifthere{values.tex}`)
+    expect pdf() == "Quick"
+  })
+}
+
+test "a reference that flips is still reported after the old file has gone" {
+  with_thesis(writing, () => {
+    expect run_once().exit_code == 0
+    save("thesis.tex", `Text \inputifthere{values.tex} \breakiffirst{a} \label{a}`)
+    result = run_once()
+    expect result.exit_code == 3 and result.stdout.ends_with("""
+      thesis.tex will never settle: pass 4 would repeat pass 2.
+        thesis.aux
+          a: page 1 -> page 2 -> page 1
+      thesis.pdf was left as it was.
+
+      """)
+  })
+}
+
 test "BibTeX isn't run on what the old file asked for" {
   with_thesis(`\cite{coxeter} \write{values.tex=\bibliography{old}} \input{values.tex}`, () => {
     save("values.tex", `\bibliography{refs}`)

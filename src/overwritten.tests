@@ -55,6 +55,19 @@ test "undoing a typo runs nothing" {
   })
 }
 
+test "a pass that's stopped leaves nothing over her copy, and saving that copy stops a pass" {
+  settled_over("Old ... 9", () => {
+    _ = start_command("thesis.tex")
+    wait(3s)
+    expect tools_after("thesis.tex", "{thesis} \\slow") == "pdflatex"
+    expect tools_after("thesis.tex", "{thesis} \\slow Again") == "pdflatex"
+    expect tools_after("thesis.loa", "Other") == "pdflatex"
+    wait(30s)
+    expect lists_found() == "[Euclid ... 1] [Euclid ... 1] [Other] [Euclid ... 1]"
+    expect pdf() == "Euclid ... 1 Again"
+  })
+}
+
 test "the next pass finds her new copy, or none if she has removed it" {
   settled_over("Old ... 9", () => {
     watcher = if each(true, false) { start_command("thesis.tex") } else { none }

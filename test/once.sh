@@ -30,3 +30,18 @@ lines Flips '\breakiffirst{pappus}' '\label{pappus}' > thesis.tex
 expect_exit 3
 grep -q 'pappus: 1 on page 1 -> 1 on page 2 -> 1 on page 1' "$TOP/out" || fail "the reference wasn't named"
 pdf_is 'page 2 Coxeter' || fail "the document was replaced"
+
+# LaTeX overwrites a file of hers that's linked in from outside, and later stops writing it.
+lines hers > ../values.tex
+ln -s ../values.tex values.tex
+lines '\write{values.tex}{made}' '\input{values.tex}' > thesis.tex
+expect_exit 0
+pdf_is made || fail "the document doesn't have what LaTeX wrote"
+: > "$TOP/ran"
+expect_exit 0
+expect_ran ''
+
+lines '\input{values.tex}' > thesis.tex
+expect_exit 0
+pdf_is hers || fail "the document doesn't have her copy"
+expect_ran 'pdflatex pdflatex'

@@ -24,6 +24,7 @@ function typeset(file,    line, word) {
     else if (word[1] == "\\pageref") print "page " page_of[word[2]] > "thesis.pdf"
     else if (word[1] == "\\cite") print "\\citation{" word[2] "}" > "thesis.aux"
     else if (word[1] == "\\bibliography") { print "\\bibdata{" word[2] "}" > "thesis.aux"; typeset("thesis.bbl") }
+    else if (word[1] == "\\write") { note("OUTPUT " word[2]); print word[4] > word[2]; close(word[2]) }
     else if (word[1] == "\\hang") system("sleep 60 & echo $! > \"$TOP/hung\"; wait")
     else if (word[1] == "\\error") { print "! Undefined control sequence."; print "torn" > "thesis.aux"; exit 1 }
     else if (file !~ /aux$/ || line == "torn") print line > "thesis.pdf"
