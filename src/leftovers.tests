@@ -89,6 +89,17 @@ test "a file that's written only when it's missing is made once after each edit"
   })
 }
 
+test "such a file isn't kept if it was made from the old one" {
+  reading = `\input{values.tex} \input{figure}`
+  with_thesis(`\write{values.tex=\writeifmissing{figure=made}} ` + reading, () => {
+    save("values.tex", `\writeifmissing{figure=hers}`)
+    expect run_once().exit_code == 0 and pdf() == "made"
+    save("thesis.tex", reading)
+    expect run_once().exit_code == 0 and pdf() == "hers"
+    expect_restart_to_run_nothing()
+  })
+}
+
 const chapters = `\pageref{conic} \include{conics} \include{cubics}`
 
 test "the chapters that are left out keep their references, until they're removed" {
