@@ -34,7 +34,8 @@
 - BibTeX isn't run until there's a citation. A bibliography or an index goes when nothing asks for it.
 - A file that LaTeX writes only if it's missing, such as a converted figure, is made again after an edit.
 - If the document stops writing a file but still reads it, LaTeX runs again, and finds her own copy or
-  no file. The passes until then count toward the limit, but not toward a cycle.
+  no file. Files that are written only if they're missing are then made again too. The passes until
+  then count toward the limit, but not toward a cycle.
 - A build that the first release remembered is typeset again, once, if LaTeX overwrote a source in it or
   read a helper that it didn't write. That release didn't record enough to vouch for those.
 - There's one bibliography and one index, named after the main file. The index's style is thesis.mst.

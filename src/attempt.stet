@@ -161,9 +161,22 @@ pub fn Attempt.record(edit self, tool: Tool, output: Output) {
 // The next pass then finds her own copy or no file, so LaTeX is due. If it writes the file again
 // for that reason, the file is this version's own, and stays for as long as it's read.
 fn Attempt.drop_leftovers(edit self, found: Map<Text, Content>) {
+  spec only_read = (old @build).names_only_read(found)
+  claim every name, helper in @build.helpers {
+    (old @build).helpers.get(name)?.digest == helper.digest
+      and not ((old @inherited).has(name) and only_read.has(name))
+  }
+
+  claim every name in @inherited { (old @inherited).has(name) }
+  claim @first_clean == old @first_clean
+    or any name in old @inherited { not (@inherited.has(name) or @build.helpers.has(name)) }
+
   leftovers = @build.names_only_read(found).intersection(@inherited)
   if leftovers.is_empty() { return }
   @build.drop_helpers(leftovers)
   @inherited = @inherited.difference(leftovers)
   @first_clean = @passes.size
+
+  // A write-once file may have been made from a leftover, so it goes as it would after an edit.
+  @build.adapt_to(@sources)
 }

@@ -185,6 +185,8 @@ pub fn Build.drop_helpers(edit self, names: Set<Text>) {
 
 // Drops the helpers that would hide an edit in a new version of the sources.
 pub fn Build.adapt_to(edit self, sources: Version) {
+  claim every name, helper in @helpers { (old @helpers).get(name)?.digest == helper.digest }
+
   // Once she has changed, added or removed her copy, no helper hides that.
   claim every name, _ in @helpers { sources.get(name) == (old @overwritten).get(name) }
 
