@@ -8,6 +8,12 @@ import ./tools { Tool }
 // What a successful pass left. `helpers` are all those in the work folder, whoever wrote them.
 pub data Output { product: Content?, helpers: Map<Text, Content>, recording: Recording }
 
+// Whether the pass, which began with `files`, is known to have written a helper that it left.
+pub spec fn Output.has_written(self, name: Text, files: Version) -> Bool {
+  @helpers.get(name) is some(left)
+    and (@recording.outputs.has(name) or files.get(name) != left.digest)
+}
+
 // LaTeX's latest pass.
 pub data Typesetting {
   footprint: Footprint,
@@ -95,6 +101,15 @@ pub fn Build.record(edit self, tool: Tool, sources: Version, output: Output) {
     }
   }
 
+  // Whatever the pass wrote is kept as it was left, even if the recording doesn't have it.
+  claim if tool is :latex {
+    every name, left in output.helpers {
+      if output.has_written(name, (old self).files(sources)) and not tools.is_product(@job, name) {
+        @helpers.get(name)?.digest == left.digest
+      }
+    }
+  }
+
   if tool is :latex {
     @record_typesetting(@files(sources), output)
     @drop_unwanted_products(sources)
@@ -110,6 +125,12 @@ fn Build.record_typesetting(edit self, files: Version, output: Output) {
   claim @typesetting is some(last) and every name, helper in @helpers {
     if last.rewritten.has(name) {
       output.recording.outputs.has(name) or files.get(name) != helper.digest
+    }
+  }
+
+  claim @typesetting is some(last) and every name, left in output.helpers {
+    if output.has_written(name, files) {
+      @helpers.get(name)?.digest == left.digest and last.rewritten.has(name) == files.has(name)
     }
   }
 
@@ -142,6 +163,7 @@ fn Build.is_product(self, name: Str) -> Bool {
 // LaTeX would go on printing an old bibliography or index after its last entry was removed.
 fn Build.drop_unwanted_products(edit self, sources: Version) {
   claim every name, helper in @helpers { (old @helpers).get(name)?.digest == helper.digest }
+  claim every name, _ in old @helpers { @helpers.has(name) or tools.is_product(@job, name) }
 
   for tool in @requests.keys() {
     if @request(tool, sources) is none {

@@ -69,6 +69,12 @@ fn Latex.write_setting(edit self, setting: Str) {
   @write(name, [copy (line else "")])
 }
 
+// The same, by a program that LaTeX starts, so that the recording doesn't have it.
+fn write_unrecorded(setting: Str) {
+  (name, line) = setting.cut('=')
+  write_lines(name, [copy (line else "")])
+}
+
 // A chapter has its own .aux file, which the main one names even if the chapter is left out.
 fn Latex.include(edit self, chapter: Str) {
   @aux.push("\\@input\{{chapter}.aux}")
@@ -90,6 +96,7 @@ fn Latex.input(edit self, name: Str) {
       `\write` => @write_setting(value)
       `\writeifmissing` => if @read(value.cut('=').0) is none { @write_setting(value) }
       `\writefromaux` => @aux.push("\\write\{{value}}")
+      `\shell` => write_unrecorded(value)
       `\newpage` => @page += 1
       `\label` => @aux.push("\\newlabel\{{value}}\{\{}\{{@page}}}")
       `\pageref` => @document.push("page {@page_of(value)}")

@@ -14,6 +14,10 @@ pub table Tool | extension: Str {
 
 pub fn Tool.product(self, job: Str) -> Text { "{job}.{@extension}" }
 
+pub spec fn is_product(job: Str, name: Text) -> Bool {
+  any tool: Tool { tool.product(job) == name }
+}
+
 pub fn Tool.arguments(self, job: Str) -> List<Text> {
   match self {
     :latex => [
