@@ -22,6 +22,10 @@ pub type Attempt {
   // The position after the last pass that read such a leftover. What led up to it can't happen
   // again, so it's no part of a cycle, even if this version goes on to write just the same file.
   pub readonly first_clean: Size = 0,
+
+  // The files that a program started by LaTeX has made. If it writes one again unchanged, nothing
+  // shows that, and dropping the file would make it new to the pass after.
+  unrecorded: Set<Text> = Set(),
 }
   claim @first_clean <= @passes.size
 
@@ -150,10 +154,15 @@ pub fn Attempt.record(edit self, tool: Tool, output: Output) {
   if tool is :latex {
     footprint = Footprint.new(@build.files(@sources), output.recording.inputs)
     @passes.push(Pass { footprint, helpers: @build.helpers })
+    for name, _ in output.helpers {
+      if not (@build.helpers.has(name) or output.recording.outputs.has(name)) {
+        @unrecorded.add(name)
+      }
+    }
   }
 
   found = copy @build.helpers
-  @build.record(tool, @sources, output)
+  @build.record(tool, @sources, output, @unrecorded)
   @tools_run.push(tool)
   if tool is :latex { @drop_leftovers(found) }
 }

@@ -74,8 +74,15 @@ pub fn Build.names_read(self) -> Set<Text> {
   names
 }
 
-// Takes in what a successful pass on these sources left.
-pub fn Build.record(edit self, tool: Tool, sources: Version, output: Output) {
+// Takes in what a successful pass on these sources left. The helpers named in `unrecorded` are kept
+// even if LaTeX doesn't seem to have touched them.
+pub fn Build.record(
+  edit self,
+  tool: Tool,
+  sources: Version,
+  output: Output,
+  unrecorded: Set<Text> = Set(),
+) {
   // The document is that of LaTeX's latest pass, and is kept with what that pass read.
   claim if tool is :latex {
     @typesetting is some(last)
@@ -111,7 +118,7 @@ pub fn Build.record(edit self, tool: Tool, sources: Version, output: Output) {
   }
 
   if tool is :latex {
-    @record_typesetting(@files(sources), output)
+    @record_typesetting(@files(sources), output, unrecorded)
     @drop_unwanted_products(sources)
     @overwritten = contents.select(sources, @helpers.keys())
   } else {
@@ -121,7 +128,7 @@ pub fn Build.record(edit self, tool: Tool, sources: Version, output: Output) {
   }
 }
 
-fn Build.record_typesetting(edit self, files: Version, output: Output) {
+fn Build.record_typesetting(edit self, files: Version, output: Output, unrecorded: Set<Text>) {
   claim @typesetting is some(last) and every name, helper in @helpers {
     if last.rewritten.has(name) {
       output.recording.outputs.has(name) or files.get(name) != helper.digest
@@ -146,9 +153,8 @@ fn Build.record_typesetting(edit self, files: Version, output: Output) {
     if is_written and files.has(name) { rewritten.add(name) }
 
     // Any other file is left over from an older version of the document.
-    if is_written or output.recording.inputs.has(name) or @is_product(name) {
-      helpers[name] = helper
-    }
+    is_read = output.recording.inputs.has(name)
+    if is_written or is_read or unrecorded.has(name) or @is_product(name) { helpers[name] = helper }
   }
 
   @helpers = helpers

@@ -23,3 +23,16 @@ test "what the program wrote goes once the thesis stops starting it" {
     expect run_once().exit_code == 0 and pdf() == "Text"
   })
 }
+
+// A file that's written again unchanged looks untouched. If each were dropped for that, the two
+// would come and go by turns.
+test "logs that begin in different passes aren't taken for a cycle" {
+  with_thesis(`Text \shell{a.log=ok} \inputifthere{later} \write{later=\shell{b.log=ok}}`, () => {
+    expect run_once().exit_code == 0 and tools_run() == "pdflatex pdflatex pdflatex"
+    expect pdf() == "Text"
+    expect_restart_to_run_nothing()
+
+    save("thesis.tex", `Edited \inputifthere{a.log} \inputifthere{b.log}`)
+    expect run_once().exit_code == 0 and pdf() == "Edited"
+  })
+}
