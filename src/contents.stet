@@ -7,6 +7,10 @@ pub type Digest = [u8; 32]
 pub type Version = Map<Text, Digest>
 
 pub fn select(files: Version, names: [Text]) -> Version {
+  claim every name: Text {
+    result.get(name) == if names.has(name) { files.get(name) } else { none }
+  }
+
   var selected = Map<Text, Digest>()
   for name in names {
     if files.get(name) is some(digest) { selected[name] = digest }

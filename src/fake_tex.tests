@@ -106,6 +106,7 @@ fn Latex.input(edit self, name: Str) {
         @aux.push("\\bibdata\{{value}}")
         @document.append(@read("thesis.bbl") else [])
       }
+      `\bibliographystyle` => @aux.push("\\bibstyle\{{value}}")
       `\addbibresource` => {
         @write("thesis.bcf", ["<bcf:datasource >{value}<"])
         @document.append(@read("thesis.bbl") else [])

@@ -155,3 +155,22 @@ test "a file that's never quiet doesn't hold up the document" {
     expect pdf() == "Circles Cubics coxeter:1961 index: conic"
   })
 }
+
+test "a tool runs again when its style or settings are added, edited or removed" {
+  (tool, name, document) = each(
+    ("bibtex", "house.bst", `\cite{coxeter} \bibliographystyle{house} \bibliography{refs}`),
+    ("biber", "biber.conf", `\addbibresource{refs.bib}`),
+    ("makeindex", "thesis.mst", `\index{conic} \printindex`),
+  )
+  with_thesis(document, () => {
+    _ = start_command("thesis.tex")
+    wait(3s)
+    expect tools_run() == "pdflatex {tool} pdflatex"
+    expect tools_after(name, "One") == "pdflatex {tool}"  // Any new file runs LaTeX once.
+    expect tools_after(name, "Two") == tool
+    expect tools_after(name, "Two") == ""
+    remove_file(name)
+    wait(3s)
+    expect tools_run() == tool
+  })
+}

@@ -36,6 +36,24 @@ pub fn Tool.arguments(self, job: Str) -> List<Text> {
 // What a bibliography or index tool would read, or none if the document doesn't ask for that tool.
 // `files` are the sources and the helpers together. LaTeX's inputs are only known once it has run.
 pub fn Tool.request(self, job: Str, helpers: Map<Text, Content>, files: Version) -> Version? {
+  claim if self is :biber { (result is not none) == helpers.has("{job}.bcf") }
+  claim if self is :makeindex { (result is not none) == helpers.has("{job}.idx") }
+
+  // A request changes with each file that the tool reads, so no edit to one can go unbuilt.
+  claim if self is :bibtex and result is some(request) {
+    tracks_bibtex_files(request, files, job, bibtex_lines(job, helpers))
+  }
+
+  claim if self is :biber and result is some(request) and helpers.get("{job}.bcf") is some(bcf) {
+    tracks(request, files, "{job}.bcf")
+      and tracks(request, files, "biber.conf")
+      and every name in tex_files.biber_databases(bcf.bytes.value) { tracks(request, files, name) }
+  }
+
+  claim if self is :makeindex and result is some(request) {
+    tracks(request, files, "{job}.idx") and tracks(request, files, "{job}.mst")
+  }
+
   match self {
     :latex => none
     :bibtex => bibtex_request(job, helpers, files)
@@ -48,7 +66,33 @@ pub fn Tool.request(self, job: Str, helpers: Map<Text, Content>, files: Version)
   }
 }
 
+spec fn tracks(request: Version, files: Version, name: Text) -> Bool {
+  request.get(name) == files.get(name)
+}
+
+spec fn names_file(line: BibtexLine, name: Text) -> Bool {
+  (line is :databases(databases) and databases.has(name))
+    or (line is :style(style) and style == name)
+}
+
+spec fn tracks_bibtex_files(
+  request: Version,
+  files: Version,
+  job: Str,
+  lines: [BibtexLine],
+) -> Bool {
+  every line in lines {
+    every name: Text {
+      if names_file(line, name) and name != "{job}.aux" { tracks(request, files, name) }
+    }
+  }
+}
+
 fn bibtex_request(job: Str, helpers: Map<Text, Content>, files: Version) -> Version? {
+  claim if result is some(made) {
+    tracks_bibtex_files(made, files, job, bibtex_lines(job, helpers))
+  }
+
   lines = bibtex_lines(job, helpers)
 
   // BibTeX fails without both of these, and a draft may well have no citations yet.
@@ -57,7 +101,13 @@ fn bibtex_request(job: Str, helpers: Map<Text, Content>, files: Version) -> Vers
   }
 
   var names = List<Text>()
-  for line in lines {
+  for at, line in lines {
+    invariant every done in lines[..at] {
+      every name: Text {
+        if names_file(done, name) { names.has(name) }
+      }
+    }
+
     match line {
       :databases(databases) => names.extend(databases)
       :style(style) => names.push(style)
