@@ -27,7 +27,9 @@
   there, including her own.
 - A new file runs LaTeX once, since TeX doesn't record what it looked for and didn't find.
 - Work begins once her folder has been quiet for 200 ms, or after 2 s if it never is.
-- A result is held back while a file that it read is open for writing, unless that file is a link.
+- If her folder has a link, symbolic or hard, it's also scanned every second.
+- A result is held back while a file that it read is open for writing, unless that file is a
+  symbolic link.
 - After a failure or a cycle, the next attempt begins from the last settled helper files. It waits for
   a new file, or an edit to one that was read. After installing a missing package, restart the watcher.
 - If LaTeX fails in an attempt that began with old helper files, it's tried once more with none.

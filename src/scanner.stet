@@ -10,7 +10,7 @@ pub data Listing {
   files: Version = Map(),
   folders: Set<Text> = Set(),
   unusable: List<Text> = [],  // such as pipes, broken links and files that may not be read
-  has_links: Bool = false,
+  has_links: Bool = false,    // symbolic or hard, so that a file may be saved from elsewhere
 }
 
 // No program can set a file's time of last change, so even `cp -p` gives it a new stamp.
@@ -73,6 +73,7 @@ fn Scanner.visit(
   }
 
   if entry.kind is not :file { fail io.error(path, :not_file) }
+  if entry.links > 1 { listing.has_links = true }
   listing.files[name] = @digest_of(name, entry)
   []
 }

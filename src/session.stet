@@ -151,6 +151,17 @@ fn Session.is_current(edit self, footprint: Footprint) -> Bool {
 }
 
 fn Session.wait_for_edit(edit self, footprint: Footprint) {
+  claim if succeeds {
+    last Sources.scan returned found and not footprint.matches(found.files)
+  }
+
+  // It never sleeps on an edit that it has found, or for long if one could be made behind a link.
+  claim before Saves.wait(_, limit) {
+    last Sources.scan returned found
+      and footprint.matches(found.files)
+      and (limit <= 1s or not found.has_links)
+  }
+
   loop {
     listing = @sources.scan()
     if not footprint.matches(listing.files) { return }

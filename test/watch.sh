@@ -35,7 +35,9 @@ lines Six > ../new; touch -r chapter.tex ../new; cp -p ../new chapter.tex
 wait_for pdf_is 'Six Coxeter'
 expect_ran 'pdflatex pdflatex'
 
-# The system doesn't report this one, which is behind a link.
+# The system doesn't report this one, which is behind a link. Without the pause, the scan that the
+# watcher's own output sets off would find it.
+sleep 1
 lines Hilbert > ../library.bib
 wait_for pdf_is 'Six Hilbert'
 expect_ran 'bibtex pdflatex'
