@@ -120,6 +120,25 @@ test "the chapters that are left out keep their references, until they're remove
   })
 }
 
+// The save comes during the first try, during the second, or after both have failed.
+test "those references outlast a typo, whenever it's mended" {
+  with_thesis(chapters, () => {
+    save("conics.tex", `Conics \newpage \label{conic}`)
+    save("cubics.tex", "Cubics")
+    watcher = start_command("thesis.tex")
+    wait(3s)
+    only_cubics = "\\includeonly\{cubics} {chapters}"
+    save("thesis.tex", "{only_cubics} \\slow \\error")
+    delay = each(5s, 15s, 25s)
+    wait(delay)
+    expect watcher.stdout().contains("Trying again") == (delay > 10s)
+    expect watcher.stdout().contains("left as it was") == (delay > 20s)
+    _ = tools_run()
+    expect tools_after("thesis.tex", "{only_cubics} Mended") == "pdflatex"
+    expect pdf() == "page 2 Cubics Mended"
+  })
+}
+
 // `from_aux` writes by a command in the .aux file, so it does so once more after it's removed.
 type Writes = each_pass | if_missing | from_aux | not_at_all
 

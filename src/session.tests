@@ -1,6 +1,6 @@
 // The real main, left watching while the author saves.
 import server/scenarios { HostProcess, remove_file, start_command, wait, write_file }
-import ./stories { pdf, save, tools_after, tools_run, with_thesis }
+import ./stories { expect_restart_to_run_nothing, pdf, save, tools_after, tools_run, with_thesis }
 
 with scenarios
 
@@ -172,5 +172,29 @@ test "a tool runs again when its style or settings are added, edited or removed"
     remove_file(name)
     wait(3s)
     expect tools_run() == tool
+  })
+}
+
+test "only a build that settled is remembered for a restart" {
+  with_thesis("Text", () => {
+    watcher = start_command("thesis.tex")
+    wait(3s)
+    save(
+      "thesis.tex",
+      each(
+        `Typo \error`,
+        `Lost \cite{a} \bibliography{lost}`,
+        `\label{no_pages}`,
+        `Flips \breakiffirst{a} \label{a}`,
+        `Grows \grow`,
+        `Stopped \slow \label{a}`,
+      ),
+    )
+    wait(15s)
+    _ = tools_after("thesis.tex", `\loop`)
+    watcher.signal(:int)
+    expect watcher.wait_for_exit(3s) == 130
+    save("thesis.tex", "Text")
+    expect_restart_to_run_nothing()
   })
 }
