@@ -36,6 +36,10 @@ pub data Canceled {}
 
 type Ending = settled | failed(ToolFailure) | cycle(Size) | out_of_passes | interrupted
 
+// The work on one version of the sources: its last attempt, and the sources that decided the
+// ending.
+data Round { attempt: Attempt, ending: Ending, footprint: Footprint }
+
 // How watching the sources during a pass ended.
 type Watched = tool_ended | outdated | broke(io.Error)
 
@@ -49,7 +53,8 @@ type Session {
   workspace: Workspace,
   runner: Runner,
   memory: Memory,
-  settled: Build,  // the latest build that settled, from which an attempt begins
+  settled: Build,  // the latest build that settled
+  start: Build,    // the build from which the next round begins
 }
 
 // `state` is the folder that's kept for this document.
@@ -58,6 +63,7 @@ pub fn run(settings: Settings, state: Path) -> Verdict {
   filter = Filter { job, ignored }
   memory = Memory { file: "{state}/settled", latex: "{latex}" }
   remembered = if settings.fresh { none } else { memory.load() }
+  settled = remembered else Build.new(job)
   var session = Session {
     settings,
     sources: Sources.new(filter),
@@ -65,7 +71,8 @@ pub fn run(settings: Settings, state: Path) -> Verdict {
     workspace: Workspace.new("{state}/work"),
     runner: Runner { job, latex, home: io.real_path("."), logs: state },
     memory,
-    settled: remembered else Build.new(job),
+    settled,
+    start: settled,
   }
 
   session.run()
@@ -78,33 +85,18 @@ fn Session.run(edit self) -> Verdict {
   claim never uses programs except [Session.run_unless_saved]
   claim never uses files except [files.read, display, Workspace.fill, Memory.save, Runner.run]
 
-  var start = copy @settled
+  // Each round begins from the builds that the one before it left, and only a round saves one.
+  claim never uses Memory.save except [Session.run_round]
+  claim before Session.run_round(now) {
+    if Session.run_round called {
+      last Session.run_round(left) returned _ and now.has_builds_of(left)
+    } else {
+      now.has_builds_of(old self)
+    }
+  }
+
   loop {
-    snapshot = @take_snapshot()
-    var attempt = Attempt.new(start, snapshot.files, @settings.max_passes)
-    had_helpers = not attempt.build.helpers.is_empty()
-    var ending = @pursue(edit attempt, snapshot)
-    var names_read = @names_read(attempt, ending)
-
-    // The helpers of a good version can break the next, as when a package that wrote in them is
-    // gone.
-    is_retried = had_helpers and ending is :failed(ToolFailure { tool: :latex, status: :exited(_) })
-    if is_retried {
-      say("That failed. Trying again without the old helper files.")
-      attempt = Attempt.new(Build.new(@settings.job), snapshot.files, @settings.max_passes)
-      ending = @pursue(edit attempt, snapshot)
-      names_read.add_all(@names_read(attempt, ending))
-    }
-
-    if ending is :settled {
-      @settled = attempt.build
-      @memory.save(@settled)
-    }
-
-    // The passes that finished before a save needn't be repeated.
-    start = if ending is :interrupted and not is_retried { attempt.build } else { @settled }
-
-    footprint = Footprint.new(snapshot.files, names_read)
+    Round { attempt, ending, footprint } = @run_round()
     if ending is not :interrupted and @is_current(footprint) {
       verdict = @conclude(attempt, ending)
       if @settings.once { return verdict }
@@ -113,6 +105,74 @@ fn Session.run(edit self) -> Verdict {
       @saves.wait_for_quiet()
     }
   }
+}
+
+spec fn Session.has_builds_of(self, other: Session) -> Bool {
+  identical(@settled, other.settled) and identical(@start, other.start)
+}
+
+// Makes one attempt on the present sources, or two, and chooses what the next round begins from.
+fn Session.run_round(edit self) -> Round {
+  // The first try begins from the build that was chosen, and the second from nothing.
+  claim before Attempt.new(build, _, _) {
+    identical(build, if Attempt.new called { Build.new((old @settings).job) } else { old @start })
+  }
+
+  claim before Session.pursue(_, pursued, _) {
+    last Attempt.new returned made and identical(pursued, made)
+  }
+
+  claim if succeeds {
+    last Session.pursue(_, pursued, _) returned ended
+      and identical(result.attempt, pursued)
+      and result.ending == ended
+  }
+
+  // A build is remembered if it settled, and no other is, either here or on the disk.
+  claim before Memory.save(_, build) {
+    last Session.pursue(_, pursued, _) returned :settled and identical(build, pursued.build)
+  }
+
+  claim if succeeds {
+    if result.ending is :settled {
+      identical(@settled, result.attempt.build) and Memory.save returned _
+    } else {
+      identical(@settled, old @settled)
+    }
+  }
+
+  // A save during the first try keeps the passes that finished. After any other ending, work goes
+  // back to the settled build, since a second try lacks the .aux files that \includeonly needs.
+  claim if succeeds {
+    if result.ending is :interrupted and Session.pursue.calls.size == 1 {
+      identical(@start, result.attempt.build)
+    } else {
+      identical(@start, @settled)
+    }
+  }
+
+  snapshot = @take_snapshot()
+  var attempt = Attempt.new(@start, snapshot.files, @settings.max_passes)
+  had_helpers = not attempt.build.helpers.is_empty()
+  var ending = @pursue(edit attempt, snapshot)
+  var names_read = @names_read(attempt, ending)
+
+  // The helpers of a good version can break the next, as when a package that wrote in them is gone.
+  is_retried = had_helpers and ending is :failed(ToolFailure { tool: :latex, status: :exited(_) })
+  if is_retried {
+    say("That failed. Trying again without the old helper files.")
+    attempt = Attempt.new(Build.new(@settings.job), snapshot.files, @settings.max_passes)
+    ending = @pursue(edit attempt, snapshot)
+    names_read.add_all(@names_read(attempt, ending))
+  }
+
+  if ending is :settled {
+    @settled = attempt.build
+    @memory.save(@settled)
+  }
+
+  @start = if ending is :interrupted and not is_retried { attempt.build } else { @settled }
+  Round { attempt, ending, footprint: Footprint.new(snapshot.files, names_read) }
 }
 
 // The files on which the ending depends, and so those in which an edit calls for a new attempt.
