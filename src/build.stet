@@ -68,6 +68,14 @@ pub fn Build.document(self) -> Content? { copy (try @typesetting).document }
 
 // The names of the files that any tool read in its last run.
 pub fn Build.names_read(self) -> Set<Text> {
+  claim if @typesetting is some(pass) {
+    every name, _ in pass.footprint.inputs { result.has(name) }
+  }
+
+  claim every _, inputs in @requests {
+    every name, _ in inputs { result.has(name) }
+  }
+
   var names = Set<Text>()
   if @typesetting is some(last) { names.extend(last.footprint.inputs.keys()) }
   for _, request in @requests { names.extend(request.keys()) }

@@ -79,7 +79,12 @@ pub fn run(settings: Settings, state: Path) -> Verdict {
 }
 
 fn Session.run(edit self) -> Verdict {
-  claim before display(_) { last Session.is_current returned true }
+  claim before display(shown) {
+    last Session.run_round returned round
+      and identical(shown, round.attempt)
+      and last Session.is_current(_, checked) returned true
+      and identical(checked, round.footprint)
+  }
 
   // There's no other way to start a tool, or to write a file.
   claim never uses programs except [Session.run_unless_saved]
@@ -151,6 +156,13 @@ fn Session.run_round(edit self) -> Round {
     }
   }
 
+  // The footprint has each source that a settled build read, as it was in the attempt's version.
+  claim if succeeds and result.ending is :settled {
+    every name in result.attempt.build.names_read() {
+      result.footprint.inputs.get(name) == result.attempt.sources.get(name)
+    }
+  }
+
   snapshot = @take_snapshot()
   var attempt = Attempt.new(@start, snapshot.files, @settings.max_passes)
   had_helpers = not attempt.build.helpers.is_empty()
@@ -196,6 +208,12 @@ fn names_in_use(attempt: Attempt, tool: Tool, runner: Runner, work: Path) -> Set
 // Whether the files that were read are still hers, and whole. One that's open for writing may be
 // only the first part of a save, so this waits for it to change or be closed.
 fn Session.is_current(edit self, footprint: Footprint) -> Bool {
+  claim if succeeds {
+    last Sources.scan returned found and result == footprint.matches(found.files)
+  }
+
+  claim if succeeds and result { last Sources.find_unfinished returned none }
+
   var has_said = false
   loop {
     unfinished = @sources.find_unfinished(footprint.inputs.keys())
@@ -237,15 +255,26 @@ fn Session.take_snapshot(edit self) -> Listing {
 
 fn Session.pursue(edit self, edit attempt: Attempt, snapshot: Listing) -> Ending {
   claim if succeeds and result is :settled { attempt.build.is_settled(attempt.sources) }
+  claim identical(attempt.sources, (old attempt).sources)
 
-  // A pass begins in a folder that has just been filled with this attempt's version of the sources.
-  claim before Session.run_unless_saved(_, _, current) {
-    last Workspace.fill returned filled and filled == current.sources
+  // A pass begins in a folder that has just been filled with this attempt's version of the sources,
+  // and with the helpers that it has taken in.
+  claim before Session.run_unless_saved(_, next, current) {
+    last Workspace.fill(_, _, _, given) returned filled
+      and filled == current.sources
+      and identical(given, next.helpers_to_give((old @settings).job, current.build.helpers))
+      and Workspace.fill.calls.size > Session.run_unless_saved.calls.size
   }
 
   // Only what a successful pass left is ever taken in.
   claim before Attempt.record(_, _, taken) {
     last Runner.collect returned left and identical(left, taken)
+  }
+
+  claim before Runner.collect(_, judged, exit, _, _) {
+    last Session.run_unless_saved(_, ran, _) returned some(ended)
+      and ran == judged
+      and ended == exit
   }
 
   loop {
@@ -359,6 +388,11 @@ fn Session.describe_flips(self, attempt: Attempt, first: Size) -> List<Text> {
 // A save replaces the file in one step, so a viewer never finds a part of the document.
 fn display(attempt: Attempt) {
   proved require attempt.build.is_settled(attempt.sources)
+
+  claim never uses files except [files.read, io.save, io.sync, io.sync_parent]
+  claim before io.save(_, bytes, _) {
+    attempt.build.document() is some(made) and bytes == made.bytes.value
+  }
 
   document = attempt.build.document() else panic("an attempt that made no document has failed")
   path: Path = "./{attempt.build.job}.pdf"
