@@ -29,6 +29,11 @@ pub type Attempt {
 }
   claim @first_clean <= @passes.size
 
+  // A helper of LaTeX's only ever hides the version of her copy that it was written over.
+  claim every name, _ in @build.helpers {
+    @sources.get(name) == @build.overwritten.get(name) or tools.is_product(@build.job, name)
+  }
+
 pub type Step =
   | run(Tool)
   | settled
@@ -36,6 +41,27 @@ pub type Step =
   | out_of_passes
 
 pub fn Attempt.new(take build: Build, take sources: Version, max_passes: MaxPasses) -> Attempt {
+  claim identical(result.sources, old sources) and result.max_passes == max_passes
+
+  // Once she has changed, added or removed her copy, no helper hides that.
+  claim every name, _ in result.build.helpers {
+    result.sources.get(name) == (old build).overwritten.get(name)
+  }
+
+  // While she hasn't, work goes on from what LaTeX last rewrote, and from the .aux files.
+  claim every name, helper in (old build).helpers {
+    if result.sources.get(name) == (old build).overwritten.get(name)
+        and (name.ends_with(".aux")
+          or ((old build).typesetting is some(last) and last.rewritten.has(name))) {
+      result.build.helpers.get(name)?.digest == helper.digest
+    }
+  }
+
+  // So with nothing changed, a settled build leaves nothing to run.
+  claim if (old build).is_settled(result.sources) and (old build).hides_no_edit(result.sources) {
+    result.build.is_settled(result.sources)
+  }
+
   inherited = build.names_renewed()
   build.adapt_to(sources)
   Attempt { sources, build, max_passes, inherited }

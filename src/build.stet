@@ -219,6 +219,10 @@ pub fn Build.drop_helpers(edit self, names: Set<Text>) {
   @helpers.retain((name, _) => not names.has(name))
 }
 
+pub spec fn Build.hides_no_edit(self, sources: Version) -> Bool {
+  every name, _ in @helpers { sources.get(name) == @overwritten.get(name) }
+}
+
 // Drops the helpers that would hide an edit in a new version of the sources.
 pub fn Build.adapt_to(edit self, sources: Version) {
   claim every name, helper in @helpers { (old @helpers).get(name)?.digest == helper.digest }
@@ -233,6 +237,16 @@ pub fn Build.adapt_to(edit self, sources: Version) {
         @helpers.get(name)?.digest == helper.digest
       }
     }
+  }
+
+  claim every name, _ in old @helpers {
+    if name.ends_with(".aux") and sources.get(name) == (old @overwritten).get(name) {
+      @helpers.has(name)
+    }
+  }
+
+  claim if (old self).hides_no_edit(sources) and not (old self).is_due(:latex, sources) {
+    identical(self, old self)
   }
 
   overwritten = copy @overwritten
