@@ -34,7 +34,9 @@
   a new file, or an edit to one that was read. After installing a missing package, restart the watcher.
 - If LaTeX fails in an attempt that began with old helper files, it's tried once more with none.
 - BibTeX isn't run until there's a citation. A bibliography or an index goes when nothing asks for it.
-- A file that LaTeX writes only if it's missing, such as a converted figure, is made again after an edit.
+- A file that LaTeX writes only if it's missing, such as a converted figure, is made again after any
+  edit that runs LaTeX, even one to the bibliography alone. While there's such a file, every source
+  that the run's earlier passes read counts as an input too, since it may have been made from those.
 - If the document stops writing a file but still reads it, LaTeX runs again, and finds her own copy or
   no file. Files that are written only if they're missing are then made again too. The passes until
   then count toward the limit, but not toward a cycle.

@@ -134,9 +134,11 @@ fn Attempt.next_tool(self) -> Tool? {
 }
 
 // The names of the files that any pass of this attempt has read, or that its build depends on.
-pub fn Attempt.names_read(self) -> Set<Text> {
-  var names = @build.names_read()
-  for pass in @passes { names.extend(pass.footprint.inputs.keys()) }
+pub fn Attempt.names_read(self) -> Set<Text> { @build.names_read().union(names_read_by(@passes)) }
+
+pub fn names_read_by(passes: [Pass]) -> Set<Text> {
+  var names = Set<Text>()
+  for pass in passes { names.extend(pass.footprint.inputs.keys()) }
   names
 }
 
@@ -190,7 +192,18 @@ pub fn Attempt.record(edit self, tool: Tool, output: Output) {
   found = copy @build.helpers
   @build.record(tool, @sources, output, @unrecorded)
   @tools_run.push(tool)
-  if tool is :latex { @drop_leftovers(found) }
+  if tool is :latex {
+    @drop_leftovers(found)
+
+    // A write-once file stands for whatever the pass that made it read, which this one may not
+    // have.
+    if not @build.names_only_read(found).is_empty() {
+      @build.depend_on(@sources, names_read_by(@passes))
+    }
+  }
+
+  // An edit to a database or a style only reaches LaTeX now, if the tool made something new of it.
+  if @passes.is_empty() { @build.adapt_to(@sources) }
 }
 
 // The next pass then finds her own copy or no file, so LaTeX is due. If it writes the file again

@@ -215,6 +215,17 @@ pub fn Build.names_only_read(self, found: Map<Text, Content>) -> Set<Text> {
   }))
 }
 
+// Counts these sources among those that LaTeX last read, unless a helper hides them.
+pub fn Build.depend_on(edit self, sources: Version, names: Set<Text>) {
+  edit last = @typesetting else return
+  for name in names {
+    if sources.get(name) is some(digest)
+        and not (@helpers.has(name) or last.footprint.inputs.has(name)) {
+      last.footprint.inputs[name] = digest
+    }
+  }
+}
+
 pub fn Build.drop_helpers(edit self, names: Set<Text>) {
   @helpers.retain((name, _) => not names.has(name))
 }

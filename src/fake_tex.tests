@@ -91,6 +91,9 @@ fn Latex.input(edit self, name: Str) {
     match head {
       `\input` => @input(value)
       `\inputifthere` => if read_lines(value) is not none { @input(value) }
+      `\inputunless` => if value.cut('=') is (made, some(source)) and @read(made) is none {
+        @input(source)
+      }
       `\include` => @include(value)
       `\includeonly` => @only_chapter = value
       `\write` => @write_setting(value)

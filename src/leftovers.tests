@@ -100,6 +100,61 @@ test "such a file isn't kept if it was made from the old one" {
   })
 }
 
+// The thesis prints its bibliography, and then runs the commands in it.
+test "such a file is made again after an edit that only reaches LaTeX through the bibliography" {
+  with_thesis(`\addbibresource{refs.bib} \inputifthere{thesis.bbl} \inputifthere{figure}`, () => {
+    for word in ["one", "two"] {
+      preamble = "\\writeifmissing\{figure={word}}"
+      save("refs.bib", preamble)
+      expect run_once().exit_code == 0 and pdf() == "{preamble} {word}"
+      expect_restart_to_run_nothing()
+    }
+
+    save("refs.bib", "coxeter")
+    expect run_once().exit_code == 0 and pdf() == "coxeter coxeter"
+  })
+}
+
+test "such a file is kept if the bibliography comes out the same" {
+  with_thesis(
+    `\writeifmissing{figure=one} \input{figure} \cite{coxeter} \bibliography{refs}`,
+    () => {
+      expect run_once().exit_code == 0 and tools_run() == "pdflatex bibtex pdflatex"
+      save("refs.bib", "coxeter:1961")
+      expect run_once().exit_code == 0 and tools_run() == "bibtex" and pdf() == "one coxeter:1961"
+    },
+  )
+}
+
+// Only the pass that makes the figure reads its drawing.
+test "such a file is made again when the source that it was made from is saved" {
+  figure = each("figure", "figure.aux")
+  with_thesis("\\inputunless\{{figure}=drawing.tex} \\input\{{figure}}", () => {
+    save("drawing.tex", "\\write\{{figure}=one}")
+    watcher = start_command("thesis.tex")
+    wait(3s)
+    expect tools_run() == "pdflatex pdflatex" and pdf() == "one"
+    expect tools_after("refs.bib", "Unread") == ""
+    _ = tools_after("drawing.tex", "\\write\{{figure}=two}")
+    expect pdf() == "two"
+    watcher.signal(:int)
+    expect watcher.wait_for_exit(3s) == 130
+    expect_restart_to_run_nothing()
+
+    save("drawing.tex", "\\write\{{figure}=three}")
+    expect run_once().exit_code == 0 and pdf() == "three"
+  })
+}
+
+test "without such a file, a source that only the first pass read isn't an input" {
+  with_thesis(`Text \inputunless{list=first.tex} \write{list=made}`, () => {
+    save("first.tex", "One")
+    expect run_once().exit_code == 0 and pdf() == "Text"
+    save("first.tex", "Two")
+    expect_restart_to_run_nothing()
+  })
+}
+
 const chapters = `\pageref{conic} \include{conics} \include{cubics}`
 
 test "the chapters that are left out keep their references, until they're removed" {
