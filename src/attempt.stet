@@ -26,12 +26,42 @@ pub type Attempt {
   // The files that a program started by LaTeX has made. If it writes one again unchanged, nothing
   // shows that, and dropping the file would make it new to the pass after.
   unrecorded: Set<Text> = Set(),
+
+  // The files that this attempt's LaTeX passes have written.
+  written: ProofOnly<List<Text>> = proof_only([]),
 }
   claim @first_clean <= @passes.size
 
   // A helper of LaTeX's only ever hides the version of her copy that it was written over.
   claim every name, _ in @build.helpers {
     @sources.get(name) == @build.overwritten.get(name) or tools.is_product(@build.job, name)
+  }
+
+  // Whatever an edit leaves of an earlier version's files is noted from the start.
+  claim if @passes.is_empty() {
+    every name, _ in @build.helpers {
+      if @build.is_renewed(name) { @inherited.has(name) or tools.is_product(@build.job, name) }
+    }
+  }
+
+  // Any others are gone before LaTeX runs, apart from the bibliography and the index.
+  claim if @passes.size > 0 or @build.is_due(:latex, @sources) {
+    every name, helper in @build.helpers {
+      @inherited.has(name)
+        or @written.has(name)
+        or @sources.get(name) == helper.digest
+        or tools.is_product(@build.job, name)
+    }
+  }
+
+  // Once it has run, the only ones that it hasn't written itself are the chapters' .aux files.
+  claim if @passes.last() is some(latest) {
+    every name, helper in @build.helpers {
+      tools.chapter_files(@build.job, latest.helpers).has(name)
+        or @written.has(name)
+        or @sources.get(name) == helper.digest
+        or tools.is_product(@build.job, name)
+    }
   }
 
 pub type Step =
@@ -42,6 +72,7 @@ pub type Step =
 
 pub fn Attempt.new(take build: Build, take sources: Version, max_passes: MaxPasses) -> Attempt {
   claim identical(result.sources, old sources) and result.max_passes == max_passes
+  claim result.passes.is_empty() and result.tools_run.is_empty() and result.written.is_empty()
 
   // Once she has changed, added or removed her copy, no helper hides that.
   claim every name, _ in result.build.helpers {
@@ -51,8 +82,7 @@ pub fn Attempt.new(take build: Build, take sources: Version, max_passes: MaxPass
   // While she hasn't, work goes on from what LaTeX last rewrote, and from the .aux files.
   claim every name, helper in (old build).helpers {
     if result.sources.get(name) == (old build).overwritten.get(name)
-        and (name.ends_with(".aux")
-          or ((old build).typesetting is some(last) and last.rewritten.has(name))) {
+        and (old build).is_renewed(name) {
       result.build.helpers.get(name)?.digest == helper.digest
     }
   }
@@ -151,6 +181,8 @@ pub fn Attempt.names_overwritten(self) -> List<Text> {
 
 // Takes in a successful pass. There's no way to take in a failed one.
 pub fn Attempt.record(edit self, tool: Tool, output: Output) {
+  proved require @build.is_due(tool, @sources)
+
   claim identical(@sources, old @sources) and @max_passes == old @max_passes
   claim @tools_run == old @tools_run + [tool]
 
@@ -168,11 +200,14 @@ pub fn Attempt.record(edit self, tool: Tool, output: Output) {
       if (old @inherited).has(name) and @build.helpers.get(name) is some(after) {
         output.recording.outputs.has(name)
           or after.digest != before.digest
-          or (any other: Tool { other.product(@build.job) == name })
+          or tools.is_product(@build.job, name)
           or tools.chapter_files(@build.job, (old @build).helpers).has(name)
       }
     }
   }
+
+  // Such a file stays noted for as long as it's there, since an old .aux file may have written it.
+  claim every name in old @inherited { @inherited.has(name) or not @build.helpers.has(name) }
 
   // Passes are left out of the search for a cycle only when such a file goes, and each goes once.
   claim every name in @inherited { (old @inherited).has(name) }
@@ -180,8 +215,10 @@ pub fn Attempt.record(edit self, tool: Tool, output: Output) {
     or any name in old @inherited { not (@inherited.has(name) or @build.helpers.has(name)) }
 
   if tool is :latex {
-    footprint = Footprint.new(@build.files(@sources), output.recording.inputs)
+    files = @build.files(@sources)
+    footprint = Footprint.new(files, output.recording.inputs)
     @passes.push(Pass { footprint, helpers: @build.helpers })
+    @written = proof_only(@written + output.names_written(files))
     for name, _ in output.helpers {
       if not (@build.helpers.has(name) or output.recording.outputs.has(name)) {
         @unrecorded.add(name)
@@ -193,38 +230,58 @@ pub fn Attempt.record(edit self, tool: Tool, output: Output) {
   @build.record(tool, @sources, output, @unrecorded)
   @tools_run.push(tool)
   if tool is :latex {
-    @drop_leftovers(found)
+    prove every name, helper in @build.helpers {
+      @written.has(name) or (found.get(name)?.digest else @sources.get(name)) == helper.digest
+    }
+
+    if drop_leftovers(edit @build, edit @inherited, found, @sources) { @first_clean = @passes.size }
 
     // A write-once file stands for whatever the pass that made it read, which this one may not
     // have.
     if not @build.names_only_read(found).is_empty() {
       @build.depend_on(@sources, names_read_by(@passes))
     }
+  } else if @passes.is_empty() {
+    // An edit to a database or a style only reaches LaTeX now, if the tool made something new.
+    @build.adapt_to(@sources)
   }
-
-  // An edit to a database or a style only reaches LaTeX now, if the tool made something new of it.
-  if @passes.is_empty() { @build.adapt_to(@sources) }
 }
 
-// The next pass then finds her own copy or no file, so LaTeX is due. If it writes the file again
-// for that reason, the file is this version's own, and stays for as long as it's read.
-fn Attempt.drop_leftovers(edit self, found: Map<Text, Content>) {
-  spec only_read = (old @build).names_only_read(found)
-  claim every name, helper in @build.helpers {
-    (old @build).helpers.get(name)?.digest == helper.digest
-      and not ((old @inherited).has(name) and only_read.has(name))
+// Returns whether there were any. The next pass then finds her own copy or no file. If it writes
+// the file again for that reason, the file is this version's own, and stays for as long as it's
+// read.
+fn drop_leftovers(
+  edit build: Build,
+  edit inherited: Set<Text>,
+  found: Map<Text, Content>,
+  sources: Version,
+) -> Bool {
+  spec only_read = (old build).names_only_read(found)
+  claim every name, helper in build.helpers {
+    (old build).helpers.get(name)?.digest == helper.digest
+      and not ((old inherited).has(name) and only_read.has(name))
   }
 
-  claim every name in @inherited { (old @inherited).has(name) }
-  claim @first_clean == old @first_clean
-    or any name in old @inherited { not (@inherited.has(name) or @build.helpers.has(name)) }
+  claim if (old build).typesetting is some(pass) {
+    every name, _ in build.helpers {
+      if (old inherited).has(name) and found.has(name) and not pass.rewritten.has(name) {
+        tools.chapter_files(build.job, found).has(name) or tools.is_product(build.job, name)
+      }
+    }
+  }
 
-  leftovers = @build.names_only_read(found).intersection(@inherited)
-  if leftovers.is_empty() { return }
-  @build.drop_helpers(leftovers)
-  @inherited = @inherited.difference(leftovers)
-  @first_clean = @passes.size
+  claim every name in inherited { (old inherited).has(name) }
+  claim every name in old inherited { inherited.has(name) or not build.helpers.has(name) }
+  claim if result {
+    any name in old inherited { not (inherited.has(name) or build.helpers.has(name)) }
+  }
+
+  leftovers = build.names_only_read(found).intersection(inherited)
+  if leftovers.is_empty() { return false }
+  build.drop_helpers(leftovers)
+  inherited = inherited.difference(leftovers)
 
   // A write-once file may have been made from a leftover, so it goes as it would after an edit.
-  @build.adapt_to(@sources)
+  build.adapt_to(sources)
+  true
 }

@@ -14,6 +14,12 @@ pub spec fn Output.has_written(self, name: Text, files: Version) -> Bool {
     and (@recording.outputs.has(name) or files.get(name) != left.digest)
 }
 
+pub spec fn Output.names_written(self, files: Version) -> [Text] {
+  claim every name: Text { result.has(name) == @has_written(name, files) }
+
+  @helpers.keys().filter(name => @has_written(name, files))
+}
+
 // LaTeX's latest pass.
 pub data Typesetting {
   footprint: Footprint,
@@ -107,6 +113,10 @@ pub fn Build.record(
     every name, _ in @helpers { @overwritten.get(name) == sources.get(name) }
   }
 
+  claim if tool is :latex {
+    every name, kept in @helpers { output.helpers.get(name)?.digest == kept.digest }
+  }
+
   // A helper only counts as rewritten if the pass wrote it.
   claim if tool is :latex and @typesetting is some(last) {
     every name, after in @helpers {
@@ -149,6 +159,8 @@ fn Build.record_typesetting(edit self, files: Version, output: Output, unrecorde
     }
   }
 
+  claim every name, kept in @helpers { output.helpers.get(name)?.digest == kept.digest }
+
   var helpers = Map<Text, Content>(), rewritten = Set<Text>()
   for name, helper in output.helpers {
     invariant every done, kept in helpers { output.helpers.get(done)?.digest == kept.digest }
@@ -170,7 +182,9 @@ fn Build.record_typesetting(edit self, files: Version, output: Output, unrecorde
   @typesetting = Typesetting { footprint, rewritten, document: output.product }
 }
 
-fn Build.is_product(self, name: Str) -> Bool {
+fn Build.is_product(self, name: Text) -> Bool {
+  claim if result { tools.is_product(@job, name) }
+
   @requests.any((tool, _) => tool.product(@job) == name)
 }
 
@@ -190,9 +204,15 @@ fn Build.drop_unwanted_products(edit self, sources: Version) {
 // The files that this version of the document seems to write in every pass. Any other is either
 // another tool's, or dropped by `adapt_to` when LaTeX has to run.
 pub fn Build.names_renewed(self) -> Set<Text> {
+  claim every name, _ in @helpers { result.has(name) == @is_renewed(name) }
+
   var names = Set.of(@helpers.keys().filter(name => name.ends_with(".aux")))
   if @typesetting is some(last) { names.add_all(last.rewritten) }
   names
+}
+
+pub spec fn Build.is_renewed(self, name: Text) -> Bool {
+  name.ends_with(".aux") or (@typesetting is some(last) and last.rewritten.has(name))
 }
 
 // The helpers that are only here because LaTeX's last pass, which began with `found`, read them.
@@ -203,7 +223,7 @@ pub fn Build.names_only_read(self, found: Map<Text, Content>) -> Set<Text> {
       result.has(name)
         or not found.has(name)
         or pass.rewritten.has(name)
-        or (any tool: Tool { tool.product(@job) == name })
+        or tools.is_product(@job, name)
         or tools.chapter_files(@job, found).has(name)
     }
   }
@@ -217,6 +237,23 @@ pub fn Build.names_only_read(self, found: Map<Text, Content>) -> Set<Text> {
 
 // Counts these sources among those that LaTeX last read, unless a helper hides them.
 pub fn Build.depend_on(edit self, sources: Version, names: Set<Text>) {
+  claim identical(@helpers, old @helpers)
+  claim if @typesetting is some(after) {
+    every name in names {
+      after.footprint.inputs.has(name) or @helpers.has(name) or not sources.has(name)
+    }
+  }
+
+  // That never calls for another pass on the same sources.
+  claim if not (old self).is_due(:latex, sources) { not @is_due(:latex, sources) }
+
+  // Nor does it lose or change an input.
+  claim if old @typesetting is some(before) {
+    @typesetting is some(after) and every name, digest in before.footprint.inputs {
+      after.footprint.inputs.get(name) == digest
+    }
+  }
+
   edit last = @typesetting else return
   for name in names {
     if sources.get(name) is some(digest)
@@ -227,6 +264,9 @@ pub fn Build.depend_on(edit self, sources: Version, names: Set<Text>) {
 }
 
 pub fn Build.drop_helpers(edit self, names: Set<Text>) {
+  claim every name, _ in old @helpers { @helpers.has(name) == not names.has(name) }
+  claim every name, helper in @helpers { (old @helpers).get(name)?.digest == helper.digest }
+
   @helpers.retain((name, _) => not names.has(name))
 }
 
@@ -260,16 +300,18 @@ pub fn Build.adapt_to(edit self, sources: Version) {
     identical(self, old self)
   }
 
+  claim if @is_due(:latex, sources) {
+    every name, _ in @helpers { @is_renewed(name) or tools.is_product(@job, name) }
+  }
+
   overwritten = copy @overwritten
   @helpers.retain((name, _) => sources.get(name) == overwritten.get(name))
 
   // LaTeX writes some files only if they're missing, such as a converted figure. It only reads the
   // .aux files of the chapters that \includeonly leaves out, but those can't be made again.
-  if @is_due(:latex, sources) and @typesetting is some(last) {
-    for name in @helpers.keys() {
-      if not (last.rewritten.has(name) or name.ends_with(".aux") or @is_product(name)) {
-        @helpers.swap_remove(name)
-      }
-    }
+  if @is_due(:latex, sources) {
+    renewed = @names_renewed()
+    written_once = @helpers.keys().filter(name => not (renewed.has(name) or @is_product(name)))
+    @drop_helpers(Set.of(written_once))
   }
 }
