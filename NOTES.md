@@ -19,6 +19,10 @@
   those that the main one names. Any other `.aux` file is an ordinary helper.
 - A document that keeps changing without returning to an earlier state is given up on when a tool has
   run `--max-passes` times, 20 by default.
+- A cycle's report names the files and references that change within the cycle, and none that only
+  changed on the way there. A chapter's labels are undefined while the thesis doesn't include it. A label
+  that keeps its number and page is shown as it's written. When the passes run out, the report has what
+  changed in the last two, apart from a file that's gone and no longer read.
 - These aren't sources, and the tools don't see them: hidden files, editors' backups, any `.aux` file,
   and what the tools would name after the main file, such as thesis.toc, thesis.bbl and thesis.pdf.
 - If LaTeX overwrites a source, such as an old thesis.loa, work goes on from what the good passes wrote

@@ -163,10 +163,12 @@ fn Attempt.next_tool(self) -> Tool? {
   if is_latex_due { :latex } else { none }
 }
 
-// The names of the files that any pass of this attempt has read, or that its build depends on.
-pub fn Attempt.names_read(self) -> Set<Text> { @build.names_read().union(names_read_by(@passes)) }
+// The names of the files that the build depends on, or that a pass has read from this position on.
+pub fn Attempt.names_read(self, since: Size = 0) -> Set<Text> {
+  @build.names_read().union(names_read_by(@passes[since..]))
+}
 
-pub fn names_read_by(passes: [Pass]) -> Set<Text> {
+fn names_read_by(passes: [Pass]) -> Set<Text> {
   var names = Set<Text>()
   for pass in passes { names.extend(pass.footprint.inputs.keys()) }
   names

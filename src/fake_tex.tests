@@ -95,6 +95,9 @@ fn Latex.input(edit self, name: Str) {
         @input(source)
       }
       `\include` => @include(value)
+      `\includeiffirst` => if value.cut('=') is (label, some(chapter)) and @page_of(label) == "1" {
+        @include(chapter)
+      }
       `\includeonly` => @only_chapter = value
       `\write` => @write_setting(value)
       `\writeifmissing` => if @read(value.cut('=').0) is none { @write_setting(value) }

@@ -1,7 +1,11 @@
 // Says what keeps changing in a document that doesn't settle.
 import ./attempt { Attempt }
 import ./contents { Content }
-import ./tex_files
+import ./tex_files { Reference }
+import ./tools
+
+// The references that one file defines at one time.
+type Definitions = Map<Text, Reference>
 
 // Lists the helper files that have changed since the pass at position `first` began. Under each are
 // the references that changed, with the values that they went through. `hers` has the sources that
@@ -15,16 +19,29 @@ pub fn describe(attempt: Attempt, first: Size, hers: Map<Text, Content>) -> List
     }
   }
 
-  // LaTeX may have looked for a file that has only just appeared.
-  var names = attempt.names_read()
-  names.extend(attempt.build.helpers.keys().filter(name => not states[0].has(name)))
+  var names = attempt.names_read(since: first)
+  if attempt.next_step() is :cycle(_) {
+    // The two ends of a cycle differ only in unread files, and the first's won't come round again.
+    states[0] = states[states.size - 1]
+  } else {
+    // A file that's gone, and that the last pass didn't read, isn't what calls for another.
+    last_read = attempt.build.names_read()
+    names.retain(name => last_read.has(name) or states[states.size - 1].has(name))
 
+    // LaTeX may have looked for a file that has only just appeared.
+    names.extend(attempt.build.helpers.keys().filter(name => not states[0].has(name)))
+  }
+
+  chapters = states.map(state => tools.chapter_files(attempt.build.job, state))
   var lines = List<Text>()
   for name in names.keys().sorted() {
     versions = states.map(state => copy state.get(name))
-    if not varies(versions) { continue }
+    changes = changed_references(definitions_in(name, versions, chapters))
+    if changes.is_empty() and not varies(versions) { continue }
     lines.push("  {name}")
-    for change in changes_in(versions) { lines.push("    {change}") }
+    for change in if changes.is_empty() { other_changes(versions) } else { changes } {
+      lines.push("    {change}")
+    }
   }
 
   lines
@@ -32,26 +49,57 @@ pub fn describe(attempt: Attempt, first: Size, hers: Map<Text, Content>) -> List
 
 fn varies<T: Equal>(values: [T]) -> Bool { values.any(value => value != values[0]) }
 
-fn changes_in(versions: [Content?]) -> List<Text> {
-  texts =
-    versions.map(version => if version is some(file) { file.bytes.value.utf8_lossy() } else { "" })
-  changes = changed_references(texts)
-  if not changes.is_empty() { return changes }
+// A chapter's file defines nothing while the main one doesn't name it, even if it's still there.
+fn definitions_in(name: Str, versions: [Content?], chapters: [Set<Text>]) -> List<Definitions> {
+  is_chapter = chapters.any(named => named.has(name))
+  if not (is_chapter or varies(versions)) { return [] }  // It may be a large figure.
+  List.filled_by(versions.size, at => {
+    if versions[at] is some(file) and chapters[at].has(name) == is_chapter {
+      tex_files.references(file.bytes.value)
+    } else {
+      Map()
+    }
+  })
+}
+
+fn flipping_names(history: [Definitions]) -> List<Text> {
+  claim every name in result {
+    any later in history { later.get(name) != history[0].get(name) }
+  }
+
+  claim every one in history {
+    every other in history {
+      every name, reference in one { other.get(name) == reference or result.has(name) }
+    }
+  }
+
+  var names = Set<Text>()
+  for at, definitions in history {
+    invariant every done in history[..at] {
+      every name, _ in done { names.has(name) }
+    }
+
+    names.extend(definitions.keys())
+  }
+
+  names.keys()
+    .filter(name => history.any(definitions => definitions.get(name) != history[0].get(name)))
+}
+
+fn changed_references(history: [Definitions]) -> List<Text> {
+  flipping_names(history).map(name => {
+    words = history.map(definitions => copy (definitions.get(name)?.words else "undefined"))
+    whole = history.map(definitions => copy (definitions.get(name)?.whole else "undefined"))
+    "{name}: {(if varies(words) { words } else { whole }).join(" -> ")}"
+  })
+}
+
+fn other_changes(versions: [Content?]) -> List<Text> {
   if versions.any(version => version is none) {
     return [versions.map(version => if version is none { "missing" } else { "there" }).join(" -> ")]
   }
 
-  first_changed_line(texts)
-}
-
-fn changed_references(texts: [Text]) -> List<Text> {
-  tables = texts.map(text => tex_files.references(text))
-  var names = Set<Text>()
-  for references in tables { names.extend(references.keys()) }
-  names.keys().filter_map(name => {
-    values = tables.map(references => copy (references.get(name) else "undefined"))
-    if varies(values) { "{name}: {values.join(" -> ")}" } else { none }
-  })
+  first_changed_line(versions.filter_map(version => version?.bytes.value.utf8_lossy()))
 }
 
 fn first_changed_line(texts: [Text]) -> List<Text> {

@@ -25,6 +25,42 @@ test "only the references that flip are named, with their values" {
     """
 }
 
+test "a reference that keeps its number and page is shown whole" {
+  first = [`\newlabel{a}{{1}{2}{figure.1}}`, `\newlabel{b}{{}{3}}`, `\newlabel{c}{one}`].join("\n")
+  second = [`\newlabel{a}{{1}{2}{figure.2}}`, `\newlabel{b}{{}{4}}`, `\newlabel{c}{two}`].join("\n")
+  expect cycle_of("t.aux", [first, second, first]).lines() == [
+    "  t.aux",
+    `    a: {1}{2}{figure.1} -> {1}{2}{figure.2} -> {1}{2}{figure.1}`,
+    "    b: page 3 -> page 4 -> page 3",
+    "    c: one -> two -> one",
+  ]
+}
+
+test "a file that only changed on the way into the cycle isn't named" {
+  var attempt = Attempt.new(Build.new("t"), version_of([("t.tex", "")]), 20)
+  attempt.record(:latex, output_of(Map(), ["t.tex"], [("t.aux", "a"), ("list", "old")]))
+  writes: List<(Str, Str)> = [("t.aux", "b"), ("list", "new")]
+  attempt.record(:latex, output_of(attempt.build.helpers, ["t.tex", "t.aux"], writes))
+  attempt.record(
+    :latex,
+    output_of(attempt.build.helpers, ["t.tex", "t.aux", "list"], [("t.aux", "a")]),
+  )
+  expect attempt.next_step() == :cycle(1)
+  expect describe(attempt, 1, Map()).join("\n") == "  t.aux\n    line 1: a -> b -> a"
+}
+
+test "nor is one that keeps changing, but was only read on the way in" {
+  var attempt = Attempt.new(Build.new("t"), version_of([("t.tex", "")]), 20)
+  for number, aux in ["start", "a", "b", "a"] {
+    reads: List<Str> = if number < 2 { ["t.tex", "t.aux", "time"] } else { ["t.tex", "t.aux"] }
+    writes: List<(Str, Str)> = [("t.aux", aux), ("time", "{number}")]
+    attempt.record(:latex, output_of(attempt.build.helpers, reads, writes))
+  }
+
+  expect attempt.next_step() == :cycle(2)
+  expect describe(attempt, 2, Map()).join("\n") == "  t.aux\n    line 1: a -> b -> a"
+}
+
 test "a file with no references shows the first line that flips" {
   expect cycle_of("t.toc", ["a\nb", "a\nc", "a", "a\nb"])
     == "  t.toc\n    line 2: b -> c -> (the end) -> b"

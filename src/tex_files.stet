@@ -95,9 +95,12 @@ pub fn biber_databases(bcf: [u8]) -> List<Text> {
   })
 }
 
-// Each label and citation that an .aux file defines, with its value in words.
-pub fn references(aux: [u8]) -> Map<Text, Text> {
-  var found = Map<Text, Text>()
+// A value as it's written, and in words. Those leave out a label's title and its link's target.
+pub data Reference { whole: Text, words: Text }
+
+// Each label and citation that an .aux file defines.
+pub fn references(aux: [u8]) -> Map<Text, Reference> {
+  var found = Map<Text, Reference>()
   for line in aux.split('\n') {
     if reference(line) is some((name, value)) { found[name] = value }
   }
@@ -105,13 +108,14 @@ pub fn references(aux: [u8]) -> Map<Text, Text> {
   found
 }
 
-fn reference(line: [u8]) -> (Text, Text)? {
+fn reference(line: [u8]) -> (Text, Reference)? {
   brace = try line.find('{')
   (key, rest) = try first_group(line[brace..])
   (value, _) = try first_group(rest)
+  whole = value.utf8_lossy()
   match try line[..brace].utf8() {
-    `\newlabel` => (key.utf8_lossy(), number_and_page(value) else value.utf8_lossy())
-    `\bibcite` => ("citation {key.utf8_lossy()}", value.utf8_lossy())
+    `\newlabel` => (key.utf8_lossy(), Reference { whole, words: number_and_page(value) else whole })
+    `\bibcite` => ("citation {key.utf8_lossy()}", Reference { whole, words: whole })
     else => none
   }
 }
