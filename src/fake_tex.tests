@@ -180,6 +180,10 @@ pub fn run_tool(name: Str) -> u8 {
   {
     match name {
       "pdflatex" | "lualatex" => latex()
+      "no-recorder" => {
+        latex()
+        io.remove("thesis.fls")
+      }
       "bibtex" => bibtex()
       "biber" => write_lines("thesis.bbl", read_lines("refs.bib") else [])
       "makeindex" =>

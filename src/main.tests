@@ -35,6 +35,20 @@ test "Biber and another typesetter can be used" {
   })
 }
 
+// The stand-ins ignore their arguments, so nothing else would notice a wrong one.
+test "each tool is given its own file, and LaTeX is told to record and never to ask" {
+  (bibliography, command) = each(
+    (`\cite{coxeter} \bibliography{refs}`, "bibtex thesis.aux"),
+    (`\addbibresource{refs.bib}`, "biber thesis.bcf"),
+  )
+  with_thesis(bibliography + ` \index{circle} \printindex`, () => {
+    expect run_once().exit_code == 0
+    latex = "pdflatex -interaction=nonstopmode -halt-on-error -file-line-error -recorder thesis.tex"
+    expect Exec.calls.map(words => words.join(" "))
+      == [latex, command, "makeindex thesis.idx", latex]
+  })
+}
+
 test "a reference that flips is reported, and the old document stays" {
   with_thesis(`\pageref{pappus} \label{euler} \breakiffirst{pappus} \label{pappus}`, () => {
     write_file("thesis.pdf", "old")

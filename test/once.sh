@@ -45,3 +45,9 @@ lines '\input{values.tex}' > thesis.tex
 expect_exit 0
 pdf_is hers || fail "the document doesn't have her copy"
 expect_ran 'pdflatex pdflatex'
+
+# A process that a failed pass left running could write into the next one.
+lines '\detach' '\error' > thesis.tex
+rm -r .settle
+expect_exit 1
+[ -s "$TOP/detached" ] && is_gone "$(cat "$TOP/detached")" || fail "a process outlived its pass"

@@ -26,6 +26,7 @@ function typeset(file,    line, word) {
     else if (word[1] == "\\bibliography") { print "\\bibdata{" word[2] "}" > "thesis.aux"; typeset("thesis.bbl") }
     else if (word[1] == "\\write") { note("OUTPUT " word[2]); print word[4] > word[2]; close(word[2]) }
     else if (word[1] == "\\hang") system("sleep 60 & echo $! > \"$TOP/hung\"; wait")
+    else if (word[1] == "\\detach") system("detach")
     else if (word[1] == "\\error") { print "! Undefined control sequence."; print "torn" > "thesis.aux"; exit 1 }
     else if (file !~ /aux$/ || line == "torn") print line > "thesis.pdf"
   }
@@ -39,12 +40,20 @@ cat > bin/bibtex <<'END'
 echo bibtex >> "$TOP/ran"
 grep -v '^%' refs.bib > thesis.bbl
 END
+
+# Leaves a process running outside the pass's process group.
+cat > bin/detach <<'END'
+#!/bin/sh
+setsid sh -c 'echo $$ > "$TOP/detached"; exec sleep 60' &
+until [ -s "$TOP/detached" ]; do sleep 0.05; done
+END
 chmod +x bin/*
 : > ran
 cd thesis
 
 fail() { echo "$*"; cat "$TOP/out" 2> /dev/null; exit 1; }
 lines() { printf '%s\n' "$@"; }
+is_gone() { ! grep -qs '^State:[[:space:]]*[^Z[:space:]]' "/proc/$1/status"; }
 pdf_is() { [ -f thesis.pdf ] && [ "$(paste -sd ' ' thesis.pdf)" = "$1" ]; }
 
 # Checks which tools have run since the last check.

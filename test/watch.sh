@@ -3,8 +3,6 @@
 set -eu
 . "$(dirname "$0")/tex.sh"
 
-is_gone() { ! grep -qs '^State:[[:space:]]*[^Z[:space:]]' "/proc/$1/status"; }
-
 # Saves a document whose pass never ends, and sets `hung` to a process that the pass has started.
 hang() {
   rm -f "$TOP/hung"
