@@ -140,6 +140,15 @@ pub fn Attempt.next_step(self) -> Step {
     }
   }
 
+  // Nor may it have a bibliography or an index that's missing, or was made from other inputs.
+  claim if result is :settled {
+    every other: Tool {
+      if @build.request(other, @sources) is some(request) {
+        @build.requests.get(other) == request and @build.helpers.has(other.product(@build.job))
+      }
+    }
+  }
+
   tool = @next_tool() else return :settled
   if tool is :latex {
     files = @build.files(@sources)

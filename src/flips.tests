@@ -73,3 +73,12 @@ test "a file that comes and goes is named" {
   expect attempt.next_step() == :cycle(0)
   expect describe(attempt, 0, Map()).join("\n") == "  flag\n    missing -> there -> missing"
 }
+
+test "when the passes run out, a file that has just come or gone is named" {
+  var attempt = Attempt.new(Build.new("t"), version_of([("t.tex", "")]), 2)
+  attempt.record(:latex, output_of(Map(), ["t.tex"], [("gone", "")]))
+  attempt.record(:latex, output_of(Map(), ["t.tex", "gone"], [("new", "")]))
+  expect attempt.next_step() == :out_of_passes
+  expect describe(attempt, 0, Map()).join("\n")
+    == "  gone\n    missing -> there -> missing\n  new\n    missing -> missing -> there"
+}

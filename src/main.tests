@@ -90,6 +90,22 @@ test "helper files from running LaTeX by hand are neither read nor changed" {
   })
 }
 
+test "nor is a bibliography, an index or a table of contents that she made by hand" {
+  name = each("thesis.bbl", "thesis.bcf", "thesis.idx", "thesis.ind", "thesis.toc", "thesis.lof")
+  with_thesis("Text \\inputifthere\{{name}}", () => {
+    write_file(name, "old")
+    expect run_once().exit_code == 0 and pdf() == "Text" and read_file(name) == "old"
+  })
+}
+
+test "an index that isn't printed is still made only once" {
+  with_thesis(`Text \index{circle}`, () => {
+    expect run_once().exit_code == 0 and tools_run() == "pdflatex makeindex pdflatex"
+    save("thesis.tex", `Edited \index{circle}`)
+    expect run_once().exit_code == 0 and tools_run() == "pdflatex"
+  })
+}
+
 test "an ignored folder isn't given to the tools" {
   with_thesis(`\input{data/a}`, () => {
     save("data/a", "Text")

@@ -40,6 +40,33 @@ test "an old file is read once, until it changes" {
   expect scanner.scan(_ => true).files == version_of([("a", "2")])
 }
 
+test "a save that keeps an old file's size and time is seen" {
+  Fs.time = 0
+  io.make_folders("top")
+  io.save("top/a", "1")
+  before = file_details.metadata("top/a", false) else panic("it was saved")
+  var scanner = Scanner.new("top", follows_links: false)
+  _ = scanner.scan(_ => true)
+
+  Fs.time += 1_000_000_000
+  io.open_to_write("top/a").write_at(0, "2")
+  file_details.set_times("top/a", before.modified, before.accessed)
+  expect scanner.scan(_ => true).files == version_of([("a", "2")])
+}
+
+test "a disk error is never taken for a missing file" {
+  put([("top/a", "1"), ("top/b/c", "2")])
+  var scanner = Scanner.new("top", follows_links: false)
+  call = each(0..=40)
+  Fs.failing_calls = [call]
+  listing = scanner.scan(_ => true) catch _ {
+    expect call < 40  // So no call was left out.
+    return
+  }
+
+  expect listing.files == version_of([("a", "1"), ("b/c", "2")])
+}
+
 test "links are followed only if that's asked for, and never round in a circle" {
   put([("top/a", "1"), ("library/refs.bib", "2")])
   file_details.make_symlink("/here/library", "top/shared")

@@ -138,6 +138,14 @@ fn bibtex_lines(job: Str, helpers: Map<Text, Content>) -> List<BibtexLine> {
 
 // The .aux files that the main one has LaTeX read, even if \includeonly leaves their chapters out.
 pub fn chapter_files(job: Str, helpers: Map<Text, Content>) -> Set<Text> {
+  // These are let off the rule about an earlier version's files, so nothing else may be among them.
+  claim every name: Text {
+    result.has(name)
+      == (bibtex_lines(job, helpers).has(:chapter(name))
+        and name.ends_with(".aux")
+        and name != "{job}.aux")
+  }
+
   var names = Set<Text>()
   for line in bibtex_lines(job, helpers) {
     if line is :chapter(name) and name.ends_with(".aux") and name != "{job}.aux" { names.add(name) }

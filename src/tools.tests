@@ -49,7 +49,9 @@ test "only BibTeX gets an empty file for a chapter that has never been typeset" 
 
 test "Biber reads the databases that are named, or any of them for a pattern" {
   expect names_read(:biber, [("t.bcf", "<bcf:datasource >refs.bib<")]) == "refs.bib t.bcf"
-  expect names_read(:biber, [("t.bcf", "<bcf:datasource >*.bib<")]) == "other.bib refs.bib t.bcf"
+  pattern = each("*.bib", "ref?.bib", "[or]efs.bib", `{other,refs}.bib`)
+  expect names_read(:biber, [("t.bcf", "<bcf:datasource >{pattern}<")])
+    == "other.bib refs.bib t.bcf"
 }
 
 test "MakeIndex reads the entries, and a style that's named after the document" {
