@@ -1,5 +1,12 @@
 # Notes
 
+## Open question
+Should a file that LaTeX writes only if it's missing be made a second time when an edit changes the
+other helper files? Today it's made once, by the first pass after the edit, which still reads the earlier
+version's `.aux` file and bibliography. If the file takes a page number from those, or a command left in
+them writes it, the PDF has that old text until the next edit or `--fresh`. That falls short of rule 8.
+Making it again would convert every figure twice, and often add a pass, whenever a reference moves.
+
 ## Rules that must always hold
 1. The PDF that I'm looking at is replaced only by a run that succeeded and settled, on one version
    of my sources. I never see half of one.
