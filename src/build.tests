@@ -79,3 +79,15 @@ test "such a file is dropped even if the edit comes just after the pass that wro
   build.adapt_to(sources(tex: "2"))
   expect build.helper_names() == ""
 }
+
+test "a file that has changed was written, even if the recording doesn't say so" {
+  var build = Build.new("t")
+  for plot in ["circle", "conic"] {
+    var output = output_of(build.helpers, ["t.tex"], [("plot", plot)])
+    output.recording.outputs = Set()
+    build.record(:latex, sources(), output)
+    expect build.helpers == output.helpers
+  }
+
+  expect build.names_renewed().has("plot")
+}
