@@ -39,7 +39,7 @@ fn Latex.note(edit self, line: Str) {
 
 fn Latex.read(edit self, name: Str) -> List<Text>? {
   lines = try read_lines(name)
-  @note("INPUT ./{name}")
+  @note(if name.starts_with("/") { "INPUT {name}" } else { "INPUT ./{name}" })
   lines
 }
 
@@ -132,7 +132,7 @@ fn Latex.input(edit self, name: Str) {
 }
 
 fn latex() {
-  var run = Latex {}
+  var run = Latex { recording: ["PWD {io.real_path(".")}"] }
   run.old_aux = run.read("thesis.aux") else []
   if run.old_aux.has("unfinished") { panic("LaTeX was given the .aux file of a failed pass") }
   for line in copy run.old_aux {
