@@ -163,13 +163,25 @@ fn latex() {
   }
 }
 
-// A database has a line for each entry, which begins with its key.
+// A database has a line for each entry, which begins with its key. It's looked for as it is with
+// BIBINPUTS=.:bib, and then in lower case.
+fn read_database(name: Str) -> List<Text> {
+  read_lines(name)
+    else read_lines("bib/{name}")
+    else read_lines(name.lower_ascii())
+    else fail TexError { message: "I couldn't open {name}" }
+}
+
+fn biber() {
+  control = (read_lines("thesis.bcf") else []).join("")
+  write_lines("thesis.bbl", read_database(control.trim_prefix("<bcf:datasource >").trim_suffix("<")))
+}
+
 fn bibtex() {
   aux = read_lines("thesis.aux") else []
   var entries = List<Text>()
   for name in aux.filter_map(line => argument(line, "bibdata")) {
-    entries.append(read_lines("{name}.bib")
-      else fail TexError { message: "I couldn't open {name}.bib" })
+    entries.append(read_database("{name}.bib"))
   }
 
   keys = aux.filter_map(line => argument(line, "citation"))
@@ -185,7 +197,7 @@ pub fn run_tool(name: Str) -> u8 {
         io.remove("thesis.fls")
       }
       "bibtex" => bibtex()
-      "biber" => write_lines("thesis.bbl", read_lines("refs.bib") else [])
+      "biber" => biber()
       "makeindex" =>
         write_lines("thesis.ind", (read_lines("thesis.idx") else []).map(word => "index: {word}"))
       else => panic("there's no such tool")

@@ -1,6 +1,7 @@
 // The real main, when the thesis names a file of hers by some other path than its plain one.
-import server/scenarios
-import ./stories { pdf, run_once, save, with_thesis }
+import file_details
+import server/scenarios { main_host, start_command, wait }
+import ./stories { expect_restart_to_run_nothing, pdf, run_once, save, tools_after, with_thesis }
 
 with scenarios
 
@@ -9,5 +10,65 @@ test "a save to a database that's named by its full path is built" {
     expect run_once().exit_code == 0 and pdf() == "coxeter:1961"
     save("refs.bib", "coxeter:1969")
     expect run_once().exit_code == 0 and pdf() == "coxeter:1969"
+  })
+}
+
+type Reader = latex | bibtex | biber
+
+// A thesis that prints the file at `stem`.bib.
+fn Reader.thesis(self, stem: Str) -> Text {
+  match self {
+    :latex => "\\input\{{stem}.bib}"
+    :bibtex => "\\cite\{euclid} \\bibliography\{{stem}}"
+    :biber => "\\addbibresource\{{stem}.bib}"
+  }
+}
+
+fn expect_saves_to_be_built(thesis: Str) {
+  with_thesis(thesis, () => {
+    save("bib/books.bib", "euclid:1")
+    main_host().run_function(() => {
+      file_details.make_symlink("/here", "/alias") catch e { panic("{e}") }
+      file_details.make_symlink("/here/bib", "/shelf") catch e { panic("{e}") }
+    })
+
+    watcher = start_command("thesis.tex")
+    wait(3s)
+    expect pdf() == "euclid:1"
+    _ = tools_after("bib/books.bib", "euclid:2")
+    expect pdf() == "euclid:2" and tools_after("refs.bib", "Unread") == ""
+    watcher.signal(:int)
+    expect watcher.wait_for_exit(3s) == 130
+    expect_restart_to_run_nothing()
+
+    save("bib/books.bib", "euclid:3")
+    expect run_once().exit_code == 0 and pdf() == "euclid:3"
+  })
+}
+
+test "a save is built whichever tool reads the file, and by whatever path" {
+  stem = each(
+    "bib/books",
+    "./bib/../bib//books",
+    "/here/bib/books",
+    "/here//bib/books",
+    "/alias/bib/books",
+    "/shelf/books",
+    "../../../bib/books",
+  )
+  expect_saves_to_be_built(each(Reader.all).thesis(stem))
+}
+
+test "so is a save to a database that the tool had to search for" {
+  expect_saves_to_be_built(each(Reader.bibtex, Reader.biber).thesis(each("books", "bib/Books")))
+}
+
+test "a file that's named plainly isn't confused with its namesake" {
+  with_thesis(each(Reader.all).thesis("books"), () => {
+    save("books.bib", "euclid:1")
+    save("old/books.bib", "euclid:0")
+    expect run_once().exit_code == 0 and pdf() == "euclid:1"
+    save("old/books.bib", "Edited")
+    expect_restart_to_run_nothing()
   })
 }
