@@ -19,6 +19,15 @@ pub fn select(files: Version, names: [Text]) -> Version {
   selected
 }
 
+// The files that these paths may lead to, through a link or a tool's search path. TeX's search
+// disregards case if it has to.
+pub fn namesakes(files: Version, paths: [Text]) -> List<Text> {
+  wanted = Set.of(paths.map(path => last_part(path)))
+  files.keys().filter(name => wanted.has(last_part(name)))
+}
+
+fn last_part(path: Str) -> Text { (path.cut_last('/').1 else path).lower_ascii() }
+
 // A file that's held in memory. Copies share their bytes.
 pub data Content { digest: Digest, bytes: Frozen<List<u8>> }
 

@@ -174,7 +174,10 @@ fn read_database(name: Str) -> List<Text> {
 
 fn biber() {
   control = (read_lines("thesis.bcf") else []).join("")
-  write_lines("thesis.bbl", read_database(control.trim_prefix("<bcf:datasource >").trim_suffix("<")))
+  write_lines(
+    "thesis.bbl",
+    read_database(control.trim_prefix("<bcf:datasource >").trim_suffix("<")),
+  )
 }
 
 fn bibtex() {

@@ -11,7 +11,6 @@ import ./workspace { Workspace }
 pub data Runner {
   job: Text,
   latex: Setting,  // the program
-  home: Text,      // the real path of the author's folder
   logs: Path,      // the folder for what each tool prints
 }
 
@@ -51,9 +50,9 @@ pub fn Runner.run(self, tool: Tool, work: Path) -> exec.ExitStatus {
 }
 
 // The files that LaTeX has opened so far, or none if it hasn't said.
-pub fn Runner.recording(self, work: Path) -> Recording? {
+pub fn Runner.recording(self, work: Path, sources: Version) -> Recording? {
   fls = io.read("{work}/{@job}.fls") catch io.Error { reason: :missing, .. } { return none }
-  tex_files.parse_recording(fls, @home)
+  tex_files.parse_recording(fls, sources)
 }
 
 // Reads what a pass made, and fails with a ToolFailure unless it succeeded.
@@ -74,7 +73,7 @@ pub fn Runner.collect(
   if product is none and tool is not :latex { fail ToolFailure { tool, status } }
   for extension in byproducts { helpers.swap_remove("{@job}.{extension}") }
 
-  recording = @recording(workspace.folder)
+  recording = @recording(workspace.folder, sources)
   if recording is none and tool is :latex { fail ToolFailure { tool, status } }
   Output { product, helpers, recording: recording else Recording {} }
 }

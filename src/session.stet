@@ -69,7 +69,7 @@ pub fn run(settings: Settings, state: Path) -> Verdict {
     sources: Sources.new(filter),
     saves: Saves.new(filter),
     workspace: Workspace.new("{state}/work"),
-    runner: Runner { job, latex, home: io.real_path("."), logs: state },
+    runner: Runner { job, latex, logs: state },
     memory,
     settled,
     start: settled,
@@ -201,7 +201,7 @@ fn names_in_use(attempt: Attempt, tool: Tool, runner: Runner, work: Path) -> Set
   var names = attempt.names_read()
   names.add("{runner.job}.tex")
   if attempt.build.request(tool, attempt.sources) is some(request) { names.extend(request.keys()) }
-  if runner.recording(work) is some(recording) { names.add_all(recording.inputs) }
+  if runner.recording(work, attempt.sources) is some(recording) { names.add_all(recording.inputs) }
   names
 }
 

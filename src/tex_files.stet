@@ -1,13 +1,15 @@
 // Reads the files that TeX writes for other programs. They needn't be UTF-8, so they're bytes here.
 import system
+import ./contents { Version }
 
 // The files that a pass opened.
 pub data Recording { inputs: Set<Text> = Set(), outputs: Set<Text> = Set() }
 
 // Reads the .fls file that `-recorder` writes, and leaves out the system's own packages and fonts.
-// `home` is the real path of the author's folder, by which a document may name one of her files.
-pub fn parse_recording(fls: [u8], home: Str) -> Recording {
-  var recording = Recording {}, work = ""
+// A path that leaves the work folder may lead to her own folder, so it counts as each of the
+// sources that it could be.
+pub fn parse_recording(fls: [u8], sources: Version) -> Recording {
+  var recording = Recording {}, work = "", outside = List<Text>()
   for line in fls.split('\n') {
     (kind, some(rest)) = line.cut(' ') else continue
     path = system.decode_file_name(rest)
@@ -16,12 +18,16 @@ pub fn parse_recording(fls: [u8], home: Str) -> Recording {
       continue
     }
 
-    relative = path.strip_prefix("{work}/") else path.strip_prefix("{home}/") else path
-    name = plain_name(relative) else continue
+    name = plain_name(path.strip_prefix("{work}/") else path) else {
+      if kind == "INPUT" { outside.push(path) }
+      continue
+    }
+
     if kind == "INPUT" { recording.inputs.add(name) }
     if kind == "OUTPUT" { recording.outputs.add(name) }
   }
 
+  recording.inputs.extend(contents.namesakes(sources, outside))
   recording
 }
 
@@ -76,22 +82,24 @@ fn bibtex_line(line: [u8]) -> BibtexLine? {
   argument = system.decode_file_name(group)
   match try line[..brace].utf8() {
     `\citation` => :citation(argument)
-    `\bibdata` => :databases(argument.split(',').filter_map(name => file_name(name, ".bib")))
-    `\bibstyle` => :style(try file_name(argument, ".bst"))
+    `\bibdata` => :databases(argument.split(',').map(name => file_name(name, ".bib")))
+    `\bibstyle` => :style(file_name(argument, ".bst"))
     `\@input` => :chapter(try plain_name(argument))
     else => none
   }
 }
 
-fn file_name(name: Str, extension: Str) -> Text? {
-  plain_name("{name.trim_suffix(extension)}{extension}")
+fn file_name(name: Str, extension: Str) -> Text {
+  plain_if_inside("{name.trim_suffix(extension)}{extension}")
 }
+
+fn plain_if_inside(path: Str) -> Text { plain_name(path) else copy path }
 
 // The databases that a .bcf file tells Biber to read. A name may be a pattern, such as *.bib.
 pub fn biber_databases(bcf: [u8]) -> List<Text> {
   bcf.split('<').filter_map(element => {
     (_, text) = (try element.strip_prefix("bcf:datasource ")).cut('>')
-    plain_name(system.decode_file_name((try text).trim()).replace("&amp;", "&"))
+    plain_if_inside(system.decode_file_name((try text).trim()).replace("&amp;", "&"))
   })
 }
 

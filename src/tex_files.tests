@@ -1,4 +1,4 @@
-import ./helpers { names }
+import ./helpers { names, version_of }
 
 test "a recording has the thesis's own files, however they're spelled" {
   fls = """
@@ -14,7 +14,7 @@ test "a recording has the thesis's own files, however they're spelled" {
     INPUT ../above.tex
     OUTPUT ./thesis.aux
     """
-  expect parse_recording(fls, "/home/ann/thesis") == Recording {
+  expect parse_recording(fls, version_of([("macros.tex", ""), ("notes.txt", "")])) == Recording {
     inputs: names(["thesis.tex", "figures/nine points.pdf", "thesis.aux", "macros.tex"]),
     outputs: names(["thesis.log", "thesis.aux"]),
   }
@@ -66,11 +66,15 @@ table Piece  | text: Str {
   letter     | "é"
 }
 
-test "no damaged file names a path outside the folder" (pieces: List<Piece>, tail: List<u8>) {
+test "no damaged file has an input or a chapter outside the folder" (
+  pieces: List<Piece>,
+  tail: List<u8>,
+) {
   damaged = concat([pieces.map(piece => piece.text).join(""), tail])
-  var found = parse_recording(damaged, "/home").inputs.keys() + biber_databases(damaged)
+  var found = parse_recording(damaged, Map()).inputs.keys()
+  _ = biber_databases(damaged)  // A database may be anywhere, so this only has to return.
   for line in bibtex_lines(damaged) {
-    if line is :databases(databases) { found.extend(databases) }
+    if line is :chapter(name) { found.push(name) }
   }
 
   expect found.all(name => not name.starts_with("/") and not name.split('/').has(".."))

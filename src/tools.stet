@@ -116,7 +116,7 @@ fn bibtex_request(job: Str, helpers: Map<Text, Content>, files: Version) -> Vers
   }
 
   // Only these lines stand for the .aux files, so a page number that moves doesn't run BibTeX.
-  var request = select(files, names)
+  var request = select_searched(files, names)
   request["{job}.aux"] = sha256.sha256("{lines}")
   request
 }
@@ -160,7 +160,15 @@ fn biber_request(job: Str, helpers: Map<Text, Content>, files: Version) -> Versi
     names.append(files.keys().filter(name => name.ends_with(".bib")))
   }
 
-  select(files, names + ["{job}.bcf", "biber.conf"])
+  select_searched(files, names + ["{job}.bcf", "biber.conf"])
+}
+
+// The files that a tool may find by these paths. If one isn't the name of a file here, the tool may
+// still reach one of hers by it.
+fn select_searched(files: Version, paths: [Text]) -> Version {
+  claim every path in paths { tracks(result, files, path) }
+
+  select(files, contents.namesakes(files, paths.filter(path => not files.has(path))) + paths)
 }
 
 // The helper files to put in front of a tool. Under \includeonly, a chapter that has never been
