@@ -72,3 +72,18 @@ test "a file that's named plainly isn't confused with its namesake" {
     expect_restart_to_run_nothing()
   })
 }
+
+// A full path leads past the copy, so the pass sees her saves as she makes them.
+test "a save that reached a pass by a full path isn't shown after she has undone it" {
+  with_thesis(`\slow \input{/here/macros.tex}`, () => {
+    save("macros.tex", "Kept")
+    expect run_once().exit_code == 0
+    save("thesis.tex", `Edited \slow \input{/here/macros.tex}`)
+    _ = start_command("thesis.tex")
+    wait(10s)
+    _ = tools_after("macros.tex", "Undone")
+    save("macros.tex", "Kept")
+    wait(1m)
+    expect pdf() == "Edited Kept"
+  })
+}
