@@ -87,3 +87,20 @@ test "a save that reached a pass by a full path isn't shown after she has undone
     expect pdf() == "Edited Kept"
   })
 }
+
+test "whenever such a save comes, and whenever it's undone, the PDF ends up without it" {
+  set_time_limit(120s)
+  thesis = "\\slow \\input\{{each("macros.tex", "/here/macros.tex")}}"
+  with_thesis(thesis, () => {
+    save("macros.tex", "Kept")
+    expect run_once().exit_code == 0
+    save("thesis.tex", "Edited {thesis}")
+    _ = start_command("thesis.tex")
+    wait(9700ms + 100ms * each(0..8))
+    save("macros.tex", "Undone")
+    wait(each(1s, 5s, 15s))
+    save("macros.tex", "Kept")
+    wait(1m)
+    expect pdf() == "Edited Kept"
+  })
+}
