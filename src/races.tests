@@ -10,7 +10,7 @@ test "a checkout at any point in a run never gives a mix of two versions" {
   with_thesis(`\input{a.tex} \input{b.tex}`, () => {
     save("a.tex", "Old")
     save("b.tex", "Old")
-    operation = each(1..=600)
+    operation = each(1..=750)
     (result, checkout) = sim.pause_at_file_operation(
       operation,
       1m,
@@ -21,7 +21,7 @@ test "a checkout at any point in a run never gives a mix of two versions" {
       },
     )
 
-    if operation == 600 { expect checkout is none }  // So no operation was left out.
+    if operation == 750 { expect checkout is none }  // So no operation was left out.
     expect result.exit_code == 0 and pdf() is "Old Old" | "New New"
     expect run_command("thesis.tex --once").exit_code == 0
     expect pdf() == if checkout is none { "Old Old" } else { "New New" }

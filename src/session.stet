@@ -322,9 +322,10 @@ fn Session.run_unless_saved(edit self, tool: Tool, attempt: Attempt) -> exec.Exi
 
   if tasks.is_canceled() { fail Canceled {} }
   match watched {
-    :tool_ended => status
+    // A tool that reads her file by its full path may have seen a save that has only just come.
+    :tool_ended if not @is_outdated(tool, attempt) => status
     :broke(e) => fail e
-    :outdated => {
+    :tool_ended | :outdated => {
       say("Starting again, since the sources have changed.")
       none
     }
@@ -335,10 +336,14 @@ fn Session.run_unless_saved(edit self, tool: Tool, attempt: Attempt) -> exec.Exi
 fn Session.wait_until_outdated(edit self, tool: Tool, attempt: Attempt) {
   loop {
     @saves.wait(poll_interval)
-    latest = @sources.scan().files
-    names = names_in_use(attempt, tool, @runner, @workspace.folder)
-    if names.any(name => attempt.sources.get(name) != latest.get(name)) { return }
+    if @is_outdated(tool, attempt) { return }
   }
+}
+
+fn Session.is_outdated(edit self, tool: Tool, attempt: Attempt) -> Bool {
+  latest = @sources.scan().files
+  names = names_in_use(attempt, tool, @runner, @workspace.folder)
+  names.any(name => attempt.sources.get(name) != latest.get(name))
 }
 
 // Shows the document or a report.
