@@ -144,6 +144,16 @@ test "a first pass that hangs is stopped by saving the chapter, even before the 
   })
 }
 
+test "a pass that hangs for want of a file is stopped when she adds it" {
+  with_thesis(`Text \inputunless{limit=endless.tex}`, () => {
+    save("endless.tex", `\loop`)
+    _ = start_command("thesis.tex")
+    wait(3s)
+    _ = tools_after("limit", "10")
+    expect pdf() == "Text"
+  })
+}
+
 test "a file that's never quiet doesn't hold up the document" {
   watching(_ => {
     save("chapter.tex", `Cubics \index{conic}`)
