@@ -341,6 +341,15 @@ fn Session.wait_until_outdated(edit self, tool: Tool, attempt: Attempt) {
 }
 
 fn Session.is_outdated(edit self, tool: Tool, attempt: Attempt) -> Bool {
+  // A pass only goes on while there's no save that calls for another attempt, since it may never
+  // end.
+  claim if succeeds and not result {
+    last Sources.scan returned found
+      and last names_in_use returned used
+      and every name in used { found.files.get(name) == attempt.sources.get(name) }
+      and every name, _ in found.files { attempt.sources.has(name) }
+  }
+
   latest = @sources.scan().files
   names = names_in_use(attempt, tool, @runner, @workspace.folder)
   names.any(name => attempt.sources.get(name) != latest.get(name))
