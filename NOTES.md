@@ -38,7 +38,8 @@ Making it again would convert every figure twice, and often add a pass, whenever
   there, including her own.
 - A file that LaTeX reads by a full path, and a database or a style that isn't at the path given, count
   as every source with that file name, in any folder and in upper or lower case.
-- A new file runs LaTeX once, since TeX doesn't record what it looked for and didn't find.
+- A new file runs LaTeX once, since TeX doesn't record what it looked for and didn't find. It also
+  stops the pass that's running.
 - Work begins once her folder has been quiet for 200 ms, or after 2 s if it never is.
 - If her folder has a link, symbolic or hard, it's also scanned every second.
 - A result is held back while a file that it read is open for writing, unless that file is a

@@ -352,7 +352,7 @@ fn Session.is_outdated(edit self, tool: Tool, attempt: Attempt) -> Bool {
 
   latest = @sources.scan().files
   names = names_in_use(attempt, tool, @runner, @workspace.folder)
-  names.any(name => attempt.sources.get(name) != latest.get(name))
+  not Footprint.new(attempt.sources, names).matches(latest)
 }
 
 // Shows the document or a report.
