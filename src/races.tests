@@ -1,6 +1,7 @@
 // The author saves at awkward moments while the real main is at work.
+import io
 import sim
-import server/scenarios { run_command, start_command, wait }
+import server/scenarios { main_host, run_command, start_command, wait }
 import ./stories { pdf, save, with_thesis }
 
 with scenarios
@@ -25,6 +26,26 @@ test "a checkout at any point in a run never gives a mix of two versions" {
     expect result.exit_code == 0 and pdf() is "Old Old" | "New New"
     expect run_command("thesis.tex --once").exit_code == 0
     expect pdf() == if checkout is none { "Old Old" } else { "New New" }
+  })
+}
+
+// Does this to her folder as another program would.
+fn in_her_folder(act: concurrent fn() fails io.Error) {
+  main_host().run_function(() => {
+    act() catch e { panic("{e}") }
+  })
+}
+
+test "a file that's cut short during the first scan doesn't end the program" {
+  with_thesis("Text", () => {
+    (result, _) = sim.pause_at_file_operation(
+      each(1..=60),
+      1m,
+      () => run_command("thesis.tex --once"),
+      _ => in_her_folder(() => io.open_to_write("refs.bib").resize(0)),
+    )
+
+    expect result.stderr == "" and pdf() == "Text"
   })
 }
 
