@@ -49,6 +49,35 @@ test "a file that's cut short during the first scan doesn't end the program" {
   })
 }
 
+table Change | printed: Str {
+  cut_short  | "Text O"
+  lengthened | "Text Older"
+  removed    | "Text"
+}
+
+test "a change in place at any point in a run gives the old document or the new one" {
+  set_time_limit(120s)
+  change = each(Change.all)
+  with_thesis(`Text \inputifthere{a.tex}`, () => {
+    save("a.tex", "Old")
+    operation = each(1..=650)
+    (result, changed) = sim.pause_at_file_operation(
+      operation,
+      1m,
+      () => run_command("thesis.tex --once"),
+      _ => in_her_folder(() => match change {
+        :cut_short => io.open_to_write("a.tex").resize(1)
+        :lengthened => io.open_to_write("a.tex").add("er")
+        :removed => io.remove("a.tex")
+      }),
+    )
+
+    if operation == 650 { expect changed is none }  // So no operation was left out.
+    expect result.stderr == "" and result.exit_code == 0
+    expect pdf() == "Text Old" or pdf() == change.printed
+  })
+}
+
 table Chapter | commands: Str                    | printed: Str? {
   plain       | `\label{end}`                    | "page 1"
   longer      | `\newpage \label{end}`           | "page 2"
