@@ -21,6 +21,8 @@ pub type Scanner { top: Path, follows_links: Bool, known: Map<Text, (Stamp, Dige
 // Two writes within one tick of the disk's clock can leave the same stamp. FAT's tick is longest.
 const longest_tick = 2s
 
+const piece_size = 256 * 1024
+
 pub fn Scanner.new(top: Path, follows_links: Bool) -> Scanner { Scanner { top, follows_links } }
 
 pub fn Scanner.path(self, name: Str) -> Path {
@@ -83,8 +85,21 @@ fn Scanner.digest_of(edit self, name: Str, file: unix.Metadata) -> Digest {
   if @known.get(name) is some((known_stamp, digest)) and known_stamp == stamp { return digest }
 
   is_recent = file.changed >= system.FileTime.of(Clock.now() - longest_tick)
-  var hash = sha256.Sha256.new()
-  file_details.open_regular_file(@path(name)).read_with(piece => hash.add(piece))
-  if not is_recent { @known[name] = (stamp, hash.digest()) }
+  digest = read_pieces(file_details.open_regular_file(@path(name)), _ => {})
+  if not is_recent { @known[name] = (stamp, digest) }
+  digest
+}
+
+// Returns the digest of the bytes that were passed on, since the file may be changing meanwhile.
+// `File.read_with` won't do, as it fails if a save cuts the file short.
+pub fn read_pieces(file: io.File, pass_on: fn([u8]) fails io.Error) -> Digest {
+  size = file.size()
+  var hash = sha256.Sha256.new(), buffer = List.filled(min(size, piece_size), u8(0))
+  for at in 0..size by piece_size {
+    count = file.read_at(at, edit buffer)
+    hash.add(buffer[..count])
+    pass_on(buffer[..count])
+  }
+
   hash.digest()
 }

@@ -1,7 +1,6 @@
 // The private folder in which the tools run, on a copy of the sources. So a save can't reach a pass
 // that has begun, and nothing that a tool writes can be taken for a save.
 import io
-import sha256
 import ./contents { Content, Digest, Version }
 import ./scanner { Listing, Scanner }
 import ./sources { Sources }
@@ -75,13 +74,9 @@ fn Workspace.remove_unwanted(
 
 // Returns the digest of the bytes that were copied, since the file may be changing meanwhile.
 fn copy_in(file: io.File, top: io.Folder, name: Str) -> Digest {
-  var hash = sha256.Sha256.new()
-  top.save_with(name, durable: false, add => file.read_with(piece => {
-    hash.add(piece)
-    add(piece)
-  }))
-
-  hash.digest()
+  var digest: Digest? = none
+  top.save_with(name, durable: false, add => { digest = scanner.read_pieces(file, add) })
+  digest else panic("a file that was saved has been filled")
 }
 
 // Reads every file that isn't one of these sources.

@@ -73,3 +73,14 @@ test "a save between the scan and the copy shows in the version" {
   io.remove("gone.tex")
   expect workspace.fill(sources, wanted, Map()) == version_of([("t.tex", "new")])
 }
+
+test "a file of any size is copied whole" {
+  size = each(0, 1 << 18, 1 << 19) + each(0, 1)
+  contents = Content.new(List.filled_by(size, at => u8(at % 251)))
+  Fs.files["figure"] = contents.bytes.value
+  var sources = Sources.new(Filter { job: "t" }), workspace = Workspace.new(work)
+  wanted = sources.scan()
+  expect wanted.files.get("figure") == contents.digest
+  expect workspace.fill(sources, wanted, Map()) == wanted.files
+  expect io.read("{work}/figure") == contents.bytes.value
+}
