@@ -30,6 +30,17 @@ test "a pass that fails with no old helpers isn't tried again" {
   })
 }
 
+// The list of figures repeats a caption's citation, so the first pass has both spellings.
+test "BibTeX isn't stuck on a citation that only an old helper file has" {
+  thesis =
+    `Text \inputifthere{thesis.lof} \cite{KEY} \write{thesis.lof=\cite{KEY}} \bibliography{refs}`
+  with_thesis(thesis.replace("KEY", "Coxeter"), () => {
+    expect run_once().exit_code == 0
+    save("thesis.tex", thesis.replace("KEY", "coxeter"))
+    expect run_once().exit_code == 0 and pdf() == "Text coxeter:1961"
+  })
+}
+
 test "what a tool prints can't control her terminal" {
   with_thesis("Text", () => {
     Exec.register("pdflatex", Script { code: 1, steps: [:stdout("before\u{1b}[2Jafter")] })

@@ -188,6 +188,10 @@ fn bibtex() {
   }
 
   keys = aux.filter_map(line => argument(line, "citation"))
+  if keys.any(key => key != key.lower_ascii() and keys.has(key.lower_ascii())) {
+    fail TexError { message: "Case mismatch error between cite keys" }
+  }
+
   write_lines("thesis.bbl", entries.filter(entry => keys.any(key => entry.starts_with(key))))
 }
 
