@@ -73,6 +73,7 @@ pub type Step =
 pub fn Attempt.new(take build: Build, take sources: Version, max_passes: MaxPasses) -> Attempt {
   claim identical(result.sources, old sources) and result.max_passes == max_passes
   claim result.passes.is_empty() and result.tools_run.is_empty() and result.written.is_empty()
+  claim if (old build).helpers.is_empty() { result.build.helpers.is_empty() }
 
   // Once she has changed, added or removed her copy, no helper hides that.
   claim every name, _ in result.build.helpers {

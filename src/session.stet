@@ -133,6 +133,14 @@ fn Session.run_round(edit self) -> Round {
       and result.ending == ended
   }
 
+  // While the helper files are still changing, a tool's error may be due to an earlier version's.
+  // So she's only told of it by a try that began with none.
+  claim if succeeds
+      and result.ending is :failed(ToolFailure { status: :exited(_), .. })
+      and result.attempt.build.is_due(:latex, result.attempt.sources) {
+    last Attempt.new returned begun and begun.build.helpers.is_empty()
+  }
+
   // A build is remembered if it settled, and no other is, either here or on the disk.
   claim before Memory.save(_, build) {
     last Session.pursue(_, pursued, _) returned :settled and identical(build, pursued.build)
