@@ -46,7 +46,8 @@ Making it again would convert every figure twice, and often add a pass, whenever
   symbolic link.
 - After a failure or a cycle, the next attempt begins from the last settled helper files. It waits for
   a new file, or an edit to one that was read. After installing a missing package, restart the watcher.
-- If LaTeX fails in an attempt that began with old helper files, it's tried once more with none.
+- If LaTeX fails in an attempt that began with old helper files, it's tried once more with none. So it
+  is if another tool fails while LaTeX still needs a pass. A tool that's killed isn't tried again.
 - BibTeX isn't run until there's a citation. A bibliography or an index goes when nothing asks for it.
 - A file that LaTeX writes only if it's missing, such as a converted figure, is made again after any
   edit that runs LaTeX, even one to the bibliography alone. While there's such a file, every source

@@ -1,6 +1,6 @@
 // The real main, when a tool misbehaves, and what it then waits for.
 import exec { Script }
-import server/scenarios { start_command, wait, write_file }
+import server/scenarios { remove_file, start_command, wait, write_file }
 import ./stories { pdf, run_once, save, tools_after, tools_run, with_thesis }
 
 with scenarios
@@ -27,6 +27,15 @@ test "another tool that makes nothing has failed" {
 test "a pass that fails with no old helpers isn't tried again" {
   with_thesis(`\error`, () => {
     expect run_once().exit_code == 1 and tools_run() == "pdflatex"
+  })
+}
+
+test "nor is a tool that fails once LaTeX has nothing left to change" {
+  with_thesis(`Text \cite{coxeter} \bibliography{refs}`, () => {
+    expect run_once().exit_code == 0 and tools_run() == "pdflatex bibtex pdflatex"
+    remove_file("refs.bib")
+    save("thesis.tex", `Edited \cite{coxeter} \bibliography{refs}`)
+    expect run_once().exit_code == 1 and tools_run() == "pdflatex bibtex"
   })
 }
 

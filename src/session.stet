@@ -178,7 +178,10 @@ fn Session.run_round(edit self) -> Round {
   var names_read = @names_read(attempt, ending)
 
   // The helpers of a good version can break the next, as when a package that wrote in them is gone.
-  is_retried = had_helpers and ending is :failed(ToolFailure { tool: :latex, status: :exited(_) })
+  // Until LaTeX has settled, they can reach the other tools too, through what it writes for them.
+  is_retried = had_helpers
+    and ending is :failed(ToolFailure { tool, status: :exited(_) })
+    and (tool is :latex or attempt.build.is_due(:latex, attempt.sources))
   if is_retried {
     say("That failed. Trying again without the old helper files.")
     attempt = Attempt.new(Build.new(@settings.job), snapshot.files, @settings.max_passes)
