@@ -1,8 +1,9 @@
 // The real main, left watching a folder that has links. The system reports no save behind one.
 import file_details
 import io
-import server/scenarios { main_host, remove_file, start_command, wait }
-import ./stories { pdf, save, tools_after, tools_run, with_thesis }
+import tasks
+import server/scenarios { remove_file, start_command, wait }
+import ./stories { in_her_folder, pdf, save, tools_after, tools_run, with_thesis }
 
 with scenarios
 
@@ -10,16 +11,12 @@ type Link = to_file | to_folder | hard
 
 // Has parts/chapter.tex lead to /library/chapter.tex, which is outside her folder.
 fn link_chapter(link: Link) {
-  main_host().run_function(() => {
-    {
-      if link is not :to_folder { io.make_folders("parts") }
-      match link {
-        :to_file => file_details.make_symlink("/library/chapter.tex", "parts/chapter.tex")
-        :to_folder => file_details.make_symlink("/library", "parts")
-        :hard => file_details.make_hard_link("/library/chapter.tex", "parts/chapter.tex")
-      }
-    } catch e {
-      panic("{e}")
+  in_her_folder(() => {
+    if link is not :to_folder { io.make_folders("parts") }
+    match link {
+      :to_file => file_details.make_symlink("/library/chapter.tex", "parts/chapter.tex")
+      :to_folder => file_details.make_symlink("/library", "parts")
+      :hard => file_details.make_hard_link("/library/chapter.tex", "parts/chapter.tex")
     }
   })
 }
@@ -48,5 +45,30 @@ test "a link that leads nowhere is used once its file is back" {
     expect pdf() is none
     _ = tools_after("/library/chapter.tex", "Cubics")
     expect pdf() == "Text Cubics"
+  })
+}
+
+// Saves the chapter at `path` in two halves, with a long pause between them.
+fn expect_slow_save_to_be_held_back(path: Path) {
+  _ = start_command("thesis.tex")
+  wait(3s)
+  in_her_folder(() => {
+    file = io.open_to_write(path)
+    file.resize(0)
+    file.add("First\n")
+    _ = tasks.sleep(10s)
+    expect io.read_text("thesis.pdf") == "Conics"
+    file.add("Second\n")
+  })
+
+  wait(3s)
+  expect pdf() == "First Second"
+}
+
+test "half of a save behind a symbolic link isn't shown" {
+  with_thesis(`\input{parts/chapter.tex}`, () => {
+    save("/library/chapter.tex", "Conics")
+    link_chapter(:to_file)
+    expect_slow_save_to_be_held_back("/library/chapter.tex")
   })
 }

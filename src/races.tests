@@ -1,8 +1,8 @@
 // The author saves at awkward moments while the real main is at work.
 import io
 import sim
-import server/scenarios { main_host, run_command, start_command, wait }
-import ./stories { pdf, save, with_thesis }
+import server/scenarios { run_command, start_command, wait }
+import ./stories { in_her_folder, pdf, save, with_thesis }
 
 with scenarios
 
@@ -26,13 +26,6 @@ test "a checkout at any point in a run never gives a mix of two versions" {
     expect result.exit_code == 0 and pdf() is "Old Old" | "New New"
     expect run_command("thesis.tex --once").exit_code == 0
     expect pdf() == if checkout is none { "Old Old" } else { "New New" }
-  })
-}
-
-// Does this to her folder as another program would.
-fn in_her_folder(act: concurrent fn() fails io.Error) {
-  main_host().run_function(() => {
-    act() catch e { panic("{e}") }
   })
 }
 

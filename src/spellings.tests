@@ -1,7 +1,7 @@
 // The real main, when the thesis names a file of hers by some other path than its plain one.
 import file_details
-import server/scenarios { main_host, start_command, wait }
-import ./stories { expect_restart_to_run_nothing, pdf, run_once, save, tools_after, with_thesis }
+import server/scenarios { start_command, wait }
+import ./stories { expect_restart_to_run_nothing, in_her_folder, pdf, run_once, save, tools_after, with_thesis }
 
 with scenarios
 
@@ -27,9 +27,9 @@ fn Reader.thesis(self, stem: Str) -> Text {
 fn expect_saves_to_be_built(thesis: Str) {
   with_thesis(thesis, () => {
     save("bib/books.bib", "euclid:1")
-    main_host().run_function(() => {
-      file_details.make_symlink("/here", "/alias") catch e { panic("{e}") }
-      file_details.make_symlink("/here/bib", "/shelf") catch e { panic("{e}") }
+    in_her_folder(() => {
+      file_details.make_symlink("/here", "/alias")
+      file_details.make_symlink("/here/bib", "/shelf")
     })
 
     watcher = start_command("thesis.tex")

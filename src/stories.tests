@@ -1,7 +1,8 @@
 // Steps for the tests that run the real main on a simulated machine, with src/fake_tex.tests for
 // TeX.
 import exec
-import server/scenarios { CommandResult, read_file, run_command, wait, write_file }
+import io
+import server/scenarios { CommandResult, main_host, read_file, run_command, wait, write_file }
 import ./fake_tex
 import ./main
 
@@ -15,6 +16,13 @@ pub fn with_thesis(document: Str, story: fn()) {
 }
 
 pub fn save(name: Str, document: Str) { write_file(name, document.replace(" ", "\n")) }
+
+// Does this to her folder as another program would.
+pub fn in_her_folder(act: concurrent fn() fails io.Error) {
+  main_host().run_function(() => {
+    act() catch e { panic("{e}") }
+  })
+}
 
 pub fn run_once(options: Str = "") -> CommandResult { run_command("thesis.tex --once {options}") }
 
