@@ -72,3 +72,18 @@ test "half of a save behind a symbolic link isn't shown" {
     expect_slow_save_to_be_held_back("/library/chapter.tex")
   })
 }
+
+test "nor is half of any other, whatever links lead to it and whichever name she saves by" {
+  with_thesis(`\input{parts/chapter.tex}`, () => {
+    if each(false, true) {
+      save("/library/second.tex", "Conics")
+      in_her_folder(() => file_details.make_symlink("/library/second.tex", "/library/chapter.tex"))
+    } else {
+      save("/library/chapter.tex", "Conics")
+    }
+
+    link_chapter(each(Link.all))
+    path: Path = if each(false, true) { "parts/chapter.tex" } else { "/library/chapter.tex" }
+    expect_slow_save_to_be_held_back(path)
+  })
+}
