@@ -42,8 +42,8 @@ Making it again would convert every figure twice, and often add a pass, whenever
   stops the pass that's running.
 - Work begins once her folder has been quiet for 200 ms, or after 2 s if it never is.
 - If her folder has a link, symbolic or hard, it's also scanned every second.
-- A result is held back while a file that it read is open for writing, unless that file is a
-  symbolic link.
+- A result is held back while a file that it read is open for writing. Linux only tells that of her
+  own files on a local disk.
 - After a failure or a cycle, the next attempt begins from the last settled helper files. It waits for
   a new file, or an edit to one that was read. After installing a missing package, restart the watcher.
 - If LaTeX fails in an attempt that began with old helper files, it's tried once more with none. So it

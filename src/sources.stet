@@ -1,6 +1,7 @@
 // The author's folder, which is the current one. This module only reads it.
 import file_details
 import io
+import system
 import ./scanner { Listing, Scanner }
 
 // Tells the author's files from the others in her folder.
@@ -46,13 +47,18 @@ pub fn Sources.open(self, name: Str) -> io.File? {
 // Returns one of these files that a program has open for writing, as far as the system can tell.
 pub fn Sources.find_unfinished(self, names: [Text]) -> Text? {
   for name in names {
-    is_open = io.is_open_for_writing(@scanner.path(name)) catch e {
+    is_open = is_being_written(@scanner.path(name)) catch e {
       if scanner.is_unusable(e) { continue }
       fail e
     }
 
-    if is_open == true { return name }
+    if is_open { return name }
   }
 
   none
+}
+
+// The system can't be asked about a symbolic link, but only about the file that it leads to.
+fn is_being_written(path: Path) -> Bool {
+  io.is_open_for_writing(system.any_path(io.real_path(path))) == true
 }
