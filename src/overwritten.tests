@@ -101,6 +101,16 @@ test "the list may move away from her copy and come back to it" {
   })
 }
 
+test "she may make a folder where LaTeX used to write a file" {
+  with_thesis(`Text \write{plots=made}`, () => {
+    expect run_once().exit_code == 0
+    save("plots/conic.tex", "Conic")
+    save("thesis.tex", `\input{plots/conic.tex}`)
+    expect run_once().stderr == "" and pdf() == "Conic"
+    expect_restart_to_run_nothing()
+  })
+}
+
 const flipping = `\listof{thesis.loa} \breakiffirst{a} \label{a} \algorithm{Euclid}`
 
 test "a report shows a value that equals her copy, as it does when she has none" {
