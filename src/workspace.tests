@@ -84,3 +84,24 @@ test "a file of any size is copied whole" {
   expect workspace.fill(sources, wanted, Map()) == wanted.files
   expect io.read("{work}/figure") == contents.bytes.value
 }
+
+test "all her files and folders are copied, with each helper that has room beside them" {
+  paths = ["a", "a/b", "a/b/c", "ab"]
+  (hers, helper, is_folder) = (each(paths), each(paths), each(false, true))
+  if is_folder { io.Folder.open_to_edit(".").make_folders(hers) } else { put(hers, "same") }
+  var sources = Sources.new(Filter { job: "t" }), workspace = Workspace.new(work)
+  wanted = sources.scan()
+  expect workspace.fill(sources, wanted, contents_of([(helper, "same")])) == wanted.files
+
+  // The model is what her own folder would hold if the helper were put there.
+  top = io.Folder.open_to_edit(".")
+  {
+    if helper.cut_last('/') is (parent, some(_)) { top.make_folders(parent) }
+    top.save(helper, "same")
+  } catch e {
+    expect e.reason is :is_folder | :not_folder
+  }
+
+  (found, expected) = (work_listing(), sources.scan())
+  expect found.files == expected.files and found.folders == expected.folders
+}
