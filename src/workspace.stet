@@ -22,11 +22,13 @@ pub fn Workspace.fill(
 ) -> Version {
   io.make_folders(@folder, durable: false)
   top = io.Folder.open_to_edit(@folder)
-  kept = @remove_unwanted(top, wanted, helpers)
+  var given = copy helpers
+  given.retain((name, _) => has_room(wanted, name))
+  kept = @remove_unwanted(top, wanted, given)
 
   var version = copy wanted.files
   for name, _ in wanted.files {
-    if kept.has(name) or helpers.has(name) { continue }
+    if kept.has(name) or given.has(name) { continue }
     if sources.open(name) is some(file) {
       version[name] = copy_in(file, top, name)
     } else {
@@ -34,13 +36,25 @@ pub fn Workspace.fill(
     }
   }
 
-  for name, helper in helpers {
+  for name, helper in given {
     if kept.has(name) { continue }
     if name.cut_last('/') is (parent, some(_)) { top.make_folders(parent, durable: false) }
     top.save(name, helper.bytes.value, durable: false)
   }
 
   version
+}
+
+// A helper gives way to a folder of hers with its name, or a file of hers with its folder's name.
+// LaTeX's next pass then doesn't leave it, so it goes from the build too.
+fn has_room(hers: Listing, helper: Str) -> Bool {
+  var path = helper
+  while path.cut_last('/') is (parent, some(_)) {
+    if hers.files.has(parent) { return false }
+    path = parent
+  }
+
+  not hers.folders.has(helper)
 }
 
 // Leaves the wanted folders, and the files that are already right. Returns the names of those
