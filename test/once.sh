@@ -46,6 +46,16 @@ expect_exit 0
 pdf_is hers || fail "the document doesn't have her copy"
 expect_ran 'pdflatex pdflatex'
 
+# LaTeX starts a script of hers, which converts a figure if it's newer than its last conversion.
+lines '#!/bin/sh' '[ figure.eps -nt figure.pdf ] && cp figure.eps figure.pdf' > convert
+chmod +x convert
+lines redrawn > figure.eps
+lines stale > figure.pdf
+touch -d '1 day ago' figure.pdf
+lines '\shell{./convert}' '\input{figure.pdf}' > thesis.tex
+expect_exit 0
+pdf_is redrawn || fail "the figure wasn't converted"
+
 # A process that a failed pass left running could write into the next one.
 lines '\detach' '\error' > thesis.tex
 rm -r .settle

@@ -25,6 +25,7 @@ function typeset(file,    line, word) {
     else if (word[1] == "\\cite") print "\\citation{" word[2] "}" > "thesis.aux"
     else if (word[1] == "\\bibliography") { print "\\bibdata{" word[2] "}" > "thesis.aux"; typeset("thesis.bbl") }
     else if (word[1] == "\\write") { note("OUTPUT " word[2]); print word[4] > word[2]; close(word[2]) }
+    else if (word[1] == "\\shell") system(word[2])
     else if (word[1] == "\\hang") system("sleep 60 & echo $! > \"$TOP/hung\"; wait")
     else if (word[1] == "\\detach") system("detach")
     else if (word[1] == "\\error") { print "! Undefined control sequence."; print "torn" > "thesis.aux"; exit 1 }
