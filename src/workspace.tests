@@ -105,3 +105,23 @@ test "all her files and folders are copied, with each helper that has room besid
   (found, expected) = (work_listing(), sources.scan())
   expect found.files == expected.files and found.folders == expected.folders
 }
+
+fn details_of(path: Path) -> (Int, system.FileTime) {
+  file = file_details.metadata(path, false) else panic("it's there")
+  (file.mode, file.modified)
+}
+
+test "a copy has her file's permissions and time, even after either has been given others" {
+  put("plot", "script")
+  var sources = Sources.new(Filter { job: "t" }), workspace = Workspace.new(work)
+  changed: Path = if each(false, true) { "plot" } else { "{work}/plot" }
+  _ = workspace.fill(copy sources, sources.scan(), Map())
+  for (mode, seconds) in [(0o755, 1000), (0o600, 1000), (0o600, 2000)] {
+    time = system.FileTime.from_seconds(seconds)
+    if each(false, true) { io.save(changed, "{mode} {seconds}") }
+    file_details.chmod(changed, mode)
+    file_details.set_times(changed, time, time)
+    _ = workspace.fill(copy sources, sources.scan(), Map())
+    expect details_of("{work}/plot") == details_of("plot")
+  }
+}
