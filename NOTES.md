@@ -32,6 +32,8 @@ Making it again would convert every figure twice, and often add a pass, whenever
   changed in the last two, apart from a file that's gone and no longer read.
 - These aren't sources, and the tools don't see them: hidden files, editors' backups, any `.aux` file,
   and what the tools would name after the main file, such as thesis.toc, thesis.bbl and thesis.pdf.
+- The copies have her files' permissions and times, except that none is read-only or in the future.
+  Changing only those runs nothing.
 - If LaTeX overwrites a source, such as an old thesis.loa, work goes on from what the good passes wrote
   there, across saves and restarts. If she changes her copy, the next pass finds that. Removing it
   counts as a change, so the next pass finds no file. A report shows the values that the passes found

@@ -6,8 +6,12 @@ import system
 import unix
 import ./contents { Digest, Version }
 
+// What a tool may go by besides a file's contents. A change to these never calls for a run.
+pub data Details { mode: Int, modified: system.FileTime }
+
 pub data Listing {
   files: Version = Map(),
+  details: Map<Text, Details> = Map(),  // of each file
   folders: Set<Text> = Set(),
   unusable: List<Text> = [],  // such as pipes, broken links and files that may not be read
   has_links: Bool = false,    // symbolic or hard, so that a file may be saved from elsewhere
@@ -77,6 +81,9 @@ fn Scanner.visit(
   if entry.kind is not :file { fail io.error(path, :not_file) }
   if entry.links > 1 { listing.has_links = true }
   listing.files[name] = @digest_of(name, entry)
+
+  // A figure whose time is in the future would be converted again by every pass.
+  listing.details[name] = Details { mode: entry.mode, modified: min(entry.modified, entry.changed) }
   []
 }
 

@@ -11,7 +11,10 @@ test "every file is found, apart from those that are left out" {
   put([("top/a", "1"), ("top/b/c/d", "2"), ("top/.git/e", "3")])
   io.make_folders("top/empty")
   var scanner = Scanner.new("top", follows_links: false)
-  expect scanner.scan(name => name != ".git") == Listing {
+  listing = scanner.scan(name => name != ".git")
+  expect listing.details.keys() == listing.files.keys()
+  expect listing == Listing {
+    details: listing.details,
     files: version_of([("a", "1"), ("b/c/d", "2")]),
     folders: names(["b", "b/c", "empty"]),
   }

@@ -1,8 +1,9 @@
 // The private folder in which the tools run, on a copy of the sources. So a save can't reach a pass
 // that has begun, and nothing that a tool writes can be taken for a save.
+import file_details
 import io
 import ./contents { Content, Digest, Version }
-import ./scanner { Listing, Scanner }
+import ./scanner { Details, Listing, Scanner }
 import ./sources { Sources }
 
 pub type Workspace { pub readonly folder: Path, scanner: Scanner }
@@ -24,13 +25,21 @@ pub fn Workspace.fill(
   top = io.Folder.open_to_edit(@folder)
   var given = copy helpers
   given.retain((name, _) => has_room(wanted, name))
-  kept = @remove_unwanted(top, wanted, given)
+  found = @scanner.scan(_ => true)
+  kept = remove_unwanted(top, found, wanted, given)
 
   var version = copy wanted.files
   for name, _ in wanted.files {
-    if kept.has(name) or given.has(name) { continue }
-    if sources.open(name) is some(file) {
+    if given.has(name) { continue }
+    hers = wanted.details.get(name) else panic("a listed file has details")
+
+    // LaTeX may overwrite the copy, even if her own file is read-only.
+    details = Details { ..hers, mode: (hers.mode & 0o777) | 0o600 }
+    if kept.has(name) {
+      if found.details.get(name) != details { set_details(top, name, details) }
+    } else if sources.open(name) is some(file) {
       version[name] = copy_in(file, top, name)
+      set_details(top, name, details)
     } else {
       version.swap_remove(name)
     }
@@ -59,13 +68,12 @@ fn has_room(hers: Listing, helper: Str) -> Bool {
 
 // Leaves the wanted folders, and the files that are already right. Returns the names of those
 // files.
-fn Workspace.remove_unwanted(
-  edit self,
+fn remove_unwanted(
   top: io.Folder,
+  found: Listing,
   wanted: Listing,
   helpers: Map<Text, Content>,
 ) -> Set<Text> {
-  found = @scanner.scan(_ => true)
   for name in found.unusable { top.remove_tree(name, durable: false) }
 
   var kept = Set<Text>()
@@ -91,6 +99,13 @@ fn copy_in(file: io.File, top: io.Folder, name: Str) -> Digest {
   var digest: Digest? = none
   top.save_with(name, durable: false, add => { digest = scanner.read_pieces(file, add) })
   digest else panic("a file that was saved has been filled")
+}
+
+// Some disks, such as FAT, refuse these, and most theses can do without.
+fn set_details(top: io.Folder, name: Str, details: Details) {
+  file_details.set_metadata(top, name, mode: details.mode, modified: details.modified) catch e {
+    if e.reason is not :denied | :unsupported { fail e }
+  }
 }
 
 // Reads every file that isn't one of these sources.

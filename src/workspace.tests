@@ -61,7 +61,10 @@ test "whatever a pass left, the next one finds just the sources and the helpers"
   }
 
   expect workspace.fill(sources, wanted, helpers) == wanted.files
-  expect work_listing() == clean and sources.scan() == wanted
+  var found = work_listing()
+  edit restored = found.details.get("t.aux") else panic("it's there")
+  restored.modified = clean.details.get("t.aux")?.modified else panic("it was there")
+  expect found == clean and sources.scan() == wanted
 }
 
 test "a save between the scan and the copy shows in the version" {
@@ -124,4 +127,24 @@ test "a copy has her file's permissions and time, even after either has been giv
     _ = workspace.fill(copy sources, sources.scan(), Map())
     expect details_of("{work}/plot") == details_of("plot")
   }
+}
+
+test "but it's never read-only, or from the future" {
+  put("plot", "script")
+  (_, now) = details_of("plot")
+  future = system.FileTime.from_seconds(now.seconds + 3600)
+  file_details.set_times("plot", future, future)
+  file_details.chmod("plot", 0o555)
+  var sources = Sources.new(Filter { job: "t" }), workspace = Workspace.new(work)
+  _ = workspace.fill(copy sources, sources.scan(), Map())
+  (mode, modified) = details_of("{work}/plot")
+  expect mode == 0o755 and modified.seconds == now.seconds
+}
+
+test "a disk that has no permissions will do" {
+  Fs.fixed_mode = 0o555
+  Fs.ignores_modes = true
+  put("t.tex", "main")
+  var sources = Sources.new(Filter { job: "t" }), workspace = Workspace.new(work)
+  expect workspace.fill(copy sources, sources.scan(), Map()) == version_of([("t.tex", "main")])
 }
