@@ -56,6 +56,11 @@ lines '\shell{./convert}' '\input{figure.pdf}' > thesis.tex
 expect_exit 0
 pdf_is redrawn || fail "the figure wasn't converted"
 
+# The copy and the memory hold her files, which she may keep in a private folder.
+chmod 755 .settle/thesis
+expect_exit 0
+[ "$(stat -c %a .settle/thesis)" = 700 ] || fail "others can read the copy"
+
 # A process that a failed pass left running could write into the next one.
 lines '\detach' '\error' > thesis.tex
 rm -r .settle
