@@ -3,6 +3,7 @@
 // Watches the current folder, and after each save typesets the document until its helper files stop
 // changing.
 import cli
+import file_details
 import io
 import sockets
 import system
@@ -49,6 +50,11 @@ fn settle(options: Options) -> u8 {
   io.make_folders(state)
   _lock = io.lock("{state}/lock", 0s) catch io.Error { reason: :busy, .. } {
     return io.report(cannot_work, "settle: another copy is already working on this document")
+  }
+
+  // It has copies of files that may be private. Some disks have no permissions to set.
+  file_details.chmod(state, 0o700) catch e {
+    if e.reason is not :denied | :unsupported { fail e }
   }
 
   settings = Settings {
