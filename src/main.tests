@@ -114,6 +114,15 @@ test "an ignored folder isn't given to the tools" {
   })
 }
 
+test "an ignored folder may be spelled in any way, and a path that can't be ignored is refused" {
+  with_thesis(`Text \inputifthere{data/raw/a}`, () => {
+    save("data/raw/a", "Ignored")
+    expect run_once("--ignore {each("/here/data", "../here/data", ".")}").exit_code == 2
+    expect run_once("--ignore {each("data//raw", "data/raw/.", "data/x/../raw//")}").exit_code == 0
+    expect pdf() == "Text"
+  })
+}
+
 test "a second copy refuses to start, and Ctrl-C stops the first without a report" {
   with_thesis(`Text \slow`, () => {
     first = start_command("thesis.tex")

@@ -61,6 +61,8 @@ chmod 755 .settle/thesis
 expect_exit 0
 [ "$(stat -c %a .settle/thesis)" = 700 ] || fail "others can read the copy"
 
+"$PROGRAM" thesis.tex --once --latex ../bin/pdflatex > "$TOP/out" 2>&1 || fail "the wrapper wasn't run"
+
 # A process that a failed pass left running could write into the next one.
 lines '\detach' '\error' > thesis.tex
 rm -r .settle
