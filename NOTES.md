@@ -62,5 +62,7 @@ Making it again would convert every figure twice, and often add a pass, whenever
 - There's one bibliography and one index, named after the main file. The index's style is thesis.mst.
 - A file that's only read by a program that LaTeX starts, as with shell escape, doesn't count as an
   input. Nor do TeX's own packages.
+- `--ignore` takes a relative path below her folder. `--latex` takes a name, or a full path outside it.
+  Any other is refused. The wrapper itself isn't an input.
 - A pass has no time limit. One that hangs is stopped by a save or by Ctrl-C.
 - A run that settles without any pages has failed.

@@ -10,15 +10,16 @@ import system
 import tasks
 import ./attempt { MaxPasses }
 import ./session { Settings }
+import ./tex_files { plain_name }
 
 // Watches a LaTeX document, and typesets it until its references settle.
 data Options {
   file: MainFile,
   once: Bool,                  // exit after the first document or report
   fresh: Bool,                 // don't begin from the helper files of an earlier run
-  latex: cli.Setting?,         // the typesetter to run in place of pdflatex
+  latex: Program?,             // the typesetter to run in place of pdflatex
   max_passes: MaxPasses = 20,  // give up on a document that's still changing after N passes
-  ignore: List<Text>,          // a file or a folder that isn't part of the document
+  ignore: List<Ignored>,       // a file or a folder that isn't part of the document
 }
 
 Options is cli.Cli {
@@ -35,6 +36,15 @@ fn is_main_file(path: Str) -> Bool {
   name = path.trim_prefix("./")
   name.ends_with(".tex") and not (name.has('/') or name.starts_with("-") or name.starts_with("."))
 }
+
+type Program = cli.Setting where can_start(it.text()), "has to be a name or a full path"
+
+// It's started in the work folder, and the limits in package.stet only allow it as she typed it.
+fn can_start(path: Str) -> Bool { path.starts_with("/") or not path.has('/') }
+
+type Ignored = Text where is_below(it), "has to be a relative path below the current folder"
+
+fn is_below(path: Str) -> Bool { plain_name(path) is some(name) and not name.is_empty() }
 
 const cannot_work = u8(2)
 
@@ -63,7 +73,7 @@ fn settle(options: Options) -> u8 {
     fresh: options.fresh,
     latex: options.latex?.setting() else "pdflatex",
     max_passes: options.max_passes,
-    ignored: options.ignore.map(path => copy path.trim_prefix("./").trim_suffix("/")),
+    ignored: options.ignore.map(path => plain_name(path) else panic("it's below the folder")),
   }
 
   session.run(settings, state).exit_code

@@ -32,7 +32,7 @@ pub fn parse_recording(fls: [u8], sources: Version) -> Recording {
 }
 
 // Spells a relative path without . or .., or returns none if it's outside the folder.
-fn plain_name(path: Str) -> Text? {
+pub fn plain_name(path: Str) -> Text? {
   if path.starts_with("/") { return none }
   var parts = List<Str>()
   for part in path.split('/') {

@@ -4,9 +4,10 @@ set -eu
 . "$(dirname "$0")/tex.sh"
 
 expect_exit() {
-  code=0
-  "$PROGRAM" thesis.tex --once > "$TOP/out" 2>&1 || code=$?
-  [ "$code" = "$1" ] || fail "expected exit code $1, but got $code"
+  expected=$1 code=0
+  shift
+  "$PROGRAM" thesis.tex --once "$@" > "$TOP/out" 2>&1 || code=$?
+  [ "$code" = "$expected" ] || fail "expected exit code $expected, but got $code"
 }
 
 # The bibliography is linked in from outside, and the folder has things that can't be copied.
@@ -61,7 +62,10 @@ chmod 755 .settle/thesis
 expect_exit 0
 [ "$(stat -c %a .settle/thesis)" = 700 ] || fail "others can read the copy"
 
-"$PROGRAM" thesis.tex --once --latex ../bin/pdflatex > "$TOP/out" 2>&1 || fail "the wrapper wasn't run"
+# A wrapper is named by its full path.
+expect_exit 0 --latex "$TOP/bin/pdflatex"
+expect_exit 2 --latex ../bin/pdflatex
+grep -q 'a full path' "$TOP/out" || fail "she wasn't told what to do"
 
 # A process that a failed pass left running could write into the next one.
 lines '\detach' '\error' > thesis.tex
