@@ -91,3 +91,10 @@ test "a file that has changed was written, even if the recording doesn't say so"
 
   expect build.names_renewed().has("plot")
 }
+
+test "a helper goes when a pass neither reads nor writes it" {
+  var build = Build.new("t")
+  build.typeset(["t.tex"], [("t.aux", ""), ("t.toc", "")])
+  build.typeset(["t.tex", "t.aux"], [("t.aux", "")])
+  expect build.helper_names() == "t.aux"
+}

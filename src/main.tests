@@ -98,6 +98,13 @@ test "nor is a bibliography, an index or a table of contents that she made by ha
   })
 }
 
+test "no pass is given the log or the SyncTeX file of the one before" {
+  name = each("thesis.log", "thesis.synctex.gz", "thesis.xdv")
+  with_thesis("Text \\inputifthere\{{name}} \\write\{{name}=old}", () => {
+    expect run_once().exit_code == 0 and pdf() == "Text"
+  })
+}
+
 test "an index that isn't printed is still made only once" {
   with_thesis(`Text \index{circle}`, () => {
     expect run_once().exit_code == 0 and tools_run() == "pdflatex makeindex pdflatex"

@@ -88,6 +88,22 @@ test "a save in several steps is one save" {
   })
 }
 
+test "so is one that goes on past the end of a pass" {
+  with_thesis(`Slow \slow`, () => {
+    _ = start_command("thesis.tex")
+    wait(9500ms)
+    expect tools_run() == "pdflatex"
+    for step in 0..15 {
+      save("thesis.tex", "Part{step}")
+      wait(100ms)
+    }
+
+    expect tools_run() == ""
+    wait(3s)
+    expect pdf() == "Part14"
+  })
+}
+
 test "settled helper files that break the next version are thrown away" {
   watching(_ => {
     _ = tools_after("chapter.tex", `\usepackage Conics`)

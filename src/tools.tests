@@ -36,6 +36,21 @@ test "BibTeX's request changes with the citations and their order, and not with 
   expect request != bibtex_request_with([`\citation{a}`])
 }
 
+test "a chapter's citations come at the point where it's included" {
+  helpers = contents_of([
+    ("t.aux", [`\citation{a}`, `\@input{c.aux}`, `\citation{c}`].join("\n")),
+    ("c.aux", `\citation{b}`),
+  ])
+  expected: List<BibtexLine> = [
+    :chapter("t.aux"),
+    :citation("a"),
+    :chapter("c.aux"),
+    :citation("b"),
+    :citation("c"),
+  ]
+  expect bibtex_lines("t", helpers) == expected
+}
+
 test "an .aux file that includes itself is read once" {
   expect bibtex_request_with([`\@input{c.aux}`, `\@input{t.aux}`, `\citation{a}`]) is not none
 }

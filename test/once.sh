@@ -57,6 +57,20 @@ lines '\shell{./convert}' '\input{figure.pdf}' > thesis.tex
 expect_exit 0
 pdf_is redrawn || fail "the figure wasn't converted"
 
+# The thesis names a file by a full path, which goes through a link to her folder.
+ln -s thesis ../alias
+lines "\\input{$TOP/alias/macros.tex}" > thesis.tex
+for word in One Two; do
+  lines $word > macros.tex
+  expect_exit 0
+  pdf_is $word || fail "a save wasn't built"
+done
+
+# Saving the same document again would make her viewer load it.
+ln thesis.pdf ../shown
+expect_exit 0
+[ thesis.pdf -ef ../shown ] || fail "an unchanged document was replaced"
+
 # The copy and the memory hold her files, which she may keep in a private folder.
 chmod 755 .settle/thesis
 expect_exit 0
@@ -66,6 +80,13 @@ expect_exit 0
 expect_exit 0 --latex "$TOP/bin/pdflatex"
 expect_exit 2 --latex ../bin/pdflatex
 grep -q 'a full path' "$TOP/out" || fail "she wasn't told what to do"
+
+# A pass that's killed says nothing about the old helper files, so it isn't tried again.
+expect_exit 0
+: > "$TOP/ran"
+lines '\shell{kill -KILL $PPID}' > thesis.tex
+expect_exit 1
+expect_ran pdflatex
 
 # A process that a failed pass left running could write into the next one.
 lines '\detach' '\error' > thesis.tex

@@ -13,7 +13,7 @@ exec awk '
 function note(line) { print line >> "thesis.fls"; fflush("thesis.fls") }
 function typeset(file,    line, word) {
   if (system("test -f \"" file "\"")) return
-  note("INPUT ./" file)
+  note("INPUT " (file ~ /^\// ? "" : "./") file)
   while ((getline line < file) > 0) {
     split(line, word, /[{}]/)
     if (word[1] == "\\input") typeset(word[2])

@@ -62,3 +62,15 @@ wait $watcher || status=$?
 [ $status = 143 ] || fail "SIGTERM gave $status"
 is_gone "$hung" || fail "a process outlived the watcher"
 pdf_is Mended || fail "the document was replaced"
+
+# Once her folder has moved, no more saves are reported, so it has to stop.
+lines Moving > thesis.tex
+rm refs.bib
+"$PROGRAM" thesis.tex > /dev/null 2>&1 &
+watcher=$!
+wait_for pdf_is Moving
+mv ../thesis ../moved
+wait_for is_gone $watcher
+status=0
+wait $watcher || status=$?
+[ $status = 2 ] || fail "moving the folder gave $status"
