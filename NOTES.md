@@ -1,11 +1,32 @@
 # Notes
 
-## Open question
-Should a file that LaTeX writes only if it's missing be made a second time when an edit changes the
-other helper files? Today it's made once, by the first pass after the edit, which still reads the earlier
-version's `.aux` file and bibliography. If the file takes a page number from those, or a command left in
-them writes it, the PDF has that old text until the next edit or `--fresh`. That falls short of rule 8.
-Making it again would convert every figure twice, and often add a pass, whenever a reference moves.
+## Open questions
+Each of these has been reproduced. The first five can give a wrong PDF that's called ready.
+1. Should a file that LaTeX writes only if it's missing be made a second time when an edit changes the
+   other helper files? It's made by the first pass after the edit, which still reads the earlier
+   version's helpers, so it can hold their old text until the next edit or `--fresh`. That falls short of
+   rule 8. Making it again would convert every figure twice, and add passes, whenever a reference moves.
+   Likewise, bibliography entries that cite each other stay after the thesis stops citing them, until
+   `--fresh`. Only a run from nothing would drop those.
+2. Should a file that's only read by a program that LaTeX starts, such as a plot's data, be an input? A
+   save to one runs nothing, which falls short of rule 5. The alternative is to count every source as
+   an input once such a program has written a file, so that saving any notes would run LaTeX too.
+3. Should files outside her folder be inputs, or be warned of? A save to a bibliography that's named by
+   a full path elsewhere, or to a package in ~/texmf, runs nothing unless her folder has a link to it.
+4. Should a full path into her folder be refused? It leads past the copy. A save that's made and undone
+   during one pass, with no scan in between, can then reach the PDF, which falls short of rule 1.
+5. Should a second try keep the `.aux` files of the chapters that `\includeonly` leaves out? If it
+   succeeds, their references print as ?? until she typesets them again. But those files may be what
+   broke the first try, so keeping them would need a third.
+6. Should a settled PDF be shown although a new file has arrived since? While some program adds files to
+   her folder faster than the thesis settles, she gets none unless she uses `--ignore`. Showing it could
+   show the middle of a checkout.
+7. Should thesis.pdf or .settle be allowed to be a symbolic link? It exits with 2. Following one out of
+   her folder would need wider limits in package.stet.
+8. Should a watcher outlast the removal of .settle, as by `git clean`? During a pass it exits with 2. If
+   it's idle it goes on, but no longer keeps a second copy out.
+9. Should a second index or bibliography be made, or a hidden file be read? The thesis finds no such
+   file, and if it can do without, nothing says so.
 
 ## Rules that must always hold
 1. The PDF that I'm looking at is replaced only by a run that succeeded and settled, on one version
@@ -33,7 +54,8 @@ Making it again would convert every figure twice, and often add a pass, whenever
 - These aren't sources, and the tools don't see them: hidden files, editors' backups, any `.aux` file,
   and what the tools would name after the main file, such as thesis.toc, thesis.bbl and thesis.pdf.
 - The copies have her files' permissions and times, except that none is read-only or in the future.
-  Changing only those runs nothing.
+  Changing only those runs nothing. Only she can enter the folder that they're in.
+- A helper is dropped if she makes a folder with its name, or a file with its folder's name.
 - If LaTeX overwrites a source, such as an old thesis.loa, work goes on from what the good passes wrote
   there, across saves and restarts. If she changes her copy, the next pass finds that. Removing it
   counts as a change, so the next pass finds no file. A report shows the values that the passes found
@@ -48,8 +70,8 @@ Making it again would convert every figure twice, and often add a pass, whenever
   own files on a local disk.
 - After a failure or a cycle, the next attempt begins from the last settled helper files. It waits for
   a new file, or an edit to one that was read. After installing a missing package, restart the watcher.
-- If LaTeX fails in an attempt that began with old helper files, it's tried once more with none. So it
-  is if another tool fails while LaTeX still needs a pass. A tool that's killed isn't tried again.
+- If LaTeX fails in an attempt that began with old helper files, it's tried once more with none. The same
+  goes for another tool that fails while LaTeX still needs a pass. One that's killed isn't tried again.
 - BibTeX isn't run until there's a citation. A bibliography or an index goes when nothing asks for it.
 - A file that LaTeX writes only if it's missing, such as a converted figure, is made again after any
   edit that runs LaTeX, even one to the bibliography alone. While there's such a file, every source
@@ -61,7 +83,7 @@ Making it again would convert every figure twice, and often add a pass, whenever
   read a helper that it didn't write. That release didn't record enough to vouch for those.
 - There's one bibliography and one index, named after the main file. The index's style is thesis.mst.
 - A file that's only read by a program that LaTeX starts, as with shell escape, doesn't count as an
-  input. Nor do TeX's own packages.
+  input. Nor does one outside her folder, such as a package of TeX's.
 - `--ignore` takes a relative path below her folder. `--latex` takes a name, or a full path outside it.
   Any other is refused. The wrapper itself isn't an input.
 - A pass has no time limit. One that hangs is stopped by a save or by Ctrl-C.
