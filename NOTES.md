@@ -18,9 +18,6 @@ Each of these has been reproduced. The first five can give a wrong PDF that's ca
 5. Should a second try keep the `.aux` files of the chapters that `\includeonly` leaves out? If it
    succeeds, their references print as ?? until she typesets them again. But those files may be what
    broke the first try, so keeping them would need a third.
-6. Should a settled PDF be shown although a new file has arrived since? While some program adds files to
-   her folder faster than the thesis settles, she gets none unless she uses `--ignore`. Showing it could
-   show the middle of a checkout.
 7. Should thesis.pdf or .settle be allowed to be a symbolic link? It exits with 2. Following one out of
    her folder would need wider limits in package.stet.
 8. Should a watcher outlast the removal of .settle, as by `git clean`? During a pass it exits with 2. If
@@ -63,7 +60,8 @@ Each of these has been reproduced. The first five can give a wrong PDF that's ca
 - A file that LaTeX reads by a full path, and a database or a style that isn't at the path given, count
   as every source with that file name, in any folder and in upper or lower case.
 - A new file runs LaTeX once, since TeX doesn't record what it looked for and didn't find. It also
-  stops the pass that's running.
+  stops the pass that's running, so there's no PDF while files keep arriving. Each "Starting again" line
+  names one file that caused it.
 - Work begins once her folder has been quiet for 200 ms, or after 2 s if it never is.
 - If her folder has a link, symbolic or hard, it's also scanned every second.
 - A result is held back while a file that it read is open for writing. Linux only tells that of her

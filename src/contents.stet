@@ -66,3 +66,19 @@ pub fn Footprint.matches(self, files: Version) -> Bool {
   @inputs.all((name, digest) => files.get(name) == digest)
     and files.all((name, _) => @inputs.has(name) or @unread.has(name))
 }
+
+// Returns one of the files that keep these from matching.
+pub fn Footprint.find_change(self, files: Version) -> Text? {
+  claim (result is none) == @matches(files)
+  claim if result is some(name) { files.get(name) != @inputs.get(name) }
+
+  for name, digest in @inputs {
+    if files.get(name) != digest { return name }
+  }
+
+  for name, _ in files {
+    if not (@inputs.has(name) or @unread.has(name)) { return name }
+  }
+
+  none
+}

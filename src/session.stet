@@ -41,7 +41,7 @@ type Ending = settled | failed(ToolFailure) | cycle(Size) | out_of_passes | inte
 data Round { attempt: Attempt, ending: Ending, footprint: Footprint }
 
 // How watching the sources during a pass ended.
-type Watched = tool_ended | outdated | broke(io.Error)
+type Watched = tool_ended | outdated(Text) | broke(io.Error)
 
 // The system doesn't report a change behind a link, so that's looked for this often.
 const poll_interval = 1s
@@ -322,39 +322,40 @@ fn Session.run_unless_saved(edit self, tool: Tool, attempt: Attempt) -> exec.Exi
   (runner, work) = (copy @runner, copy @workspace.folder)
   (watched, status) = tasks.race(
     () => {
-      @wait_until_outdated(tool, attempt) catch e {
+      name = @wait_until_outdated(tool, attempt) catch e {
         return if tasks.is_canceled() { :tool_ended } else { :broke(e) }
       }
 
-      Watched.outdated
+      Watched.outdated(name)
     },
     () => runner.run(tool, work),
   )
 
   if tasks.is_canceled() { fail Canceled {} }
-  match watched {
+  saved = match watched {
     // A tool that reads her file by its full path may have seen a save that has only just come.
-    :tool_ended if not @is_outdated(tool, attempt) => status
+    :tool_ended => @find_save(tool, attempt) else return status
+    :outdated(name) => name
     :broke(e) => fail e
-    :tool_ended | :outdated => {
-      say("Starting again, since the sources have changed.")
-      none
-    }
   }
+
+  say("Starting again, since the sources have changed. One of them is {saved}")
+  none
 }
 
 // This polls as well, because a pass may go on to read a file that was saved earlier.
-fn Session.wait_until_outdated(edit self, tool: Tool, attempt: Attempt) {
+fn Session.wait_until_outdated(edit self, tool: Tool, attempt: Attempt) -> Text {
   loop {
     @saves.wait(poll_interval)
-    if @is_outdated(tool, attempt) { return }
+    if @find_save(tool, attempt) is some(name) { return name }
   }
 }
 
-fn Session.is_outdated(edit self, tool: Tool, attempt: Attempt) -> Bool {
+// Returns a file whose save has made the pass useless.
+fn Session.find_save(edit self, tool: Tool, attempt: Attempt) -> Text? {
   // A pass only goes on while there's no save that calls for another attempt, since it may never
   // end.
-  claim if succeeds and not result {
+  claim if succeeds and result is none {
     last Sources.scan returned found
       and last names_in_use returned used
       and every name in used { found.files.get(name) == attempt.sources.get(name) }
@@ -363,7 +364,7 @@ fn Session.is_outdated(edit self, tool: Tool, attempt: Attempt) -> Bool {
 
   latest = @sources.scan().files
   names = names_in_use(attempt, tool, @runner, @workspace.folder)
-  not Footprint.new(attempt.sources, names).matches(latest)
+  Footprint.new(attempt.sources, names).find_change(latest)
 }
 
 // Shows the document or a report.

@@ -130,6 +130,18 @@ test "a save stops the pass that's running, and what that pass wrote is never re
   })
 }
 
+test "the file that stopped a pass is named, whether it's new, edited or gone" {
+  watching(watcher => {
+    _ = tools_after("chapter.tex", `Slow \slow`)
+    save("notes.txt", "Edited")
+    (name, is_gone) = each(("data/7.csv", false), ("chapter.tex", false), ("chapter.tex", true))
+    if is_gone { remove_file(name) } else { save(name, "7") }
+    wait(3s)
+    expect watcher.stdout().lines().filter(line => line.starts_with("Starting again")).join("\n")
+      == "Starting again, since the sources have changed. One of them is {name}"
+  })
+}
+
 test "the passes that finished before a save aren't repeated" {
   watching(_ => {
     _ = tools_after("chapter.tex", `\slow \index{cubic}`)
