@@ -15,9 +15,6 @@ Each of these has been reproduced. The first five can give a wrong PDF that's ca
    a full path elsewhere, or to a package in ~/texmf, runs nothing unless her folder has a link to it.
 4. Should a full path into her folder be refused? It leads past the copy. A save that's made and undone
    during one pass, with no scan in between, can then reach the PDF, which falls short of rule 1.
-5. Should a second try keep the `.aux` files of the chapters that `\includeonly` leaves out? If it
-   succeeds, their references print as ?? until she typesets them again. But those files may be what
-   broke the first try, so keeping them would need a third.
 7. Should thesis.pdf or .settle be allowed to be a symbolic link? It exits with 2. Following one out of
    her folder would need wider limits in package.stet.
 8. Should a watcher outlast the removal of .settle, as by `git clean`? During a pass it exits with 2. If
@@ -70,6 +67,8 @@ Each of these has been reproduced. The first five can give a wrong PDF that's ca
   a new file, or an edit to one that was read. After installing a missing package, restart the watcher.
 - If LaTeX fails in an attempt that began with old helper files, it's tried once more with none. The same
   goes for another tool that fails while LaTeX still needs a pass. One that's killed isn't tried again.
+  If that succeeds under `\includeonly`, it names the chapters whose references it lost, and says to
+  typeset them again.
 - BibTeX isn't run until there's a citation. A bibliography or an index goes when nothing asks for it.
 - A file that LaTeX writes only if it's missing, such as a converted figure, is made again after any
   edit that runs LaTeX, even one to the bibliography alone. While there's such a file, every source

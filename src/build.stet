@@ -235,6 +235,14 @@ pub fn Build.names_only_read(self, found: Map<Text, Content>) -> Set<Text> {
   }))
 }
 
+// The chapters that the document names and whose references an earlier build had, but this one
+// lacks.
+pub fn Build.chapters_lost(self, earlier: Build) -> List<Text> {
+  tools.chapter_files(@job, @helpers)
+    .filter(name => earlier.helpers.has(name) and not @helpers.has(name))
+    .map(name => copy name.trim_suffix(".aux"))
+}
+
 // Counts these sources among those that LaTeX last read, unless a helper hides them.
 pub fn Build.depend_on(edit self, sources: Version, names: Set<Text>) {
   claim identical(@helpers, old @helpers)

@@ -194,6 +194,30 @@ test "those references outlast a typo, whenever it's mended" {
   })
 }
 
+test "a second try that loses those references names their chapters" {
+  thesis = `\include{a} \include{b} \include{parts/c}`
+  with_thesis("\\usepackage {thesis}", () => {
+    save("a.tex", `\label{conic}`)
+    save("b.tex", `\pageref{conic}`)
+    save("parts/c.tex", "")
+    expect run_once().exit_code == 0 and pdf() == "page 1"
+
+    // The last chapter has never been typeset, so it has nothing to lose.
+    (is_partial, has_package) = (each(true, false), each(false, true))
+    body = if is_partial { "\\includeonly\{b} {thesis} \\include\{new}" } else { "{thesis} Edited" }
+    save("thesis.tex", if has_package { "\\usepackage {body}" } else { body })
+    result = run_once()
+    expect result.exit_code == 0 and result.stdout.contains("Trying again") == not has_package
+    advice = result.stdout.lines().first_where(line => line.contains("typeset them"))
+    if is_partial and not has_package {
+      expect advice == "That lost these chapters' references, so typeset them again: a, parts/c"
+      expect pdf() == "page ??"
+    } else {
+      expect advice is none
+    }
+  })
+}
+
 // `from_aux` writes by a command in the .aux file, so it does so once more after it's removed.
 type Writes = each_pass | if_missing | from_aux | not_at_all
 

@@ -187,6 +187,11 @@ fn Session.run_round(edit self) -> Round {
     attempt = Attempt.new(Build.new(@settings.job), snapshot.files, @settings.max_passes)
     ending = @pursue(edit attempt, snapshot)
     names_read.add_all(@names_read(attempt, ending))
+
+    lost = attempt.build.chapters_lost(@start)
+    if ending is :settled and not lost.is_empty() {
+      say("That lost these chapters' references, so typeset them again: {lost.join(", ")}")
+    }
   }
 
   if ending is :settled {
