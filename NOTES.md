@@ -11,8 +11,6 @@ Each of these has been reproduced. The first five can give a wrong PDF that's ca
 2. Should a file that's only read by a program that LaTeX starts, such as a plot's data, be an input? A
    save to one runs nothing, which falls short of rule 5. The alternative is to count every source as
    an input once such a program has written a file, so that saving any notes would run LaTeX too.
-3. Should files outside her folder be inputs, or be warned of? A save to a bibliography that's named by
-   a full path elsewhere, or to a package in ~/texmf, runs nothing unless her folder has a link to it.
 4. Should a full path into her folder be refused? It leads past the copy. A save that's made and undone
    during one pass, with no scan in between, can then reach the PDF, which falls short of rule 1.
 7. Should thesis.pdf or .settle be allowed to be a symbolic link? It exits with 2. Following one out of
@@ -76,11 +74,15 @@ Each of these has been reproduced. The first five can give a wrong PDF that's ca
 - If the document stops writing a file but still reads it, LaTeX runs again, and finds her own copy or
   no file. Files that are written only if they're missing are then made again too. The passes until
   then count toward the limit, but not toward a cycle.
-- A build that the first release remembered is typeset again, once, if LaTeX overwrote a source in it or
-  read a helper that it didn't write. That release didn't record enough to vouch for those.
+- A build that an earlier release remembered has each tool run again, once, from its helper files. Those
+  releases didn't record enough to vouch for it.
 - There's one bibliography and one index, named after the main file. The index's style is thesis.mst.
 - A file that's only read by a program that LaTeX starts, as with shell escape, doesn't count as an
-  input. Nor does one outside her folder, such as a package of TeX's.
+  input.
+- Every regular file that LaTeX records reading is an input, wherever it is, and so is a database or a
+  style that's named by a full path. A pattern there stands for each .bib file in its folder. An idle
+  watcher notices a change to one within two seconds. If one is removed, its return is noticed too.
+- A file outside the copy that any pass of the run records writing, such as a font cache, isn't an input.
 - `--ignore` takes a relative path below her folder. `--latex` takes a name, or a full path outside it.
   Any other is refused. The wrapper itself isn't an input.
 - A pass has no time limit. One that hangs is stopped by a save or by Ctrl-C.

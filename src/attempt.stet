@@ -175,7 +175,7 @@ fn Attempt.next_tool(self) -> Tool? {
 
 // The names of the files that the build depends on, or that a pass has read from this position on.
 pub fn Attempt.names_read(self, since: Size = 0) -> Set<Text> {
-  @build.names_read().union(names_read_by(@passes[since..]))
+  @build.names_read().union(names_read_by(@passes[since..])).union(contents.names_absent(@sources))
 }
 
 fn names_read_by(passes: [Pass]) -> Set<Text> {
@@ -191,11 +191,13 @@ pub fn Attempt.names_overwritten(self) -> List<Text> {
   })
 }
 
-// Takes in a successful pass. There's no way to take in a failed one.
-pub fn Attempt.record(edit self, tool: Tool, output: Output) {
+// Takes in a successful pass. There's no way to take in a failed one. `outside` has the sources
+// outside the copy, some of which this pass may be the first to name.
+pub fn Attempt.record(edit self, tool: Tool, output: Output, outside: Version = Map()) {
   proved require @build.is_due(tool, @sources)
 
-  claim identical(@sources, old @sources) and @max_passes == old @max_passes
+  claim identical(@sources, contents.with_outside(old @sources, outside))
+  claim @max_passes == old @max_passes
   claim @tools_run == old @tools_run + [tool]
 
   // Each of LaTeX's passes is remembered, so that a return to the files it began with is noticed.
@@ -226,6 +228,7 @@ pub fn Attempt.record(edit self, tool: Tool, output: Output) {
   claim @first_clean == old @first_clean
     or any name in old @inherited { not (@inherited.has(name) or @build.helpers.has(name)) }
 
+  @sources = contents.with_outside(@sources, outside)
   if tool is :latex {
     files = @build.files(@sources)
     footprint = Footprint.new(files, output.recording.inputs)
@@ -247,6 +250,9 @@ pub fn Attempt.record(edit self, tool: Tool, output: Output) {
     }
 
     if drop_leftovers(edit @build, edit @inherited, found, @sources) { @first_clean = @passes.size }
+
+    // TeX doesn't record looking for a file that has gone, and would read it if it came back.
+    @build.depend_on(@sources, contents.names_absent(@sources))
 
     // A write-once file stands for whatever the pass that made it read, which this one may not
     // have.

@@ -271,6 +271,12 @@ pub fn Build.depend_on(edit self, sources: Version, names: Set<Text>) {
   }
 }
 
+// Has every tool run again, from the helpers that are here.
+pub fn Build.forget_inputs(edit self) {
+  if edit @typesetting is some(last) { last.footprint = Footprint.new(Map(), Set()) }
+  for tool in @requests.keys() { @requests[tool] = Map() }
+}
+
 pub fn Build.drop_helpers(edit self, names: Set<Text>) {
   claim every name, _ in old @helpers { @helpers.has(name) == not names.has(name) }
   claim every name, helper in @helpers { (old @helpers).get(name)?.digest == helper.digest }

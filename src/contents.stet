@@ -6,6 +6,32 @@ pub type Digest = [u8; 32]
 // One version of a set of files: each name, such as chapters/conics.tex, with its digest.
 pub type Version = Map<Text, Digest>
 
+// Whether a path leads out of the copy in which the tools run. A file that they reach in this way
+// is named by that path, and is a source like any other.
+pub fn is_outside(name: Str) -> Bool { name.starts_with("/") or name.split('/').has("..") }
+
+// What a version has for such a path if no regular file is there, so that one's arrival shows.
+pub const absent: Digest = [0; 32]
+
+pub fn names_absent(files: Version) -> Set<Text> {
+  Set.of(files.keys().filter(name => files.get(name) == absent))
+}
+
+// Replaces the part of a version that's outside the copy.
+pub fn with_outside(files: Version, outside: Version) -> Version {
+  claim every name: Text {
+    result.get(name) == if is_outside(name) { outside.get(name) } else { files.get(name) }
+  }
+
+  var joined = copy files
+  joined.retain((name, _) => not is_outside(name))
+  for name, digest in outside {
+    if is_outside(name) { joined[name] = digest }
+  }
+
+  joined
+}
+
 pub fn select(files: Version, names: [Text]) -> Version {
   claim every name: Text {
     result.get(name) == if names.has(name) { files.get(name) } else { none }
@@ -19,11 +45,11 @@ pub fn select(files: Version, names: [Text]) -> Version {
   selected
 }
 
-// The files that these paths may lead to, through a link or a tool's search path. TeX's search
-// disregards case if it has to.
+// The files of the copy that these paths may stand for, through a link or a tool's search path.
+// TeX's search disregards case if it has to.
 pub fn namesakes(files: Version, paths: [Text]) -> List<Text> {
   wanted = Set.of(paths.map(path => last_part(path)))
-  files.keys().filter(name => wanted.has(last_part(name)))
+  files.keys().filter(name => wanted.has(last_part(name)) and not is_outside(name))
 }
 
 fn last_part(path: Str) -> Text { (path.cut_last('/').1 else path).lower_ascii() }
@@ -61,10 +87,15 @@ pub fn Footprint.new(files: Version, names_read: Set<Text>) -> Footprint {
 pub fn Footprint.matches(self, files: Version) -> Bool {
   claim result
     == (every name, digest in @inputs { files.get(name) == digest }
-      and every name, _ in files { @inputs.has(name) or @unread.has(name) })
+      and every name, _ in files { @inputs.has(name) or @unread.has(name) or is_outside(name) })
 
   @inputs.all((name, digest) => files.get(name) == digest)
-    and files.all((name, _) => @inputs.has(name) or @unread.has(name))
+    and files.all((name, _) => not @is_new(name))
+}
+
+// A file outside the copy may have been there long before a tool named it.
+fn Footprint.is_new(self, name: Text) -> Bool {
+  not (@inputs.has(name) or @unread.has(name) or is_outside(name))
 }
 
 // Returns one of the files that keep these from matching.
@@ -77,7 +108,7 @@ pub fn Footprint.find_change(self, files: Version) -> Text? {
   }
 
   for name, _ in files {
-    if not (@inputs.has(name) or @unread.has(name)) { return name }
+    if @is_new(name) { return name }
   }
 
   none

@@ -7,17 +7,20 @@ import ./build { Build }
 data Saved {
   latex: Text,  // Another typesetter would make another document from the same files.
   build: Build,
-  may_have_leftovers: Bool = true,  // The first release kept any helper that was read.
+  may_lack_inputs: Bool = true,  // Earlier releases only knew of some of the files in her folder.
 }
 
-Saved is Bytes { is_saved = true }
+Saved is Bytes {
+  is_saved = true
+  removed = ["may_have_leftovers"]
+}
 
 pub data Memory { file: Path, latex: Text }
 
 const checksum_size = 32
 
 pub fn Memory.save(self, build: Build) {
-  encoded = bytes.encode(Saved { latex: @latex, build, may_have_leftovers: false })
+  encoded = bytes.encode(Saved { latex: @latex, build, may_lack_inputs: false })
 
   // This isn't synced, since it can be made again. The checksum shows if a power cut has torn it.
   io.save_with(@file, durable: false, add => {
@@ -34,8 +37,7 @@ pub fn Memory.load(self) -> Build? {
   saved = try bytes.try_decode<Saved>(encoded)
   if saved.latex != @latex { return none }
 
-  // Nothing there tells a leftover from a file that's written once, so both have to go.
   var build = take saved.build
-  if saved.may_have_leftovers { build.drop_helpers(build.names_only_read(build.helpers)) }
+  if saved.may_lack_inputs { build.forget_inputs() }
   build
 }

@@ -1,7 +1,7 @@
 // The real main, on what the first release remembered.
 import codec
 import server/scenarios { write_file }
-import ./stories { expect_restart_to_run_nothing, pdf, run_once, with_thesis }
+import ./stories { expect_restart_to_run_nothing, pdf, run_once, tools_run, with_thesis }
 
 with scenarios
 
@@ -30,9 +30,10 @@ fn remember(saved: Str) {
   write_file(".settle/thesis/settled", contents)
 }
 
-test "a sound build of the first release's is still used" {
+test "a sound build of the first release's is typeset again once, from its helpers" {
   with_thesis(`\write{values.tex=made} \input{values.tex}`, () => {
     remember(while_writing)
+    expect run_once().exit_code == 0 and tools_run() == "pdflatex"
     expect_restart_to_run_nothing()
     expect pdf() == "made"
   })

@@ -1,7 +1,11 @@
 // The real main, when the thesis reads files that aren't in her folder.
+import file_details
+import io
+import tasks
 import server/scenarios { remove_file, start_command, wait }
 import ./stories {
-  expect_restart_to_run_nothing, pdf, run_once, save, tools_after, tools_run, with_thesis,
+  expect_restart_to_run_nothing, in_her_folder, pdf, run_once, save, tools_after, tools_run,
+  with_thesis,
 }
 
 with scenarios
@@ -68,5 +72,117 @@ test "the PDF has her last save, wherever the file is, and nothing else runs a t
 
       expect pdf() == text
     }
+  })
+}
+
+test "a device and a cache that the run writes aren't inputs, however the cache is spelled" {
+  written = each("/cache/fonts", "/alias//fonts")
+  thesis = `\peek{/dev/null} \peek{/cache/fonts} \input{/library/macros.tex}`
+  with_thesis("{thesis} \\writetime\{{written}}", () => {
+    save("/cache/fonts", "Old")
+    save("/library/macros.tex", "New")
+    in_her_folder(() => file_details.make_symlink("/cache", "/alias"))
+    expect run_once().exit_code == 0 and tools_run() == "pdflatex pdflatex"
+    save("/cache/fonts", "Another")
+    expect_restart_to_run_nothing()
+
+    _ = start_command("thesis.tex")
+    wait(3s)
+    save("/library/draft", "Newer")
+    in_her_folder(() => io.rename("/library/draft", "/library/macros.tex"))
+    wait(20s)
+    expect tools_run() == "pdflatex" and pdf() == "Newer"
+  })
+}
+
+test "nor is a cache that only one pass writes, though the last build only read it" {
+  with_thesis(`Text \peek{/cache/fonts}`, () => {
+    save("/cache/fonts", "Old")
+    save("fonts.tex", `\writetime{/cache/fonts}`)
+    expect run_once().exit_code == 0
+    once = each(`\inputunless{list=fonts.tex} \write{list}`, `\label{a} \includeiffirst{a=fonts}`)
+    save("thesis.tex", `Text \peek{/cache/fonts} ` + once)
+    result = run_once()
+    expect result.exit_code == 0 and not result.stdout.contains("Starting again")
+    save("/cache/fonts", "Another")
+    expect_restart_to_run_nothing()
+  })
+}
+
+test "a style that's named by its full path is an input" {
+  with_thesis(`\cite{coxeter} \bibliographystyle{/library/house} \bibliography{refs}`, () => {
+    save("/library/house.bst", "One")
+    _ = start_command("thesis.tex")
+    wait(3s)
+    expect tools_run() == "pdflatex bibtex pdflatex"
+    expect tools_after("/library/house.bst", "Two") == "bibtex"
+  })
+}
+
+test "so is each database beside a pattern" {
+  with_thesis(`\addbibresource{/library/*.bib}`, () => {
+    save("/library/a.bib", "a")
+    _ = start_command("thesis.tex")
+    wait(3s)
+    _ = tools_run()
+    expect tools_after("/library/notes.txt", "Unread") == ""
+    expect tools_after(each("/library/a.bib", "/library/b.bib"), "b").contains("biber")
+  })
+}
+
+test "a first run that fails or hangs is mended by a save outside her folder" {
+  (input, broken) = each((Input.macros, `\error`), (Input.macros, `\loop`), (Input.database, ""))
+  with_thesis(input.thesis, () => {
+    if not broken.is_empty() { save(input.path, broken) }
+    _ = start_command("thesis.tex")
+    wait(3s)
+    expect pdf() is none
+    _ = tools_after(input.path, "k:Mended")
+    expect pdf() == "k:Mended"
+  })
+}
+
+test "a file that the thesis can do without is read again when it comes back" {
+  with_thesis(`Text \inputifthere{/library/macros.tex}`, () => {
+    for word in ["One", "Two"] {
+      save("/library/macros.tex", word)
+      expect run_once().exit_code == 0 and pdf() == "Text {word}"
+      remove_file("/library/macros.tex")
+      expect run_once().exit_code == 0 and pdf() == "Text"
+      expect_restart_to_run_nothing()
+    }
+  })
+}
+
+test "a save is noticed within two seconds, even if her folder is never quiet" {
+  with_thesis(Input.macros.thesis, () => {
+    save(Input.macros.path, "Old")
+    _ = start_command("thesis.tex")
+    wait(3s)
+    save(Input.macros.path, "New")
+    for count in 0..15 {
+      wait(100ms)
+      save("refs.bib", "{count}")
+    }
+
+    expect pdf() == "New"
+  })
+}
+
+test "half of a save outside her folder isn't shown" {
+  with_thesis(Input.macros.thesis, () => {
+    save(Input.macros.path, "Old")
+    _ = start_command("thesis.tex")
+    wait(3s)
+    in_her_folder(() => {
+      file = io.open_to_write("/library/macros.tex")
+      file.write_at(0, "First\n")
+      _ = tasks.sleep(5s)
+      expect io.read_text("thesis.pdf") == "Old"
+      file.add("Second\n")
+    })
+
+    wait(3s)
+    expect pdf() == "First Second"
   })
 }

@@ -12,6 +12,8 @@ const quiet_time = 200ms
 // Something else in her folder may never be quiet.
 const longest_wait_for_quiet = 2s
 
+const news_interval = 500ms
+
 pub unique type Saves { filter: Filter, watch: file_watch.TreeWatch }
 
 // Call this before the first scan, so that no save can fall between the two.
@@ -26,14 +28,25 @@ fn is_skipped(filter: Filter, path: [u8]) -> Bool {
   not filter.includes(system.decode_file_name(path))
 }
 
-// Returns after a save has finished, or if there's none within the limit.
-pub fn Saves.wait(edit self, limit: Duration) {
-  if @sees_activity(limit) { @wait_for_quiet() }
+// Returns after a save has finished, or if there's none within the limit. `has_news` looks for what
+// the system doesn't report, and ends the wait by returning true, however busy her folder is.
+pub fn Saves.wait(edit self, limit: Duration, has_news: fn() -> Bool fails io.Error) {
+  deadline = Clock.monotonic() + limit
+  while not @sees_activity(min(news_interval, deadline - Clock.monotonic())) {
+    if Clock.monotonic() >= deadline or has_news() { return }
+  }
+
+  @wait_for_quiet(has_news)
 }
 
-pub fn Saves.wait_for_quiet(edit self) {
-  deadline = Clock.monotonic() + longest_wait_for_quiet
-  while Clock.monotonic() < deadline and @sees_activity(quiet_time) {}
+pub fn Saves.wait_for_quiet(edit self, has_news: fn() -> Bool fails io.Error) {
+  var asked = Clock.monotonic()
+  deadline = asked + longest_wait_for_quiet
+  while Clock.monotonic() < deadline and @sees_activity(quiet_time) {
+    if Clock.monotonic() < asked + news_interval { continue }
+    if has_news() { return }
+    asked = Clock.monotonic()
+  }
 }
 
 fn Saves.sees_activity(edit self, limit: Duration) -> Bool {

@@ -20,7 +20,9 @@ pub data Listing {
 // No program can set a file's time of last change, so even `cp -p` gives it a new stamp.
 data Stamp { device: Int, inode: Int, size: Int, changed: system.FileTime }
 
-pub type Scanner { top: Path, follows_links: Bool, known: Map<Text, (Stamp, Digest)> = Map() }
+pub type Digests { known: Map<Text, (Stamp, Digest)> }
+
+pub type Scanner { top: Path, follows_links: Bool, digests: Digests = Digests.new() }
 
 // Two writes within one tick of the disk's clock can leave the same stamp. FAT's tick is longest.
 const longest_tick = 2s
@@ -35,8 +37,16 @@ pub fn Scanner.path(self, name: Str) -> Path {
 }
 
 // Whether a failure is about that one entry, and not about the disk.
-pub fn is_unusable(failure: io.Error) -> Bool {
+fn is_unusable(failure: io.Error) -> Bool {
   failure.reason is :missing | :denied | :invalid | :not_folder | :is_folder | :not_file
+}
+
+// Returns none if the entry that `look` asks about is unusable.
+pub fn if_usable<T: Owned>(look: fn() -> T? fails io.Error) -> T? {
+  look() catch e {
+    if is_unusable(e) { return none }
+    fail e
+  }
 }
 
 // Lists the whole tree, apart from the paths that `includes` rejects.
@@ -53,7 +63,7 @@ pub fn Scanner.scan(edit self, includes: fn(Str) -> Bool) -> Listing {
     })
   }
 
-  @known.retain((name, _) => listing.files.has(name))
+  @digests.known.retain((name, _) => listing.files.has(name))
   listing
 }
 
@@ -80,19 +90,21 @@ fn Scanner.visit(
 
   if entry.kind is not :file { fail io.error(path, :not_file) }
   if entry.links > 1 { listing.has_links = true }
-  listing.files[name] = @digest_of(name, entry)
+  listing.files[name] = @digests.of(name, path, entry)
 
   // A figure whose time is in the future would be converted again by every pass.
   listing.details[name] = Details { mode: entry.mode, modified: min(entry.modified, entry.changed) }
   []
 }
 
-fn Scanner.digest_of(edit self, name: Str, file: unix.Metadata) -> Digest {
+pub fn Digests.new() -> Digests { Digests { known: Map() } }
+
+pub fn Digests.of(edit self, name: Str, path: Path, file: unix.Metadata) -> Digest {
   stamp = Stamp { device: file.device, inode: file.inode, size: file.size, changed: file.changed }
   if @known.get(name) is some((known_stamp, digest)) and known_stamp == stamp { return digest }
 
   is_recent = file.changed >= system.FileTime.of(Clock.now() - longest_tick)
-  digest = read_pieces(file_details.open_regular_file(@path(name)), _ => {})
+  digest = read_pieces(file_details.open_regular_file(path), _ => {})
   if not is_recent { @known[name] = (stamp, digest) }
   digest
 }

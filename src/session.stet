@@ -6,13 +6,14 @@ import system
 import tasks
 import ./attempt { Attempt, MaxPasses }
 import ./build { Build }
-import ./contents { Content, Footprint }
+import ./contents { Content, Footprint, Version }
 import ./flips
 import ./memory { Memory }
 import ./runner { Runner, ToolFailure }
 import ./saves { Saves }
 import ./scanner { Listing }
 import ./sources { Filter, Sources }
+import ./tex_files { Recording }
 import ./tools { Tool }
 import ./workspace { Workspace }
 
@@ -61,14 +62,15 @@ type Session {
 pub fn run(settings: Settings, state: Path) -> Verdict {
   Settings { job, latex, ignored, .. } = settings
   filter = Filter { job, ignored }
+  work: Path = "{state}/work"
   memory = Memory { file: "{state}/settled", latex: "{latex}" }
   remembered = if settings.fresh { none } else { memory.load() }
   settled = remembered else Build.new(job)
   var session = Session {
     settings,
-    sources: Sources.new(filter),
+    sources: Sources.new(filter, work),
     saves: Saves.new(filter),
-    workspace: Workspace.new("{state}/work"),
+    workspace: Workspace.new(work),
     runner: Runner { job, latex, logs: state },
     memory,
     settled,
@@ -107,7 +109,7 @@ fn Session.run(edit self) -> Verdict {
       if @settings.once { return verdict }
       @wait_for_edit(footprint)
     } else {
-      @saves.wait_for_quiet()
+      @saves.wait_for_quiet(() => false)
     }
   }
 }
@@ -172,7 +174,7 @@ fn Session.run_round(edit self) -> Round {
   }
 
   snapshot = @take_snapshot()
-  var attempt = Attempt.new(@start, snapshot.files, @settings.max_passes)
+  var attempt = Attempt.new(@start, @with_outside(snapshot.files), @settings.max_passes)
   had_helpers = not attempt.build.helpers.is_empty()
   var ending = @pursue(edit attempt, snapshot)
   var names_read = @names_read(attempt, ending)
@@ -184,7 +186,8 @@ fn Session.run_round(edit self) -> Round {
     and (tool is :latex or attempt.build.is_due(:latex, attempt.sources))
   if is_retried {
     say("That failed. Trying again without the old helper files.")
-    attempt = Attempt.new(Build.new(@settings.job), snapshot.files, @settings.max_passes)
+    attempt =
+      Attempt.new(Build.new(@settings.job), @with_outside(snapshot.files), @settings.max_passes)
     ending = @pursue(edit attempt, snapshot)
     names_read.add_all(@names_read(attempt, ending))
 
@@ -200,24 +203,36 @@ fn Session.run_round(edit self) -> Round {
   }
 
   @start = if ending is :interrupted and not is_retried { attempt.build } else { @settled }
-  Round { attempt, ending, footprint: Footprint.new(snapshot.files, names_read) }
+
+  // A pass that failed isn't taken in, but may have been the first to read a file outside the copy.
+  version = if ending is :settled { attempt.sources } else { @with_outside(snapshot.files) }
+  Round { attempt, ending, footprint: Footprint.new(version, names_read) }
+}
+
+fn Session.with_outside(self, files: Version) -> Version {
+  contents.with_outside(files, @sources.outside.version)
 }
 
 // The files on which the ending depends, and so those in which an edit calls for a new attempt.
 fn Session.names_read(self, attempt: Attempt, ending: Ending) -> Set<Text> {
   match ending {
     :settled => attempt.build.names_read()
-    :failed(failure) => names_in_use(attempt, failure.tool, @runner, @workspace.folder)
+    :failed(failure) => names_in_use(attempt, failure.tool, @files_opened(failure.tool, attempt))
     :cycle(_) | :out_of_passes | :interrupted => attempt.names_read()
   }
 }
 
+// What a tool has opened so far. Only LaTeX says, and the others open what's named for them.
+fn Session.files_opened(self, tool: Tool, attempt: Attempt) -> Recording {
+  @runner.recording(@workspace.folder, attempt.sources)
+    else Recording { inputs: Set.of(tool.files_named(@settings.job, attempt.build.helpers)) }
+}
+
 // What the attempt has read, along with what a tool that's running or has failed has read so far.
-fn names_in_use(attempt: Attempt, tool: Tool, runner: Runner, work: Path) -> Set<Text> {
-  var names = attempt.names_read()
-  names.add("{runner.job}.tex")
+fn names_in_use(attempt: Attempt, tool: Tool, opened: Recording) -> Set<Text> {
+  var names = attempt.names_read().union(opened.inputs)
+  names.add("{attempt.build.job}.tex")
   if attempt.build.request(tool, attempt.sources) is some(request) { names.extend(request.keys()) }
-  if runner.recording(work, attempt.sources) is some(recording) { names.add_all(recording.inputs) }
   names
 }
 
@@ -232,15 +247,15 @@ fn Session.is_current(edit self, footprint: Footprint) -> Bool {
 
   var has_said = false
   loop {
-    unfinished = @sources.find_unfinished(footprint.inputs.keys())
-    if not footprint.matches(@sources.scan().files) { return false }
+    unfinished = @sources.find_unfinished(footprint.inputs)
+    if not footprint.matches(@sources.scan(footprint.inputs.keys()).files) { return false }
     name = unfinished else return true
     if not has_said {
       say("Waiting for {name}, which another program is still writing.")
     }
 
     has_said = true
-    @saves.wait(poll_interval)
+    @saves.wait(poll_interval, () => false)
   }
 }
 
@@ -250,40 +265,47 @@ fn Session.wait_for_edit(edit self, footprint: Footprint) {
   }
 
   // It never sleeps on an edit that it has found, or for long if one could be made behind a link.
-  claim before Saves.wait(_, limit) {
+  claim before Saves.wait(_, limit, _) {
     last Sources.scan returned found
       and footprint.matches(found.files)
       and (limit <= 1s or not found.has_links)
   }
 
+  names = footprint.inputs.keys().filter(name => contents.is_outside(name))
+  outside = contents.select(footprint.inputs, names)
   loop {
-    listing = @sources.scan()
+    listing = @sources.scan(names)
     if not footprint.matches(listing.files) { return }
-    @saves.wait(if listing.has_links { poll_interval } else { forever })
+    limit = if listing.has_links { poll_interval } else { forever }
+    @saves.wait(limit, () => @sources.outside.scan(names) != outside)
   }
 }
 
 // Copies the sources into the work folder, and returns what the copy has.
 fn Session.take_snapshot(edit self) -> Listing {
   listing = @sources.scan()
-  Listing { ..listing, files: @workspace.fill(@sources, listing, Map()) }
+  files = @workspace.fill(@sources, listing, Map())
+  @sources.outside.begin_round(@start.names_read())
+  Listing { ..listing, files }
 }
 
 fn Session.pursue(edit self, edit attempt: Attempt, snapshot: Listing) -> Ending {
   claim if succeeds and result is :settled { attempt.build.is_settled(attempt.sources) }
-  claim identical(attempt.sources, (old attempt).sources)
+  claim every name: Text {
+    contents.is_outside(name) or attempt.sources.get(name) == (old attempt).sources.get(name)
+  }
 
   // A pass begins in a folder that has just been filled with this attempt's version of the sources,
   // and with the helpers that it has taken in.
   claim before Session.run_unless_saved(_, next, current) {
     last Workspace.fill(_, _, _, given) returned filled
-      and filled == current.sources
+      and filled == contents.with_outside(current.sources, Map())
       and identical(given, next.helpers_to_give((old @settings).job, current.build.helpers))
       and Workspace.fill.calls.size > Session.run_unless_saved.calls.size
   }
 
   // Only what a successful pass left is ever taken in.
-  claim before Attempt.record(_, _, taken) {
+  claim before Attempt.record(_, _, taken, _) {
     last Runner.collect returned left and identical(left, taken)
   }
 
@@ -303,7 +325,8 @@ fn Session.pursue(edit self, edit attempt: Attempt, snapshot: Listing) -> Ending
     }
 
     helpers = tool.helpers_to_give(@settings.job, attempt.build.helpers)
-    if @workspace.fill(@sources, snapshot, helpers) != attempt.sources { return :interrupted }
+    copied = @workspace.fill(@sources, snapshot, helpers)
+    if copied != contents.with_outside(attempt.sources, Map()) { return :interrupted }
 
     say("Running {@runner.program(tool)}")
     status = @run_unless_saved(tool, attempt) else return :interrupted
@@ -316,7 +339,7 @@ fn Session.pursue(edit self, edit attempt: Attempt, snapshot: Listing) -> Ending
       return :failed(failure)
     }
 
-    attempt.record(tool, output)
+    attempt.record(tool, output, @sources.outside.version)
   }
 }
 
@@ -351,7 +374,7 @@ fn Session.run_unless_saved(edit self, tool: Tool, attempt: Attempt) -> exec.Exi
 // This polls as well, because a pass may go on to read a file that was saved earlier.
 fn Session.wait_until_outdated(edit self, tool: Tool, attempt: Attempt) -> Text {
   loop {
-    @saves.wait(poll_interval)
+    @saves.wait(poll_interval, () => false)
     if @find_save(tool, attempt) is some(name) { return name }
   }
 }
@@ -363,13 +386,18 @@ fn Session.find_save(edit self, tool: Tool, attempt: Attempt) -> Text? {
   claim if succeeds and result is none {
     last Sources.scan returned found
       and last names_in_use returned used
-      and every name in used { found.files.get(name) == attempt.sources.get(name) }
-      and every name, _ in found.files { attempt.sources.has(name) }
+      and last Session.with_outside(_, given) returned begun
+      and identical(given, attempt.sources)
+      and every name in used {
+        not begun.has(name) or found.files.get(name) == begun.get(name)
+      }
+      and every name, _ in found.files { attempt.sources.has(name) or contents.is_outside(name) }
   }
 
-  latest = @sources.scan().files
-  names = names_in_use(attempt, tool, @runner, @workspace.folder)
-  Footprint.new(attempt.sources, names).find_change(latest)
+  opened = @files_opened(tool, attempt)
+  @sources.outside.note(opened)
+  footprint = Footprint.new(@with_outside(attempt.sources), names_in_use(attempt, tool, opened))
+  footprint.find_change(@sources.scan(footprint.inputs.keys()).files)
 }
 
 // Shows the document or a report.

@@ -1,7 +1,10 @@
-// The author's folder, which is the current one. This module only reads it.
+// The author's folder, which is the current one, and the files elsewhere that her thesis reads.
+// This module only reads them.
 import file_details
 import io
 import system
+import ./contents
+import ./outside { Outside }
 import ./scanner { Listing, Scanner }
 
 // Tells the author's files from the others in her folder.
@@ -25,34 +28,34 @@ pub fn Filter.includes(self, path: Str) -> Bool {
   not (name.starts_with(".") or is_editors or is_generated or @ignored.has(path))
 }
 
-pub type Sources { filter: Filter, scanner: Scanner }
+pub type Sources { filter: Filter, scanner: Scanner, pub outside: Outside }
 
-pub fn Sources.new(filter: Filter) -> Sources {
-  Sources { filter, scanner: Scanner.new(".", follows_links: true) }
+// `work` is the folder in which the tools run.
+pub fn Sources.new(filter: Filter, work: Path) -> Sources {
+  Sources { filter, scanner: Scanner.new(".", follows_links: true), outside: Outside.new(work) }
 }
 
-pub fn Sources.scan(edit self) -> Listing {
+// Lists her folder, along with those of `names_read` that are outside the copy.
+pub fn Sources.scan(edit self, names_read: [Text] = []) -> Listing {
   filter = copy @filter
-  @scanner.scan(path => filter.includes(path))
+  var listing = @scanner.scan(path => filter.includes(path))
+  for name, digest in @outside.scan(names_read) { listing.files[name] = digest }
+  listing
+}
+
+fn Sources.path(self, name: Str) -> Path {
+  if contents.is_outside(name) { @outside.path(name) } else { @scanner.path(name) }
 }
 
 // Returns none if the file has gone since it was listed.
 pub fn Sources.open(self, name: Str) -> io.File? {
-  file_details.open_regular_file(@scanner.path(name)) catch e {
-    if scanner.is_unusable(e) { return none }
-    fail e
-  }
+  scanner.if_usable(() => some(file_details.open_regular_file(@path(name))))
 }
 
 // Returns one of these files that a program has open for writing, as far as the system can tell.
-pub fn Sources.find_unfinished(self, names: [Text]) -> Text? {
-  for name in names {
-    is_open = is_being_written(@scanner.path(name)) catch e {
-      if scanner.is_unusable(e) { continue }
-      fail e
-    }
-
-    if is_open { return name }
+pub fn Sources.find_unfinished(self, files: contents.Version) -> Text? {
+  for name, digest in files {
+    if digest != contents.absent and is_being_written(@path(name)) { return name }
   }
 
   none
@@ -60,5 +63,5 @@ pub fn Sources.find_unfinished(self, names: [Text]) -> Text? {
 
 // The system can't be asked about a symbolic link, but only about the file that it leads to.
 fn is_being_written(path: Path) -> Bool {
-  io.is_open_for_writing(system.any_path(io.real_path(path))) == true
+  scanner.if_usable(() => io.is_open_for_writing(system.any_path(io.real_path(path)))) == true
 }

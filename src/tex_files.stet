@@ -5,11 +5,11 @@ import ./contents { Version }
 // The files that a pass opened.
 pub data Recording { inputs: Set<Text> = Set(), outputs: Set<Text> = Set() }
 
-// Reads the .fls file that `-recorder` writes, and leaves out the system's own packages and fonts.
-// A path that leaves the work folder may lead to her own folder, so it counts as each of the
-// sources that it could be.
+// Reads the .fls file that `-recorder` writes. A path that leaves the work folder is kept as it's
+// spelled. It may lead to her own folder, so it also counts as each of the sources that it could
+// be.
 pub fn parse_recording(fls: [u8], sources: Version) -> Recording {
-  var recording = Recording {}, work = "", outside = List<Text>()
+  var recording = Recording {}, work = ""
   for line in fls.split('\n') {
     (kind, some(rest)) = line.cut(' ') else continue
     path = system.decode_file_name(rest)
@@ -18,15 +18,12 @@ pub fn parse_recording(fls: [u8], sources: Version) -> Recording {
       continue
     }
 
-    name = plain_name(path.strip_prefix("{work}/") else path) else {
-      if kind == "INPUT" { outside.push(path) }
-      continue
-    }
-
+    name = plain_name(path.strip_prefix("{work}/") else path) else path
     if kind == "INPUT" { recording.inputs.add(name) }
     if kind == "OUTPUT" { recording.outputs.add(name) }
   }
 
+  outside = recording.inputs.keys().filter(name => contents.is_outside(name))
   recording.inputs.extend(contents.namesakes(sources, outside))
   recording
 }
@@ -102,6 +99,8 @@ pub fn biber_databases(bcf: [u8]) -> List<Text> {
     plain_if_inside(system.decode_file_name((try text).trim()).replace("&amp;", "&"))
   })
 }
+
+pub fn is_pattern(name: Str) -> Bool { name.bytes.any(byte => byte is '*' | '?' | '[' | '{') }
 
 // A value as it's written, and in words. Those leave out a label's title and its link's target.
 pub data Reference { whole: Text, words: Text }

@@ -1,6 +1,6 @@
 import ./helpers { names, version_of }
 
-test "a recording has the thesis's own files, however they're spelled" {
+test "a recording has the thesis's own files however they're spelled, and others as they're spelled" {
   fls = """
     PWD /home/ann/thesis/.settle/thesis/work
     INPUT /usr/share/texmf/tex/latex/base/book.cls
@@ -15,7 +15,16 @@ test "a recording has the thesis's own files, however they're spelled" {
     OUTPUT ./thesis.aux
     """
   expect parse_recording(fls, version_of([("macros.tex", ""), ("notes.txt", "")])) == Recording {
-    inputs: names(["thesis.tex", "figures/nine points.pdf", "thesis.aux", "macros.tex"]),
+    inputs: names([
+      "thesis.tex",
+      "figures/nine points.pdf",
+      "thesis.aux",
+      "macros.tex",
+      "/usr/share/texmf/tex/latex/base/book.cls",
+      "/home/ann/thesis/macros.tex",
+      "/home/ann/thesis2/other.tex",
+      "../above.tex",
+    ]),
     outputs: names(["thesis.log", "thesis.aux"]),
   }
 }
@@ -66,12 +75,13 @@ table Piece  | text: Str {
   letter     | "é"
 }
 
-test "no damaged file has an input or a chapter outside the folder" (
+test "no damaged file has a chapter outside the folder, or an input there that passes for one inside" (
   pieces: List<Piece>,
   tail: List<u8>,
 ) {
   damaged = concat([pieces.map(piece => piece.text).join(""), tail])
-  var found = parse_recording(damaged, Map()).inputs.keys()
+  var found =
+    parse_recording(damaged, Map()).inputs.keys().filter(name => not contents.is_outside(name))
   _ = biber_databases(damaged)  // A database may be anywhere, so this only has to return.
   for line in bibtex_lines(damaged) {
     if line is :chapter(name) { found.push(name) }

@@ -66,6 +66,15 @@ pub fn Tool.request(self, job: Str, helpers: Map<Text, Content>, files: Version)
   }
 }
 
+// The databases and the style that the document names for a tool, wherever they are.
+pub fn Tool.files_named(self, job: Str, helpers: Map<Text, Content>) -> List<Text> {
+  match self {
+    :bibtex => bibtex_files(bibtex_lines(job, helpers))
+    :biber => tex_files.biber_databases((helpers.get("{job}.bcf") else return []).bytes.value)
+    :latex | :makeindex => []
+  }
+}
+
 spec fn tracks(request: Version, files: Version, name: Text) -> Bool {
   request.get(name) == files.get(name)
 }
@@ -100,6 +109,13 @@ fn bibtex_request(job: Str, helpers: Map<Text, Content>, files: Version) -> Vers
     return none
   }
 
+  // Only these lines stand for the .aux files, so a page number that moves doesn't run BibTeX.
+  var request = select_searched(files, bibtex_files(lines))
+  request["{job}.aux"] = sha256.sha256("{lines}")
+  request
+}
+
+fn bibtex_files(lines: [BibtexLine]) -> List<Text> {
   var names = List<Text>()
   for at, line in lines {
     invariant every done in lines[..at] {
@@ -115,10 +131,7 @@ fn bibtex_request(job: Str, helpers: Map<Text, Content>, files: Version) -> Vers
     }
   }
 
-  // Only these lines stand for the .aux files, so a page number that moves doesn't run BibTeX.
-  var request = select_searched(files, names)
-  request["{job}.aux"] = sha256.sha256("{lines}")
-  request
+  names
 }
 
 // The lines that BibTeX acts on, in the order in which it meets them.
@@ -156,7 +169,7 @@ pub fn chapter_files(job: Str, helpers: Map<Text, Content>) -> Set<Text> {
 
 fn biber_request(job: Str, helpers: Map<Text, Content>, files: Version) -> Version? {
   var names = tex_files.biber_databases((try helpers.get("{job}.bcf")).bytes.value)
-  if names.any(name => name.bytes.any(byte => byte is '*' | '?' | '[' | '{')) {
+  if names.any(name => tex_files.is_pattern(name)) {
     names.append(files.keys().filter(name => name.ends_with(".bib")))
   }
 
@@ -168,7 +181,8 @@ fn biber_request(job: Str, helpers: Map<Text, Content>, files: Version) -> Versi
 fn select_searched(files: Version, paths: [Text]) -> Version {
   claim every path in paths { tracks(result, files, path) }
 
-  select(files, contents.namesakes(files, paths.filter(path => not files.has(path))) + paths)
+  elsewhere = paths.filter(path => contents.is_outside(path) or not files.has(path))
+  select(files, contents.namesakes(files, elsewhere) + paths)
 }
 
 // The helper files to put in front of a tool. Under \includeonly, a chapter that has never been

@@ -27,7 +27,7 @@ test "whatever a pass left, the next one finds just the sources and the helpers"
   put("t.tex", "main")
   put("ch/a.tex", "chapter")
   io.make_folders("empty")
-  var sources = Sources.new(Filter { job: "t" }), workspace = Workspace.new(work)
+  var sources = Sources.new(Filter { job: "t" }, work), workspace = Workspace.new(work)
   wanted = sources.scan()
   helpers = contents_of([("t.aux", "good"), ("cache/x", "cached")])
   expect workspace.fill(sources, wanted, helpers) == wanted.files
@@ -70,7 +70,7 @@ test "whatever a pass left, the next one finds just the sources and the helpers"
 test "a save between the scan and the copy shows in the version" {
   put("t.tex", "old")
   put("gone.tex", "")
-  var sources = Sources.new(Filter { job: "t" }), workspace = Workspace.new(work)
+  var sources = Sources.new(Filter { job: "t" }, work), workspace = Workspace.new(work)
   wanted = sources.scan()
   io.save("t.tex", "new")
   io.remove("gone.tex")
@@ -81,7 +81,7 @@ test "a file of any size is copied whole" {
   size = each(0, 1 << 18, 1 << 19) + each(0, 1)
   contents = Content.new(List.filled_by(size, at => u8(at % 251)))
   Fs.files["figure"] = contents.bytes.value
-  var sources = Sources.new(Filter { job: "t" }), workspace = Workspace.new(work)
+  var sources = Sources.new(Filter { job: "t" }, work), workspace = Workspace.new(work)
   wanted = sources.scan()
   expect wanted.files.get("figure") == contents.digest
   expect workspace.fill(sources, wanted, Map()) == wanted.files
@@ -92,7 +92,7 @@ test "all her files and folders are copied, with each helper that has room besid
   paths = ["a", "a/b", "a/b/c", "ab"]
   (hers, helper, is_folder) = (each(paths), each(paths), each(false, true))
   if is_folder { io.Folder.open_to_edit(".").make_folders(hers) } else { put(hers, "same") }
-  var sources = Sources.new(Filter { job: "t" }), workspace = Workspace.new(work)
+  var sources = Sources.new(Filter { job: "t" }, work), workspace = Workspace.new(work)
   wanted = sources.scan()
   expect workspace.fill(sources, wanted, contents_of([(helper, "same")])) == wanted.files
 
@@ -116,7 +116,7 @@ fn details_of(path: Path) -> (Int, system.FileTime) {
 
 test "a copy has her file's permissions and time, even after either has been given others" {
   put("plot", "script")
-  var sources = Sources.new(Filter { job: "t" }), workspace = Workspace.new(work)
+  var sources = Sources.new(Filter { job: "t" }, work), workspace = Workspace.new(work)
   changed: Path = if each(false, true) { "plot" } else { "{work}/plot" }
   _ = workspace.fill(copy sources, sources.scan(), Map())
   for (mode, seconds) in [(0o755, 1000), (0o600, 1000), (0o600, 2000)] {
@@ -135,7 +135,7 @@ test "but it's never read-only, or from the future" {
   future = system.FileTime.from_seconds(now.seconds + 3600)
   file_details.set_times("plot", future, future)
   file_details.chmod("plot", 0o555)
-  var sources = Sources.new(Filter { job: "t" }), workspace = Workspace.new(work)
+  var sources = Sources.new(Filter { job: "t" }, work), workspace = Workspace.new(work)
   _ = workspace.fill(copy sources, sources.scan(), Map())
   (mode, modified) = details_of("{work}/plot")
   expect mode == 0o755 and modified.seconds == now.seconds
@@ -145,6 +145,6 @@ test "a disk that has no permissions will do" {
   Fs.fixed_mode = 0o555
   Fs.ignores_modes = true
   put("t.tex", "main")
-  var sources = Sources.new(Filter { job: "t" }), workspace = Workspace.new(work)
+  var sources = Sources.new(Filter { job: "t" }, work), workspace = Workspace.new(work)
   expect workspace.fill(copy sources, sources.scan(), Map()) == version_of([("t.tex", "main")])
 }

@@ -1,0 +1,84 @@
+// The files that the tools read past the copy, such as TeX's packages or a shared library. They
+// can't be listed, so each is only known once a tool has named it. This module only reads them.
+import file_details
+import io
+import sha256
+import system
+import unix
+import ./contents { Digest, Version, absent, is_outside }
+import ./scanner { Digests }
+import ./tex_files { Recording }
+
+pub type Outside {
+  work: Text,  // the folder from which the tools' relative paths begin
+  digests: Digests = Digests.new(),
+
+  // Each of those files as this round of work first found it, apart from those that it has written.
+  pub readonly version: Version = Map(),
+  written: Set<Text> = Set(),
+}
+
+pub fn Outside.new(work: Path) -> Outside { Outside { work: work.display() } }
+
+pub fn Outside.path(self, name: Str) -> Path {
+  system.any_path(if name.starts_with("/") { name } else { "{@work}/{name}" })
+}
+
+// `names_read` are the inputs of the build that the round begins from.
+pub fn Outside.begin_round(edit self, names_read: Set<Text>) {
+  @version = @scan(@version.keys() + names_read.keys())
+  @written = Set()
+}
+
+// Takes in what a pass has opened so far.
+pub fn Outside.note(edit self, opened: Recording) {
+  @written.add_all(opened.outputs.filter(name => is_outside(name)))
+  for name, digest in @scan(opened.inputs.keys().filter(name => not @version.has(name))) {
+    @version[name] = digest
+  }
+
+  // A cache may be read by one path and written by another.
+  caches = @written.filter_map(name => @find(name))
+  for name in @version.keys() {
+    if @written.has(name)
+        or (@find(name) is some(file) and caches.any(cache => cache.is_same_file(file))) {
+      @version.swap_remove(name)
+    }
+  }
+}
+
+// The present contents of those of these files that are outside the copy.
+pub fn Outside.scan(edit self, names: [Text]) -> Version {
+  var found = Map<Text, Digest>()
+  for name in names {
+    if is_outside(name) {
+      found[name] = @digest_of(name) else @digest_of_pattern(name) else absent
+    }
+  }
+
+  found
+}
+
+// Returns none unless there's a regular file.
+fn Outside.find(self, name: Str) -> unix.Metadata? {
+  entry = try scanner.if_usable(() => file_details.metadata(@path(name), true))
+  if entry.kind is :file { entry } else { none }
+}
+
+fn Outside.digest_of(edit self, name: Str) -> Digest? {
+  (path, file) = (@path(name), try @find(name))
+  scanner.if_usable(() => some(@digests.of(name, path, file)))
+}
+
+fn Outside.digest_of_pattern(edit self, pattern: Str) -> Digest? {
+  found = @databases_for(pattern).map(name => (name, @digest_of(name)))
+  if found.is_empty() { none } else { sha256.sha256("{found}") }
+}
+
+// As in her own folder, a pattern of Biber's stands for any database.
+fn Outside.databases_for(self, pattern: Str) -> List<Text> {
+  (folder, some(last)) = pattern.cut_last('/') else return []
+  if not tex_files.is_pattern(last) { return [] }
+  names = scanner.if_usable(() => some(io.list_names(@path("{folder}/")))) else return []
+  names.filter(name => name.ends_with(".bib")).map(name => "{folder}/{name}")
+}
