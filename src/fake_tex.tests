@@ -126,6 +126,7 @@ fn Latex.input(edit self, name: Str) {
       `\usepackage` => @aux.push(`\packagedata`)
       `\grow` => @aux.extend(@old_aux + ["more"])
       `\slow` => { _ = tasks.sleep(10s) }
+      `\pause` => { _ = tasks.sleep(500ms) }
       `\loop` => { _ = tasks.sleep(forever) }
       `\error` => fail TexError { message: "Undefined control sequence." }
       else => @document.push(line)
