@@ -11,8 +11,6 @@ Each of these has been reproduced. The first five can give a wrong PDF that's ca
 2. Should a file that's only read by a program that LaTeX starts, such as a plot's data, be an input? A
    save to one runs nothing, which falls short of rule 5. The alternative is to count every source as
    an input once such a program has written a file, so that saving any notes would run LaTeX too.
-4. Should a full path into her folder be refused? It leads past the copy. A save that's made and undone
-   during one pass, with no scan in between, can then reach the PDF, which falls short of rule 1.
 7. Should thesis.pdf or .settle be allowed to be a symbolic link? It exits with 2. Following one out of
    her folder would need wider limits in package.stet.
 8. Should a watcher outlast the removal of .settle, as by `git clean`? During a pass it exits with 2. If
@@ -82,6 +80,8 @@ Each of these has been reproduced. The first five can give a wrong PDF that's ca
 - Every regular file that LaTeX records reading is an input, wherever it is, and so is a database or a
   style that's named by a full path. A pattern there stands for each .bib file in its folder. An idle
   watcher notices a change to one within two seconds. If one is removed, its return is noticed too.
+- A pass counts only if no file that it read past the copy was saved while it ran, even if the save was
+  undone or changed nothing. Moving a symbolic link that its path names counts as a save.
 - A file outside the copy that any pass of the run records writing, such as a font cache, isn't an input.
 - `--ignore` takes a relative path below her folder. `--latex` takes a name, or a full path outside it.
   Any other is refused. The wrapper itself isn't an input.

@@ -6,7 +6,7 @@ import sha256
 import system
 import unix
 import ./contents { Digest, Version, absent, is_outside }
-import ./scanner { Digests }
+import ./scanner { Digests, Stamp }
 import ./tex_files { Recording }
 
 pub type Outside {
@@ -17,6 +17,9 @@ pub type Outside {
   pub readonly version: Version = Map(),
   written: Set<Text> = Set(),
 }
+
+// How things stood when a pass began. Contents won't do, since a save may be undone.
+pub type PassStart { time: system.FileTime, stamps: Map<Text, List<Stamp>> }
 
 pub fn Outside.new(work: Path) -> Outside { Outside { work: work.display() } }
 
@@ -47,6 +50,45 @@ pub fn Outside.note(edit self, opened: Recording) {
   }
 }
 
+pub fn Outside.pass_start(self) -> PassStart {
+  stamps = Map.of(@version.keys(), name => (copy name, @stamps_of(name)))
+  PassStart { time: system.FileTime.of(Clock.now()), stamps }
+}
+
+// Returns a file that the pass has opened and that was saved after it began. Call `note` first.
+pub fn Outside.find_save(self, opened: Recording, start: PassStart) -> Text? {
+  for name in opened.inputs {
+    if @version.has(name) and @was_saved(name, start) { return name }
+  }
+
+  none
+}
+
+fn Outside.was_saved(self, name: Str, start: PassStart) -> Bool {
+  var stamps = @stamps_of(name)
+  if start.stamps.get(name) is some(before) { return stamps != before }
+
+  // The first pass to name a file can only go by the clock. If the file has gone, so has its stamp,
+  // but its folder's shows that.
+  if @entry(name, follow: true) is none
+      and @entry("{name.cut_last('/').0}/", follow: true) is some(folder) {
+    stamps.push(Stamp.new(folder))
+  }
+
+  stamps.any(stamp => stamp.changed > start.time)
+}
+
+// The stamps of the files that a path stands for, and of the symbolic links along it.
+fn Outside.stamps_of(self, name: Str) -> List<Stamp> {
+  var entries = (@databases_for(name) + [copy name]).filter_map(file => @find(file)), path = name
+  while path.cut_last('/') is (parent, some(_)) {
+    if @entry(path, follow: false) is some(entry) and entry.kind is :link { entries.push(entry) }
+    path = parent
+  }
+
+  entries.map(entry => Stamp.new(entry))
+}
+
 // The present contents of those of these files that are outside the copy.
 pub fn Outside.scan(edit self, names: [Text]) -> Version {
   var found = Map<Text, Digest>()
@@ -59,9 +101,13 @@ pub fn Outside.scan(edit self, names: [Text]) -> Version {
   found
 }
 
+fn Outside.entry(self, name: Str, follow: Bool) -> unix.Metadata? {
+  scanner.if_usable(() => file_details.metadata(@path(name), follow))
+}
+
 // Returns none unless there's a regular file.
 fn Outside.find(self, name: Str) -> unix.Metadata? {
-  entry = try scanner.if_usable(() => file_details.metadata(@path(name), true))
+  entry = try @entry(name, follow: true)
   if entry.kind is :file { entry } else { none }
 }
 

@@ -18,7 +18,11 @@ pub data Listing {
 }
 
 // No program can set a file's time of last change, so even `cp -p` gives it a new stamp.
-data Stamp { device: Int, inode: Int, size: Int, changed: system.FileTime }
+pub data Stamp { device: Int, inode: Int, size: Int, changed: system.FileTime }
+
+pub fn Stamp.new(file: unix.Metadata) -> Stamp {
+  Stamp { device: file.device, inode: file.inode, size: file.size, changed: file.changed }
+}
 
 pub type Digests { known: Map<Text, (Stamp, Digest)> }
 
@@ -100,7 +104,7 @@ fn Scanner.visit(
 pub fn Digests.new() -> Digests { Digests { known: Map() } }
 
 pub fn Digests.of(edit self, name: Str, path: Path, file: unix.Metadata) -> Digest {
-  stamp = Stamp { device: file.device, inode: file.inode, size: file.size, changed: file.changed }
+  stamp = Stamp.new(file)
   if @known.get(name) is some((known_stamp, digest)) and known_stamp == stamp { return digest }
 
   is_recent = file.changed >= system.FileTime.of(Clock.now() - longest_tick)

@@ -9,6 +9,7 @@ import ./build { Build }
 import ./contents { Content, Footprint, Version }
 import ./flips
 import ./memory { Memory }
+import ./outside { PassStart }
 import ./runner { Runner, ToolFailure }
 import ./saves { Saves }
 import ./scanner { Listing }
@@ -272,12 +273,12 @@ fn Session.wait_for_edit(edit self, footprint: Footprint) {
   }
 
   names = footprint.inputs.keys().filter(name => contents.is_outside(name))
-  outside = contents.select(footprint.inputs, names)
+  before = contents.select(footprint.inputs, names)
   loop {
     listing = @sources.scan(names)
     if not footprint.matches(listing.files) { return }
     limit = if listing.has_links { poll_interval } else { forever }
-    @saves.wait(limit, () => @sources.outside.scan(names) != outside)
+    @saves.wait(limit, () => @sources.outside.scan(names) != before)
   }
 }
 
@@ -348,9 +349,10 @@ fn Session.run_unless_saved(edit self, tool: Tool, attempt: Attempt) -> exec.Exi
   proved require attempt.next_step() == :run(tool)
 
   (runner, work) = (copy @runner, copy @workspace.folder)
+  start = @sources.outside.pass_start()
   (watched, status) = tasks.race(
     () => {
-      name = @wait_until_outdated(tool, attempt) catch e {
+      name = @wait_until_outdated(tool, attempt, start) catch e {
         return if tasks.is_canceled() { :tool_ended } else { :broke(e) }
       }
 
@@ -362,7 +364,7 @@ fn Session.run_unless_saved(edit self, tool: Tool, attempt: Attempt) -> exec.Exi
   if tasks.is_canceled() { fail Canceled {} }
   saved = match watched {
     // A tool that reads her file by its full path may have seen a save that has only just come.
-    :tool_ended => @find_save(tool, attempt) else return status
+    :tool_ended => @find_save(tool, attempt, start) else return status
     :outdated(name) => name
     :broke(e) => fail e
   }
@@ -372,15 +374,15 @@ fn Session.run_unless_saved(edit self, tool: Tool, attempt: Attempt) -> exec.Exi
 }
 
 // This polls as well, because a pass may go on to read a file that was saved earlier.
-fn Session.wait_until_outdated(edit self, tool: Tool, attempt: Attempt) -> Text {
+fn Session.wait_until_outdated(edit self, tool: Tool, attempt: Attempt, start: PassStart) -> Text {
   loop {
     @saves.wait(poll_interval, () => false)
-    if @find_save(tool, attempt) is some(name) { return name }
+    if @find_save(tool, attempt, start) is some(name) { return name }
   }
 }
 
 // Returns a file whose save has made the pass useless.
-fn Session.find_save(edit self, tool: Tool, attempt: Attempt) -> Text? {
+fn Session.find_save(edit self, tool: Tool, attempt: Attempt, start: PassStart) -> Text? {
   // A pass only goes on while there's no save that calls for another attempt, since it may never
   // end.
   claim if succeeds and result is none {
@@ -397,7 +399,10 @@ fn Session.find_save(edit self, tool: Tool, attempt: Attempt) -> Text? {
   opened = @files_opened(tool, attempt)
   @sources.outside.note(opened)
   footprint = Footprint.new(@with_outside(attempt.sources), names_in_use(attempt, tool, opened))
+
+  // The stamps come last, so they also vouch for the contents that have just been noted.
   footprint.find_change(@sources.scan(footprint.inputs.keys()).files)
+    else @sources.outside.find_save(opened, start)
 }
 
 // Shows the document or a report.

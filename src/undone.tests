@@ -2,7 +2,7 @@
 import file_details
 import io
 import server/scenarios { consistently, start_command, wait }
-import ./stories { in_her_folder, pdf, run_once, save, with_thesis }
+import ./stories { in_her_folder, pdf, run_once, save, tools_run, with_thesis }
 
 with scenarios
 
@@ -80,5 +80,20 @@ test "nor is a file shown that she added and removed during the pass" {
     wait(150ms)
     in_her_folder(() => io.remove("/library/a.tex"))
     expect once.wait_for_exit(10s) == 0 and pdf() == "Edited"
+  })
+}
+
+test "a pass counts if it read the copy of such a file, or didn't read it" {
+  with_thesis(`\input{chapter.tex} \input{/library/a.tex}`, () => {
+    for name in ["chapter.tex", "/library/a.tex"] { save(name, "Kept") }
+    expect run_once().exit_code == 0 and tools_run() == "pdflatex pdflatex"
+    save("thesis.tex", `\pause \input{chapter.tex} \pause`)
+    once = start_command("thesis.tex --once")
+    for word in ["Undone", "Kept"] {
+      wait(if word == "Undone" { 480ms } else { 150ms })
+      for name in ["chapter.tex", "/library/a.tex"] { save(name, word) }
+    }
+
+    expect once.wait_for_exit(10s) == 0 and tools_run() == "pdflatex" and pdf() == "Kept"
   })
 }
