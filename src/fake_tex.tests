@@ -105,6 +105,7 @@ fn Latex.input(edit self, name: Str) {
       `\writetime` => @write(value, ["{Clock.now()}"])
       `\writefromaux` => @aux.push("\\write\{{value}}")
       `\shell` => write_unrecorded(value)
+      `\plot` => write_lines("plot.table", read_lines(value) else [])
       `\newpage` => @page += 1
       `\label` => @aux.push("\\newlabel\{{value}}\{\{}\{{@page}}}")
       `\pageref` => @document.push("page {@page_of(value)}")

@@ -36,3 +36,15 @@ test "logs that begin in different passes aren't taken for a cycle" {
     expect run_once().exit_code == 0 and pdf() == "Edited"
   })
 }
+
+const plotting = `\plot{angles.dat} \input{plot.table}`
+
+test "a save to a plot's data is built" {
+  with_thesis(plotting, () => {
+    for angle in ["30", "45"] {
+      save("angles.dat", angle)
+      expect run_once().exit_code == 0 and pdf() == angle
+      expect_restart_to_run_nothing()
+    }
+  })
+}
