@@ -1,5 +1,5 @@
 // The real main, when LaTeX starts a program whose files its recording leaves out.
-import server/scenarios
+import server/scenarios { start_command, wait }
 import ./stories { expect_restart_to_run_nothing, pdf, run_once, save, tools_run, with_thesis }
 
 with scenarios
@@ -45,6 +45,41 @@ test "a save to a plot's data is built" {
       save("angles.dat", angle)
       expect run_once().exit_code == 0 and pdf() == angle
       expect_restart_to_run_nothing()
+    }
+  })
+}
+
+table Data   | text: Str | is_sound: Bool {
+  thirty     | "30"      | true
+  forty_five | "45"      | true
+  broken     | `\error`  | false
+  endless    | `\loop`   | false
+}
+
+type History = List<(Data, Bool)> where it.size <= 4
+
+// She may have run the plotter by hand, so that it writes just what her copy has.
+test "the plot shows her last sound data, whatever the passes before made of it" (
+  first: Data,
+  by_hand: Data?,
+  history: History,
+) {
+  set_time_limit(120s)
+  with_thesis(plotting, () => {
+    if by_hand is some(plotted) { save("plot.table", plotted.text) }
+    save("angles.dat", first.text)
+    var watcher = start_command("thesis.tex"), shown: Str? = none
+    for (angles, restarts) in [(first, false)] + history {
+      if restarts {
+        watcher.signal(:int)
+        expect watcher.wait_for_exit(3s) == 130
+      }
+
+      save("angles.dat", angles.text)
+      if restarts { watcher = start_command("thesis.tex") }
+      wait(3s)
+      if angles.is_sound { shown = angles.text }
+      expect pdf() == shown
     }
   })
 }
