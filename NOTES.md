@@ -8,9 +8,6 @@ Each of these has been reproduced. The first five can give a wrong PDF that's ca
    rule 8. Making it again would convert every figure twice, and add passes, whenever a reference moves.
    Likewise, bibliography entries that cite each other stay after the thesis stops citing them, until
    `--fresh`. Only a run from nothing would drop those.
-2. Should a file that's only read by a program that LaTeX starts, such as a plot's data, be an input? A
-   save to one runs nothing, which falls short of rule 5. The alternative is to count every source as
-   an input once such a program has written a file, so that saving any notes would run LaTeX too.
 7. Should thesis.pdf or .settle be allowed to be a symbolic link? It exits with 2. Following one out of
    her folder would need wider limits in package.stet.
 8. Should a watcher outlast the removal of .settle, as by `git clean`? During a pass it exits with 2. If
@@ -75,8 +72,8 @@ Each of these has been reproduced. The first five can give a wrong PDF that's ca
 - A build that an earlier release remembered has each tool run again, once, from its helper files. Those
   releases didn't record enough to vouch for it.
 - There's one bibliography and one index, named after the main file. The index's style is thesis.mst.
-- A file that's only read by a program that LaTeX starts, as with shell escape, doesn't count as an
-  input.
+- If a program that LaTeX started has written a file in the copy, even with the same contents or in a pass
+  that fails, every source counts as an input.
 - Every regular file that LaTeX records reading is an input, wherever it is, and so is a database or a
   style that's named by a full path. A pattern there stands for each .bib file in its folder. An idle
   watcher notices a change to one within two seconds. If one is removed, its return is noticed too.

@@ -23,8 +23,8 @@ pub type Attempt {
   // again, so it's no part of a cycle, even if this version goes on to write just the same file.
   pub readonly first_clean: Size = 0,
 
-  // The files that a program started by LaTeX has made. If it writes one again unchanged, nothing
-  // shows that, and dropping the file would make it new to the pass after.
+  // The files that a program started by LaTeX has written. It may only write one if it's missing,
+  // and dropping that for being unread would make it new to a later pass.
   unrecorded: Set<Text> = Set(),
 
   // The files that this attempt's LaTeX passes have written.
@@ -223,6 +223,12 @@ pub fn Attempt.record(edit self, tool: Tool, output: Output, outside: Version = 
   // Such a file stays noted for as long as it's there, since an old .aux file may have written it.
   claim every name in old @inherited { @inherited.has(name) or not @build.helpers.has(name) }
 
+  // Once a program that LaTeX started has written a file, every source in her folder is an input.
+  claim if tool is :latex and not (output.unrecorded.is_empty() and (old @unrecorded).is_empty()) {
+    @build.typesetting is some(last)
+      and every name, _ in @sources { last.footprint.inputs.has(name) or contents.is_outside(name) }
+  }
+
   // Passes are left out of the search for a cycle only when such a file goes, and each goes once.
   claim every name in @inherited { (old @inherited).has(name) }
   claim @first_clean == old @first_clean
@@ -234,11 +240,7 @@ pub fn Attempt.record(edit self, tool: Tool, output: Output, outside: Version = 
     footprint = Footprint.new(files, output.recording.inputs)
     @passes.push(Pass { footprint, helpers: @build.helpers })
     @written = proof_only(@written + output.names_written(files))
-    for name, _ in output.helpers {
-      if not (@build.helpers.has(name) or output.recording.outputs.has(name)) {
-        @unrecorded.add(name)
-      }
-    }
+    @unrecorded.add_all(output.unrecorded)
   }
 
   found = copy @build.helpers
@@ -253,6 +255,9 @@ pub fn Attempt.record(edit self, tool: Tool, output: Output, outside: Version = 
 
     // TeX doesn't record looking for a file that has gone, and would read it if it came back.
     @build.depend_on(@sources, contents.names_absent(@sources))
+
+    // Nothing says what a program started by LaTeX has read.
+    if not @unrecorded.is_empty() { @build.depend_on(@sources, contents.names_inside(@sources)) }
 
     // A write-once file stands for whatever the pass that made it read, which this one may not
     // have.

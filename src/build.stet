@@ -6,7 +6,12 @@ import ./tex_files { Recording }
 import ./tools { Tool }
 
 // What a successful pass left. `helpers` are all those in the work folder, whoever wrote them.
-pub data Output { product: Content?, helpers: Map<Text, Content>, recording: Recording }
+pub data Output {
+  product: Content?,
+  helpers: Map<Text, Content>,
+  recording: Recording,
+  unrecorded: Set<Text> = Set(),  // those of its outputs that a program started by LaTeX wrote
+}
 
 // Whether the pass, which began with `files`, is known to have written a helper that it left.
 pub spec fn Output.has_written(self, name: Text, files: Version) -> Bool {
@@ -168,7 +173,7 @@ fn Build.record_typesetting(edit self, files: Version, output: Output, unrecorde
       output.recording.outputs.has(done) or files.get(done) != output.helpers.get(done)?.digest
     }
 
-    // The recording leaves out what's written by a program that LaTeX starts.
+    // On a disk with a coarse clock, only the contents may show what a started program wrote.
     is_written = output.recording.outputs.has(name) or files.get(name) != helper.digest
     if is_written and files.has(name) { rewritten.add(name) }
 
@@ -243,13 +248,11 @@ pub fn Build.chapters_lost(self, earlier: Build) -> List<Text> {
     .map(name => copy name.trim_suffix(".aux"))
 }
 
-// Counts these sources among those that LaTeX last read, unless a helper hides them.
+// Counts these sources among those that LaTeX last read. A helper stands in for one that it hides.
 pub fn Build.depend_on(edit self, sources: Version, names: Set<Text>) {
   claim identical(@helpers, old @helpers)
   claim if @typesetting is some(after) {
-    every name in names {
-      after.footprint.inputs.has(name) or @helpers.has(name) or not sources.has(name)
-    }
+    every name in names { after.footprint.inputs.has(name) or not sources.has(name) }
   }
 
   // That never calls for another pass on the same sources.
@@ -264,9 +267,8 @@ pub fn Build.depend_on(edit self, sources: Version, names: Set<Text>) {
 
   edit last = @typesetting else return
   for name in names {
-    if sources.get(name) is some(digest)
-        and not (@helpers.has(name) or last.footprint.inputs.has(name)) {
-      last.footprint.inputs[name] = digest
+    if sources.get(name) is some(digest) and not last.footprint.inputs.has(name) {
+      last.footprint.inputs[name] = @helpers.get(name)?.digest else digest
     }
   }
 }

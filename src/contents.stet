@@ -10,7 +10,11 @@ pub type Version = Map<Text, Digest>
 // is named by that path, and is a source like any other.
 pub fn is_outside(name: Str) -> Bool { name.starts_with("/") or name.split('/').has("..") }
 
-// What a version has for such a path if no regular file is there, so that one's arrival shows.
+pub fn names_inside(files: Version) -> Set<Text> {
+  Set.of(files.keys().filter(name => not is_outside(name)))
+}
+
+// What a version has for a path outside with no regular file at it, so that one's arrival shows.
 pub const absent: Digest = [0; 32]
 
 pub fn names_absent(files: Version) -> Set<Text> {

@@ -17,7 +17,9 @@ pub data Runner {
 pub data ToolFailure { tool: Tool, status: exec.ExitStatus }
 
 // These differ from pass to pass, and no pass reads them.
-const byproducts: List<Text> = ["pdf", "log", "fls", "xdv", "synctex.gz"]
+const byproducts: List<Text> = [
+  "pdf", "log", "fls", "xdv", "synctex", "synctex.gz", "synctex(busy)", "synctex.gz(busy)",
+]
 
 const lines_to_show = 12
 const bytes_to_show = 4096
@@ -55,6 +57,14 @@ pub fn Runner.recording(self, work: Path, sources: Version) -> Recording? {
   tex_files.parse_recording(fls, sources)
 }
 
+// The files that a program started by LaTeX has written so far. The recording leaves those out.
+pub fn Runner.unrecorded(self, edit workspace: Workspace) -> Set<Text> {
+  written = Set.of(workspace.names_written())
+  var recording = @recording(workspace.folder, Map()) else return Set()
+  for extension in byproducts { recording.outputs.add("{@job}.{extension}") }
+  written.difference(recording.outputs)
+}
+
 // Reads what a pass made, and fails with a ToolFailure unless it succeeded.
 pub fn Runner.collect(
   self,
@@ -73,9 +83,11 @@ pub fn Runner.collect(
   if product is none and tool is not :latex { fail ToolFailure { tool, status } }
   for extension in byproducts { helpers.swap_remove("{@job}.{extension}") }
 
-  recording = @recording(workspace.folder, sources)
-  if recording is none and tool is :latex { fail ToolFailure { tool, status } }
-  Output { product, helpers, recording: recording else Recording {} }
+  if tool is not :latex { return Output { product, helpers, recording: Recording {} } }
+  var recording = @recording(workspace.folder, sources) else fail ToolFailure { tool, status }
+  unrecorded = @unrecorded(edit workspace)
+  recording.outputs.add_all(unrecorded)
+  Output { product, helpers, recording, unrecorded }
 }
 
 // Says what went wrong, followed by the end of what the tool printed.

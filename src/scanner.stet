@@ -18,15 +18,32 @@ pub data Listing {
 }
 
 // No program can set a file's time of last change, so even `cp -p` gives it a new stamp.
-pub data Stamp { device: Int, inode: Int, size: Int, changed: system.FileTime }
+pub data Stamp {
+  device: Int,
+  inode: Int,
+  size: Int,
+  modified: system.FileTime,
+  changed: system.FileTime,
+}
 
 pub fn Stamp.new(file: unix.Metadata) -> Stamp {
-  Stamp { device: file.device, inode: file.inode, size: file.size, changed: file.changed }
+  Stamp {
+    device: file.device,
+    inode: file.inode,
+    size: file.size,
+    modified: file.modified,
+    changed: file.changed,
+  }
 }
 
 pub type Digests { known: Map<Text, (Stamp, Digest)> }
 
-pub type Scanner { top: Path, follows_links: Bool, digests: Digests = Digests.new() }
+pub type Scanner {
+  top: Path,
+  follows_links: Bool,
+  digests: Digests = Digests.new(),
+  pub readonly stamps: Map<Text, Stamp> = Map(),  // of the files that the last scan found
+}
 
 // Two writes within one tick of the disk's clock can leave the same stamp. FAT's tick is longest.
 const longest_tick = 2s
@@ -56,6 +73,7 @@ pub fn if_usable<T: Owned>(look: fn() -> T? fails io.Error) -> T? {
 // Lists the whole tree, apart from the paths that `includes` rejects.
 pub fn Scanner.scan(edit self, includes: fn(Str) -> Bool) -> Listing {
   top = file_details.metadata(@top, true) else fail io.error(@top, :missing)
+  @stamps.clear()
   var listing = Listing {}
   var pending: List<(Text, List<unix.Metadata>)> = io.list_names(@top).map(name => (name, [top]))
   while pending.pop() is some((name, above)) {
@@ -95,6 +113,7 @@ fn Scanner.visit(
   if entry.kind is not :file { fail io.error(path, :not_file) }
   if entry.links > 1 { listing.has_links = true }
   listing.files[name] = @digests.of(name, path, entry)
+  @stamps[name] = Stamp.new(entry)
 
   // A figure whose time is in the future would be converted again by every pass.
   listing.details[name] = Details { mode: entry.mode, modified: min(entry.modified, entry.changed) }

@@ -215,12 +215,21 @@ fn Session.with_outside(self, files: Version) -> Version {
 }
 
 // The files on which the ending depends, and so those in which an edit calls for a new attempt.
-fn Session.names_read(self, attempt: Attempt, ending: Ending) -> Set<Text> {
+fn Session.names_read(edit self, attempt: Attempt, ending: Ending) -> Set<Text> {
   match ending {
     :settled => attempt.build.names_read()
-    :failed(failure) => names_in_use(attempt, failure.tool, @files_opened(failure.tool, attempt))
+    :failed(failure) => {
+      var names = names_in_use(attempt, failure.tool, @files_opened(failure.tool, attempt))
+      if @has_program_written() { names.add_all(contents.names_inside(attempt.sources)) }
+      names
+    }
     :cycle(_) | :out_of_passes | :interrupted => attempt.names_read()
   }
+}
+
+// Whether a program that the latest pass started has written a file, and so may have read any.
+fn Session.has_program_written(edit self) -> Bool {
+  not @runner.unrecorded(edit @workspace).is_empty()
 }
 
 // What a tool has opened so far. Only LaTeX says, and the others open what's named for them.
@@ -399,10 +408,14 @@ fn Session.find_save(edit self, tool: Tool, attempt: Attempt, start: PassStart) 
   opened = @files_opened(tool, attempt)
   @sources.outside.note(opened)
   footprint = Footprint.new(@with_outside(attempt.sources), names_in_use(attempt, tool, opened))
+  latest = @sources.scan(footprint.inputs.keys()).files
+  if footprint.find_change(latest) is some(name) { return name }
+
+  whole_folder = Footprint.new(attempt.sources, contents.names_inside(attempt.sources))
+  if whole_folder.find_change(latest) is some(name) and @has_program_written() { return name }
 
   // The stamps come last, so they also vouch for the contents that have just been noted.
-  footprint.find_change(@sources.scan(footprint.inputs.keys()).files)
-    else @sources.outside.find_save(opened, start)
+  @sources.outside.find_save(opened, start)
 }
 
 // Shows the document or a report.

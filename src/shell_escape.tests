@@ -1,6 +1,8 @@
 // The real main, when LaTeX starts a program whose files its recording leaves out.
 import server/scenarios { start_command, wait }
-import ./stories { expect_restart_to_run_nothing, pdf, run_once, save, tools_run, with_thesis }
+import ./stories {
+  expect_restart_to_run_nothing, pdf, run_once, save, tools_after, tools_run, with_thesis,
+}
 
 with scenarios
 
@@ -24,8 +26,7 @@ test "what the program wrote goes once the thesis stops starting it" {
   })
 }
 
-// A file that's written again unchanged looks untouched. If each were dropped for that, the two
-// would come and go by turns.
+// If each were dropped for being unread and unchanged, the two would come and go by turns.
 test "logs that begin in different passes aren't taken for a cycle" {
   with_thesis(`Text \shell{a.log=ok} \inputifthere{later} \write{later=\shell{b.log=ok}}`, () => {
     expect run_once().exit_code == 0 and tools_run() == "pdflatex pdflatex pdflatex"
@@ -81,5 +82,31 @@ test "the plot shows her last sound data, whatever the passes before made of it"
       if angles.is_sound { shown = angles.text }
       expect pdf() == shown
     }
+  })
+}
+
+test "her notes are an input only if there's a plotter, and she doesn't ignore them" {
+  (thesis, options, tools) = each(
+    (plotting, "", "pdflatex"),
+    (plotting, "--ignore notes.txt", ""),
+    (`\write{plot.table=30} \input{plot.table} \shell{thesis.synctex.gz}`, "", ""),
+  )
+  with_thesis(thesis, () => {
+    save("angles.dat", "30")
+    save("notes.txt", "Unread")
+    _ = start_command("thesis.tex {options}")
+    wait(3s)
+    expect tools_run() == "pdflatex pdflatex"
+    for word in ["One", "Two"] { expect tools_after("notes.txt", word) == tools }
+    expect pdf() == "30"
+  })
+}
+
+test "her data is an input even if the program overwrites its copy" {
+  with_thesis(`Text \shell{angles.dat=sorted}`, () => {
+    save("angles.dat", "30")
+    _ = start_command("thesis.tex")
+    wait(3s)
+    expect tools_run() == "pdflatex pdflatex" and tools_after("angles.dat", "45") == "pdflatex"
   })
 }

@@ -3,10 +3,14 @@
 import file_details
 import io
 import ./contents { Content, Digest, Version }
-import ./scanner { Details, Listing, Scanner }
+import ./scanner { Details, Listing, Scanner, Stamp }
 import ./sources { Sources }
 
-pub type Workspace { pub readonly folder: Path, scanner: Scanner }
+pub type Workspace {
+  pub readonly folder: Path,
+  scanner: Scanner,
+  filled: Map<Text, Stamp> = Map(),  // each file as it was left for the pass
+}
 
 pub fn Workspace.new(folder: Path) -> Workspace {
   Workspace { folder, scanner: Scanner.new(folder, follows_links: false) }
@@ -28,6 +32,7 @@ pub fn Workspace.fill(
   found = @scanner.scan(_ => true)
   kept = remove_unwanted(top, found, wanted, given)
 
+  var stamps = @scanner.stamps.filter((name, _) => kept.has(name))
   var version = copy wanted.files
   for name, _ in wanted.files {
     if given.has(name) { continue }
@@ -36,22 +41,31 @@ pub fn Workspace.fill(
     // LaTeX may overwrite the copy, even if her own file is read-only.
     details = Details { ..hers, mode: (hers.mode & 0o777) | 0o600 }
     if kept.has(name) {
-      if found.details.get(name) != details { set_details(top, name, details) }
+      if found.details.get(name) == details { continue }
     } else if sources.open(name) is some(file) {
       version[name] = copy_in(file, top, name)
-      set_details(top, name, details)
     } else {
       version.swap_remove(name)
+      continue
     }
+
+    set_details(top, name, details)
+    stamps[name] = stamp_of(top, name)
   }
 
   for name, helper in given {
     if kept.has(name) { continue }
     if name.cut_last('/') is (parent, some(_)) { top.make_folders(parent, durable: false) }
     top.save(name, helper.bytes.value, durable: false)
+    stamps[name] = stamp_of(top, name)
   }
 
+  @filled = stamps
   version
+}
+
+fn stamp_of(top: io.Folder, name: Str) -> Stamp {
+  Stamp.new(file_details.metadata_in(top, name) else fail top.error(name, :missing))
 }
 
 // A helper gives way to a folder of hers with its name, or a file of hers with its folder's name.
@@ -116,4 +130,10 @@ pub fn Workspace.generated_files(edit self, sources: Version) -> Map<Text, Conte
   }
 
   generated
+}
+
+// The files that have been written since the folder was filled, even if with the same contents.
+pub fn Workspace.names_written(edit self) -> List<Text> {
+  _ = @scanner.scan(_ => true)
+  @scanner.stamps.filter((name, stamp) => @filled.get(name) != stamp).keys()
 }
