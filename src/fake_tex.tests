@@ -75,6 +75,18 @@ fn write_unrecorded(setting: Str) {
   write_lines(name, [copy (line else "")])
 }
 
+// `setting` is a figure and the label whose page it shows, as in figure=conic. It's only made if
+// it's missing, and the pass that makes it prints nothing in its place.
+fn Latex.figure(edit self, setting: Str, caption: Str) {
+  (name, label) = setting.cut('=')
+  if @read(name) is some(lines) {
+    @document.extend(lines)
+  } else {
+    @write(name, ["{name}:{@page_of(label else "")}{caption}"])
+    write_lines("../made", (read_lines("../made") else []) + [copy name])
+  }
+}
+
 // A chapter has its own .aux file, which the main one names even if the chapter is left out.
 fn Latex.include(edit self, chapter: Str) {
   @aux.push("\\@input\{{chapter}.aux}")
@@ -106,6 +118,7 @@ fn Latex.input(edit self, name: Str) {
       `\writefromaux` => @aux.push("\\write\{{value}}")
       `\shell` => write_unrecorded(value)
       `\plot` => write_lines("plot.table", read_lines(value) else [])
+      `\figure` => @figure(value, "")
       `\newpage` => @page += 1
       `\label` => @aux.push("\\newlabel\{{value}}\{\{}\{{@page}}}")
       `\pageref` => @document.push("page {@page_of(value)}")
