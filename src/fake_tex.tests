@@ -119,6 +119,8 @@ fn Latex.input(edit self, name: Str) {
       `\shell` => write_unrecorded(value)
       `\plot` => write_lines("plot.table", read_lines(value) else [])
       `\figure` => @figure(value, "")
+      `\timedfigure` => @figure(value, "@{Clock.now()}")
+      `\breakifthere` => if @read(value) is not none { @page += 1 }
       `\newpage` => @page += 1
       `\label` => @aux.push("\\newlabel\{{value}}\{\{}\{{@page}}}")
       `\pageref` => @document.push("page {@page_of(value)}")
