@@ -1,13 +1,7 @@
 # Notes
 
 ## Open questions
-Each of these has been reproduced. The first five can give a wrong PDF that's called ready.
-1. Should a file that LaTeX writes only if it's missing be made a second time when an edit changes the
-   other helper files? It's made by the first pass after the edit, which still reads the earlier
-   version's helpers, so it can hold their old text until the next edit or `--fresh`. That falls short of
-   rule 8. Making it again would convert every figure twice, and add passes, whenever a reference moves.
-   Likewise, bibliography entries that cite each other stay after the thesis stops citing them, until
-   `--fresh`. Only a run from nothing would drop those.
+Each of these has been reproduced.
 7. Should thesis.pdf or .settle be allowed to be a symbolic link? It exits with 2. Following one out of
    her folder would need wider limits in package.stet.
 8. Should a watcher outlast the removal of .settle, as by `git clean`? During a pass it exits with 2. If
@@ -26,7 +20,8 @@ Each of these has been reproduced. The first five can give a wrong PDF that's ca
 6. My sources are never changed, even those that LaTeX overwrites.
 7. A restart on a settled thesis, with nothing changed, runs no tool.
 8. Apart from `\includeonly`, the PDF is never made from a file that only an earlier version of my
-   sources would write.
+   sources would write. The exception is bibliography entries that cite each other, which can outlive
+   their last citation.
 
 ## Other rules
 - The tools are LaTeX, with BibTeX or Biber, and MakeIndex.
@@ -66,6 +61,12 @@ Each of these has been reproduced. The first five can give a wrong PDF that's ca
 - A file that LaTeX writes only if it's missing, such as a converted figure, is made again after any
   edit that runs LaTeX, even one to the bibliography alone. While there's such a file, every source
   that the run's earlier passes read counts as an input too, since it may have been made from those.
+- Such a file reaches the PDF only if the pass that made it found the other helper files as they finally
+  settled. Otherwise it's made again, along with any that were made after it. Files of its own kind don't
+  count among those helpers. One that LaTeX doesn't read only counts the first time, and not if the last
+  pass changed it, since it may have the time in it.
+- The first time that they're made again has `--max-passes` runs of its own. Any later time counts all the
+  runs so far. Across those times, only making them again from the same helper files is a cycle.
 - If the document stops writing a file but still reads it, LaTeX runs again, and finds her own copy or
   no file. Files that are written only if they're missing are then made again too. The passes until
   then count toward the limit, but not toward a cycle.

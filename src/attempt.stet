@@ -27,10 +27,21 @@ pub type Attempt {
   // and dropping that for being unread would make it new to a later pass.
   unrecorded: Set<Text> = Set(),
 
+  // The files that have only been written when they were missing, such as a converted figure, each
+  // with the position of the pass that last made it.
+  made_at: Map<Text, Size> = Map(),
+
+  // The positions of the passes before which such files were dropped, to be made again.
+  remakes: List<Size> = [],
+
+  // The position in `tools_run` from which runs count toward the limit.
+  first_counted: Size = 0,
+
   // The files that this attempt's LaTeX passes have written.
   written: ProofOnly<List<Text>> = proof_only([]),
 }
   claim @first_clean <= @passes.size
+  claim @first_counted <= @tools_run.size and (@first_counted == 0 or @remakes.size == 1)
 
   // A helper of LaTeX's only ever hides the version of her copy that it was written over.
   claim every name, _ in @build.helpers {
@@ -102,13 +113,15 @@ pub fn Attempt.next_step(self) -> Step {
   spec found = @build.files(@sources)
   claim (result is :settled) == @build.is_settled(@sources)
   claim if result is :run(next) {
-    @build.is_due(next, @sources) and @tools_run.count(ran => ran == next) < @max_passes
+    @build.is_due(next, @sources) and @runs_of(next) < @max_passes
   }
 
-  // LaTeX is never run on files that an earlier clean pass has seen, and only those are called a
-  // cycle.
+  // LaTeX is never run on files that an earlier clean pass has seen, unless write-once files have
+  // been made again since, and only such files are called a cycle.
   claim if result is :run(:latex) {
-    every at in @first_clean..@passes.size { not @passes[at].footprint.matches(found) }
+    every at in @first_clean..@passes.size {
+      not @passes[at].footprint.matches(found) or (@remakes.last() is some(remake) and at < remake)
+    }
   }
 
   claim if result is :cycle(first) {
@@ -116,7 +129,7 @@ pub fn Attempt.next_step(self) -> Step {
   }
 
   claim if result is :out_of_passes {
-    any limited: Tool { @tools_run.count(ran => ran == limited) >= @max_passes }
+    any limited: Tool { @runs_of(limited) >= @max_passes }
   }
 
   // No tool repeats its last run, unless what it made is gone.
@@ -154,11 +167,31 @@ pub fn Attempt.next_step(self) -> Step {
   if tool is :latex {
     files = @build.files(@sources)
     for at in @first_clean..@passes.size {
-      if @passes[at].footprint.matches(files) { return :cycle(at) }
+      if @passes[at].footprint.matches(files) and @would_go_on_as(at) { return :cycle(at) }
     }
   }
 
-  if @tools_run.count(ran => ran == tool) < @max_passes { :run(tool) } else { :out_of_passes }
+  if @runs_of(tool) < @max_passes { :run(tool) } else { :out_of_passes }
+}
+
+fn Attempt.runs_of(self, tool: Tool) -> Size {
+  @tools_run[@first_counted..].count(ran => ran == tool)
+}
+
+// Whether a repeat of the pass at this position would be followed by the same passes too. Once the
+// write-once files have been made again, the same passes may end with them kept this time. So
+// across that, only making them again from the same helpers is a cycle.
+fn Attempt.would_go_on_as(self, at: Size) -> Bool {
+  latest = @remakes.last() else return true
+  if at >= latest { return true }
+  latest == @passes.size
+    and @remakes.has(at)
+    and not names_changed(@passes[at].helpers, @build.helpers).has_any(names_read_by(@passes))
+}
+
+fn names_changed(before: Map<Text, Content>, after: Map<Text, Content>) -> Set<Text> {
+  names = before.keys() + after.keys()
+  Set.of(names.filter(name => before.get(name)?.digest != after.get(name)?.digest))
 }
 
 // After an edit or a leftover LaTeX goes first, since the other tools' requests may be out of date.
@@ -251,6 +284,7 @@ pub fn Attempt.record(edit self, tool: Tool, output: Output, outside: Version = 
       @written.has(name) or (found.get(name)?.digest else @sources.get(name)) == helper.digest
     }
 
+    note_made(edit @made_at, @build, found, @passes.size - 1)
     if drop_leftovers(edit @build, edit @inherited, found, @sources) { @first_clean = @passes.size }
 
     // TeX doesn't record looking for a file that has gone, and would read it if it came back.
@@ -264,10 +298,64 @@ pub fn Attempt.record(edit self, tool: Tool, output: Output, outside: Version = 
     if not @build.names_only_read(found).is_empty() {
       @build.depend_on(@sources, names_read_by(@passes))
     }
+
+    // This doesn't wait for the other tools, since a save may end the attempt while they run.
+    if not @build.is_due(:latex, @sources) {
+      stale = stale_files(@build.helpers, @passes, @made_at, is_remade: not @remakes.is_empty())
+      if not stale.is_empty() {
+        @build.drop_to_remake(stale)
+
+        // Most theses need this once, so that has a count of its own. If they need it again, they
+        // may be changing forever.
+        @first_counted = if @remakes.is_empty() { @tools_run.size } else { 0 }
+        @remakes.push(@passes.size)
+      }
+    }
   } else if @passes.is_empty() {
     // An edit to a database or a style only reaches LaTeX now, if the tool made something new.
     @build.adapt_to(@sources)
   }
+}
+
+// Takes in LaTeX's last pass, which is at this position and began with `found`.
+fn note_made(edit made_at: Map<Text, Size>, build: Build, found: Map<Text, Content>, at: Size) {
+  last = build.typesetting else return
+  chapters = tools.chapter_files(build.job, build.helpers)
+  for name, _ in build.helpers {
+    if not (found.has(name) or chapters.has(name)) {
+      made_at[name] = at
+    } else if last.rewritten.has(name) {
+      made_at.swap_remove(name)
+    }
+  }
+}
+
+// The write-once files that weren't made from the other helpers as they've now settled, and any
+// that were made after those, and so perhaps from them.
+fn stale_files(
+  settled: Map<Text, Content>,
+  passes: [Pass],
+  made_at: Map<Text, Size>,
+  is_remade: Bool,
+) -> Set<Text> {
+  present = made_at.filter((name, _) => settled.has(name))
+  if present.is_empty() { return Set() }
+
+  // A started program may read a helper that LaTeX doesn't. But one with the time in it never
+  // settles, so an unread one only counts once, and not at all if the last pass changed it.
+  restless = names_changed(passes[passes.size - 1].helpers, settled)
+  names_read = names_read_by(passes)
+  for at in Set.of(present.values()).keys().sorted() {
+    is_stale = names_changed(passes[at].helpers, settled).any(name => {
+      not (made_at.has(name) or restless.has(name)) and (names_read.has(name) or not is_remade)
+    })
+
+    if is_stale {
+      return Set.of(present.filter((_, made) => made >= at).keys())
+    }
+  }
+
+  Set()
 }
 
 // Returns whether there were any. The next pass then finds her own copy or no file. If it writes

@@ -286,6 +286,16 @@ pub fn Build.drop_helpers(edit self, names: Set<Text>) {
   @helpers.retain((name, _) => not names.has(name))
 }
 
+// Drops these helpers, and calls for another pass even if the last one didn't read them, as when
+// it has only just made them.
+pub fn Build.drop_to_remake(edit self, names: Set<Text>) {
+  claim every name, _ in old @helpers { @helpers.has(name) == not names.has(name) }
+  claim every name, helper in @helpers { (old @helpers).get(name)?.digest == helper.digest }
+
+  @depend_on(@files(Map()), names)
+  @drop_helpers(names)
+}
+
 pub spec fn Build.hides_no_edit(self, sources: Version) -> Bool {
   every name, _ in @helpers { sources.get(name) == @overwritten.get(name) }
 }
@@ -328,6 +338,6 @@ pub fn Build.adapt_to(edit self, sources: Version) {
   if @is_due(:latex, sources) {
     renewed = @names_renewed()
     written_once = @helpers.keys().filter(name => not (renewed.has(name) or @is_product(name)))
-    @drop_helpers(Set.of(written_once))
+    @drop_to_remake(Set.of(written_once))
   }
 }

@@ -121,6 +121,11 @@ fn Latex.input(edit self, name: Str) {
       `\figure` => @figure(value, "")
       `\timedfigure` => @figure(value, "@{Clock.now()}")
       `\breakifthere` => if @read(value) is not none { @page += 1 }
+      `\breakiffigurefirst` => if (@read(value) else []).has("{value}:1") { @page += 1 }
+      `\breakbyfigure` => @page += (@read(value) else []).join("").cut(':').1?.to_int() else 0
+      `\copyifmissing` => if value.cut('=') is (made, some(source)) and read_lines(made) is none {
+        write_lines(made, read_lines(source) else [])
+      }
       `\newpage` => @page += 1
       `\label` => @aux.push("\\newlabel\{{value}}\{\{}\{{@page}}}")
       `\pageref` => @document.push("page {@page_of(value)}")

@@ -1,6 +1,6 @@
 // The real main, when a figure is only made if it's missing, and shows a reference.
-import server/scenarios { read_file, write_file }
-import ./stories { expect_restart_to_run_nothing, pdf, run_once, save, with_thesis }
+import server/scenarios { read_file, start_command, wait, write_file }
+import ./stories { expect_restart_to_run_nothing, pdf, run_once, save, tools_run, with_thesis }
 
 with scenarios
 
@@ -69,5 +69,75 @@ test "every figure cites the final page, whatever came before and whatever the f
       expect run_once().exit_code == 0 and pdf_without_times() == "{draft.printed()} Word"
       expect figures_made().words().count() == draft.figures.size
     }
+  })
+}
+
+test "making it again doesn't use up the passes of a thesis that settles within the limit" {
+  figure = each(`\figure{f=a}`, `\timedfigure{f=a}`)
+  with_thesis(`\breakifthere{f} ` + figure + ` \label{a} \pageref{a}`, () => {
+    expect run_once("--max-passes 2").exit_code == 3
+    expect run_once("--max-passes 3").exit_code == 0 and pdf_without_times() == "f:2 page 2"
+  })
+}
+
+test "a reference that its own figure keeps flipping is reported" {
+  with_thesis(`Text \breakiffigurefirst{f} \figure{f=a} \label{a}`, () => {
+    result = run_once()
+    expect result.exit_code == 3 and pdf() is none
+    expect result.stdout.contains("will never settle: pass 8 would repeat pass 3.")
+    expect result.stdout.contains("a: page 1 -> page 1 -> page 2 -> page 2 -> page 1")
+  })
+}
+
+test "one that its figure keeps moving on is given up on at the limit" {
+  with_thesis(`Text \breakbyfigure{f} \figure{f=a} \label{a}`, () => {
+    expect run_once().exit_code == 3 and pdf() is none and tools_run().words().count() == 20
+  })
+}
+
+test "a plot, a log with the time or a figure's own files don't have it made twice" {
+  beside =
+    each(`\plot{refs.bib} \peek{plot.table}`, `\writetime{run.log}`, `\inputunless{g=drawing.tex}`)
+  with_thesis("", () => {
+    save("drawing.tex", `\writetime{g} \writetime{g.scratch}`)
+    for word in ["One", "Two", "Three"] {
+      save("thesis.tex", "{word} {beside} " + `\figure{f=a} \label{a}`)
+      expect run_once().exit_code == 0 and pdf() == "{word} f:1"
+      expect figures_made() == if word == "One" { "f f" } else { "f" }
+    }
+  })
+}
+
+test "started programs may make it from a helper, and use it, without LaTeX reading either" {
+  with_thesis("", () => {
+    for number in ["3.1", "3.2"] {
+      thesis = `\copyifmissing{f=numbers} \plot{f} \input{plot.table} \write{numbers=N}`
+      save("thesis.tex", thesis.replace("N", number))
+      expect run_once().exit_code == 0 and pdf() == number
+      expect_restart_to_run_nothing()
+    }
+  })
+}
+
+test "a file that's made from a stale figure goes with it" {
+  with_thesis(
+    `\inputifthere{next} \figure{f=a} \label{a} \inputifthere{g}`
+      + ` \writeifmissing{next=\copyifmissing{g=f}}`,
+    () => { expect run_once().exit_code == 0 and pdf() == "f:1 f:1" },
+  )
+}
+
+test "a save that stops any of the passes, and is then undone, doesn't leave the old figure" {
+  thesis = `\figure{f=a} \label{a} \pageref{a}`
+  with_thesis(thesis, () => {
+    _ = start_command("thesis.tex")
+    wait(3s)
+    save("thesis.tex", "\\slow \\newpage {thesis}")
+    wait(5s + 10s * each(0..4))
+    save("thesis.tex", `\loop`)
+    wait(1s)
+    save("thesis.tex", "\\slow \\newpage {thesis}")
+    wait(1m)
+    expect pdf() == "f:2 page 2"
   })
 }

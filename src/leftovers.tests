@@ -82,7 +82,8 @@ test "BibTeX isn't run on what the old file asked for" {
 
 test "a file that's written only when it's missing is made once after each edit" {
   with_thesis(`\writeifmissing{figure=one} \input{figure}`, () => {
-    expect run_once().exit_code == 0 and tools_run() == "pdflatex pdflatex" and pdf() == "one"
+    expect run_once().exit_code == 0 and tools_run() == "pdflatex pdflatex pdflatex pdflatex"
+    expect pdf() == "one"
     expect_restart_to_run_nothing()
     save("thesis.tex", `\writeifmissing{figure=two} \input{figure}`)
     expect run_once().exit_code == 0 and tools_run() == "pdflatex pdflatex" and pdf() == "two"
@@ -119,7 +120,8 @@ test "such a file is kept if the bibliography comes out the same" {
   with_thesis(
     `\writeifmissing{figure=one} \input{figure} \cite{coxeter} \bibliography{refs}`,
     () => {
-      expect run_once().exit_code == 0 and tools_run() == "pdflatex bibtex pdflatex"
+      expect run_once().exit_code == 0
+      expect tools_run() == "pdflatex bibtex pdflatex pdflatex pdflatex"
       save("refs.bib", "coxeter:1961")
       expect run_once().exit_code == 0 and tools_run() == "bibtex" and pdf() == "one coxeter:1961"
     },
@@ -133,7 +135,8 @@ test "such a file is made again when the source that it was made from is saved" 
     save("drawing.tex", "\\write\{{figure}=one}")
     watcher = start_command("thesis.tex")
     wait(3s)
-    expect tools_run() == "pdflatex pdflatex" and pdf() == "one"
+    expect tools_run() == "pdflatex pdflatex pdflatex pdflatex"
+    expect pdf() == "one"
     expect tools_after("refs.bib", "Unread") == ""
     _ = tools_after("drawing.tex", "\\write\{{figure}=two}")
     expect pdf() == "two"
