@@ -1,7 +1,12 @@
 // The real main, when she removes .settle or the PDF, as `git clean` does.
+import file_details
 import io
+import sim
 import server/scenarios { HostProcess, remove_file, start_command, wait }
-import ./stories { in_her_folder, pdf, run_once, tools_after, tools_run, with_thesis }
+import ./stories {
+  expect_restart_to_run_nothing, in_her_folder, pdf, run_once, save, tools_after, tools_run,
+  with_thesis,
+}
 
 with scenarios
 
@@ -32,5 +37,70 @@ test "a busy one goes on" {
     remove_state()
     wait(30s)
     expect watcher.exit_code() is none and pdf() == "Edited"
+  })
+}
+
+table Work | thesis: Str    | printed: Str? {
+  idle     | "Text"         | "Text"
+  busy     | `Edited \slow` | "Edited"
+  hung     | `\loop`        | none
+  failed   | `\error`       | none
+}
+
+type Removal = state | document | both | lock
+
+fn Removal.apply(self) {
+  if self is :state | :both { remove_state() }
+  if self is :document | :both { remove_file("thesis.pdf") }
+  if self is :lock { remove_file(".settle/thesis/lock") }
+}
+
+test "whatever is removed and whatever it's doing, it goes on and forgets nothing" {
+  watching(watcher => {
+    (work, removal) = (each(Work.all), each(Removal.all))
+    _ = tools_after("thesis.tex", work.thesis)
+    removal.apply()
+    wait(if work is :busy { 15s } else { 2s })
+    if work is :idle | :failed { expect tools_run() == "" }
+
+    // The PDF of an earlier version doesn't come back.
+    expect pdf() == (work.printed else if removal is :state | :lock { "Text" } else { none })
+    in_her_folder(() => {
+      expect file_details.metadata(".settle/thesis", false)?.mode == 0o700
+    })
+
+    expect run_once().exit_code == 2
+    watcher.signal(:int)
+    expect watcher.wait_for_exit(3s) == 130
+    save("thesis.tex", if work is :busy { work.thesis } else { "Text" })
+    expect_restart_to_run_nothing()
+  })
+}
+
+test "if a second copy starts before it has noticed, just one of them goes on" {
+  watching(first => {
+    _ = tools_after("thesis.tex", each(Work.all).thesis)
+    remove_state()
+    wait(200ms * each(0..5))
+    second = start_command("thesis.tex")
+    wait(2s)
+    [refused] = [first, second].filter(one => one.exit_code() is not none) else panic("one ends")
+    expect refused.exit_code() == 2
+    expect refused.stderr() == "settle: another copy is already working on this document\n"
+    _ = tools_after("thesis.tex", "Last")
+    expect pdf() == "Last"
+  })
+}
+
+test "it may be removed at any point in the work on an edit" {
+  set_time_limit(120s)
+  watching(watcher => {
+    operation = each(1..=500)
+    save("thesis.tex", "Edited")
+    (_, removed) =
+      sim.pause_at_file_operation(operation, 1m, () => wait(1s), _ => Removal.both.apply())
+    if operation == 500 { expect removed is none }  // So no operation was left out.
+    wait(3s)
+    expect watcher.stderr() == "" and pdf() == "Edited" and run_once().exit_code == 2
   })
 }
