@@ -4,8 +4,6 @@
 Each of these has been reproduced.
 7. Should thesis.pdf or .settle be allowed to be a symbolic link? It exits with 2. Following one out of
    her folder would need wider limits in package.stet.
-8. Should a watcher outlast the removal of .settle, as by `git clean`? During a pass it exits with 2. If
-   it's idle it goes on, but no longer keeps a second copy out.
 9. Should a second index or bibliography be made, or a hidden file be read? The thesis finds no such
    file, and if it can do without, nothing says so.
 
@@ -22,6 +20,7 @@ Each of these has been reproduced.
 8. Apart from `\includeonly`, the PDF is never made from a file that only an earlier version of my
    sources would write. The exception is bibliography entries that cite each other, which can outlive
    their last citation.
+9. Two copies never work on one document: one of them exits with 2.
 
 ## Other rules
 - The tools are LaTeX, with BibTeX or Biber, and MakeIndex.
@@ -83,5 +82,9 @@ Each of these has been reproduced.
 - A file outside the copy that any pass of the run records writing, such as a font cache, isn't an input.
 - `--ignore` takes a relative path below her folder. `--latex` takes a name, or a full path outside it.
   Any other is refused. The wrapper itself isn't an input.
+- A watcher outlasts the removal of .settle, and begins any work in hand again. If her present sources
+  have settled, a PDF that's removed comes back within two seconds, with no tool run.
+- A copy that finds no lock file waits two seconds if another is running in her folder, so that a watcher
+  can take its lock back. A watcher that finds its lock taken exits with 2.
 - A pass has no time limit. One that hangs is stopped by a save or by Ctrl-C.
 - A run that settles without any pages has failed.

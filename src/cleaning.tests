@@ -2,6 +2,7 @@
 import file_details
 import io
 import sim
+import tasks
 import server/scenarios { HostProcess, remove_file, start_command, wait }
 import ./stories {
   expect_restart_to_run_nothing, in_her_folder, pdf, run_once, save, tools_after, tools_run,
@@ -77,18 +78,45 @@ test "whatever is removed and whatever it's doing, it goes on and forgets nothin
   })
 }
 
-test "if a second copy starts before it has noticed, just one of them goes on" {
+const refusal = "settle: another copy is already working on this document\n"
+
+test "a second copy is refused even if it starts before the first has noticed" {
   watching(first => {
     _ = tools_after("thesis.tex", each(Work.all).thesis)
     remove_state()
     wait(200ms * each(0..5))
-    second = start_command("thesis.tex")
-    wait(2s)
-    [refused] = [first, second].filter(one => one.exit_code() is not none) else panic("one ends")
-    expect refused.exit_code() == 2
-    expect refused.stderr() == "settle: another copy is already working on this document\n"
+    second = start_command(each("thesis.tex", "thesis.tex --once"))
+    expect second.wait_for_exit(3s) == 2 and second.stderr() == refusal and second.stdout() == ""
     _ = tools_after("thesis.tex", "Last")
-    expect pdf() == "Last"
+    expect pdf() == "Last" and first.exit_code() is none
+  })
+}
+
+test "if another does get the lock first, the watcher exits and leaves its folder alone" {
+  watching(watcher => {
+    _ = tools_after("thesis.tex", each(Work.all).thesis)
+    in_her_folder(() => {
+      io.remove_tree(".settle")
+      io.make_folders(".settle/thesis")
+      _lock = io.lock(".settle/thesis/lock")
+      io.save("thesis.tex", "Last")
+      _ = tasks.sleep(3s)
+      expect io.list_names(".settle/thesis").join(" ") == "lock"
+    })
+
+    expect watcher.exit_code() == 2 and watcher.stderr() == refusal and tools_run() == ""
+  })
+}
+
+test "another document in the same folder isn't kept out" {
+  watching(watcher => {
+    save("slides.tex", "Slides")
+    slides = start_command("slides.tex")
+    wait(3s)
+    expect slides.stdout().starts_with("Running pdflatex")
+    remove_state()
+    wait(3s)
+    expect slides.exit_code() is none and watcher.exit_code() is none
   })
 }
 

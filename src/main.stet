@@ -3,7 +3,6 @@
 // Watches the current folder, and after each save typesets the document until its helper files stop
 // changing.
 import cli
-import file_details
 import io
 import sockets
 import system
@@ -56,17 +55,6 @@ fn settle(options: Options) -> u8 {
   main_file: Path = "./{job}.tex"
   if io.stat_no_follow(main_file) is none { fail io.error(main_file, :missing) }
 
-  state: Path = ".settle/{job}"
-  io.make_folders(state)
-  _lock = io.lock("{state}/lock", 0s) catch io.Error { reason: :busy, .. } {
-    return io.report(cannot_work, "settle: another copy is already working on this document")
-  }
-
-  // It has copies of files that may be private. Some disks have no permissions to set.
-  file_details.chmod(state, 0o700) catch e {
-    if e.reason is not :denied | :unsupported { fail e }
-  }
-
   settings = Settings {
     job,
     once: options.once,
@@ -76,7 +64,7 @@ fn settle(options: Options) -> u8 {
     ignored: options.ignore.map(path => plain_name(path) else panic("it's below the folder")),
   }
 
-  session.run(settings, state).exit_code
+  session.run(settings, ".settle/{job}").exit_code
 }
 
 fn main() -> u8 {

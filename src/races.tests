@@ -53,7 +53,7 @@ test "a change in place at any point in a run gives the old document or the new 
   change = each(Change.all)
   with_thesis(`Text \inputifthere{a.tex}`, () => {
     save("a.tex", "Old")
-    operation = each(1..=650)
+    operation = each(1..=720)
     (result, changed) = sim.pause_at_file_operation(
       operation,
       1m,
@@ -65,7 +65,7 @@ test "a change in place at any point in a run gives the old document or the new 
       }),
     )
 
-    if operation == 650 { expect changed is none }  // So no operation was left out.
+    if operation == 720 { expect changed is none }  // So no operation was left out.
     expect result.stderr == "" and result.exit_code == 0
     expect pdf() == "Text Old" or pdf() == change.printed
   })

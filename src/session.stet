@@ -8,6 +8,7 @@ import ./attempt { Attempt, MaxPasses }
 import ./build { Build }
 import ./contents { Content, Footprint, Version }
 import ./flips
+import ./lock { Lock }
 import ./memory { Memory }
 import ./outside { PassStart }
 import ./runner { Runner, ToolFailure }
@@ -45,11 +46,15 @@ data Round { attempt: Attempt, ending: Ending, footprint: Footprint }
 // How watching the sources during a pass ended.
 type Watched = tool_ended | outdated(Text) | broke(io.Error)
 
+// What ends an idle wait: a change in the sources, or the loss of the lock or the document.
+type Wakening = change | removal
+
 // The system doesn't report a change behind a link, so that's looked for this often.
 const poll_interval = 1s
 
 type Session {
   settings: Settings,
+  lock: Lock,
   sources: Sources,
   saves: Saves,
   workspace: Workspace,
@@ -62,6 +67,7 @@ type Session {
 // `state` is the folder that's kept for this document.
 pub fn run(settings: Settings, state: Path) -> Verdict {
   Settings { job, latex, ignored, .. } = settings
+  lock = Lock.new(state)
   filter = Filter { job, ignored }
   work: Path = "{state}/work"
   memory = Memory { file: "{state}/settled", latex: "{latex}" }
@@ -69,6 +75,7 @@ pub fn run(settings: Settings, state: Path) -> Verdict {
   settled = remembered else Build.new(job)
   var session = Session {
     settings,
+    lock,
     sources: Sources.new(filter, work),
     saves: Saves.new(filter),
     workspace: Workspace.new(work),
@@ -78,7 +85,32 @@ pub fn run(settings: Settings, state: Path) -> Verdict {
     start: settled,
   }
 
-  session.run()
+  loop {
+    return session.run() catch io.Error(e) {
+      if not is_from_removal(e) { fail e }
+      session.restore_state()
+      say("Starting again, since {e.path} was removed.")
+      session.saves.wait_for_quiet(() => false)
+      continue
+    }
+  }
+}
+
+// A source that's missing is no failure, so this is a file of its own, unless her whole folder has
+// gone. A save whose temporary file is removed fails as busy.
+fn is_from_removal(failure: io.Error) -> Bool {
+  failure.reason is :missing | :busy and failure.path != "."
+}
+
+// Puts back the lock and the memory, if she has removed them.
+fn Session.restore_state(edit self) {
+  claim @has_builds_of(old self)
+  claim before Memory.save(_, build) { identical(build, old @settled) and Lock.retake returned _ }
+  claim never uses files except [files.read, Lock.retake, Memory.save]
+
+  if @lock.is_held() { return }
+  @lock.retake()
+  if @settled.document() is not none { @memory.save(@settled) }
 }
 
 fn Session.run(edit self) -> Verdict {
@@ -91,10 +123,18 @@ fn Session.run(edit self) -> Verdict {
 
   // There's no other way to start a tool, or to write a file.
   claim never uses programs except [Session.run_unless_saved]
-  claim never uses files except [files.read, display, Workspace.fill, Memory.save, Runner.run]
+  claim never uses files except [
+    files.read,
+    display,
+    Workspace.fill,
+    Memory.save,
+    Runner.run,
+    Lock.retake,
+  ]
 
-  // Each round begins from the builds that the one before it left, and only a round saves one.
-  claim never uses Memory.save except [Session.run_round]
+  // Each round begins from the builds that the one before it left, and only a round saves a new
+  // one.
+  claim never uses Memory.save except [Session.run_round, Session.restore_state]
   claim before Session.run_round(now) {
     if Session.run_round called {
       last Session.run_round(left) returned _ and now.has_builds_of(left)
@@ -108,7 +148,10 @@ fn Session.run(edit self) -> Verdict {
     if ending is not :interrupted and @is_current(footprint) {
       verdict = @conclude(attempt, ending)
       if @settings.once { return verdict }
-      @wait_for_edit(footprint)
+      while @wait_idly(footprint, is_shown: ending is :settled) is :removal {
+        @restore_state()
+        if ending is :settled and @is_current(footprint) { display(attempt) }
+      }
     } else {
       @saves.wait_for_quiet(() => false)
     }
@@ -257,6 +300,7 @@ fn Session.is_current(edit self, footprint: Footprint) -> Bool {
 
   var has_said = false
   loop {
+    @lock.check()
     unfinished = @sources.find_unfinished(footprint.inputs)
     if not footprint.matches(@sources.scan(footprint.inputs.keys()).files) { return false }
     name = unfinished else return true
@@ -265,13 +309,13 @@ fn Session.is_current(edit self, footprint: Footprint) -> Bool {
     }
 
     has_said = true
-    @saves.wait(poll_interval, () => false)
+    @saves.wait(poll_interval, () => not @lock.is_held())
   }
 }
 
-fn Session.wait_for_edit(edit self, footprint: Footprint) {
+fn Session.wait_idly(edit self, footprint: Footprint, is_shown: Bool) -> Wakening {
   claim if succeeds {
-    last Sources.scan returned found and not footprint.matches(found.files)
+    last Sources.scan returned found and (result is :change) != footprint.matches(found.files)
   }
 
   // It never sleeps on an edit that it has found, or for long if one could be made behind a link.
@@ -283,17 +327,24 @@ fn Session.wait_for_edit(edit self, footprint: Footprint) {
 
   names = footprint.inputs.keys().filter(name => contents.is_outside(name))
   before = contents.select(footprint.inputs, names)
+  shown: Path? = if is_shown { document_path(@settings.job) } else { none }
   loop {
     listing = @sources.scan(names)
-    if not footprint.matches(listing.files) { return }
+    if not footprint.matches(listing.files) { return :change }
+    if is_removed(@lock, shown) { return :removal }
     limit = if listing.has_links { poll_interval } else { forever }
-    @saves.wait(limit, () => @sources.outside.scan(names) != before)
+    @saves.wait(limit, () => @sources.outside.scan(names) != before or is_removed(@lock, shown))
   }
+}
+
+fn is_removed(lock: Lock, shown: Path?) -> Bool {
+  not lock.is_held() or (shown is some(document) and not io.exists(document))
 }
 
 // Copies the sources into the work folder, and returns what the copy has.
 fn Session.take_snapshot(edit self) -> Listing {
   listing = @sources.scan()
+  @lock.check()
   files = @workspace.fill(@sources, listing, Map())
   @sources.outside.begin_round(@start.names_read())
   Listing { ..listing, files }
@@ -314,6 +365,11 @@ fn Session.pursue(edit self, edit attempt: Attempt, snapshot: Listing) -> Ending
       and Workspace.fill.calls.size > Session.run_unless_saved.calls.size
   }
 
+  // The lock was still held after that.
+  claim before Session.run_unless_saved {
+    last Lock.check returned _ and Lock.check.calls.size == 2 * Workspace.fill.calls.size
+  }
+
   // Only what a successful pass left is ever taken in.
   claim before Attempt.record(_, _, taken, _) {
     last Runner.collect returned left and identical(left, taken)
@@ -326,6 +382,7 @@ fn Session.pursue(edit self, edit attempt: Attempt, snapshot: Listing) -> Ending
   }
 
   loop {
+    @lock.check()
     tool = match attempt.next_step() {
       :run(next) => next
       :settled if attempt.build.document() is not none => return :settled
@@ -338,6 +395,7 @@ fn Session.pursue(edit self, edit attempt: Attempt, snapshot: Listing) -> Ending
     copied = @workspace.fill(@sources, snapshot, helpers)
     if copied != contents.with_outside(attempt.sources, Map()) { return :interrupted }
 
+    @lock.check()
     say("Running {@runner.program(tool)}")
     status = @run_unless_saved(tool, attempt) else return :interrupted
     output = @runner.collect(
@@ -385,7 +443,7 @@ fn Session.run_unless_saved(edit self, tool: Tool, attempt: Attempt) -> exec.Exi
 // This polls as well, because a pass may go on to read a file that was saved earlier.
 fn Session.wait_until_outdated(edit self, tool: Tool, attempt: Attempt, start: PassStart) -> Text {
   loop {
-    @saves.wait(poll_interval, () => false)
+    @saves.wait(poll_interval, () => not @lock.is_held())
     if @find_save(tool, attempt, start) is some(name) { return name }
   }
 }
@@ -405,6 +463,7 @@ fn Session.find_save(edit self, tool: Tool, attempt: Attempt, start: PassStart) 
       and every name, _ in found.files { attempt.sources.has(name) or contents.is_outside(name) }
   }
 
+  @lock.check()
   opened = @files_opened(tool, attempt)
   @sources.outside.note(opened)
   footprint = Footprint.new(@with_outside(attempt.sources), names_in_use(attempt, tool, opened))
@@ -462,6 +521,8 @@ fn Session.describe_flips(self, attempt: Attempt, first: Size) -> List<Text> {
   flips.describe(attempt, first, hers)
 }
 
+fn document_path(job: Str) -> Path { "./{job}.pdf" }
+
 // A save replaces the file in one step, so a viewer never finds a part of the document.
 fn display(attempt: Attempt) {
   proved require attempt.build.is_settled(attempt.sources)
@@ -472,7 +533,7 @@ fn display(attempt: Attempt) {
   }
 
   document = attempt.build.document() else panic("an attempt that made no document has failed")
-  path: Path = "./{attempt.build.job}.pdf"
+  path = document_path(attempt.build.job)
 
   if io.exists(path) and io.read(path) == document.bytes.value {
     // Saving it would make a viewer load it again, but the run that saved it may have failed to
