@@ -188,8 +188,15 @@ fn latex() {
 }
 
 // A database has a line for each entry, which begins with its key. It's looked for as it is with
-// BIBINPUTS=.:bib, and then in lower case.
+// BIBINPUTS=/here/slow:.:bib, and then in lower case.
 fn read_database(name: Str) -> List<Text> {
+  if io.exists("/here/slow") {
+    _ = tasks.sleep(500ms)
+    found = read_lines("/here/slow/{name.cut_last('/').1 else name}")
+    _ = tasks.sleep(500ms)
+    if found is some(lines) { return lines }
+  }
+
   read_lines(name)
     else read_lines("bib/{name}")
     else read_lines(name.lower_ascii())

@@ -97,3 +97,18 @@ test "a pass counts if it read the copy of such a file, or didn't read it" {
     expect once.wait_for_exit(10s) == 0 and tools_run() == "pdflatex" and pdf() == "Kept"
   })
 }
+
+test "an undone save to a database isn't shown, even if a search path led to her own file" {
+  stem = each("/here/slow/books", "books")
+  with_thesis(each("\\cite\{k} \\bibliography\{{stem}}", "\\addbibresource\{{stem}.bib}"), () => {
+    save("slow/books.bib", "k:Old")
+    expect run_once().exit_code == 0
+    save("slow/books.bib", "k:Kept")
+    once = start_command("thesis.tex --once")
+    wait(550ms)
+    save("slow/books.bib", "k:Undone")
+    wait(150ms)
+    save("slow/books.bib", "k:Kept")
+    expect once.wait_for_exit(10s) == 0 and pdf() == "k:Kept"
+  })
+}
