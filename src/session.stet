@@ -277,8 +277,16 @@ fn Session.has_program_written(edit self) -> Bool {
 
 // What a tool has opened so far. Only LaTeX says, and the others open what's named for them.
 fn Session.files_opened(self, tool: Tool, attempt: Attempt) -> Recording {
-  @runner.recording(@workspace.folder, attempt.sources)
-    else Recording { inputs: Set.of(tool.files_named(@settings.job, attempt.build.helpers)) }
+  if tool is :latex {
+    return @runner.recording(@workspace.folder, attempt.sources) else Recording {}
+  }
+
+  named = tool.files_named(@settings.job, attempt.build.helpers)
+
+  // A search path may lead past the copy, to her own file.
+  sought = named.filter(name => not (contents.is_outside(name) or attempt.sources.has(name)))
+  hers = contents.namesakes(attempt.sources, sought).map(name => "{io.real_path(".")}/{name}")
+  Recording { inputs: Set.of(named + hers) }
 }
 
 // What the attempt has read, along with what a tool that's running or has failed has read so far.
