@@ -49,3 +49,10 @@ wait_for test -e ../at3
 rm -r .settle
 touch ../open3
 wait_for pdf_is Last
+kill $watcher
+wait $watcher || true
+
+# With a plotter every source is an input, but the program's own output, as in nohup.out, isn't one.
+lines '\shell{cp angles.dat plot.table}' '\input{plot.table}' > thesis.tex
+timeout 20 "$PROGRAM" thesis.tex --once > nohup.out || fail "its output was taken for a save"
+pdf_is 45 || fail "the plot is wrong"
