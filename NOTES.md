@@ -32,8 +32,9 @@ Each of these has been reproduced.
   changed on the way there. A chapter's labels are undefined while the thesis doesn't include it. A label
   that keeps its number and page is shown as it's written. When the passes run out, the report has what
   changed in the last two, apart from a file that's gone and no longer read.
-- These aren't sources, and the tools don't see them: hidden files, editors' backups, any `.aux` file,
-  and what the tools would name after the main file, such as thesis.toc, thesis.bbl and thesis.pdf.
+- These aren't sources, and the tools don't see them: hidden files, editors' backups, any `.aux` file, the
+  file that the program's output goes to, and what the tools would name after the main file, such as
+  thesis.toc, thesis.bbl and thesis.pdf.
 - The copies have her files' permissions and times, except that none is read-only or in the future.
   Changing only those runs nothing. Only she can enter the folder that they're in.
 - A helper is dropped if she makes a folder with its name, or a file with its folder's name.

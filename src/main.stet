@@ -55,16 +55,25 @@ fn settle(options: Options) -> u8 {
   main_file: Path = "./{job}.tex"
   if io.stat_no_follow(main_file) is none { fail io.error(main_file, :missing) }
 
+  var ignored = options.ignore.map(path => plain_name(path) else panic("it's below the folder"))
+  if output_file() is some(name) { ignored.push(name) }
+
   settings = Settings {
     job,
     once: options.once,
     fresh: options.fresh,
     latex: options.latex?.setting() else "pdflatex",
     max_passes: options.max_passes,
-    ignored: options.ignore.map(path => plain_name(path) else panic("it's below the folder")),
+    ignored,
   }
 
   session.run(settings, ".settle/{job}").exit_code
+}
+
+// The file in her folder that the program prints to, such as nohup.out. Each line would be a save.
+fn output_file() -> Text? {
+  output = io.real_path("/proc/self/fd/1") catch _ { return none }  // A pipe has no path.
+  copy output.strip_prefix("{io.real_path(".")}/")
 }
 
 fn main() -> u8 {
