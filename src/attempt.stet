@@ -45,7 +45,9 @@ pub type Attempt {
 
   // A helper of LaTeX's only ever hides the version of her copy that it was written over.
   claim every name, _ in @build.helpers {
-    @sources.get(name) == @build.overwritten.get(name) or tools.is_product(@build.job, name)
+    @sources.get(name) == @build.overwritten.get(name)
+      or tools.is_product(@build.job, name)
+      or contents.is_outside(name)
   }
 
   // Whatever an edit leaves of an earlier version's files is noted from the start.
@@ -60,7 +62,7 @@ pub type Attempt {
     every name, helper in @build.helpers {
       @inherited.has(name)
         or @written.has(name)
-        or @sources.get(name) == helper.digest
+        or is_her_copy(@sources, name, helper)
         or tools.is_product(@build.job, name)
     }
   }
@@ -70,10 +72,15 @@ pub type Attempt {
     every name, helper in @build.helpers {
       tools.chapter_files(@build.job, latest.helpers).has(name)
         or @written.has(name)
-        or @sources.get(name) == helper.digest
+        or is_her_copy(@sources, name, helper)
         or tools.is_product(@build.job, name)
     }
   }
+
+// The sources outside the copy may change during an attempt, but no helper is ever found there.
+spec fn is_her_copy(sources: Version, name: Text, helper: Content) -> Bool {
+  sources.get(name) == helper.digest or contents.is_outside(name)
+}
 
 pub type Step =
   | run(Tool)
@@ -190,6 +197,10 @@ fn Attempt.would_go_on_as(self, at: Size) -> Bool {
 }
 
 fn names_changed(before: Map<Text, Content>, after: Map<Text, Content>) -> Set<Text> {
+  claim every name: Text {
+    result.has(name) == (before.get(name)?.digest != after.get(name)?.digest)
+  }
+
   names = before.keys() + after.keys()
   Set.of(names.filter(name => before.get(name)?.digest != after.get(name)?.digest))
 }
@@ -287,34 +298,70 @@ pub fn Attempt.record(edit self, tool: Tool, output: Output, outside: Version = 
     note_made(edit @made_at, @build, found, @passes.size - 1)
     if drop_leftovers(edit @build, edit @inherited, found, @sources) { @first_clean = @passes.size }
 
-    // TeX doesn't record looking for a file that has gone, and would read it if it came back.
-    @build.depend_on(@sources, contents.names_absent(@sources))
-
-    // Nothing says what a program started by LaTeX has read.
-    if not @unrecorded.is_empty() { @build.depend_on(@sources, contents.names_inside(@sources)) }
-
-    // A write-once file stands for whatever the pass that made it read, which this one may not
-    // have.
-    if not @build.names_only_read(found).is_empty() {
-      @build.depend_on(@sources, names_read_by(@passes))
+    has_program_written = not @unrecorded.is_empty()
+    implied = names_implied(@build, found, @sources, @passes, has_program_written)
+    @build.depend_on(@sources, implied)
+    prove has_program_written or (output.unrecorded.is_empty() and (old @unrecorded).is_empty())
+    prove if has_program_written {
+      @build.typesetting is some(pass) and every name, _ in @sources {
+        pass.footprint.inputs.has(name) or contents.is_outside(name)
+      }
     }
 
     // This doesn't wait for the other tools, since a save may end the attempt while they run.
-    if not @build.is_due(:latex, @sources) {
-      stale = stale_files(@build.helpers, @passes, @made_at, is_remade: not @remakes.is_empty())
-      if not stale.is_empty() {
-        @build.drop_to_remake(stale)
-
-        // Most theses need this once, so that has a count of its own. If they need it again, they
-        // may be changing forever.
-        @first_counted = if @remakes.is_empty() { @tools_run.size } else { 0 }
-        @remakes.push(@passes.size)
-      }
-    }
+    if not @build.is_due(:latex, @sources) { @drop_stale_files() }
   } else if @passes.is_empty() {
     // An edit to a database or a style only reaches LaTeX now, if the tool made something new.
     @build.adapt_to(@sources)
   }
+}
+
+fn Attempt.drop_stale_files(edit self) {
+  proved require @passes.size > 0
+
+  claim identical(self, Attempt {
+    ..old self,
+    build: @build,
+    remakes: @remakes,
+    first_counted: @first_counted,
+  })
+
+  claim @build.job == old @build.job and @build.has_pass_of(old @build)
+  claim every name, helper in @build.helpers {
+    (old @build).helpers.get(name)?.digest == helper.digest
+  }
+
+  stale = stale_files(@build.helpers, @passes, @made_at, is_remade: not @remakes.is_empty())
+  if stale.is_empty() { return }
+  @build.drop_to_remake(stale)
+
+  // Most theses need this once, so that has a count of its own. If they need it again, they may be
+  // changing forever.
+  @first_counted = if @remakes.is_empty() { @tools_run.size } else { 0 }
+  @remakes.push(@passes.size)
+}
+
+// The files that LaTeX's last pass, which began with `found`, depends on without having read them.
+fn names_implied(
+  build: Build,
+  found: Map<Text, Content>,
+  sources: Version,
+  passes: [Pass],
+  has_program_written: Bool,
+) -> Set<Text> {
+  claim if has_program_written {
+    every name, _ in sources { result.has(name) or contents.is_outside(name) }
+  }
+
+  // TeX doesn't record looking for a file that has gone, and would read it if it came back.
+  var names = contents.names_absent(sources)
+
+  // Nothing says what a program started by LaTeX has read.
+  if has_program_written { names.add_all(contents.names_inside(sources)) }
+
+  // A write-once file stands for whatever the pass that made it read.
+  if not build.names_only_read(found).is_empty() { names.add_all(names_read_by(passes)) }
+  names
 }
 
 // Takes in LaTeX's last pass, which is at this position and began with `found`.
@@ -338,6 +385,18 @@ fn stale_files(
   made_at: Map<Text, Size>,
   is_remade: Bool,
 ) -> Set<Text> {
+  // One that stays was made from each other helper that LaTeX read, as the last pass found and left
+  // it.
+  claim every file, at in made_at {
+    if settled.has(file) and not result.has(file) and at < passes.size {
+      every name in names_read_by(passes) {
+        made_at.has(name)
+          or passes[passes.size - 1].helpers.get(name)?.digest != settled.get(name)?.digest
+          or passes[at].helpers.get(name)?.digest == settled.get(name)?.digest
+      }
+    }
+  }
+
   present = made_at.filter((name, _) => settled.has(name))
   if present.is_empty() { return Set() }
 
@@ -345,8 +404,19 @@ fn stale_files(
   // settles, so an unread one only counts once, and not at all if the last pass changed it.
   restless = names_changed(passes[passes.size - 1].helpers, settled)
   names_read = names_read_by(passes)
-  for at in Set.of(present.values()).keys().sorted() {
-    is_stale = names_changed(passes[at].helpers, settled).any(name => {
+  makings = Set.of(present.values())
+  for at, pass in passes {
+    invariant every _, made in present {
+      if made < at {
+        every name in names_read {
+          made_at.has(name)
+            or restless.has(name)
+            or passes[made].helpers.get(name)?.digest == settled.get(name)?.digest
+        }
+      }
+    }
+
+    is_stale = makings.has(at) and names_changed(pass.helpers, settled).any(name => {
       not (made_at.has(name) or restless.has(name)) and (names_read.has(name) or not is_remade)
     })
 
@@ -381,6 +451,7 @@ fn drop_leftovers(
     }
   }
 
+  claim build.has_pass_of(old build)
   claim every name in inherited { (old inherited).has(name) }
   claim every name in old inherited { inherited.has(name) or not build.helpers.has(name) }
   claim if result {

@@ -248,22 +248,24 @@ pub fn Build.chapters_lost(self, earlier: Build) -> List<Text> {
     .map(name => copy name.trim_suffix(".aux"))
 }
 
+// Whether LaTeX's last pass is the same, though more files may count as its inputs.
+pub spec fn Build.has_pass_of(self, earlier: Build) -> Bool {
+  before = earlier.typesetting else return @typesetting is none
+  @typesetting is some(after)
+    and identical(after.rewritten, before.rewritten)
+    and every name, digest in before.footprint.inputs { after.footprint.inputs.get(name) == digest }
+}
+
 // Counts these sources among those that LaTeX last read. A helper stands in for one that it hides.
 pub fn Build.depend_on(edit self, sources: Version, names: Set<Text>) {
   claim identical(@helpers, old @helpers)
+  claim @has_pass_of(old self)
   claim if @typesetting is some(after) {
     every name in names { after.footprint.inputs.has(name) or not sources.has(name) }
   }
 
   // That never calls for another pass on the same sources.
   claim if not (old self).is_due(:latex, sources) { not @is_due(:latex, sources) }
-
-  // Nor does it lose or change an input.
-  claim if old @typesetting is some(before) {
-    @typesetting is some(after) and every name, digest in before.footprint.inputs {
-      after.footprint.inputs.get(name) == digest
-    }
-  }
 
   edit last = @typesetting else return
   for name in names {
@@ -291,6 +293,7 @@ pub fn Build.drop_helpers(edit self, names: Set<Text>) {
 pub fn Build.drop_to_remake(edit self, names: Set<Text>) {
   claim every name, _ in old @helpers { @helpers.has(name) == not names.has(name) }
   claim every name, helper in @helpers { (old @helpers).get(name)?.digest == helper.digest }
+  claim @has_pass_of(old self)
 
   @depend_on(@files(Map()), names)
   @drop_helpers(names)
@@ -302,6 +305,7 @@ pub spec fn Build.hides_no_edit(self, sources: Version) -> Bool {
 
 // Drops the helpers that would hide an edit in a new version of the sources.
 pub fn Build.adapt_to(edit self, sources: Version) {
+  claim @has_pass_of(old self)
   claim every name, helper in @helpers { (old @helpers).get(name)?.digest == helper.digest }
 
   // Once she has changed, added or removed her copy, no helper hides that.

@@ -11,6 +11,10 @@ pub type Version = Map<Text, Digest>
 pub fn is_outside(name: Str) -> Bool { name.starts_with("/") or name.split('/').has("..") }
 
 pub fn names_inside(files: Version) -> Set<Text> {
+  claim every name: Text {
+    result.has(name) == (files.has(name) and not is_outside(name))
+  }
+
   Set.of(files.keys().filter(name => not is_outside(name)))
 }
 

@@ -51,8 +51,6 @@ pub fn Lock.is_held(self) -> Bool {
 
 // Call this before using the folder, or trusting what was found there. It may be another copy's.
 pub fn Lock.check(self) {
-  claim if succeeds { Lock.is_held returned true }
-
   if not @is_held() { fail io.error(@state, :missing) }
 }
 

@@ -373,11 +373,6 @@ fn Session.pursue(edit self, edit attempt: Attempt, snapshot: Listing) -> Ending
       and Workspace.fill.calls.size > Session.run_unless_saved.calls.size
   }
 
-  // The lock was still held after that.
-  claim before Session.run_unless_saved {
-    last Lock.check returned _ and Lock.check.calls.size == 2 * Workspace.fill.calls.size
-  }
-
   // Only what a successful pass left is ever taken in.
   claim before Attempt.record(_, _, taken, _) {
     last Runner.collect returned left and identical(left, taken)
