@@ -118,6 +118,7 @@ fn Latex.input(edit self, name: Str) {
       `\writefromaux` => @aux.push("\\write\{{value}}")
       `\shell` => write_unrecorded(value)
       `\plot` => write_lines("plot.table", read_lines(value) else [])
+      `\remove` => io.remove(path(value))
       `\figure` => @figure(value, "")
       `\timedfigure` => @figure(value, "@{Clock.now()}")
       `\breakifthere` => if @read(value) is not none { @page += 1 }

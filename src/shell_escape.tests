@@ -50,6 +50,16 @@ test "a save to a plot's data is built" {
   })
 }
 
+test "so it is if the plotter clears its table away once LaTeX has read it" {
+  with_thesis(plotting + ` \remove{plot.table}`, () => {
+    for angle in ["30", "45"] {
+      save("angles.dat", angle)
+      expect run_once().exit_code == 0 and pdf() == angle
+      expect_restart_to_run_nothing()
+    }
+  })
+}
+
 table Data   | text: Str | is_sound: Bool {
   thirty     | "30"      | true
   forty_five | "45"      | true
