@@ -69,14 +69,21 @@ table Data   | text: Str | is_sound: Bool {
 
 type History = List<(Data, Bool)> where it.size <= 4
 
+table Plotter     | thesis: Str {
+  leaves_table    | `\plot{angles.dat} \input{plot.table}`
+  clears_table    | `\plot{angles.dat} \input{plot.table} \remove{plot.table}`
+  only_if_missing | `\copyifmissing{cached=angles.dat} \input{cached}`
+}
+
 // She may have run the plotter by hand, so that it writes just what her copy has.
 test "the plot shows her last sound data, whatever the passes before made of it" (
+  plotter: Plotter,
   first: Data,
   by_hand: Data?,
   history: History,
 ) {
   set_time_limit(120s)
-  with_thesis(plotting, () => {
+  with_thesis(plotter.thesis, () => {
     if by_hand is some(plotted) { save("plot.table", plotted.text) }
     save("angles.dat", first.text)
     var watcher = start_command("thesis.tex"), shown: Str? = none
