@@ -74,7 +74,7 @@ Each of these has been reproduced.
   releases didn't record enough to vouch for it.
 - There's one bibliography and one index, named after the main file. The index's style is thesis.mst.
 - If a program that LaTeX started has written a file in the copy, even with the same contents or in a pass
-  that fails, every source counts as an input.
+  that fails, every source counts as an input. That includes a file that LaTeX read and that's gone again.
 - Every regular file that LaTeX records reading is an input, wherever it is, and so is a database or a
   style that's named by a full path. A pattern there stands for each .bib file in its folder. An idle
   watcher notices a change to one within two seconds. If one is removed, its return is noticed too.

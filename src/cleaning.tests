@@ -132,3 +132,17 @@ test "it may be removed at any point in the work on an edit" {
     expect watcher.stderr() == "" and pdf() == "Edited" and run_once().exit_code == 2
   })
 }
+
+test "it may be removed again at any point while the watcher puts it back" {
+  set_time_limit(120s)
+  watching(watcher => {
+    if each(false, true) { _ = tools_after("thesis.tex", `Text \slow`) }
+    operation = each(1..=200)
+    Removal.both.apply()
+    (_, removed) =
+      sim.pause_at_file_operation(operation, 1m, () => wait(900ms), _ => Removal.both.apply())
+    if operation == 200 { expect removed is none }  // So no operation was left out.
+    wait(15s)
+    expect watcher.stderr() == "" and pdf() == "Text" and run_once().exit_code == 2
+  })
+}

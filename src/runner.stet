@@ -3,7 +3,7 @@ import exec
 import io
 import system
 import ./build { Output }
-import ./contents { Version }
+import ./contents { Version, is_outside }
 import ./tex_files { Recording }
 import ./tools { Tool }
 import ./workspace { Workspace }
@@ -59,8 +59,11 @@ pub fn Runner.recording(self, work: Path, sources: Version) -> Recording? {
 
 // The files that a program started by LaTeX has written so far. The recording leaves those out.
 pub fn Runner.unrecorded(self, edit workspace: Workspace) -> Set<Text> {
-  written = Set.of(workspace.names_written())
+  var written = Set.of(workspace.names_written())
   var recording = @recording(workspace.folder, Map()) else return Set()
+
+  // A file that LaTeX read may have been written and then cleared away.
+  written.add_all(recording.inputs.filter(name => not (is_outside(name) or workspace.has(name))))
   for extension in byproducts { recording.outputs.add("{@job}.{extension}") }
   written.difference(recording.outputs)
 }

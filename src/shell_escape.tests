@@ -52,6 +52,7 @@ test "a save to a plot's data is built" {
 
 test "so it is if the plotter clears its table away once LaTeX has read it" {
   with_thesis(plotting + ` \remove{plot.table}`, () => {
+    if each(false, true) { save("plot.table", "hers") }
     for angle in ["30", "45"] {
       save("angles.dat", angle)
       expect run_once().exit_code == 0 and pdf() == angle

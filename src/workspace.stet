@@ -137,3 +137,6 @@ pub fn Workspace.names_written(edit self) -> List<Text> {
   _ = @scanner.scan(_ => true)
   @scanner.stamps.filter((name, stamp) => @filled.get(name) != stamp).keys()
 }
+
+// Whether the latest look at the folder found this file.
+pub fn Workspace.has(self, name: Text) -> Bool { @scanner.stamps.has(name) }
