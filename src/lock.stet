@@ -32,7 +32,11 @@ fn is_any_copy_running() -> Bool {
 
 fn acquire(state: Path) -> Lock {
   io.make_folders(state)
-  held = io.lock("{state}/lock", 0s) catch io.Error { reason: :busy, .. } { fail AnotherCopy {} }
+  held = io.lock("{state}/lock", 0s) catch io.Error { reason: :busy, .. } {
+    // It's also called busy if it's removed just as it's locked.
+    if not io.exists("{state}/lock") { fail io.error(state, :missing) }
+    fail AnotherCopy {}
+  }
 
   // It has copies of files that may be private. Some disks have no permissions to set.
   file_details.chmod(state, 0o700) catch e {

@@ -88,7 +88,12 @@ pub fn run(settings: Settings, state: Path) -> Verdict {
   loop {
     return session.run() catch io.Error(e) {
       if not is_from_removal(e) { fail e }
-      session.restore_state()
+
+      // If she removes it again meanwhile, the next round finds that.
+      session.restore_state() catch io.Error(again) {
+        if not is_from_removal(again) { fail again }
+      }
+
       say("Starting again, since {e.path} was removed.")
       session.saves.wait_for_quiet(() => false)
       continue
