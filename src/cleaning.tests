@@ -3,7 +3,7 @@ import file_details
 import io
 import sim
 import tasks
-import server/scenarios { HostProcess, remove_file, start_command, wait }
+import server/scenarios { HostProcess, consistently, remove_file, start_command, wait }
 import ./stories {
   expect_restart_to_run_nothing, in_her_folder, pdf, run_once, save, tools_after, tools_run,
   with_thesis,
@@ -144,5 +144,29 @@ test "it may be removed again at any point while the watcher puts it back" {
     if operation == 200 { expect removed is none }  // So no operation was left out.
     wait(15s)
     expect watcher.stderr() == "" and pdf() == "Text" and run_once().exit_code == 2
+  })
+}
+
+// `rm -r` and `git clean` remove one file after another, in any order.
+test "a pass that loses a file of the copy doesn't count, even if the lock is the last to go" {
+  set_time_limit(120s)
+  thesis = "Edited \\pause \\{each("input", "inputifthere")}\{a.tex}"
+  with_thesis("Text", () => {
+    var names: List<Text> = ["a.tex", "b.tex", "c.tex", "d.tex"]
+    for name in names { save(name, "Chapter") }
+    if each(false, true) { expect run_once().exit_code == 0 }
+    save("thesis.tex", thesis)
+    watcher = start_command("thesis.tex")
+    wait(100ms * each(1..12))
+
+    names.swap(0, each(0..names.size))
+    for name in names {
+      remove_file(".settle/thesis/work/{name}")
+      wait(50ms)
+    }
+
+    remove_state()
+    expect consistently(5s, () => pdf() is none | "Text" | "Edited Chapter")
+    expect pdf() == "Edited Chapter" and watcher.exit_code() is none
   })
 }
