@@ -85,6 +85,8 @@ Each of these has been reproduced.
   Any other is refused. The wrapper itself isn't an input.
 - A watcher outlasts the removal of .settle, and begins any work in hand again. If her present sources
   have settled, a PDF that's removed comes back within two seconds, with no tool run.
+- A pass after which files are missing from the copy only counts once no more have gone for 250 ms, since
+  .settle may be half removed.
 - A copy that finds no lock file waits two seconds if another is running in her folder, so that a watcher
   can take its lock back. A watcher that finds its lock taken exits with 2.
 - A pass has no time limit. One that hangs is stopped by a save or by Ctrl-C.

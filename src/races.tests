@@ -11,7 +11,7 @@ test "a checkout at any point in a run never gives a mix of two versions" {
   with_thesis(`\input{a.tex} \input{b.tex}`, () => {
     save("a.tex", "Old")
     save("b.tex", "Old")
-    operation = each(1..=750)
+    operation = each(1..=800)
     (result, checkout) = sim.pause_at_file_operation(
       operation,
       1m,
@@ -22,7 +22,7 @@ test "a checkout at any point in a run never gives a mix of two versions" {
       },
     )
 
-    if operation == 750 { expect checkout is none }  // So no operation was left out.
+    if operation == 800 { expect checkout is none }  // So no operation was left out.
     expect result.exit_code == 0 and pdf() is "Old Old" | "New New"
     expect run_command("thesis.tex --once").exit_code == 0
     expect pdf() == if checkout is none { "Old Old" } else { "New New" }

@@ -52,6 +52,9 @@ type Wakening = change | removal
 // The system doesn't report a change behind a link, so that's looked for this often.
 const poll_interval = 1s
 
+// A command that's removing .settle is taken to remove another file within this time.
+const longest_gap_in_removal = 250ms
+
 type Session {
   settings: Settings,
   lock: Lock,
@@ -412,10 +415,25 @@ fn Session.pursue(edit self, edit attempt: Attempt, snapshot: Listing) -> Ending
       edit @workspace,
       attempt.sources,
     ) catch ToolFailure(failure) {
+      @wait_out_removal()
       return :failed(failure)
     }
 
+    @wait_out_removal()
     attempt.record(tool, output, @sources.outside.version)
+  }
+}
+
+// A removal of .settle may spoil a pass well before it reaches the lock. But a started program may
+// remove files too, so the pass counts if no more of them go and the lock is still there.
+fn Session.wait_out_removal(edit self) {
+  var lost = 0
+  loop {
+    latest = @workspace.count_lost()
+    if latest <= lost { return }
+    lost = latest
+    @saves.wait(longest_gap_in_removal, () => false)
+    @lock.check()
   }
 }
 

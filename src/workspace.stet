@@ -140,3 +140,10 @@ pub fn Workspace.names_written(edit self) -> List<Text> {
 
 // Whether the latest look at the folder found this file.
 pub fn Workspace.has(self, name: Text) -> Bool { @scanner.stamps.has(name) }
+
+// How many files have gone since the folder was filled.
+pub fn Workspace.count_lost(self) -> Size {
+  @filled.count((name, _) => {
+    scanner.if_usable(() => file_details.metadata(@scanner.path(name), false)) is none
+  })
+}
