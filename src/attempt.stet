@@ -118,9 +118,10 @@ pub fn Attempt.new(take build: Build, take sources: Version, max_passes: MaxPass
 
 pub fn Attempt.next_step(self) -> Step {
   spec found = @build.files(@sources)
+  spec counted = @tools_run[@first_counted..]
   claim (result is :settled) == @build.is_settled(@sources)
   claim if result is :run(next) {
-    @build.is_due(next, @sources) and @runs_of(next) < @max_passes
+    @build.is_due(next, @sources) and counted.count(ran => ran == next) < @max_passes
   }
 
   // LaTeX is never run on files that an earlier clean pass has seen, unless write-once files have
@@ -136,7 +137,7 @@ pub fn Attempt.next_step(self) -> Step {
   }
 
   claim if result is :out_of_passes {
-    any limited: Tool { @runs_of(limited) >= @max_passes }
+    any limited: Tool { counted.count(ran => ran == limited) >= @max_passes }
   }
 
   // No tool repeats its last run, unless what it made is gone.
@@ -178,11 +179,8 @@ pub fn Attempt.next_step(self) -> Step {
     }
   }
 
-  if @runs_of(tool) < @max_passes { :run(tool) } else { :out_of_passes }
-}
-
-fn Attempt.runs_of(self, tool: Tool) -> Size {
-  @tools_run[@first_counted..].count(ran => ran == tool)
+  runs = @tools_run[@first_counted..].count(ran => ran == tool)
+  if runs < @max_passes { :run(tool) } else { :out_of_passes }
 }
 
 // Whether a repeat of the pass at this position would be followed by the same passes too. Once the
@@ -243,6 +241,10 @@ pub fn Attempt.record(edit self, tool: Tool, output: Output, outside: Version = 
   claim identical(@sources, contents.with_outside(old @sources, outside))
   claim @max_passes == old @max_passes
   claim @tools_run == old @tools_run + [tool]
+
+  // The count of runs starts over at most once, when write-once files are first made again.
+  claim @remakes.size >= old @remakes.size
+  claim @first_counted <= old @first_counted or (old @remakes.size == 0 and @remakes.size == 1)
 
   // Each of LaTeX's passes is remembered, so that a return to the files it began with is noticed.
   claim @passes.size == old @passes.size + if tool is :latex { 1 } else { 0 }
@@ -326,6 +328,8 @@ fn Attempt.drop_stale_files(edit self) {
     first_counted: @first_counted,
   })
 
+  claim @remakes.size >= old @remakes.size
+  claim @first_counted <= old @first_counted or (old @remakes.size == 0 and @remakes.size == 1)
   claim @build.job == old @build.job and @build.has_pass_of(old @build)
   claim every name, helper in @build.helpers {
     (old @build).helpers.get(name)?.digest == helper.digest
