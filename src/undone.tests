@@ -24,7 +24,7 @@ test "a save that's undone 150 ms later is never shown" {
 }
 
 // The thesis reads /shelf/a.tex, and /shelf is a link to /library.
-type Way = in_place | renamed_over | moved_aside | link_moved
+type Way = in_place | renamed_over | moved_aside | link_moved | folder_moved
 
 fn Way.save(self, is_undoing: Bool) {
   word = if is_undoing { "Kept" } else { "Lost" }
@@ -40,6 +40,11 @@ fn Way.save(self, is_undoing: Bool) {
     } else {
       io.rename("/library/a.tex", "/library/aside")
       io.save("/library/a.tex", word)
+    }
+    :folder_moved => {
+      io.rename("/library", "/aside")
+      io.rename("/other", "/library")
+      io.rename("/aside", "/other")
     }
     :link_moved => {
       io.remove("/shelf")
