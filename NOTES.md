@@ -79,7 +79,7 @@ Each of these has been reproduced.
   style that's named by a full path. A pattern there stands for each .bib file in its folder. An idle
   watcher notices a change to one within two seconds. If one is removed, its return is noticed too.
 - A pass counts only if no file that it read past the copy was saved while it ran, even if the save was
-  undone or changed nothing. Moving a symbolic link that its path names counts as a save.
+  undone or changed nothing. Moving a folder or a symbolic link that its path names counts as a save.
 - A file outside the copy that any pass of the run records writing, such as a font cache, isn't an input.
 - `--ignore` takes a relative path below her folder. `--latex` takes a name, or a full path outside it.
   Any other is refused. The wrapper itself isn't an input.

@@ -57,11 +57,25 @@ pub fn Outside.pass_start(self) -> PassStart {
 
 // Returns a file that the pass has opened and that was saved after it began. Call `note` first.
 pub fn Outside.find_save(self, opened: Recording, start: PassStart) -> Text? {
+  var folders = Set<Text>()
   for name in opened.inputs {
-    if @version.has(name) and @was_saved(name, start) { return name }
+    if not @version.has(name) { continue }
+    if @was_saved(name, start) { return name }
+
+    var path = name[..]
+    while path.cut_last('/') is (parent, some(_)) and folders.add(parent) {
+      if @was_moved(parent, start) { return name }
+      path = parent
+    }
   }
 
   none
+}
+
+// Moving a folder only sets its time of last change, while a new entry sets both of its times.
+fn Outside.was_moved(self, folder: Str, start: PassStart) -> Bool {
+  @entry("{folder}/", follow: true) is some(entry)
+    and entry.modified <= start.time < entry.changed <= system.FileTime.of(Clock.now())
 }
 
 fn Outside.was_saved(self, name: Str, start: PassStart) -> Bool {

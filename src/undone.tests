@@ -103,6 +103,16 @@ test "a pass counts if it read the copy of such a file, or didn't read it" {
   })
 }
 
+test "so it does if she only saves another file in the same folder" {
+  with_thesis(`\pause \input{/library/a.tex} \pause`, () => {
+    save("/library/a.tex", "Kept")
+    once = start_command("thesis.tex --once")
+    wait(800ms)
+    in_her_folder(() => io.save("/library/b.tex", "Unread"))
+    expect once.wait_for_exit(10s) == 0 and tools_run() == "pdflatex pdflatex"
+  })
+}
+
 test "an undone save to a database isn't shown, even if a search path led to her own file" {
   stem = each("/here/slow/books", "books")
   with_thesis(each("\\cite\{k} \\bibliography\{{stem}}", "\\addbibresource\{{stem}.bib}"), () => {
