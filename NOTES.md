@@ -1,20 +1,27 @@
 # Notes
 
 ## Open questions
-Each of these has been reproduced.
-7. Should thesis.pdf or .settle be allowed to be a symbolic link? It exits with 2. Following one out of
-   her folder would need wider limits in package.stet.
-9. Should a second index or bibliography be made, or a hidden file be read? The thesis finds no such
-   file, and if it can do without, nothing says so.
+1. What should happen if a program that LaTeX starts rewrites a file outside her folder in every pass,
+   and LaTeX reads it? Nothing records that write, so it looks just like her save. Each pass is thrown
+   away, with a line that names the file, and there's no PDF, even with `--once`. That falls short of
+   rule 5, but guessing that the run wrote it could hide a real save. Letting `--ignore` take a full path
+   would settle it.
+2. Should a helper that LaTeX never reads hold back a write-once file for as long as it changes? It only
+   does so once, and not if the last pass changed it, since a log with the time in it would never settle.
+   So a figure that a started program makes from such a helper may be out of date.
+3. Is it enough that a folder that's moved away and back during a pass is usually noticed? It's missed if
+   the folder also gains or loses an entry in that pass, or is only on the way to a link's target. Going
+   by every change to a folder would let any unrelated file in it stop a pass.
 
 ## Rules that must always hold
 1. The PDF that I'm looking at is replaced only by a run that succeeded and settled, on one version
-   of my sources. I never see half of one.
+   of my sources, wherever they are, with no text from an earlier or an undone one. I never see half of one.
 2. A tool runs only if the contents of its inputs differ from those of its last good run.
 3. When the helper files return to an earlier unsettled state, the loop stops, and I'm told which
    files and references keep flipping.
 4. Nothing that a failed or stopped pass wrote is ever read by a later one.
-5. My last save is always built, and what the tools write is never taken for a save.
+5. Within README.md's limits, my last save is always built, and what the tools write is never taken for
+   a save.
 6. My sources are never changed, even those that LaTeX overwrites.
 7. A restart on a settled thesis, with nothing changed, runs no tool.
 8. Apart from `\includeonly`, the PDF is never made from a file that only an earlier version of my
@@ -72,7 +79,7 @@ Each of these has been reproduced.
   then count toward the limit, but not toward a cycle.
 - A build that an earlier release remembered has each tool run again, once, from its helper files. Those
   releases didn't record enough to vouch for it.
-- There's one bibliography and one index, named after the main file. The index's style is thesis.mst.
+- The bibliography and the index are named after the main file. The index's style is thesis.mst.
 - If a program that LaTeX started has written a file in the copy, even with the same contents or in a pass
   that fails, every source counts as an input. That includes a file that LaTeX read and that's gone again.
 - Every regular file that LaTeX records reading is an input, wherever it is, and so is a database or a
