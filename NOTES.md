@@ -1,17 +1,10 @@
 # Notes
 
 ## Open questions
-1. What should happen if a program that LaTeX starts rewrites a file outside her folder in every pass,
-   and LaTeX reads it? Nothing records that write, so it looks just like her save. Each pass is thrown
-   away, with a line that names the file, and there's no PDF, even with `--once`. That falls short of
-   rule 5, but guessing that the run wrote it could hide a real save. Letting `--ignore` take a full path
-   would settle it.
-2. Should a helper that LaTeX never reads hold back a write-once file for as long as it changes? It only
-   does so once, and not if the last pass changed it, since a log with the time in it would never settle.
-   So a figure that a started program makes from such a helper may be out of date.
-3. Is it enough that a folder that's moved away and back during a pass is usually noticed? It's missed if
-   the folder also gains or loses an entry in that pass, or is only on the way to a link's target. Going
-   by every change to a folder would let any unrelated file in it stop a pass.
+1. Should a step wait for LaTeX if an input only turns out to be a helper? Before the first pass, nothing
+   says that her old thesis.glo, or a later input that's missing, is one that LaTeX will write. So it counts
+   as a source, the step runs before LaTeX, and a failure there is reported. Waiting would hold back figures
+   whose style file is missing, and LaTeX may fail without them.
 
 ## Rules that must always hold
 1. The PDF that I'm looking at is replaced only by a run that succeeded and settled, on one version
@@ -28,9 +21,12 @@
    sources would write. The exception is bibliography entries that cite each other, which can outlive
    their last citation.
 9. Two copies never work on one document: one of them exits with 2.
+10. Whatever a step gave the PDF was made by its present command, from its inputs as they finally settled.
+11. No step starts without `--shell`, or repeats its last good run.
+12. No later tool reads what a failed or stopped step wrote, or any step's unlisted files.
 
 ## Other rules
-- The tools are LaTeX, with BibTeX or Biber, and MakeIndex.
+- The tools are LaTeX, with BibTeX or Biber, MakeIndex, and the steps in thesis.steps.
 - `\includeonly` keeps the other chapters' references from an earlier run. Their `.aux` files are
   those that the main one names. Any other `.aux` file is an ordinary helper.
 - A document that keeps changing without returning to an earlier state is given up on when a tool has
@@ -88,8 +84,10 @@
 - A pass counts only if no file that it read past the copy was saved while it ran, even if the save was
   undone or changed nothing. Moving a folder or a symbolic link that its path names counts as a save.
 - A file outside the copy that any pass of the run records writing, such as a font cache, isn't an input.
-- `--ignore` takes a relative path below her folder. `--latex` takes a name, or a full path outside it.
-  Any other is refused. The wrapper itself isn't an input.
+- `--ignore` takes a relative path below her folder, or a full path that isn't in it. `--latex` and
+  `--shell` take a name, or a full path outside it. Any other is refused. The wrapper itself isn't an input.
+- A full path is ignored however the thesis spells it. It may be a folder above hers, but her own files, and
+  the links among them, are still inputs. Once a full path is no longer ignored, each tool runs again.
 - A watcher outlasts the removal of .settle, and begins any work in hand again. If her present sources
   have settled, a PDF that's removed comes back within two seconds, with no tool run.
 - A pass after which files are missing from the copy only counts once no more have gone for 250 ms, since
@@ -98,3 +96,24 @@
   can take its lock back. A watcher that finds its lock taken exits with 2.
 - A pass has no time limit. One that hangs is stopped by a save or by Ctrl-C.
 - A run that settles without any pages has failed.
+
+## Other rules for steps
+- A line also breaks the form if it has no command, or more than one `%` in its first input. With none
+  there, a `%` is an ordinary character. A comment may be indented.
+- A line with no pattern is refused for a shared output or a circle even while it doesn't apply. A pattern
+  is judged by the steps that it gives. A refusal is printed like any other report.
+- If a refusal may be due to an earlier version's helpers, there's a second try without them.
+- A file counts as made by a line if any input of its step was. Her own file of that name isn't matched
+  either, since it's hidden.
+- An input that can never be a source, such as an .aux file or thesis.idx, counts as a helper even while
+  it's missing. A step that reads thesis.bbl or thesis.ind runs after the usual tools, and the others before.
+- A step replaces BibTeX, Biber or MakeIndex only while it applies.
+- The folders of a step's outputs are made for it. An output has to be a regular file, and one that's
+  executable stays so. What LaTeX writes over an output isn't kept.
+- Moving a line, or putting its names in another order, runs nothing. Nor does another `--shell`.
+- A step that depends only on her sources is stopped by a save that changes its line or its inputs, or those
+  of a step that feeds it, or that has the steps refused. After any other it finishes, and its run is kept.
+  If it fails, there's no second try. Other steps are stopped, and tried again, as BibTeX is.
+- A watcher keeps each step's last good run until the thesis settles without that step.
+- No step starts while thesis.steps is open for writing.
+- Once a program that LaTeX started has written a file, the steps' outputs count as LaTeX's inputs too.
