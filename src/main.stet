@@ -8,8 +8,9 @@ import sockets
 import system
 import tasks
 import ./attempt { MaxPasses }
+import ./outside
 import ./session { Settings }
-import ./tex_files { plain_name }
+import ./tex_files { plain_path }
 
 // Watches a LaTeX document, and typesets it until its references settle.
 data Options {
@@ -41,9 +42,9 @@ type Program = cli.Setting where can_start(it.text()), "has to be a name or a fu
 // It's started in the work folder, and the limits in package.stet only allow it as she typed it.
 fn can_start(path: Str) -> Bool { path.starts_with("/") or not path.has('/') }
 
-type Ignored = Text where is_below(it), "has to be a relative path below the current folder"
-
-fn is_below(path: Str) -> Bool { plain_name(path) is some(name) and not name.is_empty() }
+type Ignored = Text
+  where plain_path(it) is some(name) and not name.is_empty(),
+    "has to be a relative path below the current folder, or a full path outside it"
 
 const cannot_work = u8(2)
 
@@ -55,7 +56,13 @@ fn settle(options: Options) -> u8 {
   main_file: Path = "./{job}.tex"
   if io.stat_no_follow(main_file) is none { fail io.error(main_file, :missing) }
 
-  var ignored = options.ignore.map(path => plain_name(path) else panic("it's below the folder"))
+  var ignored = options.ignore.map(path => plain_path(path) else panic("its type has checked it"))
+  if ignored.any(path => path.starts_with("/") and outside.is_within(system.any_path(path), ".")) {
+    return cli.report(
+      cli.invalid("settle", "--ignore takes a relative path for a file in this folder")
+    )
+  }
+
   if output_file() is some(name) { ignored.push(name) }
 
   settings = Settings {

@@ -8,6 +8,7 @@ data Saved {
   latex: Text,  // Another typesetter would make another document from the same files.
   build: Build,
   may_lack_inputs: Bool = true,  // Earlier releases only knew of some of the files in her folder.
+  ignored: List<Text> = [],      // The build doesn't say what it read at these full paths.
 }
 
 Saved is Bytes {
@@ -15,12 +16,12 @@ Saved is Bytes {
   removed = ["may_have_leftovers"]
 }
 
-pub data Memory { file: Path, latex: Text }
+pub data Memory { file: Path, latex: Text, ignored: List<Text> }
 
 const checksum_size = 32
 
 pub fn Memory.save(self, build: Build) {
-  encoded = bytes.encode(Saved { latex: @latex, build, may_lack_inputs: false })
+  encoded = bytes.encode(Saved { latex: @latex, build, may_lack_inputs: false, ignored: @ignored })
 
   // This isn't synced, since it can be made again. The checksum shows if a power cut has torn it.
   io.save_with(@file, durable: false, add => {
@@ -38,6 +39,9 @@ pub fn Memory.load(self) -> Build? {
   if saved.latex != @latex { return none }
 
   var build = take saved.build
-  if saved.may_lack_inputs { build.forget_inputs() }
+  if saved.may_lack_inputs or saved.ignored.any(path => not @ignored.has(path)) {
+    build.forget_inputs()
+  }
+
   build
 }

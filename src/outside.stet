@@ -10,7 +10,8 @@ import ./scanner { Digests, Stamp }
 import ./tex_files { Recording }
 
 pub type Outside {
-  work: Text,  // the folder from which the tools' relative paths begin
+  work: Text,           // the folder from which the tools' relative paths begin
+  ignored: List<Text>,  // the full paths at which nothing is an input
   digests: Digests = Digests.new(),
 
   // Each of those files as this round of work first found it, apart from those that it has written.
@@ -21,24 +22,41 @@ pub type Outside {
 // How things stood when a pass began. Contents won't do, since a save may be undone.
 pub type PassStart { time: system.FileTime, stamps: Map<Text, List<Stamp>> }
 
-pub fn Outside.new(work: Path) -> Outside { Outside { work: work.display() } }
+pub fn Outside.new(work: Path, ignored: [Text]) -> Outside {
+  Outside { work: work.display(), ignored }
+}
 
 pub fn Outside.path(self, name: Str) -> Path {
   system.any_path(if name.starts_with("/") { name } else { "{@work}/{name}" })
 }
 
+pub fn is_within(path: Path, place: Path) -> Bool {
+  scanner.if_usable(() => some(io.is_within(path, place))) == true
+}
+
+// Ignoring a folder above hers leaves her own files as they were.
+fn Outside.is_ignored(self, name: Str) -> Bool {
+  @ignored.any(place => {
+    "{tex_files.plain_path(name) else name}/".starts_with("{place}/")
+      or is_within(@path(name), @path(place))
+  }) and not is_within(@path(name), ".")
+}
+
+// Those of these files that belong in the version and aren't there yet.
+fn Outside.names_to_add(self, names: Set<Text>) -> List<Text> {
+  names.keys().filter(name => is_outside(name) and not (@version.has(name) or @is_ignored(name)))
+}
+
 // `names_read` are the inputs of the build that the round begins from.
 pub fn Outside.begin_round(edit self, names_read: Set<Text>) {
-  @version = @scan(@version.keys() + names_read.keys())
+  @version = @scan(@version.keys() + @names_to_add(names_read))
   @written = Set()
 }
 
 // Takes in what a pass has opened so far.
 pub fn Outside.note(edit self, opened: Recording) {
   @written.add_all(opened.outputs.filter(name => is_outside(name)))
-  for name, digest in @scan(opened.inputs.keys().filter(name => not @version.has(name))) {
-    @version[name] = digest
-  }
+  for name, digest in @scan(@names_to_add(opened.inputs)) { @version[name] = digest }
 
   // A cache may be read by one path and written by another.
   caches = @written.filter_map(name => @find(name))
@@ -140,5 +158,8 @@ fn Outside.databases_for(self, pattern: Str) -> List<Text> {
   (folder, some(last)) = pattern.cut_last('/') else return []
   if not tex_files.is_pattern(last) { return [] }
   names = scanner.if_usable(() => some(io.list_names(@path("{folder}/")))) else return []
-  names.filter(name => name.ends_with(".bib")).map(name => "{folder}/{name}")
+  names
+    .filter(name => name.ends_with(".bib"))
+    .map(name => "{folder}/{name}")
+    .filter(name => not @is_ignored(name))
 }

@@ -186,3 +186,36 @@ test "half of a save outside her folder isn't shown" {
     expect pdf() == "First Second"
   })
 }
+
+test "a file that a started program rewrites can be ignored by its full path, or its folder's" {
+  path = each("/library/rev.tex", "../../../../library/rev.tex", "/shelf/rev.tex")
+  with_thesis("\\shell\{/library/rev.tex=r42} \\input\{{path}}", () => {
+    save("/library/other.tex", "Unread")
+    in_her_folder(() => file_details.make_symlink("/library", "/shelf"))
+    option = "--ignore {each("/library/rev.tex", "/library", "//library/./", "/shelf", "/")}"
+    expect run_once(option).exit_code == 0 and pdf() == "r42"
+    expect run_once(option).stdout == "thesis.pdf is up to date.\n"
+  })
+}
+
+test "a file beside an ignored path, or one of hers below it, is still an input" {
+  (path, option) = each(("/library/a.tex", "--ignore /lib"), ("/here/.macros", "--ignore /"))
+  with_thesis("\\input\{{path}}", () => {
+    for text in ["Old", "New"] {
+      save(path, text)
+      expect run_once(option).exit_code == 0 and pdf() == text
+    }
+  })
+}
+
+test "a save to an ignored file is built once it's no longer ignored" {
+  with_thesis(`\input{/library/a.tex}`, () => {
+    for text in ["Old", "New"] {
+      save("/library/a.tex", text)
+      expect run_once("--ignore /library").exit_code == 0 and pdf() == "Old"
+    }
+
+    expect run_once().exit_code == 0 and pdf() == "New"
+    expect_restart_to_run_nothing()
+  })
+}

@@ -73,7 +73,7 @@ pub fn run(settings: Settings, state: Path) -> Verdict {
   lock = Lock.new(state)
   filter = Filter { job, ignored }
   work: Path = "{state}/work"
-  memory = Memory { file: "{state}/settled", latex: "{latex}" }
+  memory = Memory { file: "{state}/settled", latex: "{latex}", ignored: filter.ignored_outside() }
   remembered = if settings.fresh { none } else { memory.load() }
   settled = remembered else Build.new(job)
   var session = Session {

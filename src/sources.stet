@@ -28,11 +28,17 @@ pub fn Filter.includes(self, path: Str) -> Bool {
   not (name.starts_with(".") or is_editors or is_generated or @ignored.has(path))
 }
 
+pub fn Filter.ignored_outside(self) -> List<Text> { @ignored.filter(path => path.starts_with("/")) }
+
 pub type Sources { filter: Filter, scanner: Scanner, pub outside: Outside }
 
 // `work` is the folder in which the tools run.
 pub fn Sources.new(filter: Filter, work: Path) -> Sources {
-  Sources { filter, scanner: Scanner.new(".", follows_links: true), outside: Outside.new(work) }
+  Sources {
+    filter,
+    scanner: Scanner.new(".", follows_links: true),
+    outside: Outside.new(work, filter.ignored_outside()),
+  }
 }
 
 // Lists her folder, along with those of `names_read` that are outside the copy.

@@ -43,6 +43,11 @@ pub fn plain_name(path: Str) -> Text? {
   parts.join("/")
 }
 
+// The same, but a full path is accepted too, and stays one.
+pub fn plain_path(path: Str) -> Text? {
+  if path.starts_with("/") { "/{try plain_name(".{path}")}" } else { plain_name(path) }
+}
+
 // Splits "{a{b}}c" into "a{b}" and "c". Returns none unless the text begins with a whole group.
 pub fn first_group(text: [u8]) -> ([u8], [u8])? {
   if not text.starts_with(`{`) { return none }
