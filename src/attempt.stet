@@ -82,7 +82,7 @@ spec fn is_her_copy(sources: Version, name: Text, helper: Content) -> Bool {
   sources.get(name) == helper.digest or contents.is_outside(name)
 }
 
-pub type Step =
+pub type Action =
   | run(Tool)
   | settled
   | cycle(Size)  // LaTeX would see what it saw in the pass at this position
@@ -116,7 +116,7 @@ pub fn Attempt.new(take build: Build, take sources: Version, max_passes: MaxPass
   Attempt { sources, build, max_passes, inherited }
 }
 
-pub fn Attempt.next_step(self) -> Step {
+pub fn Attempt.next_action(self) -> Action {
   spec found = @build.files(@sources)
   spec counted = @tools_run[@first_counted..]
   claim (result is :settled) == @build.is_settled(@sources)

@@ -1,11 +1,11 @@
 import ./helpers { output_of, version_of }
 
 // Runs an attempt on a document whose passes each turn one .aux file into another.
-fn run_to_end(edit attempt: Attempt, next_aux: fn(Str) -> Text) -> Step {
+fn run_to_end(edit attempt: Attempt, next_aux: fn(Str) -> Text) -> Action {
   loop {
-    step = attempt.next_step()
-    if step is not :run(_) { return step }
-    expect step == :run(:latex)
+    action = attempt.next_action()
+    if action is not :run(_) { return action }
+    expect action == :run(:latex)
     helpers = copy attempt.build.helpers
     aux = next_aux(helpers.get("t.aux")?.bytes.value.utf8_lossy() else "")
     attempt.record(:latex, output_of(helpers, ["t.tex", "t.aux"], [("t.aux", aux)]))
@@ -41,7 +41,7 @@ test "it stops at the first page that comes up twice" (first: Page, leads_to: [P
   // The first pass finds no .aux file, and each of the others finds one of the pages.
   expect attempt.tools_run.size == visited.size + 1
   expect ending
-    == if repeated == visited.size - 1 { Step.settled } else { Step.cycle(repeated + 1) }
+    == if repeated == visited.size - 1 { Action.settled } else { Action.cycle(repeated + 1) }
 }
 
 test "a file that grows forever runs out of passes" {
@@ -63,13 +63,13 @@ test "a file that nothing reads doesn't hide a cycle" {
     attempt.record(:latex, output_of(attempt.build.helpers, ["t.tex", "t.aux"], writes))
   }
 
-  expect attempt.next_step() == :cycle(1)
+  expect attempt.next_action() == :cycle(1)
 }
 
 test "LaTeX goes first after an edit, and then waits for the other tools" {
   var attempt = new_attempt()
   attempt.record(:latex, output_of(Map(), ["t.tex"], [("t.idx", "circle")]))
-  expect attempt.next_step() == :run(:makeindex)
-  expect Attempt.new(attempt.build, version_of([("t.tex", "edited")]), 20).next_step()
+  expect attempt.next_action() == :run(:makeindex)
+  expect Attempt.new(attempt.build, version_of([("t.tex", "edited")]), 20).next_action()
     == :run(:latex)
 }

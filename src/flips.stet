@@ -20,7 +20,7 @@ pub fn describe(attempt: Attempt, first: Size, hers: Map<Text, Content>) -> List
   }
 
   var names = attempt.names_read(since: first)
-  if attempt.next_step() is :cycle(_) {
+  if attempt.next_action() is :cycle(_) {
     // The two ends of a cycle differ only in unread files, and the first's won't come round again.
     states[0] = states[states.size - 1]
   } else {

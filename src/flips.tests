@@ -9,7 +9,7 @@ fn cycle_of(name: Str, texts: [Str]) -> Text {
     attempt.record(:latex, output_of(attempt.build.helpers, ["t.tex", name, "steady.aux"], writes))
   }
 
-  :cycle(first) = attempt.next_step() else panic("the texts repeat")
+  :cycle(first) = attempt.next_action() else panic("the texts repeat")
   describe(attempt, first, Map()).join("\n")
 }
 
@@ -45,7 +45,7 @@ test "a file that only changed on the way into the cycle isn't named" {
     :latex,
     output_of(attempt.build.helpers, ["t.tex", "t.aux", "list"], [("t.aux", "a")]),
   )
-  expect attempt.next_step() == :cycle(1)
+  expect attempt.next_action() == :cycle(1)
   expect describe(attempt, 1, Map()).join("\n") == "  t.aux\n    line 1: a -> b -> a"
 }
 
@@ -57,7 +57,7 @@ test "nor is one that keeps changing, but was only read on the way in" {
     attempt.record(:latex, output_of(attempt.build.helpers, reads, writes))
   }
 
-  expect attempt.next_step() == :cycle(2)
+  expect attempt.next_action() == :cycle(2)
   expect describe(attempt, 2, Map()).join("\n") == "  t.aux\n    line 1: a -> b -> a"
 }
 
@@ -70,7 +70,7 @@ test "a file that comes and goes is named" {
   var attempt = Attempt.new(Build.new("t"), version_of([("t.tex", "")]), 20)
   attempt.record(:latex, output_of(Map(), ["t.tex"], [("flag", "")]))
   attempt.record(:latex, output_of(Map(), ["t.tex", "flag"], []))
-  expect attempt.next_step() == :cycle(0)
+  expect attempt.next_action() == :cycle(0)
   expect describe(attempt, 0, Map()).join("\n") == "  flag\n    missing -> there -> missing"
 }
 
@@ -78,7 +78,7 @@ test "when the passes run out, a file that has just come or gone is named" {
   var attempt = Attempt.new(Build.new("t"), version_of([("t.tex", "")]), 2)
   attempt.record(:latex, output_of(Map(), ["t.tex"], [("gone", "")]))
   attempt.record(:latex, output_of(Map(), ["t.tex", "gone"], [("new", "")]))
-  expect attempt.next_step() == :out_of_passes
+  expect attempt.next_action() == :out_of_passes
   expect describe(attempt, 0, Map()).join("\n")
     == "  gone\n    missing -> there -> missing\n  new\n    missing -> missing -> there"
 }

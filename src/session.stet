@@ -394,7 +394,7 @@ fn Session.pursue(edit self, edit attempt: Attempt, snapshot: Listing) -> Ending
 
   loop {
     @lock.check()
-    tool = match attempt.next_step() {
+    tool = match attempt.next_action() {
       :run(next) => next
       :settled if attempt.build.document() is not none => return :settled
       :settled => return :failed(ToolFailure { tool: :latex, status: :exited(0) })
@@ -439,7 +439,7 @@ fn Session.wait_out_removal(edit self) {
 
 // Stops the tool and returns none if the author edits a file that the attempt has read.
 fn Session.run_unless_saved(edit self, tool: Tool, attempt: Attempt) -> exec.ExitStatus? {
-  proved require attempt.next_step() == :run(tool)
+  proved require attempt.next_action() == :run(tool)
 
   (runner, work) = (copy @runner, copy @workspace.folder)
   start = @sources.outside.pass_start()
