@@ -16,6 +16,11 @@ const generated: List<Text> = [
   "ilg", "synctex.gz", "fdb_latexmk",
 ]
 
+pub fn is_generated(job: Str, path: Str) -> Bool {
+  path.ends_with(".aux")
+    or (path.strip_prefix("{job}.") is some(extension) and generated.has(extension))
+}
+
 // `path` is below her folder. Nothing inside a folder that's rejected is asked about.
 pub fn Filter.includes(self, path: Str) -> Bool {
   name = path.cut_last('/').1 else path
@@ -23,9 +28,7 @@ pub fn Filter.includes(self, path: Str) -> Bool {
   // Vim writes 4913 to see whether it may, and the rest are backups and locks.
   is_editors =
     name == "4913" or name.ends_with("~") or (name.starts_with("#") and name.ends_with("#"))
-  is_generated = name.ends_with(".aux")
-    or (path.strip_prefix("{@job}.") is some(extension) and generated.has(extension))
-  not (name.starts_with(".") or is_editors or is_generated or @ignored.has(path))
+  not (name.starts_with(".") or is_editors or is_generated(@job, path) or @ignored.has(path))
 }
 
 pub fn Filter.ignored_outside(self) -> List<Text> { @ignored.filter(path => path.starts_with("/")) }
