@@ -1,13 +1,21 @@
 // An attempt to settle one version of the sources. It decides what to run next and when to stop,
 // and knows nothing about processes or folders.
-import ./build { Build, Output }
+import ./build { Build, Made, Output, has_run }
 import ./contents { Content, Footprint, Version }
+import ./planner { Step }
+import ./steps { Line }
 import ./tools { Tool }
 
 pub type MaxPasses = Int where it >= 1
 
 // What one of LaTeX's passes began with.
-pub data Pass { footprint: Footprint, helpers: Map<Text, Content> }
+pub data Pass {
+  footprint: Footprint,
+  helpers: Map<Text, Content>,
+  generated: Map<Text, Content>,  // those and the steps' outputs
+}
+
+data StepRun { first_output: Text, tools_before: Size }
 
 pub type Attempt {
   pub readonly sources: Version,
@@ -15,6 +23,8 @@ pub type Attempt {
   pub readonly max_passes: MaxPasses,  // for each tool
   pub readonly passes: List<Pass> = [],
   pub readonly tools_run: List<Tool> = [],  // in order
+  pub readonly plan: List<Step> = [],       // the steps that apply
+  steps_run: List<StepRun> = [],
 
   // The files that an earlier version wrote, and that this one may turn out only to read.
   pub readonly inherited: Set<Text>,
@@ -84,6 +94,7 @@ spec fn is_her_copy(sources: Version, name: Text, helper: Content) -> Bool {
 
 pub type Action =
   | run(Tool)
+  | make(Step)
   | settled
   | cycle(Size)  // LaTeX would see what it saw in the pass at this position
   | out_of_passes
@@ -114,6 +125,19 @@ pub fn Attempt.new(take build: Build, take sources: Version, max_passes: MaxPass
   inherited = build.names_renewed()
   build.adapt_to(sources)
   Attempt { sources, build, max_passes, inherited }
+}
+
+// Finds the steps that now apply, and drops the outputs of any others. Fails with a Refusal.
+pub fn Attempt.follow(edit self, lines: [Line]) {
+  loop {
+    @plan = @build.plan(lines, @sources)
+    outputs = Set.of(@plan.flat_map(step => copy step.outputs))
+    if @build.made.all((name, _) => outputs.has(name)) { return }
+
+    // A helper may go with them, and another step may have depended on that.
+    @build.keep_outputs(@sources, outputs)
+    if @passes.is_empty() { @build.adapt_to(@sources) }
+  }
 }
 
 pub fn Attempt.next_action(self) -> Action {
@@ -171,7 +195,12 @@ pub fn Attempt.next_action(self) -> Action {
     }
   }
 
-  tool = @next_tool() else return :settled
+  waiting = @next_tool()
+  if @next_step() is some(step) and @goes_before(step, waiting) {
+    return if @runs_of(step) < @max_passes { :make(step) } else { :out_of_passes }
+  }
+
+  tool = waiting else return :settled
   if tool is :latex {
     files = @build.files(@sources)
     for at in @first_clean..@passes.size {
@@ -191,7 +220,7 @@ fn Attempt.would_go_on_as(self, at: Size) -> Bool {
   if at >= latest { return true }
   latest == @passes.size
     and @remakes.has(at)
-    and not names_changed(@passes[at].helpers, @build.helpers).has_any(names_read_by(@passes))
+    and not names_changed(@passes[at].generated, @build.generated()).has_any(names_read_by(@passes))
 }
 
 fn names_changed(before: Map<Text, Content>, after: Map<Text, Content>) -> Set<Text> {
@@ -204,10 +233,18 @@ fn names_changed(before: Map<Text, Content>, after: Map<Text, Content>) -> Set<T
 }
 
 // After an edit or a leftover LaTeX goes first, since the other tools' requests may be out of date.
-// From then on it goes last, so that one pass takes in all their work.
+// It does too if it's to make a step's input again. Otherwise it goes last, so that one pass takes
+// in all their work.
+fn Attempt.is_latex_first(self) -> Bool {
+  if @passes.size == @first_clean { return true }
+  if @plan.is_empty() { return false }
+  awaited = @build.names_awaited(@sources)
+  @plan.any(step => step.inputs.any(name => awaited.has(name)))
+}
+
 fn Attempt.next_tool(self) -> Tool? {
   is_latex_due = @build.is_due(:latex, @sources)
-  if is_latex_due and @passes.size == @first_clean { return :latex }
+  if is_latex_due and @is_latex_first() { return :latex }
   for tool in Tool.all {
     if tool is not :latex and @build.is_due(tool, @sources) { return tool }
   }
@@ -215,9 +252,30 @@ fn Attempt.next_tool(self) -> Tool? {
   if is_latex_due { :latex } else { none }
 }
 
+fn Attempt.next_step(self) -> Step? {
+  if @plan.is_empty() { return none }
+  files = @build.files(@sources)
+  copy @plan.first_where(step => not has_run(@build.made, step, step.recipe(files)))
+}
+
+fn Attempt.goes_before(self, step: Step, waiting: Tool?) -> Bool {
+  tool = waiting else return true
+  if tool is :latex { return step.stage is :before_latex or not @is_latex_first() }
+  product = tool.product(@build.job)
+  step.stage is not :after_usual_tools or @plan.any(other => other.outputs.has(product))
+}
+
+fn Attempt.runs_of(self, step: Step) -> Size {
+  @steps_run.count(
+    ran => ran.first_output == step.outputs[0] and ran.tools_before >= @first_counted
+  )
+}
+
 // The names of the files that the build depends on, or that a pass has read from this position on.
 pub fn Attempt.names_read(self, since: Size = 0) -> Set<Text> {
-  @build.names_read().union(names_read_by(@passes[since..])).union(contents.names_absent(@sources))
+  var names = @build.names_read().union(names_read_by(@passes[since..]))
+  for step in @plan { names.extend(step.inputs) }
+  names.union(contents.names_absent(@sources))
 }
 
 fn names_read_by(passes: [Pass]) -> Set<Text> {
@@ -226,10 +284,13 @@ fn names_read_by(passes: [Pass]) -> Set<Text> {
   names
 }
 
-// The names of the sources that a helper has hidden at any point in this attempt.
+// The names of the sources that a helper or a step's output has hidden at any point in this
+// attempt.
 pub fn Attempt.names_overwritten(self) -> List<Text> {
   @sources.keys().filter(name => {
-    @build.helpers.has(name) or @passes.any(pass => pass.helpers.has(name))
+    @build.helpers.has(name)
+      or @build.made.has(name)
+      or @passes.any(pass => pass.generated.has(name))
   })
 }
 
@@ -284,7 +345,7 @@ pub fn Attempt.record(edit self, tool: Tool, output: Output, outside: Version = 
   if tool is :latex {
     files = @build.files(@sources)
     footprint = Footprint.new(files, output.recording.inputs)
-    @passes.push(Pass { footprint, helpers: @build.helpers })
+    @passes.push(Pass { footprint, helpers: @build.helpers, generated: @build.generated() })
     @written = proof_only(@written + output.names_written(files))
     @unrecorded.add_all(output.unrecorded)
   }
@@ -301,7 +362,8 @@ pub fn Attempt.record(edit self, tool: Tool, output: Output, outside: Version = 
     if drop_leftovers(edit @build, edit @inherited, found, @sources) { @first_clean = @passes.size }
 
     has_program_written = not @unrecorded.is_empty()
-    implied = names_implied(@build, found, @sources, @passes, has_program_written)
+    var implied = names_implied(@build, found, @sources, @passes, has_program_written)
+    implied.add_all(names_written_for(@plan, output))
     @build.depend_on(@sources, implied)
     prove has_program_written or (output.unrecorded.is_empty() and (old @unrecorded).is_empty())
     prove if has_program_written {
@@ -316,6 +378,14 @@ pub fn Attempt.record(edit self, tool: Tool, output: Output, outside: Version = 
     // An edit to a database or a style only reaches LaTeX now, if the tool made something new.
     @build.adapt_to(@sources)
   }
+}
+
+// Takes in a step's good run.
+pub fn Attempt.record_step(edit self, step: Step, made: Map<Text, Made>) {
+  @steps_run.push(StepRun { first_output: step.outputs[0], tools_before: @tools_run.size })
+  @made_at.retain((name, _) => not made.has(name))
+  @build.record_step(@sources, made)
+  if @passes.is_empty() { @build.adapt_to(@sources) }
 }
 
 fn Attempt.drop_stale_files(edit self) {
@@ -335,7 +405,7 @@ fn Attempt.drop_stale_files(edit self) {
     (old @build).helpers.get(name)?.digest == helper.digest
   }
 
-  stale = stale_files(@build.helpers, @passes, @made_at, is_remade: not @remakes.is_empty())
+  stale = stale_files(@build.generated(), @passes, @made_at, is_remade: not @remakes.is_empty())
   if stale.is_empty() { return }
   @build.drop_to_remake(stale)
 
@@ -361,11 +431,20 @@ fn names_implied(
   var names = contents.names_absent(sources)
 
   // Nothing says what a program started by LaTeX has read.
-  if has_program_written { names.add_all(contents.names_inside(sources)) }
+  if has_program_written {
+    names.add_all(contents.names_inside(sources))
+    names.extend(build.made.keys())
+  }
 
   // A write-once file stands for whatever the pass that made it read.
   if not build.names_only_read(found).is_empty() { names.add_all(names_read_by(passes)) }
   names
+}
+
+// The steps' inputs that a pass wrote. If she changes her old copy of one, it has to be written
+// again.
+fn names_written_for(plan: [Step], output: Output) -> Set<Text> {
+  Set.of(plan.flat_map(step => copy step.inputs)).intersection(output.recording.outputs)
 }
 
 // Takes in LaTeX's last pass, which is at this position and began with `found`.
@@ -395,8 +474,8 @@ fn stale_files(
     if settled.has(file) and not result.has(file) and at < passes.size {
       every name in names_read_by(passes) {
         made_at.has(name)
-          or passes[passes.size - 1].helpers.get(name)?.digest != settled.get(name)?.digest
-          or passes[at].helpers.get(name)?.digest == settled.get(name)?.digest
+          or passes[passes.size - 1].generated.get(name)?.digest != settled.get(name)?.digest
+          or passes[at].generated.get(name)?.digest == settled.get(name)?.digest
       }
     }
   }
@@ -406,7 +485,7 @@ fn stale_files(
 
   // A started program may read a helper that LaTeX doesn't. But one with the time in it never
   // settles, so an unread one only counts once, and not at all if the last pass changed it.
-  restless = names_changed(passes[passes.size - 1].helpers, settled)
+  restless = names_changed(passes[passes.size - 1].generated, settled)
   names_read = names_read_by(passes)
   makings = Set.of(present.values())
   for at, pass in passes {
@@ -415,12 +494,12 @@ fn stale_files(
         every name in names_read {
           made_at.has(name)
             or restless.has(name)
-            or passes[made].helpers.get(name)?.digest == settled.get(name)?.digest
+            or passes[made].generated.get(name)?.digest == settled.get(name)?.digest
         }
       }
     }
 
-    is_stale = makings.has(at) and names_changed(pass.helpers, settled).any(name => {
+    is_stale = makings.has(at) and names_changed(pass.generated, settled).any(name => {
       not (made_at.has(name) or restless.has(name)) and (names_read.has(name) or not is_remade)
     })
 

@@ -1,4 +1,5 @@
 import ./helpers { output_of, version_of }
+import ./steps
 
 // Runs an attempt on a document whose passes each turn one .aux file into another.
 fn run_to_end(edit attempt: Attempt, next_aux: fn(Str) -> Text) -> Action {
@@ -72,4 +73,68 @@ test "LaTeX goes first after an edit, and then waits for the other tools" {
   expect attempt.next_action() == :run(:makeindex)
   expect Attempt.new(attempt.build, version_of([("t.tex", "edited")]), 20).next_action()
     == :run(:latex)
+}
+
+// Returns what was run, and how it ended. Each pass writes the same helpers and reads just t.tex.
+fn run_with_steps(edit attempt: Attempt, lines: Str, writes: [(Str, Str)] = []) -> Text {
+  var ran = ""
+  loop {
+    attempt.follow(steps.parse(lines))
+    match attempt.next_action() {
+      :make(step) => {
+        made = Made {
+          content: Content.new([]),
+          recipe: step.recipe(attempt.build.files(attempt.sources)),
+        }
+
+        attempt.record_step(step, Map.of(step.outputs, name => (copy name, made)))
+        ran += "{step.outputs[0]} "
+      }
+      :run(tool) => {
+        attempt.record(tool, output_of(attempt.build.helpers, ["t.tex"], writes))
+        ran += "{tool.name} "
+      }
+      :settled => return ran + "settled"
+      :cycle(_) | :out_of_passes => return ran + "unsettled"
+    }
+  }
+}
+
+test "steps run before LaTeX, before the usual tools or after them, as their inputs need" {
+  var attempt = new_attempt()
+  lines = "last : t.ind : true\nt.mst : t.idx : true\nfirst : t.tex : true"
+  expect run_with_steps(edit attempt, lines, [("t.idx", "")])
+    == "first latex t.mst makeindex last latex settled"
+}
+
+test "a step takes the place of the usual tool, whatever it waits for" {
+  var attempt = new_attempt()
+  lines = "t.ind : t.idx {each("", "t.bbl")} : true"
+  expect run_with_steps(edit attempt, lines, [("t.idx", "")]) == "latex t.ind latex settled"
+}
+
+test "each step has its own count of runs" {
+  var attempt = new_attempt(1)
+  expect run_with_steps(edit attempt, "a : t.tex : true\nb : a : true") == "a b latex settled"
+}
+
+test "an output goes with its line, and so does all that was made from it" {
+  var first = new_attempt()
+  expect run_with_steps(edit first, "x : t.ind : true\nt.idx : t.tex : true")
+    == "t.idx latex makeindex x latex settled"
+  var second = Attempt.new(first.build, first.sources, 20)
+  expect run_with_steps(edit second, "x : t.ind : true") == "settled"
+  expect second.build.generated().is_empty()
+}
+
+test "a step runs again for another command or output, but not for another place or order" {
+  var first = new_attempt()
+  _ = run_with_steps(edit first, "a b : t.tex : true")
+  (lines, ran) = each(
+    ("\nb a : t.tex missing : true", "settled"),
+    ("a b : t.tex : false", "a settled"),
+    ("a : t.tex : true", "a settled"),
+  )
+  var second = Attempt.new(first.build, first.sources, 20)
+  expect run_with_steps(edit second, lines) == ran
 }

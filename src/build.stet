@@ -2,6 +2,8 @@
 // each tool last read. It's a plain value, so a pass that fails can't have touched it.
 import bytes { Bytes }
 import ./contents { Content, Footprint, Version }
+import ./planner { Recipe, Step }
+import ./steps
 import ./tex_files { Recording }
 import ./tools { Tool }
 
@@ -32,33 +34,72 @@ pub data Typesetting {
   document: Content?,    // none if there was nothing to print yet
 }
 
+// An output of one of her steps.
+pub data Made { content: Content, recipe: Recipe }
+
+// Whether these have all that the step makes by this recipe.
+pub fn has_run(made: Map<Text, Made>, step: Step, recipe: Recipe) -> Bool {
+  step.outputs.all(name => made.get(name) is some(output) and output.recipe == recipe)
+}
+
 pub type Build {
   pub readonly job: Text,
   pub readonly helpers: Map<Text, Content> = Map(),
   pub readonly typesetting: Typesetting? = none,
   pub readonly requests: Map<Tool, Version> = Map(),  // what each other tool last read
   pub readonly overwritten: Version = Map(),          // the sources that LaTeX's helpers hide
+  // the steps' outputs, which only the steps can change
+  pub readonly made: Map<Text, Made> = Map(),
+  awaited: Set<Text> = Set(),  // the helpers that were dropped for LaTeX's next pass to make again
 }
 
 pub Build is Bytes
 
 pub fn Build.new(job: Str) -> Build { Build { job } }
 
-// The files that a tool would find. A helper hides a source that a pass has overwritten.
+// The files that a tool would find. A helper hides a source that a pass has overwritten, and a
+// step's output hides either.
 pub fn Build.files(self, sources: Version) -> Version {
   claim every name: Text {
     result.get(name)
-      == if @helpers.get(name) is some(helper) { helper.digest } else { sources.get(name) }
+      == if @made.get(name) is some(output) {
+        output.content.digest
+      } else if @helpers.get(name) is some(helper) {
+        helper.digest
+      } else {
+        sources.get(name)
+      }
   }
 
   var files = copy sources
   for name, helper in @helpers { files[name] = helper.digest }
+  for name, output in @made { files[name] = output.content.digest }
   files
 }
 
-// What a bibliography or index tool would read, or none if the document doesn't ask for it.
+// The helpers and the steps' outputs together.
+pub fn Build.generated(self) -> Map<Text, Content> {
+  var generated = copy @helpers
+  for name, output in @made { generated[name] = output.content }
+  generated
+}
+
+// The steps that apply. One whose input is about to be made again still does.
+pub fn Build.plan(self, lines: [steps.Line], sources: Version) -> List<Step> {
+  if lines.is_empty() { return [] }
+  helpers = Set.of(@helpers.keys()).union(@names_awaited(sources))
+  planner.plan(@job, lines, contents.names_inside(sources), helpers)
+}
+
+pub fn Build.names_awaited(self, sources: Version) -> Set<Text> {
+  if @is_due(:latex, sources) { copy @awaited } else { Set() }
+}
+
+// What a bibliography or index tool would read, or none if the document doesn't ask for it, or a
+// step has taken its place.
 pub fn Build.request(self, tool: Tool, sources: Version) -> Version? {
-  tool.request(@job, @helpers, @files(sources))
+  if @made.has(tool.product(@job)) { return none }
+  tool.request(@job, @generated(), @files(sources))
 }
 
 // Whether the tool's inputs differ in content from those of its last run.
@@ -77,7 +118,7 @@ pub spec fn Build.is_settled(self, sources: Version) -> Bool {
 
 pub fn Build.document(self) -> Content? { copy (try @typesetting).document }
 
-// The names of the files that any tool read in its last run.
+// The names of the files that any tool or step read in its last run, and of the steps file.
 pub fn Build.names_read(self) -> Set<Text> {
   claim if @typesetting is some(pass) {
     every name, _ in pass.footprint.inputs { result.has(name) }
@@ -90,6 +131,8 @@ pub fn Build.names_read(self) -> Set<Text> {
   var names = Set<Text>()
   if @typesetting is some(last) { names.extend(last.footprint.inputs.keys()) }
   for _, request in @requests { names.extend(request.keys()) }
+  for _, output in @made { names.extend(output.recipe.inputs.keys()) }
+  names.add(steps.file_name(@job))
   names
 }
 
@@ -151,6 +194,19 @@ pub fn Build.record(
   }
 }
 
+// Takes in the outputs of a step's good run.
+pub fn Build.record_step(edit self, sources: Version, made: Map<Text, Made>) {
+  for name, output in made { @made[name] = output }
+  @helpers.retain((name, _) => not made.has(name))
+  @drop_unwanted_products(sources)
+}
+
+// Drops the steps' outputs, apart from these.
+pub fn Build.keep_outputs(edit self, sources: Version, names: Set<Text>) {
+  @made.retain((name, _) => names.has(name))
+  @drop_unwanted_products(sources)
+}
+
 fn Build.record_typesetting(edit self, files: Version, output: Output, unrecorded: Set<Text>) {
   claim @typesetting is some(last) and every name, helper in @helpers {
     if last.rewritten.has(name) {
@@ -183,6 +239,7 @@ fn Build.record_typesetting(edit self, files: Version, output: Output, unrecorde
   }
 
   @helpers = helpers
+  @awaited = Set()
   footprint = Footprint.new(files, output.recording.inputs)
   @typesetting = Typesetting { footprint, rewritten, document: output.product }
 }
@@ -256,7 +313,8 @@ pub spec fn Build.has_pass_of(self, earlier: Build) -> Bool {
     and every name, digest in before.footprint.inputs { after.footprint.inputs.get(name) == digest }
 }
 
-// Counts these sources among those that LaTeX last read. A helper stands in for one that it hides.
+// Counts these sources and steps' outputs among the files that LaTeX last read. A helper stands in
+// for a source that it hides.
 pub fn Build.depend_on(edit self, sources: Version, names: Set<Text>) {
   claim identical(@helpers, old @helpers)
   claim @has_pass_of(old self)
@@ -269,13 +327,16 @@ pub fn Build.depend_on(edit self, sources: Version, names: Set<Text>) {
 
   edit last = @typesetting else return
   for name in names {
-    if sources.get(name) is some(digest) and not last.footprint.inputs.has(name) {
+    if last.footprint.inputs.has(name) { continue }
+    if @made.get(name) is some(output) {
+      last.footprint.inputs[name] = output.content.digest
+    } else if sources.get(name) is some(digest) {
       last.footprint.inputs[name] = @helpers.get(name)?.digest else digest
     }
   }
 }
 
-// Has every tool run again, from the helpers that are here.
+// Has every tool but her steps run again, from the helpers that are here.
 pub fn Build.forget_inputs(edit self) {
   if edit @typesetting is some(last) { last.footprint = Footprint.new(Map(), Set()) }
   for tool in @requests.keys() { @requests[tool] = Map() }
@@ -297,6 +358,7 @@ pub fn Build.drop_to_remake(edit self, names: Set<Text>) {
 
   @depend_on(@files(Map()), names)
   @drop_helpers(names)
+  @awaited.add_all(names)
 }
 
 pub spec fn Build.hides_no_edit(self, sources: Version) -> Bool {

@@ -11,8 +11,8 @@ type Definitions = Map<Text, Reference>
 // the references that changed, with the values that they went through. `hers` has the sources that
 // LaTeX overwrote, which a pass finds when there's no helper to hide them.
 pub fn describe(attempt: Attempt, first: Size, hers: Map<Text, Content>) -> List<Text> {
-  var states = attempt.passes[first..].map(pass => copy pass.helpers)
-  states.push(attempt.build.helpers)
+  var states = attempt.passes[first..].map(pass => copy pass.generated)
+  states.push(attempt.build.generated())
   for edit state in states {
     for name, content in hers {
       if not state.has(name) { state[name] = content }
@@ -29,7 +29,7 @@ pub fn describe(attempt: Attempt, first: Size, hers: Map<Text, Content>) -> List
     names.retain(name => last_read.has(name) or states[states.size - 1].has(name))
 
     // LaTeX may have looked for a file that has only just appeared.
-    names.extend(attempt.build.helpers.keys().filter(name => not states[0].has(name)))
+    names.extend(attempt.build.generated().keys().filter(name => not states[0].has(name)))
   }
 
   chapters = states.map(state => tools.chapter_files(attempt.build.job, state))

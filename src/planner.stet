@@ -1,5 +1,6 @@
 // Works out from her lines which steps apply, and in what order. It goes by the files' names alone.
 import graph
+import ./contents { Version }
 import ./sources
 import ./steps { Line, Names, Refusal }
 import ./tools { Tool }
@@ -14,6 +15,18 @@ pub data Step {
   command: Text,
   stem: Text?,  // what the line's % stands for
   stage: Stage = :before_latex,
+}
+
+// All that a step's run goes by. It isn't run again while this stays the same.
+pub data Recipe { command: Text, stem: Text?, outputs: Set<Text>, inputs: Version }
+
+pub fn Step.recipe(self, files: Version) -> Recipe {
+  Recipe {
+    command: @command,
+    stem: @stem,
+    outputs: Set.of(@outputs),
+    inputs: contents.select(files, @inputs),
+  }
 }
 
 // What's known of a step's output: when it can be made, and the lines that have a part in it.

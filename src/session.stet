@@ -396,6 +396,7 @@ fn Session.pursue(edit self, edit attempt: Attempt, snapshot: Listing) -> Ending
     @lock.check()
     tool = match attempt.next_action() {
       :run(next) => next
+      :make(_) => panic("no steps have been planned")
       :settled if attempt.build.document() is not none => return :settled
       :settled => return :failed(ToolFailure { tool: :latex, status: :exited(0) })
       :cycle(first) => return :cycle(first)
