@@ -4,5 +4,5 @@ stet 55 sha384:26ddffcae810c9e652173bd82c143449b901fbec22662ef3d37be99e9c436ea6b
 limits src/main.stet
   may read anything  // The author's links may lead anywhere, such as to a shared bibliography.
   may edit .
-  may run $--latex *, pdflatex *, bibtex *, biber *, makeindex *
+  may run $--latex *, $--shell *, pdflatex *, bibtex *, biber *, makeindex *
   only src/runner may use exec.any_program

@@ -37,6 +37,12 @@ pub data Typesetting {
 // An output of one of her steps.
 pub data Made { content: Content, recipe: Recipe }
 
+pub fn made_by(recipe: Recipe, outputs: Map<Text, Content>) -> Map<Text, Made> {
+  var made = Map<Text, Made>()
+  for name, content in outputs { made[name] = Made { content, recipe } }
+  made
+}
+
 // Whether these have all that the step makes by this recipe.
 pub fn has_run(made: Map<Text, Made>, step: Step, recipe: Recipe) -> Bool {
   step.outputs.all(name => made.get(name) is some(output) and output.recipe == recipe)

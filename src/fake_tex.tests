@@ -4,6 +4,7 @@
 import io
 import system
 import tasks
+import ./fake_shell
 
 data TexError { message: Text }
 
@@ -235,6 +236,7 @@ pub fn run_tool(name: Str) -> u8 {
         latex()
         io.remove("thesis.fls")
       }
+      "sh" => return fake_shell.run()
       "bibtex" => bibtex()
       "biber" => biber()
       "makeindex" =>

@@ -18,6 +18,7 @@ data Options {
   once: Bool,                  // exit after the first document or report
   fresh: Bool,                 // don't begin from the helper files of an earlier run
   latex: Program?,             // the typesetter to run in place of pdflatex
+  shell: Program?,             // allow the steps in FILE.steps, and run them with this, such as sh
   max_passes: MaxPasses = 20,  // give up on a document that's still changing after N passes
   ignore: List<Ignored>,       // a file or a folder that isn't part of the document
 }
@@ -25,6 +26,7 @@ data Options {
 Options is cli.Cli {
   file as "FILE.tex"
   latex as "--latex PROGRAM"
+  shell as "--shell PROGRAM"
   ignore as "--ignore PATH"
 }
 
@@ -70,6 +72,7 @@ fn settle(options: Options) -> u8 {
     once: options.once,
     fresh: options.fresh,
     latex: options.latex?.setting() else "pdflatex",
+    shell: options.shell?.setting(),
     max_passes: options.max_passes,
     ignored,
   }

@@ -3,18 +3,22 @@ import exec
 import io
 import system
 import ./build { Output }
-import ./contents { Version, is_outside }
+import ./contents { Content, Version, is_outside }
+import ./planner { Step }
+import ./steps
 import ./tex_files { Recording }
 import ./tools { Tool }
 import ./workspace { Workspace }
 
 pub data Runner {
   job: Text,
-  latex: Setting,  // the program
-  logs: Path,      // the folder for what each tool prints
+  latex: Setting,   // the program
+  shell: Setting?,  // the program for her steps, if she allows them
+  logs: Path,       // the folder for what each tool prints
 }
 
 pub data ToolFailure { tool: Tool, status: exec.ExitStatus }
+pub data StepFailure { step: Step, status: exec.ExitStatus, missing: List<Text> = [] }
 
 // These differ from pass to pass, and no pass reads them.
 const byproducts: List<Text> = [
@@ -34,21 +38,32 @@ pub fn Runner.program(self, tool: Tool) -> Setting {
 }
 
 fn Runner.log(self, tool: Tool) -> Path { "{@logs}/{tool.name}.log" }
+fn Runner.step_log(self) -> Path { "{@logs}/step.log" }
 
 // Returns once the tool and all that it started have ended. Canceling the task stops them.
 pub fn Runner.run(self, tool: Tool, work: Path) -> exec.ExitStatus {
+  run_logged(exec.any_program(@program(tool), tool.arguments(@job)), work, @log(tool))
+}
+
+// The same for a step. The argument after the command is the shell's $0.
+pub fn Runner.run_step(self, step: Step, work: Path) -> exec.ExitStatus {
+  shell = @shell else panic("steps are refused without a shell")
+  var arguments: List<Text> = ["-c", step.command]
+  if step.stem is some(stem) { arguments += ["sh", stem] }
+  run_logged(exec.any_program(shell, arguments), work, @step_log())
+}
+
+fn run_logged(command: Command, work: Path, log: Path) -> exec.ExitStatus {
   options = exec.Start {
     folder: work.any_links(),
-    output: :file(@log(tool), :truncate),
+    output: :file(log, :truncate),
     error: :same_as_output,
     group: :tree(0s),
     // TeX otherwise breaks its messages at 79 columns, even in the middle of a file's name.
     settings: [exec.EnvVar { name: "max_print_line", value: "10000" }],
   }
 
-  (exec.run(exec.any_program(@program(tool), tool.arguments(@job)), options) catch e {
-    e.result
-  }).status
+  (exec.run(command, options) catch e { e.result }).status
 }
 
 // The files that LaTeX has opened so far, or none if it hasn't said.
@@ -68,18 +83,20 @@ pub fn Runner.unrecorded(self, edit workspace: Workspace) -> Set<Text> {
   written.difference(recording.outputs)
 }
 
-// Reads what a pass made, and fails with a ToolFailure unless it succeeded.
+// Reads what a pass made, and fails with a ToolFailure unless it succeeded. Whatever it wrote over
+// `step_outputs` is left out.
 pub fn Runner.collect(
   self,
   tool: Tool,
   status: exec.ExitStatus,
   edit workspace: Workspace,
   sources: Version,
+  step_outputs: Set<Text> = Set(),
 ) -> Output {
   claim if succeeds { status is :exited(0) }
 
   if status is not :exited(0) { fail ToolFailure { tool, status } }
-  var helpers = workspace.generated_files(sources)
+  var helpers = workspace.generated_files(sources, step_outputs)
   product = copy helpers.get(tool.product(@job))
 
   // A document that's only a bibliography has no pages until its second pass.
@@ -93,13 +110,44 @@ pub fn Runner.collect(
   Output { product, helpers, recording, unrecorded }
 }
 
-// Says what went wrong, followed by the end of what the tool printed.
+// Reads a step's outputs, and fails with a StepFailure unless it succeeded.
+pub fn collect_step(
+  step: Step,
+  status: exec.ExitStatus,
+  workspace: Workspace,
+) -> Map<Text, Content> {
+  if status is not :exited(0) { fail StepFailure { step, status } }
+  var left = Map<Text, Content>()
+  for name in step.outputs {
+    if workspace.read(name) is some(content) { left[name] = content }
+  }
+
+  missing = step.outputs.filter(name => not left.has(name))
+  if not missing.is_empty() { fail StepFailure { step, status, missing } }
+  left
+}
+
 pub fn Runner.explain(self, failure: ToolFailure) -> List<Text> {
   ToolFailure { tool, status } = failure
-  program = @program(tool)
+  missing = if tool is :latex { "{@job}.pdf, or no {@job}.fls" } else { tool.product(@job) }
+  explain_status("{@program(tool)}", status, missing, @log(tool))
+}
+
+pub fn Runner.explain_step(self, failure: StepFailure) -> List<Text> {
+  StepFailure { step, status, missing } = failure
+  program = "The step for {step.outputs[0]}, on line {step.line} of {steps.file_name(@job)},"
+  explain_status(program, status, missing.join(" or "), @step_log())
+}
+
+// Says what went wrong, followed by the end of what the program printed.
+fn explain_status(
+  program: Str,
+  status: exec.ExitStatus,
+  missing: Str,
+  log_path: Path,
+) -> List<Text> {
   headline = match status {
-    :exited(0) if tool is :latex => "{program} made no {@job}.pdf, or no {@job}.fls"
-    :exited(0) => "{program} made no {tool.product(@job)}"
+    :exited(0) => "{program} made no {missing}"
     :exited(code) => "{program} failed with exit code {code}"
     :killed(signal) => "{program} was killed by signal {signal}"
     :needs_terminal => "{program} tried to use the terminal"
@@ -108,9 +156,9 @@ pub fn Runner.explain(self, failure: ToolFailure) -> List<Text> {
     :failed(reason) => return ["{program} can't be started: {reason}."]
   }
 
-  log = io.open(@log(tool))
+  log = io.open(log_path)
   printed = log.reader(at: max(log.size() - bytes_to_show, 0)).read_all().utf8_lossy()
-  var lines: List<Text> = ["{headline}. All that it printed is in {@log(tool).display()}."]
+  var lines: List<Text> = ["{headline}. All that it printed is in {log_path.display()}."]
   for line in printed.lines().filter(line => not line.is_blank()).last_items(lines_to_show) {
     lines.push("  {line}")
   }

@@ -3,7 +3,7 @@ import ./fake_tex
 
 // A program that runs one pass of LaTeX in work/, and prints what came of it.
 fn one_pass() -> u8 {
-  runner = Runner { job: "thesis", latex: "pdflatex", logs: "." }
+  runner = Runner { job: "thesis", latex: "pdflatex", shell: none, logs: "." }
   var workspace = Workspace.new("work")
   {
     output = runner.collect(

@@ -1,4 +1,6 @@
 // Makes attempts to settle the document, and tells the author how each one ended.
+part making
+
 import exec
 import io
 import printf
@@ -11,10 +13,12 @@ import ./flips
 import ./lock { Lock }
 import ./memory { Memory }
 import ./outside { PassStart }
-import ./runner { Runner, ToolFailure }
+import ./planner { Step }
+import ./runner { Runner, StepFailure, ToolFailure }
 import ./saves { Saves }
 import ./scanner { Listing }
 import ./sources { Filter, Sources }
+import ./steps { Line, Refusal }
 import ./tex_files { Recording }
 import ./tools { Tool }
 import ./workspace { Workspace }
@@ -24,6 +28,7 @@ pub data Settings {
   once: Bool,
   fresh: Bool,
   latex: Setting,
+  shell: Setting?,
   max_passes: MaxPasses,
   ignored: List<Text>,
 }
@@ -31,13 +36,21 @@ pub data Settings {
 pub table Verdict | exit_code: u8 {
   settled         | 0
   failed          | 1
+  refused         | 2
   never_settles   | 3
 }
 
 // A signal has asked the program to end.
 pub data Canceled {}
 
-type Ending = settled | failed(ToolFailure) | cycle(Size) | out_of_passes | interrupted
+type Ending =
+  | settled
+  | failed(ToolFailure)
+  | step_failed(StepFailure)
+  | refused(Refusal)
+  | cycle(Size)
+  | out_of_passes
+  | interrupted
 
 // The work on one version of the sources: its last attempt, and the sources that decided the
 // ending.
@@ -69,7 +82,7 @@ type Session {
 
 // `state` is the folder that's kept for this document.
 pub fn run(settings: Settings, state: Path) -> Verdict {
-  Settings { job, latex, ignored, .. } = settings
+  Settings { job, latex, shell, ignored, .. } = settings
   lock = Lock.new(state)
   filter = Filter { job, ignored }
   work: Path = "{state}/work"
@@ -82,7 +95,7 @@ pub fn run(settings: Settings, state: Path) -> Verdict {
     sources: Sources.new(filter, work),
     saves: Saves.new(filter),
     workspace: Workspace.new(work),
-    runner: Runner { job, latex, logs: state },
+    runner: Runner { job, latex, shell, logs: state },
     memory,
     settled,
     start: settled,
@@ -130,13 +143,14 @@ fn Session.run(edit self) -> Verdict {
   }
 
   // There's no other way to start a tool, or to write a file.
-  claim never uses programs except [Session.run_unless_saved]
+  claim never uses programs except [Session.run_unless_saved, Session.make_unless_saved]
   claim never uses files except [
     files.read,
     display,
     Workspace.fill,
     Memory.save,
     Runner.run,
+    Runner.run_step,
     Lock.retake,
   ]
 
@@ -177,12 +191,12 @@ fn Session.run_round(edit self) -> Round {
     identical(build, if Attempt.new called { Build.new((old @settings).job) } else { old @start })
   }
 
-  claim before Session.pursue(_, pursued, _) {
+  claim before Session.pursue(_, pursued, _, _) {
     last Attempt.new returned made and identical(pursued, made)
   }
 
   claim if succeeds {
-    last Session.pursue(_, pursued, _) returned ended
+    last Session.pursue(_, pursued, _, _) returned ended
       and identical(result.attempt, pursued)
       and result.ending == ended
   }
@@ -197,7 +211,7 @@ fn Session.run_round(edit self) -> Round {
 
   // A build is remembered if it settled, and no other is, either here or on the disk.
   claim before Memory.save(_, build) {
-    last Session.pursue(_, pursued, _) returned :settled and identical(build, pursued.build)
+    last Session.pursue(_, pursued, _, _) returned :settled and identical(build, pursued.build)
   }
 
   claim if succeeds {
@@ -226,22 +240,30 @@ fn Session.run_round(edit self) -> Round {
   }
 
   snapshot = @take_snapshot()
+  listed = @read_steps(snapshot)
   var attempt = Attempt.new(@start, @with_outside(snapshot.files), @settings.max_passes)
   had_helpers = not attempt.build.helpers.is_empty()
-  var ending = @pursue(edit attempt, snapshot)
-  var names_read = @names_read(attempt, ending)
+  var ending = @pursue(edit attempt, snapshot, listed)
+  var names_read = @names_read(attempt, ending, listed)
 
   // The helpers of a good version can break the next, as when a package that wrote in them is gone.
   // Until LaTeX has settled, they can reach the other tools too, through what it writes for them.
-  is_retried = had_helpers
-    and ending is :failed(ToolFailure { tool, status: :exited(_) })
-    and (tool is :latex or attempt.build.is_due(:latex, attempt.sources))
+  is_retried = had_helpers and match ending {
+    :failed(ToolFailure { tool, status: :exited(_) }) =>
+      tool is :latex or attempt.build.is_due(:latex, attempt.sources)
+    :step_failed(StepFailure { step, status: :exited(_), .. }) =>
+      step.stage is not :before_latex and attempt.build.is_due(:latex, attempt.sources)
+    :refused(_) => attempt.build.is_due(:latex, attempt.sources)
+      and not @is_refused_outright(listed, attempt.sources)
+    else => false
+  }
+
   if is_retried {
     say("That failed. Trying again without the old helper files.")
     attempt =
       Attempt.new(Build.new(@settings.job), @with_outside(snapshot.files), @settings.max_passes)
-    ending = @pursue(edit attempt, snapshot)
-    names_read.add_all(@names_read(attempt, ending))
+    ending = @pursue(edit attempt, snapshot, listed)
+    names_read.add_all(@names_read(attempt, ending, listed))
 
     lost = attempt.build.chapters_lost(@start)
     if ending is :settled and not lost.is_empty() {
@@ -266,7 +288,7 @@ fn Session.with_outside(self, files: Version) -> Version {
 }
 
 // The files on which the ending depends, and so those in which an edit calls for a new attempt.
-fn Session.names_read(edit self, attempt: Attempt, ending: Ending) -> Set<Text> {
+fn Session.names_read(edit self, attempt: Attempt, ending: Ending, listed: Str) -> Set<Text> {
   match ending {
     :settled => attempt.build.names_read()
     :failed(failure) => {
@@ -274,7 +296,8 @@ fn Session.names_read(edit self, attempt: Attempt, ending: Ending) -> Set<Text> 
       if @has_program_written() { names.add_all(contents.names_inside(attempt.sources)) }
       names
     }
-    :cycle(_) | :out_of_passes | :interrupted => attempt.names_read()
+    :refused(_) => attempt.names_read().union(names_matched(listed, attempt.sources))
+    :step_failed(_) | :cycle(_) | :out_of_passes | :interrupted => attempt.names_read()
   }
 }
 
@@ -289,7 +312,7 @@ fn Session.files_opened(self, tool: Tool, attempt: Attempt) -> Recording {
     return @runner.recording(@workspace.folder, attempt.sources) else Recording {}
   }
 
-  named = tool.files_named(@settings.job, attempt.build.helpers)
+  named = tool.files_named(@settings.job, attempt.build.generated())
 
   // A search path may lead past the copy, to her own file.
   sought = named.filter(name => not (contents.is_outside(name) or attempt.sources.has(name)))
@@ -366,7 +389,8 @@ fn Session.take_snapshot(edit self) -> Listing {
   Listing { ..listing, files }
 }
 
-fn Session.pursue(edit self, edit attempt: Attempt, snapshot: Listing) -> Ending {
+// `listed` is the text of the steps file.
+fn Session.pursue(edit self, edit attempt: Attempt, snapshot: Listing, listed: Str) -> Ending {
   claim if succeeds and result is :settled { attempt.build.is_settled(attempt.sources) }
   claim every name: Text {
     contents.is_outside(name) or attempt.sources.get(name) == (old attempt).sources.get(name)
@@ -377,7 +401,7 @@ fn Session.pursue(edit self, edit attempt: Attempt, snapshot: Listing) -> Ending
   claim before Session.run_unless_saved(_, next, current) {
     last Workspace.fill(_, _, _, given) returned filled
       and filled == contents.with_outside(current.sources, Map())
-      and identical(given, next.helpers_to_give((old @settings).job, current.build.helpers))
+      and identical(given, next.helpers_to_give((old @settings).job, current.build.generated()))
       and Workspace.fill.calls.size > Session.run_unless_saved.calls.size
   }
 
@@ -386,24 +410,29 @@ fn Session.pursue(edit self, edit attempt: Attempt, snapshot: Listing) -> Ending
     last Runner.collect returned left and identical(left, taken)
   }
 
-  claim before Runner.collect(_, judged, exit, _, _) {
+  claim before Runner.collect(_, judged, exit, _, _, _) {
     last Session.run_unless_saved(_, ran, _) returned some(ended)
       and ran == judged
       and ended == exit
   }
 
+  lines = permitted_lines(listed, @runner.shell is not none) catch refusal {
+    return :refused(refusal)
+  }
+
   loop {
     @lock.check()
+    attempt.follow(lines) catch refusal { return :refused(refusal) }
     tool = match attempt.next_action() {
       :run(next) => next
-      :make(_) => panic("no steps have been planned")
+      :make(step) => return @make(step, edit attempt, snapshot) else continue
       :settled if attempt.build.document() is not none => return :settled
       :settled => return :failed(ToolFailure { tool: :latex, status: :exited(0) })
       :cycle(first) => return :cycle(first)
       :out_of_passes => return :out_of_passes
     }
 
-    helpers = tool.helpers_to_give(@settings.job, attempt.build.helpers)
+    helpers = tool.helpers_to_give(@settings.job, attempt.build.generated())
     copied = @workspace.fill(@sources, snapshot, helpers)
     if copied != contents.with_outside(attempt.sources, Map()) { return :interrupted }
 
@@ -415,6 +444,7 @@ fn Session.pursue(edit self, edit attempt: Attempt, snapshot: Listing) -> Ending
       status,
       edit @workspace,
       attempt.sources,
+      Set.of(attempt.build.made.keys()),
     ) catch ToolFailure(failure) {
       @wait_out_removal()
       return :failed(failure)
@@ -445,13 +475,7 @@ fn Session.run_unless_saved(edit self, tool: Tool, attempt: Attempt) -> exec.Exi
   (runner, work) = (copy @runner, copy @workspace.folder)
   start = @sources.outside.pass_start()
   (watched, status) = tasks.race(
-    () => {
-      name = @wait_until_outdated(tool, attempt, start) catch e {
-        return if tasks.is_canceled() { :tool_ended } else { :broke(e) }
-      }
-
-      Watched.outdated(name)
-    },
+    () => watch(() => @wait_until_outdated(tool, attempt, start)),
     () => runner.run(tool, work),
   )
 
@@ -463,8 +487,21 @@ fn Session.run_unless_saved(edit self, tool: Tool, attempt: Attempt) -> exec.Exi
     :broke(e) => fail e
   }
 
-  say("Starting again, since the sources have changed. One of them is {saved}")
+  say_starting_again(saved)
   none
+}
+
+// The wait is canceled when the tool ends.
+fn watch(wait_for_save: fn() -> Text fails io.Error) -> Watched {
+  name = wait_for_save() catch e {
+    return if tasks.is_canceled() { :tool_ended } else { :broke(e) }
+  }
+
+  :outdated(name)
+}
+
+fn say_starting_again(saved: Str) {
+  say("Starting again, since the sources have changed. One of them is {saved}")
 }
 
 // This polls as well, because a pass may go on to read a file that was saved earlier.
@@ -524,6 +561,9 @@ fn Session.conclude(self, attempt: Attempt, ending: Ending) -> Verdict {
       return :settled
     }
     :failed(failure) => (:failed, @runner.explain(failure))
+    :step_failed(failure) => (:failed, @runner.explain_step(failure))
+    :refused(Refusal { line, reason }) =>
+      (:refused, ["{steps.file_name(job)} is refused at line {line}: {reason}."])
     :cycle(first) => {
       headline = "{job}.tex will never settle: pass {passes + 1} would repeat pass {first + 1}."
       (:never_settles, [headline] + @describe_flips(attempt, first))

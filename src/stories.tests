@@ -47,3 +47,21 @@ pub fn expect_restart_to_run_nothing() {
   expect run_once() == CommandResult { stdout: "thesis.pdf is up to date.\n" }
   expect tools_run() == ""
 }
+
+pub fn list_steps(lines: [Str]) { write_file("thesis.steps", lines.join("\n")) }
+
+// The tools that this output says were run, with each step as its first output.
+pub fn work_in(stdout: Str) -> Text {
+  stdout.lines()
+    .filter_map(line => line.strip_prefix("Running ") else line.strip_prefix("Making "))
+    .join(" ")
+}
+
+// Builds once with her steps allowed, and returns what was run.
+pub fn build_with_steps(exit_code: Int = 0) -> Text {
+  Exec.calls.clear()
+  result = run_once("--shell sh")
+  expect result.exit_code == exit_code
+  expect result.stdout.count("Making ") == Exec.calls.count(words => words[0] == "sh")
+  work_in(result.stdout)
+}

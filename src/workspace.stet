@@ -28,7 +28,7 @@ pub fn Workspace.fill(
   io.make_folders(@folder, durable: false)
   top = io.Folder.open_to_edit(@folder)
   var given = copy helpers
-  given.retain((name, _) => has_room(wanted, name))
+  given.retain((name, _) => has_room(wanted, helpers, name))
   found = @scanner.scan(_ => true)
   kept = remove_unwanted(top, found, wanted, given)
 
@@ -68,16 +68,29 @@ fn stamp_of(top: io.Folder, name: Str) -> Stamp {
   Stamp.new(file_details.metadata_in(top, name) else fail top.error(name, :missing))
 }
 
-// A helper gives way to a folder of hers with its name, or a file of hers with its folder's name.
+// A helper gives way to a folder of hers with its name, or any file with its folder's name.
 // LaTeX's next pass then doesn't leave it, so it goes from the build too.
-fn has_room(hers: Listing, helper: Str) -> Bool {
+fn has_room(hers: Listing, helpers: Map<Text, Content>, helper: Str) -> Bool {
   var path = helper
   while path.cut_last('/') is (parent, some(_)) {
-    if hers.files.has(parent) { return false }
+    if hers.files.has(parent) or helpers.has(parent) { return false }
     path = parent
   }
 
   not hers.folders.has(helper)
+}
+
+// Her folder as a step is to find it: without these outputs, but with the folders for them.
+pub fn with_room_for(outputs: [Text], hers: Listing, helpers: Map<Text, Content>) -> Listing {
+  var wanted = copy hers
+  wanted.files.retain((name, _) => not outputs.has(name))
+  for name in outputs {
+    if name.cut_last('/') is (parent, some(_)) and has_room(hers, helpers, name) {
+      wanted.folders.add(parent)
+    }
+  }
+
+  wanted
 }
 
 // Leaves the wanted folders, and the files that are already right. Returns the names of those
@@ -122,14 +135,29 @@ fn set_details(top: io.Folder, name: Str, details: Details) {
   }
 }
 
-// Reads every file that isn't one of these sources.
-pub fn Workspace.generated_files(edit self, sources: Version) -> Map<Text, Content> {
+// Reads every file that isn't one of these sources, apart from those that are skipped.
+pub fn Workspace.generated_files(
+  edit self,
+  sources: Version,
+  skipped: Set<Text> = Set(),
+) -> Map<Text, Content> {
   var generated = Map<Text, Content>()
   for name, digest in @scanner.scan(_ => true).files {
-    if sources.get(name) != digest { generated[name] = Content.new(io.read(@scanner.path(name))) }
+    if sources.get(name) != digest and not skipped.has(name) {
+      generated[name] = Content.new(io.read(@scanner.path(name)))
+    }
   }
 
   generated
+}
+
+// Returns none unless there's a regular file, with no link on the way to it.
+pub fn Workspace.read(self, name: Str) -> Content? {
+  top = io.Folder.open_to_read(@folder)
+  scanner.if_usable(() => {
+    entry = try (file_details.metadata_in(top, name) catch io.Error { reason: :link, .. } { none })
+    if entry.kind is :file { some(Content.new(top.read(name))) } else { none }
+  })
 }
 
 // The files that have been written since the folder was filled, even if with the same contents.

@@ -1,0 +1,89 @@
+// Runs her own steps.
+part of session
+
+// The text of the steps file. Call this before any tool has had the copy.
+fn Session.read_steps(self, snapshot: Listing) -> Text {
+  name = steps.file_name(@settings.job)
+  if not snapshot.files.has(name) { return "" }
+  system.decode_file_name(io.read("{@workspace.folder}/{name}"))
+}
+
+fn permitted_lines(listed: Str, has_shell: Bool) -> List<Line> {
+  lines = steps.parse(listed)
+  if lines.first() is some(first) and not has_shell {
+    fail Refusal { line: first.number, reason: "steps only run if you allow them, with --shell sh" }
+  }
+
+  lines
+}
+
+// Runs a step and takes in its outputs. Returns an ending if the attempt can't go on.
+fn Session.make(edit self, step: Step, edit attempt: Attempt, snapshot: Listing) -> Ending? {
+  recipe = step.recipe(attempt.build.files(attempt.sources))
+  var given = attempt.build.generated()
+  given.retain((name, _) => not step.outputs.has(name))
+  wanted = workspace.with_room_for(step.outputs, snapshot, given)
+  if @workspace.fill(@sources, wanted, given) != wanted.files { return :interrupted }
+
+  @lock.check()
+  say("Making {step.outputs[0]}")
+  status = @make_unless_saved(step, attempt) else return :interrupted
+  @wait_out_removal()
+  left = runner.collect_step(step, status, @workspace) catch StepFailure(failure) {
+    return :step_failed(failure)
+  }
+
+  @lock.check()
+  attempt.record_step(step, build.made_by(recipe, left))
+  saved = try @find_edit(attempt)
+  say_starting_again(saved)
+  :interrupted
+}
+
+// Stops the step and returns none if a save makes it useless.
+fn Session.make_unless_saved(edit self, step: Step, attempt: Attempt) -> exec.ExitStatus? {
+  (runner, work) = (copy @runner, copy @workspace.folder)
+  (watched, status) = tasks.race(
+    () => watch(() => @wait_until_step_outdated(attempt)),
+    () => runner.run_step(step, work),
+  )
+
+  if tasks.is_canceled() { fail Canceled {} }
+  match watched {
+    :tool_ended => return status
+    :outdated(name) => say_starting_again(name)
+    :broke(e) => fail e
+  }
+
+  none
+}
+
+fn Session.wait_until_step_outdated(edit self, attempt: Attempt) -> Text {
+  loop {
+    @saves.wait(poll_interval, () => not @lock.is_held())
+    @lock.check()
+    if @find_edit(attempt) is some(name) { return name }
+  }
+}
+
+// Returns a new file, or one that the attempt depends on and that has changed.
+fn Session.find_edit(edit self, attempt: Attempt) -> Text? {
+  footprint = Footprint.new(attempt.sources, attempt.names_read())
+  footprint.find_change(@sources.scan(footprint.inputs.keys()).files)
+}
+
+// The sources that give steps. Removing one of them may end a refusal.
+fn names_matched(listed: Str, sources: Version) -> Set<Text> {
+  lines = steps.parse(listed) catch _ { return Set() }
+  Set.of(sources.keys().filter(name => lines.any(line => line.matches(name))))
+}
+
+// Whether the steps are refused even with no helper files.
+fn Session.is_refused_outright(self, listed: Str, sources: Version) -> Bool {
+  _ = Build.new(@settings.job)
+      .plan(permitted_lines(listed, @runner.shell is not none), sources) catch _ {
+    return true
+  }
+
+  false
+}
