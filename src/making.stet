@@ -17,9 +17,16 @@ fn permitted_lines(listed: Str, has_shell: Bool) -> List<Line> {
   lines
 }
 
-// Runs a step and takes in its outputs. Returns an ending if the attempt can't go on.
+// Takes in a step's outputs, and only runs it if no earlier attempt has left them. Returns an
+// ending if the attempt can't go on.
 fn Session.make(edit self, step: Step, edit attempt: Attempt, snapshot: Listing) -> Ending? {
   recipe = step.recipe(attempt.build.files(attempt.sources))
+  if (outputs_in(@last_made, step, recipe) else outputs_in(@settled.made, step, recipe))
+      is some(kept) {
+    attempt.record_step(step, build.made_by(recipe, kept))
+    return none
+  }
+
   var given = attempt.build.generated()
   given.retain((name, _) => not step.outputs.has(name))
   wanted = workspace.with_room_for(step.outputs, snapshot, given)
@@ -34,10 +41,17 @@ fn Session.make(edit self, step: Step, edit attempt: Attempt, snapshot: Listing)
   }
 
   @lock.check()
-  attempt.record_step(step, build.made_by(recipe, left))
+  made = build.made_by(recipe, left)
+  for name, output in made { @last_made[name] = output }
+  attempt.record_step(step, made)
   saved = try @find_edit(attempt)
   say_starting_again(saved)
   :interrupted
+}
+
+fn outputs_in(made: Map<Text, Made>, step: Step, recipe: Recipe) -> Map<Text, Content>? {
+  if not has_run(made, step, recipe) { return none }
+  Map.of(step.outputs, name => (copy name, copy (made.get(name) else panic("it has run")).content))
 }
 
 // Stops the step and returns none if a save makes it useless.

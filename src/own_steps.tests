@@ -1,5 +1,5 @@
 // Single runs of the real main, on a thesis with steps of her own.
-import server/scenarios { write_file }
+import server/scenarios { remove_file, write_file }
 import ./stories { build_with_steps, list_steps, pdf, save, with_thesis }
 
 with scenarios
@@ -42,5 +42,7 @@ test "sixty figures are made before LaTeX, and then only those whose inputs chan
     write_file("odd.tex", `\input{fig/a b;c.pdf}`)
     expect build_with_steps() == "fig/a b;c.pdf pdflatex"
     expect (pdf() else "").ends_with("Thick Seven Thick 8 Thick 9 Thick Odd")
+    remove_file("fig/7.asy")
+    expect build_with_steps(exit_code: 1) == "pdflatex pdflatex"
   })
 }

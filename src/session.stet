@@ -7,13 +7,13 @@ import printf
 import system
 import tasks
 import ./attempt { Attempt, MaxPasses }
-import ./build { Build }
+import ./build { Build, Made, has_run }
 import ./contents { Content, Footprint, Version }
 import ./flips
 import ./lock { Lock }
 import ./memory { Memory }
 import ./outside { PassStart }
-import ./planner { Step }
+import ./planner { Recipe, Step }
 import ./runner { Runner, StepFailure, ToolFailure }
 import ./saves { Saves }
 import ./scanner { Listing }
@@ -78,6 +78,9 @@ type Session {
   memory: Memory,
   settled: Build,  // the latest build that settled
   start: Build,    // the build from which the next round begins
+
+  // What each step's last good run made, even if its attempt then failed.
+  last_made: Map<Text, Made> = Map(),
 }
 
 // `state` is the folder that's kept for this document.
@@ -274,6 +277,7 @@ fn Session.run_round(edit self) -> Round {
   if ending is :settled {
     @settled = attempt.build
     @memory.save(@settled)
+    @last_made.retain((name, _) => attempt.build.made.has(name))
   }
 
   @start = if ending is :interrupted and not is_retried { attempt.build } else { @settled }
