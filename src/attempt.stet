@@ -131,7 +131,7 @@ pub fn Attempt.new(take build: Build, take sources: Version, max_passes: MaxPass
 pub fn Attempt.follow(edit self, lines: [Line]) {
   loop {
     @plan = @build.plan(lines, @sources)
-    outputs = Set.of(@plan.flat_map(step => copy step.outputs))
+    outputs = planner.outputs_of(@plan)
     if @build.made.all((name, _) => outputs.has(name)) { return }
 
     // A helper may go with them, and another step may have depended on that.
@@ -344,7 +344,7 @@ pub fn Attempt.record(edit self, tool: Tool, output: Output, outside: Version = 
   @sources = contents.with_outside(@sources, outside)
   if tool is :latex {
     files = @build.files(@sources)
-    footprint = Footprint.new(files, output.recording.inputs)
+    footprint = Footprint.new(files, output.recording.inputs.union(@outputs_implied(output)))
     @passes.push(Pass { footprint, helpers: @build.helpers, generated: @build.generated() })
     @written = proof_only(@written + output.names_written(files))
     @unrecorded.add_all(output.unrecorded)
@@ -378,6 +378,15 @@ pub fn Attempt.record(edit self, tool: Tool, output: Output, outside: Version = 
     // An edit to a database or a style only reaches LaTeX now, if the tool made something new.
     @build.adapt_to(@sources)
   }
+}
+
+// The steps' outputs that a pass may depend on through a started program or a write-once file. If
+// one of them changes, the next pass is no repeat of it.
+fn Attempt.outputs_implied(self, output: Output) -> Set<Text> {
+  outputs = Set.of(@build.made.keys())
+  has_program_written = not (@unrecorded.is_empty() and output.unrecorded.is_empty())
+  if has_program_written { return outputs }
+  outputs.filter(name => @passes.any(pass => pass.footprint.inputs.has(name)))
 }
 
 // Takes in a step's good run.
@@ -444,7 +453,8 @@ fn names_implied(
 // The steps' inputs that a pass wrote. If she changes her old copy of one, it has to be written
 // again.
 fn names_written_for(plan: [Step], output: Output) -> Set<Text> {
-  Set.of(plan.flat_map(step => copy step.inputs)).intersection(output.recording.outputs)
+  inputs = Set.of(plan.flat_map(step => copy step.inputs))
+  inputs.intersection(output.recording.outputs).difference(planner.outputs_of(plan))
 }
 
 // Takes in LaTeX's last pass, which is at this position and began with `found`.

@@ -55,6 +55,10 @@ pub fn plan(job: Str, lines: [Line], hers: Set<Text>, helpers: Set<Text>) -> Lis
   planned.sorted_by(step => Int(step.stage))
 }
 
+pub fn outputs_of(planned: [Step]) -> Set<Text> {
+  Set.of(planned.flat_map(step => copy step.outputs))
+}
+
 // Every step that may apply. A pattern may have matched a file that its own line turns out to hide.
 fn candidates(lines: [Line], files: Set<Text>) -> List<Step> {
   var found = lines.filter(line => not line.is_pattern()).map(line => step_of(line, none))
