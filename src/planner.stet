@@ -59,6 +59,21 @@ pub fn outputs_of(planned: [Step]) -> Set<Text> {
   Set.of(planned.flat_map(step => copy step.outputs))
 }
 
+// The recipe for each of these outputs and for all that feeds them, with only her sources as
+// inputs.
+pub fn lineage(planned: [Step], outputs: [Text], hers: Version) -> Map<Text, Recipe> {
+  hidden = outputs_of(planned)
+  visible = hers.filter((name, _) => not hidden.has(name))
+  var needed = Set.of(outputs), recipes = Map<Text, Recipe>()
+  for step in reverse planned {
+    if not step.outputs.any(name => needed.has(name)) { continue }
+    needed.extend(step.inputs)
+    for name in step.outputs { recipes[name] = step.recipe(visible) }
+  }
+
+  recipes
+}
+
 // Every step that may apply. A pattern may have matched a file that its own line turns out to hide.
 fn candidates(lines: [Line], files: Set<Text>) -> List<Step> {
   var found = lines.filter(line => not line.is_pattern()).map(line => step_of(line, none))
