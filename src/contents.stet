@@ -63,7 +63,7 @@ pub fn namesakes(files: Version, paths: [Text]) -> List<Text> {
 fn last_part(path: Str) -> Text { (path.cut_last('/').1 else path).lower_ascii() }
 
 // A file that's held in memory. Copies share their bytes.
-pub data Content { digest: Digest, bytes: Frozen<List<u8>> }
+pub data Content { digest: Digest, bytes: Frozen<List<u8>>, is_executable: Bool = false }
 
 pub fn Content.new(take bytes: List<u8>) -> Content {
   Content { digest: sha256.sha256(bytes), bytes: Frozen.of(bytes) }

@@ -8,6 +8,11 @@ fn Session.read_steps(self, snapshot: Listing) -> Text {
   system.decode_file_name(io.read("{@workspace.folder}/{name}"))
 }
 
+// Half of a command could do anything.
+fn Session.is_steps_file_whole(edit self, sources: Version) -> Bool {
+  @is_current(Footprint.new(sources, Set.of([steps.file_name(@settings.job)])))
+}
+
 fn permitted_lines(listed: Str, has_shell: Bool) -> List<Line> {
   lines = steps.parse(listed)
   if lines.first() is some(first) and not has_shell {

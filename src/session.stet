@@ -424,6 +424,7 @@ fn Session.pursue(edit self, edit attempt: Attempt, snapshot: Listing, listed: S
     return :refused(refusal)
   }
 
+  if not (lines.is_empty() or @is_steps_file_whole(attempt.sources)) { return :interrupted }
   loop {
     @lock.check()
     attempt.follow(lines) catch refusal { return :refused(refusal) }

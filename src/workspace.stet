@@ -57,6 +57,10 @@ pub fn Workspace.fill(
     if kept.has(name) { continue }
     if name.cut_last('/') is (parent, some(_)) { top.make_folders(parent, durable: false) }
     top.save(name, helper.bytes.value, durable: false)
+    if helper.is_executable {
+      set_details(top, name, Details { mode: 0o700, modified: stamp_of(top, name).modified })
+    }
+
     stamps[name] = stamp_of(top, name)
   }
 
@@ -156,7 +160,8 @@ pub fn Workspace.read(self, name: Str) -> Content? {
   top = io.Folder.open_to_read(@folder)
   scanner.if_usable(() => {
     entry = try (file_details.metadata_in(top, name) catch io.Error { reason: :link, .. } { none })
-    if entry.kind is :file { some(Content.new(top.read(name))) } else { none }
+    if entry.kind is not :file { return none }
+    some(Content { ..Content.new(top.read(name)), is_executable: (entry.mode & 0o100) != 0 })
   })
 }
 
