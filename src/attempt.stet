@@ -129,6 +129,8 @@ pub fn Attempt.new(take build: Build, take sources: Version, max_passes: MaxPass
 
 // Finds the steps that now apply, and drops the outputs of any others. Fails with a Refusal.
 pub fn Attempt.follow(edit self, lines: [Line]) {
+  claim identical(@sources, old @sources)
+
   loop {
     @plan = @build.plan(lines, @sources)
     outputs = planner.outputs_of(@plan)
@@ -143,7 +145,8 @@ pub fn Attempt.follow(edit self, lines: [Line]) {
 pub fn Attempt.next_action(self) -> Action {
   spec found = @build.files(@sources)
   spec counted = @tools_run[@first_counted..]
-  claim (result is :settled) == @build.is_settled(@sources)
+  claim (result is :settled)
+    == (@build.is_settled(@sources) and every step in @plan { @is_done(step) })
   claim if result is :run(next) {
     @build.is_due(next, @sources) and counted.count(ran => ran == next) < @max_passes
   }
@@ -162,6 +165,7 @@ pub fn Attempt.next_action(self) -> Action {
 
   claim if result is :out_of_passes {
     any limited: Tool { counted.count(ran => ran == limited) >= @max_passes }
+      or any step in @plan { @runs_of(step) >= @max_passes }
   }
 
   // No tool repeats its last run, unless what it made is gone.
@@ -178,7 +182,9 @@ pub fn Attempt.next_action(self) -> Action {
   // The harm to rule out is a finished document that was made from a file's old contents.
   claim if result is :settled {
     @build.typesetting is some(last) and every name, digest in last.footprint.inputs {
-      if @build.helpers.get(name) is some(helper) {
+      if @build.made.get(name) is some(output) {
+        output.content.digest == digest
+      } else if @build.helpers.get(name) is some(helper) {
         helper.digest == digest
       } else {
         @sources.get(name) == digest
@@ -252,7 +258,14 @@ fn Attempt.next_tool(self) -> Tool? {
   if is_latex_due { :latex } else { none }
 }
 
+pub spec fn Attempt.is_done(self, step: Step) -> Bool {
+  has_run(@build.made, step, step.recipe(@build.files(@sources)))
+}
+
 fn Attempt.next_step(self) -> Step? {
+  claim (result is none) == every step in @plan { @is_done(step) }
+  claim if result is some(step) { @plan.has(step) and not @is_done(step) }
+
   if @plan.is_empty() { return none }
   files = @build.files(@sources)
   copy @plan.first_where(step => not has_run(@build.made, step, step.recipe(files)))
@@ -298,6 +311,7 @@ pub fn Attempt.names_overwritten(self) -> List<Text> {
 // outside the copy, some of which this pass may be the first to name.
 pub fn Attempt.record(edit self, tool: Tool, output: Output, outside: Version = Map()) {
   proved require @build.is_due(tool, @sources)
+  proved require every name, _ in output.helpers { not @build.made.has(name) }
 
   claim identical(@sources, contents.with_outside(old @sources, outside))
   claim @max_passes == old @max_passes
@@ -391,6 +405,8 @@ fn Attempt.outputs_implied(self, output: Output) -> Set<Text> {
 
 // Takes in a step's good run.
 pub fn Attempt.record_step(edit self, step: Step, made: Map<Text, Made>) {
+  claim identical(@sources, old @sources)
+
   @steps_run.push(StepRun { first_output: step.outputs[0], tools_before: @tools_run.size })
   @made_at.retain((name, _) => not made.has(name))
   @build.record_step(@sources, made)

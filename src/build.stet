@@ -151,6 +151,8 @@ pub fn Build.record(
   output: Output,
   unrecorded: Set<Text> = Set(),
 ) {
+  proved require every name, _ in output.helpers { not @made.has(name) }
+
   // The document is that of LaTeX's latest pass, and is kept with what that pass read.
   claim if tool is :latex {
     @typesetting is some(last)
@@ -202,6 +204,9 @@ pub fn Build.record(
 
 // Takes in the outputs of a step's good run.
 pub fn Build.record_step(edit self, sources: Version, made: Map<Text, Made>) {
+  claim identical(self, Build { ..old self, made: @made, helpers: @helpers, requests: @requests })
+  claim every name, helper in @helpers { (old @helpers).get(name)?.digest == helper.digest }
+
   for name, output in made { @made[name] = output }
   @helpers.retain((name, _) => not made.has(name))
   @drop_unwanted_products(sources)
@@ -209,6 +214,9 @@ pub fn Build.record_step(edit self, sources: Version, made: Map<Text, Made>) {
 
 // Drops the steps' outputs, apart from these.
 pub fn Build.keep_outputs(edit self, sources: Version, names: Set<Text>) {
+  claim identical(self, Build { ..old self, made: @made, helpers: @helpers, requests: @requests })
+  claim every name, helper in @helpers { (old @helpers).get(name)?.digest == helper.digest }
+
   @made.retain((name, _) => names.has(name))
   @drop_unwanted_products(sources)
 }

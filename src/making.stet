@@ -25,6 +25,9 @@ fn permitted_lines(listed: Str, has_shell: Bool) -> List<Line> {
 // Takes in a step's outputs, and only runs it if no earlier attempt has left them. Returns an
 // ending if the attempt can't go on.
 fn Session.make(edit self, step: Step, edit attempt: Attempt, snapshot: Listing) -> Ending? {
+  claim identical(attempt.sources, (old attempt).sources)
+  claim if succeeds and result is some(ending) { ending is :interrupted | :step_failed(_) }
+
   recipe = step.recipe(attempt.build.files(attempt.sources))
   if (outputs_in(@last_made, step, recipe) else outputs_in(@settled.made, step, recipe))
       is some(kept) {

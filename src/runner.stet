@@ -94,6 +94,9 @@ pub fn Runner.collect(
   step_outputs: Set<Text> = Set(),
 ) -> Output {
   claim if succeeds { status is :exited(0) }
+  claim if succeeds {
+    every name, _ in result.helpers { not step_outputs.has(name) }
+  }
 
   if status is not :exited(0) { fail ToolFailure { tool, status } }
   var helpers = workspace.generated_files(sources, step_outputs)

@@ -426,6 +426,10 @@ fn Session.pursue(edit self, edit attempt: Attempt, snapshot: Listing, listed: S
 
   if not (lines.is_empty() or @is_steps_file_whole(attempt.sources)) { return :interrupted }
   loop {
+    invariant every name: Text {
+      contents.is_outside(name) or attempt.sources.get(name) == (old attempt).sources.get(name)
+    }
+
     @lock.check()
     attempt.follow(lines) catch refusal { return :refused(refusal) }
     tool = match attempt.next_action() {
