@@ -87,7 +87,8 @@
 - `--ignore` takes a relative path below her folder, or a full path that isn't in it. `--latex` and
   `--shell` take a name, or a full path outside it. Any other is refused. The wrapper itself isn't an input.
 - A full path is ignored however the thesis spells it. It may be a folder above hers, but her own files, and
-  the links among them, are still inputs. Once a full path is no longer ignored, each tool runs again.
+  the links among them, are still inputs. Once a full path is no longer ignored, each tool but her
+  steps runs again.
 - A watcher outlasts the removal of .settle, and begins any work in hand again. If her present sources
   have settled, a PDF that's removed comes back within two seconds, with no tool run.
 - A pass after which files are missing from the copy only counts once no more have gone for 250 ms, since
