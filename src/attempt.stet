@@ -130,6 +130,8 @@ pub fn Attempt.new(take build: Build, take sources: Version, max_passes: MaxPass
 // Finds the steps that now apply, and drops the outputs of any others. Fails with a Refusal.
 pub fn Attempt.follow(edit self, lines: [Line]) {
   claim identical(@sources, old @sources)
+  claim if succeeds and lines.is_empty() { @plan.is_empty() }
+  claim if succeeds { @has_only_planned_outputs() }
 
   loop {
     @plan = @build.plan(lines, @sources)
@@ -201,6 +203,23 @@ pub fn Attempt.next_action(self) -> Action {
     }
   }
 
+  // Nor may it have an output of another command, or one that was made from an input's old
+  // contents.
+  claim if result is :settled {
+    every step in @plan {
+      every name in step.outputs {
+        @build.made.get(name) is some(output)
+          and output.recipe.command == step.command
+          and output.recipe.stem == step.stem
+          and every input in step.inputs { output.recipe.inputs.get(input) == found.get(input) }
+      }
+    }
+  }
+
+  claim if result is :make(step) {
+    @plan.has(step) and not @is_done(step) and @runs_of(step) < @max_passes
+  }
+
   waiting = @next_tool()
   if @next_step() is some(step) and @goes_before(step, waiting) {
     return if @runs_of(step) < @max_passes { :make(step) } else { :out_of_passes }
@@ -256,6 +275,14 @@ fn Attempt.next_tool(self) -> Tool? {
   }
 
   if is_latex_due { :latex } else { none }
+}
+
+pub spec fn Attempt.has_only_planned_outputs(self) -> Bool {
+  every name, _ in @build.made { planner.outputs_of(@plan).has(name) }
+}
+
+pub spec fn Attempt.has_settled_steps(self) -> Bool {
+  @has_only_planned_outputs() and every step in @plan { @is_done(step) }
 }
 
 pub spec fn Attempt.is_done(self, step: Step) -> Bool {

@@ -14,6 +14,8 @@ fn Session.is_steps_file_whole(edit self, sources: Version) -> Bool {
 }
 
 fn permitted_lines(listed: Str, has_shell: Bool) -> List<Line> {
+  claim if succeeds and not has_shell { result.is_empty() }
+
   lines = steps.parse(listed)
   if lines.first() is some(first) and not has_shell {
     fail Refusal { line: first.number, reason: "steps only run if you allow them, with --shell sh" }
@@ -27,6 +29,25 @@ fn permitted_lines(listed: Str, has_shell: Bool) -> List<Line> {
 fn Session.make(edit self, step: Step, edit attempt: Attempt, snapshot: Listing) -> Ending? {
   claim identical(attempt.sources, (old attempt).sources)
   claim if succeeds and result is some(ending) { ending is :interrupted | :step_failed(_) }
+
+  // A step doesn't repeat the last good run that's kept, and isn't given its old outputs.
+  claim before Session.make_unless_saved(_, started, current) {
+    not has_run(old @last_made, started, started.recipe(current.build.files(current.sources)))
+  }
+
+  claim before Workspace.fill(_, _, hers, helpers) {
+    every name in step.outputs { not (hers.files.has(name) or helpers.has(name)) }
+  }
+
+  // All that's taken in from a run is what was collected from it.
+  claim before build.made_by(_, taken) {
+    if Session.make_unless_saved called {
+      last runner.collect_step(_, exit, _) returned collected
+        and identical(collected, taken)
+        and last Session.make_unless_saved returned some(ended)
+        and ended == exit
+    }
+  }
 
   recipe = step.recipe(attempt.build.files(attempt.sources))
   if (outputs_in(@last_made, step, recipe) else outputs_in(@settled.made, step, recipe))

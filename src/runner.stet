@@ -119,6 +119,10 @@ pub fn collect_step(
   status: exec.ExitStatus,
   workspace: Workspace,
 ) -> Map<Text, Content> {
+  claim if succeeds {
+    status is :exited(0) and every name: Text { result.has(name) == step.outputs.has(name) }
+  }
+
   if status is not :exited(0) { fail StepFailure { step, status } }
   var left = Map<Text, Content>()
   for name in step.outputs {

@@ -396,6 +396,7 @@ fn Session.take_snapshot(edit self) -> Listing {
 // `listed` is the text of the steps file.
 fn Session.pursue(edit self, edit attempt: Attempt, snapshot: Listing, listed: Str) -> Ending {
   claim if succeeds and result is :settled { attempt.build.is_settled(attempt.sources) }
+  claim if succeeds and result is :settled { attempt.has_settled_steps() }
   claim every name: Text {
     contents.is_outside(name) or attempt.sources.get(name) == (old attempt).sources.get(name)
   }
@@ -419,6 +420,8 @@ fn Session.pursue(edit self, edit attempt: Attempt, snapshot: Listing, listed: S
       and ran == judged
       and ended == exit
   }
+
+  claim if old @runner.shell is none { Session.make never called }
 
   lines = permitted_lines(listed, @runner.shell is not none) catch refusal {
     return :refused(refusal)
@@ -553,6 +556,7 @@ fn Session.find_save(edit self, tool: Tool, attempt: Attempt, start: PassStart) 
 // Shows the document or a report.
 fn Session.conclude(self, attempt: Attempt, ending: Ending) -> Verdict {
   proved require if ending is :settled { attempt.build.is_settled(attempt.sources) }
+  proved require if ending is :settled { attempt.has_settled_steps() }
 
   job = @settings.job
   passes = attempt.passes.size
@@ -602,6 +606,7 @@ fn document_path(job: Str) -> Path { "./{job}.pdf" }
 // A save replaces the file in one step, so a viewer never finds a part of the document.
 fn display(attempt: Attempt) {
   proved require attempt.build.is_settled(attempt.sources)
+  proved require attempt.has_settled_steps()
 
   claim never uses files except [files.read, io.save, io.sync, io.sync_parent]
   claim before io.save(_, bytes, _) {
