@@ -1,10 +1,11 @@
 # Notes
 
 ## Open questions
-1. Should a step wait for LaTeX if an input only turns out to be a helper? Before the first pass, nothing
-   says that her old thesis.glo, or a later input that's missing, is one that LaTeX will write. So it counts
-   as a source, the step runs before LaTeX, and a failure there is reported. Waiting would hold back figures
-   whose style file is missing, and LaTeX may fail without them.
+1. Should `--copy` replace a file of hers that a program started by LaTeX may have read? Nothing says
+   whether it did, and her old draft looks just the same. So it's replaced, unless a tool or a step is known
+   to read it. Refusing would leave any thesis that converts figures with its old draft.
+2. Should it give up on a shared folder that's mounted but has stopped answering, and after how long? For now
+   it waits, as it does for any disk, and the next thesis.pdf waits too.
 
 ## Rules that must always hold
 1. The PDF that I'm looking at is replaced only by a run that succeeded and settled, on one version
@@ -24,6 +25,8 @@
 10. Whatever a step gave the PDF was made by its present command, from its inputs as they finally settled.
 11. No step starts without `--shell`, or repeats its last good run.
 12. No later tool reads what a failed or stopped step wrote, or any step's unlisted files.
+13. All that's ever put at `--copy`'s path is a whole PDF that thesis.pdf has had, even after a kill.
+14. A copy of the PDF that can't be written never holds back thesis.pdf or ends a watcher.
 
 ## Other rules
 - The tools are LaTeX, with BibTeX or Biber, MakeIndex, and the steps in thesis.steps.
@@ -118,3 +121,14 @@
 - A watcher keeps each step's last good run until the thesis settles without that step.
 - No step starts while thesis.steps is open for writing.
 - Once a program that LaTeX started has written a file, the steps' outputs count as LaTeX's inputs too.
+
+## Other rules for `--copy`
+- The file at that path is never replaced if the settled build read it, wherever it is, since it's then a
+  source. That's reported as `Not copied`, and thesis.pdf is still made.
+- Otherwise it isn't a source, however the path is spelled and whichever links in her folder lead to it. So
+  writing, changing or removing it runs nothing, even if every source counts as an input.
+- The tools do see a file that's there at the start and differs from thesis.pdf, until a build has settled
+  without reading it. That's how a figure is told from an old draft.
+- A symbolic link at that path is followed, and stays. An older file keeps its permissions, and one that she
+  may not write isn't replaced.
+- A thesis.pdf that's put back after a removal has no message, so it isn't copied again.
