@@ -129,6 +129,6 @@
   writing, changing or removing it runs nothing, even if every source counts as an input.
 - The tools do see a file that's there at the start and differs from thesis.pdf, until a build has settled
   without reading it. That's how a figure is told from an old draft.
-- A symbolic link at that path is followed, and stays. An older file keeps its permissions, and one that she
-  may not write isn't replaced.
+- A symbolic link at that path is followed, and stays, within README.md's limits. An older file keeps its
+  permissions, and one that she may not write isn't replaced.
 - A thesis.pdf that's put back after a removal has no message, so it isn't copied again.

@@ -21,6 +21,7 @@ data Options {
   shell: Program?,             // allow the steps in FILE.steps, and run them with this, such as sh
   max_passes: MaxPasses = 20,  // give up on a document that's still changing after N passes
   ignore: List<Ignored>,       // a file or a folder that isn't part of the document
+  pdf_copy: PdfFile?,          // keep a copy of the PDF in this file
 }
 
 Options is cli.Cli {
@@ -28,6 +29,7 @@ Options is cli.Cli {
   latex as "--latex PROGRAM"
   shell as "--shell PROGRAM"
   ignore as "--ignore PATH"
+  pdf_copy as "--copy PATH"
 }
 
 type MainFile = Text where is_main_file(it), "has to be a .tex file in the current folder"
@@ -47,6 +49,8 @@ fn can_start(path: Str) -> Bool { path.starts_with("/") or not path.has('/') }
 type Ignored = Text
   where plain_path(it) is some(name) and not name.is_empty(),
     "has to be a relative path below the current folder, or a full path outside it"
+
+type PdfFile = cli.File where it.text().ends_with(".pdf"), "has to end in .pdf"
 
 const cannot_work = u8(2)
 
@@ -75,6 +79,7 @@ fn settle(options: Options) -> u8 {
     shell: options.shell?.setting(),
     max_passes: options.max_passes,
     ignored,
+    pdf_copy: options.pdf_copy?.path(),
   }
 
   session.run(settings, ".settle/{job}").exit_code

@@ -1,5 +1,5 @@
 // Makes attempts to settle the document, and tells the author how each one ended.
-part making
+part copying, making
 
 import exec
 import io
@@ -31,12 +31,14 @@ pub data Settings {
   shell: Setting?,
   max_passes: MaxPasses,
   ignored: List<Text>,
+  pdf_copy: Path?,
 }
 
 pub table Verdict | exit_code: u8 {
   settled         | 0
   failed          | 1
   refused         | 2
+  not_copied      | 2
   never_settles   | 3
 }
 
@@ -150,6 +152,7 @@ fn Session.run(edit self) -> Verdict {
   claim never uses files except [
     files.read,
     display,
+    save_copy,
     Workspace.fill,
     Memory.save,
     Runner.run,
@@ -571,7 +574,7 @@ fn Session.conclude(self, attempt: Attempt, ending: Ending) -> Verdict {
           "{job}.pdf is ready, after {passes.with_noun("pass", "passes")}."
         }
       )
-      return :settled
+      return @copy_document(attempt)
     }
     :failed(failure) => (:failed, @runner.explain(failure))
     :step_failed(failure) => (:failed, @runner.explain_step(failure))

@@ -1,0 +1,145 @@
+// The real main, when she asks for a copy of the PDF in a shared folder.
+import io
+import server/scenarios { CommandResult, read_file, remove_file, start_command, wait }
+import ./stories { in_her_folder, pdf, run_once, save, tools_after, tools_run, with_thesis }
+
+with scenarios
+
+const option = "--copy ../shared/draft.pdf"
+const copied = "Copied to ../shared/draft.pdf.\n"
+const not_copied = "Not copied to ../shared/draft.pdf: no such file or folder.\n"
+const up_to_date = "thesis.pdf is up to date.\n"
+const first_run = "Running pdflatex\nRunning pdflatex\nthesis.pdf is ready, after 2 passes.\n"
+
+fn mount() { in_her_folder(() => io.make_folders("/shared")) }
+
+fn with_shared_folder(story: fn()) {
+  with_thesis("One", () => {
+    mount()
+    story()
+  })
+}
+
+fn draft() -> Text? { read_file("/shared/draft.pdf") }
+
+// Returns a text that changes whenever the file is written or replaced.
+fn stamp_of(path: Path) -> Text {
+  scenarios.main_host().run_function(() => {
+    file = (io.stat(path) catch e { panic("{e}") }) else panic("it's missing")
+    "{file.inode} {file.modified}"
+  })
+}
+
+test "the PDF is copied, and a copy that has its bytes is left untouched" {
+  with_shared_folder(() => {
+    expect run_once(option) == CommandResult { stdout: first_run + copied }
+    expect pdf() == "One" and draft() == "One"
+    in_her_folder(() => { expect io.list_names("/shared").join(" ") == "draft.pdf" })
+
+    (stamp, _) = (stamp_of("/shared/draft.pdf"), tools_run())
+    wait(3s)
+    expect run_once(option) == CommandResult { stdout: up_to_date }
+    expect tools_run() == "" and stamp_of("/shared/draft.pdf") == stamp
+  })
+}
+
+test "a settled thesis is copied with no tool run, over an older file or in place of a lost one" {
+  with_shared_folder(() => {
+    expect run_once().exit_code == 0 and tools_run() == "pdflatex pdflatex"
+    save("/shared/draft.pdf", each("Old", "Older", ""))
+    for _ in 0..2 {
+      expect run_once("--copy /shared/draft.pdf")
+        == CommandResult { stdout: up_to_date + "Copied to /shared/draft.pdf.\n" }
+      expect draft() == "One" and tools_run() == ""
+      remove_file("/shared/draft.pdf")
+    }
+  })
+}
+
+test "the copy stays as it was after a failure, a cycle, too many passes or a refusal" {
+  with_shared_folder(() => {
+    expect run_once(option).exit_code == 0
+    for (name, text, exit_code) in [
+      ("thesis.tex", `Two \error`, 1),
+      ("thesis.tex", `Two \breakiffirst{a} \label{a}`, 3),
+      ("thesis.tex", `Two \grow`, 3),
+      ("thesis.steps", "malformed", 2),
+    ] {
+      save(name, text)
+      result = run_once(option)
+      expect result.exit_code == exit_code and draft() == "One"
+      expect result.stdout.ends_with("left as it was.\n") and not result.stdout.contains("opied")
+    }
+
+    remove_file("thesis.steps")
+    save("thesis.tex", "Two")
+    expect run_once(option).exit_code == 0 and draft() == "Two"
+  })
+}
+
+test "a watcher copies each new document, but not the same bytes again" {
+  with_shared_folder(() => {
+    watcher = start_command("thesis.tex {option}")
+    wait(3s)
+    expect draft() == "One" and tools_run() == "pdflatex pdflatex"
+    expect tools_after("thesis.tex", "Two") == "pdflatex" and draft() == "Two"
+
+    // This prints nothing, as a comment doesn't.
+    stamp = stamp_of("/shared/draft.pdf")
+    expect tools_after("thesis.tex", `Two \newpage`) == "pdflatex"
+    expect stamp_of("/shared/draft.pdf") == stamp and watcher.stdout().count(copied) == 2
+  })
+}
+
+test "a copy that's removed only comes back with the next message" {
+  with_shared_folder(() => {
+    _ = start_command("thesis.tex {option}")
+    wait(3s)
+    remove_file("/shared/draft.pdf")
+    remove_file("thesis.pdf")
+    wait(1m)
+    _ = tools_after("thesis.tex", `\error`)
+    expect pdf() == "One" and draft() is none
+    expect tools_after("thesis.tex", "One") == "" and draft() == "One"
+  })
+}
+
+test "a missing folder isn't made, and is used once it's there" {
+  with_thesis("One", () => {
+    expect run_once(option) == CommandResult { exit_code: 2, stdout: first_run + not_copied }
+    expect pdf() == "One" and tools_run() == "pdflatex pdflatex"
+    in_her_folder(() => { expect not io.exists("/shared") })
+
+    mount()
+    expect run_once(option) == CommandResult { stdout: up_to_date + copied }
+    expect draft() == "One" and tools_run() == ""
+  })
+}
+
+test "a watcher goes on without the folder, and tries again with the next document" {
+  with_thesis("One", () => {
+    watcher = start_command("thesis.tex {option}")
+    wait(1m)
+    expect pdf() == "One" and watcher.stdout() == first_run + not_copied
+    mount()
+    _ = tools_after("thesis.tex", "Two")
+    expect pdf() == "Two" and draft() == "Two"
+  })
+}
+
+test "a name that doesn't end in .pdf is a wrong command line" {
+  with_shared_folder(() => {
+    result = run_once("--copy {each("../shared/draft.txt", "../shared", "../shared/a.pdf/")}")
+    expect result.exit_code == 2 and result.stderr.contains("--copy")
+    expect tools_run() == "" and pdf() is none
+  })
+}
+
+test "a folder with the copy's name is left as it was" {
+  with_shared_folder(() => {
+    save("/shared/draft.pdf/notes", "Hers")
+    result = run_once(option)
+    expect result.exit_code == 2 and result.stdout.contains("Not copied to ../shared/draft.pdf: ")
+    expect pdf() == "One" and read_file("/shared/draft.pdf/notes") == "Hers"
+  })
+}
