@@ -1,7 +1,11 @@
 // The real main, when she asks for a copy of the PDF in a shared folder.
+import file_details
 import io
+import system
 import server/scenarios { CommandResult, read_file, remove_file, start_command, wait }
-import ./stories { in_her_folder, pdf, run_once, save, tools_after, tools_run, with_thesis }
+import ./stories {
+  in_her_folder, list_steps, pdf, run_once, save, tools_after, tools_run, with_thesis,
+}
 
 with scenarios
 
@@ -141,5 +145,44 @@ test "a folder with the copy's name is left as it was" {
     result = run_once(option)
     expect result.exit_code == 2 and result.stdout.contains("Not copied to ../shared/draft.pdf: ")
     expect pdf() == "One" and read_file("/shared/draft.pdf/notes") == "Hers"
+  })
+}
+
+table Use  | thesis: Str                | path: Str {
+  figure   | `\input{fig/a.pdf}`        | "fig/a.pdf"
+  optional | `\inputifthere{fig/a.pdf}` | "fig/a.pdf"
+  linked   | `\input{library/a.pdf}`    | "/library/a.pdf"
+  outside  | `\input{/library/a.pdf}`   | "/library/a.pdf"
+  step     | `\input{made}`             | "fig/b.pdf"
+  once     | `\inputunless{cached=fig/c.pdf} \writeifmissing{cached=Figure} \inputifthere{cached}` | "fig/c.pdf"
+}
+
+test "a file that the thesis reads is never replaced, and thesis.pdf is still made" {
+  use = each(Use.all)
+  with_thesis("Text {use.thesis}", () => {
+    save(use.path, "Figure")
+    list_steps(["made : fig/b.pdf : cp fig/b.pdf made"])
+    in_her_folder(() => {
+      file_details.make_symlink("/library", "library")
+      file_details.make_symlink(
+        system.any_path(io.real_path(system.any_path(use.path))),
+        "/link.pdf",
+      )
+    })
+
+    if each(false, true) { expect run_once("--shell sh").exit_code == 0 }
+    path = each(use.path, "/link.pdf")
+    for is_restart in [false, true] {
+      result = run_once("--shell sh --copy {path}")
+      expect result.stdout.ends_with("Not copied to {path}: it's one of the document's sources.\n")
+      expect result.exit_code == 2 and pdf() == "Text Figure" and read_file(use.path) == "Figure"
+      expect tools_run() == "" or not is_restart
+    }
+  })
+}
+
+test "thesis.pdf is its own copy" {
+  with_thesis("One", () => {
+    expect run_once("--copy thesis.pdf") == CommandResult { stdout: first_run } and pdf() == "One"
   })
 }

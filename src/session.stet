@@ -152,7 +152,7 @@ fn Session.run(edit self) -> Verdict {
   claim never uses files except [
     files.read,
     display,
-    save_copy,
+    Session.save_copy,
     Workspace.fill,
     Memory.save,
     Runner.run,
@@ -174,7 +174,7 @@ fn Session.run(edit self) -> Verdict {
   loop {
     Round { attempt, ending, footprint } = @run_round()
     if ending is not :interrupted and @is_current(footprint) {
-      verdict = @conclude(attempt, ending)
+      verdict = @conclude(attempt, ending, footprint)
       if @settings.once { return verdict }
       while @wait_idly(footprint, is_shown: ending is :settled) is :removal {
         @restore_state()
@@ -557,7 +557,7 @@ fn Session.find_save(edit self, tool: Tool, attempt: Attempt, start: PassStart) 
 }
 
 // Shows the document or a report.
-fn Session.conclude(self, attempt: Attempt, ending: Ending) -> Verdict {
+fn Session.conclude(self, attempt: Attempt, ending: Ending, footprint: Footprint) -> Verdict {
   proved require if ending is :settled { attempt.build.is_settled(attempt.sources) }
   proved require if ending is :settled { attempt.has_settled_steps() }
 
@@ -574,7 +574,7 @@ fn Session.conclude(self, attempt: Attempt, ending: Ending) -> Verdict {
           "{job}.pdf is ready, after {passes.with_noun("pass", "passes")}."
         }
       )
-      return @copy_document(attempt)
+      return @copy_document(attempt, footprint.inputs)
     }
     :failed(failure) => (:failed, @runner.explain(failure))
     :step_failed(failure) => (:failed, @runner.explain_step(failure))

@@ -61,6 +61,12 @@ pub fn Sources.open(self, name: Str) -> io.File? {
   scanner.if_usable(() => some(file_details.open_regular_file(@path(name))))
 }
 
+// Whether the path leads to one of these files, however each is spelled.
+pub fn Sources.is_among(self, path: Path, files: contents.Version) -> Bool {
+  file = io.stat(path) else return false
+  files.any((name, _) => scanner.if_usable(() => io.stat(@path(name)))?.is_same_file(file) == true)
+}
+
 // Returns one of these files that a program has open for writing, as far as the system can tell.
 pub fn Sources.find_unfinished(self, files: contents.Version) -> Text? {
   for name, digest in files {
