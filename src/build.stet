@@ -350,6 +350,12 @@ pub fn Build.depend_on(edit self, sources: Version, names: Set<Text>) {
   }
 }
 
+// Keeps these files from counting as new to LaTeX's last pass.
+pub fn Build.overlook(edit self, names: Set<Text>) {
+  edit last = @typesetting else return
+  last.footprint.unread.extend(names.keys().filter(name => not last.footprint.inputs.has(name)))
+}
+
 // Has every tool but her steps run again, from the helpers that are here.
 pub fn Build.forget_inputs(edit self) {
   if edit @typesetting is some(last) { last.footprint = Footprint.new(Map(), Set()) }

@@ -3,32 +3,52 @@ part of session
 
 type Copying = saved | had_bytes | is_input
 
+// Keeps the file that's at the path to begin with from calling for a run. If it may be a figure,
+// the tools are still given it, so that the next build to settle says whether it's read.
+fn set_copy_aside(edit sources: Sources, edit remembered: Build) {
+  files = sources.scan().files
+  names = sources.names_of_pdf_copy()
+  remembered.overlook(names)
+  names_read = remembered.names_read()
+  if names.all(name => not names_read.has(name) and is_last_document(files.get(name), remembered)) {
+    sources.hide_pdf_copy()
+  }
+}
+
+fn is_last_document(digest: contents.Digest?, remembered: Build) -> Bool {
+  shown = scanner.if_usable(() => some(Content.new(io.read(document_path(remembered.job)))))
+  digest == shown?.digest or digest == remembered.document()?.digest
+}
+
 // Call this once the document has been shown. `inputs` are the sources that it was made from.
-fn Session.copy_document(self, attempt: Attempt, inputs: Version) -> Verdict {
-  path = @settings.pdf_copy else return :settled
+fn Session.copy_document(edit self, attempt: Attempt, inputs: Version) -> Verdict {
+  file = copy @settings.pdf_copy else return :settled
   document = attempt.build.document() else panic("it has been shown")
-  copying = @save_copy(path, document.bytes.value, inputs) catch e {
+  copying = @save_copy(file.path(), document.bytes.value, inputs) catch e {
     if tasks.is_canceled() { fail Canceled {} }
-    return not_copied(path, "{e.reason}")
+    return not_copied(file, "{e.reason}")
   }
 
   if copying is :is_input {
-    return not_copied(path, "it's one of the document's sources")
+    return not_copied(file, "it's one of the document's sources")
   }
 
-  if copying is :saved { say("Copied to {path.display()}.") }
+  if copying is :saved { say("Copied to {file.text()}.") }
   :settled
 }
 
-fn not_copied(path: Path, reason: Str) -> Verdict {
-  say("Not copied to {path.display()}: {reason}.")
+fn not_copied(file: cli.File, reason: Str) -> Verdict {
+  say("Not copied to {file.text()}: {reason}.")
   :not_copied
 }
 
-fn Session.save_copy(self, path: Path, bytes: [u8], inputs: Version) -> Copying {
+fn Session.save_copy(edit self, path: Path, bytes: [u8], inputs: Version) -> Copying {
+  is_input = @sources.is_among(path, inputs)
+  if not is_input { @sources.hide_pdf_copy() }
+
   // Each write makes a shared folder upload it again.
   if has_bytes(path, bytes) { return :had_bytes }
-  if @sources.is_among(path, inputs) { return :is_input }
+  if is_input { return :is_input }
   io.save(path, bytes)
   :saved
 }

@@ -79,7 +79,7 @@ fn settle(options: Options) -> u8 {
     shell: options.shell?.setting(),
     max_passes: options.max_passes,
     ignored,
-    pdf_copy: options.pdf_copy?.path(),
+    pdf_copy: options.pdf_copy,
   }
 
   session.run(settings, ".settle/{job}").exit_code

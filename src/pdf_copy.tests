@@ -186,3 +186,82 @@ test "thesis.pdf is its own copy" {
     expect run_once("--copy thesis.pdf") == CommandResult { stdout: first_run } and pdf() == "One"
   })
 }
+
+// Each of these paths leads to a file that a scan of her folder finds.
+table Place  | path: Str {
+  beside     | "Smith.pdf"
+  full       | "/here/Smith.pdf"
+  roundabout | "../here/./Smith.pdf"
+  below      | "out/Smith.pdf"
+  by_alias   | "/alias/Smith.pdf"
+  linked_in  | "/shared/Smith.pdf"
+}
+
+fn with_places(thesis: Str, story: fn()) {
+  with_thesis(thesis, () => {
+    in_her_folder(() => {
+      io.make_folders("out")
+      io.make_folders("/shared")
+      file_details.make_symlink("/here", "/alias")
+      file_details.make_symlink("/shared", "inbox")
+    })
+
+    story()
+  })
+}
+
+fn Place.put(self, text: Str) { in_her_folder(() => io.save(system.any_path(@path), text)) }
+
+fn Place.text(self) -> Text? {
+  scenarios.main_host()
+    .run_function(
+      () => {
+        some(io.read_text(system.any_path(@path))) catch io.Error { reason: :missing, .. } { none }
+      } catch e {
+        panic("{e}")
+      }
+    )
+}
+
+fn Place.clear(self) { in_her_folder(() => io.remove(system.any_path(@path))) }
+
+test "a copy in her folder is never taken for a save" {
+  with_places("One", () => {
+    place = each(Place.all)
+    if each(false, true) { place.put("Old") }
+    watcher = start_command("thesis.tex --copy {place.path}")
+    wait(10s)
+    expect watcher.stdout() == first_run + "Copied to {place.path}.\n"
+    _ = tools_run()
+    place.clear()
+    expect tools_after("thesis.tex", "Two") == "pdflatex" and place.text() == "Two"
+
+    printed = watcher.stdout()
+    place.put("Scribble")
+    wait(10s)
+    expect watcher.stdout() == printed and place.text() == "Scribble"
+  })
+}
+
+test "adding the option or restarting runs no tool, whatever she left there and whenever" {
+  with_places("One", () => {
+    (place, old_text) = (each(Place.all), each("One", "Old"))
+    if each(false, true) { place.put(old_text) }
+    expect run_once().exit_code == 0 and tools_run() == "pdflatex pdflatex"
+    if each(false, true) { place.put(old_text) }
+    expect run_once("--copy {place.path}").exit_code == 0 and place.text() == "One"
+    expect run_once("--copy {place.path}") == CommandResult { stdout: up_to_date }
+    expect tools_run() == ""
+  })
+}
+
+test "a pattern among her steps doesn't match the copy" {
+  with_thesis("One", () => {
+    list_steps(["%.txt : %.pdf : cp $1.pdf $1.txt"])
+    for text in ["One", "Two"] {
+      save("thesis.tex", text)
+      result = run_once("--shell sh --copy Smith.pdf {each("", "--fresh")}")
+      expect not result.stdout.contains("Making") and read_file("Smith.pdf") == text
+    }
+  })
+}

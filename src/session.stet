@@ -1,6 +1,7 @@
 // Makes attempts to settle the document, and tells the author how each one ended.
 part copying, making
 
+import cli
 import exec
 import io
 import printf
@@ -31,7 +32,7 @@ pub data Settings {
   shell: Setting?,
   max_passes: MaxPasses,
   ignored: List<Text>,
-  pdf_copy: Path?,
+  pdf_copy: cli.File?,
 }
 
 pub table Verdict | exit_code: u8 {
@@ -93,12 +94,15 @@ pub fn run(settings: Settings, state: Path) -> Verdict {
   work: Path = "{state}/work"
   memory = Memory { file: "{state}/settled", latex: "{latex}", ignored: filter.ignored_outside() }
   remembered = if settings.fresh { none } else { memory.load() }
-  settled = remembered else Build.new(job)
+  var settled = remembered else Build.new(job)
+  saves = Saves.new(filter)
+  var sources = Sources.new(filter, work, settings.pdf_copy?.path())
+  if settings.pdf_copy is not none { set_copy_aside(edit sources, edit settled) }
   var session = Session {
     settings,
     lock,
-    sources: Sources.new(filter, work),
-    saves: Saves.new(filter),
+    sources,
+    saves,
     workspace: Workspace.new(work),
     runner: Runner { job, latex, shell, logs: state },
     memory,
@@ -557,7 +561,7 @@ fn Session.find_save(edit self, tool: Tool, attempt: Attempt, start: PassStart) 
 }
 
 // Shows the document or a report.
-fn Session.conclude(self, attempt: Attempt, ending: Ending, footprint: Footprint) -> Verdict {
+fn Session.conclude(edit self, attempt: Attempt, ending: Ending, footprint: Footprint) -> Verdict {
   proved require if ending is :settled { attempt.build.is_settled(attempt.sources) }
   proved require if ending is :settled { attempt.has_settled_steps() }
 

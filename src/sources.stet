@@ -33,14 +33,21 @@ pub fn Filter.includes(self, path: Str) -> Bool {
 
 pub fn Filter.ignored_outside(self) -> List<Text> { @ignored.filter(path => path.starts_with("/")) }
 
-pub type Sources { filter: Filter, scanner: Scanner, pub outside: Outside }
+pub type Sources {
+  filter: Filter,
+  scanner: Scanner,
+  pub outside: Outside,
+  pdf_copy: Path?,
+  hides_pdf_copy: Bool = false,  // Until then, the file at that path may be one of her figures.
+}
 
 // `work` is the folder in which the tools run.
-pub fn Sources.new(filter: Filter, work: Path) -> Sources {
+pub fn Sources.new(filter: Filter, work: Path, pdf_copy: Path? = none) -> Sources {
   Sources {
     filter,
     scanner: Scanner.new(".", follows_links: true),
     outside: Outside.new(work, filter.ignored_outside()),
+    pdf_copy,
   }
 }
 
@@ -48,9 +55,26 @@ pub fn Sources.new(filter: Filter, work: Path) -> Sources {
 pub fn Sources.scan(edit self, names_read: [Text] = []) -> Listing {
   filter = copy @filter
   var listing = @scanner.scan(path => filter.includes(path))
+  if @hides_pdf_copy {
+    for name in @names_of_pdf_copy() { listing.files.swap_remove(name) }
+  }
+
   for name, digest in @outside.scan(names_read) { listing.files[name] = digest }
   listing
 }
+
+// The names by which the last scan of her folder reached the file at that path.
+pub fn Sources.names_of_pdf_copy(self) -> Set<Text> {
+  // Whatever is wrong with the path is reported when it's written, and holds nothing else back.
+  found = io.stat(@pdf_copy else return Set()) catch _ { none }
+  file = found else return Set()
+  same =
+    @scanner.stamps.filter((_, stamp) => stamp.device == file.device and stamp.inode == file.inode)
+  Set.of(same.keys())
+}
+
+// From now on, scans leave out whatever is at that path.
+pub fn Sources.hide_pdf_copy(edit self) { @hides_pdf_copy = true }
 
 fn Sources.path(self, name: Str) -> Path {
   if contents.is_outside(name) { @outside.path(name) } else { @scanner.path(name) }
