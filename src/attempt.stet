@@ -26,6 +26,10 @@ pub type Attempt {
   pub readonly plan: List<Step> = [],       // the steps that apply
   steps_run: List<StepRun> = [],
 
+  // The names of the file that the PDF is to be copied over. It's only an input if it's seen to be
+  // read.
+  spared: Set<Text> = Set(),
+
   // The files that an earlier version wrote, and that this one may turn out only to read.
   pub readonly inherited: Set<Text>,
 
@@ -99,7 +103,12 @@ pub type Action =
   | cycle(Size)  // LaTeX would see what it saw in the pass at this position
   | out_of_passes
 
-pub fn Attempt.new(take build: Build, take sources: Version, max_passes: MaxPasses) -> Attempt {
+pub fn Attempt.new(
+  take build: Build,
+  take sources: Version,
+  max_passes: MaxPasses,
+  take spared: Set<Text> = Set(),
+) -> Attempt {
   claim identical(result.sources, old sources) and result.max_passes == max_passes
   claim result.passes.is_empty() and result.tools_run.is_empty() and result.written.is_empty()
   claim if (old build).helpers.is_empty() { result.build.helpers.is_empty() }
@@ -124,7 +133,7 @@ pub fn Attempt.new(take build: Build, take sources: Version, max_passes: MaxPass
 
   inherited = build.names_renewed()
   build.adapt_to(sources)
-  Attempt { sources, build, max_passes, inherited }
+  Attempt { sources, build, max_passes, spared, inherited }
 }
 
 // Finds the steps that now apply, and drops the outputs of any others. Fails with a Refusal.
@@ -371,10 +380,12 @@ pub fn Attempt.record(edit self, tool: Tool, output: Output, outside: Version = 
   // Such a file stays noted for as long as it's there, since an old .aux file may have written it.
   claim every name in old @inherited { @inherited.has(name) or not @build.helpers.has(name) }
 
-  // Once a program that LaTeX started has written a file, every source in her folder is an input.
+  // Once a program that LaTeX started has written a file, every source in her folder is an input,
+  // unless it's spared.
   claim if tool is :latex and not (output.unrecorded.is_empty() and (old @unrecorded).is_empty()) {
-    @build.typesetting is some(last)
-      and every name, _ in @sources { last.footprint.inputs.has(name) or contents.is_outside(name) }
+    @build.typesetting is some(last) and every name, _ in @sources {
+      last.footprint.inputs.has(name) or contents.is_outside(name) or (old @spared).has(name)
+    }
   }
 
   // Passes are left out of the search for a cycle only when such a file goes, and each goes once.
@@ -403,13 +414,13 @@ pub fn Attempt.record(edit self, tool: Tool, output: Output, outside: Version = 
     if drop_leftovers(edit @build, edit @inherited, found, @sources) { @first_clean = @passes.size }
 
     has_program_written = not @unrecorded.is_empty()
-    var implied = names_implied(@build, found, @sources, @passes, has_program_written)
+    var implied = names_implied(@build, found, @sources, @passes, has_program_written, @spared)
     implied.add_all(names_written_for(@plan, output))
-    @build.depend_on(@sources, implied)
+    @build.depend_on(@sources, implied, seen_read: names_read_by(@passes))
     prove has_program_written or (output.unrecorded.is_empty() and (old @unrecorded).is_empty())
     prove if has_program_written {
       @build.typesetting is some(pass) and every name, _ in @sources {
-        pass.footprint.inputs.has(name) or contents.is_outside(name)
+        pass.footprint.inputs.has(name) or contents.is_outside(name) or @spared.has(name)
       }
     }
 
@@ -474,9 +485,12 @@ fn names_implied(
   sources: Version,
   passes: [Pass],
   has_program_written: Bool,
+  spared: Set<Text>,
 ) -> Set<Text> {
   claim if has_program_written {
-    every name, _ in sources { result.has(name) or contents.is_outside(name) }
+    every name, _ in sources {
+      result.has(name) or contents.is_outside(name) or spared.has(name)
+    }
   }
 
   // TeX doesn't record looking for a file that has gone, and would read it if it came back.
@@ -484,7 +498,7 @@ fn names_implied(
 
   // Nothing says what a program started by LaTeX has read.
   if has_program_written {
-    names.add_all(contents.names_inside(sources))
+    names.add_all(contents.names_inside(sources).difference(spared))
     names.extend(build.made.keys())
   }
 

@@ -328,8 +328,13 @@ pub spec fn Build.has_pass_of(self, earlier: Build) -> Bool {
 }
 
 // Counts these sources and steps' outputs among the files that LaTeX last read. A helper stands in
-// for a source that it hides.
-pub fn Build.depend_on(edit self, sources: Version, names: Set<Text>) {
+// for a source that it hides. They stay among the unread files too, unless they were `seen_read`.
+pub fn Build.depend_on(
+  edit self,
+  sources: Version,
+  names: Set<Text>,
+  seen_read: Set<Text> = Set(),
+) {
   claim identical(@helpers, old @helpers)
   claim @has_pass_of(old self)
   claim if @typesetting is some(after) {
@@ -346,14 +351,21 @@ pub fn Build.depend_on(edit self, sources: Version, names: Set<Text>) {
       last.footprint.inputs[name] = output.content.digest
     } else if sources.get(name) is some(digest) {
       last.footprint.inputs[name] = @helpers.get(name)?.digest else digest
+      if seen_read.has(name) { last.footprint.unread.swap_remove(name) }
     }
   }
 }
 
-// Keeps these files from counting as new to LaTeX's last pass.
-pub fn Build.overlook(edit self, names: Set<Text>) {
+// Keeps these files from counting as new to LaTeX's last pass, or as its inputs only because all
+// the sources did.
+pub fn Build.overlook(edit self, sources: Version, names: Set<Text>) {
   edit last = @typesetting else return
-  last.footprint.unread.extend(names.keys().filter(name => not last.footprint.inputs.has(name)))
+  Footprint { inputs, unread } = copy last.footprint
+  counted_all = sources.all((name, _) => inputs.has(name) or not unread.has(name))
+  for name in names {
+    if counted_all and unread.has(name) { last.footprint.inputs.swap_remove(name) }
+    if not inputs.has(name) { last.footprint.unread.add(name) }
+  }
 }
 
 // Has every tool but her steps run again, from the helpers that are here.

@@ -8,7 +8,7 @@ type Copying = saved | had_bytes | is_input
 fn set_copy_aside(edit sources: Sources, edit remembered: Build) {
   files = sources.scan().files
   names = sources.names_of_pdf_copy()
-  remembered.overlook(names)
+  remembered.overlook(files, names)
   names_read = remembered.names_read()
   if names.all(name => not names_read.has(name) and is_last_document(files.get(name), remembered)) {
     sources.hide_pdf_copy()

@@ -148,12 +148,13 @@ test "a folder with the copy's name is left as it was" {
   })
 }
 
-table Use  | thesis: Str                | path: Str {
-  figure   | `\input{fig/a.pdf}`        | "fig/a.pdf"
-  optional | `\inputifthere{fig/a.pdf}` | "fig/a.pdf"
-  linked   | `\input{library/a.pdf}`    | "/library/a.pdf"
-  outside  | `\input{/library/a.pdf}`   | "/library/a.pdf"
-  step     | `\input{made}`             | "fig/b.pdf"
+table Use  | thesis: Str                             | path: Str {
+  figure   | `\input{fig/a.pdf}`                     | "fig/a.pdf"
+  optional | `\inputifthere{fig/a.pdf}`              | "fig/a.pdf"
+  linked   | `\input{library/a.pdf}`                 | "/library/a.pdf"
+  outside  | `\input{/library/a.pdf}`                | "/library/a.pdf"
+  plotted  | `\input{fig/a.pdf} \shell{plot.log=ok}` | "fig/a.pdf"
+  step     | `\input{made}`                          | "fig/b.pdf"
   once     | `\inputunless{cached=fig/c.pdf} \writeifmissing{cached=Figure} \inputifthere{cached}` | "fig/c.pdf"
 }
 
@@ -181,6 +182,17 @@ test "a file that the thesis reads is never replaced, and thesis.pdf is still ma
   })
 }
 
+test "nor is one that only an earlier pass read, even if no source is left unread" {
+  with_thesis("Text {Use.once.thesis} {each("", `\shell{plot.log=ok}`)}".trim(), () => {
+    remove_file("refs.bib")
+    save("fig/c.pdf", "Figure")
+    if each(false, true) { expect run_once().exit_code == 0 }
+    for _ in 0..2 {
+      expect run_once("--copy fig/c.pdf").exit_code == 2 and read_file("fig/c.pdf") == "Figure"
+    }
+  })
+}
+
 test "thesis.pdf is its own copy" {
   with_thesis("One", () => {
     expect run_once("--copy thesis.pdf") == CommandResult { stdout: first_run } and pdf() == "One"
@@ -195,6 +207,11 @@ table Place  | path: Str {
   below      | "out/Smith.pdf"
   by_alias   | "/alias/Smith.pdf"
   linked_in  | "/shared/Smith.pdf"
+}
+
+// Once a program that LaTeX starts has written a file, every source counts as an input.
+fn thesis_saying(text: Str, starts_program: Bool) -> Text {
+  if starts_program { "{text} \\shell\{plot.log=ok}" } else { copy text }
 }
 
 fn with_places(thesis: Str, story: fn()) {
@@ -226,7 +243,8 @@ fn Place.text(self) -> Text? {
 fn Place.clear(self) { in_her_folder(() => io.remove(system.any_path(@path))) }
 
 test "a copy in her folder is never taken for a save" {
-  with_places("One", () => {
+  starts_program = each(false, true)
+  with_places(thesis_saying("One", starts_program), () => {
     place = each(Place.all)
     if each(false, true) { place.put("Old") }
     watcher = start_command("thesis.tex --copy {place.path}")
@@ -234,7 +252,8 @@ test "a copy in her folder is never taken for a save" {
     expect watcher.stdout() == first_run + "Copied to {place.path}.\n"
     _ = tools_run()
     place.clear()
-    expect tools_after("thesis.tex", "Two") == "pdflatex" and place.text() == "Two"
+    expect tools_after("thesis.tex", thesis_saying("Two", starts_program)) == "pdflatex"
+    expect place.text() == "Two"
 
     printed = watcher.stdout()
     place.put("Scribble")
@@ -244,7 +263,7 @@ test "a copy in her folder is never taken for a save" {
 }
 
 test "adding the option or restarting runs no tool, whatever she left there and whenever" {
-  with_places("One", () => {
+  with_places(thesis_saying("One", starts_program: each(false, true)), () => {
     (place, old_text) = (each(Place.all), each("One", "Old"))
     if each(false, true) { place.put(old_text) }
     expect run_once().exit_code == 0 and tools_run() == "pdflatex pdflatex"

@@ -197,7 +197,7 @@ spec fn Session.has_builds_of(self, other: Session) -> Bool {
 // Makes one attempt on the present sources, or two, and chooses what the next round begins from.
 fn Session.run_round(edit self) -> Round {
   // The first try begins from the build that was chosen, and the second from nothing.
-  claim before Attempt.new(build, _, _) {
+  claim before Attempt.new(build, _, _, _) {
     identical(build, if Attempt.new called { Build.new((old @settings).job) } else { old @start })
   }
 
@@ -251,7 +251,8 @@ fn Session.run_round(edit self) -> Round {
 
   snapshot = @take_snapshot()
   listed = @read_steps(snapshot)
-  var attempt = Attempt.new(@start, @with_outside(snapshot.files), @settings.max_passes)
+  spared = @sources.names_of_pdf_copy()
+  var attempt = Attempt.new(@start, @with_outside(snapshot.files), @settings.max_passes, spared)
   had_helpers = not attempt.build.helpers.is_empty()
   var ending = @pursue(edit attempt, snapshot, listed)
   var names_read = @names_read(attempt, ending, listed)
@@ -270,8 +271,12 @@ fn Session.run_round(edit self) -> Round {
 
   if is_retried {
     say("That failed. Trying again without the old helper files.")
-    attempt =
-      Attempt.new(Build.new(@settings.job), @with_outside(snapshot.files), @settings.max_passes)
+    attempt = Attempt.new(
+      Build.new(@settings.job),
+      @with_outside(snapshot.files),
+      @settings.max_passes,
+      spared,
+    )
     ending = @pursue(edit attempt, snapshot, listed)
     names_read.add_all(@names_read(attempt, ending, listed))
 
