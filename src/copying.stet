@@ -46,8 +46,14 @@ fn Session.save_copy(edit self, path: Path, bytes: [u8], inputs: Version) -> Cop
   is_input = @sources.is_among(path, inputs)
   if not is_input { @sources.hide_pdf_copy() }
 
-  // Each write makes a shared folder upload it again.
-  if has_bytes(path, bytes) { return :had_bytes }
+  if has_bytes(path, bytes) {
+    // Saving it would make a shared folder upload it again, but the run that saved it may have
+    // failed to sync.
+    io.sync(path)
+    io.sync_parent(path)
+    return :had_bytes
+  }
+
   if is_input { return :is_input }
   io.save(path, bytes)
   :saved

@@ -1,6 +1,7 @@
 // The real main, when she asks for a copy of the PDF in a shared folder.
 import file_details
 import io
+import sim
 import system
 import server/scenarios { CommandResult, read_file, remove_file, start_command, wait }
 import ./stories {
@@ -281,6 +282,121 @@ test "a pattern among her steps doesn't match the copy" {
       save("thesis.tex", text)
       result = run_once("--shell sh --copy Smith.pdf {each("", "--fresh")}")
       expect not result.stdout.contains("Making") and read_file("Smith.pdf") == text
+    }
+  })
+}
+
+test "whatever fails, the copy is a whole document that thesis.pdf has had, and is put right" {
+  set_time_limit(120s)
+  with_shared_folder(() => {
+    path = each("/shared/draft.pdf", "Smith.pdf")
+    expect run_once("--copy {path}").exit_code == 0
+    save("thesis.tex", "Longer")
+    result = simulate(() => run_once("--copy {path}"))
+    expect (pdf() == "Longer" and read_file(path) == "Longer")
+      or (pdf() is "One" | "Longer" and read_file(path) == "One" and result.exit_code != 0)
+    expect run_once("--copy {path}").exit_code == 0 and read_file(path) == "Longer"
+  })
+}
+
+test "a kill at any point in copying leaves a whole file, and the next run clears up" {
+  with_shared_folder(() => {
+    expect run_once(option).exit_code == 0
+    save("thesis.tex", "Longer")
+    expect run_once().exit_code == 0
+    operation = each(1..=400)
+    (_, killed) =
+      sim.pause_at_file_operation(operation, 1m, () => run_once(option), caller => sim.kill(caller))
+    if operation == 400 { expect killed is none }  // So no operation was left out.
+    expect draft() is "One" | "Longer"
+    expect run_once(option).exit_code == 0 and draft() == "Longer"
+    in_her_folder(() => { expect io.list_names("/shared").join(" ") == "draft.pdf" })
+  })
+}
+
+type Obstacle = no_folder | locked_folder | file_for_folder | link_to_itself | read_only
+
+fn Obstacle.put(self) {
+  in_her_folder(() => {
+    if self is :locked_folder | :link_to_itself | :read_only { io.make_folders("/shared") }
+    match self {
+      :no_folder => {}
+      :locked_folder => file_details.chmod("/shared", 0)
+      :file_for_folder => io.save("/shared", "File")
+      :link_to_itself => file_details.make_symlink("draft.pdf", "/shared/draft.pdf")
+      :read_only => {
+        io.save("/shared/draft.pdf", "Old")
+        file_details.chmod("/shared/draft.pdf", 0o444)
+      }
+    }
+  })
+}
+
+test "whatever is in the copy's way, a watcher says so and goes on making thesis.pdf" {
+  with_thesis("One", () => {
+    each(Obstacle.all).put()
+    watcher = start_command("thesis.tex {option}")
+    wait(3s)
+    expect pdf() == "One" and tools_run() == "pdflatex pdflatex"
+    expect tools_after("thesis.tex", "Two") == "pdflatex" and pdf() == "Two"
+    expect watcher.stdout().count("Not copied to ../shared/draft.pdf: ") == 2
+    expect watcher.exit_code() is none and not watcher.stdout().contains("Starting again")
+  })
+}
+
+type Act = write(Word) | break_it | scribble | clear | restart | run_without
+type Word = one | two
+type Acts = List<Act> where it.size <= 5
+
+test "through any history, the copy changes just as the messages say, and runs no tool" (
+  place: Place,
+  starts_program: Bool,
+  acts: Acts,
+) {
+  set_time_limit(120s)
+  with_places(thesis_saying("one", starts_program), () => {
+    command = "thesis.tex --copy {place.path}"
+    var watcher = start_command(command), word: Word? = :one, kept: Text? = "one"
+    wait(3s)
+    for act in acts {
+      var (earlier, has_message) = (watcher.stdout(), act is :restart | :run_without)
+      _ = tools_run()
+      match act {
+        :write(next) => {
+          save("thesis.tex", thesis_saying(next.name, starts_program))
+          (has_message, word) = (word != next, next)
+        }
+        :break_it => {
+          save("thesis.tex", `\error`)
+          word = none
+        }
+        :scribble => {
+          place.put("Scribble")
+          kept = "Scribble"
+        }
+        :clear => {
+          place.clear()
+          kept = none
+        }
+        :restart | :run_without => {
+          watcher.signal(:int)
+          expect watcher.wait_for_exit(3s) == 130
+          if act is :run_without {
+            _ = run_once()
+            _ = tools_run()
+          }
+
+          (watcher, earlier) = (start_command(command), "")
+        }
+      }
+
+      wait(3s)
+      is_copied = has_message and word is not none and word?.name != kept
+      if is_copied { kept = word?.name }
+      expect place.text() == kept
+      expect watcher.stdout().trim_prefix(earlier).count("opied to")
+        == if is_copied { 1 } else { 0 }
+      if word is not none and act is not :write(_) { expect tools_run() == "" }
     }
   })
 }
