@@ -20,8 +20,16 @@ fn is_last_document(digest: contents.Digest?, remembered: Build) -> Bool {
   digest == shown?.digest or digest == remembered.document()?.digest
 }
 
-// Call this once the document has been shown. `inputs` are the sources that it was made from.
-fn Session.copy_document(edit self, attempt: Attempt, inputs: Version) -> Verdict {
+// Call this once the document has been shown. `inputs` are the sources that it was made from. Only
+// a signal makes it fail, so a copy that can't be written never ends a watcher.
+fn Session.copy_document(edit self, attempt: Attempt, inputs: Version) -> Verdict fails Canceled {
+  claim if (old @settings).pdf_copy is none { Session.save_copy never called }
+  claim before Session.save_copy(_, _, bytes, checked) {
+    attempt.build.document() is some(made)
+      and bytes == made.bytes.value
+      and identical(checked, inputs)
+  }
+
   file = copy @settings.pdf_copy else return :settled
   document = attempt.build.document() else panic("it has been shown")
   copying = @save_copy(file.path(), document.bytes.value, inputs) catch e {
@@ -43,6 +51,21 @@ fn not_copied(file: cli.File, reason: Str) -> Verdict {
 }
 
 fn Session.save_copy(edit self, path: Path, bytes: [u8], inputs: Version) -> Copying {
+  // It makes no folder, and a save replaces the file in one step.
+  claim never uses files except [files.read, io.save, io.sync, io.sync_parent]
+  claim before io.save(target, saved, _) {
+    identical(target, path)
+      and saved == bytes
+      and last has_bytes(compared_at, compared) returned false
+      and identical(compared_at, path)
+      and compared == bytes
+      and last Sources.is_among(_, checked_at, checked) returned false
+      and identical(checked_at, path)
+      and identical(checked, inputs)
+  }
+
+  claim if succeeds { (result is :saved) == (io.save returned _) }
+
   is_input = @sources.is_among(path, inputs)
   if not is_input { @sources.hide_pdf_copy() }
 

@@ -151,6 +151,17 @@ fn Session.run(edit self) -> Verdict {
       and identical(checked, round.footprint)
   }
 
+  // A copy is only made of the document that has just been shown, and knows what that was made
+  // from.
+  claim never uses Session.save_copy except [Session.copy_document]
+  claim before Session.copy_document(_, copied, inputs) {
+    last Session.run_round returned round
+      and identical(copied, round.attempt)
+      and identical(inputs, round.footprint.inputs)
+      and last display(shown) returned _
+      and identical(shown, copied)
+  }
+
   // There's no other way to start a tool, or to write a file.
   claim never uses programs except [Session.run_unless_saved, Session.make_unless_saved]
   claim never uses files except [
