@@ -44,3 +44,20 @@ copy_to ../link.pdf 0 'Copied to ../link.pdf.'
 [ -L ../link.pdf ] && cmp thesis.pdf ../shared/target.pdf || fail "the link wasn't followed"
 ln -s ../shared outbox
 copy_to outbox/new.pdf 2 'Not copied to outbox/new.pdf: access is denied.'
+
+# A PDF of 200 MB is copied into her own folder, and a watcher is killed as it replaces it.
+rm outbox
+for letter in a b; do head -c 200000000 /dev/zero | tr '\0' $letter > ../$letter.pdf; done
+lines '\shell{cp "$TOP/a.pdf" thesis.pdf}' > thesis.tex
+copy_to Smith.pdf 0 'Copied to Smith.pdf.'
+lines '\shell{cp "$TOP/b.pdf" thesis.pdf}' > thesis.tex
+"$PROGRAM" thesis.tex --copy Smith.pdf > "$TOP/out" 2>&1 &
+watcher=$!
+wait_for grep -q 'is ready' "$TOP/out"
+kill -KILL $watcher
+wait $watcher || true
+cmp -s Smith.pdf ../a.pdf || cmp -s Smith.pdf ../b.pdf || fail "a part of a PDF was copied"
+: > "$TOP/ran"
+"$PROGRAM" thesis.tex --once --copy Smith.pdf > "$TOP/out"
+cmp Smith.pdf ../b.pdf
+expect_ran ''
