@@ -194,6 +194,29 @@ test "nor is one that only an earlier pass read, even if no source is left unrea
   })
 }
 
+test "nor is a figure that she ignores, though an old draft beside it is" {
+  with_thesis(`Title \input{/shared/a.pdf}`, () => {
+    save("/shared/a.pdf", "Figure")
+    ignoring = "--ignore {each("/shared", "/shared/a.pdf")}"
+    has_settled = each(false, true)
+    if has_settled { expect run_once(ignoring).exit_code == 0 }
+    for is_restart in [has_settled, true] {
+      _ = tools_run()
+      result = run_once("{ignoring} --copy ../shared/a.pdf")
+      expect result.exit_code == 2 and result.stdout.contains("Not copied to ../shared/a.pdf:")
+      expect read_file("/shared/a.pdf") == "Figure" and pdf() == "Title Figure"
+      expect tools_run() == "" or not is_restart
+    }
+
+    save("/shared/draft.pdf", "Old")
+    for figure in ["Figure", "Edited"] {
+      save("/shared/a.pdf", figure)
+      expect run_once("{ignoring} {option}").exit_code == 0 and tools_run() == ""
+      expect draft() == read_file("thesis.pdf") and pdf() == "Title Figure"
+    }
+  })
+}
+
 test "thesis.pdf is its own copy" {
   with_thesis("One", () => {
     expect run_once("--copy thesis.pdf") == CommandResult { stdout: first_run } and pdf() == "One"
