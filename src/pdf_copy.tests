@@ -217,6 +217,53 @@ test "nor is a figure that she ignores, though an old draft beside it is" {
   })
 }
 
+// The ways in which a tool says that it has read FILE, and one in which none does.
+table Reading | thesis: Str {
+  unread      | `\input{/library/other}`
+  each_pass   | `\input{FILE}`
+  first_pass  | `\inputunless{cached=FILE} \writeifmissing{cached=Figure}`
+  as_cache    | `\peek{FILE} \write{FILE=Figure}`
+  by_biber    | `\addbibresource{FILE}`
+}
+
+table Spelling | path: Str {
+  full         | "/library/a.pdf"
+  from_copy    | "../../../../library/a.pdf"
+  by_link      | "/shelf/a.pdf"
+}
+
+table Ignoring | option: Str {
+  nothing      | ""
+  file         | "--ignore /library/a.pdf"
+  folder       | "--ignore /library"
+  link         | "--ignore /shelf"
+  everything   | "--ignore /"
+}
+
+test "a file elsewhere is replaced just if the present thesis doesn't read it, whatever is ignored" (
+  earlier: (Reading, Ignoring)?,
+  reading: Reading,
+  spelling: Spelling,
+  ignoring: Ignoring,
+) {
+  set_time_limit(120s)
+  with_thesis("", () => {
+    for name in ["a.pdf", "other"] { save("/library/{name}", "Figure") }
+    in_her_folder(() => file_details.make_symlink("/library", "/shelf"))
+    if earlier is some((read_before, ignored_before)) {
+      save("thesis.tex", "Text {read_before.thesis.replace("FILE", spelling.path)}")
+      expect run_once(ignored_before.option).exit_code == 0
+    }
+
+    save("thesis.tex", "Text {reading.thesis.replace("FILE", spelling.path)}")
+    for _ in 0..2 {
+      result = run_once("--copy /library/a.pdf {ignoring.option}")
+      expect (result.exit_code, read_file("/library/a.pdf"))
+        == if reading is :unread { (0, read_file("thesis.pdf")) } else { (2, some("Figure")) }
+    }
+  })
+}
+
 test "thesis.pdf is its own copy" {
   with_thesis("One", () => {
     expect run_once("--copy thesis.pdf") == CommandResult { stdout: first_run } and pdf() == "One"
