@@ -364,6 +364,13 @@ pub fn Attempt.record(edit self, tool: Tool, output: Output, outside: Version = 
     @passes[@passes.size - 1].footprint.matches((old @build).files(@sources))
   }
 
+  // The build knows of each file that the pass read outside the copy, whatever she ignores.
+  claim if tool is :latex {
+    every name in output.recording.inputs {
+      @build.names_opened_outside().has(name) or not contents.is_outside(name)
+    }
+  }
+
   // An earlier version's file only outlasts a pass that wrote it, unless it's a bibliography, an
   // index or a chapter's .aux file.
   claim if tool is :latex {

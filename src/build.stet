@@ -32,6 +32,10 @@ pub data Typesetting {
   footprint: Footprint,
   rewritten: Set<Text>,  // the files that it wrote although they were there already
   document: Content?,    // none if there was nothing to print yet
+
+  // All that it recorded reading, even if that's no input, as a cache or an ignored file isn't. A
+  // write-once file stands for whatever the pass that made it read, so that's here too.
+  opened: Set<Text> = Set(),
 }
 
 // An output of one of her steps.
@@ -142,6 +146,17 @@ pub fn Build.names_read(self) -> Set<Text> {
   names
 }
 
+// The files outside the copy that a tool is known to have read, whether or not they're inputs.
+pub fn Build.names_opened_outside(self) -> Set<Text> {
+  claim if @typesetting is some(pass) {
+    every name in pass.opened { result.has(name) or not contents.is_outside(name) }
+  }
+
+  var names = copy (@typesetting?.opened else Set())
+  for tool in Tool.all { names.extend(tool.files_named(@job, @generated())) }
+  names.filter(name => contents.is_outside(name))
+}
+
 // Takes in what a successful pass on these sources left. The helpers named in `unrecorded` are kept
 // even if LaTeX doesn't seem to have touched them.
 pub fn Build.record(
@@ -159,6 +174,7 @@ pub fn Build.record(
       and identical(last.document, output.product)
       and every name in output.recording.inputs {
         last.footprint.inputs.get(name) == (old self).files(sources).get(name)
+          and last.opened.has(name)
       }
   } else {
     identical(@typesetting, old @typesetting)
@@ -252,10 +268,16 @@ fn Build.record_typesetting(edit self, files: Version, output: Output, unrecorde
     if is_written or is_read or unrecorded.has(name) or @is_product(name) { helpers[name] = helper }
   }
 
-  @helpers = helpers
+  found = replace(edit @helpers, helpers)
+  earlier = @typesetting.take()
   @awaited = Set()
   footprint = Footprint.new(files, output.recording.inputs)
-  @typesetting = Typesetting { footprint, rewritten, document: output.product }
+  opened = output.recording.inputs
+  @typesetting = Typesetting { footprint, rewritten, document: output.product, opened }
+  if earlier is some(before) and not @names_only_read(found).is_empty() {
+    edit last = @typesetting else panic("it has just been set")
+    last.opened.add_all(before.opened)
+  }
 }
 
 fn Build.is_product(self, name: Text) -> Bool {
@@ -324,6 +346,7 @@ pub spec fn Build.has_pass_of(self, earlier: Build) -> Bool {
   before = earlier.typesetting else return @typesetting is none
   @typesetting is some(after)
     and identical(after.rewritten, before.rewritten)
+    and identical(after.opened, before.opened)
     and every name, digest in before.footprint.inputs { after.footprint.inputs.get(name) == digest }
 }
 

@@ -27,12 +27,14 @@ fn Session.copy_document(edit self, attempt: Attempt, inputs: Version) -> Verdic
   claim before Session.save_copy(_, _, bytes, checked) {
     attempt.build.document() is some(made)
       and bytes == made.bytes.value
-      and identical(checked, inputs)
+      and every name, _ in inputs { checked.has(name) }
+      and every name in attempt.build.names_opened_outside() { checked.has(name) }
   }
 
   file = copy @settings.pdf_copy else return :settled
   document = attempt.build.document() else panic("it has been shown")
-  copying = @save_copy(file.path(), document.bytes.value, inputs) catch e {
+  names_read = Set.of(inputs.keys()).union(attempt.build.names_opened_outside())
+  copying = @save_copy(file.path(), document.bytes.value, names_read) catch e {
     if tasks.is_canceled() { fail Canceled {} }
     return not_copied(file, "{e.reason}")
   }
@@ -50,7 +52,7 @@ fn not_copied(file: cli.File, reason: Str) -> Verdict {
   :not_copied
 }
 
-fn Session.save_copy(edit self, path: Path, bytes: [u8], inputs: Version) -> Copying {
+fn Session.save_copy(edit self, path: Path, bytes: [u8], names_read: Set<Text>) -> Copying {
   // It makes no folder, and a save replaces the file in one step.
   claim never uses files except [files.read, io.save, io.sync, io.sync_parent]
   claim before io.save(target, saved, _) {
@@ -61,12 +63,12 @@ fn Session.save_copy(edit self, path: Path, bytes: [u8], inputs: Version) -> Cop
       and compared == bytes
       and last Sources.is_among(_, checked_at, checked) returned false
       and identical(checked_at, path)
-      and identical(checked, inputs)
+      and identical(checked, names_read)
   }
 
   claim if succeeds { (result is :saved) == (io.save returned _) }
 
-  is_input = @sources.is_among(path, inputs)
+  is_input = @sources.is_among(path, names_read)
   if not is_input { @sources.hide_pdf_copy() }
 
   if has_bytes(path, bytes) {

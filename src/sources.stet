@@ -86,9 +86,9 @@ pub fn Sources.open(self, name: Str) -> io.File? {
 }
 
 // Whether the path leads to one of these files, however each is spelled.
-pub fn Sources.is_among(self, path: Path, files: contents.Version) -> Bool {
+pub fn Sources.is_among(self, path: Path, names: Set<Text>) -> Bool {
   file = io.stat(path) else return false
-  files.any((name, _) => scanner.if_usable(() => io.stat(@path(name)))?.is_same_file(file) == true)
+  names.any(name => scanner.if_usable(() => io.stat(@path(name)))?.is_same_file(file) == true)
 }
 
 // Returns one of these files that a program has open for writing, as far as the system can tell.
