@@ -76,6 +76,10 @@ fn write_unrecorded(setting: Str) {
   write_lines(name, [copy (line else "")])
 }
 
+fn copy_if_there(source: Str, made: Str) {
+  if read_lines(source) is some(lines) { write_lines(made, lines) }
+}
+
 // `setting` is a figure and the label whose page it shows, as in figure=conic. It's only made if
 // it's missing, and the pass that makes it prints nothing in its place.
 fn Latex.figure(edit self, setting: Str, caption: Str) {
@@ -119,6 +123,8 @@ fn Latex.input(edit self, name: Str) {
       `\writefromaux` => @aux.push("\\write\{{value}}")
       `\shell` => write_unrecorded(value)
       `\plot` => write_lines("plot.table", read_lines(value) else [])
+      `\shelltime` => write_lines(value, ["{Clock.now()}"])
+      `\copy` => if value.cut('=') is (made, some(source)) { copy_if_there(source, made) }
       `\remove` => io.remove(path(value))
       `\figure` => @figure(value, "")
       `\timedfigure` => @figure(value, "@{Clock.now()}")

@@ -128,3 +128,18 @@ test "her data is an input even if the program overwrites its copy" {
     expect tools_run() == "pdflatex pdflatex" and tools_after("angles.dat", "45") == "pdflatex"
   })
 }
+
+const symbols =
+  `\copy{thesis.nls=thesis.nlo} WORD \write{thesis.nlo=SYMBOL} \inputifthere{thesis.nls}`
+
+test "a list that the program makes from a file that LaTeX only writes has her last edit" {
+  stamp = each("", ` \writetime{stamp.txt}`, ` \shelltime{stamp.txt}`)
+  with_thesis("", () => {
+    for (word, symbol) in [("One", "Radius"), ("Two", "Radius"), ("Two", "Diameter")] {
+      save("thesis.tex", symbols.replace("WORD", word).replace("SYMBOL", symbol) + stamp)
+      expect run_once().exit_code == 0 and pdf() == "{word} {symbol}"
+      if (word, symbol) == ("Two", "Radius") and stamp == "" { expect tools_run() == "pdflatex" }
+      expect_restart_to_run_nothing()
+    }
+  })
+}
