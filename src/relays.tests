@@ -1,0 +1,65 @@
+// The real main, when started programs pass her text along through files that LaTeX never reads.
+import server/scenarios
+import ./stories { expect_restart_to_run_nothing, pdf, run_once, save, with_thesis }
+
+with scenarios
+
+type Word = radius | diameter
+
+// How the word gets into the first of those files.
+table Origin | thesis: Str         | file: Str    | prefix: Str {
+  written    | `\write{list=WORD}` | "list"       | ""
+  indexed    | `\index{WORD}`      | "thesis.ind" | "index: "
+  nowhere    | `\newpage`          | "list"       | ""
+}
+
+table Stamp  | thesis: Str {
+  no_stamp   | `\newpage`
+  by_latex   | `\writetime{stamp.txt}`
+  by_program | `\shelltime{stamp.txt}`
+}
+
+// With two programs, the second is started first, so each takes a pass.
+data Draft { origin: Origin, word: Word, has_two_programs: Bool, stamp: Stamp, flips: Bool }
+type Drafts = List<Draft> where it.size <= 4
+
+fn Draft.text(self) -> Text {
+  programs = if @has_two_programs {
+    `\copy{shown=half} \copy{half=FILE}`
+  } else {
+    `\copy{shown=FILE}`
+  }
+
+  flip = if @flips { `\breakiffirst{a} \label{a}` } else { `\label{a}` }
+  "Text {flip} {programs} {@origin.thesis} \\inputifthere\{shown} {@stamp.thesis}"
+    .replace("FILE", @origin.file)
+    .replace("WORD", @word.name)
+}
+
+// She may have all the files from a run by hand, so that the programs write just what hers have.
+test "the PDF has her present word, and a file with the time neither keeps it back nor hides a flip" (
+  by_hand: Word?,
+  drafts: Drafts,
+) {
+  set_time_limit(120s)
+  with_thesis("", () => {
+    if by_hand is some(word) {
+      for name in ["list", "half", "shown"] { save(name, word.name) }
+    }
+
+    for draft in drafts {
+      save("thesis.tex", draft.text())
+      result = run_once()
+      if draft.flips {
+        expect result.exit_code == 3 and result.stdout.contains("will never settle")
+        expect result.stdout.contains("    a: page") and not result.stdout.contains("stamp.txt")
+        continue
+      }
+
+      word = if draft.origin is :nowhere { by_hand } else { some(draft.word) }
+      expect result.exit_code == 0
+        and pdf() == "Text {draft.origin.prefix}{word?.name else ""}".trim()
+      expect_restart_to_run_nothing()
+    }
+  })
+}
