@@ -13,6 +13,12 @@ pub data Pass {
   footprint: Footprint,
   helpers: Map<Text, Content>,
   generated: Map<Text, Content>,  // those and the steps' outputs
+  program_inputs: Version,        // the helpers that count as read by a program that it started
+}
+
+// Whether a pass on these files would find the same, and so would the programs that it starts.
+fn Pass.is_repeated_on(self, files: Version) -> Bool {
+  @footprint.matches(files) and @program_inputs.all((name, digest) => files.get(name) == digest)
 }
 
 data StepRun { first_output: Text, tools_before: Size }
@@ -166,12 +172,12 @@ pub fn Attempt.next_action(self) -> Action {
   // been made again since, and only such files are called a cycle.
   claim if result is :run(:latex) {
     every at in @first_clean..@passes.size {
-      not @passes[at].footprint.matches(found) or (@remakes.last() is some(remake) and at < remake)
+      not @passes[at].is_repeated_on(found) or (@remakes.last() is some(remake) and at < remake)
     }
   }
 
   claim if result is :cycle(first) {
-    @first_clean <= first < @passes.size and @passes[first].footprint.matches(found)
+    @first_clean <= first < @passes.size and @passes[first].is_repeated_on(found)
   }
 
   claim if result is :out_of_passes {
@@ -238,7 +244,7 @@ pub fn Attempt.next_action(self) -> Action {
   if tool is :latex {
     files = @build.files(@sources)
     for at in @first_clean..@passes.size {
-      if @passes[at].footprint.matches(files) and @would_go_on_as(at) { return :cycle(at) }
+      if @passes[at].is_repeated_on(files) and @would_go_on_as(at) { return :cycle(at) }
     }
   }
 
@@ -361,7 +367,7 @@ pub fn Attempt.record(edit self, tool: Tool, output: Output, outside: Version = 
   claim @passes.size == old @passes.size + if tool is :latex { 1 } else { 0 }
   claim every at in 0..(old @passes).size { identical(@passes[at], (old @passes)[at]) }
   claim if tool is :latex {
-    @passes[@passes.size - 1].footprint.matches((old @build).files(@sources))
+    @passes[@passes.size - 1].is_repeated_on((old @build).files(@sources))
   }
 
   // The build knows of each file that the pass read outside the copy, whatever she ignores.
@@ -404,9 +410,16 @@ pub fn Attempt.record(edit self, tool: Tool, output: Output, outside: Version = 
   if tool is :latex {
     files = @build.files(@sources)
     footprint = Footprint.new(files, output.recording.inputs.union(@outputs_implied(output)))
-    @passes.push(Pass { footprint, helpers: @build.helpers, generated: @build.generated() })
-    @written = proof_only(@written + output.names_written(files))
     @unrecorded.add_all(output.unrecorded)
+    program_inputs = @program_inputs(files, output)
+    @passes.push(Pass {
+      footprint,
+      helpers: @build.helpers,
+      generated: @build.generated(),
+      program_inputs,
+    })
+
+    @written = proof_only(@written + output.names_written(files))
   }
 
   found = copy @build.helpers
@@ -417,6 +430,7 @@ pub fn Attempt.record(edit self, tool: Tool, output: Output, outside: Version = 
       @written.has(name) or (found.get(name)?.digest else @sources.get(name)) == helper.digest
     }
 
+    @build.add_inputs(@passes[@passes.size - 1].program_inputs)
     note_made(edit @made_at, @build, found, @passes.size - 1)
     if drop_leftovers(edit @build, edit @inherited, found, @sources) { @first_clean = @passes.size }
 
@@ -437,6 +451,19 @@ pub fn Attempt.record(edit self, tool: Tool, output: Output, outside: Version = 
     // An edit to a database or a style only reaches LaTeX now, if the tool made something new.
     @build.adapt_to(@sources)
   }
+}
+
+// The helpers that a program started by this pass may have read, as they were in the `files` that
+// it began with. One with the time in it would never settle. So a helper is left out if it has
+// already differed between passes in which LaTeX read the same, and this pass changed it again.
+fn Attempt.program_inputs(self, files: Version, output: Output) -> Version {
+  if @unrecorded.is_empty() { return Map() }
+  alike = @passes[@first_clean..].filter(pass => pass.footprint.matches(files))
+  files.filter((name, _) => {
+    (found, left) = (@build.helpers.get(name)?.digest, output.helpers.get(name)?.digest)
+    has_time = left != found and alike.any(pass => pass.helpers.get(name)?.digest != found)
+    (found is not none or left is not none) and not has_time
+  })
 }
 
 // The steps' outputs that a pass may depend on through a started program or a write-once file. If

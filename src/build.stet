@@ -350,6 +350,16 @@ pub spec fn Build.has_pass_of(self, earlier: Build) -> Bool {
     and every name, digest in before.footprint.inputs { after.footprint.inputs.get(name) == digest }
 }
 
+// Counts these files, as LaTeX's last pass found them, among its inputs.
+pub fn Build.add_inputs(edit self, found: Version) {
+  claim identical(self, Build { ..old self, typesetting: @typesetting }) and @has_pass_of(old self)
+
+  edit last = @typesetting else return
+  for name, digest in found {
+    if not last.footprint.inputs.has(name) { last.footprint.inputs[name] = digest }
+  }
+}
+
 // Counts these sources and steps' outputs among the files that LaTeX last read. A helper stands in
 // for a source that it hides. They stay among the unread files too, unless they were `seen_read`.
 pub fn Build.depend_on(

@@ -125,7 +125,10 @@ test "her data is an input even if the program overwrites its copy" {
     save("angles.dat", "30")
     _ = start_command("thesis.tex")
     wait(3s)
-    expect tools_run() == "pdflatex pdflatex" and tools_after("angles.dat", "45") == "pdflatex"
+    expect tools_run() == "pdflatex pdflatex"
+
+    // The first pass finds her data and the second what the program left, which it may read.
+    expect tools_after("angles.dat", "45") == "pdflatex pdflatex"
   })
 }
 
@@ -141,5 +144,15 @@ test "a list that the program makes from a file that LaTeX only writes has her l
       if (word, symbol) == ("Two", "Radius") and stamp == "" { expect tools_run() == "pdflatex" }
       expect_restart_to_run_nothing()
     }
+  })
+}
+
+test "the list is reported if it's all that's still changing when the passes run out" {
+  with_thesis(symbols.replace("SYMBOL", "Radius"), () => {
+    expect run_once().exit_code == 0
+    save("thesis.tex", symbols.replace("SYMBOL", "Diameter"))
+    result = run_once("--max-passes 1")
+    expect result.exit_code == 3 and pdf() == "WORD Radius"
+    expect result.stdout.contains("  thesis.nlo\n    line 1: Radius -> Diameter\n")
   })
 }
