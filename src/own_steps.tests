@@ -240,3 +240,15 @@ test "LaTeX writes a step's input again if she clears away her old copy" {
     expect not build_with_steps().contains("thesis.gls") and pdf() == "Text Style pi:1"
   })
 }
+
+test "it does so too if she only lists the step as she clears her copy away" {
+  with_thesis(`Text \write{thesis.glo=Circle} \inputifthere{thesis.gls}`, () => {
+    save("thesis.glo", "Old")
+    list_steps(["# A comment"])
+    expect build_with_steps() == "pdflatex pdflatex" and pdf() == "Text"
+    remove_file("thesis.glo")
+    list_steps(["# A comment", "thesis.gls : thesis.glo : sort thesis.glo > thesis.gls"])
+    expect build_with_steps() == "pdflatex thesis.gls pdflatex" and pdf() == "Text Circle"
+    expect build_with_steps() == ""
+  })
+}
