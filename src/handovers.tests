@@ -1,0 +1,62 @@
+// The real main, when LaTeX writes a file that only a step or another tool reads.
+import server/scenarios { read_file, remove_file, start_command, wait }
+import ./stories { list_steps, pdf, save, tools_run, with_thesis }
+
+with scenarios
+
+// `line` is the step that has the file read, or with `is_instead`, the one that keeps it from that.
+table Reader  | file: Str    | thesis: Str                   | line: Str                                   | is_instead: Bool {
+  first_input | "thesis.glo" | `\inputifthere{out}`          | "out : thesis.glo : cp thesis.glo out"      | false
+  later_input | "style"      | `\inputifthere{out}`          | "out : refs.bib style : cp style out"       | false
+  pattern     | "a.glo"      | `\inputifthere{a.gls}`        | "%.gls : %.glo : cp $1.glo $1.gls"          | false
+  bibtex      | "own.bib"    | `\cite{k} \bibliography{own}` | "thesis.bbl : refs.bib : true > thesis.bbl" | true
+  biber       | "own.bib"    | `\addbibresource{own.bib}`    | "thesis.bbl : refs.bib : true > thesis.bbl" | true
+}
+
+table Hers | text: Str? {
+  missing  | none
+  stale    | "k:Old"
+  same     | "k:Written"
+}
+
+data Folder { hers: Hers, is_read: Bool, restarts: Bool }
+type Folders = List<Folder> where it.size <= 4
+
+fn Folder.put(self, reader: Reader) {
+  if @hers.text is some(text) {
+    save(reader.file, text)
+  } else if read_file(reader.file) is not none {
+    remove_file(reader.file)
+  }
+
+  list_steps([if @is_read != reader.is_instead { reader.line } else { "# None" }])
+}
+
+test "its reader gets what LaTeX writes, whatever she does with her copy and whenever" (
+  reader: Reader,
+  first: Hers,
+  folders: Folders,
+) {
+  set_time_limit(120s)
+  with_thesis("Text \\write\{{reader.file}=k:Written} {reader.thesis}", () => {
+    var last = Folder { hers: first, is_read: reader.is_instead, restarts: false }
+    last.put(reader)
+    var watcher = start_command("thesis.tex --shell sh")
+    wait(3s)
+    for folder in folders {
+      _ = tools_run()
+      if folder.restarts {
+        watcher.signal(:int)
+        expect watcher.wait_for_exit(3s) == 130
+      }
+
+      folder.put(reader)
+      if folder.restarts { watcher = start_command("thesis.tex --shell sh") }
+      wait(3s)
+      expect pdf() == if folder.is_read { "Text k:Written" } else { "Text" }
+      expect not watcher.stdout().contains("left as it was")
+      if not (folder.is_read or last.is_read) { expect tools_run() == "" }
+      last = folder
+    }
+  })
+}
