@@ -142,7 +142,8 @@ pub fn Attempt.new(
   Attempt { sources, build, max_passes, spared, inherited }
 }
 
-// Finds the steps that now apply, and drops the outputs of any others. Fails with a Refusal.
+// Finds the steps that now apply, and drops the outputs of any others. If a step or a tool is to
+// read a file of LaTeX's that's lost, calls for a pass. Fails with a Refusal.
 pub fn Attempt.follow(edit self, lines: [Line]) {
   claim identical(@sources, old @sources)
   claim if succeeds and lines.is_empty() { @plan.is_empty() }
@@ -151,12 +152,17 @@ pub fn Attempt.follow(edit self, lines: [Line]) {
   loop {
     @plan = @build.plan(lines, @sources)
     outputs = planner.outputs_of(@plan)
-    if @build.made.all((name, _) => outputs.has(name)) { return }
+    if @build.made.all((name, _) => outputs.has(name)) { break }
 
     // A helper may go with them, and another step may have depended on that.
     @build.keep_outputs(@sources, outputs)
     if @passes.is_empty() { @build.adapt_to(@sources) }
   }
+
+  awaited = @build.names_awaited(@sources, @plan)
+  if awaited.is_empty() or @build.is_due(:latex, @sources) { return }
+  @build.call_for(awaited)
+  if @passes.is_empty() { @build.adapt_to(@sources) }
 }
 
 pub fn Attempt.next_action(self) -> Action {
@@ -278,7 +284,7 @@ fn names_changed(before: Map<Text, Content>, after: Map<Text, Content>) -> Set<T
 fn Attempt.is_latex_first(self) -> Bool {
   if @passes.size == @first_clean { return true }
   if @plan.is_empty() { return false }
-  awaited = @build.names_awaited(@sources)
+  awaited = @build.names_awaited(@sources, @plan)
   @plan.any(step => step.inputs.any(name => awaited.has(name)))
 }
 
@@ -435,8 +441,7 @@ pub fn Attempt.record(edit self, tool: Tool, output: Output, outside: Version = 
     if drop_leftovers(edit @build, edit @inherited, found, @sources) { @first_clean = @passes.size }
 
     has_program_written = not @unrecorded.is_empty()
-    var implied = names_implied(@build, found, @sources, @passes, has_program_written, @spared)
-    implied.add_all(names_written_for(@plan, output))
+    implied = names_implied(@build, found, @sources, @passes, has_program_written, @spared)
     @build.depend_on(@sources, implied, seen_read: names_read_by(@passes))
     prove has_program_written or (output.unrecorded.is_empty() and (old @unrecorded).is_empty())
     prove if has_program_written {
@@ -466,13 +471,15 @@ fn Attempt.program_inputs(self, files: Version, output: Output) -> Version {
   })
 }
 
-// The steps' outputs that a pass may depend on through a started program or a write-once file. If
-// one of them changes, the next pass is no repeat of it.
+// The steps' outputs that a pass may depend on through a started program or a write-once file, or
+// that hid what it wrote. If one of them changes, the next pass is no repeat of it.
 fn Attempt.outputs_implied(self, output: Output) -> Set<Text> {
   outputs = Set.of(@build.made.keys())
   has_program_written = not (@unrecorded.is_empty() and output.unrecorded.is_empty())
   if has_program_written { return outputs }
-  outputs.filter(name => @passes.any(pass => pass.footprint.inputs.has(name)))
+  outputs.filter(name => {
+    output.recording.outputs.has(name) or @passes.any(pass => pass.footprint.inputs.has(name))
+  })
 }
 
 // Takes in a step's good run.
@@ -539,13 +546,6 @@ fn names_implied(
   // A write-once file stands for whatever the pass that made it read.
   if not build.names_only_read(found).is_empty() { names.add_all(names_read_by(passes)) }
   names
-}
-
-// The steps' inputs that a pass wrote. If she changes her old copy of one, it has to be written
-// again.
-fn names_written_for(plan: [Step], output: Output) -> Set<Text> {
-  inputs = Set.of(plan.flat_map(step => copy step.inputs))
-  inputs.intersection(output.recording.outputs).difference(planner.outputs_of(plan))
 }
 
 // Takes in LaTeX's last pass, which is at this position and began with `found`.

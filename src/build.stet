@@ -36,6 +36,8 @@ pub data Typesetting {
   // All that it recorded reading, even if that's no input, as a cache or an ignored file isn't. A
   // write-once file stands for whatever the pass that made it read, so that's here too.
   opened: Set<Text> = Set(),
+
+  left: Version = Map(),  // the files that LaTeX has made, as this pass left them
 }
 
 // An output of one of her steps.
@@ -60,10 +62,9 @@ pub type Build {
   pub readonly overwritten: Version = Map(),          // the sources that LaTeX's helpers hide
   // the steps' outputs, which only the steps can change
   pub readonly made: Map<Text, Made> = Map(),
-  awaited: Set<Text> = Set(),  // the helpers that were dropped for LaTeX's next pass to make again
 }
 
-pub Build is Bytes
+pub Build is Bytes { removed = ["awaited"] }
 
 pub fn Build.new(job: Str) -> Build { Build { job } }
 
@@ -94,15 +95,36 @@ pub fn Build.generated(self) -> Map<Text, Content> {
   generated
 }
 
-// The steps that apply. One whose input is about to be made again still does.
+// The steps that apply. One whose input LaTeX has to make again still does.
 pub fn Build.plan(self, lines: [steps.Line], sources: Version) -> List<Step> {
   if lines.is_empty() { return [] }
-  helpers = Set.of(@helpers.keys()).union(@names_awaited(sources))
+  helpers = Set.of(@helpers.keys()).union(@names_lost(sources))
   planner.plan(@job, lines, contents.names_inside(sources), helpers)
 }
 
-pub fn Build.names_awaited(self, sources: Version) -> Set<Text> {
-  if @is_due(:latex, sources) { copy @awaited } else { Set() }
+// The files that LaTeX made and that a tool would no longer find, apart from those that a step's
+// output hides. They were dropped to be made again, or gave way to her copy.
+pub fn Build.names_lost(self, sources: Version) -> Set<Text> {
+  last = @typesetting else return Set()
+  lost = last.left.filter((name, digest) => {
+    not @made.has(name) and (@helpers.get(name)?.digest else sources.get(name)) != digest
+  })
+
+  Set.of(lost.keys())
+}
+
+// Those of them that one of these steps or another tool is to read.
+pub fn Build.names_awaited(self, sources: Version, plan: [Step]) -> Set<Text> {
+  lost = @names_lost(sources)
+  if lost.is_empty() { return lost }
+
+  var restored = copy sources, wanted = Set.of(plan.flat_map(step => copy step.inputs))
+  for name in lost { restored[name] = contents.absent }
+  for tool in Tool.all {
+    if @request(tool, restored) is some(request) { wanted.extend(request.keys()) }
+  }
+
+  lost.intersection(wanted)
 }
 
 // What a bibliography or index tool would read, or none if the document doesn't ask for it, or a
@@ -211,11 +233,25 @@ pub fn Build.record(
     @record_typesetting(@files(sources), output, unrecorded)
     @drop_unwanted_products(sources)
     @overwritten = contents.select(sources, @helpers.keys())
+    @note_left(sources, output.recording.outputs)
   } else {
     request = @request(tool, sources) else panic("a tool runs only on request")
     @requests[tool] = request
     @helpers[tool.product(@job)] = output.product else panic("only LaTeX may make nothing")
   }
+}
+
+// A file that the pass wrote isn't among the helpers if it equals her copy, or a step's output
+// hides it.
+fn Build.note_left(edit self, sources: Version, written: Set<Text>) {
+  var left = contents.select(sources, written.keys().filter(name => not contents.is_outside(name)))
+  for name in written.filter(name => @made.has(name)) { left[name] = contents.absent }
+  for name, helper in @helpers.filter((name, _) => not @is_product(name)) {
+    left[name] = helper.digest
+  }
+
+  edit last = @typesetting else panic("a pass has just been taken in")
+  last.left = left
 }
 
 // Takes in the outputs of a step's good run.
@@ -270,7 +306,6 @@ fn Build.record_typesetting(edit self, files: Version, output: Output, unrecorde
 
   found = replace(edit @helpers, helpers)
   earlier = @typesetting.take()
-  @awaited = Set()
   footprint = Footprint.new(files, output.recording.inputs)
   opened = output.recording.inputs
   @typesetting = Typesetting { footprint, rewritten, document: output.product, opened }
@@ -360,6 +395,15 @@ pub fn Build.add_inputs(edit self, found: Version) {
   }
 }
 
+// Calls for another pass, to make these lost files again.
+pub fn Build.call_for(edit self, names: Set<Text>) {
+  claim identical(self, Build { ..old self, typesetting: @typesetting })
+
+  left = contents.select((@typesetting else return).left, names.keys())
+  edit last = @typesetting else return
+  for name, digest in left { last.footprint.inputs[name] = digest }
+}
+
 // Counts these sources and steps' outputs among the files that LaTeX last read. A helper stands in
 // for a source that it hides. They stay among the unread files too, unless they were `seen_read`.
 pub fn Build.depend_on(
@@ -423,7 +467,6 @@ pub fn Build.drop_to_remake(edit self, names: Set<Text>) {
 
   @depend_on(@files(Map()), names)
   @drop_helpers(names)
-  @awaited.add_all(names)
 }
 
 pub spec fn Build.hides_no_edit(self, sources: Version) -> Bool {

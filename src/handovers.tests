@@ -1,6 +1,6 @@
 // The real main, when LaTeX writes a file that only a step or another tool reads.
 import server/scenarios { read_file, remove_file, start_command, wait }
-import ./stories { list_steps, pdf, save, tools_run, with_thesis }
+import ./stories { build_with_steps, list_steps, pdf, save, tools_run, with_thesis }
 
 with scenarios
 
@@ -58,5 +58,16 @@ test "its reader gets what LaTeX writes, whatever she does with her copy and whe
       if not (folder.is_read or last.is_read) { expect tools_run() == "" }
       last = folder
     }
+  })
+}
+
+test "it does so too once a step's output stops hiding the file" {
+  with_thesis(`Text \write{a=Step} \inputifthere{out}`, () => {
+    list_steps(["x : a : cp a x", "out : x : cp x out"])
+    _ = build_with_steps()
+    expect pdf() == "Text Step"
+    save("thesis.tex", `Text \write{x=Written} \inputifthere{out}`)
+    _ = build_with_steps()
+    expect pdf() == "Text Written"
   })
 }
