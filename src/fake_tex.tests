@@ -234,6 +234,11 @@ fn bibtex() {
   write_lines("thesis.bbl", entries.filter(entry => keys.any(key => entry.starts_with(key))))
 }
 
+// A style is just the word to put before each entry.
+fn make_index(style: Str) {
+  write_lines("thesis.ind", (read_lines("thesis.idx") else []).map(word => "{style}: {word}"))
+}
+
 pub fn run_tool(name: Str) -> u8 {
   {
     match name {
@@ -245,8 +250,7 @@ pub fn run_tool(name: Str) -> u8 {
       "sh" => return fake_shell.run()
       "bibtex" => bibtex()
       "biber" => biber()
-      "makeindex" =>
-        write_lines("thesis.ind", (read_lines("thesis.idx") else []).map(word => "index: {word}"))
+      "makeindex" => make_index((read_lines("thesis.mst") else ["index"]).join(""))
       else => panic("there's no such tool")
     }
   } catch e {

@@ -1,6 +1,9 @@
 // The real main, when LaTeX writes a file that only a step or another tool reads.
 import server/scenarios { read_file, remove_file, start_command, wait }
-import ./stories { build_with_steps, list_steps, pdf, save, tools_run, with_thesis }
+import ./stories {
+  build_with_steps, expect_restart_to_run_nothing, list_steps, pdf, run_once, save, tools_run,
+  with_thesis,
+}
 
 with scenarios
 
@@ -69,5 +72,31 @@ test "it does so too once a step's output stops hiding the file" {
     save("thesis.tex", `Text \write{x=Written} \inputifthere{out}`)
     _ = build_with_steps()
     expect pdf() == "Text Written"
+  })
+}
+
+table Product  | thesis: Str                   | file: Str    | printed: Str {
+  bibliography | `\cite{k} \bibliography{own}` | "own.bib"    | "k:WORD"
+  resource     | `\addbibresource{own.bib}`    | "own.bib"    | "k:WORD"
+  index        | `\index{circle} \printindex`  | "thesis.mst" | "k:WORD: circle"
+}
+
+test "a database or a style that's written when it's missing is used" {
+  product = each(Product.all)
+  with_thesis("", () => {
+    for word in ["Coxeter", "Hilbert"] {
+      save("thesis.tex", "\\writeifmissing\{{product.file}=k:{word}} {product.thesis}")
+      expect run_once().exit_code == 0 and pdf() == product.printed.replace("WORD", word)
+      expect read_file(product.file) is none
+      expect_restart_to_run_nothing()
+    }
+
+    save("thesis.tex", product.thesis)
+    result = run_once()
+    if product is :index {
+      expect result.exit_code == 0 and pdf() == "index: circle"
+    } else {
+      expect result.exit_code == 1 and result.stdout.contains("I couldn't open own.bib")
+    }
   })
 }
