@@ -118,6 +118,7 @@ fn Latex.input(edit self, name: Str) {
       `\includeonly` => @only_chapter = value
       `\write` => @write_setting(value)
       `\writeifmissing` => if @read(value.cut('=').0) is none { @write_setting(value) }
+      `\writeunlessthere` => if read_lines(value.cut('=').0) is none { @write_setting(value) }
       `\peek` => { _ = @read(value) }
       `\writetime` => @write(value, ["{Clock.now()}"])
       `\writefromaux` => @aux.push("\\write\{{value}}")

@@ -100,3 +100,48 @@ test "a database or a style that's written when it's missing is used" {
     }
   })
 }
+
+// Only `if_missing` records looking at the file.
+table Writer   | thesis: Str                      | replaces_hers: Bool {
+  each_pass    | `\write{FILE=k:WORD}`            | true
+  if_missing   | `\writeifmissing{FILE=k:WORD}`   | false
+  unless_there | `\writeunlessthere{FILE=k:WORD}` | false
+  program      | `\shell{FILE=k:WORD}`            | true
+  program_once | `\copyifmissing{FILE=WORD}`      | false
+  nobody       | `\newpage`                       | false
+}
+
+type Author = coxeter | hilbert
+data Draft { writer: Writer, author: Author, has_copy: Bool }
+type Drafts = List<Draft> where it.size <= 4
+
+test "a tool has the file that the present thesis writes, however it does and whatever came before" (
+  product: Product,
+  drafts: Drafts,
+) {
+  set_time_limit(120s)
+  with_thesis("", () => {
+    for author in Author.all { save(author.name, "k:{author.name}") }
+    for draft in drafts {
+      writing = draft.writer.thesis.replace("FILE", product.file).replace("WORD", draft.author.name)
+      save("thesis.tex", "{writing} {product.thesis}")
+      save(product.file, "k:hers")
+      if not draft.has_copy { remove_file(product.file) }
+
+      result = run_once()
+      if draft.writer is :nobody and not draft.has_copy {
+        expect if product is :index { pdf() == "index: circle" } else { result.exit_code == 1 }
+        continue
+      }
+
+      word = if draft.has_copy and not draft.writer.replaces_hers {
+        "hers"
+      } else {
+        draft.author.name
+      }
+
+      expect result.exit_code == 0 and pdf() == product.printed.replace("WORD", word)
+      expect_restart_to_run_nothing()
+    }
+  })
+}
