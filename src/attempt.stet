@@ -202,6 +202,11 @@ pub fn Attempt.next_action(self) -> Action {
     @build.requests.get(next) != @build.request(next, @sources)
   }
 
+  // While LaTeX has yet to make a lost file again, no tool is run without it.
+  claim if result is :run(next) and @build.is_due(:latex, @sources) {
+    next is :latex or @build.names_awaited(@sources, @plan).is_empty()
+  }
+
   // The harm to rule out is a finished document that was made from a file's old contents.
   claim if result is :settled {
     @build.typesetting is some(last) and every name, digest in last.footprint.inputs {
@@ -279,13 +284,10 @@ fn names_changed(before: Map<Text, Content>, after: Map<Text, Content>) -> Set<T
 }
 
 // After an edit or a leftover LaTeX goes first, since the other tools' requests may be out of date.
-// It does too if it's to make a step's input again. Otherwise it goes last, so that one pass takes
-// in all their work.
+// It does too if it's to make a tool's or a step's input again. Otherwise it goes last, so that one
+// pass takes in all their work.
 fn Attempt.is_latex_first(self) -> Bool {
-  if @passes.size == @first_clean { return true }
-  if @plan.is_empty() { return false }
-  awaited = @build.names_awaited(@sources, @plan)
-  @plan.any(step => step.inputs.any(name => awaited.has(name)))
+  @passes.size == @first_clean or not @build.names_awaited(@sources, @plan).is_empty()
 }
 
 fn Attempt.next_tool(self) -> Tool? {
@@ -429,7 +431,7 @@ pub fn Attempt.record(edit self, tool: Tool, output: Output, outside: Version = 
   }
 
   found = copy @build.helpers
-  @build.record(tool, @sources, output, @unrecorded)
+  @build.record(tool, @sources, output, @names_kept(output))
   @tools_run.push(tool)
   if tool is :latex {
     prove every name, helper in @build.helpers {
@@ -456,6 +458,14 @@ pub fn Attempt.record(edit self, tool: Tool, output: Output, outside: Version = 
     // An edit to a database or a style only reaches LaTeX now, if the tool made something new.
     @build.adapt_to(@sources)
   }
+}
+
+// The helpers that outlast a pass even if it doesn't seem to have touched them. It may only have
+// checked that they're there.
+fn Attempt.names_kept(self, output: Output) -> Set<Text> {
+  var names = @unrecorded.union(tools.databases_and_styles(@build.job, output.helpers))
+  for step in @plan { names.extend(step.inputs.filter(name => @made_at.has(name))) }
+  names
 }
 
 // The helpers that a program started by this pass may have read, as they were in the `files` that

@@ -179,14 +179,14 @@ pub fn Build.names_opened_outside(self) -> Set<Text> {
   names.filter(name => contents.is_outside(name))
 }
 
-// Takes in what a successful pass on these sources left. The helpers named in `unrecorded` are kept
+// Takes in what a successful pass on these sources left. The helpers named in `to_keep` are kept
 // even if LaTeX doesn't seem to have touched them.
 pub fn Build.record(
   edit self,
   tool: Tool,
   sources: Version,
   output: Output,
-  unrecorded: Set<Text> = Set(),
+  to_keep: Set<Text> = Set(),
 ) {
   proved require every name, _ in output.helpers { not @made.has(name) }
 
@@ -230,7 +230,7 @@ pub fn Build.record(
   }
 
   if tool is :latex {
-    @record_typesetting(@files(sources), output, unrecorded)
+    @record_typesetting(@files(sources), output, to_keep)
     @drop_unwanted_products(sources)
     @overwritten = contents.select(sources, @helpers.keys())
     @note_left(sources, output.recording.outputs)
@@ -273,7 +273,7 @@ pub fn Build.keep_outputs(edit self, sources: Version, names: Set<Text>) {
   @drop_unwanted_products(sources)
 }
 
-fn Build.record_typesetting(edit self, files: Version, output: Output, unrecorded: Set<Text>) {
+fn Build.record_typesetting(edit self, files: Version, output: Output, to_keep: Set<Text>) {
   claim @typesetting is some(last) and every name, helper in @helpers {
     if last.rewritten.has(name) {
       output.recording.outputs.has(name) or files.get(name) != helper.digest
@@ -301,7 +301,7 @@ fn Build.record_typesetting(edit self, files: Version, output: Output, unrecorde
 
     // Any other file is left over from an older version of the document.
     is_read = output.recording.inputs.has(name)
-    if is_written or is_read or unrecorded.has(name) or @is_product(name) { helpers[name] = helper }
+    if is_written or is_read or to_keep.has(name) or @is_product(name) { helpers[name] = helper }
   }
 
   found = replace(edit @helpers, helpers)

@@ -235,9 +235,9 @@ fn bibtex() {
   write_lines("thesis.bbl", entries.filter(entry => keys.any(key => entry.starts_with(key))))
 }
 
-// A style is just the word to put before each entry.
-fn make_index(style: Str) {
-  write_lines("thesis.ind", (read_lines("thesis.idx") else []).map(word => "{style}: {word}"))
+// `prefix` goes before each entry. A style sets it by a line with a colon.
+fn make_index(prefix: Str) {
+  write_lines("thesis.ind", (read_lines("thesis.idx") else []).map(word => "{prefix}: {word}"))
 }
 
 pub fn run_tool(name: Str) -> u8 {
@@ -251,7 +251,9 @@ pub fn run_tool(name: Str) -> u8 {
       "sh" => return fake_shell.run()
       "bibtex" => bibtex()
       "biber" => biber()
-      "makeindex" => make_index((read_lines("thesis.mst") else ["index"]).join(""))
+      "makeindex" => make_index(
+        (read_lines("thesis.mst") else []).first_where(line => line.has(':')) else "index"
+      )
       else => panic("there's no such tool")
     }
   } catch e {

@@ -145,3 +145,17 @@ test "a tool has the file that the present thesis writes, however it does and wh
     }
   })
 }
+
+test "so has a step" {
+  with_thesis("", () => {
+    writer = each(Writer.all.filter(writer => writer is not :nobody))
+    list_steps(["out : {each("style", "thesis.aux style")} : cp style out"])
+    for author in Author.all { save(author.name, "k:{author.name}") }
+    for author in Author.all {
+      writing = writer.thesis.replace("FILE", "style").replace("WORD", author.name)
+      save("thesis.tex", "Text {writing} \\inputifthere\{out}")
+      _ = build_with_steps()
+      expect pdf() == "Text k:{author.name}" and build_with_steps() == ""
+    }
+  })
+}
