@@ -80,6 +80,13 @@ fn copy_if_there(source: Str, made: Str) {
   if read_lines(source) is some(lines) { write_lines(made, lines) }
 }
 
+// cmp -s f.eps f.last || cp f.eps f.pdf; cp f.eps f.last
+fn convert(figure: Str) {
+  drawing = "{figure}.eps"
+  if read_lines(drawing) != read_lines("{figure}.last") { copy_if_there(drawing, "{figure}.pdf") }
+  copy_if_there(drawing, "{figure}.last")
+}
+
 // `setting` is a figure and the label whose page it shows, as in figure=conic. It's only made if
 // it's missing, and the pass that makes it prints nothing in its place.
 fn Latex.figure(edit self, setting: Str, caption: Str) {
@@ -126,6 +133,7 @@ fn Latex.input(edit self, name: Str) {
       `\plot` => write_lines("plot.table", read_lines(value) else [])
       `\shelltime` => write_lines(value, ["{Clock.now()}"])
       `\copy` => if value.cut('=') is (made, some(source)) { copy_if_there(source, made) }
+      `\convert` => convert(value)
       `\remove` => io.remove(path(value))
       `\figure` => @figure(value, "")
       `\timedfigure` => @figure(value, "@{Clock.now()}")
