@@ -43,8 +43,7 @@ pub type Attempt {
   // again, so it's no part of a cycle, even if this version goes on to write just the same file.
   pub readonly first_clean: Size = 0,
 
-  // The files that a program started by LaTeX has written. It may only write one if it's missing,
-  // and dropping that for being unread would make it new to a later pass.
+  // The files that a program started by LaTeX has written.
   unrecorded: Set<Text> = Set(),
 
   // The files that have only been written when they were missing, such as a converted figure, each
@@ -463,7 +462,7 @@ pub fn Attempt.record(edit self, tool: Tool, output: Output, outside: Version = 
 // The helpers that outlast a pass even if it doesn't seem to have touched them. It may only have
 // checked that they're there.
 fn Attempt.names_kept(self, output: Output) -> Set<Text> {
-  var names = @unrecorded.union(tools.databases_and_styles(@build.job, output.helpers))
+  var names = tools.databases_and_styles(@build.job, output.helpers)
   for step in @plan { names.extend(step.inputs.filter(name => @made_at.has(name))) }
   names
 }
@@ -490,6 +489,16 @@ fn Attempt.outputs_implied(self, output: Output) -> Set<Text> {
   outputs.filter(name => {
     output.recording.outputs.has(name) or @passes.any(pass => pass.footprint.inputs.has(name))
   })
+}
+
+// Call this in place of taking in a pass that didn't make a lost conversion again. It can't be done
+// beforehand, since what looks like a note may be what the conversion is made from.
+pub fn Attempt.drop_notes(edit self) {
+  claim identical(@sources, old @sources)
+
+  notes = @build.notes()
+  @build.drop_helpers(notes)
+  @build.call_for(notes)
 }
 
 // Takes in a step's good run.

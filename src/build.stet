@@ -37,7 +37,8 @@ pub data Typesetting {
   // write-once file stands for whatever the pass that made it read, so that's here too.
   opened: Set<Text> = Set(),
 
-  left: Version = Map(),  // the files that LaTeX has made, as this pass left them
+  left: Version = Map(),          // the files that LaTeX has made, as this pass left them
+  unrecorded: Set<Text> = Set(),  // those of them that a started program wrote, in any pass
 }
 
 // An output of one of her steps.
@@ -127,6 +128,19 @@ pub fn Build.names_awaited(self, sources: Version, plan: [Step]) -> Set<Text> {
   lost.intersection(wanted)
 }
 
+// The helpers that a started program wrote and that LaTeX doesn't read. Any of them may be its note
+// of what it has already converted.
+pub fn Build.notes(self) -> Set<Text> {
+  last = @typesetting else return Set()
+  last.unrecorded.filter(name => @helpers.has(name) and not last.opened.has(name))
+}
+
+// The lost files that a started program made, and that a note may keep it from making again.
+pub fn Build.conversions_at_risk(self, sources: Version) -> Set<Text> {
+  last = @typesetting else return Set()
+  if @notes().is_empty() { Set() } else { @names_lost(sources).intersection(last.unrecorded) }
+}
+
 // What a bibliography or index tool would read, or none if the document doesn't ask for it, or a
 // step has taken its place.
 pub fn Build.request(self, tool: Tool, sources: Version) -> Version? {
@@ -179,8 +193,8 @@ pub fn Build.names_opened_outside(self) -> Set<Text> {
   names.filter(name => contents.is_outside(name))
 }
 
-// Takes in what a successful pass on these sources left. The helpers named in `to_keep` are kept
-// even if LaTeX doesn't seem to have touched them.
+// Takes in what a successful pass on these sources left. A started program's helpers, and those
+// named in `to_keep`, are kept even if LaTeX doesn't seem to have touched them.
 pub fn Build.record(
   edit self,
   tool: Tool,
@@ -288,6 +302,8 @@ fn Build.record_typesetting(edit self, files: Version, output: Output, to_keep: 
 
   claim every name, kept in @helpers { output.helpers.get(name)?.digest == kept.digest }
 
+  var unrecorded = (@typesetting?.unrecorded else Set()).difference(output.recording.outputs)
+  unrecorded.add_all(output.unrecorded)
   var helpers = Map<Text, Content>(), rewritten = Set<Text>()
   for name, helper in output.helpers {
     invariant every done, kept in helpers { output.helpers.get(done)?.digest == kept.digest }
@@ -299,16 +315,19 @@ fn Build.record_typesetting(edit self, files: Version, output: Output, to_keep: 
     is_written = output.recording.outputs.has(name) or files.get(name) != helper.digest
     if is_written and files.has(name) { rewritten.add(name) }
 
-    // Any other file is left over from an older version of the document.
+    // A started program may only write a file if it's missing, and dropping that for being unread
+    // would make it new to a later pass. Any other is left over from an older version.
     is_read = output.recording.inputs.has(name)
-    if is_written or is_read or to_keep.has(name) or @is_product(name) { helpers[name] = helper }
+    is_kept = to_keep.has(name) or unrecorded.has(name) or @is_product(name)
+    if is_written or is_read or is_kept { helpers[name] = helper }
   }
 
+  unrecorded.retain(name => helpers.has(name))
   found = replace(edit @helpers, helpers)
   earlier = @typesetting.take()
   footprint = Footprint.new(files, output.recording.inputs)
   opened = output.recording.inputs
-  @typesetting = Typesetting { footprint, rewritten, document: output.product, opened }
+  @typesetting = Typesetting { footprint, rewritten, document: output.product, opened, unrecorded }
   if earlier is some(before) and not @names_only_read(found).is_empty() {
     edit last = @typesetting else panic("it has just been set")
     last.opened.add_all(before.opened)

@@ -474,6 +474,11 @@ fn Session.pursue(edit self, edit attempt: Attempt, snapshot: Listing, listed: S
     @lock.check()
     say("Running {@runner.program(tool)}")
     status = @run_unless_saved(tool, attempt) else return :interrupted
+    if tool is :latex and status is :exited(_) and @lacks_conversion(attempt) {
+      attempt.drop_notes()
+      continue
+    }
+
     output = @runner.collect(
       tool,
       status,
@@ -488,6 +493,13 @@ fn Session.pursue(edit self, edit attempt: Attempt, snapshot: Listing, listed: S
     @wait_out_removal()
     attempt.record(tool, output, @sources.outside.version)
   }
+}
+
+// Whether a note may have kept the pass that has just ended from making a lost file again. LaTeX
+// may then have failed, or gone on with her old file or with none.
+fn Session.lacks_conversion(edit self, attempt: Attempt) -> Bool {
+  at_risk = attempt.build.conversions_at_risk(attempt.sources)
+  not (at_risk.is_empty() or Set.of(@workspace.names_written()).has_all(at_risk))
 }
 
 // A removal of .settle may spoil a pass well before it reaches the lock. But a started program may
