@@ -30,6 +30,7 @@ type Latex {
   document: List<Text> = [],
   list: Text? = none,  // the file that has the list of algorithms
   entries: List<Text> = [],
+  indexed: List<Text> = [],
   only_chapter: Text? = none,
 }
 
@@ -157,7 +158,11 @@ fn Latex.input(edit self, name: Str) {
         @write("thesis.bcf", ["<bcf:datasource >{value}<"])
         @document.append(@read("thesis.bbl") else [])
       }
-      `\index` => @write("thesis.idx", [value])
+      `\index` => {
+        @indexed.push(value)
+        @write("thesis.idx", copy @indexed)
+      }
+      `\makeindex` => if read_lines("thesis.idx") is not none { make_index(value) }
       `\printindex` => @document.append(@read("thesis.ind") else [])
       `\listof` => @begin_list(value)
       `\algorithm` => @entries.push("{value} ... {@page}")
@@ -245,7 +250,8 @@ fn bibtex() {
 
 // `prefix` goes before each entry. A style sets it by a line with a colon.
 fn make_index(prefix: Str) {
-  write_lines("thesis.ind", (read_lines("thesis.idx") else []).map(word => "{prefix}: {word}"))
+  words = Set.of(read_lines("thesis.idx") else []).keys()
+  write_lines("thesis.ind", words.map(word => "{prefix}: {word}"))
 }
 
 pub fn run_tool(name: Str) -> u8 {
