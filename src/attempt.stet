@@ -562,6 +562,8 @@ fn names_implied(
     names.extend(build.made.keys())
   }
 
+  names.add_all(build.names_for_own_products())
+
   // A write-once file stands for whatever the pass that made it read.
   if not build.names_only_read(found).is_empty() { names.add_all(names_read_by(passes)) }
   names

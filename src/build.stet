@@ -114,7 +114,8 @@ pub fn Build.names_lost(self, sources: Version) -> Set<Text> {
   Set.of(lost.keys())
 }
 
-// Those of them that one of these steps or another tool is to read.
+// Those of them that one of these steps or another tool is to read, or that a tool would make in
+// LaTeX's place.
 pub fn Build.names_awaited(self, sources: Version, plan: [Step]) -> Set<Text> {
   lost = @names_lost(sources)
   if lost.is_empty() { return lost }
@@ -122,7 +123,8 @@ pub fn Build.names_awaited(self, sources: Version, plan: [Step]) -> Set<Text> {
   var restored = copy sources, wanted = Set.of(plan.flat_map(step => copy step.inputs))
   for name in lost { restored[name] = contents.absent }
   for tool in Tool.all {
-    if @request(tool, restored) is some(request) { wanted.extend(request.keys()) }
+    request = @request(tool, restored) else continue
+    wanted.extend(request.keys() + [tool.product(@job)])
   }
 
   lost.intersection(wanted)
@@ -142,10 +144,21 @@ pub fn Build.conversions_at_risk(self, sources: Version) -> Set<Text> {
 }
 
 // What a bibliography or index tool would read, or none if the document doesn't ask for it, or a
-// step has taken its place.
+// step or LaTeX's own pass has taken its place.
 pub fn Build.request(self, tool: Tool, sources: Version) -> Version? {
-  if @made.has(tool.product(@job)) { return none }
+  if @made.has(tool.product(@job)) or @is_replaced_by_pass(tool) { return none }
   tool.request(@job, @generated(), @files(sources))
+}
+
+// Whether LaTeX's own pass made the tool's product, which is then a helper like any other.
+fn Build.is_replaced_by_pass(self, tool: Tool) -> Bool {
+  @helpers.has(tool.product(@job)) and not @is_product(tool.product(@job))
+}
+
+// The databases and the style of a bibliography that LaTeX's own pass makes.
+pub fn Build.names_for_own_products(self) -> Set<Text> {
+  replaced = Tool.all.filter(tool => @is_replaced_by_pass(tool))
+  Set.of(replaced.flat_map(tool => tool.files_named(@job, @generated())))
 }
 
 // Whether the tool's inputs differ in content from those of its last run.
@@ -305,6 +318,7 @@ fn Build.record_typesetting(edit self, files: Version, output: Output, to_keep: 
   var unrecorded = (@typesetting?.unrecorded else Set()).difference(output.recording.outputs)
   unrecorded.add_all(output.unrecorded)
   var helpers = Map<Text, Content>(), rewritten = Set<Text>()
+  job = copy @job
   for name, helper in output.helpers {
     invariant every done, kept in helpers { output.helpers.get(done)?.digest == kept.digest }
     invariant every done in rewritten {
@@ -314,6 +328,7 @@ fn Build.record_typesetting(edit self, files: Version, output: Output, to_keep: 
     // On a disk with a coarse clock, only the contents may show what a started program wrote.
     is_written = output.recording.outputs.has(name) or files.get(name) != helper.digest
     if is_written and files.has(name) { rewritten.add(name) }
+    if is_written { @requests.retain((tool, _) => tool.product(job) != name) }
 
     // A started program may only write a file if it's missing, and dropping that for being unread
     // would make it new to a later pass. Any other is left over from an older version.

@@ -336,7 +336,9 @@ fn Session.has_program_written(edit self) -> Bool {
 // What a tool has opened so far. Only LaTeX says, and the others open what's named for them.
 fn Session.files_opened(self, tool: Tool, attempt: Attempt) -> Recording {
   if tool is :latex {
-    return @runner.recording(@workspace.folder, attempt.sources) else Recording {}
+    var recording = @runner.recording(@workspace.folder, attempt.sources) else Recording {}
+    recording.inputs.add_all(attempt.build.names_for_own_products())
+    return recording
   }
 
   named = tool.files_named(@settings.job, attempt.build.generated())
