@@ -485,6 +485,11 @@ pub fn Build.forget_inputs(edit self) {
   for tool in @requests.keys() { @requests[tool] = Map() }
 }
 
+// For a build that doesn't say which of its helpers are a converter's notes.
+pub fn Build.drop_unread_helpers(edit self) {
+  @drop_helpers(copy (@typesetting else return).footprint.unread)
+}
+
 pub fn Build.drop_helpers(edit self, names: Set<Text>) {
   claim every name, _ in old @helpers { @helpers.has(name) == not names.has(name) }
   claim every name, helper in @helpers { (old @helpers).get(name)?.digest == helper.digest }

@@ -7,13 +7,13 @@ import ./build { Build }
 data Saved {
   latex: Text,  // Another typesetter would make another document from the same files.
   build: Build,
-  may_lack_inputs: Bool = true,  // Earlier releases only knew of some of the files in her folder.
-  ignored: List<Text> = [],      // The build doesn't say what it read at these full paths.
+  may_be_stale: Bool = true,  // Earlier releases didn't record enough to vouch for a build.
+  ignored: List<Text> = [],   // The build doesn't say what it read at these full paths.
 }
 
 Saved is Bytes {
   is_saved = true
-  removed = ["may_have_leftovers"]
+  removed = ["may_have_leftovers", "may_lack_inputs"]
 }
 
 pub data Memory { file: Path, latex: Text, ignored: List<Text> }
@@ -21,7 +21,7 @@ pub data Memory { file: Path, latex: Text, ignored: List<Text> }
 const checksum_size = 32
 
 pub fn Memory.save(self, build: Build) {
-  encoded = bytes.encode(Saved { latex: @latex, build, may_lack_inputs: false, ignored: @ignored })
+  encoded = bytes.encode(Saved { latex: @latex, build, may_be_stale: false, ignored: @ignored })
 
   // This isn't synced, since it can be made again. The checksum shows if a power cut has torn it.
   io.save_with(@file, durable: false, add => {
@@ -39,7 +39,8 @@ pub fn Memory.load(self) -> Build? {
   if saved.latex != @latex { return none }
 
   var build = take saved.build
-  if saved.may_lack_inputs or saved.ignored.any(path => not @ignored.has(path)) {
+  if saved.may_be_stale { build.drop_unread_helpers() }
+  if saved.may_be_stale or saved.ignored.any(path => not @ignored.has(path)) {
     build.forget_inputs()
   }
 

@@ -1,7 +1,7 @@
-// The real main, on what the first release remembered.
+// The real main, on what earlier releases remembered.
 import codec
-import server/scenarios { write_file }
-import ./stories { expect_restart_to_run_nothing, pdf, run_once, tools_run, with_thesis }
+import server/scenarios { remove_file, write_file }
+import ./stories { expect_restart_to_run_nothing, pdf, run_once, save, tools_run, with_thesis }
 
 with scenarios
 
@@ -25,6 +25,19 @@ const with_leftover = """
   cmVmcy5iaWJGdGhlc2lzSHBkZmxhdGV4
   """
 
+// A later release saved this with a note that says "New", and a PDF with her figure that says
+// "Old".
+const with_note = """
+  W0SEOVU0d7umenvJzjSJan8YaouSnEMtwj0skfElNrmEODF1RyGbNuGHkCl+PJRJwpDUnenfCPJkRmYubGFzdIM6MPmstbUA
+  WCAY/dVJsu02esDHTL7BIUZEcoUVsw7by3jn0yJ1enyDWUNOZXdKdGhlc2lzLmF1eIM6MPmstbUAWCDjsMRCmPwcFJr79MiZ
+  b7kkJ65B5GSbk0yklZkbeFK4VUBgg1l8991u+mJGZi5sYXN0SnRoZXNpcy5hdXiDOjD5rLW1AFggvKlxYPThIR/mWTONCpcF
+  p9/4qj6i4b4cwZWBAKM5YsJDT2xkgi6ekOVqSnRoZXNpcy50ZXhYIGQGoz2K0bOsapWCTORphh9BAnk7fJOdIquD1V1sw7p7
+  RWYucGRmWCC8qXFg9OEhH+ZZM40KlwWn3/iqPqLhvhzBlYEAozliwkp0aGVzaXMuYXV4WCDjsMRCmPwcFJr79MiZb7kkJ65B
+  5GSbk0yklZkbeFK4VUZmLmxhc3RYIBj91Umy7TZ6wMdMvsEhRkRyhRWzDtvLeOfTInV6fINZRWYuZXBzWCAY/dVJsu02esDH
+  TL7BIUZEcoUVsw7by3jn0yJ1enyDWWJGZi5sYXN0RWYuZXBzYGJGZi5sYXN0WCC8qXFg9OEhH+ZZM40KlwWn3/iqPqLhvhzB
+  lYEAozliwmBGdGhlc2lzAEhwZGZsYXRleGA=
+  """
+
 fn remember(saved: Str) {
   contents = codec.from_base64(saved.replace("\n", "")) else panic("it's base64")
   write_file(".settle/thesis/settled", contents)
@@ -43,5 +56,16 @@ test "one that it made from a leftover isn't called up to date" {
   with_thesis(`\input{values.tex}`, () => {
     remember(with_leftover)
     expect run_once().exit_code == 1 and pdf() is none
+  })
+}
+
+test "nor is one whose converter's note has outlasted its figure" {
+  with_thesis(`\convert{f} \input{f.pdf}`, () => {
+    remove_file("refs.bib")
+    save("f.eps", "New")
+    for name in ["f.pdf", "f.last"] { save(name, "Old") }
+    remember(with_note)
+    expect run_once().exit_code == 0 and pdf() == "New"
+    expect_restart_to_run_nothing()
   })
 }
