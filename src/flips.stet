@@ -22,6 +22,12 @@ pub fn describe(attempt: Attempt, first: Size, hers: Map<Text, Content>) -> List
   var names = attempt.names_read(since: first)
   if attempt.next_action() is :cycle(_) {
     // The two ends of a cycle differ only in unread files, and the first's won't come round again.
+    // If no pass reads such a file, it only has the time in it.
+    names.retain(name => {
+      states[0].get(name)?.digest == states[states.size - 1].get(name)?.digest
+        or attempt.passes[first..].any(pass => pass.footprint.inputs.has(name))
+    })
+
     states[0] = states[states.size - 1]
   } else {
     // A file that's gone, and that the last pass didn't read, isn't what calls for another.

@@ -63,3 +63,30 @@ test "the PDF has her present word, and a file with the time neither keeps it ba
     }
   })
 }
+
+test "nor is that file named if the last pass of a cycle was the first to read what it did" {
+  with_thesis("", () => {
+    for name in ["list", "half", "shown"] { save(name, "diameter") }
+    sound = Draft {
+      origin: :written,
+      word: :radius,
+      has_two_programs: false,
+      stamp: :no_stamp,
+      flips: false,
+    }
+
+    save("thesis.tex", sound.text())
+    expect run_once().exit_code == 0
+    flipping = Draft {
+      ..sound,
+      word: :diameter,
+      has_two_programs: true,
+      stamp: :by_latex,
+      flips: true,
+    }
+
+    save("thesis.tex", flipping.text())
+    report = run_once().stdout
+    expect report.contains("will never settle") and not report.contains("stamp.txt")
+  })
+}
