@@ -122,8 +122,16 @@ test "a tool has the file that the present thesis writes, however it does and wh
   set_time_limit(120s)
   with_thesis("", () => {
     for author in Author.all { save(author.name, "k:{author.name}") }
-    for draft in drafts {
-      writing = draft.writer.thesis.replace("FILE", product.file).replace("WORD", draft.author.name)
+    var had_copy = false  // when it last settled
+    for number, draft in drafts {
+      var writing =
+        draft.writer.thesis.replace("FILE", product.file).replace("WORD", draft.author.name)
+
+      // Nothing shows that these looked at her copy, so its removal waits for an edit (README.md).
+      if draft.writer is :unless_there | :program_once and had_copy and not draft.has_copy {
+        writing += " \\label\{{number}}"
+      }
+
       save("thesis.tex", "{writing} {product.thesis}")
       save(product.file, "k:hers")
       if not draft.has_copy { remove_file(product.file) }
@@ -142,6 +150,7 @@ test "a tool has the file that the present thesis writes, however it does and wh
 
       expect result.exit_code == 0 and pdf() == product.printed.replace("WORD", word)
       expect_restart_to_run_nothing()
+      had_copy = draft.has_copy
     }
   })
 }
