@@ -16,9 +16,8 @@ pub data Pass {
   program_inputs: Version,        // the helpers that count as read by a program that it started
 }
 
-// Whether a pass on these files would find the same, and so would the programs that it starts.
-fn Pass.is_repeated_on(self, files: Version) -> Bool {
-  @footprint.matches(files) and @program_inputs.all((name, digest) => files.get(name) == digest)
+fn Pass.has_same_program_inputs(self, files: Version) -> Bool {
+  @program_inputs.all((name, digest) => files.get(name) == digest)
 }
 
 data StepRun { first_output: Text, tools_before: Size }
@@ -177,12 +176,13 @@ pub fn Attempt.next_action(self) -> Action {
   // been made again since, and only such files are called a cycle.
   claim if result is :run(:latex) {
     every at in @first_clean..@passes.size {
-      not @passes[at].is_repeated_on(found) or (@remakes.last() is some(remake) and at < remake)
+      not (@passes[at].footprint.matches(found) and @passes[at].has_same_program_inputs(found))
+        or (@remakes.last() is some(remake) and at < remake)
     }
   }
 
   claim if result is :cycle(first) {
-    @first_clean <= first < @passes.size and @passes[first].is_repeated_on(found)
+    @first_clean <= first < @passes.size and @passes[first].footprint.matches(found)
   }
 
   claim if result is :out_of_passes {
@@ -254,7 +254,7 @@ pub fn Attempt.next_action(self) -> Action {
   if tool is :latex {
     files = @build.files(@sources)
     for at in @first_clean..@passes.size {
-      if @passes[at].is_repeated_on(files) and @would_go_on_as(at) { return :cycle(at) }
+      if @passes[at].footprint.matches(files) and @would_go_on_as(at, files) { return :cycle(at) }
     }
   }
 
@@ -262,12 +262,13 @@ pub fn Attempt.next_action(self) -> Action {
   if runs < @max_passes { :run(tool) } else { :out_of_passes }
 }
 
-// Whether a repeat of the pass at this position would be followed by the same passes too. Once the
-// write-once files have been made again, the same passes may end with them kept this time. So
-// across that, only making them again from the same helpers is a cycle.
-fn Attempt.would_go_on_as(self, at: Size) -> Bool {
-  latest = @remakes.last() else return true
-  if at >= latest { return true }
+// Whether a repeat of the pass at this position would be followed by the same passes too, which
+// depends on what its programs would find in `files`. Once the write-once files have been made
+// again, the same passes may end with them kept this time. So across that, only making them again
+// from the same helpers is a cycle.
+fn Attempt.would_go_on_as(self, at: Size, files: Version) -> Bool {
+  latest = @remakes.last() else 0
+  if at >= latest { return @passes[at].has_same_program_inputs(files) }
   latest == @passes.size
     and @remakes.has(at)
     and not names_changed(@passes[at].generated, @build.generated()).has_any(names_read_by(@passes))
@@ -374,7 +375,8 @@ pub fn Attempt.record(edit self, tool: Tool, output: Output, outside: Version = 
   claim @passes.size == old @passes.size + if tool is :latex { 1 } else { 0 }
   claim every at in 0..(old @passes).size { identical(@passes[at], (old @passes)[at]) }
   claim if tool is :latex {
-    @passes[@passes.size - 1].is_repeated_on((old @build).files(@sources))
+    @passes[@passes.size - 1].footprint.matches((old @build).files(@sources))
+      and @passes[@passes.size - 1].has_same_program_inputs((old @build).files(@sources))
   }
 
   // The build knows of each file that the pass read outside the copy, whatever she ignores.
@@ -472,7 +474,8 @@ fn Attempt.names_kept(self, output: Output) -> Set<Text> {
 // already differed between passes in which LaTeX read the same, and this pass changed it again.
 fn Attempt.program_inputs(self, files: Version, output: Output) -> Version {
   if @unrecorded.is_empty() { return Map() }
-  alike = @passes[@first_clean..].filter(pass => pass.footprint.matches(files))
+  since = max(@first_clean, @remakes.last() else 0)
+  alike = @passes[since..].filter(pass => pass.footprint.matches(files))
   files.filter((name, _) => {
     (found, left) = (@build.helpers.get(name)?.digest, output.helpers.get(name)?.digest)
     has_time = left != found and alike.any(pass => pass.helpers.get(name)?.digest != found)

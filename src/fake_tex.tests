@@ -129,6 +129,7 @@ fn Latex.input(edit self, name: Str) {
       `\writeunlessthere` => if read_lines(value.cut('=').0) is none { @write_setting(value) }
       `\peek` => { _ = @read(value) }
       `\writetime` => @write(value, ["{Clock.now()}"])
+      `\writepage` => if value.cut('=') is (file, some(label)) { @write(file, [@page_of(label)]) }
       `\writefromaux` => @aux.push("\\write\{{value}}")
       `\shell` => write_unrecorded(value)
       `\plot` => write_lines("plot.table", read_lines(value) else [])

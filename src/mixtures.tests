@@ -7,13 +7,14 @@ with scenarios
 // Each part has files of its own. Her old copies of them all say k:old.
 table Part     | thesis: Str                                      | printed: Str {
   symbols      | `\copy{nls=nlo} \write{nlo=WORD} \inputifthere{nls}` | "WORD"
-  noted_figure | `\convert{f} \input{f.pdf} \breakifthere{f.pdf}` | "WORD"
+  noted_figure | `\breakifthere{f.pdf} \convert{f} \input{f.pdf}` | "WORD"
   plain_figure | `\copyifmissing{g.pdf=f.eps} \shelltime{g.log} \input{g.pdf}` | "WORD"
   plot         | `\inputifthere{plot} \copy{plot=f.eps}`          | "WORD"
   glossary     | `\write{glo=WORD} \inputifthere{gls}`            | "WORD"
   database     | `\writeifmissing{own.bib=WORD} \cite{k} \bibliography{own}` | "WORD"
   styled_index | `\index{WORD} \makeindex{Styled} \printindex`    | "Styled: WORD"
   usual_index  | `\index{WORD} \printindex`                       | "index: WORD"
+  page_list    | `\copy{pages=page} \writepage{page=end} \inputifthere{pages}` | "PAGE"
   stamp        | `\writetime{stamp} Stamped`                      | "Stamped"
   reference    | `\figure{cited=end}`                             | "cited:PAGE"
 }

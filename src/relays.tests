@@ -90,3 +90,19 @@ test "nor is that file named if the last pass of a cycle was the first to read w
     expect report.contains("will never settle") and not report.contains("stamp.txt")
   })
 }
+
+// The pass that makes the figure lacks it, so the page moves and comes back each time.
+test "a list whose page moves while a figure is made again isn't taken to have the time in it" {
+  figure = `\breakifthere{f} \copyifmissing{f=refs.bib}`
+  list = `\copy{shown=list} \writepage{list=a} \label{a} \inputifthere{shown}`
+  with_thesis("Text {figure} {list}", () => {
+    expect run_once().exit_code == 0 and pdf() == "Text 2"
+  })
+}
+
+test "a file with the time doesn't hide a reference that its own figure keeps flipping" {
+  with_thesis(`Text \shelltime{stamp.txt} \breakiffigurefirst{f} \figure{f=a} \label{a}`, () => {
+    report = run_once().stdout
+    expect report.contains("will never settle") and not report.contains("stamp.txt")
+  })
+}
