@@ -146,22 +146,26 @@ pub fn Attempt.follow(edit self, lines: [Line]) {
   claim identical(@sources, old @sources)
   claim if succeeds and lines.is_empty() { @plan.is_empty() }
   claim if succeeds { @has_only_planned_outputs() }
+  claim if succeeds { @awaits_nothing() or @build.is_due(:latex, @sources) }
 
   loop {
     @plan = @build.plan(lines, @sources)
     outputs = planner.outputs_of(@plan)
-    if @build.made.all((name, _) => outputs.has(name)) { break }
+    if not @build.made.all((name, _) => outputs.has(name)) {
+      // A helper may go with them, and another step may have depended on that.
+      @build.keep_outputs(@sources, outputs)
+    } else if @awaits_nothing() or @build.is_due(:latex, @sources) {
+      return
+    } else {
+      @build.call_for(@build.names_awaited(@sources, @plan))
+    }
 
-    // A helper may go with them, and another step may have depended on that.
-    @build.keep_outputs(@sources, outputs)
     if @passes.is_empty() { @build.adapt_to(@sources) }
   }
-
-  awaited = @build.names_awaited(@sources, @plan)
-  if awaited.is_empty() or @build.is_due(:latex, @sources) { return }
-  @build.call_for(awaited)
-  if @passes.is_empty() { @build.adapt_to(@sources) }
 }
+
+// Whether the steps and the other tools would find each file of LaTeX's as its last pass left it.
+pub fn Attempt.awaits_nothing(self) -> Bool { @build.names_awaited(@sources, @plan).is_empty() }
 
 pub fn Attempt.next_action(self) -> Action {
   spec found = @build.files(@sources)
@@ -203,7 +207,7 @@ pub fn Attempt.next_action(self) -> Action {
 
   // While LaTeX has yet to make a lost file again, no tool is run without it.
   claim if result is :run(next) and @build.is_due(:latex, @sources) {
-    next is :latex or @build.names_awaited(@sources, @plan).is_empty()
+    next is :latex or @awaits_nothing()
   }
 
   // The harm to rule out is a finished document that was made from a file's old contents.
@@ -286,9 +290,7 @@ fn names_changed(before: Map<Text, Content>, after: Map<Text, Content>) -> Set<T
 // After an edit or a leftover LaTeX goes first, since the other tools' requests may be out of date.
 // It does too if it's to make a tool's or a step's input again. Otherwise it goes last, so that one
 // pass takes in all their work.
-fn Attempt.is_latex_first(self) -> Bool {
-  @passes.size == @first_clean or not @build.names_awaited(@sources, @plan).is_empty()
-}
+fn Attempt.is_latex_first(self) -> Bool { @passes.size == @first_clean or not @awaits_nothing() }
 
 fn Attempt.next_tool(self) -> Tool? {
   is_latex_due = @build.is_due(:latex, @sources)
@@ -410,36 +412,53 @@ pub fn Attempt.record(edit self, tool: Tool, output: Output, outside: Version = 
     }
   }
 
+  // So is each helper, as the pass found it, unless an earlier pass read the same with another
+  // version of it. Otherwise what the program made from it could be an edit behind.
+  claim if tool is :latex and not (output.unrecorded.is_empty() and (old @unrecorded).is_empty()) {
+    @build.typesetting is some(last) and every name, helper in (old @build).helpers {
+      last.footprint.inputs.get(name) == (old @build).files(@sources).get(name)
+        or has_differed(old @passes, (old @build).files(@sources), name, helper)
+    }
+  }
+
   // Passes are left out of the search for a cycle only when such a file goes, and each goes once.
   claim every name in @inherited { (old @inherited).has(name) }
   claim @first_clean == old @first_clean
     or any name in old @inherited { not (@inherited.has(name) or @build.helpers.has(name)) }
 
+  to_keep = @names_kept(output)
+  var also_read = Set<Text>()
   @sources = contents.with_outside(@sources, outside)
+  spec begun = (old @build).files(@sources)
   if tool is :latex {
     files = @build.files(@sources)
     footprint = Footprint.new(files, output.recording.inputs.union(@outputs_implied(output)))
     @unrecorded.add_all(output.unrecorded)
-    program_inputs = @program_inputs(files, output)
+    also_read = @names_for_programs(files, output)
     @passes.push(Pass {
       footprint,
       helpers: @build.helpers,
       generated: @build.generated(),
-      program_inputs,
+      program_inputs: contents.select(files, also_read.keys()),
     })
 
     @written = proof_only(@written + output.names_written(files))
   }
 
   found = copy @build.helpers
-  @build.record(tool, @sources, output, @names_kept(output))
+  prove if tool is :latex and not @unrecorded.is_empty() {
+    every name, helper in found {
+      begun.has(name) and (also_read.has(name) or has_differed(old @passes, begun, name, helper))
+    }
+  }
+
+  @build.record(tool, @sources, output, to_keep, also_read)
   @tools_run.push(tool)
   if tool is :latex {
     prove every name, helper in @build.helpers {
       @written.has(name) or (found.get(name)?.digest else @sources.get(name)) == helper.digest
     }
 
-    @build.add_inputs(@passes[@passes.size - 1].program_inputs)
     note_made(edit @made_at, @build, found, @passes.size - 1)
     if drop_leftovers(edit @build, edit @inherited, found, @sources) { @first_clean = @passes.size }
 
@@ -451,6 +470,10 @@ pub fn Attempt.record(edit self, tool: Tool, output: Output, outside: Version = 
       @build.typesetting is some(pass) and every name, _ in @sources {
         pass.footprint.inputs.has(name) or contents.is_outside(name) or @spared.has(name)
       }
+    }
+
+    prove @build.typesetting is some(pass) and every name in also_read {
+      not begun.has(name) or pass.footprint.inputs.get(name) == begun.get(name)
     }
 
     // This doesn't wait for the other tools, since a save may end the attempt while they run.
@@ -469,18 +492,33 @@ fn Attempt.names_kept(self, output: Output) -> Set<Text> {
   names
 }
 
-// The helpers that a program started by this pass may have read, as they were in the `files` that
-// it began with. One with the time in it would never settle. So a helper is left out if it has
-// already differed between passes in which LaTeX read the same, and this pass changed it again.
-fn Attempt.program_inputs(self, files: Version, output: Output) -> Version {
-  if @unrecorded.is_empty() { return Map() }
+// The helpers that count as read by a program of this pass, which began with `files`. One with the
+// time in it would never settle. So a helper is left out if it has already differed between passes
+// in which LaTeX read the same, and this pass changed it again.
+fn Attempt.names_for_programs(self, files: Version, output: Output) -> Set<Text> {
+  claim if not @unrecorded.is_empty() {
+    every name, helper in @build.helpers {
+      result.has(name) or has_differed(@passes, files, name, helper)
+    }
+  }
+
+  if @unrecorded.is_empty() { return Set() }
   since = max(@first_clean, @remakes.last() else 0)
   alike = @passes[since..].filter(pass => pass.footprint.matches(files))
-  files.filter((name, _) => {
+  Set.of(@build.helpers.keys() + output.helpers.keys()).filter(name => {
     (found, left) = (@build.helpers.get(name)?.digest, output.helpers.get(name)?.digest)
-    has_time = left != found and alike.any(pass => pass.helpers.get(name)?.digest != found)
-    (found is not none or left is not none) and not has_time
+    left == found or alike.all(pass => pass.helpers.get(name)?.digest == found)
   })
+}
+
+// Whether LaTeX has read what it would in these files, in a pass with another version of the
+// helper.
+spec fn has_differed(passes: [Pass], files: Version, name: Text, helper: Content) -> Bool {
+  opaque
+
+  any pass in passes {
+    pass.footprint.matches(files) and pass.helpers.get(name)?.digest != helper.digest
+  }
 }
 
 // The steps' outputs that a pass may depend on through a started program or a write-once file, or
@@ -497,6 +535,8 @@ fn Attempt.outputs_implied(self, output: Output) -> Set<Text> {
 // Call this in place of taking in a pass that didn't make a lost conversion again. It can't be done
 // beforehand, since what looks like a note may be what the conversion is made from.
 pub fn Attempt.drop_notes(edit self) {
+  proved require @build.is_due(:latex, @sources)
+
   claim identical(@sources, old @sources)
 
   notes = @build.notes()
@@ -565,6 +605,7 @@ fn names_implied(
     names.extend(build.made.keys())
   }
 
+  // A program that makes the bibliography may read these outside the copy too.
   names.add_all(build.names_for_own_products())
 
   // A write-once file stands for whatever the pass that made it read.

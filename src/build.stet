@@ -106,6 +106,12 @@ pub fn Build.plan(self, lines: [steps.Line], sources: Version) -> List<Step> {
 // The files that LaTeX made and that a tool would no longer find, apart from those that a step's
 // output hides. They were dropped to be made again, or gave way to her copy.
 pub fn Build.names_lost(self, sources: Version) -> Set<Text> {
+  claim if @typesetting is some(pass) {
+    every name, digest in pass.left {
+      result.has(name) or @made.has(name) or @files(sources).get(name) == digest
+    }
+  }
+
   last = @typesetting else return Set()
   lost = last.left.filter((name, digest) => {
     not @made.has(name) and (@helpers.get(name)?.digest else sources.get(name)) != digest
@@ -117,6 +123,10 @@ pub fn Build.names_lost(self, sources: Version) -> Set<Text> {
 // Those of them that one of these steps or another tool is to read, or that a tool would make in
 // LaTeX's place.
 pub fn Build.names_awaited(self, sources: Version, plan: [Step]) -> Set<Text> {
+  claim every step in plan {
+    every name in step.inputs { result.has(name) == @names_lost(sources).has(name) }
+  }
+
   lost = @names_lost(sources)
   if lost.is_empty() { return lost }
 
@@ -207,13 +217,15 @@ pub fn Build.names_opened_outside(self) -> Set<Text> {
 }
 
 // Takes in what a successful pass on these sources left. A started program's helpers, and those
-// named in `to_keep`, are kept even if LaTeX doesn't seem to have touched them.
+// named in `to_keep`, are kept even if LaTeX doesn't seem to have touched them. `also_read` count
+// as its inputs, besides those in the recording.
 pub fn Build.record(
   edit self,
   tool: Tool,
   sources: Version,
   output: Output,
   to_keep: Set<Text> = Set(),
+  also_read: Set<Text> = Set(),
 ) {
   proved require every name, _ in output.helpers { not @made.has(name) }
 
@@ -227,6 +239,12 @@ pub fn Build.record(
       }
   } else {
     identical(@typesetting, old @typesetting)
+  }
+
+  claim if tool is :latex {
+    @typesetting is some(last) and every name in also_read {
+      last.footprint.inputs.get(name) == (old self).files(sources).get(name)
+    }
   }
 
   // Each helper is kept with the version of her copy that it hides, if she has one.
@@ -257,7 +275,7 @@ pub fn Build.record(
   }
 
   if tool is :latex {
-    @record_typesetting(@files(sources), output, to_keep)
+    @record_typesetting(@files(sources), output, to_keep, also_read)
     @drop_unwanted_products(sources)
     @overwritten = contents.select(sources, @helpers.keys())
     @note_left(sources, output.recording.outputs)
@@ -271,6 +289,11 @@ pub fn Build.record(
 // A file that the pass wrote isn't among the helpers if it equals her copy, or a step's output
 // hides it.
 fn Build.note_left(edit self, sources: Version, written: Set<Text>) {
+  claim identical(self, Build { ..old self, typesetting: @typesetting })
+  claim if old @typesetting is some(before) {
+    @typesetting is some(after) and identical(after, Typesetting { ..before, left: after.left })
+  }
+
   var left = contents.select(sources, written.keys().filter(name => not contents.is_outside(name)))
   for name in written.filter(name => @made.has(name)) { left[name] = contents.absent }
   for name, helper in @helpers.filter((name, _) => not @is_product(name)) {
@@ -300,7 +323,13 @@ pub fn Build.keep_outputs(edit self, sources: Version, names: Set<Text>) {
   @drop_unwanted_products(sources)
 }
 
-fn Build.record_typesetting(edit self, files: Version, output: Output, to_keep: Set<Text>) {
+fn Build.record_typesetting(
+  edit self,
+  files: Version,
+  output: Output,
+  to_keep: Set<Text>,
+  also_read: Set<Text>,
+) {
   claim @typesetting is some(last) and every name, helper in @helpers {
     if last.rewritten.has(name) {
       output.recording.outputs.has(name) or files.get(name) != helper.digest
@@ -318,7 +347,6 @@ fn Build.record_typesetting(edit self, files: Version, output: Output, to_keep: 
   var unrecorded = (@typesetting?.unrecorded else Set()).difference(output.recording.outputs)
   unrecorded.add_all(output.unrecorded)
   var helpers = Map<Text, Content>(), rewritten = Set<Text>()
-  job = copy @job
   for name, helper in output.helpers {
     invariant every done, kept in helpers { output.helpers.get(done)?.digest == kept.digest }
     invariant every done in rewritten {
@@ -328,7 +356,9 @@ fn Build.record_typesetting(edit self, files: Version, output: Output, to_keep: 
     // On a disk with a coarse clock, only the contents may show what a started program wrote.
     is_written = output.recording.outputs.has(name) or files.get(name) != helper.digest
     if is_written and files.has(name) { rewritten.add(name) }
-    if is_written { @requests.retain((tool, _) => tool.product(job) != name) }
+
+    // If that's a bibliography or an index, it's no longer the usual tool's.
+    if is_written { @requests.retain((tool, _) => tool.product(@job) != name) }
 
     // A started program may only write a file if it's missing, and dropping that for being unread
     // would make it new to a later pass. Any other is left over from an older version.
@@ -340,7 +370,7 @@ fn Build.record_typesetting(edit self, files: Version, output: Output, to_keep: 
   unrecorded.retain(name => helpers.has(name))
   found = replace(edit @helpers, helpers)
   earlier = @typesetting.take()
-  footprint = Footprint.new(files, output.recording.inputs)
+  footprint = Footprint.new(files, output.recording.inputs.union(also_read))
   opened = output.recording.inputs
   @typesetting = Typesetting { footprint, rewritten, document: output.product, opened, unrecorded }
   if earlier is some(before) and not @names_only_read(found).is_empty() {
@@ -419,23 +449,15 @@ pub spec fn Build.has_pass_of(self, earlier: Build) -> Bool {
     and every name, digest in before.footprint.inputs { after.footprint.inputs.get(name) == digest }
 }
 
-// Counts these files, as LaTeX's last pass found them, among its inputs.
-pub fn Build.add_inputs(edit self, found: Version) {
-  claim identical(self, Build { ..old self, typesetting: @typesetting }) and @has_pass_of(old self)
-
-  edit last = @typesetting else return
-  for name, digest in found {
-    if not last.footprint.inputs.has(name) { last.footprint.inputs[name] = digest }
-  }
-}
-
 // Calls for another pass, to make these lost files again.
 pub fn Build.call_for(edit self, names: Set<Text>) {
   claim identical(self, Build { ..old self, typesetting: @typesetting })
+  claim every name: Text { @is_renewed(name) == (old self).is_renewed(name) }
 
-  left = contents.select((@typesetting else return).left, names.keys())
   edit last = @typesetting else return
-  for name, digest in left { last.footprint.inputs[name] = digest }
+  for name, digest in contents.select(last.left, names.keys()) {
+    last.footprint.inputs[name] = digest
+  }
 }
 
 // Counts these sources and steps' outputs among the files that LaTeX last read. A helper stands in

@@ -422,6 +422,7 @@ fn Session.take_snapshot(edit self) -> Listing {
 fn Session.pursue(edit self, edit attempt: Attempt, snapshot: Listing, listed: Str) -> Ending {
   claim if succeeds and result is :settled { attempt.build.is_settled(attempt.sources) }
   claim if succeeds and result is :settled { attempt.has_settled_steps() }
+  claim if succeeds and result is :settled { attempt.awaits_nothing() }
   claim every name: Text {
     contents.is_outside(name) or attempt.sources.get(name) == (old attempt).sources.get(name)
   }
@@ -520,6 +521,7 @@ fn Session.wait_out_removal(edit self) {
 // Stops the tool and returns none if the author edits a file that the attempt has read.
 fn Session.run_unless_saved(edit self, tool: Tool, attempt: Attempt) -> exec.ExitStatus? {
   proved require attempt.next_action() == :run(tool)
+  proved require tool is :latex or attempt.awaits_nothing()
 
   (runner, work) = (copy @runner, copy @workspace.folder)
   start = @sources.outside.pass_start()
