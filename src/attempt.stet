@@ -599,14 +599,17 @@ fn names_implied(
   // TeX doesn't record looking for a file that has gone, and would read it if it came back.
   var names = contents.names_absent(sources)
 
+  // A program that makes the bibliography may read these outside the copy too.
+  names.add_all(build.names_for_own_products())
+
   // Nothing says what a program started by LaTeX has read.
   if has_program_written {
     names.add_all(contents.names_inside(sources).difference(spared))
     names.extend(build.made.keys())
+    prove every name, _ in sources {
+      names.has(name) or contents.is_outside(name) or spared.has(name)
+    }
   }
-
-  // A program that makes the bibliography may read these outside the copy too.
-  names.add_all(build.names_for_own_products())
 
   // A write-once file stands for whatever the pass that made it read.
   if not build.names_only_read(found).is_empty() { names.add_all(names_read_by(passes)) }

@@ -459,6 +459,8 @@ fn Session.pursue(edit self, edit attempt: Attempt, snapshot: Listing, listed: S
       contents.is_outside(name) or attempt.sources.get(name) == (old attempt).sources.get(name)
     }
 
+    invariant Workspace.fill.calls.size >= Session.run_unless_saved.calls.size
+
     @lock.check()
     attempt.follow(lines) catch refusal { return :refused(refusal) }
     tool = match attempt.next_action() {
