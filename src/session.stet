@@ -455,6 +455,7 @@ fn Session.pursue(edit self, edit attempt: Attempt, snapshot: Listing, listed: S
 
   if not (lines.is_empty() or @is_steps_file_whole(attempt.sources)) { return :interrupted }
   loop {
+    // Only the sources outside the copy are added to on the way.
     invariant every name: Text {
       contents.is_outside(name) or attempt.sources.get(name) == (old attempt).sources.get(name)
     }
