@@ -168,3 +168,27 @@ test "so has a step" {
     }
   })
 }
+
+test "a database that only the second pass writes is waited for" {
+  product = each(Product.bibliography, Product.resource)
+  writing = each(
+    `\copy{own.bib=list} \write{list=k:WORD}`,
+    `\writefromaux{own.bib=k:WORD}`,
+    `\inputifthere{next} \writeifmissing{next=\writeifmissing{own.bib=k:WORD}}`,
+  )
+  with_thesis("", () => {
+    for word in ["Coxeter", "Hilbert"] {
+      save("thesis.tex", "Text {writing.replace("WORD", word)} {product.thesis}")
+      expect run_once().exit_code == 0 and pdf() == "Text k:{word}"
+      expect_restart_to_run_nothing()
+    }
+  })
+}
+
+test "one that no pass writes is reported once LaTeX has settled" {
+  with_thesis("Text {Product.bibliography.thesis}", () => {
+    result = run_once()
+    expect result.exit_code == 1 and result.stdout.contains("I couldn't open own.bib")
+    expect tools_run() == "pdflatex bibtex pdflatex bibtex"
+  })
+}
