@@ -55,6 +55,9 @@ pub type Attempt {
   // The position in `tools_run` from which runs count toward the limit.
   first_counted: Size = 0,
 
+  // Whether a tool has failed for want of a database, which a later pass may write.
+  waits_for_database: Bool = false,
+
   // The files that this attempt's LaTeX passes have written.
   written: ProofOnly<List<Text>> = proof_only([]),
 }
@@ -288,9 +291,11 @@ fn names_changed(before: Map<Text, Content>, after: Map<Text, Content>) -> Set<T
 }
 
 // After an edit or a leftover LaTeX goes first, since the other tools' requests may be out of date.
-// It does too if it's to make a tool's or a step's input again. Otherwise it goes last, so that one
+// It does too if it's to make a tool's or a step's input. Otherwise it goes last, so that one
 // pass takes in all their work.
-fn Attempt.is_latex_first(self) -> Bool { @passes.size == @first_clean or not @awaits_nothing() }
+fn Attempt.is_latex_first(self) -> Bool {
+  @passes.size == @first_clean or @waits_for_database or not @awaits_nothing()
+}
 
 fn Attempt.next_tool(self) -> Tool? {
   is_latex_due = @build.is_due(:latex, @sources)
@@ -542,6 +547,23 @@ pub fn Attempt.drop_notes(edit self) {
   notes = @build.notes()
   @build.drop_helpers(notes)
   @build.call_for(notes)
+}
+
+// Call this when a tool has failed. Returns true if it lacks a database, and is to be tried again
+// once LaTeX has settled. An attempt that began with helpers has a second try instead.
+pub fn Attempt.wait_for_database(edit self, tool: Tool) -> Bool {
+  claim identical(@sources, old @sources) and identical(@build, old @build)
+
+  files = @build.files(@sources)
+  lacks_database = tool.files_named(@build.job, @build.generated()).any(name => {
+    not (name.ends_with(".bst") or contents.is_outside(name))
+      and contents.namesakes(files, [name]).is_empty()
+  })
+
+  is_from_nothing = @passes.first() is some(first) and first.helpers.is_empty()
+  if not (lacks_database and is_from_nothing and @build.is_due(:latex, @sources)) { return false }
+  @waits_for_database = true
+  true
 }
 
 // Takes in a step's good run.

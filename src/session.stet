@@ -493,6 +493,7 @@ fn Session.pursue(edit self, edit attempt: Attempt, snapshot: Listing, listed: S
       Set.of(attempt.build.made.keys()),
     ) catch ToolFailure(failure) {
       @wait_out_removal()
+      if status is :exited(_) and attempt.wait_for_database(tool) { continue }
       return :failed(failure)
     }
 

@@ -46,7 +46,7 @@ test "nor is a glossary, after another tool has failed" {
   with_thesis(thesis, () => {
     list_steps(["thesis.gls : thesis.glo : cp thesis.glo thesis.gls"])
     watcher = watch()
-    expect work_in(watcher.stdout()) == "pdflatex thesis.gls bibtex"
+    expect work_in(watcher.stdout()) == "pdflatex thesis.gls bibtex pdflatex bibtex"
     expect work_after(watcher, () => save("more.bib", "k")) == "pdflatex bibtex pdflatex"
     expect pdf() == "Text k pi"
   })
