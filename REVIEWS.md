@@ -1,4 +1,5 @@
 # Reviews
+Bugs 1 to 4, 7 and 11 have since been mended. README.md's limits give the other findings.
 
 ## 2027-01-08, of 8d2bd22
 I ran the built program with stand-ins for the TeX tools, as there's no real TeX here. They use the same
