@@ -1,6 +1,6 @@
 // The real main, when a started program converts a figure, and may keep a note of what it saw.
 import server/scenarios { read_file, remove_file, start_command, wait }
-import ./stories { expect_restart_to_run_nothing, pdf, run_once, save, with_thesis }
+import ./stories { expect_restart_to_run_nothing, pdf, run_once, save, tools_run, with_thesis }
 
 with scenarios
 
@@ -106,5 +106,17 @@ test "a save during any pass doesn't leave the note without its figure" {
     save("thesis.tex", "Two {thesis}")
     wait(2m)
     expect pdf() == "Two New"
+  })
+}
+
+test "an edit to the text takes two passes with a plain converter, and six with one that notes" {
+  (converter, passes) = each((`\copyifmissing{f.pdf=f.eps}`, 2), (`\convert{f}`, 6))
+  with_thesis("One {converter} \\input\{f.pdf}", () => {
+    save("f.eps", "Figure")
+    expect run_once().exit_code == 0
+    _ = tools_run()
+    save("thesis.tex", "Two {converter} \\input\{f.pdf}")
+    expect run_once().exit_code == 0 and pdf() == "Two Figure"
+    expect tools_run() == "pdflatex ".repeat(passes).trim()
   })
 }

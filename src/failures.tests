@@ -1,7 +1,8 @@
 // The real main, when a tool misbehaves, and what it then waits for.
 import exec { Script }
+import file_details
 import server/scenarios { remove_file, start_command, wait, write_file }
-import ./stories { pdf, run_once, save, tools_after, tools_run, with_thesis }
+import ./stories { in_her_folder, pdf, run_once, save, tools_after, tools_run, with_thesis }
 
 with scenarios
 
@@ -97,5 +98,42 @@ test "after a cycle, an edit to a file that any of its passes read is built" {
     expect watcher.stdout().contains("will never settle")
     _ = tools_after(each("conics.tex", "cubics.tex"), `\error`)
     expect watcher.stdout().contains("Undefined control sequence.")
+  })
+}
+
+test "a failure of BibTeX costs no further pass, unless a database is missing from her folder" {
+  database = each("refs", "/library/lost")
+  with_thesis("Text \\cite\{a} \\bibliographystyle\{plain} \\bibliography\{{database}}", () => {
+    if database == "refs" { Exec.register("bibtex", Script { code: 2 }) }
+    expect run_once().exit_code == 1 and tools_run() == "pdflatex bibtex"
+  })
+}
+
+test "a style that's given to Biber as a database isn't waited for" {
+  with_thesis(`Text \addbibresource{plain.bst}`, () => {
+    expect run_once().exit_code == 1 and tools_run() == "pdflatex biber"
+  })
+}
+
+test "a failure's report has the last twelve lines that aren't blank" {
+  with_thesis("Text", () => {
+    printed = List.filled_by(20, at => "{at + 1}\n\n").join("")
+    Exec.register("pdflatex", Script { code: 7, steps: [:stdout(printed)] })
+    result = run_once()
+    expect result.exit_code == 1
+    expect result.stdout
+      == "Running pdflatex\n"
+        + "pdflatex failed with exit code 7. All that it printed is in .settle/thesis/latex.log.\n"
+        + List.filled_by(12, at => "  {at + 9}\n").join("")
+        + "thesis.pdf was left as it was.\n"
+  })
+}
+
+test "a thesis.pdf that can't be read is an error, and isn't replaced" {
+  with_thesis("Text", () => {
+    write_file("thesis.pdf", "Unreadable")
+    in_her_folder(() => file_details.chmod("thesis.pdf", 0o200))
+    result = run_once()
+    expect result.exit_code == 2 and result.stderr.contains("thesis.pdf") and pdf() == "Unreadable"
   })
 }

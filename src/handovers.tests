@@ -101,6 +101,17 @@ test "a database or a style that's written when it's missing is used" {
   })
 }
 
+test "an edit to the text doesn't run BibTeX, though its write-once database is made again" {
+  citing = `\writeifmissing{own.bib=k:Coxeter} \cite{k} \bibliography{own}`
+  with_thesis("One {citing}", () => {
+    expect run_once().exit_code == 0
+    _ = tools_run()
+    save("thesis.tex", "Two {citing}")
+    expect run_once().exit_code == 0 and tools_run() == "pdflatex pdflatex"
+    expect pdf() == "Two k:Coxeter"
+  })
+}
+
 // Only `if_missing` records looking at the file.
 table Writer   | thesis: Str                      | replaces_hers: Bool {
   each_pass    | `\write{FILE=k:WORD}`            | true

@@ -76,6 +76,21 @@ test "a document that never repeats itself is given up on" {
   })
 }
 
+test "a limit of one pass is too few for a new thesis, and the report says why" {
+  with_thesis("Text", () => {
+    result = run_once("--max-passes 1")
+    expect result.exit_code == 3 and pdf() is none
+    expect result.stdout == """
+      Running pdflatex
+      thesis.tex is still changing after 1 pass.
+        thesis.aux
+          missing -> there
+      thesis.pdf was left as it was.
+
+      """
+  })
+}
+
 test "a tool that fails leaves the old document" {
   with_thesis(each(`Text \error`, `Text \cite{a} \bibliography{lost}`, `\label{nothing}`), () => {
     write_file("thesis.pdf", "old")

@@ -1,7 +1,10 @@
 // The real main, on what earlier releases remembered.
 import codec
-import server/scenarios { remove_file, write_file }
-import ./stories { expect_restart_to_run_nothing, pdf, run_once, save, tools_run, with_thesis }
+import server/scenarios { CommandResult, remove_file, write_file }
+import ./stories {
+  build_with_steps, expect_restart_to_run_nothing, list_steps, pdf, run_once, save, tools_run,
+  with_thesis,
+}
 
 with scenarios
 
@@ -38,6 +41,28 @@ const with_note = """
   lYEAozliwmBGdGhlc2lzAEhwZGZsYXRleGA=
   """
 
+// The release before the code was tidied saved this, for a thesis with a converted figure, a step
+// and a bibliography.
+const before_tidying = """
+  GDxsMW7+BX6vqQcgAf1KS20ITUEaHAotmLWRFAVhf9uEODEhm1ytNuGGkCl+PJRJ1J3p3wjyZkVmLnBkZoM6MPmstbUAWCC8
+  qXFg9OEhH+ZZM40KlwWn3/iqPqLhvhzBlYEAozliwkNPbGRKdGhlc2lzLmF1eIM6MPmstbUAWCDvsjyBzLJrPZMBkhFVYT4f
+  GHneKWU6yghrwaQyJgzbVlghXGNpdGF0aW9ue2NveGV0ZXJ9ClxiaWJkYXRhe3JlZnN9SnRoZXNpcy5iYmyDOjD5rLW1AFgg
+  jw7ctbdNhThXLvoLkpblRWkuAtdy/v3W7cb7Ubk32BVMY294ZXRlcjoxOTYxYsD/pGRIcmVmcy5iaWJYIKSPgzrprKymBYMm
+  dhsnebu1NMFPb5KswTKhRaJubYX2SnRoZXNpcy5hdXhYIJ+Y9sF3LcEvkO4R6gfPVQQkAqOn0X5C95NlHThWn0NShll8EKFG
+  3Pfdbvo6/mFKdGhlc2lzLmF1eGVKdGhlc2lzLmF1eEp0aGVzaXMudGV4RWYucGRmRXYudGV4SnRoZXNpcy5iYmxhRWYucGRm
+  gzow+ay1tQBYIEAiL8jW6xEe6l+6KvDmTruBsY4Ryh2jejtdjiLqZp8cWBxUaXRsZQpPbGQKVmFsdWUKY294ZXRlcjoxOTYx
+  gi6ekOVySnRoZXNpcy50ZXhYIANlkhOa/X0lmxEpldpfZOReDpacRuDzO5cx2OhA+P1NRWYucGRmWCC8qXFg9OEhH+ZZM40K
+  lwWn3/iqPqLhvhzBlYEAozliwkp0aGVzaXMuYXV4WCDvsjyBzLJrPZMBkhFVYT4fGHneKWU6yghrwaQyJgzbVkp0aGVzaXMu
+  YmJsWCCPDty1t02FOFcu+guSluVFaS4C13L+/dbtxvtRuTfYFUV2LnRleFggjjeVPSPayl/wG4KCwz9OCiFS8dGIX5TAZBhh
+  fj7h0k5Fdi5kYXRYII43lT0j2spf8BuCgsM/TgohUvHRiF+UwGQYYX4+4dJOTHRoZXNpcy5zdGVwc1gg5iVmjnfeWZ+JLgPE
+  n0xynN7utM7E+vLAXyyNwmafrk9IcmVmcy5iaWJYIKSPgzrprKymBYMmdhsnebu1NMFPb5KswTKhRaJubYX2RWYuZXBzWCC8
+  qXFg9OEhH+ZZM40KlwWn3/iqPqLhvhzBlYEAozliwmRFdi5kYXRMdGhlc2lzLnN0ZXBzSHJlZnMuYmliRWYuZXBzZEVmLnBk
+  ZlggvKlxYPThIR/mWTONCpcFp9/4qj6i4b4cwZWBAKM5YsJKdGhlc2lzLmF1eFgg77I8gcyyaz2TAZIRVWE+Hxh53illOsoI
+  a8GkMiYM21ZgYkV2LnRleIJ8U7F7gzow+ay1tQBYII43lT0j2spf8BuCgsM/TgohUvHRiF+UwGQYYX4+4dJORVZhbHVlhC6e
+  3L/r2d3kYkV2LmRhdFggjjeVPSPayl/wG4KCwz9OCiFS8dGIX5TAZBhhfj7h0k7gTmNwIHYuZGF0IHYudGV4YUV2LnRleEZ0
+  aGVzaXNIcGRmbGF0ZXgAYA==
+  """
+
 fn remember(saved: Str) {
   contents = codec.from_base64(saved.replace("\n", "")) else panic("it's base64")
   write_file(".settle/thesis/settled", contents)
@@ -67,5 +92,19 @@ test "nor is one whose converter's note has outlasted its figure" {
     remember(with_note)
     expect run_once().exit_code == 0 and pdf() == "New"
     expect_restart_to_run_nothing()
+  })
+}
+
+test "a build that was remembered before the code was tidied is trusted, and gone on from" {
+  thesis = `Title \copyifmissing{f.pdf=f.eps} \input{f.pdf} \input{v.tex}`
+  with_thesis(thesis + ` \cite{coxeter} \bibliography{refs}`, () => {
+    save("f.eps", "Old")
+    save("v.dat", "Value")
+    list_steps(["v.tex : v.dat : cp v.dat v.tex"])
+    remember(before_tidying)
+    expect run_once("--shell sh") == CommandResult { stdout: "thesis.pdf is up to date.\n" }
+    expect tools_run() == ""
+    save("f.eps", "New")
+    expect build_with_steps() == "pdflatex pdflatex" and pdf() == "Title New Value coxeter:1961"
   })
 }

@@ -102,6 +102,22 @@ test "a step that fails or leaves no output is reported, and isn't tried again" 
   })
 }
 
+test "a shell that can't be started is reported, and LaTeX isn't run" {
+  with_thesis(`\input{v.tex}`, () => {
+    save("v.dat", "Value")
+    list_steps(["v.tex : v.dat : cp v.dat v.tex"])
+    Exec.only_scripts = true
+    result = run_once("--shell nosuchshell")
+    expect result.exit_code == 1 and tools_run() == "nosuchshell"
+    expect result.stdout == """
+      Making v.tex
+      The step for v.tex, on line 1 of thesis.steps, can't be started: no such file or folder.
+      thesis.pdf was left as it was.
+
+      """
+  })
+}
+
 test "nothing reads a step's unlisted files" {
   thesis = `\input{v.tex} \input{w.tex} \inputifthere{extra.tex}`
   with_thesis(thesis, () => {

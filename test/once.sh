@@ -88,6 +88,13 @@ lines '\shell{kill -KILL $PPID}' > thesis.tex
 expect_exit 1
 expect_ran pdflatex
 
+# One that's killed before it has printed anything has no lines to show.
+lines '#!/bin/sh' 'kill -KILL $$' > ../bin/doomed
+chmod +x ../bin/doomed
+expect_exit 1 --latex doomed
+lines 'Running doomed' 'doomed was killed by signal 9. All that it printed is in .settle/thesis/latex.log.' \
+  'thesis.pdf was left as it was.' | cmp -s - "$TOP/out" || fail "the kill was reported wrongly"
+
 # A process that a failed pass left running could write into the next one.
 lines '\detach' '\error' > thesis.tex
 rm -r .settle

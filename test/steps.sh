@@ -76,3 +76,22 @@ for path in other/rev.tex other/; do
   expect_ran ''
   pdf_is r42 || fail "the file wasn't read"
 done
+
+# SIGHUP during a step ends the watcher and the step, and the settled build is still remembered.
+lines One > thesis.tex
+"$PROGRAM" thesis.tex --shell sh > "$TOP/out" 2>&1 &
+watcher=$!
+wait_for pdf_is One
+rm "$TOP/hung"
+lines 'v.tex : v.dat : echo $$ > "$TOP/hung"; exec sleep 30' > thesis.steps
+wait_for test -s "$TOP/hung"
+kill -HUP $watcher
+status=0
+wait $watcher || status=$?
+[ $status = 129 ] || fail "SIGHUP gave $status"
+[ "$(tail -n 1 "$TOP/out")" = 'Making v.tex' ] || fail "it printed more"
+is_gone "$(cat "$TOP/hung")" || fail "the step outlived the watcher"
+pdf_is One || fail "the document was replaced"
+rm thesis.steps
+build 0 ''
+[ "$(cat "$TOP/out")" = 'thesis.pdf is up to date.' ] || fail "it forgot the settled build"
