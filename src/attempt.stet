@@ -364,45 +364,40 @@ pub fn Attempt.names_overwritten(self) -> List<Text> {
   })
 }
 
-// Takes in a successful pass. There's no way to take in a failed one. `outside` has the sources
+// Takes in a good pass of LaTeX. There's no way to take in a failed one. `outside` has the sources
 // outside the copy, some of which this pass may be the first to name.
-pub fn Attempt.record(edit self, tool: Tool, output: Output, outside: Version = Map()) {
-  proved require @build.is_due(tool, @sources)
+pub fn Attempt.record_pass(edit self, output: Output, outside: Version = Map()) {
+  proved require @build.is_due(:latex, @sources)
   proved require every name, _ in output.helpers { not @build.made.has(name) }
 
+  spec has_program_written = not (output.unrecorded.is_empty() and (old @unrecorded).is_empty())
   claim identical(@sources, contents.with_outside(old @sources, outside))
   claim @max_passes == old @max_passes
-  claim @tools_run == old @tools_run + [tool]
+  claim @tools_run == old @tools_run + [:latex]
 
   // The count of runs starts over at most once, when write-once files are first made again.
   claim @remakes.size >= old @remakes.size
   claim @first_counted <= old @first_counted or (old @remakes.size == 0 and @remakes.size == 1)
 
-  // Each of LaTeX's passes is remembered, so that a return to the files it began with is noticed.
-  claim @passes.size == old @passes.size + if tool is :latex { 1 } else { 0 }
+  // Each pass is remembered, so that a return to the files it began with is noticed.
+  claim @passes.size == old @passes.size + 1
   claim every at in 0..(old @passes).size { identical(@passes[at], (old @passes)[at]) }
-  claim if tool is :latex {
-    @passes[@passes.size - 1].footprint.matches((old @build).files(@sources))
-      and @passes[@passes.size - 1].has_same_program_inputs((old @build).files(@sources))
-  }
+  claim @passes[@passes.size - 1].footprint.matches((old @build).files(@sources))
+    and @passes[@passes.size - 1].has_same_program_inputs((old @build).files(@sources))
 
   // The build knows of each file that the pass read outside the copy, whatever she ignores.
-  claim if tool is :latex {
-    every name in output.recording.inputs {
-      @build.names_opened_outside().has(name) or not contents.is_outside(name)
-    }
+  claim every name in output.recording.inputs {
+    @build.names_opened_outside().has(name) or not contents.is_outside(name)
   }
 
   // An earlier version's file only outlasts a pass that wrote it, unless it's a bibliography, an
   // index or a chapter's .aux file.
-  claim if tool is :latex {
-    every name, before in (old @build).helpers {
-      if (old @inherited).has(name) and @build.helpers.get(name) is some(after) {
-        output.recording.outputs.has(name)
-          or after.digest != before.digest
-          or tools.is_product(@build.job, name)
-          or tools.chapter_files(@build.job, (old @build).helpers).has(name)
-      }
+  claim every name, before in (old @build).helpers {
+    if (old @inherited).has(name) and @build.helpers.get(name) is some(after) {
+      output.recording.outputs.has(name)
+        or after.digest != before.digest
+        or tools.is_product(@build.job, name)
+        or tools.chapter_files(@build.job, (old @build).helpers).has(name)
     }
   }
 
@@ -411,7 +406,7 @@ pub fn Attempt.record(edit self, tool: Tool, output: Output, outside: Version = 
 
   // Once a program that LaTeX started has written a file, every source in her folder is an input,
   // unless it's spared.
-  claim if tool is :latex and not (output.unrecorded.is_empty() and (old @unrecorded).is_empty()) {
+  claim if has_program_written {
     @build.typesetting is some(last) and every name, _ in @sources {
       last.footprint.inputs.has(name) or contents.is_outside(name) or (old @spared).has(name)
     }
@@ -419,7 +414,7 @@ pub fn Attempt.record(edit self, tool: Tool, output: Output, outside: Version = 
 
   // So is each helper, as the pass found it, unless an earlier pass read the same with another
   // version of it. Otherwise what the program made from it could be an edit behind.
-  claim if tool is :latex and not (output.unrecorded.is_empty() and (old @unrecorded).is_empty()) {
+  claim if has_program_written {
     @build.typesetting is some(last) and every name, helper in (old @build).helpers {
       last.footprint.inputs.get(name) == (old @build).files(@sources).get(name)
         or has_differed(old @passes, (old @build).files(@sources), name, helper)
@@ -431,62 +426,63 @@ pub fn Attempt.record(edit self, tool: Tool, output: Output, outside: Version = 
   claim @first_clean == old @first_clean
     or any name in old @inherited { not (@inherited.has(name) or @build.helpers.has(name)) }
 
-  to_keep = @names_kept(output)
-  var also_read = Set<Text>()
   @sources = contents.with_outside(@sources, outside)
-  spec begun = (old @build).files(@sources)
-  if tool is :latex {
-    files = @build.files(@sources)
-    footprint = Footprint.new(files, output.recording.inputs.union(@outputs_implied(output)))
-    @unrecorded.add_all(output.unrecorded)
-    also_read = @names_for_programs(files, output)
-    @passes.push(Pass {
-      footprint,
-      helpers: @build.helpers,
-      generated: @build.generated(),
-      program_inputs: contents.select(files, also_read.keys()),
-    })
-
-    @written = proof_only(@written + output.names_written(files))
-  }
-
+  @unrecorded.add_all(output.unrecorded)
   found = copy @build.helpers
-  prove if tool is :latex and not @unrecorded.is_empty() {
-    every name, helper in found {
-      begun.has(name) and (also_read.has(name) or has_differed(old @passes, begun, name, helper))
-    }
-  }
+  @add_pass(@pass_for(output), output)
+  has_written = not @unrecorded.is_empty()
+  implied = names_implied(@build, found, @sources, @passes, has_written, @spared)
+  @build.depend_on(@sources, implied, seen_read: names_read_by(@passes))
 
-  @build.record(tool, @sources, output, to_keep, also_read)
+  // This doesn't wait for the other tools, since a save may end the attempt while they run.
+  if not @build.is_due(:latex, @sources) { @drop_stale_files() }
+}
+
+// Keeps the helpers that the pass left, apart from an earlier version's that it only read.
+fn Attempt.add_pass(edit self, pass: Pass, output: Output) {
+  to_keep = @names_kept(output)
+  @written = proof_only(@written + output.names_written(@build.files(@sources)))
+  @build.record_pass(@sources, output, to_keep, also_read: Set.of(pass.program_inputs.keys()))
+  note_made(edit @made_at, @build, pass.helpers, @passes.size)
+  @passes.push(pass)
+  @tools_run.push(:latex)
+  if drop_leftovers(edit @build, edit @inherited, pass.helpers, @sources) {
+    @first_clean = @passes.size
+  }
+}
+
+// What the pass that left this output began with. Call this before the build has taken it in.
+fn Attempt.pass_for(self, output: Output) -> Pass {
+  files = @build.files(@sources)
+  Pass {
+    footprint: Footprint.new(files, output.recording.inputs.union(@outputs_implied(output))),
+    helpers: @build.helpers,
+    generated: @build.generated(),
+    program_inputs: contents.select(files, @names_for_programs(files, output).keys()),
+  }
+}
+
+// Takes in a good run of BibTeX, Biber or MakeIndex. `outside` is as for a pass.
+pub fn Attempt.record_tool(edit self, tool: Tool, output: Output, outside: Version = Map()) {
+  proved require tool is not :latex and @build.is_due(tool, @sources)
+  proved require every name, _ in output.helpers { not @build.made.has(name) }
+
+  claim identical(self, Attempt {
+    ..old self,
+    sources: @sources,
+    build: @build,
+    tools_run: @tools_run,
+  })
+
+  claim identical(@sources, contents.with_outside(old @sources, outside))
+  claim @tools_run == old @tools_run + [tool]
+
+  @sources = contents.with_outside(@sources, outside)
+  @build.record_tool(tool, @sources, output)
   @tools_run.push(tool)
-  if tool is :latex {
-    prove every name, helper in @build.helpers {
-      @written.has(name) or (found.get(name)?.digest else @sources.get(name)) == helper.digest
-    }
 
-    note_made(edit @made_at, @build, found, @passes.size - 1)
-    if drop_leftovers(edit @build, edit @inherited, found, @sources) { @first_clean = @passes.size }
-
-    has_program_written = not @unrecorded.is_empty()
-    implied = names_implied(@build, found, @sources, @passes, has_program_written, @spared)
-    @build.depend_on(@sources, implied, seen_read: names_read_by(@passes))
-    prove has_program_written or (output.unrecorded.is_empty() and (old @unrecorded).is_empty())
-    prove if has_program_written {
-      @build.typesetting is some(pass) and every name, _ in @sources {
-        pass.footprint.inputs.has(name) or contents.is_outside(name) or @spared.has(name)
-      }
-    }
-
-    prove @build.typesetting is some(pass) and every name in also_read {
-      not begun.has(name) or pass.footprint.inputs.get(name) == begun.get(name)
-    }
-
-    // This doesn't wait for the other tools, since a save may end the attempt while they run.
-    if not @build.is_due(:latex, @sources) { @drop_stale_files() }
-  } else if @passes.is_empty() {
-    // An edit to a database or a style only reaches LaTeX now, if the tool made something new.
-    @build.adapt_to(@sources)
-  }
+  // An edit to a database or a style only reaches LaTeX now, if the tool made something new.
+  if @passes.is_empty() { @build.adapt_to(@sources) }
 }
 
 // The helpers that outlast a pass even if it doesn't seem to have touched them. It may only have

@@ -9,7 +9,7 @@ fn run_to_end(edit attempt: Attempt, next_aux: fn(Str) -> Text) -> Action {
     expect action == :run(:latex)
     helpers = copy attempt.build.helpers
     aux = next_aux(helpers.get("t.aux")?.bytes.value.utf8_lossy() else "")
-    attempt.record(:latex, output_of(helpers, ["t.tex", "t.aux"], [("t.aux", aux)]))
+    attempt.record_pass(output_of(helpers, ["t.tex", "t.aux"], [("t.aux", aux)]))
   }
 }
 
@@ -61,7 +61,7 @@ test "a file that nothing reads doesn't hide a cycle" {
   var attempt = new_attempt()
   for number, aux in ["a", "b", "a"] {
     writes: List<(Str, Str)> = [("t.aux", aux), ("time", "{number}")]
-    attempt.record(:latex, output_of(attempt.build.helpers, ["t.tex", "t.aux"], writes))
+    attempt.record_pass(output_of(attempt.build.helpers, ["t.tex", "t.aux"], writes))
   }
 
   expect attempt.next_action() == :cycle(1)
@@ -69,7 +69,7 @@ test "a file that nothing reads doesn't hide a cycle" {
 
 test "LaTeX goes first after an edit, and then waits for the other tools" {
   var attempt = new_attempt()
-  attempt.record(:latex, output_of(Map(), ["t.tex"], [("t.idx", "circle")]))
+  attempt.record_pass(output_of(Map(), ["t.tex"], [("t.idx", "circle")]))
   expect attempt.next_action() == :run(:makeindex)
   expect Attempt.new(attempt.build, version_of([("t.tex", "edited")]), 20).next_action()
     == :run(:latex)
@@ -91,7 +91,8 @@ fn run_with_steps(edit attempt: Attempt, lines: Str, writes: [(Str, Str)] = []) 
         ran += "{step.outputs[0]} "
       }
       :run(tool) => {
-        attempt.record(tool, output_of(attempt.build.helpers, ["t.tex"], writes))
+        output = output_of(attempt.build.helpers, ["t.tex"], writes)
+        if tool is :latex { attempt.record_pass(output) } else { attempt.record_tool(tool, output) }
         ran += "{tool.name} "
       }
       :settled => return ran + "settled"

@@ -216,12 +216,11 @@ pub fn Build.names_opened_outside(self) -> Set<Text> {
   names.filter(name => contents.is_outside(name))
 }
 
-// Takes in what a successful pass on these sources left. A started program's helpers, and those
+// Takes in what a good pass of LaTeX on these sources left. A started program's helpers, and those
 // named in `to_keep`, are kept even if LaTeX doesn't seem to have touched them. `also_read` count
 // as its inputs, besides those in the recording.
-pub fn Build.record(
+pub fn Build.record_pass(
   edit self,
-  tool: Tool,
   sources: Version,
   output: Output,
   to_keep: Set<Text> = Set(),
@@ -230,34 +229,23 @@ pub fn Build.record(
   proved require every name, _ in output.helpers { not @made.has(name) }
 
   // The document is that of LaTeX's latest pass, and is kept with what that pass read.
-  claim if tool is :latex {
-    @typesetting is some(last)
-      and identical(last.document, output.product)
-      and every name in output.recording.inputs {
-        last.footprint.inputs.get(name) == (old self).files(sources).get(name)
-          and last.opened.has(name)
-      }
-  } else {
-    identical(@typesetting, old @typesetting)
-  }
-
-  claim if tool is :latex {
-    @typesetting is some(last) and every name in also_read {
+  claim @typesetting is some(last)
+    and identical(last.document, output.product)
+    and every name in output.recording.inputs {
       last.footprint.inputs.get(name) == (old self).files(sources).get(name)
+        and last.opened.has(name)
     }
+
+  claim @typesetting is some(last) and every name in also_read {
+    last.footprint.inputs.get(name) == (old self).files(sources).get(name)
   }
 
   // Each helper is kept with the version of her copy that it hides, if she has one.
-  claim if tool is :latex {
-    every name, _ in @helpers { @overwritten.get(name) == sources.get(name) }
-  }
-
-  claim if tool is :latex {
-    every name, kept in @helpers { output.helpers.get(name)?.digest == kept.digest }
-  }
+  claim every name, _ in @helpers { @overwritten.get(name) == sources.get(name) }
+  claim every name, kept in @helpers { output.helpers.get(name)?.digest == kept.digest }
 
   // A helper only counts as rewritten if the pass wrote it.
-  claim if tool is :latex and @typesetting is some(last) {
+  claim if @typesetting is some(last) {
     every name, after in @helpers {
       if last.rewritten.has(name) and (old @helpers).get(name) is some(before) {
         output.recording.outputs.has(name) or after.digest != before.digest
@@ -266,24 +254,25 @@ pub fn Build.record(
   }
 
   // Whatever the pass wrote is kept as it was left, even if the recording doesn't have it.
-  claim if tool is :latex {
-    every name, left in output.helpers {
-      if output.has_written(name, (old self).files(sources)) and not tools.is_product(@job, name) {
-        @helpers.get(name)?.digest == left.digest
-      }
+  claim every name, left in output.helpers {
+    if output.has_written(name, (old self).files(sources)) and not tools.is_product(@job, name) {
+      @helpers.get(name)?.digest == left.digest
     }
   }
 
-  if tool is :latex {
-    @record_typesetting(@files(sources), output, to_keep, also_read)
-    @drop_unwanted_products(sources)
-    @overwritten = contents.select(sources, @helpers.keys())
-    @note_left(sources, output.recording.outputs)
-  } else {
-    request = @request(tool, sources) else panic("a tool runs only on request")
-    @requests[tool] = request
-    @helpers[tool.product(@job)] = output.product else panic("only LaTeX may make nothing")
-  }
+  @record_typesetting(@files(sources), output, to_keep, also_read)
+  @drop_unwanted_products(sources)
+  @overwritten = contents.select(sources, @helpers.keys())
+  @note_left(sources, output.recording.outputs)
+}
+
+// Takes in the bibliography or the index from a good run of its usual tool.
+pub fn Build.record_tool(edit self, tool: Tool, sources: Version, output: Output) {
+  claim identical(@typesetting, old @typesetting)
+
+  request = @request(tool, sources) else panic("a tool runs only on request")
+  @requests[tool] = request
+  @helpers[tool.product(@job)] = output.product else panic("only LaTeX may make nothing")
 }
 
 // A file that the pass wrote isn't among the helpers if it equals her copy, or a step's output

@@ -11,7 +11,7 @@ fn Build.due(self, version: Version) -> Text {
 fn Build.helper_names(self) -> Text { @helpers.keys().sorted().join(" ") }
 
 fn Build.typeset(edit self, reads: [Str], writes: [(Str, Str)]) {
-  @record(:latex, sources(), output_of(@helpers, reads, writes))
+  @record_pass(sources(), output_of(@helpers, reads, writes))
 }
 
 fn Build.typeset_all(edit self) {
@@ -25,7 +25,7 @@ fn settled_build() -> Build {
   build.typeset_all()
   expect build.due(sources()) == "latex bibtex makeindex"
   for tool in [Tool.bibtex, Tool.makeindex] {
-    build.record(tool, sources(), output_of(build.helpers, [], [], "made"))
+    build.record_tool(tool, sources(), output_of(build.helpers, [], [], "made"))
   }
 
   expect build.due(sources()) == "latex"
@@ -43,9 +43,9 @@ test "a tool is due only when a file that it reads differs" {
 
 test "LaTeX is due after BibTeX only if the bibliography came out differently" {
   var build = settled_build()
-  build.record(:bibtex, sources(bib: "2"), output_of(build.helpers, [], [], "made"))
+  build.record_tool(:bibtex, sources(bib: "2"), output_of(build.helpers, [], [], "made"))
   expect build.due(sources(bib: "2")) == ""
-  build.record(:bibtex, sources(bib: "3"), output_of(build.helpers, [], [], "other"))
+  build.record_tool(:bibtex, sources(bib: "3"), output_of(build.helpers, [], [], "other"))
   expect build.due(sources(bib: "3")) == "latex"
 }
 
@@ -85,7 +85,7 @@ test "a file that has changed was written, even if the recording doesn't say so"
   for plot in ["circle", "conic"] {
     var output = output_of(build.helpers, ["t.tex"], [("plot", plot)])
     output.recording.outputs = Set()
-    build.record(:latex, sources(), output)
+    build.record_pass(sources(), output)
     expect build.helpers == output.helpers
   }
 

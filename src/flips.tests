@@ -6,7 +6,7 @@ fn cycle_of(name: Str, texts: [Str]) -> Text {
   var attempt = Attempt.new(Build.new("t"), version_of([("t.tex", "")]), 20)
   for number, text in texts {
     writes: List<(Str, Str)> = [(name, text), ("steady.aux", ""), ("unread", "{number}")]
-    attempt.record(:latex, output_of(attempt.build.helpers, ["t.tex", name, "steady.aux"], writes))
+    attempt.record_pass(output_of(attempt.build.helpers, ["t.tex", name, "steady.aux"], writes))
   }
 
   :cycle(first) = attempt.next_action() else panic("the texts repeat")
@@ -38,12 +38,11 @@ test "a reference that keeps its number and page is shown whole" {
 
 test "a file that only changed on the way into the cycle isn't named" {
   var attempt = Attempt.new(Build.new("t"), version_of([("t.tex", "")]), 20)
-  attempt.record(:latex, output_of(Map(), ["t.tex"], [("t.aux", "a"), ("list", "old")]))
+  attempt.record_pass(output_of(Map(), ["t.tex"], [("t.aux", "a"), ("list", "old")]))
   writes: List<(Str, Str)> = [("t.aux", "b"), ("list", "new")]
-  attempt.record(:latex, output_of(attempt.build.helpers, ["t.tex", "t.aux"], writes))
-  attempt.record(
-    :latex,
-    output_of(attempt.build.helpers, ["t.tex", "t.aux", "list"], [("t.aux", "a")]),
+  attempt.record_pass(output_of(attempt.build.helpers, ["t.tex", "t.aux"], writes))
+  attempt.record_pass(
+    output_of(attempt.build.helpers, ["t.tex", "t.aux", "list"], [("t.aux", "a")])
   )
   expect attempt.next_action() == :cycle(1)
   expect describe(attempt, 1, Map()).join("\n") == "  t.aux\n    line 1: a -> b -> a"
@@ -54,7 +53,7 @@ test "nor is one that keeps changing, but was only read on the way in" {
   for number, aux in ["start", "a", "b", "a"] {
     reads: List<Str> = if number < 2 { ["t.tex", "t.aux", "time"] } else { ["t.tex", "t.aux"] }
     writes: List<(Str, Str)> = [("t.aux", aux), ("time", "{number}")]
-    attempt.record(:latex, output_of(attempt.build.helpers, reads, writes))
+    attempt.record_pass(output_of(attempt.build.helpers, reads, writes))
   }
 
   expect attempt.next_action() == :cycle(2)
@@ -68,16 +67,16 @@ test "a file with no references shows the first line that flips" {
 
 test "a file that comes and goes is named" {
   var attempt = Attempt.new(Build.new("t"), version_of([("t.tex", "")]), 20)
-  attempt.record(:latex, output_of(Map(), ["t.tex"], [("flag", "")]))
-  attempt.record(:latex, output_of(Map(), ["t.tex", "flag"], []))
+  attempt.record_pass(output_of(Map(), ["t.tex"], [("flag", "")]))
+  attempt.record_pass(output_of(Map(), ["t.tex", "flag"], []))
   expect attempt.next_action() == :cycle(0)
   expect describe(attempt, 0, Map()).join("\n") == "  flag\n    missing -> there -> missing"
 }
 
 test "when the passes run out, a file that has just come or gone is named" {
   var attempt = Attempt.new(Build.new("t"), version_of([("t.tex", "")]), 2)
-  attempt.record(:latex, output_of(Map(), ["t.tex"], [("gone", "")]))
-  attempt.record(:latex, output_of(Map(), ["t.tex", "gone"], [("new", "")]))
+  attempt.record_pass(output_of(Map(), ["t.tex"], [("gone", "")]))
+  attempt.record_pass(output_of(Map(), ["t.tex", "gone"], [("new", "")]))
   expect attempt.next_action() == :out_of_passes
   expect describe(attempt, 0, Map()).join("\n")
     == "  gone\n    missing -> there -> missing\n  new\n    missing -> missing -> there"

@@ -437,7 +437,11 @@ fn Session.pursue(edit self, edit attempt: Attempt, snapshot: Listing, listed: S
   }
 
   // Only what a successful pass left is ever taken in.
-  claim before Attempt.record(_, _, taken, _) {
+  claim before Attempt.record_pass(_, taken, _) {
+    last Runner.collect returned left and identical(left, taken)
+  }
+
+  claim before Attempt.record_tool(_, _, taken, _) {
     last Runner.collect returned left and identical(left, taken)
   }
 
@@ -498,7 +502,11 @@ fn Session.pursue(edit self, edit attempt: Attempt, snapshot: Listing, listed: S
     }
 
     @wait_out_removal()
-    attempt.record(tool, output, @sources.outside.version)
+    if tool is :latex {
+      attempt.record_pass(output, @sources.outside.version)
+    } else {
+      attempt.record_tool(tool, output, @sources.outside.version)
+    }
   }
 }
 
