@@ -2,23 +2,13 @@
 // and knows nothing about processes or folders.
 import ./build { Build, Made, Output, has_run }
 import ./contents { Content, Footprint, Version }
+import ./passes { Pass, names_read_by }
 import ./planner { Step }
 import ./steps { Line }
 import ./tools { Tool }
+import ./write_once { WriteOnce }
 
 pub type MaxPasses = Int where it >= 1
-
-// What one of LaTeX's passes began with.
-pub data Pass {
-  footprint: Footprint,
-  helpers: Map<Text, Content>,
-  generated: Map<Text, Content>,  // those and the steps' outputs
-  program_inputs: Version,        // the helpers that count as read by a program that it started
-}
-
-fn Pass.has_same_program_inputs(self, files: Version) -> Bool {
-  @program_inputs.all((name, digest) => files.get(name) == digest)
-}
 
 data StepRun { first_output: Text, tools_before: Size }
 
@@ -45,15 +35,7 @@ pub type Attempt {
   // The files that a program started by LaTeX has written.
   unrecorded: Set<Text> = Set(),
 
-  // The files that have only been written when they were missing, such as a converted figure, each
-  // with the position of the pass that last made it.
-  made_at: Map<Text, Size> = Map(),
-
-  // The positions of the passes before which such files were dropped, to be made again.
-  remakes: List<Size> = [],
-
-  // The position in `tools_run` from which runs count toward the limit.
-  first_counted: Size = 0,
+  write_once: WriteOnce = WriteOnce.new(),
 
   // Whether a tool has failed for want of a database, which a later pass may write.
   waits_for_database: Bool = false,
@@ -62,7 +44,7 @@ pub type Attempt {
   written: ProofOnly<List<Text>> = proof_only([]),
 }
   claim @first_clean <= @passes.size
-  claim @first_counted <= @tools_run.size and (@first_counted == 0 or @remakes.size == 1)
+  claim @write_once.first_counted <= @tools_run.size
 
   // A helper of LaTeX's only ever hides the version of her copy that it was written over.
   claim every name, _ in @build.helpers {
@@ -172,7 +154,7 @@ pub fn Attempt.awaits_nothing(self) -> Bool { @build.names_awaited(@sources, @pl
 
 pub fn Attempt.next_action(self) -> Action {
   spec found = @build.files(@sources)
-  spec counted = @tools_run[@first_counted..]
+  spec counted = @tools_run[@write_once.first_counted..]
   claim (result is :settled)
     == (@build.is_settled(@sources) and every step in @plan { @is_done(step) })
   claim if result is :run(next) {
@@ -184,7 +166,7 @@ pub fn Attempt.next_action(self) -> Action {
   claim if result is :run(:latex) {
     every at in @first_clean..@passes.size {
       not (@passes[at].footprint.matches(found) and @passes[at].has_same_program_inputs(found))
-        or (@remakes.last() is some(remake) and at < remake)
+        or (@write_once.remakes.last() is some(remake) and at < remake)
     }
   }
 
@@ -265,7 +247,7 @@ pub fn Attempt.next_action(self) -> Action {
     }
   }
 
-  runs = @tools_run[@first_counted..].count(ran => ran == tool)
+  runs = @tools_run[@write_once.first_counted..].count(ran => ran == tool)
   if runs < @max_passes { :run(tool) } else { :out_of_passes }
 }
 
@@ -274,20 +256,8 @@ pub fn Attempt.next_action(self) -> Action {
 // again, the same passes may end with them kept this time. So across that, only making them again
 // from the same helpers is a cycle.
 fn Attempt.would_go_on_as(self, at: Size, files: Version) -> Bool {
-  latest = @remakes.last() else 0
-  if at >= latest { return @passes[at].has_same_program_inputs(files) }
-  latest == @passes.size
-    and @remakes.has(at)
-    and not names_changed(@passes[at].generated, @build.generated()).has_any(names_read_by(@passes))
-}
-
-fn names_changed(before: Map<Text, Content>, after: Map<Text, Content>) -> Set<Text> {
-  claim every name: Text {
-    result.has(name) == (before.get(name)?.digest != after.get(name)?.digest)
-  }
-
-  names = before.keys() + after.keys()
-  Set.of(names.filter(name => before.get(name)?.digest != after.get(name)?.digest))
+  if at >= @write_once.last_remake() { return @passes[at].has_same_program_inputs(files) }
+  @write_once.repeats_remake(at, @passes, @build)
 }
 
 // After an edit or a leftover LaTeX goes first, since the other tools' requests may be out of date.
@@ -337,7 +307,7 @@ fn Attempt.goes_before(self, step: Step, waiting: Tool?) -> Bool {
 
 fn Attempt.runs_of(self, step: Step) -> Size {
   @steps_run.count(
-    ran => ran.first_output == step.outputs[0] and ran.tools_before >= @first_counted
+    ran => ran.first_output == step.outputs[0] and ran.tools_before >= @write_once.first_counted
   )
 }
 
@@ -346,12 +316,6 @@ pub fn Attempt.names_read(self, since: Size = 0) -> Set<Text> {
   var names = @build.names_read().union(names_read_by(@passes[since..]))
   for step in @plan { names.extend(step.inputs) }
   names.union(contents.names_absent(@sources))
-}
-
-fn names_read_by(passes: [Pass]) -> Set<Text> {
-  var names = Set<Text>()
-  for pass in passes { names.extend(pass.footprint.inputs.keys()) }
-  names
 }
 
 // The names of the sources that a helper or a step's output has hidden at any point in this
@@ -376,8 +340,9 @@ pub fn Attempt.record_pass(edit self, output: Output, outside: Version = Map()) 
   claim @tools_run == old @tools_run + [:latex]
 
   // The count of runs starts over at most once, when write-once files are first made again.
-  claim @remakes.size >= old @remakes.size
-  claim @first_counted <= old @first_counted or (old @remakes.size == 0 and @remakes.size == 1)
+  claim @write_once.remakes.size >= old @write_once.remakes.size
+  claim @write_once.first_counted <= old @write_once.first_counted
+    or (old @write_once.remakes.size == 0 and @write_once.remakes.size == 1)
 
   // Each pass is remembered, so that a return to the files it began with is noticed.
   claim @passes.size == old @passes.size + 1
@@ -435,7 +400,9 @@ pub fn Attempt.record_pass(edit self, output: Output, outside: Version = Map()) 
   @build.depend_on(@sources, implied, seen_read: names_read_by(@passes))
 
   // This doesn't wait for the other tools, since a save may end the attempt while they run.
-  if not @build.is_due(:latex, @sources) { @drop_stale_files() }
+  if not @build.is_due(:latex, @sources) {
+    @write_once.remake_stale(edit @build, @passes, @tools_run.size)
+  }
 }
 
 // Keeps the helpers that the pass left, apart from an earlier version's that it only read.
@@ -443,7 +410,7 @@ fn Attempt.add_pass(edit self, pass: Pass, output: Output) {
   to_keep = @names_kept(output)
   @written = proof_only(@written + output.names_written(@build.files(@sources)))
   @build.record_pass(@sources, output, to_keep, also_read: Set.of(pass.program_inputs.keys()))
-  note_made(edit @made_at, @build, pass.helpers, @passes.size)
+  @write_once.note_pass(@build, pass.helpers, @passes.size)
   @passes.push(pass)
   @tools_run.push(:latex)
   if drop_leftovers(edit @build, edit @inherited, pass.helpers, @sources) {
@@ -489,7 +456,7 @@ pub fn Attempt.record_tool(edit self, tool: Tool, output: Output, outside: Versi
 // checked that they're there.
 fn Attempt.names_kept(self, output: Output) -> Set<Text> {
   var names = tools.databases_and_styles(@build.job, output.helpers)
-  for step in @plan { names.extend(step.inputs.filter(name => @made_at.has(name))) }
+  names.extend(@write_once.inputs_of(@plan))
   names
 }
 
@@ -504,7 +471,7 @@ fn Attempt.names_for_programs(self, files: Version, output: Output) -> Set<Text>
   }
 
   if @unrecorded.is_empty() { return Set() }
-  since = max(@first_clean, @remakes.last() else 0)
+  since = max(@first_clean, @write_once.last_remake())
   alike = @passes[since..].filter(pass => pass.footprint.matches(files))
   Set.of(@build.helpers.keys() + output.helpers.keys()).filter(name => {
     (found, left) = (@build.helpers.get(name)?.digest, output.helpers.get(name)?.digest)
@@ -567,36 +534,9 @@ pub fn Attempt.record_step(edit self, step: Step, made: Map<Text, Made>) {
   claim identical(@sources, old @sources)
 
   @steps_run.push(StepRun { first_output: step.outputs[0], tools_before: @tools_run.size })
-  @made_at.retain((name, _) => not made.has(name))
+  @write_once.note_step(made)
   @build.record_step(@sources, made)
   if @passes.is_empty() { @build.adapt_to(@sources) }
-}
-
-fn Attempt.drop_stale_files(edit self) {
-  proved require @passes.size > 0
-
-  claim identical(self, Attempt {
-    ..old self,
-    build: @build,
-    remakes: @remakes,
-    first_counted: @first_counted,
-  })
-
-  claim @remakes.size >= old @remakes.size
-  claim @first_counted <= old @first_counted or (old @remakes.size == 0 and @remakes.size == 1)
-  claim @build.job == old @build.job and @build.has_pass_of(old @build)
-  claim every name, helper in @build.helpers {
-    (old @build).helpers.get(name)?.digest == helper.digest
-  }
-
-  stale = stale_files(@build.generated(), @passes, @made_at, is_remade: not @remakes.is_empty())
-  if stale.is_empty() { return }
-  @build.drop_to_remake(stale)
-
-  // Most theses need this once, so that has a count of its own. If they need it again, they may be
-  // changing forever.
-  @first_counted = if @remakes.is_empty() { @tools_run.size } else { 0 }
-  @remakes.push(@passes.size)
 }
 
 // The files that LaTeX's last pass, which began with `found`, depends on without having read them.
@@ -632,70 +572,6 @@ fn names_implied(
   // A write-once file stands for whatever the pass that made it read.
   if not build.names_only_read(found).is_empty() { names.add_all(names_read_by(passes)) }
   names
-}
-
-// Takes in LaTeX's last pass, which is at this position and began with `found`.
-fn note_made(edit made_at: Map<Text, Size>, build: Build, found: Map<Text, Content>, at: Size) {
-  last = build.typesetting else return
-  chapters = tools.chapter_files(build.job, build.helpers)
-  for name, _ in build.helpers {
-    if not (found.has(name) or chapters.has(name)) {
-      made_at[name] = at
-    } else if last.rewritten.has(name) {
-      made_at.swap_remove(name)
-    }
-  }
-}
-
-// The write-once files that weren't made from the other helpers as they've now settled, and any
-// that were made after those, and so perhaps from them.
-fn stale_files(
-  settled: Map<Text, Content>,
-  passes: [Pass],
-  made_at: Map<Text, Size>,
-  is_remade: Bool,
-) -> Set<Text> {
-  // One that stays was made from each other helper that LaTeX read, as the last pass found and left
-  // it.
-  claim every file, at in made_at {
-    if settled.has(file) and not result.has(file) and at < passes.size {
-      every name in names_read_by(passes) {
-        made_at.has(name)
-          or passes[passes.size - 1].generated.get(name)?.digest != settled.get(name)?.digest
-          or passes[at].generated.get(name)?.digest == settled.get(name)?.digest
-      }
-    }
-  }
-
-  present = made_at.filter((name, _) => settled.has(name))
-  if present.is_empty() { return Set() }
-
-  // A started program may read a helper that LaTeX doesn't. But one with the time in it never
-  // settles, so an unread one only counts once, and not at all if the last pass changed it.
-  restless = names_changed(passes[passes.size - 1].generated, settled)
-  names_read = names_read_by(passes)
-  makings = Set.of(present.values())
-  for at, pass in passes {
-    invariant every _, made in present {
-      if made < at {
-        every name in names_read {
-          made_at.has(name)
-            or restless.has(name)
-            or passes[made].generated.get(name)?.digest == settled.get(name)?.digest
-        }
-      }
-    }
-
-    is_stale = makings.has(at) and names_changed(pass.generated, settled).any(name => {
-      not (made_at.has(name) or restless.has(name)) and (names_read.has(name) or not is_remade)
-    })
-
-    if is_stale {
-      return Set.of(present.filter((_, made) => made >= at).keys())
-    }
-  }
-
-  Set()
 }
 
 // Returns whether there were any. The next pass then finds her own copy or no file. If it writes

@@ -69,6 +69,15 @@ pub fn Content.new(take bytes: List<u8>) -> Content {
   Content { digest: sha256.sha256(bytes), bytes: Frozen.of(bytes) }
 }
 
+pub fn names_changed(before: Map<Text, Content>, after: Map<Text, Content>) -> Set<Text> {
+  claim every name: Text {
+    result.has(name) == (before.get(name)?.digest != after.get(name)?.digest)
+  }
+
+  names = before.keys() + after.keys()
+  Set.of(names.filter(name => before.get(name)?.digest != after.get(name)?.digest))
+}
+
 // What a run depended on: the files that it read, and the names of those that were there unread.
 pub data Footprint { inputs: Version, unread: Set<Text> }
 
