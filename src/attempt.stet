@@ -6,6 +6,7 @@ import ./build { Build, Made, Output, has_run }
 import ./contents { Content, Footprint, Version }
 import ./passes { Pass, names_read_by }
 import ./planner { Step }
+import ./started_programs { Programs, has_differed }
 import ./steps { Line }
 import ./tools { Tool }
 import ./write_once { WriteOnce }
@@ -23,10 +24,6 @@ pub type Attempt {
   pub readonly plan: List<Step> = [],       // the steps that apply
   steps_run: List<StepRun> = [],
 
-  // The names of the file that the PDF is to be copied over. It's only an input if it's seen to be
-  // read.
-  spared: Set<Text> = Set(),
-
   // The files that an earlier version wrote, and that this one may turn out only to read.
   pub readonly inherited: Set<Text>,
 
@@ -34,9 +31,7 @@ pub type Attempt {
   // again, so it's no part of a cycle, even if this version goes on to write just the same file.
   pub readonly first_clean: Size = 0,
 
-  // The files that a program started by LaTeX has written.
-  unrecorded: Set<Text> = Set(),
-
+  programs: Programs,
   write_once: WriteOnce = WriteOnce.new(),
 
   // Whether a tool has failed for want of a database, which a later pass may write.
@@ -94,6 +89,7 @@ pub type Action =
   | cycle(Size)  // LaTeX would see what it saw in the pass at this position
   | out_of_passes
 
+// `spared` are the sources that no started program is taken to have read.
 pub fn Attempt.new(
   take build: Build,
   take sources: Version,
@@ -124,7 +120,7 @@ pub fn Attempt.new(
 
   inherited = build.names_renewed()
   build.adapt_to(sources)
-  Attempt { sources, build, max_passes, spared, inherited }
+  Attempt { sources, build, max_passes, inherited, programs: Programs.new(spared) }
 }
 
 // Finds the steps that now apply, and drops the outputs of any others. If a step or a tool is to
@@ -333,85 +329,36 @@ pub fn Attempt.names_overwritten(self) -> List<Text> {
 // What the pass that left this output began with. Call this before the build has taken it in.
 fn Attempt.pass_for(self, output: Output) -> Pass {
   files = @build.files(@sources)
+  since = max(@first_clean, @write_once.last_remake())
+  helpers_read = @programs.helpers_read(files, @build.helpers, output.helpers, @passes, since)
   Pass {
     footprint: Footprint.new(files, output.recording.inputs.union(@outputs_implied(output))),
     helpers: @build.helpers,
     generated: @build.generated(),
-    program_inputs: contents.select(files, @names_for_programs(files, output).keys()),
-  }
-}
-
-// The helpers that count as read by a program of this pass, which began with `files`. One with the
-// time in it would never settle. So a helper is left out if it has already differed between passes
-// in which LaTeX read the same, and this pass changed it again.
-fn Attempt.names_for_programs(self, files: Version, output: Output) -> Set<Text> {
-  claim if not @unrecorded.is_empty() {
-    every name, helper in @build.helpers {
-      result.has(name) or has_differed(@passes, files, name, helper)
-    }
-  }
-
-  if @unrecorded.is_empty() { return Set() }
-  since = max(@first_clean, @write_once.last_remake())
-  alike = @passes[since..].filter(pass => pass.footprint.matches(files))
-  Set.of(@build.helpers.keys() + output.helpers.keys()).filter(name => {
-    (found, left) = (@build.helpers.get(name)?.digest, output.helpers.get(name)?.digest)
-    left == found or alike.all(pass => pass.helpers.get(name)?.digest == found)
-  })
-}
-
-// Whether LaTeX has read what it would in these files, in a pass with another version of the
-// helper.
-spec fn has_differed(passes: [Pass], files: Version, name: Text, helper: Content) -> Bool {
-  opaque
-
-  any pass in passes {
-    pass.footprint.matches(files) and pass.helpers.get(name)?.digest != helper.digest
+    program_inputs: contents.select(files, helpers_read.keys()),
   }
 }
 
 // The steps' outputs that a pass may depend on through a started program or a write-once file, or
 // that hid what it wrote. If one of them changes, the next pass is no repeat of it.
 fn Attempt.outputs_implied(self, output: Output) -> Set<Text> {
-  outputs = Set.of(@build.made.keys())
-  has_program_written = not (@unrecorded.is_empty() and output.unrecorded.is_empty())
-  if has_program_written { return outputs }
-  outputs.filter(name => {
+  @programs.step_outputs_read(@build).union(Set.of(@build.made.keys()).filter(name => {
     output.recording.outputs.has(name) or @passes.any(pass => pass.footprint.inputs.has(name))
-  })
+  }))
 }
 
 // The files that LaTeX's last pass, which began with `found`, depends on without having read them.
-fn names_implied(
-  build: Build,
-  found: Map<Text, Content>,
-  sources: Version,
-  passes: [Pass],
-  has_program_written: Bool,
-  spared: Set<Text>,
-) -> Set<Text> {
-  claim if has_program_written {
-    every name, _ in sources {
-      result.has(name) or contents.is_outside(name) or spared.has(name)
-    }
-  }
-
+fn Attempt.names_implied(self, found: Map<Text, Content>) -> Set<Text> {
   // TeX doesn't record looking for a file that has gone, and would read it if it came back.
-  var names = contents.names_absent(sources)
+  var names = contents.names_absent(@sources)
 
   // A program that makes the bibliography may read these outside the copy too.
-  names.add_all(build.names_for_own_products())
+  names.add_all(@build.names_for_own_products())
 
-  // Nothing says what a program started by LaTeX has read.
-  if has_program_written {
-    names.add_all(contents.names_inside(sources).difference(spared))
-    names.extend(build.made.keys())
-    prove every name, _ in sources {
-      names.has(name) or contents.is_outside(name) or spared.has(name)
-    }
-  }
+  names.add_all(@programs.sources_read(@sources))
+  names.add_all(@programs.step_outputs_read(@build))
 
   // A write-once file stands for whatever the pass that made it read.
-  if not build.names_only_read(found).is_empty() { names.add_all(names_read_by(passes)) }
+  if not @build.names_only_read(found).is_empty() { names.add_all(names_read_by(@passes)) }
   names
 }

@@ -12,7 +12,7 @@ pub data Output {
   product: Content?,
   helpers: Map<Text, Content>,
   recording: Recording,
-  unrecorded: Set<Text> = Set(),  // those of its outputs that a program started by LaTeX wrote
+  program_writes: Set<Text> = Set(),  // those of its outputs that a program started by LaTeX wrote
 }
 
 // Whether the pass, which began with `files`, is known to have written a helper that it left.
@@ -37,9 +37,13 @@ pub data Typesetting {
   // write-once file stands for whatever the pass that made it read, so that's here too.
   opened: Set<Text> = Set(),
 
-  left: Version = Map(),          // the files that LaTeX has made, as this pass left them
-  unrecorded: Set<Text> = Set(),  // those of them that a started program wrote, in any pass
+  left: Version = Map(),  // the files that LaTeX has made, as this pass left them
+
+  // The helpers that a started program was the last to write, in this pass or any before it.
+  program_helpers: Set<Text> = Set(),
 }
+
+pub Typesetting is Bytes { program_helpers as "unrecorded" }
 
 // An output of one of her steps.
 pub data Made { content: Content, recipe: Recipe }
@@ -138,19 +142,6 @@ pub fn Build.names_awaited(self, sources: Version, plan: [Step]) -> Set<Text> {
   }
 
   lost.intersection(wanted)
-}
-
-// The helpers that a started program wrote and that LaTeX doesn't read. Any of them may be its note
-// of what it has already converted.
-pub fn Build.notes(self) -> Set<Text> {
-  last = @typesetting else return Set()
-  last.unrecorded.filter(name => @helpers.has(name) and not last.opened.has(name))
-}
-
-// The lost files that a started program made, and that a note may keep it from making again.
-pub fn Build.conversions_at_risk(self, sources: Version) -> Set<Text> {
-  last = @typesetting else return Set()
-  if @notes().is_empty() { Set() } else { @names_lost(sources).intersection(last.unrecorded) }
 }
 
 // What a bibliography or index tool would read, or none if the document doesn't ask for it, or a
@@ -333,8 +324,9 @@ fn Build.record_typesetting(
 
   claim every name, kept in @helpers { output.helpers.get(name)?.digest == kept.digest }
 
-  var unrecorded = (@typesetting?.unrecorded else Set()).difference(output.recording.outputs)
-  unrecorded.add_all(output.unrecorded)
+  var program_helpers =
+    (@typesetting?.program_helpers else Set()).difference(output.recording.outputs)
+  program_helpers.add_all(output.program_writes)
   var helpers = Map<Text, Content>(), rewritten = Set<Text>()
   for name, helper in output.helpers {
     invariant every done, kept in helpers { output.helpers.get(done)?.digest == kept.digest }
@@ -352,16 +344,23 @@ fn Build.record_typesetting(
     // A started program may only write a file if it's missing, and dropping that for being unread
     // would make it new to a later pass. Any other is left over from an older version.
     is_read = output.recording.inputs.has(name)
-    is_kept = to_keep.has(name) or unrecorded.has(name) or @is_product(name)
+    is_kept = to_keep.has(name) or program_helpers.has(name) or @is_product(name)
     if is_written or is_read or is_kept { helpers[name] = helper }
   }
 
-  unrecorded.retain(name => helpers.has(name))
+  program_helpers.retain(name => helpers.has(name))
   found = replace(edit @helpers, helpers)
   earlier = @typesetting.take()
   footprint = Footprint.new(files, output.recording.inputs.union(also_read))
   opened = output.recording.inputs
-  @typesetting = Typesetting { footprint, rewritten, document: output.product, opened, unrecorded }
+  @typesetting = Typesetting {
+    footprint,
+    rewritten,
+    document: output.product,
+    opened,
+    program_helpers,
+  }
+
   if earlier is some(before) and not @names_only_read(found).is_empty() {
     edit last = @typesetting else panic("it has just been set")
     last.opened.add_all(before.opened)

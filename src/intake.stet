@@ -7,7 +7,7 @@ pub fn Attempt.record_pass(edit self, output: Output, outside: Version = Map()) 
   proved require @build.is_due(:latex, @sources)
   proved require every name, _ in output.helpers { not @build.made.has(name) }
 
-  spec has_program_written = not (output.unrecorded.is_empty() and (old @unrecorded).is_empty())
+  spec has_program_written = (old @programs).has_written or not output.program_writes.is_empty()
   claim identical(@sources, contents.with_outside(old @sources, outside))
   claim @max_passes == old @max_passes
   claim @tools_run == old @tools_run + [:latex]
@@ -46,7 +46,9 @@ pub fn Attempt.record_pass(edit self, output: Output, outside: Version = Map()) 
   // unless it's spared.
   claim if has_program_written {
     @build.typesetting is some(last) and every name, _ in @sources {
-      last.footprint.inputs.has(name) or contents.is_outside(name) or (old @spared).has(name)
+      last.footprint.inputs.has(name)
+        or contents.is_outside(name)
+        or (old @programs).spared.has(name)
     }
   }
 
@@ -65,12 +67,10 @@ pub fn Attempt.record_pass(edit self, output: Output, outside: Version = Map()) 
     or any name in old @inherited { not (@inherited.has(name) or @build.helpers.has(name)) }
 
   @sources = contents.with_outside(@sources, outside)
-  @unrecorded.add_all(output.unrecorded)
+  @programs.note_written(output.program_writes)
   found = copy @build.helpers
   @add_pass(@pass_for(output), output)
-  has_written = not @unrecorded.is_empty()
-  implied = names_implied(@build, found, @sources, @passes, has_written, @spared)
-  @build.depend_on(@sources, implied, seen_read: names_read_by(@passes))
+  @build.depend_on(@sources, @names_implied(found), seen_read: names_read_by(@passes))
 
   // This doesn't wait for the other tools, since a save may end the attempt while they run.
   if not @build.is_due(:latex, @sources) {
@@ -179,7 +179,7 @@ pub fn Attempt.drop_notes(edit self) {
 
   claim identical(@sources, old @sources)
 
-  notes = @build.notes()
+  notes = started_programs.notes(@build)
   @build.drop_helpers(notes)
   @build.call_for(notes)
 }

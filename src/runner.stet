@@ -73,7 +73,7 @@ pub fn Runner.recording(self, work: Path, sources: Version) -> Recording? {
 }
 
 // The files that a program started by LaTeX has written so far. The recording leaves those out.
-pub fn Runner.unrecorded(self, edit workspace: Workspace) -> Set<Text> {
+pub fn Runner.program_writes(self, edit workspace: Workspace) -> Set<Text> {
   var written = Set.of(workspace.names_written())
   var recording = @recording(workspace.folder, Map()) else return Set()
 
@@ -108,9 +108,9 @@ pub fn Runner.collect(
 
   if tool is not :latex { return Output { product, helpers, recording: Recording {} } }
   var recording = @recording(workspace.folder, sources) else fail ToolFailure { tool, status }
-  unrecorded = @unrecorded(edit workspace)
-  recording.outputs.add_all(unrecorded)
-  Output { product, helpers, recording, unrecorded }
+  program_writes = @program_writes(edit workspace)
+  recording.outputs.add_all(program_writes)
+  Output { product, helpers, recording, program_writes }
 }
 
 // Reads a step's outputs, and fails with a StepFailure unless it succeeded.

@@ -15,6 +15,7 @@ import ./lock { Lock }
 import ./memory { Memory }
 import ./outside { PassStart }
 import ./planner { Recipe, Step }
+import ./started_programs { Programs }
 import ./runner { Runner, StepFailure, ToolFailure }
 import ./saves { Saves }
 import ./scanner { Listing }
@@ -320,7 +321,7 @@ fn Session.names_read(edit self, attempt: Attempt, ending: Ending, listed: Str) 
     :settled => attempt.build.names_read()
     :failed(failure) => {
       var names = names_in_use(attempt, failure.tool, @files_opened(failure.tool, attempt))
-      if @has_program_written() { names.add_all(contents.names_inside(attempt.sources)) }
+      names.add_all(@latest_programs().sources_read(attempt.sources))
       names
     }
     :refused(_) => attempt.names_read().union(names_matched(listed, attempt.sources))
@@ -328,9 +329,11 @@ fn Session.names_read(edit self, attempt: Attempt, ending: Ending, listed: Str) 
   }
 }
 
-// Whether a program that the latest pass started has written a file, and so may have read any.
-fn Session.has_program_written(edit self) -> Bool {
-  not @runner.unrecorded(edit @workspace).is_empty()
+// The programs of the pass that's running or has failed, which the attempt hasn't taken in.
+fn Session.latest_programs(edit self) -> Programs {
+  var latest = Programs.new()
+  latest.note_written(@runner.program_writes(edit @workspace))
+  latest
 }
 
 // What a tool has opened so far. Only LaTeX says, and the others open what's named for them.
@@ -513,7 +516,7 @@ fn Session.pursue(edit self, edit attempt: Attempt, snapshot: Listing, listed: S
 // Whether a note may have kept the pass that has just ended from making a lost file again. LaTeX
 // may then have failed, or gone on with her old file or with none.
 fn Session.lacks_conversion(edit self, attempt: Attempt) -> Bool {
-  at_risk = attempt.build.conversions_at_risk(attempt.sources)
+  at_risk = started_programs.conversions_at_risk(attempt.build, attempt.sources)
   not (at_risk.is_empty() or Set.of(@workspace.names_written()).has_all(at_risk))
 }
 
@@ -598,7 +601,9 @@ fn Session.find_save(edit self, tool: Tool, attempt: Attempt, start: PassStart) 
   if footprint.find_change(latest) is some(name) { return name }
 
   whole_folder = Footprint.new(attempt.sources, contents.names_inside(attempt.sources))
-  if whole_folder.find_change(latest) is some(name) and @has_program_written() { return name }
+  if whole_folder.find_change(latest) is some(name) and @latest_programs().has_written {
+    return name
+  }
 
   // The stamps come last, so they also vouch for the contents that have just been noted.
   @sources.outside.find_save(opened, start)

@@ -5,6 +5,7 @@ import ./build { Build, Made }
 import ./contents { Content, names_changed }
 import ./passes { Pass, names_read_by }
 import ./planner { Step }
+import ./started_programs
 import ./tools
 
 pub type WriteOnce {
@@ -94,27 +95,22 @@ fn WriteOnce.find_stale(self, settled: Map<Text, Content>, passes: [Pass]) -> Se
   present = @made_at.filter((name, _) => settled.has(name))
   if present.is_empty() { return Set() }
 
-  // A started program may read a helper that LaTeX doesn't. But one with the time in it never
-  // settles, so an unread one only counts once, and not at all if the last pass changed it.
-  restless = names_changed(passes[passes.size - 1].generated, settled)
-  names_read = names_read_by(passes)
+  timed = started_programs.timed_once_settled(settled, passes, is_remade: not @remakes.is_empty())
   makings = Set.of(present.values())
   for at, pass in passes {
     invariant every _, made in present {
       if made < at {
-        every name in names_read {
+        every name in names_read_by(passes) {
           @made_at.has(name)
-            or restless.has(name)
+            or timed.has(name)
             or passes[made].generated.get(name)?.digest == settled.get(name)?.digest
         }
       }
     }
 
-    is_stale = makings.has(at) and names_changed(pass.generated, settled).any(name => {
-      not (@made_at.has(name) or restless.has(name))
-        and (names_read.has(name) or @remakes.is_empty())
-    })
-
+    is_stale = makings.has(at)
+      and names_changed(pass.generated, settled)
+        .any(name => not (@made_at.has(name) or timed.has(name)))
     if is_stale {
       return Set.of(present.filter((_, made) => made >= at).keys())
     }
