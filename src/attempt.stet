@@ -1,6 +1,6 @@
 // An attempt to settle one version of the sources. It decides what to run next and when to stop,
 // and knows nothing about processes or folders.
-part intake
+part dependencies, intake
 
 import ./build { Build, Made, Output, has_run }
 import ./contents { Content, Footprint, Version }
@@ -324,41 +324,4 @@ pub fn Attempt.names_overwritten(self) -> List<Text> {
       or @build.made.has(name)
       or @passes.any(pass => pass.generated.has(name))
   })
-}
-
-// What the pass that left this output began with. Call this before the build has taken it in.
-fn Attempt.pass_for(self, output: Output) -> Pass {
-  files = @build.files(@sources)
-  since = max(@first_clean, @write_once.last_remake())
-  helpers_read = @programs.helpers_read(files, @build.helpers, output.helpers, @passes, since)
-  Pass {
-    footprint: Footprint.new(files, output.recording.inputs.union(@outputs_implied(output))),
-    helpers: @build.helpers,
-    generated: @build.generated(),
-    program_inputs: contents.select(files, helpers_read.keys()),
-  }
-}
-
-// The steps' outputs that a pass may depend on through a started program or a write-once file, or
-// that hid what it wrote. If one of them changes, the next pass is no repeat of it.
-fn Attempt.outputs_implied(self, output: Output) -> Set<Text> {
-  @programs.step_outputs_read(@build).union(Set.of(@build.made.keys()).filter(name => {
-    output.recording.outputs.has(name) or @passes.any(pass => pass.footprint.inputs.has(name))
-  }))
-}
-
-// The files that LaTeX's last pass, which began with `found`, depends on without having read them.
-fn Attempt.names_implied(self, found: Map<Text, Content>) -> Set<Text> {
-  // TeX doesn't record looking for a file that has gone, and would read it if it came back.
-  var names = contents.names_absent(@sources)
-
-  // A program that makes the bibliography may read these outside the copy too.
-  names.add_all(@build.names_for_own_products())
-
-  names.add_all(@programs.sources_read(@sources))
-  names.add_all(@programs.step_outputs_read(@build))
-
-  // A write-once file stands for whatever the pass that made it read.
-  if not @build.names_only_read(found).is_empty() { names.add_all(names_read_by(@passes)) }
-  names
 }

@@ -157,7 +157,7 @@ fn Build.is_replaced_by_pass(self, tool: Tool) -> Bool {
 }
 
 // The databases and the style of a bibliography that LaTeX's own pass makes.
-pub fn Build.names_for_own_products(self) -> Set<Text> {
+pub fn Build.inputs_of_replaced_tools(self) -> Set<Text> {
   replaced = Tool.all.filter(tool => @is_replaced_by_pass(tool))
   Set.of(replaced.flat_map(tool => tool.files_named(@job, @generated())))
 }

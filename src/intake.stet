@@ -70,7 +70,7 @@ pub fn Attempt.record_pass(edit self, output: Output, outside: Version = Map()) 
   @programs.note_written(output.program_writes)
   found = copy @build.helpers
   @add_pass(@pass_for(output), output)
-  @build.depend_on(@sources, @names_implied(found), seen_read: names_read_by(@passes))
+  @depend_on_unrecorded(found)
 
   // This doesn't wait for the other tools, since a save may end the attempt while they run.
   if not @build.is_due(:latex, @sources) {

@@ -340,7 +340,7 @@ fn Session.latest_programs(edit self) -> Programs {
 fn Session.files_opened(self, tool: Tool, attempt: Attempt) -> Recording {
   if tool is :latex {
     var recording = @runner.recording(@workspace.folder, attempt.sources) else Recording {}
-    recording.inputs.add_all(attempt.build.names_for_own_products())
+    recording.inputs.add_all(attempt.build.inputs_of_replaced_tools())
     return recording
   }
 
