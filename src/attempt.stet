@@ -140,7 +140,7 @@ pub fn Attempt.follow(edit self, lines: [Line]) {
     } else if @awaits_nothing() or @build.is_due(:latex, @sources) {
       return
     } else {
-      @build.call_for(@build.names_awaited(@sources, @plan))
+      @build.call_for_lost(@build.names_awaited(@sources, @plan))
     }
 
     if @passes.is_empty() { @build.adapt_to(@sources) }

@@ -1,5 +1,7 @@
 // A build is all that the successful passes have left: the helper files, the document, and what
 // each tool last read. It's a plain value, so a pass that fails can't have touched it.
+part reruns
+
 import bytes { Bytes }
 import ./contents { Content, Footprint, Version }
 import ./planner { Recipe, Step }
@@ -44,6 +46,10 @@ pub data Typesetting {
 }
 
 pub Typesetting is Bytes { program_helpers as "unrecorded" }
+
+// What `left` has for a file that LaTeX wrote where a step's output is. Its contents were never
+// taken in, and no file has this digest, so it's lost as soon as the output stops hiding it.
+const never_seen: contents.Digest = [0; 32]
 
 // An output of one of her steps.
 pub data Made { content: Content, recipe: Recipe }
@@ -134,8 +140,10 @@ pub fn Build.names_awaited(self, sources: Version, plan: [Step]) -> Set<Text> {
   lost = @names_lost(sources)
   if lost.is_empty() { return lost }
 
+  // A request only names files that are there, so it's made as if the lost ones were back.
+  last = @typesetting else panic("only a pass can have left a file")
   var restored = copy sources, wanted = Set.of(plan.flat_map(step => copy step.inputs))
-  for name in lost { restored[name] = contents.absent }
+  for name, digest in contents.select(last.left, lost.keys()) { restored[name] = digest }
   for tool in Tool.all {
     request = @request(tool, restored) else continue
     wanted.extend(request.keys() + [tool.product(@job)])
@@ -275,7 +283,7 @@ fn Build.note_left(edit self, sources: Version, written: Set<Text>) {
   }
 
   var left = contents.select(sources, written.keys().filter(name => not contents.is_outside(name)))
-  for name in written.filter(name => @made.has(name)) { left[name] = contents.absent }
+  for name in written.filter(name => @made.has(name)) { left[name] = never_seen }
   for name, helper in @helpers.filter((name, _) => not @is_product(name)) {
     left[name] = helper.digest
   }
@@ -437,17 +445,6 @@ pub spec fn Build.has_pass_of(self, earlier: Build) -> Bool {
     and every name, digest in before.footprint.inputs { after.footprint.inputs.get(name) == digest }
 }
 
-// Calls for another pass, to make these lost files again.
-pub fn Build.call_for(edit self, names: Set<Text>) {
-  claim identical(self, Build { ..old self, typesetting: @typesetting })
-  claim every name: Text { @is_renewed(name) == (old self).is_renewed(name) }
-
-  edit last = @typesetting else return
-  for name, digest in contents.select(last.left, names.keys()) {
-    last.footprint.inputs[name] = digest
-  }
-}
-
 // Counts these sources and steps' outputs among the files that LaTeX last read. A helper stands in
 // for a source that it hides. They stay among the unread files too, unless they were `seen_read`.
 pub fn Build.depend_on(
@@ -489,12 +486,6 @@ pub fn Build.overlook(edit self, sources: Version, names: Set<Text>) {
   }
 }
 
-// Has every tool but her steps run again, from the helpers that are here.
-pub fn Build.forget_inputs(edit self) {
-  if edit @typesetting is some(last) { last.footprint = Footprint.new(Map(), Set()) }
-  for tool in @requests.keys() { @requests[tool] = Map() }
-}
-
 // For a build that doesn't say which of its helpers are a converter's notes.
 pub fn Build.drop_unread_helpers(edit self) {
   @drop_helpers(copy (@typesetting else return).footprint.unread)
@@ -505,17 +496,6 @@ pub fn Build.drop_helpers(edit self, names: Set<Text>) {
   claim every name, helper in @helpers { (old @helpers).get(name)?.digest == helper.digest }
 
   @helpers.retain((name, _) => not names.has(name))
-}
-
-// Drops these helpers, and calls for another pass even if the last one didn't read them, as when
-// it has only just made them.
-pub fn Build.drop_to_remake(edit self, names: Set<Text>) {
-  claim every name, _ in old @helpers { @helpers.has(name) == not names.has(name) }
-  claim every name, helper in @helpers { (old @helpers).get(name)?.digest == helper.digest }
-  claim @has_pass_of(old self)
-
-  @depend_on(@files(Map()), names)
-  @drop_helpers(names)
 }
 
 pub spec fn Build.hides_no_edit(self, sources: Version) -> Bool {

@@ -69,6 +69,12 @@ pub fn Content.new(take bytes: List<u8>) -> Content {
   Content { digest: sha256.sha256(bytes), bytes: Frozen.of(bytes) }
 }
 
+pub fn digests(files: Map<Text, Content>) -> Version {
+  var version = Map<Text, Digest>()
+  for name, content in files { version[name] = content.digest }
+  version
+}
+
 pub fn names_changed(before: Map<Text, Content>, after: Map<Text, Content>) -> Set<Text> {
   claim every name: Text {
     result.has(name) == (before.get(name)?.digest != after.get(name)?.digest)
@@ -78,7 +84,9 @@ pub fn names_changed(before: Map<Text, Content>, after: Map<Text, Content>) -> S
   Set.of(names.filter(name => before.get(name)?.digest != after.get(name)?.digest))
 }
 
-// What a run depended on: the files that it read, and the names of those that were there unread.
+// What has to stay as it is for a run to stand. `inputs` begin as the files that it read, and a
+// build adds others that it depends on. `unread` names the files that were there without being
+// read.
 pub data Footprint { inputs: Version, unread: Set<Text> }
 
 // `files` are those that the run began with, and `names_read` the ones that it opened.

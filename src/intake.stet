@@ -181,7 +181,7 @@ pub fn Attempt.drop_notes(edit self) {
 
   notes = started_programs.notes(@build)
   @build.drop_helpers(notes)
-  @build.call_for(notes)
+  @build.call_for_lost(notes)
 }
 
 // Call this when a tool has failed. Returns true if it lacks a database, and is to be tried again

@@ -77,8 +77,7 @@ pub fn Tool.files_named(self, job: Str, helpers: Map<Text, Content>) -> List<Tex
 
 // Those of the helpers that the document has a tool read as a database, a style or its settings.
 pub fn databases_and_styles(job: Str, helpers: Map<Text, Content>) -> Set<Text> {
-  var files = Map<Text, contents.Digest>()
-  for name, helper in helpers { files[name] = helper.digest }
+  files = contents.digests(helpers)
   Set.of(Tool.all.flat_map(tool => {
     names = tool.request(job, helpers, files)?.keys() else []
     names.filter(name => not tool.arguments(job).has(name))
