@@ -46,14 +46,16 @@ pub type Attempt {
   // A helper of LaTeX's only ever hides the version of her copy that it was written over.
   claim every name, _ in @build.helpers {
     @sources.get(name) == @build.overwritten.get(name)
-      or tools.is_product(@build.job, name)
+      or tools.is_product_name(@build.job, name)
       or contents.is_outside(name)
   }
 
   // Whatever an edit leaves of an earlier version's files is noted from the start.
   claim if @passes.is_empty() {
     every name, _ in @build.helpers {
-      if @build.is_renewed(name) { @inherited.has(name) or tools.is_product(@build.job, name) }
+      if @build.is_renewed(name) {
+        @inherited.has(name) or tools.is_product_name(@build.job, name)
+      }
     }
   }
 
@@ -63,7 +65,7 @@ pub type Attempt {
       @inherited.has(name)
         or @written.has(name)
         or is_her_copy(@sources, name, helper)
-        or tools.is_product(@build.job, name)
+        or tools.is_product_name(@build.job, name)
     }
   }
 
@@ -73,7 +75,7 @@ pub type Attempt {
       tools.chapter_files(@build.job, latest.helpers).has(name)
         or @written.has(name)
         or is_her_copy(@sources, name, helper)
-        or tools.is_product(@build.job, name)
+        or tools.is_product_name(@build.job, name)
     }
   }
 

@@ -161,7 +161,7 @@ pub fn Build.request(self, tool: Tool, sources: Version) -> Version? {
 
 // Whether LaTeX's own pass made the tool's product, which is then a helper like any other.
 fn Build.is_replaced_by_pass(self, tool: Tool) -> Bool {
-  @helpers.has(tool.product(@job)) and not @is_product(tool.product(@job))
+  @helpers.has(tool.product(@job)) and not @is_from_usual_tool(tool.product(@job))
 }
 
 // The databases and the style of a bibliography that LaTeX's own pass makes.
@@ -254,7 +254,8 @@ pub fn Build.record_pass(
 
   // Whatever the pass wrote is kept as it was left, even if the recording doesn't have it.
   claim every name, left in output.helpers {
-    if output.has_written(name, (old self).files(sources)) and not tools.is_product(@job, name) {
+    if output.has_written(name, (old self).files(sources))
+        and not tools.is_product_name(@job, name) {
       @helpers.get(name)?.digest == left.digest
     }
   }
@@ -284,7 +285,7 @@ fn Build.note_left(edit self, sources: Version, written: Set<Text>) {
 
   var left = contents.select(sources, written.keys().filter(name => not contents.is_outside(name)))
   for name in written.filter(name => @made.has(name)) { left[name] = never_seen }
-  for name, helper in @helpers.filter((name, _) => not @is_product(name)) {
+  for name, helper in @helpers.filter((name, _) => not @is_from_usual_tool(name)) {
     left[name] = helper.digest
   }
 
@@ -352,7 +353,7 @@ fn Build.record_typesetting(
     // A started program may only write a file if it's missing, and dropping that for being unread
     // would make it new to a later pass. Any other is left over from an older version.
     is_read = output.recording.inputs.has(name)
-    is_kept = to_keep.has(name) or program_helpers.has(name) or @is_product(name)
+    is_kept = to_keep.has(name) or program_helpers.has(name) or @is_from_usual_tool(name)
     if is_written or is_read or is_kept { helpers[name] = helper }
   }
 
@@ -375,8 +376,9 @@ fn Build.record_typesetting(
   }
 }
 
-fn Build.is_product(self, name: Text) -> Bool {
-  claim if result { tools.is_product(@job, name) }
+// Whether this is a bibliography or an index that its usual tool made, and not LaTeX's own pass.
+fn Build.is_from_usual_tool(self, name: Text) -> Bool {
+  claim if result { tools.is_product_name(@job, name) }
 
   @requests.any((tool, _) => tool.product(@job) == name)
 }
@@ -384,7 +386,7 @@ fn Build.is_product(self, name: Text) -> Bool {
 // LaTeX would go on printing an old bibliography or index after its last entry was removed.
 fn Build.drop_unwanted_products(edit self, sources: Version) {
   claim every name, helper in @helpers { (old @helpers).get(name)?.digest == helper.digest }
-  claim every name, _ in old @helpers { @helpers.has(name) or tools.is_product(@job, name) }
+  claim every name, _ in old @helpers { @helpers.has(name) or tools.is_product_name(@job, name) }
 
   for tool in @requests.keys() {
     if @request(tool, sources) is none {
@@ -416,7 +418,7 @@ pub fn Build.names_only_read(self, found: Map<Text, Content>) -> Set<Text> {
       result.has(name)
         or not found.has(name)
         or pass.rewritten.has(name)
-        or tools.is_product(@job, name)
+        or tools.is_product_name(@job, name)
         or tools.chapter_files(@job, found).has(name)
     }
   }
@@ -424,7 +426,8 @@ pub fn Build.names_only_read(self, found: Map<Text, Content>) -> Set<Text> {
   last = @typesetting else return Set()
   chapters = tools.chapter_files(@job, found)
   Set.of(@helpers.keys().filter(name => {
-    found.has(name) and not (last.rewritten.has(name) or @is_product(name) or chapters.has(name))
+    found.has(name)
+      and not (last.rewritten.has(name) or @is_from_usual_tool(name) or chapters.has(name))
   }))
 }
 
@@ -530,7 +533,7 @@ pub fn Build.adapt_to(edit self, sources: Version) {
   }
 
   claim if @is_due(:latex, sources) {
-    every name, _ in @helpers { @is_renewed(name) or tools.is_product(@job, name) }
+    every name, _ in @helpers { @is_renewed(name) or tools.is_product_name(@job, name) }
   }
 
   overwritten = copy @overwritten
@@ -540,7 +543,8 @@ pub fn Build.adapt_to(edit self, sources: Version) {
   // .aux files of the chapters that \includeonly leaves out, but those can't be made again.
   if @is_due(:latex, sources) {
     renewed = @names_renewed()
-    written_once = @helpers.keys().filter(name => not (renewed.has(name) or @is_product(name)))
+    written_once =
+      @helpers.keys().filter(name => not (renewed.has(name) or @is_from_usual_tool(name)))
     @drop_to_remake(Set.of(written_once))
   }
 }

@@ -34,7 +34,7 @@ pub fn Attempt.record_pass(edit self, output: Output, outside: Version = Map()) 
     if (old @inherited).has(name) and @build.helpers.get(name) is some(after) {
       output.recording.outputs.has(name)
         or after.digest != before.digest
-        or tools.is_product(@build.job, name)
+        or tools.is_product_name(@build.job, name)
         or tools.chapter_files(@build.job, (old @build).helpers).has(name)
     }
   }
@@ -117,7 +117,7 @@ fn drop_leftovers(
   claim if (old build).typesetting is some(pass) {
     every name, _ in build.helpers {
       if (old inherited).has(name) and found.has(name) and not pass.rewritten.has(name) {
-        tools.chapter_files(build.job, found).has(name) or tools.is_product(build.job, name)
+        tools.chapter_files(build.job, found).has(name) or tools.is_product_name(build.job, name)
       }
     }
   }
@@ -190,9 +190,8 @@ pub fn Attempt.wait_for_database(edit self, tool: Tool) -> Bool {
   claim identical(@sources, old @sources) and identical(@build, old @build)
 
   files = @build.files(@sources)
-  lacks_database = tool.files_named(@build.job, @build.generated()).any(name => {
-    not (name.ends_with(".bst") or contents.is_outside(name))
-      and contents.namesakes(files, [name]).is_empty()
+  lacks_database = tool.databases_named(@build.job, @build.generated()).any(name => {
+    not contents.is_outside(name) and contents.namesakes(files, [name]).is_empty()
   })
 
   is_from_nothing = @passes.first() is some(first) and first.helpers.is_empty()

@@ -5,32 +5,26 @@ import sha256
 import ./contents { Content, Version, select }
 import ./tex_files { BibtexLine }
 
-pub table Tool | extension: Str {
-  latex        | "pdf"
-  bibtex       | "bbl"
-  biber        | "bbl"
-  makeindex    | "ind"
+pub table Tool | reads: Str | makes: Str {
+  latex        | "tex"      | "pdf"
+  bibtex       | "aux"      | "bbl"
+  biber        | "bcf"      | "bbl"
+  makeindex    | "idx"      | "ind"
 }
 
-pub fn Tool.product(self, job: Str) -> Text { "{job}.{@extension}" }
+// The file that tells the tool what to do.
+fn Tool.main_input(self, job: Str) -> Text { "{job}.{@reads}" }
 
-pub spec fn is_product(job: Str, name: Text) -> Bool {
+pub fn Tool.product(self, job: Str) -> Text { "{job}.{@makes}" }
+
+// This goes by the name alone, whoever made the file.
+pub spec fn is_product_name(job: Str, name: Text) -> Bool {
   any tool: Tool { tool.product(job) == name }
 }
 
 pub fn Tool.arguments(self, job: Str) -> List<Text> {
-  match self {
-    :latex => [
-      "-interaction=nonstopmode",
-      "-halt-on-error",
-      "-file-line-error",
-      "-recorder",
-      "{job}.tex",
-    ]
-    :bibtex => ["{job}.aux"]
-    :biber => ["{job}.bcf"]
-    :makeindex => ["{job}.idx"]
-  }
+  if self is not :latex { return [@main_input(job)] }
+  ["-interaction=nonstopmode", "-halt-on-error", "-file-line-error", "-recorder", @main_input(job)]
 }
 
 // What a bibliography or index tool would read, or none if the document doesn't ask for that tool.
@@ -75,12 +69,24 @@ pub fn Tool.files_named(self, job: Str, helpers: Map<Text, Content>) -> List<Tex
   }
 }
 
-// Those of the helpers that the document has a tool read as a database, a style or its settings.
+// Just the databases among those.
+pub fn Tool.databases_named(self, job: Str, helpers: Map<Text, Content>) -> List<Text> {
+  match self {
+    :bibtex => bibtex_files(bibtex_lines(job, helpers).filter(line => line is :databases(_)))
+    // Biber has no styles, but one of BibTeX's that she gives it by mistake is still no database.
+    :biber => @files_named(job, helpers).filter(name => not name.ends_with(".bst"))
+    :latex | :makeindex => []
+  }
+}
+
+// Those of the helpers that the document has a tool read as a database, a style or its settings. A
+// request has those, and the tool's main input, by which the document asks for the tool at all.
 pub fn databases_and_styles(job: Str, helpers: Map<Text, Content>) -> Set<Text> {
   files = contents.digests(helpers)
   Set.of(Tool.all.flat_map(tool => {
-    names = tool.request(job, helpers, files)?.keys() else []
-    names.filter(name => not tool.arguments(job).has(name))
+    var request = tool.request(job, helpers, files) else return []
+    request.swap_remove(tool.main_input(job))
+    request.keys()
   }))
 }
 

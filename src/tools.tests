@@ -69,6 +69,12 @@ test "Biber reads the databases that are named, or any of them for a pattern" {
     == "other.bib refs.bib t.bcf"
 }
 
+test "a style is named for BibTeX, but isn't one of its databases" {
+  helpers = contents_of([("t.aux", main_aux())])
+  expect Tool.bibtex.files_named("t", helpers) == ["house.bst", "refs.bib"]
+  expect Tool.bibtex.databases_named("t", helpers) == ["refs.bib"]
+}
+
 test "MakeIndex reads the entries, and a style that's named after the document" {
   expect names_read(:makeindex, [("t.idx", "")]) == "t.idx"
   expect names_read(:makeindex, [("t.idx", ""), ("t.mst", "")]) == "t.idx t.mst"
