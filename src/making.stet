@@ -73,7 +73,7 @@ fn Session.make(edit self, step: Step, edit attempt: Attempt, snapshot: Listing)
   made = build.made_by(recipe, left)
   for name, output in made { @last_made[name] = output }
   attempt.record_step(step, made)
-  saved = try @find_edit(attempt)
+  saved = try @find_save_spoiling_attempt(attempt)
   say_starting_again(saved)
   :interrupted
 }
@@ -81,62 +81,6 @@ fn Session.make(edit self, step: Step, edit attempt: Attempt, snapshot: Listing)
 fn outputs_in(made: Map<Text, Made>, step: Step, recipe: Recipe) -> Map<Text, Content>? {
   if not has_run(made, step, recipe) { return none }
   Map.of(step.outputs, name => (copy name, copy (made.get(name) else panic("it has run")).content))
-}
-
-// Stops the step and returns none if a save makes it useless.
-fn Session.make_unless_saved(edit self, step: Step, attempt: Attempt) -> exec.ExitStatus? {
-  (runner, work) = (copy @runner, copy @workspace.folder)
-  (watched, status) = tasks.race(
-    () => watch(() => @wait_until_step_outdated(step, attempt)),
-    () => runner.run_step(step, work),
-  )
-
-  if tasks.is_canceled() { fail Canceled {} }
-  match watched {
-    :tool_ended => return status
-    :outdated(name) => say_starting_again(name)
-    :broke(e) => fail e
-  }
-
-  none
-}
-
-fn Session.wait_until_step_outdated(edit self, step: Step, attempt: Attempt) -> Text {
-  loop {
-    @saves.wait(poll_interval, () => not @lock.is_held())
-    @lock.check()
-    saved = if step.stage is :before_latex {
-      @find_edit_for(step, attempt)
-    } else {
-      @find_edit(attempt)
-    }
-
-    if saved is some(name) { return name }
-  }
-}
-
-// Returns a file whose save bears on this step. Stopping it for any other would only repeat it.
-fn Session.find_edit_for(edit self, step: Step, attempt: Attempt) -> Text? {
-  latest = @sources.scan().files
-  steps_file = steps.file_name(@settings.job)
-  file = @sources.open(steps_file) else return steps_file
-  var listed = List<u8>()
-  _ = scanner.read_pieces(file, piece => listed.extend(piece))
-  plan = attempt.build.plan(steps.parse(system.decode_file_name(listed)), latest) catch _ {
-    return steps_file
-  }
-
-  before = planner.lineage(attempt.plan, step.outputs, attempt.sources)
-  after = planner.lineage(plan, step.outputs, latest)
-  if after == before { return none }
-  inputs = (before.values() + after.values()).flat_map(recipe => recipe.inputs.keys())
-  copy (inputs.first_where(name => latest.get(name) != attempt.sources.get(name)) else steps_file)
-}
-
-// Returns a new file, or one that the attempt depends on and that has changed.
-fn Session.find_edit(edit self, attempt: Attempt) -> Text? {
-  footprint = Footprint.new(attempt.sources, names_in_use(attempt, :latex, Recording {}))
-  footprint.find_change(@sources.scan(footprint.inputs.keys()).files)
 }
 
 // The sources that give steps. Removing one of them may end a refusal.

@@ -1,5 +1,5 @@
 // Makes attempts to settle the document, and tells the author how each one ended.
-part copying, making
+part copying, making, watching
 
 import cli
 import exec
@@ -59,15 +59,6 @@ type Ending =
 // The work on one version of the sources: its last attempt, and the sources that decided the
 // ending.
 data Round { attempt: Attempt, ending: Ending, footprint: Footprint }
-
-// How watching the sources during a pass ended.
-type Watched = tool_ended | outdated(Text) | broke(io.Error)
-
-// What ends an idle wait: a change in the sources, or the loss of the lock or the document.
-type Wakening = change | removal
-
-// The system doesn't report a change behind a link, so that's looked for this often.
-const poll_interval = 1s
 
 // A command that's removing .settle is taken to remove another file within this time.
 const longest_gap_in_removal = 250ms
@@ -329,89 +320,6 @@ fn Session.names_read(edit self, attempt: Attempt, ending: Ending, listed: Str) 
   }
 }
 
-// The programs of the pass that's running or has failed, which the attempt hasn't taken in.
-fn Session.latest_programs(edit self) -> Programs {
-  var latest = Programs.new()
-  latest.note_written(@runner.program_writes(edit @workspace))
-  latest
-}
-
-// What a tool has opened so far. Only LaTeX says, and the others open what's named for them.
-fn Session.files_opened(self, tool: Tool, attempt: Attempt) -> Recording {
-  if tool is :latex {
-    var recording = @runner.recording(@workspace.folder, attempt.sources) else Recording {}
-    recording.inputs.add_all(attempt.build.inputs_of_replaced_tools())
-    return recording
-  }
-
-  named = tool.files_named(@settings.job, attempt.build.generated())
-
-  // A search path may lead past the copy, to her own file.
-  sought = named.filter(name => not (contents.is_outside(name) or attempt.sources.has(name)))
-  hers = contents.namesakes(attempt.sources, sought).map(name => "{io.real_path(".")}/{name}")
-  Recording { inputs: Set.of(named + hers) }
-}
-
-// What the attempt has read, along with what a tool that's running or has failed has read so far.
-fn names_in_use(attempt: Attempt, tool: Tool, opened: Recording) -> Set<Text> {
-  var names = attempt.names_read().union(opened.inputs)
-  names.add("{attempt.build.job}.tex")
-  if attempt.build.request(tool, attempt.sources) is some(request) { names.extend(request.keys()) }
-  names
-}
-
-// Whether the files that were read are still hers, and whole. One that's open for writing may be
-// only the first part of a save, so this waits for it to change or be closed.
-fn Session.is_current(edit self, footprint: Footprint) -> Bool {
-  claim if succeeds {
-    last Sources.scan returned found and result == footprint.matches(found.files)
-  }
-
-  claim if succeeds and result { last Sources.find_unfinished returned none }
-
-  var has_said = false
-  loop {
-    @lock.check()
-    unfinished = @sources.find_unfinished(footprint.inputs)
-    if not footprint.matches(@sources.scan(footprint.inputs.keys()).files) { return false }
-    name = unfinished else return true
-    if not has_said {
-      say("Waiting for {name}, which another program is still writing.")
-    }
-
-    has_said = true
-    @saves.wait(poll_interval, () => not @lock.is_held())
-  }
-}
-
-fn Session.wait_idly(edit self, footprint: Footprint, is_shown: Bool) -> Wakening {
-  claim if succeeds {
-    last Sources.scan returned found and (result is :change) != footprint.matches(found.files)
-  }
-
-  // It never sleeps on an edit that it has found, or for long if one could be made behind a link.
-  claim before Saves.wait(_, limit, _) {
-    last Sources.scan returned found
-      and footprint.matches(found.files)
-      and (limit <= 1s or not found.has_links)
-  }
-
-  names = footprint.inputs.keys().filter(name => contents.is_outside(name))
-  before = contents.select(footprint.inputs, names)
-  shown: Path? = if is_shown { document_path(@settings.job) } else { none }
-  loop {
-    listing = @sources.scan(names)
-    if not footprint.matches(listing.files) { return :change }
-    if is_removed(@lock, shown) { return :removal }
-    limit = if listing.has_links { poll_interval } else { forever }
-    @saves.wait(limit, () => @sources.outside.scan(names) != before or is_removed(@lock, shown))
-  }
-}
-
-fn is_removed(lock: Lock, shown: Path?) -> Bool {
-  not lock.is_held() or (shown is some(document) and not io.exists(document))
-}
-
 // Copies the sources into the work folder, and returns what the copy has.
 fn Session.take_snapshot(edit self) -> Listing {
   listing = @sources.scan()
@@ -531,82 +439,6 @@ fn Session.wait_out_removal(edit self) {
     @saves.wait(longest_gap_in_removal, () => false)
     @lock.check()
   }
-}
-
-// Stops the tool and returns none if the author edits a file that the attempt has read.
-fn Session.run_unless_saved(edit self, tool: Tool, attempt: Attempt) -> exec.ExitStatus? {
-  proved require attempt.next_action() == :run(tool)
-  proved require tool is :latex or attempt.awaits_nothing()
-
-  (runner, work) = (copy @runner, copy @workspace.folder)
-  start = @sources.outside.pass_start()
-  (watched, status) = tasks.race(
-    () => watch(() => @wait_until_outdated(tool, attempt, start)),
-    () => runner.run(tool, work),
-  )
-
-  if tasks.is_canceled() { fail Canceled {} }
-  saved = match watched {
-    // A tool that reads her file by its full path may have seen a save that has only just come.
-    :tool_ended => @find_save(tool, attempt, start) else return status
-    :outdated(name) => name
-    :broke(e) => fail e
-  }
-
-  say_starting_again(saved)
-  none
-}
-
-// The wait is canceled when the tool ends.
-fn watch(wait_for_save: fn() -> Text fails io.Error) -> Watched {
-  name = wait_for_save() catch e {
-    return if tasks.is_canceled() { :tool_ended } else { :broke(e) }
-  }
-
-  :outdated(name)
-}
-
-fn say_starting_again(saved: Str) {
-  say("Starting again, since the sources have changed. One of them is {saved}")
-}
-
-// This polls as well, because a pass may go on to read a file that was saved earlier.
-fn Session.wait_until_outdated(edit self, tool: Tool, attempt: Attempt, start: PassStart) -> Text {
-  loop {
-    @saves.wait(poll_interval, () => not @lock.is_held())
-    if @find_save(tool, attempt, start) is some(name) { return name }
-  }
-}
-
-// Returns a file whose save has made the pass useless.
-fn Session.find_save(edit self, tool: Tool, attempt: Attempt, start: PassStart) -> Text? {
-  // A pass only goes on while there's no save that calls for another attempt, since it may never
-  // end.
-  claim if succeeds and result is none {
-    last Sources.scan returned found
-      and last names_in_use returned used
-      and last Session.with_outside(_, given) returned begun
-      and identical(given, attempt.sources)
-      and every name in used {
-        not begun.has(name) or found.files.get(name) == begun.get(name)
-      }
-      and every name, _ in found.files { attempt.sources.has(name) or contents.is_outside(name) }
-  }
-
-  @lock.check()
-  opened = @files_opened(tool, attempt)
-  @sources.outside.note(opened)
-  footprint = Footprint.new(@with_outside(attempt.sources), names_in_use(attempt, tool, opened))
-  latest = @sources.scan(footprint.inputs.keys()).files
-  if footprint.find_change(latest) is some(name) { return name }
-
-  whole_folder = Footprint.new(attempt.sources, contents.names_inside(attempt.sources))
-  if whole_folder.find_change(latest) is some(name) and @latest_programs().has_written {
-    return name
-  }
-
-  // The stamps come last, so they also vouch for the contents that have just been noted.
-  @sources.outside.find_save(opened, start)
 }
 
 // Shows the document or a report.
