@@ -71,17 +71,10 @@ fn Session.save_copy(edit self, path: Path, bytes: [u8], names_read: Set<Text>) 
   is_input = @sources.is_among(path, names_read)
   if not is_input { @sources.hide_pdf_copy() }
 
-  if has_bytes(path, bytes) {
-    // Saving it would make a shared folder upload it again, but the run that saved it may have
-    // failed to sync.
-    io.sync(path)
-    io.sync_parent(path)
-    return :had_bytes
-  }
-
-  if is_input { return :is_input }
-  io.save(path, bytes)
-  :saved
+  has_them = has_bytes(path, bytes)
+  if is_input and not has_them { return :is_input }
+  put_bytes(path, bytes, has_them)
+  if has_them { :had_bytes } else { :saved }
 }
 
 // Reading a named pipe would wait for a writer.

@@ -1,5 +1,5 @@
 // Makes attempts to settle the document, and tells the author how each one ended.
-part copying, making, watching
+part copying, making, reporting, showing, watching
 
 import cli
 import exec
@@ -439,82 +439,4 @@ fn Session.wait_out_removal(edit self) {
     @saves.wait(longest_gap_in_removal, () => false)
     @lock.check()
   }
-}
-
-// Shows the document or a report.
-fn Session.conclude(edit self, attempt: Attempt, ending: Ending, footprint: Footprint) -> Verdict {
-  proved require if ending is :settled { attempt.build.is_settled(attempt.sources) }
-  proved require if ending is :settled { attempt.has_settled_steps() }
-
-  job = @settings.job
-  passes = attempt.passes.size
-  (verdict, report): (Verdict, List<Text>) = match ending {
-    :interrupted => panic("an interrupted attempt has nothing to show")
-    :settled => {
-      display(attempt)
-      say(
-        if passes == 0 {
-          "{job}.pdf is up to date."
-        } else {
-          "{job}.pdf is ready, after {passes.with_noun("pass", "passes")}."
-        }
-      )
-      return @copy_document(attempt, footprint.inputs)
-    }
-    :failed(failure) => (:failed, @runner.explain(failure))
-    :step_failed(failure) => (:failed, @runner.explain_step(failure))
-    :refused(Refusal { line, reason }) =>
-      (:refused, ["{steps.file_name(job)} is refused at line {line}: {reason}."])
-    :cycle(first) => {
-      headline = "{job}.tex will never settle: pass {passes + 1} would repeat pass {first + 1}."
-      (:never_settles, [headline] + @describe_flips(attempt, first))
-    }
-    :out_of_passes => {
-      headline = "{job}.tex is still changing after {passes.with_noun("pass", "passes")}."
-      (:never_settles, [headline] + @describe_flips(attempt, max(passes - 2, 0)))
-    }
-  }
-
-  for line in report { say(line) }
-  say("{job}.pdf was left as it was.")
-  verdict
-}
-
-fn Session.describe_flips(self, attempt: Attempt, first: Size) -> List<Text> {
-  var hers = Map<Text, Content>()
-  for name in attempt.names_overwritten() {
-    if @sources.open(name) is some(file) { hers[name] = Content.new(file.read_all()) }
-  }
-
-  flips.describe(attempt, first, hers)
-}
-
-fn document_path(job: Str) -> Path { "./{job}.pdf" }
-
-// A save replaces the file in one step, so a viewer never finds a part of the document.
-fn display(attempt: Attempt) {
-  proved require attempt.build.is_settled(attempt.sources)
-  proved require attempt.has_settled_steps()
-
-  claim never uses files except [files.read, io.save, io.sync, io.sync_parent]
-  claim before io.save(_, bytes, _) {
-    attempt.build.document() is some(made) and bytes == made.bytes.value
-  }
-
-  document = attempt.build.document() else panic("an attempt that made no document has failed")
-  path = document_path(attempt.build.job)
-
-  if io.exists(path) and io.read(path) == document.bytes.value {
-    // Saving it would make a viewer load it again, but the run that saved it may have failed to
-    // sync.
-    io.sync(path)
-    io.sync_parent(path)
-  } else {
-    io.save(path, document.bytes.value)
-  }
-}
-
-// What the tools print, and the names of labels, may have any bytes in them.
-fn say(line: Str) {
-  Console.print(printf.replace_control_chars(line.replace("\t", " ")))
 }
