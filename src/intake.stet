@@ -184,18 +184,21 @@ pub fn Attempt.drop_notes(edit self) {
   @build.call_for_lost(notes)
 }
 
-// Call this when a tool has failed. Returns true if it lacks a database, and is to be tried again
-// once LaTeX has settled. An attempt that began with helpers has a second try instead.
-pub fn Attempt.wait_for_database(edit self, tool: Tool) -> Bool {
-  claim identical(@sources, old @sources) and identical(@build, old @build)
-
+// Whether a tool that has failed lacks a database that a later pass may write. An attempt that
+// began with helpers has a second try instead.
+pub fn Attempt.may_yet_get_database(self, tool: Tool) -> Bool {
   files = @build.files(@sources)
   lacks_database = tool.databases_named(@build.job, @build.generated()).any(name => {
     not contents.is_outside(name) and contents.namesakes(files, [name]).is_empty()
   })
 
   is_from_nothing = @passes.first() is some(first) and first.helpers.is_empty()
-  if not (lacks_database and is_from_nothing and @build.is_due(:latex, @sources)) { return false }
+  lacks_database and is_from_nothing and @build.is_due(:latex, @sources)
+}
+
+// Call this in place of taking in such a run. The tool is tried again once LaTeX has settled.
+pub fn Attempt.wait_for_database(edit self) {
+  claim identical(@sources, old @sources) and identical(@build, old @build)
+
   @waits_for_database = true
-  true
 }

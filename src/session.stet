@@ -1,5 +1,5 @@
 // Makes attempts to settle the document, and tells the author how each one ended.
-part copying, making, reporting, showing, watching
+part copying, making, reporting, running, showing, watching
 
 import cli
 import exec
@@ -8,7 +8,7 @@ import printf
 import system
 import tasks
 import ./attempt { Attempt, MaxPasses }
-import ./build { Build, Made, has_run }
+import ./build { Build, Made, Output, has_run }
 import ./contents { Content, Footprint, Version }
 import ./flips
 import ./lock { Lock }
@@ -329,7 +329,7 @@ fn Session.take_snapshot(edit self) -> Listing {
   Listing { ..listing, files }
 }
 
-// `listed` is the text of the steps file.
+// Runs whatever the attempt calls for, until it ends. `listed` is the text of the steps file.
 fn Session.pursue(edit self, edit attempt: Attempt, snapshot: Listing, listed: Str) -> Ending {
   claim if succeeds and result is :settled { attempt.build.is_settled(attempt.sources) }
   claim if succeeds and result is :settled { attempt.has_settled_steps() }
@@ -338,29 +338,11 @@ fn Session.pursue(edit self, edit attempt: Attempt, snapshot: Listing, listed: S
     contents.is_outside(name) or attempt.sources.get(name) == (old attempt).sources.get(name)
   }
 
-  // A pass begins in a folder that has just been filled with this attempt's version of the sources,
-  // and with the helpers that it has taken in.
-  claim before Session.run_unless_saved(_, next, current) {
-    last Workspace.fill(_, _, _, given) returned filled
-      and filled == contents.with_outside(current.sources, Map())
-      and identical(given, next.helpers_to_give((old @settings).job, current.build.generated()))
-      and Workspace.fill.calls.size > Session.run_unless_saved.calls.size
-  }
-
-  // Only what a successful pass left is ever taken in.
-  claim before Attempt.record_pass(_, taken, _) {
-    last Runner.collect returned left and identical(left, taken)
-  }
-
-  claim before Attempt.record_tool(_, _, taken, _) {
-    last Runner.collect returned left and identical(left, taken)
-  }
-
-  claim before Runner.collect(_, judged, exit, _, _, _) {
-    last Session.run_unless_saved(_, ran, _) returned some(ended)
-      and ran == judged
-      and ended == exit
-  }
+  // So the claims of `run_tool` cover every run of a tool.
+  claim never uses Session.run_unless_saved except [Session.run_tool]
+  claim never uses Runner.collect except [Session.run_tool]
+  claim never uses Attempt.record_pass except [Session.run_tool]
+  claim never uses Attempt.record_tool except [Session.run_tool]
 
   claim if old @runner.shell is none { Session.make never called }
 
@@ -375,57 +357,19 @@ fn Session.pursue(edit self, edit attempt: Attempt, snapshot: Listing, listed: S
       contents.is_outside(name) or attempt.sources.get(name) == (old attempt).sources.get(name)
     }
 
-    invariant Workspace.fill.calls.size >= Session.run_unless_saved.calls.size
-
     @lock.check()
     attempt.follow(lines) catch refusal { return :refused(refusal) }
-    tool = match attempt.next_action() {
-      :run(next) => next
-      :make(step) => return @make(step, edit attempt, snapshot) else continue
-      :settled if attempt.build.document() is not none => return :settled
-      :settled => return :failed(ToolFailure { tool: :latex, status: :exited(0) })
-      :cycle(first) => return :cycle(first)
-      :out_of_passes => return :out_of_passes
+    ending: Ending? = match attempt.next_action() {
+      :run(tool) => @run_tool(tool, edit attempt, snapshot)
+      :make(step) => @make(step, edit attempt, snapshot)
+      :settled if attempt.build.document() is not none => :settled
+      :settled => :failed(ToolFailure { tool: :latex, status: :exited(0) })
+      :cycle(first) => :cycle(first)
+      :out_of_passes => :out_of_passes
     }
 
-    helpers = tool.helpers_to_give(@settings.job, attempt.build.generated())
-    copied = @workspace.fill(@sources, snapshot, helpers)
-    if copied != contents.with_outside(attempt.sources, Map()) { return :interrupted }
-
-    @lock.check()
-    say("Running {@runner.program(tool)}")
-    status = @run_unless_saved(tool, attempt) else return :interrupted
-    if tool is :latex and status is :exited(_) and @lacks_conversion(attempt) {
-      attempt.drop_notes()
-      continue
-    }
-
-    output = @runner.collect(
-      tool,
-      status,
-      edit @workspace,
-      attempt.sources,
-      Set.of(attempt.build.made.keys()),
-    ) catch ToolFailure(failure) {
-      @wait_out_removal()
-      if status is :exited(_) and attempt.wait_for_database(tool) { continue }
-      return :failed(failure)
-    }
-
-    @wait_out_removal()
-    if tool is :latex {
-      attempt.record_pass(output, @sources.outside.version)
-    } else {
-      attempt.record_tool(tool, output, @sources.outside.version)
-    }
+    if ending is some(ended) { return ended }
   }
-}
-
-// Whether a note may have kept the pass that has just ended from making a lost file again. LaTeX
-// may then have failed, or gone on with her old file or with none.
-fn Session.lacks_conversion(edit self, attempt: Attempt) -> Bool {
-  at_risk = started_programs.conversions_at_risk(attempt.build, attempt.sources)
-  not (at_risk.is_empty() or Set.of(@workspace.names_written()).has_all(at_risk))
 }
 
 // A removal of .settle may spoil a pass well before it reaches the lock. But a started program may
