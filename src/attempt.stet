@@ -139,7 +139,7 @@ pub fn Attempt.follow(edit self, lines: [Line]) {
     if not @build.made.all((name, _) => outputs.has(name)) {
       // A helper may go with them, and another step may have depended on that.
       @build.keep_outputs(@sources, outputs)
-    } else if @awaits_nothing() or @build.is_due(:latex, @sources) {
+    } else if @awaits_nothing() or @needs_pass() {
       return
     } else {
       @build.call_for_lost(@build.names_awaited(@sources, @plan))
@@ -148,6 +148,8 @@ pub fn Attempt.follow(edit self, lines: [Line]) {
     if @passes.is_empty() { @build.adapt_to(@sources) }
   }
 }
+
+pub fn Attempt.needs_pass(self) -> Bool { @build.is_due(:latex, @sources) }
 
 // Whether the steps and the other tools would find each file of LaTeX's as its last pass left it.
 pub fn Attempt.awaits_nothing(self) -> Bool { @build.names_awaited(@sources, @plan).is_empty() }
@@ -268,7 +270,7 @@ fn Attempt.is_latex_first(self) -> Bool {
 }
 
 fn Attempt.next_tool(self) -> Tool? {
-  is_latex_due = @build.is_due(:latex, @sources)
+  is_latex_due = @needs_pass()
   if is_latex_due and @is_latex_first() { return :latex }
   for tool in Tool.all {
     if tool is not :latex and @build.is_due(tool, @sources) { return tool }

@@ -73,7 +73,7 @@ pub fn Attempt.record_pass(edit self, output: Output, outside: Version = Map()) 
   @depend_on_unrecorded(found)
 
   // This doesn't wait for the other tools, since a save may end the attempt while they run.
-  if not @build.is_due(:latex, @sources) {
+  if not @needs_pass() {
     @write_once.remake_stale(edit @build, @passes, @tools_run.size)
   }
 }
@@ -193,7 +193,7 @@ pub fn Attempt.may_yet_get_database(self, tool: Tool) -> Bool {
   })
 
   is_from_nothing = @passes.first() is some(first) and first.helpers.is_empty()
-  lacks_database and is_from_nothing and @build.is_due(:latex, @sources)
+  lacks_database and is_from_nothing and @needs_pass()
 }
 
 // Call this in place of taking in such a run. The tool is tried again once LaTeX has settled.
