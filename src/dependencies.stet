@@ -6,9 +6,18 @@
 //   one.
 part of attempt
 
-// Describes the pass that left this output. Call this before the build has taken it in.
-fn Attempt.pass_for(self, output: Output) -> Pass {
-  files = @build.files(@sources)
+// Describes the pass that began with `files` and left this output. Call this before the build has
+// taken it in.
+fn Attempt.pass_for(self, files: Version, output: Output) -> Pass {
+  proved require every name, _ in @build.helpers { files.has(name) }
+
+  claim identical(result.helpers, @build.helpers)
+  claim result.footprint.matches(files) and result.has_same_program_inputs(files)
+  claim if @programs.has_written {
+    every name, helper in @build.helpers {
+      result.program_inputs.has(name) or has_differed(@passes, files, name, helper)
+    }
+  }
 
   // A step's output counts if it hid what the pass wrote, or if an earlier pass read it, since that
   // may have made a write-once file from it.
@@ -33,6 +42,11 @@ fn Attempt.pass_for(self, output: Output) -> Pass {
 // Adds to the inputs of the build's last pass, which began with the helpers `found`. Call this once
 // its leftovers have gone, or they'd be taken for write-once files.
 fn Attempt.depend_on_unrecorded(edit self, found: Map<Text, Content>) {
+  claim identical(self, Attempt { ..old self, build: @build })
+  claim @build.job == (old @build).job and identical(@build.helpers, (old @build).helpers)
+  claim @build.has_pass_of(old @build)
+  claim if @programs.has_written { @depends_on_every_source() }
+
   // TeX doesn't record looking for a file that has gone, and would read it if it came back.
   var names = contents.names_absent(@sources)
 
@@ -47,4 +61,11 @@ fn Attempt.depend_on_unrecorded(edit self, found: Map<Text, Content>) {
   if not @build.names_only_read(found).is_empty() { names.add_all(seen_read) }
 
   @build.depend_on(@sources, names, seen_read)
+}
+
+spec fn Attempt.depends_on_every_source(self) -> Bool {
+  last = @build.typesetting else return true
+  every name, _ in @sources {
+    last.footprint.inputs.has(name) or contents.is_outside(name) or @programs.spared.has(name)
+  }
 }

@@ -59,6 +59,11 @@ pub fn Attempt.record_pass(edit self, output: Output, outside: Version = Map()) 
       last.footprint.inputs.get(name) == (old @build).files(@sources).get(name)
         or has_differed(old @passes, (old @build).files(@sources), name, helper)
     }
+  } by {
+    prove @build.typesetting is some(last)
+      and every name, _ in @passes[@passes.size - 1].program_inputs {
+        last.footprint.inputs.get(name) == (old @build).files(@sources).get(name)
+      }
   }
 
   // Passes are left out of the search for a cycle only when such a file goes, and each goes once.
@@ -68,26 +73,40 @@ pub fn Attempt.record_pass(edit self, output: Output, outside: Version = Map()) 
 
   @sources = contents.with_outside(@sources, outside)
   @programs.note_written(output.program_writes)
-  found = copy @build.helpers
-  @add_pass(@pass_for(output), output)
+
+  (files, found) = (@build.files(@sources), copy @build.helpers)
+  (pass, to_keep) = (@pass_for(files, output), @names_kept(output))
+  @build.record_pass(@sources, output, to_keep, also_read: Set.of(pass.program_inputs.keys()))
+  @write_once.note_pass(@build, found, at: @passes.size)
+  @written = proof_only(@written + output.names_written(files))
+  @passes.push(pass)
+  @tools_run.push(:latex)
+
+  if drop_leftovers(edit @build, edit @inherited, found, @sources) { @first_clean = @passes.size }
+  @complete_pass(found)
+}
+
+// Has the last pass, which began with `found`, depend on all that it should, and calls for another
+// if it leaves a write-once file stale.
+fn Attempt.complete_pass(edit self, found: Map<Text, Content>) {
+  proved require @passes.size > 0
+
+  claim identical(self, Attempt { ..old self, build: @build, write_once: @write_once })
+  claim @write_once.remakes.size >= old @write_once.remakes.size
+  claim @write_once.first_counted <= old @write_once.first_counted
+    or (old @write_once.remakes.size == 0 and @write_once.remakes.size == 1)
+  claim @build.job == (old @build).job and @build.has_pass_of(old @build)
+  claim every name, helper in @build.helpers {
+    (old @build).helpers.get(name)?.digest == helper.digest
+  }
+
+  claim if @programs.has_written { @depends_on_every_source() }
+
   @depend_on_unrecorded(found)
 
   // This doesn't wait for the other tools, since a save may end the attempt while they run.
   if not @needs_pass() {
     @write_once.remake_stale(edit @build, @passes, @tools_run.size)
-  }
-}
-
-// Keeps the helpers that the pass left, apart from an earlier version's that it only read.
-fn Attempt.add_pass(edit self, pass: Pass, output: Output) {
-  to_keep = @names_kept(output)
-  @written = proof_only(@written + output.names_written(@build.files(@sources)))
-  @build.record_pass(@sources, output, to_keep, also_read: Set.of(pass.program_inputs.keys()))
-  @write_once.note_pass(@build, pass.helpers, @passes.size)
-  @passes.push(pass)
-  @tools_run.push(:latex)
-  if drop_leftovers(edit @build, edit @inherited, pass.helpers, @sources) {
-    @first_clean = @passes.size
   }
 }
 

@@ -45,6 +45,10 @@ fn Session.run_round(edit self) -> Round {
       and result.ending == ended
   }
 
+  claim if succeeds and result.ending is :settled {
+    result.attempt.build.is_settled(result.attempt.sources) and result.attempt.has_settled_steps()
+  }
+
   // While the helper files are still changing, a tool's error may be due to an earlier version's.
   // So she's only told of it by a try that began with none.
   claim if succeeds

@@ -11,7 +11,7 @@ type Outcome =
 // Runs the tool once, and has the attempt take in what came of it. Returns an ending if the attempt
 // can't go on.
 fn Session.run_tool(edit self, tool: Tool, edit attempt: Attempt, snapshot: Listing) -> Ending? {
-  proved require attempt.next_action() == :run(tool)
+  proved require attempt.next_action() == :run(tool) and attempt.build.is_due(tool, attempt.sources)
   proved require tool is :latex or attempt.awaits_nothing()
 
   claim if succeeds and result is some(ending) { ending is :interrupted | :failed(_) }

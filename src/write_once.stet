@@ -62,6 +62,7 @@ pub fn WriteOnce.remake_stale(edit self, edit build: Build, passes: [Pass], runs
 
   claim @remakes.size >= old @remakes.size
   claim @first_counted <= old @first_counted or (old @remakes.size == 0 and @remakes.size == 1)
+  claim @first_counted <= max(old @first_counted, runs)
   claim build.job == (old build).job and build.has_pass_of(old build)
   claim every name, helper in build.helpers {
     (old build).helpers.get(name)?.digest == helper.digest
