@@ -74,8 +74,10 @@ pub fn Attempt.record_pass(edit self, output: Output, outside: Version = Map()) 
   @sources = contents.with_outside(@sources, outside)
   @programs.note_written(output.program_writes)
 
-  (files, found) = (@build.files(@sources), copy @build.helpers)
-  (pass, to_keep) = (@pass_for(files, output), @names_kept(output))
+  files = @build.files(@sources)
+  found = copy @build.helpers
+  pass = @pass_for(files, output)
+  to_keep = @names_kept(output)
   @build.record_pass(@sources, output, to_keep, also_read: Set.of(pass.program_inputs.keys()))
   @write_once.note_pass(@build, found, at: @passes.size)
   @written = proof_only(@written + output.names_written(files))

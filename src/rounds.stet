@@ -94,6 +94,8 @@ fn Session.run_round(edit self) -> Round {
 
   Try { attempt, ending, names_read, .. } = take latest
   if ending is :settled {
+    // The footprint's claim is proved far sooner with this step.
+    prove every name in attempt.build.names_read() { names_read.has(name) }
     @settled = attempt.build
     @memory.save(@settled)
     @last_made.retain((name, _) => attempt.build.made.has(name))

@@ -16,11 +16,11 @@ import ./lock { Lock }
 import ./memory { Memory }
 import ./outside { PassStart }
 import ./planner { Recipe, Step }
-import ./started_programs { Programs }
 import ./runner { Runner, StepFailure, ToolFailure }
 import ./saves { Saves }
 import ./scanner { Listing }
 import ./sources { Filter, Sources }
+import ./started_programs { Programs }
 import ./steps { Line, Refusal }
 import ./tex_files { Recording }
 import ./tools { Tool }
