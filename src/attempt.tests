@@ -1,4 +1,4 @@
-import ./helpers { output_of, version_of }
+import ./support/samples { output_of, version_of }
 import ./steps
 
 // Runs an attempt on a document whose passes each turn one .aux file into another.

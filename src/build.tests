@@ -1,4 +1,4 @@
-import ./helpers { output_of, version_of }
+import ./support/samples { output_of, version_of }
 
 fn sources(tex: Str = "1", bib: Str = "1", notes: Str = "1") -> Version {
   version_of([("t.tex", tex), ("refs.bib", bib), ("notes", notes)])

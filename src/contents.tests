@@ -1,4 +1,4 @@
-import ./helpers { names, version_of }
+import ./support/samples { names, version_of }
 
 fn footprint() -> Footprint {
   Footprint.new(version_of([("a.tex", "one"), ("notes", "two")]), names(["a.tex", "a.aux"]))

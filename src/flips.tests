@@ -1,5 +1,5 @@
 import ./build { Build }
-import ./helpers { output_of, version_of }
+import ./support/samples { output_of, version_of }
 
 // Describes the cycle of a document whose passes write each of these texts to one file.
 fn cycle_of(name: Str, texts: [Str]) -> Text {

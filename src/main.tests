@@ -3,7 +3,7 @@ import server/scenarios {
   CommandResult, read_file, read_file_bytes, remove_file, run_command, start_command, wait,
   write_file,
 }
-import ./stories { pdf, run_once, save, tools_run, with_thesis }
+import ./support/scene { pdf, run_once, save, tools_run, with_thesis }
 
 with scenarios
 

@@ -1,4 +1,4 @@
-import ./helpers { names }
+import ./support/samples { names }
 
 // The lines are separated by commas and have no commands. The files are separated by spaces.
 fn plan_for(lines: Str, hers: Str, helpers: Str = "") -> List<Step> {

@@ -1,5 +1,5 @@
 import server/scenarios { run_command }
-import ./fake_tex
+import ./support/fake_tex
 
 // A program that runs one pass of LaTeX in work/, and prints what came of it.
 fn one_pass() -> u8 {

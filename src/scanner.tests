@@ -1,5 +1,5 @@
 import system { FakeDisk }
-import ./helpers { names, version_of }
+import ./support/samples { names, version_of }
 
 with Fs, Disk, FileInfo, FileControl = FakeDisk.new()
 

@@ -1,4 +1,4 @@
-import ./helpers { names, version_of }
+import ./support/samples { names, version_of }
 
 test "a recording has the thesis's own files however they're spelled, and others as they're spelled" {
   fls = """

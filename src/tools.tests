@@ -1,4 +1,4 @@
-import ./helpers { contents_of, version_of }
+import ./support/samples { contents_of, version_of }
 
 const sources: List<(Str, Str)> = [("refs.bib", "a"), ("other.bib", "b"), ("house.bst", "c")]
 

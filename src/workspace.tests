@@ -1,6 +1,6 @@
 import file_details
 import system { FakeDisk }
-import ./helpers { contents_of, version_of }
+import ./support/samples { contents_of, version_of }
 import ./sources { Filter }
 
 with Fs, Disk, FileInfo, FileControl = FakeDisk.new()

@@ -1,6 +1,8 @@
 // Single runs of the real main, on a thesis with steps of her own.
 import server/scenarios { remove_file, write_file }
-import ./stories { build_with_steps, list_steps, pdf, run_once, save, tools_run, with_thesis }
+import ../support/scene {
+  build_with_steps, list_steps, pdf, run_once, save, tools_run, with_thesis,
+}
 
 with scenarios
 

@@ -2,7 +2,7 @@
 import io
 import sim
 import server/scenarios { run_command, start_command, wait }
-import ./stories { in_her_folder, pdf, save, with_thesis }
+import ../support/scene { in_her_folder, pdf, save, with_thesis }
 
 with scenarios
 

@@ -1,6 +1,6 @@
 // The real main, when LaTeX starts a program whose files its recording leaves out.
 import server/scenarios { start_command, wait }
-import ./stories {
+import ../support/scene {
   expect_restart_to_run_nothing, pdf, run_once, save, tools_after, tools_run, with_thesis,
 }
 

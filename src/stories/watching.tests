@@ -1,6 +1,8 @@
 // The real main, left watching while the author saves.
 import server/scenarios { HostProcess, remove_file, start_command, wait, write_file }
-import ./stories { expect_restart_to_run_nothing, pdf, save, tools_after, tools_run, with_thesis }
+import ../support/scene {
+  expect_restart_to_run_nothing, pdf, save, tools_after, tools_run, with_thesis,
+}
 
 with scenarios
 

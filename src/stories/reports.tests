@@ -1,6 +1,6 @@
 // The real main's reports, against a model of a thesis that knows only its labels and pages.
 import server/scenarios
-import ./stories { run_once, save, with_thesis }
+import ../support/scene { run_once, save, with_thesis }
 
 with scenarios
 

@@ -2,7 +2,7 @@
 import file_details
 import io
 import server/scenarios { consistently, start_command, wait }
-import ./stories { in_her_folder, pdf, run_once, save, tools_run, with_thesis }
+import ../support/scene { in_her_folder, pdf, run_once, save, tools_run, with_thesis }
 
 with scenarios
 

@@ -1,7 +1,7 @@
 // The real main, left watching a thesis with steps of her own.
 import io
 import server/scenarios { HostProcess, read_file, remove_file, start_command, wait }
-import ./stories { in_her_folder, list_steps, pdf, save, with_thesis, work_in }
+import ../support/scene { in_her_folder, list_steps, pdf, save, with_thesis, work_in }
 
 with scenarios
 

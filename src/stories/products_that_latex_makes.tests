@@ -1,6 +1,8 @@
 // The real main, when LaTeX's own pass makes the index or the bibliography.
 import server/scenarios
-import ./stories { expect_restart_to_run_nothing, pdf, run_once, save, tools_run, with_thesis }
+import ../support/scene {
+  expect_restart_to_run_nothing, pdf, run_once, save, tools_run, with_thesis,
+}
 
 with scenarios
 

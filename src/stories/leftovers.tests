@@ -1,7 +1,7 @@
 // The real main, when the document stops writing a file that it still reads.
 import sim
 import server/scenarios { read_file, remove_file, start_command, wait }
-import ./stories {
+import ../support/scene {
   expect_restart_to_run_nothing, pdf, run_once, save, tools_after, tools_run, with_thesis,
 }
 

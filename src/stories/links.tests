@@ -3,7 +3,7 @@ import file_details
 import io
 import tasks
 import server/scenarios { remove_file, start_command, wait }
-import ./stories { in_her_folder, pdf, save, tools_after, tools_run, with_thesis }
+import ../support/scene { in_her_folder, pdf, save, tools_after, tools_run, with_thesis }
 
 with scenarios
 

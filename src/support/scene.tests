@@ -1,10 +1,10 @@
-// Steps for the tests that run the real main on a simulated machine, with src/fake_tex.tests for
+// Steps for the tests that run the real main on a simulated machine, with fake_tex.tests for
 // TeX.
 import exec
 import io
 import server/scenarios { CommandResult, main_host, read_file, run_command, wait, write_file }
 import ./fake_tex
-import ./main
+import ../main
 
 with scenarios
 

@@ -1,6 +1,6 @@
 // The real main, when LaTeX writes a file that only a step or another tool reads.
 import server/scenarios { read_file, remove_file, start_command, wait }
-import ./stories {
+import ../support/scene {
   build_with_steps, expect_restart_to_run_nothing, list_steps, pdf, run_once, save, tools_run,
   with_thesis,
 }

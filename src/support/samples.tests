@@ -1,7 +1,7 @@
 // Short ways to write sets of files, for the tests of several modules.
-import ./build { Output }
-import ./contents { Content, Version }
-import ./tex_files { Recording }
+import ../build { Output }
+import ../contents { Content, Version }
+import ../tex_files { Recording }
 
 pub fn contents_of(files: [(Str, Str)]) -> Map<Text, Content> {
   var found = Map<Text, Content>()

@@ -2,7 +2,7 @@
 import exec { Script }
 import file_details
 import server/scenarios { remove_file, start_command, wait, write_file }
-import ./stories { in_her_folder, pdf, run_once, save, tools_after, tools_run, with_thesis }
+import ../support/scene { in_her_folder, pdf, run_once, save, tools_after, tools_run, with_thesis }
 
 with scenarios
 

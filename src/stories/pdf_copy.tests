@@ -4,7 +4,7 @@ import io
 import sim
 import system
 import server/scenarios { CommandResult, read_file, remove_file, start_command, wait }
-import ./stories {
+import ../support/scene {
   in_her_folder, list_steps, pdf, run_once, save, tools_after, tools_run, with_thesis,
 }
 

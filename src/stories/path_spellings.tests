@@ -1,7 +1,7 @@
 // The real main, when the thesis names a file of hers by some other path than its plain one.
 import file_details
 import server/scenarios { start_command, wait }
-import ./stories {
+import ../support/scene {
   expect_restart_to_run_nothing, in_her_folder, pdf, run_once, save, tools_after, with_thesis,
 }
 

@@ -1,6 +1,8 @@
 // The real main, when a started program converts a figure, and may keep a note of what it saw.
 import server/scenarios { read_file, remove_file, start_command, wait }
-import ./stories { expect_restart_to_run_nothing, pdf, run_once, save, tools_run, with_thesis }
+import ../support/scene {
+  expect_restart_to_run_nothing, pdf, run_once, save, tools_run, with_thesis,
+}
 
 with scenarios
 

@@ -1,7 +1,7 @@
 // The real main, on what earlier releases remembered.
 import codec
 import server/scenarios { CommandResult, remove_file, write_file }
-import ./stories {
+import ../support/scene {
   build_with_steps, expect_restart_to_run_nothing, list_steps, pdf, run_once, save, tools_run,
   with_thesis,
 }

@@ -1,6 +1,6 @@
 // The real main against a plain model, through any history of a thesis with three steps.
 import server/scenarios { remove_file, start_command, wait }
-import ./stories { list_steps, pdf, save, with_thesis, work_in }
+import ../support/scene { list_steps, pdf, save, with_thesis, work_in }
 
 with scenarios
 

@@ -4,7 +4,7 @@ import io
 import sim
 import tasks
 import server/scenarios { HostProcess, consistently, remove_file, start_command, wait }
-import ./stories {
+import ../support/scene {
   expect_restart_to_run_nothing, in_her_folder, pdf, run_once, save, tools_after, tools_run,
   with_thesis,
 }

@@ -1,6 +1,6 @@
 // The real main against a model, on theses that mix the ways of making a file.
 import server/scenarios { remove_file }
-import ./stories { list_steps, pdf, run_once, save, tools_run, with_thesis }
+import ../support/scene { list_steps, pdf, run_once, save, tools_run, with_thesis }
 
 with scenarios
 

@@ -1,6 +1,6 @@
 // The real main, when started programs pass her text along through files that LaTeX never reads.
 import server/scenarios
-import ./stories { expect_restart_to_run_nothing, pdf, run_once, save, with_thesis }
+import ../support/scene { expect_restart_to_run_nothing, pdf, run_once, save, with_thesis }
 
 with scenarios
 

@@ -1,7 +1,7 @@
 // The real main, when LaTeX overwrites a file of which the author has her own copy.
 import sim
 import server/scenarios { read_file, remove_file, start_command, wait, write_file }
-import ./stories {
+import ../support/scene {
   expect_restart_to_run_nothing, pdf, run_once, save, tools_after, tools_run, with_thesis,
 }
 

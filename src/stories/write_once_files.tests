@@ -1,6 +1,8 @@
 // The real main, when a figure is only made if it's missing, and shows a reference.
 import server/scenarios { read_file, start_command, wait, write_file }
-import ./stories { expect_restart_to_run_nothing, pdf, run_once, save, tools_run, with_thesis }
+import ../support/scene {
+  expect_restart_to_run_nothing, pdf, run_once, save, tools_run, with_thesis,
+}
 
 with scenarios
 
