@@ -203,3 +203,39 @@ test "one that no pass writes is reported once LaTeX has settled" {
     expect tools_run() == "pdflatex bibtex pdflatex bibtex"
   })
 }
+
+const glossary = `\write{thesis.glo=pi:1} \inputifthere{thesis.gls}`
+
+test "a step isn't run while LaTeX is making a write-once input again" {
+  thesis = `\writeifmissing{style=Bold} \label{a} \pageref{a} \inputifthere{out/x}`
+  with_thesis(thesis, () => {
+    list_steps(["out/x : {each("style", "thesis.glo style")} : cp style out/x"])
+    save("thesis.tex", "{glossary} {thesis}")
+    expect build_with_steps().count("out/x") == 1 and pdf() == "page 1 Bold"
+    save("thesis.tex", "{glossary} \\newpage {thesis}")
+    expect build_with_steps().count("out/x") == 0 and pdf() == "page 2 Bold"
+    expect build_with_steps() == ""
+  })
+}
+
+test "LaTeX writes a step's input again if she clears away her old copy" {
+  with_thesis(`Text \write{thesis.ist=Style} ` + glossary, () => {
+    save("thesis.ist", each("Style", "Stale"))
+    list_steps(["thesis.gls : thesis.glo thesis.ist : cat thesis.ist thesis.glo > thesis.gls"])
+    _ = build_with_steps()
+    remove_file("thesis.ist")
+    expect not build_with_steps().contains("thesis.gls") and pdf() == "Text Style pi:1"
+  })
+}
+
+test "it does so too if she only lists the step as she clears her copy away" {
+  with_thesis(`Text \write{thesis.glo=Circle} \inputifthere{thesis.gls}`, () => {
+    save("thesis.glo", "Old")
+    list_steps(["# A comment"])
+    expect build_with_steps() == "pdflatex pdflatex" and pdf() == "Text"
+    remove_file("thesis.glo")
+    list_steps(["# A comment", "thesis.gls : thesis.glo : sort thesis.glo > thesis.gls"])
+    expect build_with_steps() == "pdflatex thesis.gls pdflatex" and pdf() == "Text Circle"
+    expect build_with_steps() == ""
+  })
+}

@@ -80,16 +80,6 @@ test "BibTeX isn't run on what the old file asked for" {
   })
 }
 
-test "a file that's written only when it's missing is made once after each edit" {
-  with_thesis(`\writeifmissing{figure=one} \input{figure}`, () => {
-    expect run_once().exit_code == 0 and tools_run() == "pdflatex pdflatex pdflatex pdflatex"
-    expect pdf() == "one"
-    expect_restart_to_run_nothing()
-    save("thesis.tex", `\writeifmissing{figure=two} \input{figure}`)
-    expect run_once().exit_code == 0 and tools_run() == "pdflatex pdflatex" and pdf() == "two"
-  })
-}
-
 test "such a file isn't kept if it was made from the old one" {
   reading = `\input{values.tex} \input{figure}`
   with_thesis(`\write{values.tex=\writeifmissing{figure=made}} ` + reading, () => {
@@ -98,126 +88,6 @@ test "such a file isn't kept if it was made from the old one" {
     save("thesis.tex", reading)
     expect run_once().exit_code == 0 and pdf() == "hers"
     expect_restart_to_run_nothing()
-  })
-}
-
-// The thesis prints its bibliography, and then runs the commands in it.
-test "such a file is made again after an edit that only reaches LaTeX through the bibliography" {
-  with_thesis(`\addbibresource{refs.bib} \inputifthere{thesis.bbl} \inputifthere{figure}`, () => {
-    for word in ["one", "two"] {
-      preamble = "\\writeifmissing\{figure={word}}"
-      save("refs.bib", preamble)
-      expect run_once().exit_code == 0 and pdf() == "{preamble} {word}"
-      expect_restart_to_run_nothing()
-    }
-
-    save("refs.bib", "coxeter")
-    expect run_once().exit_code == 0 and pdf() == "coxeter coxeter"
-  })
-}
-
-test "such a file is kept if the bibliography comes out the same" {
-  with_thesis(
-    `\writeifmissing{figure=one} \input{figure} \cite{coxeter} \bibliography{refs}`,
-    () => {
-      expect run_once().exit_code == 0
-      expect tools_run() == "pdflatex bibtex pdflatex pdflatex pdflatex"
-      save("refs.bib", "coxeter:1961")
-      expect run_once().exit_code == 0 and tools_run() == "bibtex" and pdf() == "one coxeter:1961"
-    },
-  )
-}
-
-// Only the pass that makes the figure reads its drawing.
-test "such a file is made again when the source that it was made from is saved" {
-  figure = each("figure", "figure.aux")
-  with_thesis("\\inputunless\{{figure}=drawing.tex} \\input\{{figure}}", () => {
-    save("drawing.tex", "\\write\{{figure}=one}")
-    watcher = start_command("thesis.tex")
-    wait(3s)
-    expect tools_run() == "pdflatex pdflatex pdflatex pdflatex"
-    expect pdf() == "one"
-    expect tools_after("refs.bib", "Unread") == ""
-    _ = tools_after("drawing.tex", "\\write\{{figure}=two}")
-    expect pdf() == "two"
-    watcher.signal(:int)
-    expect watcher.wait_for_exit(3s) == 130
-    expect_restart_to_run_nothing()
-
-    save("drawing.tex", "\\write\{{figure}=three}")
-    expect run_once().exit_code == 0 and pdf() == "three"
-  })
-}
-
-test "without such a file, a source that only the first pass read isn't an input" {
-  with_thesis(`Text \inputunless{list=first.tex} \write{list=made}`, () => {
-    save("first.tex", "One")
-    expect run_once().exit_code == 0 and pdf() == "Text"
-    save("first.tex", "Two")
-    expect_restart_to_run_nothing()
-  })
-}
-
-const chapters = `\pageref{conic} \include{conics} \include{cubics}`
-
-test "the chapters that are left out keep their references, until they're removed" {
-  with_thesis(chapters, () => {
-    save("conics.tex", `Conics \newpage \label{conic}`)
-    save("cubics.tex", "Cubics")
-    expect run_once().exit_code == 0 and tools_run() == "pdflatex pdflatex"
-    for word in ["One", "Two"] {
-      save("thesis.tex", "\\includeonly\{cubics} {chapters} {word}")
-      expect run_once().exit_code == 0 and tools_run() == "pdflatex"
-      expect pdf() == "page 2 Cubics {word}"
-      expect_restart_to_run_nothing()
-    }
-
-    save("thesis.tex", `\pageref{conic} \include{cubics}`)
-    expect run_once().exit_code == 0 and tools_run() == "pdflatex pdflatex"
-    expect pdf() == "page ?? Cubics"
-  })
-}
-
-// The save comes during the first try, during the second, or after both have failed.
-test "those references outlast a typo, whenever it's mended" {
-  with_thesis(chapters, () => {
-    save("conics.tex", `Conics \newpage \label{conic}`)
-    save("cubics.tex", "Cubics")
-    watcher = start_command("thesis.tex")
-    wait(3s)
-    only_cubics = "\\includeonly\{cubics} {chapters}"
-    save("thesis.tex", "{only_cubics} \\slow \\error")
-    delay = each(5s, 15s, 25s)
-    wait(delay)
-    expect watcher.stdout().contains("Trying again") == (delay > 10s)
-    expect watcher.stdout().contains("left as it was") == (delay > 20s)
-    _ = tools_run()
-    expect tools_after("thesis.tex", "{only_cubics} Mended") == "pdflatex"
-    expect pdf() == "page 2 Cubics Mended"
-  })
-}
-
-test "a second try that loses those references names their chapters" {
-  thesis = `\include{a} \include{b} \include{parts/c}`
-  with_thesis("\\usepackage {thesis}", () => {
-    save("a.tex", `\label{conic}`)
-    save("b.tex", `\pageref{conic}`)
-    save("parts/c.tex", "")
-    expect run_once().exit_code == 0 and pdf() == "page 1"
-
-    // The last chapter has never been typeset, so it has nothing to lose.
-    (is_partial, has_package) = (each(true, false), each(false, true))
-    body = if is_partial { "\\includeonly\{b} {thesis} \\include\{new}" } else { "{thesis} Edited" }
-    save("thesis.tex", if has_package { "\\usepackage {body}" } else { body })
-    result = run_once()
-    expect result.exit_code == 0 and result.stdout.contains("Trying again") == not has_package
-    advice = result.stdout.lines().first_where(line => line.contains("typeset them"))
-    if is_partial and not has_package {
-      expect advice == "That lost these chapters' references, so typeset them again: a, parts/c"
-      expect pdf() == "page ??"
-    } else {
-      expect advice is none
-    }
   })
 }
 

@@ -1,6 +1,9 @@
-// The real main, when started programs pass her text along through files that LaTeX never reads.
+// The real main, when started programs pass her text along through helpers that LaTeX never reads,
+// and some helpers have the time in them.
 import server/scenarios
-import ../support/scene { expect_restart_to_run_nothing, pdf, run_once, save, with_thesis }
+import ../support/scene {
+  expect_restart_to_run_nothing, pdf, run_once, save, tools_run, with_thesis,
+}
 
 with scenarios
 
@@ -104,5 +107,30 @@ test "a file with the time doesn't hide a reference that its own figure keeps fl
   with_thesis(`Text \shelltime{stamp.txt} \breakiffigurefirst{f} \figure{f=a} \label{a}`, () => {
     report = run_once().stdout
     expect report.contains("will never settle") and not report.contains("stamp.txt")
+  })
+}
+
+const symbols =
+  `\copy{thesis.nls=thesis.nlo} WORD \write{thesis.nlo=SYMBOL} \inputifthere{thesis.nls}`
+
+test "a list that the program makes from a file that LaTeX only writes has her last edit" {
+  stamp = each("", ` \writetime{stamp.txt}`, ` \shelltime{stamp.txt}`)
+  with_thesis("", () => {
+    for (word, symbol) in [("One", "Radius"), ("Two", "Radius"), ("Two", "Diameter")] {
+      save("thesis.tex", symbols.replace("WORD", word).replace("SYMBOL", symbol) + stamp)
+      expect run_once().exit_code == 0 and pdf() == "{word} {symbol}"
+      if (word, symbol) == ("Two", "Radius") and stamp == "" { expect tools_run() == "pdflatex" }
+      expect_restart_to_run_nothing()
+    }
+  })
+}
+
+test "the list is reported if it's all that's still changing when the passes run out" {
+  with_thesis(symbols.replace("SYMBOL", "Radius"), () => {
+    expect run_once().exit_code == 0
+    save("thesis.tex", symbols.replace("SYMBOL", "Diameter"))
+    result = run_once("--max-passes 1")
+    expect result.exit_code == 3 and pdf() == "WORD Radius"
+    expect result.stdout.contains("  thesis.nlo\n    line 1: Radius -> Diameter\n")
   })
 }

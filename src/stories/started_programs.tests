@@ -1,4 +1,5 @@
-// The real main, when LaTeX starts a program whose files its recording leaves out.
+// The real main, when LaTeX starts a program: what becomes of the files that it writes, and which
+// of her sources it's taken to read.
 import server/scenarios { start_command, wait }
 import ../support/scene {
   expect_restart_to_run_nothing, pdf, run_once, save, tools_after, tools_run, with_thesis,
@@ -129,30 +130,5 @@ test "her data is an input even if the program overwrites its copy" {
 
     // The first pass finds her data and the second what the program left, which it may read.
     expect tools_after("angles.dat", "45") == "pdflatex pdflatex"
-  })
-}
-
-const symbols =
-  `\copy{thesis.nls=thesis.nlo} WORD \write{thesis.nlo=SYMBOL} \inputifthere{thesis.nls}`
-
-test "a list that the program makes from a file that LaTeX only writes has her last edit" {
-  stamp = each("", ` \writetime{stamp.txt}`, ` \shelltime{stamp.txt}`)
-  with_thesis("", () => {
-    for (word, symbol) in [("One", "Radius"), ("Two", "Radius"), ("Two", "Diameter")] {
-      save("thesis.tex", symbols.replace("WORD", word).replace("SYMBOL", symbol) + stamp)
-      expect run_once().exit_code == 0 and pdf() == "{word} {symbol}"
-      if (word, symbol) == ("Two", "Radius") and stamp == "" { expect tools_run() == "pdflatex" }
-      expect_restart_to_run_nothing()
-    }
-  })
-}
-
-test "the list is reported if it's all that's still changing when the passes run out" {
-  with_thesis(symbols.replace("SYMBOL", "Radius"), () => {
-    expect run_once().exit_code == 0
-    save("thesis.tex", symbols.replace("SYMBOL", "Diameter"))
-    result = run_once("--max-passes 1")
-    expect result.exit_code == 3 and pdf() == "WORD Radius"
-    expect result.stdout.contains("  thesis.nlo\n    line 1: Radius -> Diameter\n")
   })
 }

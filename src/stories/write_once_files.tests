@@ -1,7 +1,7 @@
-// The real main, when a figure is only made if it's missing, and shows a reference.
+// The real main, when a file such as a figure is only made if it's missing.
 import server/scenarios { read_file, start_command, wait, write_file }
 import ../support/scene {
-  expect_restart_to_run_nothing, pdf, run_once, save, tools_run, with_thesis,
+  expect_restart_to_run_nothing, pdf, run_once, save, tools_after, tools_run, with_thesis,
 }
 
 with scenarios
@@ -141,5 +141,72 @@ test "a save that stops any of the passes, and is then undone, doesn't leave the
     save("thesis.tex", "\\slow \\newpage {thesis}")
     wait(1m)
     expect pdf() == "f:2 page 2"
+  })
+}
+
+test "a file that's written only when it's missing is made once after each edit" {
+  with_thesis(`\writeifmissing{figure=one} \input{figure}`, () => {
+    expect run_once().exit_code == 0 and tools_run() == "pdflatex pdflatex pdflatex pdflatex"
+    expect pdf() == "one"
+    expect_restart_to_run_nothing()
+    save("thesis.tex", `\writeifmissing{figure=two} \input{figure}`)
+    expect run_once().exit_code == 0 and tools_run() == "pdflatex pdflatex" and pdf() == "two"
+  })
+}
+
+// The thesis prints its bibliography, and then runs the commands in it.
+test "such a file is made again after an edit that only reaches LaTeX through the bibliography" {
+  with_thesis(`\addbibresource{refs.bib} \inputifthere{thesis.bbl} \inputifthere{figure}`, () => {
+    for word in ["one", "two"] {
+      preamble = "\\writeifmissing\{figure={word}}"
+      save("refs.bib", preamble)
+      expect run_once().exit_code == 0 and pdf() == "{preamble} {word}"
+      expect_restart_to_run_nothing()
+    }
+
+    save("refs.bib", "coxeter")
+    expect run_once().exit_code == 0 and pdf() == "coxeter coxeter"
+  })
+}
+
+test "such a file is kept if the bibliography comes out the same" {
+  with_thesis(
+    `\writeifmissing{figure=one} \input{figure} \cite{coxeter} \bibliography{refs}`,
+    () => {
+      expect run_once().exit_code == 0
+      expect tools_run() == "pdflatex bibtex pdflatex pdflatex pdflatex"
+      save("refs.bib", "coxeter:1961")
+      expect run_once().exit_code == 0 and tools_run() == "bibtex" and pdf() == "one coxeter:1961"
+    },
+  )
+}
+
+// Only the pass that makes the figure reads its drawing.
+test "such a file is made again when the source that it was made from is saved" {
+  figure = each("figure", "figure.aux")
+  with_thesis("\\inputunless\{{figure}=drawing.tex} \\input\{{figure}}", () => {
+    save("drawing.tex", "\\write\{{figure}=one}")
+    watcher = start_command("thesis.tex")
+    wait(3s)
+    expect tools_run() == "pdflatex pdflatex pdflatex pdflatex"
+    expect pdf() == "one"
+    expect tools_after("refs.bib", "Unread") == ""
+    _ = tools_after("drawing.tex", "\\write\{{figure}=two}")
+    expect pdf() == "two"
+    watcher.signal(:int)
+    expect watcher.wait_for_exit(3s) == 130
+    expect_restart_to_run_nothing()
+
+    save("drawing.tex", "\\write\{{figure}=three}")
+    expect run_once().exit_code == 0 and pdf() == "three"
+  })
+}
+
+test "without such a file, a source that only the first pass read isn't an input" {
+  with_thesis(`Text \inputunless{list=first.tex} \write{list=made}`, () => {
+    save("first.tex", "One")
+    expect run_once().exit_code == 0 and pdf() == "Text"
+    save("first.tex", "Two")
+    expect_restart_to_run_nothing()
   })
 }
