@@ -27,7 +27,7 @@ table Page {
 
 // A page reference moves from page to page by a table. It ends either on a page that leads to
 // itself, or in a loop.
-test "it stops at the first page that comes up twice" (first: Page, leads_to: [Page; 5]) {
+test "an attempt stops at the first page that comes up twice" (first: Page, leads_to: [Page; 5]) {
   var visited: List<Page> = [first]
   while not visited.has(leads_to[Int(visited[visited.size - 1])]) {
     visited.push(leads_to[Int(visited[visited.size - 1])])

@@ -73,7 +73,7 @@ test "a new source replaces a helper of the same name" {
   expect build.files(with_data) == with_data and build.due(with_data) == "latex"
 }
 
-test "such a file is dropped even if the edit comes just after the pass that wrote it" {
+test "a write-once file is dropped even if the edit comes just after the pass that wrote it" {
   var build = Build.new("t")
   build.typeset(["t.tex", "figure.pdf"], [("figure.pdf", "")])
   build.adapt_to(sources(tex: "2"))

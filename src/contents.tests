@@ -10,7 +10,7 @@ test "a file that wasn't read may change or disappear" {
   expect footprint().matches(version_of([("a.tex", "one")]))
 }
 
-test "a file that was read may not" {
+test "a file that was read may neither change nor disappear" {
   expect not footprint().matches(version_of([("a.tex", "One"), ("notes", "two")]))
   expect not footprint().matches(version_of([("notes", "two")]))
 }

@@ -48,7 +48,7 @@ test "a file that only changed on the way into the cycle isn't named" {
   expect describe(attempt, 1, Map()).join("\n") == "  t.aux\n    line 1: a -> b -> a"
 }
 
-test "nor is one that keeps changing, but was only read on the way in" {
+test "a file that keeps changing isn't named if it was only read on the way into the cycle" {
   var attempt = Attempt.new(Build.new("t"), version_of([("t.tex", "")]), 20)
   for number, aux in ["start", "a", "b", "a"] {
     reads: List<Str> = if number < 2 { ["t.tex", "t.aux", "time"] } else { ["t.tex", "t.aux"] }

@@ -105,7 +105,7 @@ test "helper files from running LaTeX by hand are neither read nor changed" {
   })
 }
 
-test "nor is a bibliography, an index or a table of contents that she made by hand" {
+test "a bibliography, an index or a table of contents made by hand is neither read nor changed" {
   name = each("thesis.bbl", "thesis.bcf", "thesis.idx", "thesis.ind", "thesis.toc", "thesis.lof")
   with_thesis("Text \\inputifthere\{{name}}", () => {
     write_file(name, "old")

@@ -129,7 +129,7 @@ test "a copy has her file's permissions and time, even after either has been giv
   }
 }
 
-test "but it's never read-only, or from the future" {
+test "a file in the work folder is never read-only, or from the future" {
   put("plot", "script")
   (_, now) = details_of("plot")
   future = system.FileTime.from_seconds(now.seconds + 3600)

@@ -77,14 +77,14 @@ test "a sound build of the first release's is typeset again once, from its helpe
   })
 }
 
-test "one that it made from a leftover isn't called up to date" {
+test "a build that the first release made from a leftover isn't called up to date" {
   with_thesis(`\input{values.tex}`, () => {
     remember(with_leftover)
     expect run_once().exit_code == 1 and pdf() is none
   })
 }
 
-test "nor is one whose converter's note has outlasted its figure" {
+test "an old build whose converter's note has outlasted its figure isn't called up to date" {
   with_thesis(`\convert{f} \input{f.pdf}`, () => {
     remove_file("refs.bib")
     save("f.eps", "New")

@@ -31,7 +31,7 @@ test "a pass that fails with no old helpers isn't tried again" {
   })
 }
 
-test "nor is a tool that fails once LaTeX has nothing left to change" {
+test "a tool that fails once LaTeX has nothing left to change isn't tried again" {
   with_thesis(`Text \cite{coxeter} \bibliography{refs}`, () => {
     expect run_once().exit_code == 0 and tools_run() == "pdflatex bibtex pdflatex"
     remove_file("refs.bib")

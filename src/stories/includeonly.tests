@@ -27,7 +27,7 @@ test "the chapters that are left out keep their references, until they're remove
 }
 
 // The save comes during the first try, during the second, or after both have failed.
-test "those references outlast a typo, whenever it's mended" {
+test "the references of chapters that are left out outlast a typo, whenever it's mended" {
   with_thesis(chapters, () => {
     save("conics.tex", `Conics \newpage \label{conic}`)
     save("cubics.tex", "Cubics")
@@ -45,7 +45,7 @@ test "those references outlast a typo, whenever it's mended" {
   })
 }
 
-test "a second try that loses those references names their chapters" {
+test "a second try that loses the references of chapters that are left out names them" {
   thesis = `\include{a} \include{b} \include{parts/c}`
   with_thesis("\\usepackage {thesis}", () => {
     save("a.tex", `\label{conic}`)

@@ -35,7 +35,7 @@ fn Folder.put(self, reader: Reader) {
   list_steps([if @is_read != reader.is_instead { reader.line } else { "# None" }])
 }
 
-test "its reader gets what LaTeX writes, whatever she does with her copy and whenever" (
+test "a step or a tool gets what LaTeX writes, whatever she does with her copy and whenever" (
   reader: Reader,
   first: Hers,
   folders: Folders,
@@ -64,7 +64,7 @@ test "its reader gets what LaTeX writes, whatever she does with her copy and whe
   })
 }
 
-test "it does so too once a step's output stops hiding the file" {
+test "a step gets what LaTeX writes once another step's output stops hiding the file" {
   with_thesis(`Text \write{a=Step} \inputifthere{out}`, () => {
     list_steps(["x : a : cp a x", "out : x : cp x out"])
     _ = build_with_steps()
@@ -166,7 +166,7 @@ test "a tool has the file that the present thesis writes, however it does and wh
   })
 }
 
-test "so has a step" {
+test "a step has the file that the present thesis writes, however it does" {
   with_thesis("", () => {
     writer = each(Writer.all.filter(writer => writer is not :nobody))
     list_steps(["out : {each("style", "thesis.aux style")} : cp style out"])
@@ -196,7 +196,7 @@ test "a database that only the second pass writes is waited for" {
   })
 }
 
-test "one that no pass writes is reported once LaTeX has settled" {
+test "a database that no pass writes is reported once LaTeX has settled" {
   with_thesis("Text {Product.bibliography.thesis}", () => {
     result = run_once()
     expect result.exit_code == 1 and result.stdout.contains("I couldn't open own.bib")
@@ -228,7 +228,7 @@ test "LaTeX writes a step's input again if she clears away her old copy" {
   })
 }
 
-test "it does so too if she only lists the step as she clears her copy away" {
+test "LaTeX writes a step's input again if she only lists the step as she clears her copy away" {
   with_thesis(`Text \write{thesis.glo=Circle} \inputifthere{thesis.gls}`, () => {
     save("thesis.glo", "Old")
     list_steps(["# A comment"])

@@ -9,7 +9,7 @@ with scenarios
 
 const writing = `Text \write{values.tex=made} \input{values.tex}`
 
-test "it gets her own copy" {
+test "a thesis that stops writing a file that it reads gets her own copy" {
   with_thesis(writing, () => {
     save("values.tex", "hers")
     watcher = start_command("thesis.tex")
@@ -23,7 +23,7 @@ test "it gets her own copy" {
   })
 }
 
-test "it fails if she has none" {
+test "a thesis that stops writing a file that it needs fails if she has no copy" {
   with_thesis(writing, () => {
     expect run_once().exit_code == 0
     save("thesis.tex", `Edited \input{values.tex}`)
@@ -33,7 +33,7 @@ test "it fails if she has none" {
   })
 }
 
-test "it settles without the file if it can do without" {
+test "a thesis that stops writing a file settles without it, if it can do without" {
   with_thesis(writing, () => {
     expect run_once().exit_code == 0
     save("thesis.tex", `Text \inputifthere{values.tex}`)
@@ -42,7 +42,7 @@ test "it settles without the file if it can do without" {
   })
 }
 
-test "a save during either pass doesn't bring the old file back" {
+test "a save during either pass of dropping a leftover doesn't bring it back" {
   with_thesis(writing, () => {
     _ = start_command("thesis.tex")
     wait(3s)
@@ -54,7 +54,7 @@ test "a save during either pass doesn't bring the old file back" {
   })
 }
 
-test "a reference that flips is still reported after the old file has gone" {
+test "a reference that flips is still reported after a leftover has gone" {
   with_thesis(writing, () => {
     expect run_once().exit_code == 0
     save("thesis.tex", `Text \inputifthere{values.tex} \breakiffirst{a} \label{a}`)
@@ -69,7 +69,7 @@ test "a reference that flips is still reported after the old file has gone" {
   })
 }
 
-test "BibTeX isn't run on what the old file asked for" {
+test "BibTeX isn't run on what a leftover asked for" {
   with_thesis(`\cite{coxeter} \write{values.tex=\bibliography{old}} \input{values.tex}`, () => {
     save("values.tex", `\bibliography{refs}`)
     save("old.bib", "coxeter:1948")
@@ -80,7 +80,7 @@ test "BibTeX isn't run on what the old file asked for" {
   })
 }
 
-test "such a file isn't kept if it was made from the old one" {
+test "a write-once file isn't kept if it was made from a leftover" {
   reading = `\input{values.tex} \input{figure}`
   with_thesis(`\write{values.tex=\writeifmissing{figure=made}} ` + reading, () => {
     save("values.tex", `\writeifmissing{figure=hers}`)

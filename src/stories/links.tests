@@ -73,7 +73,7 @@ test "half of a save behind a symbolic link isn't shown" {
   })
 }
 
-test "nor is half of any other, whatever links lead to it and whichever name she saves by" {
+test "half of a save isn't shown, whatever links lead to it and whichever name she saves by" {
   with_thesis(`\input{parts/chapter.tex}`, () => {
     if each(false, true) {
       save("/library/second.tex", "Conics")

@@ -95,7 +95,7 @@ test "a device and a cache that the run writes aren't inputs, however the cache 
   })
 }
 
-test "nor is a cache that only one pass writes, though the last build only read it" {
+test "a cache that only one pass writes isn't an input, though the last build only read it" {
   with_thesis(`Text \peek{/cache/fonts}`, () => {
     save("/cache/fonts", "Old")
     save("fonts.tex", `\writetime{/cache/fonts}`)
@@ -119,7 +119,7 @@ test "a style that's named by its full path is an input" {
   })
 }
 
-test "so is each database beside a pattern" {
+test "each database beside a pattern with a full path is an input" {
   with_thesis(`\addbibresource{/library/*.bib}`, () => {
     save("/library/a.bib", "a")
     _ = start_command("thesis.tex")

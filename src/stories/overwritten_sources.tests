@@ -26,14 +26,14 @@ fn settled_over(hers: Str, story: fn()) {
   })
 }
 
-test "a restart runs nothing, and her copy stays as it was" {
+test "a restart runs nothing after LaTeX overwrites a source, and her copy stays as it was" {
   settled_over("Old ... 9", () => {
     expect_restart_to_run_nothing()
     expect read_file("thesis.loa") == "Old ... 9"
   })
 }
 
-test "ten small edits take ten passes" {
+test "ten small edits take ten passes, though LaTeX overwrites a source" {
   settled_over("Old ... 9", () => {
     _ = start_command("thesis.tex")
     wait(3s)
@@ -44,7 +44,7 @@ test "ten small edits take ten passes" {
   })
 }
 
-test "undoing a typo runs nothing" {
+test "undoing a typo runs nothing, though LaTeX overwrites a source" {
   settled_over("Old ... 9", () => {
     watcher = start_command("thesis.tex")
     wait(3s)
@@ -87,7 +87,7 @@ test "the next pass finds her new copy, or none if she has removed it" {
   })
 }
 
-test "the list may move away from her copy and come back to it" {
+test "a list that LaTeX writes may move away from her copy and come back to it" {
   settled_over("Euclid ... 1", () => {
     save("thesis.tex", "{thesis} \\algorithm\{Pappus}")
     expect run_once().exit_code == 0 and tools_run() == "pdflatex pdflatex"
@@ -137,7 +137,7 @@ type Acts = List<Act> where it.size <= 6
 // All that she has in her folder. An empty `hers` stands for no file.
 data Folder { entries: Entries = :euclid, word: Int = 0, has_typo: Bool = false, hers: Text }
 
-// The ticket's rule: the lists that the passes find in `now`, after the thesis settled in `good`.
+// The model: the lists that the passes find in `now`, after the thesis settled in `good`.
 fn lists_due(good: Folder, now: Folder) -> Text {
   first = if now.hers == good.hers { good.entries.list } else { now.hers[..] }
   if now.has_typo { return "[{first}] [{now.hers}]" }  // It's tried again from nothing.

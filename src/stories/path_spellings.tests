@@ -61,7 +61,7 @@ test "a save is built whichever tool reads the file, and by whatever path" {
   expect_saves_to_be_built(each(Reader.all).thesis(stem))
 }
 
-test "so is a save to a database that the tool had to search for" {
+test "a save to a database that the tool had to search for is built" {
   expect_saves_to_be_built(each(Reader.bibtex, Reader.biber).thesis(each("books", "bib/Books")))
 }
 
@@ -90,7 +90,7 @@ test "a save that reached a pass by a full path isn't shown after she has undone
   })
 }
 
-test "whenever such a save comes, and whenever it's undone, the PDF ends up without it" {
+test "the PDF ends up without an undone save, whenever it comes and by whichever path it's read" {
   set_time_limit(120s)
   thesis = "\\slow \\input\{{each("macros.tex", "/here/macros.tex")}}"
   with_thesis(thesis, () => {

@@ -183,7 +183,7 @@ test "a file that the thesis reads is never replaced, and thesis.pdf is still ma
   })
 }
 
-test "nor is one that only an earlier pass read, even if no source is left unread" {
+test "a file that only an earlier pass read isn't replaced, even if no source is left unread" {
   with_thesis("Text {Use.once.thesis} {each("", `\shell{plot.log=ok}`)}".trim(), () => {
     remove_file("refs.bib")
     save("fig/c.pdf", "Figure")
@@ -194,7 +194,7 @@ test "nor is one that only an earlier pass read, even if no source is left unrea
   })
 }
 
-test "nor is a figure that she ignores, though an old draft beside it is" {
+test "a figure that she ignores isn't replaced, though an old draft beside it is" {
   with_thesis(`Title \input{/shared/a.pdf}`, () => {
     save("/shared/a.pdf", "Figure")
     ignoring = "--ignore {each("/shared", "/shared/a.pdf")}"
@@ -333,7 +333,7 @@ test "a copy in her folder is never taken for a save" {
   })
 }
 
-test "adding the option or restarting runs no tool, whatever she left there and whenever" {
+test "adding --copy or restarting runs no tool, whatever she left at its path and whenever" {
   with_places(thesis_saying("One", starts_program: each(false, true)), () => {
     (place, old_text) = (each(Place.all), each("One", "Old"))
     if each(false, true) { place.put(old_text) }

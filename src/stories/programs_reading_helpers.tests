@@ -67,7 +67,7 @@ test "the PDF has her present word, and a file with the time neither keeps it ba
   })
 }
 
-test "nor is that file named if the last pass of a cycle was the first to read what it did" {
+test "a file with the time isn't named, even if a cycle's last pass was like none before it" {
   with_thesis("", () => {
     for name in ["list", "half", "shown"] { save(name, "diameter") }
     sound = Draft {
@@ -113,7 +113,7 @@ test "a file with the time doesn't hide a reference that its own figure keeps fl
 const symbols =
   `\copy{thesis.nls=thesis.nlo} WORD \write{thesis.nlo=SYMBOL} \inputifthere{thesis.nls}`
 
-test "a list that the program makes from a file that LaTeX only writes has her last edit" {
+test "a list that a started program makes from a file that LaTeX only writes has her last edit" {
   stamp = each("", ` \writetime{stamp.txt}`, ` \shelltime{stamp.txt}`)
   with_thesis("", () => {
     for (word, symbol) in [("One", "Radius"), ("Two", "Radius"), ("Two", "Diameter")] {
@@ -125,7 +125,7 @@ test "a list that the program makes from a file that LaTeX only writes has her l
   })
 }
 
-test "the list is reported if it's all that's still changing when the passes run out" {
+test "an unread helper is reported if it's all that's still changing when the passes run out" {
   with_thesis(symbols.replace("SYMBOL", "Radius"), () => {
     expect run_once().exit_code == 0
     save("thesis.tex", symbols.replace("SYMBOL", "Diameter"))

@@ -32,7 +32,7 @@ test "an idle watcher brings the PDF back, and still keeps a second copy out" {
   })
 }
 
-test "a busy one goes on" {
+test "a busy watcher goes on when .settle is removed" {
   watching(watcher => {
     expect tools_after("thesis.tex", `Edited \slow`) == "pdflatex"
     remove_state()
@@ -56,7 +56,7 @@ fn Removal.apply(self) {
   if self is :lock { remove_file(".settle/thesis/lock") }
 }
 
-test "whatever is removed and whatever it's doing, it goes on and forgets nothing" {
+test "a watcher goes on and forgets nothing, whatever is removed and whatever it's doing" {
   watching(watcher => {
     (work, removal) = (each(Work.all), each(Removal.all))
     _ = tools_after("thesis.tex", work.thesis)
@@ -80,7 +80,7 @@ test "whatever is removed and whatever it's doing, it goes on and forgets nothin
 
 const refusal = "settle: another copy is already working on this document\n"
 
-test "a second copy is refused even if it starts before the first has noticed" {
+test "a second copy is refused even if it starts before the first has noticed a removal" {
   watching(first => {
     _ = tools_after("thesis.tex", each(Work.all).thesis)
     remove_state()
@@ -92,7 +92,7 @@ test "a second copy is refused even if it starts before the first has noticed" {
   })
 }
 
-test "if another does get the lock first, the watcher exits and leaves its folder alone" {
+test "if another copy gets the lock first, the watcher exits and leaves its folder alone" {
   watching(watcher => {
     _ = tools_after("thesis.tex", each(Work.all).thesis)
     in_her_folder(() => {
@@ -120,7 +120,7 @@ test "another document in the same folder isn't kept out" {
   })
 }
 
-test "it may be removed at any point in the work on an edit" {
+test ".settle may be removed at any point in the work on an edit" {
   set_time_limit(120s)
   watching(watcher => {
     operation = each(1..=500)
@@ -133,7 +133,7 @@ test "it may be removed at any point in the work on an edit" {
   })
 }
 
-test "it may be removed again at any point while the watcher puts it back" {
+test ".settle may be removed again at any point while the watcher puts it back" {
   set_time_limit(120s)
   watching(watcher => {
     if each(false, true) { _ = tools_after("thesis.tex", `Text \slow`) }

@@ -112,7 +112,7 @@ test "a chapter that's dropped by the edit that starts a flip isn't named" {
   ])
 }
 
-test "nor is it named when the passes run out" {
+test "a chapter that an edit drops isn't named when the passes run out" {
   with_chapters(() => {
     save("thesis.tex", `Text \include{conics}`)
     expect run_once().exit_code == 0

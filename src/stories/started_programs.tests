@@ -7,7 +7,7 @@ import ../support/scene {
 
 with scenarios
 
-test "the next pass finds what the program wrote, even over her copy" {
+test "the next pass finds what a started program wrote, even over her copy" {
   with_thesis(`Text \inputifthere{plot.tex} \shell{plot.tex=circle}`, () => {
     if each(false, true) { save("plot.tex", "hers") }
     expect run_once().exit_code == 0 and tools_run() == "pdflatex pdflatex"
@@ -19,7 +19,7 @@ test "the next pass finds what the program wrote, even over her copy" {
   })
 }
 
-test "what the program wrote goes once the thesis stops starting it" {
+test "what a program wrote goes once the thesis stops starting it" {
   with_thesis(`Text \shell{plot.tex=circle} \input{plot.tex}`, () => {
     expect run_once().exit_code == 0 and pdf() == "Text circle"
     save("thesis.tex", `Text \inputifthere{plot.tex}`)
@@ -51,7 +51,7 @@ test "a save to a plot's data is built" {
   })
 }
 
-test "so it is if the plotter clears its table away once LaTeX has read it" {
+test "a save to a plot's data is built, even if the plotter clears its table away" {
   with_thesis(plotting + ` \remove{plot.table}`, () => {
     if each(false, true) { save("plot.table", "hers") }
     for angle in ["30", "45"] {
@@ -121,7 +121,7 @@ test "her notes are an input only if there's a plotter, and she doesn't ignore t
   })
 }
 
-test "her data is an input even if the program overwrites its copy" {
+test "her data is an input even if a started program overwrites its copy" {
   with_thesis(`Text \shell{angles.dat=sorted}`, () => {
     save("angles.dat", "30")
     _ = start_command("thesis.tex")

@@ -215,7 +215,7 @@ test "what a started program made from a step's output is made again" {
   })
 }
 
-test "so is a write-once file, though the last pass didn't read the output" {
+test "a write-once file is made again from a step's output that the last pass didn't read" {
   thesis =
     `Text \inputifthere{glo} \write{glo=\write{thesis.glo=\write{f=New}}} \inputunless{f=make}`
   with_thesis(`\write{thesis.glo=\write{f=Old}} ` + thesis + ` \inputifthere{f}`, () => {

@@ -41,7 +41,7 @@ test "a figure isn't made again by a second try, or after a typo is mended" {
   })
 }
 
-test "nor is a glossary, after another tool has failed" {
+test "a glossary isn't made again after another tool has failed" {
   thesis = `Text \cite{k} \bibliography{more} \write{thesis.glo=pi} \inputifthere{thesis.gls}`
   with_thesis(thesis, () => {
     list_steps(["thesis.gls : thesis.glo : cp thesis.glo thesis.gls"])
@@ -83,7 +83,7 @@ test "a save to a step's line or input, or to its feeder's, stops it" (change: R
   })
 }
 
-test "any other save lets it finish, and is then built" {
+test "a save that doesn't bear on a step lets it finish, and is then built" {
   while_making(watcher => {
     save(each("notes.txt", "refs.bib", "new.txt", "t.dat"), "Saved")
     if each(false, true) {
@@ -117,7 +117,7 @@ test "a watcher that has refused a line, or seen it fail, builds once it's mende
   })
 }
 
-test "it also builds once one of two figures with the same output is removed" {
+test "a watcher that has refused two figures with one output builds once one is removed" {
   with_thesis(`\input{a.pdf}`, () => {
     for name in ["a.asy", "a.svg"] { save(name, name) }
     list_steps(["%.pdf : %.asy : cp $1.asy $1.pdf", "%.pdf : %.svg : cp $1.svg $1.pdf"])

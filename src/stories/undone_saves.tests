@@ -74,7 +74,7 @@ test "the PDF is right however and whenever she saves, even if no earlier pass r
   })
 }
 
-test "nor is a file shown that she added and removed during the pass" {
+test "a file that she added and removed during the pass isn't shown" {
   with_thesis("Text", () => {
     save("/library/other.tex", "")
     expect run_once().exit_code == 0
@@ -88,7 +88,7 @@ test "nor is a file shown that she added and removed during the pass" {
   })
 }
 
-test "a pass counts if it read the copy of such a file, or didn't read it" {
+test "an undone save doesn't stop a pass that read the file's copy, or didn't read it" {
   with_thesis(`\input{chapter.tex} \input{/library/a.tex}`, () => {
     for name in ["chapter.tex", "/library/a.tex"] { save(name, "Kept") }
     expect run_once().exit_code == 0 and tools_run() == "pdflatex pdflatex"
@@ -103,7 +103,7 @@ test "a pass counts if it read the copy of such a file, or didn't read it" {
   })
 }
 
-test "so it does if she only saves another file in the same folder" {
+test "a save beside an outside file that a pass reads doesn't stop the pass" {
   with_thesis(`\pause \input{/library/a.tex} \pause`, () => {
     save("/library/a.tex", "Kept")
     once = start_command("thesis.tex --once")

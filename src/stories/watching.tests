@@ -22,7 +22,7 @@ fn watching(story: fn(HostProcess)) {
   })
 }
 
-test "its own output, her editor's files and saves that change nothing it reads run nothing" {
+test "a watcher's output, her editor's files and saves that change no input run nothing" {
   watching(watcher => {
     printed = watcher.stdout()
     wait(1m)
@@ -90,7 +90,7 @@ test "a save in several steps is one save" {
   })
 }
 
-test "so is one that goes on past the end of a pass" {
+test "a save in several steps is one save, even if it goes on past the end of a pass" {
   with_thesis(`Slow \slow`, () => {
     _ = start_command("thesis.tex")
     wait(9500ms)

@@ -74,7 +74,7 @@ test "every figure cites the final page, whatever came before and whatever the f
   })
 }
 
-test "making it again doesn't use up the passes of a thesis that settles within the limit" {
+test "making a figure again doesn't use up the passes of a thesis that settles within the limit" {
   figure = each(`\figure{f=a}`, `\timedfigure{f=a}`)
   with_thesis(`\breakifthere{f} ` + figure + ` \label{a} \pageref{a}`, () => {
     expect run_once("--max-passes 2").exit_code == 3
@@ -91,13 +91,13 @@ test "a reference that its own figure keeps flipping is reported" {
   })
 }
 
-test "one that its figure keeps moving on is given up on at the limit" {
+test "a reference that its own figure keeps moving on is given up on at the limit" {
   with_thesis(`Text \breakbyfigure{f} \figure{f=a} \label{a}`, () => {
     expect run_once().exit_code == 3 and pdf() is none and tools_run().words().count() == 20
   })
 }
 
-test "a plot, a log with the time or a figure's own files don't have it made twice" {
+test "a figure isn't made twice for a plot, a log with the time or files of its own" {
   beside =
     each(`\plot{refs.bib} \peek{plot.table}`, `\writetime{run.log}`, `\inputunless{g=drawing.tex}`)
   with_thesis("", () => {
@@ -110,7 +110,7 @@ test "a plot, a log with the time or a figure's own files don't have it made twi
   })
 }
 
-test "started programs may make it from a helper, and use it, without LaTeX reading either" {
+test "programs may make a write-once file from a helper and use it, with LaTeX reading neither" {
   with_thesis("", () => {
     for number in ["3.1", "3.2"] {
       thesis = `\copyifmissing{f=numbers} \plot{f} \input{plot.table} \write{numbers=N}`
@@ -155,7 +155,7 @@ test "a file that's written only when it's missing is made once after each edit"
 }
 
 // The thesis prints its bibliography, and then runs the commands in it.
-test "such a file is made again after an edit that only reaches LaTeX through the bibliography" {
+test "a write-once file is made again after an edit that only reaches LaTeX by the bibliography" {
   with_thesis(`\addbibresource{refs.bib} \inputifthere{thesis.bbl} \inputifthere{figure}`, () => {
     for word in ["one", "two"] {
       preamble = "\\writeifmissing\{figure={word}}"
@@ -169,7 +169,7 @@ test "such a file is made again after an edit that only reaches LaTeX through th
   })
 }
 
-test "such a file is kept if the bibliography comes out the same" {
+test "a write-once file is kept if the bibliography comes out the same" {
   with_thesis(
     `\writeifmissing{figure=one} \input{figure} \cite{coxeter} \bibliography{refs}`,
     () => {
@@ -182,7 +182,7 @@ test "such a file is kept if the bibliography comes out the same" {
 }
 
 // Only the pass that makes the figure reads its drawing.
-test "such a file is made again when the source that it was made from is saved" {
+test "a write-once file is made again when the source that it was made from is saved" {
   figure = each("figure", "figure.aux")
   with_thesis("\\inputunless\{{figure}=drawing.tex} \\input\{{figure}}", () => {
     save("drawing.tex", "\\write\{{figure}=one}")
@@ -202,7 +202,7 @@ test "such a file is made again when the source that it was made from is saved" 
   })
 }
 
-test "without such a file, a source that only the first pass read isn't an input" {
+test "without a write-once file, a source that only the first pass read isn't an input" {
   with_thesis(`Text \inputunless{list=first.tex} \write{list=made}`, () => {
     save("first.tex", "One")
     expect run_once().exit_code == 0 and pdf() == "Text"
