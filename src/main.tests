@@ -3,7 +3,7 @@ import server/scenarios {
   CommandResult, read_file, read_file_bytes, remove_file, run_command, start_command, wait,
   write_file,
 }
-import ./support/scene { pdf, run_once, save, tools_run, with_thesis }
+import ./support/scene { pdf, run_once, save, stop, tools_run, with_thesis }
 
 with scenarios
 
@@ -154,8 +154,7 @@ test "a second copy refuses to start, and Ctrl-C stops the first without a repor
       stderr: "settle: another copy is already working on this document\n",
     }
 
-    first.signal(:int)
-    expect first.wait_for_exit(3s) == 130
+    stop(first)
     expect first.stdout() == "Running pdflatex\n" and first.stderr() == "" and pdf() is none
   })
 }

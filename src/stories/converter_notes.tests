@@ -1,7 +1,7 @@
 // The real main, when a started program converts a figure, and may keep a note of what it saw.
-import server/scenarios { read_file, remove_file, start_command, wait }
+import server/scenarios { read_file, start_command, wait }
 import ../support/scene {
-  expect_restart_to_run_nothing, pdf, run_once, save, tools_run, with_thesis,
+  expect_restart_to_run_nothing, pdf, run_once, save, save_or_remove, tools_run, with_thesis,
 }
 
 with scenarios
@@ -56,10 +56,7 @@ type Drafts = List<Draft> where it.size <= 4
 
 fn Draft.put_in_folder(self) {
   save("f.eps", @drawing.name)
-  for name in ["f.pdf", "f.last"] {
-    save(name, @hers?.name else "")
-    if @hers is none { remove_file(name) }
-  }
+  for name in ["f.pdf", "f.last"] { save_or_remove(name, @hers?.name) }
 
   // The figure takes a page, so a pass that lacks it moves the label.
   reading = if @needs_figure { `\input{f.pdf}` } else { `\inputifthere{f.pdf}` }

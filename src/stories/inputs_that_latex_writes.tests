@@ -1,8 +1,8 @@
 // The real main, when LaTeX writes a file that only a step or another tool reads.
 import server/scenarios { read_file, remove_file, start_command, wait }
 import ../support/scene {
-  build_with_steps, expect_restart_to_run_nothing, list_steps, pdf, run_once, save, tools_run,
-  with_thesis,
+  build_with_steps, expect_restart_to_run_nothing, list_steps, pdf, run_once, save, save_or_remove,
+  stop, tools_run, with_thesis,
 }
 
 with scenarios
@@ -26,12 +26,7 @@ data Folder { hers: Hers, is_read: Bool, restarts: Bool }
 type Folders = List<Folder> where it.size <= 4
 
 fn Folder.put(self, reader: Reader) {
-  if @hers.text is some(text) {
-    save(reader.file, text)
-  } else if read_file(reader.file) is not none {
-    remove_file(reader.file)
-  }
-
+  save_or_remove(reader.file, @hers.text)
   list_steps([if @is_read != reader.is_instead { reader.line } else { "# None" }])
 }
 
@@ -48,11 +43,7 @@ test "a step or a tool gets what LaTeX writes, whatever she does with her copy a
     wait(3s)
     for folder in folders {
       _ = tools_run()
-      if folder.restarts {
-        watcher.signal(:int)
-        expect watcher.wait_for_exit(3s) == 130
-      }
-
+      if folder.restarts { stop(watcher) }
       folder.put(reader)
       if folder.restarts { watcher = start_command("thesis.tex --shell sh") }
       wait(3s)
@@ -144,8 +135,7 @@ test "a tool has the file that the present thesis writes, however it does and wh
       }
 
       save("thesis.tex", "{writing} {product.thesis}")
-      save(product.file, "k:hers")
-      if not draft.has_copy { remove_file(product.file) }
+      save_or_remove(product.file, if draft.has_copy { "k:hers" } else { none })
 
       result = run_once()
       if draft.writer is :nobody and not draft.has_copy {

@@ -2,7 +2,8 @@
 import sim
 import server/scenarios { read_file, remove_file, start_command, wait }
 import ../support/scene {
-  expect_restart_to_run_nothing, pdf, run_once, save, tools_after, tools_run, with_thesis,
+  expect_restart_to_run_nothing, pdf, run_once, save, save_or_remove, stop, tools_after, tools_run,
+  with_thesis,
 }
 
 with scenarios
@@ -17,8 +18,7 @@ test "a thesis that stops writing a file that it reads gets her own copy" {
     expect tools_run() == "pdflatex pdflatex" and pdf() == "Text made"
     expect tools_after("thesis.tex", `Text \input{values.tex}`) == "pdflatex pdflatex"
     expect pdf() == "Text hers" and read_file("values.tex") == "hers"
-    watcher.signal(:int)
-    expect watcher.wait_for_exit(3s) == 130
+    stop(watcher)
     expect_restart_to_run_nothing()
   })
 }
@@ -124,11 +124,7 @@ fn expect_no_trace_of_earlier(drafts: [Draft], name: Str, is_reworded: Bool) {
     for number, draft in drafts {
       word = if is_reworded { "v{number}" } else { "same" }
       save("thesis.tex", draft.text(name, word))
-      if draft.has_copy {
-        save(name, "hers")
-      } else if read_file(name) is not none {
-        remove_file(name)
-      }
+      save_or_remove(name, if draft.has_copy { "hers" } else { none })
 
       printed = draft.printed(name, word)
       expect run_once().exit_code == if printed is none { 1 } else { 0 }

@@ -1,6 +1,6 @@
 // The real main against a model, on theses that mix the ways of making a file.
-import server/scenarios { remove_file }
-import ../support/scene { list_steps, pdf, run_once, save, tools_run, with_thesis }
+import server/scenarios
+import ../support/scene { list_steps, pdf, run_once, save, save_or_remove, tools_run, with_thesis }
 
 with scenarios
 
@@ -42,8 +42,7 @@ fn Draft.put_in_folder(self) {
   save("f.eps", "k:{@word.name}")
   list_steps([if @has_step { "gls : glo : cp glo gls" } else { "# None" }])
   for name in ["nlo", "nls", "f.pdf", "f.last", "plot", "glo"] {
-    save(name, "k:old")
-    if not @has_copies { remove_file(name) }
+    save_or_remove(name, if @has_copies { "k:old" } else { none })
   }
 }
 

@@ -4,7 +4,7 @@ import io
 import tasks
 import server/scenarios { remove_file, start_command, wait }
 import ../support/scene {
-  expect_restart_to_run_nothing, in_her_folder, pdf, run_once, save, tools_after, tools_run,
+  expect_restart_to_run_nothing, in_her_folder, pdf, run_once, save, stop, tools_after, tools_run,
   with_thesis,
 }
 
@@ -61,8 +61,7 @@ test "the PDF has her last save, wherever the file is, and nothing else runs a t
           _ = tools_after(input.path, text)
         }
         :restart | :edit_while_stopped => {
-          watcher.signal(:int)
-          expect watcher.wait_for_exit(3s) == 130
+          stop(watcher)
           save(input.path, text)
           watcher = start_command("thesis.tex")
           wait(3s)

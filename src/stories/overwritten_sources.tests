@@ -2,19 +2,13 @@
 import sim
 import server/scenarios { read_file, remove_file, start_command, wait, write_file }
 import ../support/scene {
-  expect_restart_to_run_nothing, pdf, run_once, save, tools_after, tools_run, with_thesis,
+  expect_restart_to_run_nothing, lists_found, pdf, run_once, save, stop, tools_after, tools_run,
+  with_thesis,
 }
 
 with scenarios
 
 const thesis = `\listof{thesis.loa} \algorithm{Euclid}`
-
-// The lists that LaTeX's passes have found since this was last asked.
-fn lists_found() -> Text {
-  found = (read_file(".settle/thesis/lists") else "").replace("\n", " ")
-  write_file(".settle/thesis/lists", "")
-  found
-}
 
 // Begins the story once the thesis has settled, with `hers` in her thesis.loa.
 fn settled_over(hers: Str, story: fn()) {
@@ -76,8 +70,7 @@ test "the next pass finds her new copy, or none if she has removed it" {
     if hers.is_empty() { remove_file("thesis.loa") } else { write_file("thesis.loa", hers) }
     if watcher is some(running) {
       wait(3s)
-      running.signal(:int)
-      expect running.wait_for_exit(3s) == 130
+      stop(running)
     } else {
       expect run_once().exit_code == 0
     }

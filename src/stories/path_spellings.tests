@@ -2,7 +2,7 @@
 import file_details
 import server/scenarios { start_command, wait }
 import ../support/scene {
-  expect_restart_to_run_nothing, in_her_folder, pdf, run_once, save, tools_after, with_thesis,
+  expect_restart_to_run_nothing, in_her_folder, pdf, run_once, save, stop, tools_after, with_thesis,
 }
 
 with scenarios
@@ -39,8 +39,7 @@ fn expect_saves_to_be_built(thesis: Str) {
     expect pdf() == "euclid:1"
     _ = tools_after("bib/books.bib", "euclid:2")
     expect pdf() == "euclid:2" and tools_after("refs.bib", "Unread") == ""
-    watcher.signal(:int)
-    expect watcher.wait_for_exit(3s) == 130
+    stop(watcher)
     expect_restart_to_run_nothing()
 
     save("bib/books.bib", "euclid:3")

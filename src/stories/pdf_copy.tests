@@ -5,7 +5,7 @@ import sim
 import system
 import server/scenarios { CommandResult, read_file, remove_file, start_command, wait }
 import ../support/scene {
-  in_her_folder, list_steps, pdf, run_once, save, tools_after, tools_run, with_thesis,
+  in_her_folder, list_steps, pdf, run_once, save, stop, tools_after, tools_run, with_thesis,
 }
 
 with scenarios
@@ -449,8 +449,7 @@ test "through any history, the copy changes just as the messages say, and runs n
           kept = none
         }
         :restart | :run_without => {
-          watcher.signal(:int)
-          expect watcher.wait_for_exit(3s) == 130
+          stop(watcher)
           if act is :run_without {
             _ = run_once()
             _ = tools_run()

@@ -5,7 +5,7 @@ import sim
 import tasks
 import server/scenarios { HostProcess, consistently, remove_file, start_command, wait }
 import ../support/scene {
-  expect_restart_to_run_nothing, in_her_folder, pdf, run_once, save, tools_after, tools_run,
+  expect_restart_to_run_nothing, in_her_folder, pdf, run_once, save, stop, tools_after, tools_run,
   with_thesis,
 }
 
@@ -71,8 +71,7 @@ test "a watcher goes on and forgets nothing, whatever is removed and whatever it
     })
 
     expect run_once().exit_code == 2
-    watcher.signal(:int)
-    expect watcher.wait_for_exit(3s) == 130
+    stop(watcher)
     save("thesis.tex", if work is :busy { work.thesis } else { "Text" })
     expect_restart_to_run_nothing()
   })

@@ -2,7 +2,7 @@
 // of her sources it's taken to read.
 import server/scenarios { start_command, wait }
 import ../support/scene {
-  expect_restart_to_run_nothing, pdf, run_once, save, tools_after, tools_run, with_thesis,
+  expect_restart_to_run_nothing, pdf, run_once, save, stop, tools_after, tools_run, with_thesis,
 }
 
 with scenarios
@@ -90,11 +90,7 @@ test "the plot shows her last sound data, whatever the passes before made of it"
     save("angles.dat", first.text)
     var watcher = start_command("thesis.tex"), shown: Str? = none
     for (angles, restarts) in [(first, false)] + history {
-      if restarts {
-        watcher.signal(:int)
-        expect watcher.wait_for_exit(3s) == 130
-      }
-
+      if restarts { stop(watcher) }
       save("angles.dat", angles.text)
       if restarts { watcher = start_command("thesis.tex") }
       wait(3s)

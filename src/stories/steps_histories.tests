@@ -1,6 +1,6 @@
 // The real main against a plain model, through any history of a thesis with three steps.
-import server/scenarios { remove_file, start_command, wait }
-import ../support/scene { list_steps, pdf, save, with_thesis, work_in }
+import server/scenarios { start_command, wait }
+import ../support/scene { list_steps, pdf, save, save_or_remove, stop, with_thesis, work_in }
 
 with scenarios
 
@@ -18,10 +18,8 @@ data Draft {
 type Drafts = List<Draft> where it.size <= 4
 
 fn Draft.put_in_folder(self) {
-  for (name, word) in [("angles", @angles), ("style", @style)] {
-    save(name, word?.name else "")
-    if word is none { remove_file(name) }
-  }
+  save_or_remove("angles", @angles?.name)
+  save_or_remove("style", @style?.name)
 
   var thesis = `Text \input{plot} | \inputifthere{thesis.gls}`
   if @entry is some(word) { thesis += " \\write\{thesis.glo={word.name}}" }
@@ -73,8 +71,7 @@ test "the PDF has what the present steps make, and none repeats its last good ru
     wait(2s)
     for draft in drafts {
       if draft.restarts {
-        watcher.signal(:int)
-        _ = watcher.wait_for_exit(3s)
+        stop(watcher)
         last_good = copy settled
       }
 

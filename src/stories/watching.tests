@@ -1,7 +1,7 @@
 // The real main, left watching while the author saves.
 import server/scenarios { HostProcess, remove_file, start_command, wait, write_file }
 import ../support/scene {
-  expect_restart_to_run_nothing, pdf, save, tools_after, tools_run, with_thesis,
+  expect_restart_to_run_nothing, pdf, save, stop, tools_after, tools_run, with_thesis,
 }
 
 with scenarios
@@ -232,8 +232,7 @@ test "only a build that settled is remembered for a restart" {
     )
     wait(15s)
     _ = tools_after("thesis.tex", `\loop`)
-    watcher.signal(:int)
-    expect watcher.wait_for_exit(3s) == 130
+    stop(watcher)
     save("thesis.tex", "Text")
     expect_restart_to_run_nothing()
   })

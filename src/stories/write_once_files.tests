@@ -1,17 +1,11 @@
 // The real main, when a file such as a figure is only made if it's missing.
-import server/scenarios { read_file, start_command, wait, write_file }
+import server/scenarios { start_command, wait }
 import ../support/scene {
-  expect_restart_to_run_nothing, pdf, run_once, save, tools_after, tools_run, with_thesis,
+  expect_restart_to_run_nothing, figures_made, pdf, run_once, save, stop, tools_after, tools_run,
+  with_thesis,
 }
 
 with scenarios
-
-// The figures that have been made since this was last asked.
-fn figures_made() -> Text {
-  made = (read_file(".settle/thesis/made") else "").replace("\n", " ")
-  write_file(".settle/thesis/made", "")
-  made
-}
 
 test "a figure cites what the text does, and is only made twice if that has moved" {
   thesis = `\figure{f=a} \label{a} \pageref{a}`
@@ -193,8 +187,7 @@ test "a write-once file is made again when the source that it was made from is s
     expect tools_after("refs.bib", "Unread") == ""
     _ = tools_after("drawing.tex", "\\write\{{figure}=two}")
     expect pdf() == "two"
-    watcher.signal(:int)
-    expect watcher.wait_for_exit(3s) == 130
+    stop(watcher)
     expect_restart_to_run_nothing()
 
     save("drawing.tex", "\\write\{{figure}=three}")

@@ -2,7 +2,9 @@
 // TeX.
 import exec
 import io
-import server/scenarios { CommandResult, main_host, read_file, run_command, wait, write_file }
+import server/scenarios {
+  CommandResult, HostProcess, main_host, read_file, remove_file, run_command, wait, write_file,
+}
 import ./fake_tex
 import ../main
 
@@ -17,6 +19,11 @@ pub fn with_thesis(document: Str, story: fn()) {
 
 pub fn save(name: Str, document: Str) { write_file(name, document.replace(" ", "\n")) }
 
+// Saves the file, or with none, removes it if it's there.
+pub fn save_or_remove(name: Str, document: Str?) {
+  if document is some(text) { save(name, text) } else { remove_file(name) }
+}
+
 // Does this to her folder as another program would.
 pub fn in_her_folder(act: concurrent fn() fails io.Error) {
   main_host().run_function(() => {
@@ -26,6 +33,12 @@ pub fn in_her_folder(act: concurrent fn() fails io.Error) {
 
 pub fn run_once(options: Str = "") -> CommandResult { run_command("thesis.tex --once {options}") }
 
+// Presses Ctrl-C, and checks that the program ends by it.
+pub fn stop(watcher: HostProcess) {
+  watcher.signal(:int)
+  expect watcher.wait_for_exit(3s) == 130
+}
+
 pub fn pdf() -> Text? { (try read_file("thesis.pdf")).replace("\n", " ") }
 
 // The tools that have been started since this was last asked.
@@ -33,6 +46,19 @@ pub fn tools_run() -> Text {
   started = Exec.calls.map(words => copy words[0]).join(" ")
   Exec.calls.clear()
   started
+}
+
+// The figures that `\figure` has made since this was last asked.
+pub fn figures_made() -> Text { take_journal("made") }
+
+// The lists that `\listof` has found since this was last asked, each in brackets.
+pub fn lists_found() -> Text { take_journal("lists") }
+
+// Empties one of the files in which the stand-in for LaTeX notes what it does.
+fn take_journal(name: Str) -> Text {
+  entries = (read_file(".settle/thesis/{name}") else "").replace("\n", " ")
+  write_file(".settle/thesis/{name}", "")
+  entries
 }
 
 // Saves a file, and returns the tools that a watcher ran because of it.
