@@ -1,6 +1,6 @@
 // Stand-ins for LaTeX, BibTeX, Biber and MakeIndex, which run as programs in a scene. They use the
 // real tools' files in the same way. A document has one command or one piece of text on each line,
-// and its "PDF" is plain text.
+// and its "PDF" is plain text. `Latex.input` lists the commands, and says what each does.
 import io
 import system
 import tasks
@@ -109,70 +109,136 @@ fn Latex.include(edit self, chapter: Str) {
   @write("{chapter}.aux", @aux.split_off(start))
 }
 
+// Typesets a file. To read or write a file is to have it in the recording, unless a started program
+// does it. A command takes at most one argument, which has two parts where there's an `=`.
 fn Latex.input(edit self, name: Str) {
   for line in @read(name) else fail TexError { message: "File {name} not found." } {
     (head, rest) = line.cut('{')
     value = rest?.strip_suffix("}") else ""
     match head {
+      // Reading files
+
+      // {FILE} typesets the file, and fails if it's missing.
       `\input` => @input(value)
+      // {FILE} typesets the file if it's there.
       `\inputifthere` => if read_lines(value) is not none { @input(value) }
+      // {MADE=SOURCE} reads MADE without printing it, or if that's missing, typesets SOURCE. So a
+      // drawing is only read by the pass that makes its figure.
       `\inputunless` => if value.cut('=') is (made, some(source)) and @read(made) is none {
         @input(source)
       }
+      // {FILE} reads the file if it's there, and prints nothing, as with a font cache.
+      `\peek` => { _ = @read(value) }
+      // {CHAPTER} typesets CHAPTER.tex, with its labels in CHAPTER.aux.
       `\include` => @include(value)
+      // {LABEL=CHAPTER} includes the chapter only if the last pass had the label on page 1.
       `\includeiffirst` => if value.cut('=') is (label, some(chapter)) and @page_of(label) == "1" {
         @include(chapter)
       }
+      // {CHAPTER} has every other chapter left out.
       `\includeonly` => @only_chapter = value
+
+      // Writing files
+
+      // {FILE=LINE} writes the line in the file.
       `\write` => @write_setting(value)
+      // {FILE=LINE} reads the file, or writes it if it's missing.
       `\writeifmissing` => if @read(value.cut('=').0) is none { @write_setting(value) }
+      // {FILE=LINE} is the same, but only checks that the file is there, which isn't recorded.
       `\writeunlessthere` => if read_lines(value.cut('=').0) is none { @write_setting(value) }
-      `\peek` => { _ = @read(value) }
+      // {FILE} writes the time, which differs in every pass.
       `\writetime` => @write(value, ["{Clock.now()}"])
+      // {FILE=LABEL} writes the page that the label had in the last pass.
       `\writepage` => if value.cut('=') is (file, some(label)) { @write(file, [@page_of(label)]) }
+      // {FILE=LINE} has the next pass write the line, by a command in thesis.aux.
       `\writefromaux` => @aux.push("\\write\{{value}}")
-      `\shell` => write_unrecorded(value)
-      `\plot` => write_lines("plot.table", read_lines(value) else [])
-      `\shelltime` => write_lines(value, ["{Clock.now()}"])
-      `\copy` => if value.cut('=') is (made, some(source)) { copy_if_there(source, made) }
-      `\convert` => convert(value)
-      `\remove` => io.remove(path(value))
+      // {FILE=LABEL} prints the file, or if it's missing, writes the label's page there.
       `\figure` => @figure(value, "")
+      // {FILE=LABEL} is the same, and writes the time too.
       `\timedfigure` => @figure(value, "@{Clock.now()}")
-      `\breakifthere` => if @read(value) is not none { @page += 1 }
-      `\breakiffigurefirst` => if (@read(value) else []).has("{value}:1") { @page += 1 }
-      `\breakbyfigure` => @page += (@read(value) else []).join("").cut(':').1?.to_int() else 0
+      // {FILE} prints the list in the file, and replaces it with this pass's entries.
+      `\listof` => @begin_list(value)
+      // {NAME} adds an entry to that list, with its page.
+      `\algorithm` => @entries.push("{value} ... {@page}")
+
+      // Starting programs
+
+      // {FILE=LINE} writes the line in the file.
+      `\shell` => write_unrecorded(value)
+      // {FILE} writes the time.
+      `\shelltime` => write_lines(value, ["{Clock.now()}"])
+      // {DATA} copies the file to plot.table, which is empty if there's no data.
+      `\plot` => write_lines("plot.table", read_lines(value) else [])
+      // {MADE=SOURCE} copies SOURCE to MADE, if SOURCE is there.
+      `\copy` => if value.cut('=') is (made, some(source)) { copy_if_there(source, made) }
+      // {MADE=SOURCE} copies SOURCE to MADE if MADE is missing, and makes it empty if both are.
       `\copyifmissing` => if value.cut('=') is (made, some(source)) and read_lines(made) is none {
         write_lines(made, read_lines(source) else [])
       }
+      // {NAME} copies NAME.eps to NAME.pdf unless its note, NAME.last, says that it already has.
+      `\convert` => convert(value)
+      // {FILE} removes the file.
+      `\remove` => io.remove(path(value))
+      // {PREFIX} makes thesis.ind from thesis.idx, with the prefix before each entry.
+      `\makeindex` => if read_lines("thesis.idx") is not none { make_index(value) }
+
+      // Pages and references
+
+      // Begins the next page.
       `\newpage` => @page += 1
+      // {LABEL} notes this page in the .aux file.
       `\label` => @aux.push("\\newlabel\{{value}}\{\{}\{{@page}}}")
+      // {LABEL} prints the page that the label had in the last pass, or ?? if it had none.
       `\pageref` => @document.push("page {@page_of(value)}")
+      // {LABEL} begins a page if the last pass had the label on page 1, so a label after it flips.
       `\breakiffirst` => if @page_of(value) == "1" { @page += 1 }
+      // {FILE} reads the file, and begins a page if it's there, as a tall figure would.
+      `\breakifthere` => if @read(value) is not none { @page += 1 }
+      // {FILE} reads a file of `\figure`'s, and begins a page if it shows page 1.
+      `\breakiffigurefirst` => if (@read(value) else []).has("{value}:1") { @page += 1 }
+      // {FILE} reads a file of `\figure`'s, and goes on by as many pages as the number that it
+      // shows.
+      `\breakbyfigure` => @page += (@read(value) else []).join("").cut(':').1?.to_int() else 0
+
+      // The bibliography and the index
+
+      // {KEY} cites an entry, for BibTeX.
       `\cite` => @aux.push("\\citation\{{value}}")
+      // {NAME} names NAME.bib for BibTeX, and prints thesis.bbl if it's there.
       `\bibliography` => {
         @aux.push("\\bibdata\{{value}}")
         @document.append(@read("thesis.bbl") else [])
       }
+      // {NAME} names NAME.bst as BibTeX's style.
       `\bibliographystyle` => @aux.push("\\bibstyle\{{value}}")
+      // {FILE} names a database for Biber, and prints thesis.bbl if it's there.
       `\addbibresource` => {
         @write("thesis.bcf", ["<bcf:datasource >{value}<"])
         @document.append(@read("thesis.bbl") else [])
       }
+      // {WORD} adds an entry to thesis.idx.
       `\index` => {
         @indexed.push(value)
         @write("thesis.idx", copy @indexed)
       }
-      `\makeindex` => if read_lines("thesis.idx") is not none { make_index(value) }
+      // Prints thesis.ind if it's there.
       `\printindex` => @document.append(@read("thesis.ind") else [])
-      `\listof` => @begin_list(value)
-      `\algorithm` => @entries.push("{value} ... {@page}")
+
+      // Trouble
+
+      // Leaves a line in thesis.aux that makes the next pass fail, if it no longer has this
+      // command.
       `\usepackage` => @aux.push(`\packagedata`)
+      // Makes thesis.aux longer in every pass, so that it neither settles nor repeats.
       `\grow` => @aux.extend(@old_aux + ["more"])
-      `\slow` => { _ = tasks.sleep(10s) }
+      // These take half a second, ten seconds and forever.
       `\pause` => { _ = tasks.sleep(500ms) }
+      `\slow` => { _ = tasks.sleep(10s) }
       `\loop` => { _ = tasks.sleep(forever) }
+      // Fails, as a typo would.
       `\error` => fail TexError { message: "Undefined control sequence." }
+
+      // Any other line is printed.
       else => @document.push(line)
     }
   }
