@@ -1,7 +1,6 @@
 #!/bin/sh
 # A large thesis: 5,000 small files, 200 MB of figures, and 20,000 references that all flip.
-set -eu
-. "$(dirname "$0")/tex.sh"
+. "$(dirname "$0")/common.sh"
 
 for folder in $(seq 50); do
   mkdir "data$folder"
@@ -11,9 +10,7 @@ head -c 200000000 /dev/zero > figure.bin
 seq 20000 | sed 's/.*/\\label{l&}/' > labels.tex
 lines '\pageref{l20000}' '\newpage' '\input{labels.tex}' > thesis.tex
 
-"$PROGRAM" thesis.tex > "$TOP/out" 2>&1 &
-watcher=$!
-trap 'kill $watcher 2> /dev/null || true; wait' EXIT
+start_watcher
 wait_for pdf_is 'page 2'
 
 lines Flips '\breakiffirst{l1}' '\input{labels.tex}' > thesis.tex

@@ -1,14 +1,6 @@
 #!/bin/sh
 # Single runs of the built program, $PROGRAM, with real files and processes.
-set -eu
-. "$(dirname "$0")/tex.sh"
-
-expect_exit() {
-  expected=$1 code=0
-  shift
-  "$PROGRAM" thesis.tex --once "$@" > "$TOP/out" 2>&1 || code=$?
-  [ "$code" = "$expected" ] || fail "expected exit code $expected, but got $code"
-}
+. "$(dirname "$0")/common.sh"
 
 # The bibliography is linked in from outside, and the folder has things that can't be copied.
 lines Coxeter > ../library.bib
@@ -92,8 +84,9 @@ expect_ran pdflatex
 lines '#!/bin/sh' 'kill -KILL $$' > ../bin/doomed
 chmod +x ../bin/doomed
 expect_exit 1 --latex doomed
-lines 'Running doomed' 'doomed was killed by signal 9. All that it printed is in .settle/thesis/latex.log.' \
-  'thesis.pdf was left as it was.' | cmp -s - "$TOP/out" || fail "the kill was reported wrongly"
+expect_printed 'Running doomed' \
+  'doomed was killed by signal 9. All that it printed is in .settle/thesis/latex.log.' \
+  'thesis.pdf was left as it was.'
 
 # A process that a failed pass left running could write into the next one.
 lines '\detach' '\error' > thesis.tex

@@ -1,7 +1,6 @@
 #!/bin/sh
 # The built program, $PROGRAM, with real inputs that aren't in its copy, and a real `rm -r`.
-set -eu
-. "$(dirname "$0")/tex.sh"
+. "$(dirname "$0")/common.sh"
 
 is_idle() { tail -n 1 "$TOP/out" | grep -q 'thesis.pdf is'; }
 
@@ -11,9 +10,7 @@ lines 30 > angles.dat
 lines "\\input{$TOP/library/macros.tex}" > reading.tex
 lines '\input{reading.tex}' > thesis.tex
 
-"$PROGRAM" thesis.tex > "$TOP/out" 2>&1 &
-watcher=$!
-trap 'kill $watcher 2> /dev/null || true; wait' EXIT
+start_watcher
 wait_for pdf_is Kept
 lines Newer > ../new; mv ../new ../library/macros.tex
 wait_for pdf_is Newer
@@ -49,8 +46,7 @@ wait_for test -e ../at3
 rm -r .settle
 touch ../open3
 wait_for pdf_is Last
-kill $watcher
-wait $watcher || true
+stop_watcher
 
 # With a plotter every source is an input, but the program's own output, as in nohup.out, isn't one.
 lines '\shell{cp angles.dat plot.table}' '\input{plot.table}' > thesis.tex

@@ -1,5 +1,14 @@
-# Shared by the scripts here. It puts stand-ins for pdflatex and bibtex on the PATH, and enters an
-# empty thesis folder. They're real processes that use the same files as the real tools.
+# Source this in an empty folder. It puts stand-ins for pdflatex and bibtex on the PATH, and enters an
+# empty thesis folder. They're real processes that use the same files as the real tools, and their
+# "PDF" is plain text.
+#
+# A document has one command or one piece of text on each line. The commands are like those of
+# src/support/fake_tex.tests, apart from these:
+#   \input{FILE}        does nothing if the file is missing
+#   \write{FILE}{LINE}  writes the line in the file
+#   \shell{COMMAND}     starts a real shell command
+#   \hang               waits a minute for a process, whose id is in $TOP/hung
+#   \detach             leaves a process running, whose id is in $TOP/detached
 mkdir bin thesis
 PATH=$PWD/bin:$PATH
 TOP=$PWD
@@ -51,24 +60,3 @@ END
 chmod +x bin/*
 : > ran
 cd thesis
-
-fail() { echo "$*"; cat "$TOP/out" 2> /dev/null; exit 1; }
-lines() { printf '%s\n' "$@"; }
-is_gone() { ! grep -qs '^State:[[:space:]]*[^Z[:space:]]' "/proc/$1/status"; }
-pdf_is() { [ -f thesis.pdf ] && [ "$(paste -sd ' ' thesis.pdf)" = "$1" ]; }
-
-# Checks which tools have run since the last check.
-expect_ran() {
-  ran=$(paste -sd ' ' "$TOP/ran")
-  [ "$ran" = "$1" ] || fail "expected to run '$1', but ran '$ran'"
-  : > "$TOP/ran"
-}
-
-# Waits up to a minute for a command to succeed.
-wait_for() {
-  for _ in $(seq 1200); do
-    if "$@"; then return; fi
-    sleep 0.05
-  done
-  fail "still not true: $*"
-}

@@ -1,7 +1,6 @@
 #!/bin/sh
 # The built program, $PROGRAM, left watching, with real saves, processes and signals.
-set -eu
-. "$(dirname "$0")/tex.sh"
+. "$(dirname "$0")/common.sh"
 
 # Saves a document whose pass never ends, and sets `hung` to a process that the pass has started.
 hang() {
@@ -18,9 +17,7 @@ lines '\input{chapter.tex}' '\cite{a}' '\bibliography{refs}' > thesis.tex
 
 # Its output goes to a file in the folder that it watches, which mustn't set it off.
 ln -s thesis/settle.out "$TOP/out"
-"$PROGRAM" thesis.tex > settle.out 2>&1 &
-watcher=$!
-trap 'kill $watcher 2> /dev/null || true' EXIT
+start_watcher
 wait_for pdf_is 'One Coxeter'
 touch thesis.tex chapter.tex
 sleep 1
@@ -43,7 +40,7 @@ expect_ran 'bibtex pdflatex'
 # Half of a slow save typesets well, but isn't shown.
 exec 3> chapter.tex
 lines First >&3
-wait_for grep -q 'Waiting for chapter.tex' settle.out
+wait_for grep -q 'Waiting for chapter.tex' "$TOP/out"
 pdf_is 'Six Hilbert' || fail "half of a save was shown"
 lines Second >&3
 exec 3>&-
@@ -56,21 +53,15 @@ wait_for pdf_is Mended
 is_gone "$hung" || fail "a process outlived its pass"
 
 hang
-kill -TERM $watcher
-status=0
-wait $watcher || status=$?
-[ $status = 143 ] || fail "SIGTERM gave $status"
+stop_watcher
 is_gone "$hung" || fail "a process outlived the watcher"
 pdf_is Mended || fail "the document was replaced"
 
 # Once her folder has moved, no more saves are reported, so it has to stop.
 lines Moving > thesis.tex
 rm refs.bib
-"$PROGRAM" thesis.tex > /dev/null 2>&1 &
-watcher=$!
+start_watcher
 wait_for pdf_is Moving
 mv ../thesis ../moved
 wait_for is_gone $watcher
-status=0
-wait $watcher || status=$?
-[ $status = 2 ] || fail "moving the folder gave $status"
+expect_watcher_exit 2
