@@ -35,10 +35,11 @@ expect_exit() {
 # Checks that the program printed just these lines.
 expect_printed() { lines "$@" | cmp -s - "$TOP/out" || fail "expected it to print: $*"; }
 
-# Starts a watcher with these options. What it prints goes to $TOP/out.
+# Starts a watcher with these options. What it prints goes to $TOP/out. Under nohup it would
+# inherit an ignored SIGHUP, so that's put back.
 start_watcher() {
   : > "$TOP/out"
-  "$PROGRAM" thesis.tex "$@" > "$TOP/out" 2>&1 &
+  env --default-signal=HUP "$PROGRAM" thesis.tex "$@" > "$TOP/out" 2>&1 &
   watcher=$!
 }
 
